@@ -1,0 +1,39 @@
+# Notes
+
+## Open questions
+The brief doesn't settle these. Each has the answer that the app goes by today.
+
+- **How many members are "enough"?** The board's quorum, a fixed number that the secretary sets. It starts at 3. An item can ask for more, but never for fewer.
+- **When does a year begin?** In the month that the secretary chooses, which starts as January. Each year's form opens a month early, so that the year's first meeting can be cleared in time.
+- **Does last year's tie still count?** Yes. "No tie" runs out with its year, but a tie keeps a member out of the room until they say that it has ended.
+- **Can an item be cleared while someone is still to be asked?** Yes, if enough others have declared no tie. Whoever hasn't answered isn't counted, and stays listed as still to be asked.
+- **Who may know what a tie is?** Only its member and the secretaries. The rest of the board learns only that there is one, when the organization is on an agenda.
+
+## Rules that always hold
+
+### Who may see and do what
+- A **board member** makes and changes their own declaration, reads every agenda with who must leave, and says whether they'll be at a meeting.
+- A **secretary** keeps the organizations, the meetings, the board's list and its rules, and reads every declaration. A secretary declares, and is counted, only if they also sit on the board.
+- **Anyone else** sees nothing. People get in only by a secretary's invitation, and someone who has left can't sign in.
+
+### Declarations
+- Nobody makes, changes or removes a declaration for someone else, not even a secretary.
+- Silence is never taken for "no tie". An organization that's added after I answered is unanswered for me.
+- My answer is about the name that I was shown. If the organization is renamed, I'm asked again.
+- An answer can't be backdated, and every answer that I've given stays in my history.
+- No other board member finds out what my tie is.
+
+### Meetings
+- An item is cleared only when enough members who'll be there have expressly declared no tie to every organization that it involves.
+- A member with a tie to any of an item's organizations must leave, whatever else they've answered.
+- "No tie" counts only for meetings up to the end of the year that it was declared for.
+- Nobody is counted twice, and nobody is counted who has left the board or sent apologies.
+- Once a meeting is recorded for the minutes, its record never changes.
+
+## Other rules that a user would notice
+- An item that involves no organization is cleared as long as enough members will be there.
+- Someone who has been invited to the board is on it, and still to be asked, even before they first sign in.
+- Two organizations can't have the same name, whatever the capitals or spacing.
+- An organization is archived, and never deleted. That takes it off the form, so it's refused while a meeting that isn't recorded yet involves it.
+- Until a meeting is recorded, it follows the latest answers, even after its day has passed. It can't be recorded before its day.
+- Years change by the date in UTC. A meeting's day has come once it has begun anywhere in the world.
