@@ -1,0 +1,10 @@
+// The choices that forms offer, with the words that people see for them.
+
+// What the charity has to do with an organization.
+pub table Dealing | label: Str {
+  supplier        | "Supplier"
+  funder          | "Funder"
+  grantee         | "Grant recipient"
+  partner         | "Partner"
+  other           | "Other"
+}
