@@ -8,3 +8,9 @@ pub table Dealing | label: Str {
   partner         | "Partner"
   other           | "Other"
 }
+
+pub table Position     | label: Str                   | has_seat: Bool | is_secretary: Bool {
+  member               | "Board member"               | true           | false
+  secretary            | "Secretary"                  | false          | true
+  secretary_and_member | "Secretary and board member" | true           | true
+}

@@ -1,11 +1,11 @@
 import test_tabs { css }
 import server/scenarios
-import ./account { signed_in }
+import ./account { secretary }
 import ./main { play }
 
 test "organizations are listed by name, and none is listed twice" with scenarios, test_tabs {
   play(() => {
-    tab = signed_in("admin").open_tab("/")
+    tab = secretary().open_tab("/")
     for name in ["Oak Bank", "alder Print", " oak  BANK"] {
       tab.type("Name", name)
       tab.click("Add")

@@ -4,25 +4,25 @@ import server/members
 import server/saved_state
 import server/store
 import ../share/terms { Dealing }
-import ./roles { Role }
+import ./roles
 
 // A form shows the message that follows each `where`.
-pub type UserName = Text
-  where not it.is_blank() and it.char_count() <= 100, "Enter a name of up to 100 characters."
-
-pub type OrganizationName = Text
+pub type Name = Text
   where not it.is_blank() and it.char_count() <= 100, "Enter a name of up to 100 characters."
 
 pub type Note = Text where it.char_count() <= 500, "Keep this to 500 characters."
 
+// Everyone with an account has a seat on the board, except for a secretary who only keeps its
+// books.
+pub data Person { name: Name, has_seat: Bool, has_left: Bool = false }
+
 // What members are told about an organization when they're asked about it.
-pub data Profile { name: OrganizationName, dealing: Dealing = :supplier, note: Note = "" }
+pub data Profile { name: Name, dealing: Dealing = :supplier, note: Note = "" }
 
 pub data Organization { profile: Profile, is_archived: Bool = false }
 
 pub type State {
-  // By user id. Show these to others, and not email addresses.
-  pub names: store.Table<Text, UserName> = store.Table(),
+  pub people: store.Table<Text, Person> = store.Table(),               // by account id
   pub organizations: store.Table<Text, Organization> = store.Table(),  // by id
 }
 
@@ -35,34 +35,33 @@ pub const store_options: saved_state.Options = saved_state.Options {
   members: members.Options {
     token_transport: :cookie,
     names: :confirmed_emails,
-    // So that an admin who leaves can be removed by another. Any admin can then demote or disable
-    // the rest, so say that in your README.
-    top_role: Role.admin.rank(),
+    top_role: roles.secretary_rank,  // so that a secretary who leaves can be removed by another
   },
 }
 
 pub State is saved_state.Stored {
   keeps_members = true
   keeps_jobs = true
-  staff_role = Role.staff.rank()  // The lowest rank for an export that takes `Staff`.
+  staff_role = roles.secretary_rank  // The lowest rank for an export that takes `Staff`.
 
-  // This runs after every change, whichever mutation, job or sign-up made it. If a rule is broken,
-  // nothing is saved. To add a rule, copy one of these, and test it in state.tests.
+  // This runs after every change, whatever made it. If a rule is broken, nothing is saved. Each
+  // `proved require` also has `stet prove` show that no mutation can break its rule.
   fn rules(before: State, after: State, edit tx: saved_state.Tx) {
-    // A new table won't compile until it's listed here. Give it a rule, or write `name: _`.
-    State { names, organizations } = after
+    // A new table won't compile until it's listed here.
+    State { people, organizations } = after
 
-    only_own_name = names.all_changes(before.names, (member_id, _, _) => member_id == tx.user_id)
-    tx.guard_rule(
-      "only staff can set someone else's name",
-      only_own_name or tx.role >= Role.staff.rank(),
+    are_lists_unchanged = people.all_changes(before.people, (_, _, _) => false)
+      and organizations.all_changes(before.organizations, (_, _, _) => false)
+    kept_lists = tx.keeps_rule(
+      "only a secretary changes the board's lists",
+      are_lists_unchanged or roles.is_secretary(tx.role),
     )
-
-    is_list_unchanged = organizations.all_changes(before.organizations, (_, _, _) => false)
-    kept_list = tx.keeps_rule(
-      "only staff change the list of organizations",
-      is_list_unchanged or tx.role >= Role.staff.rank(),
-    )
-    proved require kept_list
+    proved require kept_lists
   }
 }
+
+pub fn State.is_on_board(self, id: Str) -> Bool {
+  @people.get(id) is some(person) and person.has_seat and not person.has_left
+}
+
+pub fn State.name_of(self, id: Str) -> Text { @people.get(id)?.name else "" }

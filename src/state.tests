@@ -10,14 +10,11 @@ fn is_allowed(user_id: Str, role: Int = 0, make_edit: fn(edit State)) -> Bool {
   tx.broken_rule is none  // It's an Error, whose text() is the rule's message, or else its name.
 }
 
-test "only staff can set someone else's name" {
-  expect is_allowed("ann", current => current.names.put("ann", "Ann"))
-  expect not is_allowed("bo", current => current.names.put("ann", "Ann"))
-  expect is_allowed("bo", Role.staff.rank(), current => current.names.put("ann", "Ann"))
-}
-
-test "only staff change the list of organizations" {
+test "only a secretary changes the board's lists" {
+  rank = each(roles.member_rank, roles.secretary_rank)
+  may = rank == roles.secretary_rank
   bank = Organization { profile: Profile { name: "Bank" } }
-  expect is_allowed("bo", Role.staff.rank(), current => current.organizations.put("1", bank))
-  expect not is_allowed("bo", current => current.organizations.put("1", bank))
+  expect is_allowed("bo", rank, db => db.organizations.put("bank", bank)) == may
+  expect is_allowed("bo", rank, db => db.people.put("bo", Person { name: "Bob", has_seat: true }))
+    == may
 }

@@ -1,20 +1,16 @@
 // A user's own account.
 import ../../src/account
-import ./layout { Field, Layout }
+import ./layout { Shell }
+import ./parts { Field }
 
-view AccountScreen() at "/account" in Layout {
-  live is_staff = await Server.account.is_staff()
+view AccountScreen() at "/account" in Shell {
   var is_changed = false
 
   <title>"Your account"</title>
-  <nav class="row">
-    <a href="/">"Back"</a>
-    if @is_staff { <a href="/people">"People"</a> }
-    <button class="end" on.click={Server.sign_out("/")}>"Sign out"</button>
-  </nav>
   <h1>"Your account"</h1>
   <form
     class="card"
+    style.max-width="28rem"
     on.submit={
       @is_changed = false
       await Server.account.change_password(form)

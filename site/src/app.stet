@@ -2,10 +2,10 @@
 // import that file here.
 import calls { CallError }
 import site
-import ./layout { Layout }
+import ./layout { Lobby }
 import ./account_screen
 import ./organizations_screen
-import ./people_screen
+import ./board_screen
 import ./reset_screens
 import ./sign_in { SignInForm }
 
@@ -14,12 +14,12 @@ const config = site.Config {}
 
 // This takes a screen's place if there's no such address, or if a query that the screen awaits is
 // refused.
-view ErrorPage(error: CallError) at else in Layout {
+view ErrorPage(error: CallError) at else in Lobby {
   // If a session has just ended, the layout is already offering a sign-in.
   if error.kind is :signed_out and not Server.session_ended {
     <SignInForm/>
   } else {
     <h1>{error.message}</h1>
-    <a href="/">"Go to the list"</a>
+    <a href="/">"Go to the first page"</a>
   }
 }

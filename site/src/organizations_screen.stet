@@ -1,8 +1,9 @@
 // The secretary's list of the organizations that the charity deals with.
 import ../../src/organizations
-import ./layout { Field, Layout }
+import ./layout { Shell }
+import ./parts { Field }
 
-view OrganizationsScreen() at "/" in Layout {
+view OrganizationsScreen() at "/" in Shell {
   live listings = await Server.organizations.list()
 
   <h1>"Organizations"</h1>

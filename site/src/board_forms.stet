@@ -1,0 +1,61 @@
+// The forms of the Board screen.
+import editing { Draft }
+import ../../share/terms { Position }
+import ../../src/people { Account }
+import ./parts { Field, FormButtons, FormDialog }
+
+pub view InviteDialog(on.close) {
+  <FormDialog title="Invite someone" on.close={on.close()}>
+    <form
+      on.submit={
+        await Server.people.invite(form)
+        on.close()
+      }
+    >
+      <Field label="Name" name="name" required autocomplete="off" autofocus/>
+      <Field
+        label="Email"
+        hint="They'll get a link to choose their own password."
+        name="email"
+        type="email"
+        required
+        autocomplete="off"
+      />
+      <label>
+        "Position"
+        <select aria-label="Position" name="position" value="member"><PositionOptions/></select>
+        <small>{secretary_warning}</small>
+      </label>
+      <FormButtons label="Send invitation" on.cancel={on.close()}/>
+    </form>
+  </FormDialog>
+}
+
+pub view AppointmentDialog(account: Account, on.close) {
+  var draft = Draft.of(account.appointment)
+
+  <FormDialog title="Edit {account.appointment.name}" on.close={on.close()}>
+    <form
+      edits={edit @draft}
+      key={account.id}
+      on.submit={
+        await Server.people.update(account.id, form)
+        on.close()
+      }
+    >
+      <Field label="Name" value={edit @draft.name} required autofocus/>
+      <label>
+        "Position"
+        <select aria-label="Position" value={edit @draft.position}><PositionOptions/></select>
+        <small>{secretary_warning}</small>
+      </label>
+      <FormButtons label="Save" on.cancel={on.close()}/>
+    </form>
+  </FormDialog>
+}
+
+view PositionOptions() {
+  for position in Position.all { <option value={position.name}>{position.label}</option> }
+}
+
+const secretary_warning = "A secretary reads every declaration, and can remove any other secretary."

@@ -1,0 +1,110 @@
+// The secretary's list of who is on the board.
+import avatar { Avatar }
+import calls
+import icons { Icon }
+import extra/data_table { column }
+import widgets/dialog
+import widgets/menus { MenuItem }
+import widgets/toasts
+import ../../src/people { Account }
+import ./board_forms { AppointmentDialog, InviteDialog }
+import ./layout { Shell }
+import ./parts { ActionsMenu }
+import ../../src/account
+
+view BoardScreen() at "/board" in Shell {
+  live accounts = await Server.people.list()
+  live me = await Server.account.me()
+  live seats = @accounts.count(it => it.appointment.position.has_seat and not it.has_left)
+  var is_inviting = false
+
+  <title>"Board"</title>
+  <header>
+    <hgroup>
+      <h1>"Board"</h1>
+      <p>"{@seats.with_noun("member sits", "members sit")} on the board."</p>
+    </hgroup>
+    <button class="primary" on.click={@is_inviting = true}>
+      <Icon name={icons.user_plus}/>"Invite someone"
+    </button>
+  </header>
+  <AccountTable accounts={@accounts} own_id={@me.id}/>
+  if @is_inviting { <InviteDialog on.close={@is_inviting = false}/> }
+}
+
+view AccountTable(accounts: List<Account>, own_id: Str) {
+  live columns = [
+    column("appointment.name", "Name"),
+    column("appointment.position", "Position"),
+    column("email", "Email"),
+    data_table.actions_column("Actions"),
+  ]
+  live table = data_table.table(accounts, account => account.id, @columns, is_paged: false)
+
+  <data_table.Table table={@table} label="People">
+    view cell(account, field) {
+      match field {
+        "appointment.name" => <NameCell account={account}/>
+        "appointment.position" => "{account.appointment.position.label}"
+        "email" => "{account.email}"
+        else => <AccountActions account={account} is_own={account.id == own_id}/>
+      }
+    }
+  </data_table.Table>
+}
+
+view NameCell(account: Account) {
+  <span class="person">
+    <Avatar name={account.appointment.name}/>
+    {account.appointment.name}
+    if account.has_left {
+      <span class="badge">"Left"</span>
+    } else if account.is_invited {
+      <span class="badge warning">"Invited"</span>
+    }
+  </span>
+}
+
+view AccountActions(account: Account, is_own: Bool) {
+  live decision = calls.deciding_on(account)
+  var is_editing = false
+
+  action mark_as_left() {
+    skip if running
+
+    detail =
+      "They won't be able to sign in, and won't be counted at any meeting that isn't recorded yet."
+    if await dialog.confirm(
+      "Has {account.appointment.name} left?",
+      detail,
+      accept: "They've left",
+      is_destructive: true,
+    ) {
+      await Server.people.set_left(@decision.seen, true)
+    }
+  }
+
+  action invite_again() {
+    skip if running
+
+    await Server.people.invite(account.email, account.appointment)
+    toasts.show("A new link is on its way to {account.email}.", kind: :success)
+  }
+
+  <ActionsMenu subject={account.appointment.name}>
+    <MenuItem on.click={@is_editing = true}>"Edit"</MenuItem>
+    if account.has_left {
+      <MenuItem on.click={await Server.people.set_left(@decision.seen, false)}>
+        "Bring back"
+      </MenuItem>
+    } else if account.is_invited {
+      <MenuItem on.click={invite_again()}>"Send a new link"</MenuItem>
+      <MenuItem on.click={await Server.people.withdraw(account.id)}>"Withdraw invitation"</MenuItem>
+    } else if not is_own {
+      <MenuItem on.click={mark_as_left()}>"Mark as having left"</MenuItem>
+    }
+  </ActionsMenu>
+  if @is_editing {
+    <AppointmentDialog account={account} on.close={@is_editing = false}/>
+  }
+}
