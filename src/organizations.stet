@@ -1,5 +1,6 @@
 // The secretary's list of the organizations that the charity deals with.
-import calls
+import calls { Edit, Seen }
+import fields
 import unicode
 import extra/text_order
 import server/backend { Staff, Tx }
@@ -8,11 +9,15 @@ import ./state { Organization, State }
 
 pub type Profile = state.Profile
 
-pub data Listing { key id: Text, profile: Profile }
+pub data Listing { key id: Text, profile: Profile, is_archived: Bool }
+pub Listing is fields.Fields
+
+fn Listing.new(id: Str, saved: Organization) -> Listing {
+  Listing { id, profile: saved.profile, is_archived: saved.is_archived }
+}
 
 export query list(staff: Staff, db: State) -> List<Listing> {
-  var listings =
-    access.organizations(db, staff).map(((id, saved)) => Listing { id, profile: saved.profile })
+  var listings = access.organizations(db, staff).map(((id, saved)) => Listing(id, saved))
   text_order.sort_by(edit listings, listing => listing.profile.name)
   listings
 }
@@ -24,6 +29,21 @@ export mutation add(_: Staff, edit db: State, edit tx: Tx, profile: Profile) -> 
   id
 }
 
+export mutation update(_: Staff, edit db: State, id: Text, change: Edit<Profile>) -> Profile {
+  var saved = db.organizations.get(id) else fail calls.not_found()
+  saved.profile = change.over(saved.profile)
+  check_name_is_free(db, id, saved.profile.name)
+  db.organizations.put(id, saved)
+  saved.profile
+}
+
+export mutation set_archived(_: Staff, edit db: State, seen: Seen<Listing>, is_archived: Bool) {
+  id = seen.value.id
+  saved = db.organizations.get(id) else fail calls.not_found()
+  seen.check_unchanged(Listing(id, saved))
+  db.organizations.put(id, Organization { ..saved, is_archived })
+}
+
 // With two entries for one organization, a member could declare a tie to one and be cleared for the
 // other.
 fn check_name_is_free(db: State, id: Str, name: Str) {
@@ -31,7 +51,8 @@ fn check_name_is_free(db: State, id: Str, name: Str) {
   for row in db.organizations.all() {
     other = row.value()
     if row.key() == id or name_key(other.profile.name) != wanted { continue }
-    fail calls.invalid("{other.profile.name} is already on the list.", field: "name")
+    place = if other.is_archived { "in the archive. Restore it instead" } else { "on the list" }
+    fail calls.invalid("{other.profile.name} is already {place}.", field: "name")
   }
 }
 

@@ -3,15 +3,56 @@ import server/scenarios
 import ./account { secretary }
 import ./main { play }
 
+// Puts an organization on the list, and returns its id.
+pub fn listed(name: Str) -> Text { secretary().send(Server.organizations.add(Profile { name })) }
+
+pub fn listing_of(name: Str) -> Listing {
+  listings = secretary().send(Server.organizations.list())
+  listings.first_where(it => it.profile.name == name) else panic("not listed")
+}
+
+pub fn archive(name: Str) {
+  secretary().send(Server.organizations.set_archived(Seen.of(listing_of(name)), true))
+}
+
+pub fn rename(name: Str, new_name: Str) {
+  Listing { id, profile, .. } = listing_of(name)
+  _ = secretary()
+    .send(Server.organizations.update(id, Edit.of(profile, Profile { ..profile, name: new_name })))
+}
+
 test "organizations are listed by name, and none is listed twice" with scenarios, test_tabs {
   play(() => {
     tab = secretary().open_tab("/")
     for name in ["Oak Bank", "alder Print", " oak  BANK"] {
+      tab.click("Add organization")
       tab.type("Name", name)
       tab.click("Add")
     }
 
     expect tab.is_visible("Oak Bank is already on the list.")
-    expect tab.texts(css("li")) == ["alder Print", "Oak Bank"]
+    tab.click("Cancel")
+    expect tab.texts(css("td strong")) == ["alder Print", "Oak Bank"]
+    expect rename("alder Print", "Oak bank") fails e and e.message.contains("already on the list")
+  })
+}
+
+test "an organization is renamed with a warning, archived and restored" with scenarios, test_tabs {
+  play(() => {
+    _ = (listed("Bank"), listed("Printer"))
+    tab = secretary().open_tab("/")
+    tab.click("Actions for Bank")
+    tab.click("Edit")
+    tab.type("Name", "Oak Bank")
+    expect tab.has_text(css(".alert"), "they'll all be asked again")
+    tab.click("Save")
+
+    tab.click("Actions for Oak Bank")
+    tab.click("Archive")
+    expect tab.is_visible("Each member is asked about 1 organization.")
+    expect listed("Oak Bank") fails e and e.message.contains("Restore it instead")
+    tab.click("Actions for Oak Bank")
+    tab.click("Restore")
+    expect tab.is_visible("Each member is asked about 2 organizations.")
   })
 }

@@ -39,7 +39,7 @@ view AccountTable(accounts: List<Account>, own_id: Str) {
     column("email", "Email"),
     data_table.actions_column("Actions"),
   ]
-  live table = data_table.table(accounts, account => account.id, @columns, is_paged: false)
+  live table = data_table.table(accounts, account => account.id, @columns)
 
   <data_table.Table table={@table} label="People">
     view cell(account, field) {
@@ -51,6 +51,7 @@ view AccountTable(accounts: List<Account>, own_id: Str) {
       }
     }
   </data_table.Table>
+  if @table.page_count > 1 { <data_table.Footer table={@table}/> }
 }
 
 view NameCell(account: Account) {
