@@ -35,7 +35,7 @@ fn set_up_users(name: Str) -> Customer {
   Customer {
     people: [member],
     staff: [copy office],
-    staff_only: ["/_calls/people/*", "/_calls/organizations/*"],
+    staff_only: ["/_calls/bylaws/*", "/_calls/people/*", "/_calls/organizations/*"],
     refused: [(signed_out, "/_calls/account/me")],
     leavers: [(leaver, office.new_call(leaving("left-{name}")))],
   }

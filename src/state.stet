@@ -1,5 +1,6 @@
 // What the server saves, and the rules that it follows. Rows are held in memory, and each change is
 // synced to a log on disk before the reply is sent.
+import time
 import server/members
 import server/saved_state
 import server/store
@@ -12,6 +13,8 @@ pub type Name = Text
 
 pub type Note = Text where it.char_count() <= 500, "Keep this to 500 characters."
 
+pub type Headcount = Int where it >= 1, "Enter a whole number, 1 or more."
+
 // Everyone with an account has a seat on the board, except for a secretary who only keeps its
 // books.
 pub data Person { name: Name, has_seat: Bool, has_left: Bool = false }
@@ -22,6 +25,8 @@ pub data Profile { name: Name, dealing: Dealing = :supplier, note: Note = "" }
 pub data Organization { profile: Profile, is_archived: Bool = false }
 
 pub type State {
+  pub quorum: Headcount = 3,
+  pub first_month: time.Month = 1,                                     // of the board's year
   pub people: store.Table<Text, Person> = store.Table(),               // by account id
   pub organizations: store.Table<Text, Organization> = store.Table(),  // by id
 }
@@ -48,12 +53,13 @@ pub State is saved_state.Stored {
   // `proved require` also has `stet prove` show that no mutation can break its rule.
   fn rules(before: State, after: State, edit tx: saved_state.Tx) {
     // A new table won't compile until it's listed here.
-    State { people, organizations } = after
+    State { quorum, first_month, people, organizations } = after
 
-    are_lists_unchanged = people.all_changes(before.people, (_, _, _) => false)
+    are_lists_unchanged = (quorum, first_month) == (before.quorum, before.first_month)
+      and people.all_changes(before.people, (_, _, _) => false)
       and organizations.all_changes(before.organizations, (_, _, _) => false)
     kept_lists = tx.keeps_rule(
-      "only a secretary changes the board's lists",
+      "only a secretary changes the board's lists and rules",
       are_lists_unchanged or roles.is_secretary(tx.role),
     )
     proved require kept_lists

@@ -1,6 +1,8 @@
 // The forms of the Board screen.
 import editing { Draft }
+import locale
 import ../../share/terms { Position }
+import ../../src/bylaws { Bylaws }
 import ../../src/people { Account }
 import ./parts { Field, FormButtons, FormDialog }
 
@@ -59,3 +61,39 @@ view PositionOptions() {
 }
 
 const secretary_warning = "A secretary reads every declaration, and can remove any other secretary."
+
+pub view BylawsDialog(rules: Bylaws, on.close) {
+  var draft = Draft.of(rules)
+
+  <FormDialog title="The board's rules" on.close={on.close()}>
+    <form
+      edits={edit @draft}
+      key={1}
+      on.submit={
+        await Server.bylaws.update(form)
+        on.close()
+      }
+    >
+      <Field
+        label="Quorum"
+        hint="How many members with no tie have to be in the room for a decision."
+        inputmode="numeric"
+        value={edit @draft.quorum}
+        required
+        autofocus
+      />
+      <label>
+        "The board's year begins in"
+        <select value={edit @draft.first_month}>
+          for month in 1..=12 {
+            <option value="{month}">{locale.month_name(month)}</option>
+          }
+        </select>
+      </label>
+      <p class="muted">
+        "A change applies at once to every meeting that isn't recorded yet. Moving the year can mean that members are asked again."
+      </p>
+      <FormButtons label="Save" on.cancel={on.close()}/>
+    </form>
+  </FormDialog>
+}

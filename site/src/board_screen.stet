@@ -1,13 +1,16 @@
-// The secretary's list of who is on the board.
+// The secretary's list of who is on the board, and the board's rules.
 import avatar { Avatar }
 import calls
 import icons { Icon }
+import locale
 import extra/data_table { column }
 import widgets/dialog
 import widgets/menus { MenuItem }
 import widgets/toasts
+import ../../share/years
+import ../../src/bylaws { Bylaws }
 import ../../src/people { Account }
-import ./board_forms { AppointmentDialog, InviteDialog }
+import ./board_forms { AppointmentDialog, BylawsDialog, InviteDialog }
 import ./layout { Shell }
 import ./parts { ActionsMenu }
 import ../../src/account
@@ -15,6 +18,7 @@ import ../../src/account
 view BoardScreen() at "/board" in Shell {
   live accounts = await Server.people.list()
   live me = await Server.account.me()
+  live rules = await Server.bylaws.current()
   live seats = @accounts.count(it => it.appointment.position.has_seat and not it.has_left)
   var is_inviting = false
 
@@ -29,7 +33,35 @@ view BoardScreen() at "/board" in Shell {
     </button>
   </header>
   <AccountTable accounts={@accounts} own_id={@me.id}/>
+  <Rules rules={@rules} seats={@seats}/>
   if @is_inviting { <InviteDialog on.close={@is_inviting = false}/> }
+}
+
+view Rules(rules: Bylaws, seats: Int) {
+  var is_editing = false
+
+  <section>
+    <header>
+      <h2>"The board's rules"</h2>
+      <button on.click={@is_editing = true}>"Change the rules"</button>
+    </header>
+    <dl class="stats">
+      <div><dt>"A decision needs"</dt><dd>{rules.quorum.with_noun("member", "members")}</dd></div>
+      <div><dt>"The year begins in"</dt><dd>{locale.month_name(rules.first_month)}</dd></div>
+      <div>
+        <dt>"Members declare afresh each"</dt>
+        <dd>{locale.month_name(years.opening_month(rules.first_month))}</dd>
+      </div>
+    </dl>
+    if seats < rules.quorum {
+      <p class="alert warning">
+        "The board is smaller than its quorum, so no item can be cleared yet."
+      </p>
+    }
+  </section>
+  if @is_editing {
+    <BylawsDialog rules={rules} on.close={@is_editing = false}/>
+  }
 }
 
 view AccountTable(accounts: List<Account>, own_id: Str) {

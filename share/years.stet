@@ -1,0 +1,37 @@
+// The board's years, which may begin in any month. One is numbered by the calendar year that it
+// begins in.
+import time { Date, Month }
+
+pub fn year_of(day: Date, first_month: Month) -> Int {
+  if day.month >= first_month { day.year } else { day.year - 1 }
+}
+
+// The year that members are declaring for on this day. Each year's form opens a month early, so
+// that the year's first meeting can be cleared in time.
+pub fn form_year(day: Date, first_month: Month) -> Int {
+  year = year_of(day, first_month)
+  if day.month == opening_month(first_month) { year + 1 } else { year }
+}
+
+pub fn opening_month(first_month: Month) -> Month {
+  if first_month == 1 { 12 } else { first_month - 1 }
+}
+
+// Whether an answer is recent enough for a meeting.
+pub fn covers(answered: Date, meeting: Date, first_month: Month) -> Bool {
+  // However the year is set, no meeting relies on an answer from over twelve calendar months ago.
+  claim if result { months_between(answered, meeting) <= 12 }
+
+  // Answering in the month of the meeting, or the one before, is always enough.
+  claim if months_between(answered, meeting) <= 1 { result }
+
+  form_year(answered, first_month) >= year_of(meeting, first_month)
+}
+
+spec fn months_between(earlier: Date, later: Date) -> Int {
+  (later.year - earlier.year) * 12 + later.month - earlier.month
+}
+
+pub fn label(year: Int, first_month: Month) -> Text {
+  if first_month == 1 { "{year}" } else { "{year}–{((year + 1) % 100).zero_pad(2)}" }
+}
