@@ -2,8 +2,7 @@
 // `User` refuses everyone but a secretary. Who sits on the board is a separate matter, which is
 // kept in `State.people`, since a secretary may or may not.
 
-// The gap is for roles that are added later, since a saved rank can't change its meaning.
 pub const member_rank = 0
-pub const secretary_rank = 5
+pub const secretary_rank = 1
 
 pub fn is_secretary(rank: Int) -> Bool { rank >= secretary_rank }
