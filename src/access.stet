@@ -1,8 +1,51 @@
 // Who may see and do what. Queries get their rows from these functions, and don't test the user
-// themselves.
-import server/backend { Staff }
-import ./state { Organization, State }
+// themselves. A function that takes `Staff` is only for a secretary.
+import calls
+import server/backend { Staff, User }
+import server/private_rows { Private }
+import ./roles
+import ./state { Answer, Organization, State, Tie }
 
 pub fn organizations(db: State, _staff: Staff) -> List<(Text, Organization)> {
   db.organizations.all().to_list()
+}
+
+// ## Declarations
+
+// Leave to read one member's declaration. Only `declaration_of` gives it.
+pub check DeclarationPass { pub readonly member_id: Text, reader: private_rows.Reader }
+
+pub fn declaration_of(db: State, user: User, member_id: Str) -> DeclarationPass {
+  claim succeeds
+    == (db.people.has(member_id) and (user.id == member_id or user.role >= roles.secretary_rank))
+  claim if succeeds {
+    result.member_id == member_id and result.reader.owner == member_id
+  }
+
+  if user.id != member_id and not roles.is_secretary(user.role) {
+    fail calls.forbidden("Only a secretary can read someone else's declaration.")
+  }
+
+  if not db.people.has(member_id) { fail calls.not_found("There's no such member.") }
+  DeclarationPass { member_id, reader: private_rows.read_as(member_id) }
+}
+
+// The member's latest answer about an organization.
+pub fn answer(db: State, pass: DeclarationPass, organization_id: Str) -> Answer? {
+  db.answers.get((pass.member_id, organization_id))
+}
+
+// Every answer that the member has given, newest first.
+pub fn history(db: State, pass: DeclarationPass) -> List<Answer> {
+  db.history.all().under(pass.member_id).reversed().values()
+}
+
+pub fn tie(pass: DeclarationPass, stored: Private<Tie>) -> Tie {
+  stored.read(pass.reader) else panic("a tie belongs to the member whose answer it's in")
+}
+
+pub fn check_may_declare(db: State, user_id: Str) {
+  if not db.is_on_board(user_id) {
+    fail calls.forbidden("Only members of the board make a declaration.")
+  }
 }

@@ -1,15 +1,19 @@
+import calls { Seen }
 import server/access_test { Customer }
 import server/scenarios { anonymous }
 import server/two_worlds
 import ./account { secretary }
+import ./declarations { has_no_tie, has_tie, question_about }
 import ./main { play }
+import ./organizations { listed }
+import ./questions { ShownTie }
 import ./people { Appointment, invited, leaving }
 
 // This fails if a user can see or change what's another's, or use what's only for a secretary. It
 // finds each export by itself.
 test "each route keeps users apart" with scenarios {
   set_time_limit(5m)
-  access_test.run(play, set_up_users, [:shared("/_calls/reset/*")])
+  access_test.run(play_with_lists, set_up_users, [:shared("/_calls/reset/*")])
 }
 
 // The test above lets a `:shared` route send anything. These play a scene twice, changing only a
@@ -27,11 +31,40 @@ test "only a secretary can tell what a member's email address is" with scenarios
   })
 }
 
+test "no other member can tell what a tie is" with scenarios {
+  set_time_limit(5m)
+  two_worlds.run(play, worlds => {
+    (ann, bo, _) = (invited("Ann"), invited("Bo"), listed("Bank"))
+    seen = Seen.of(question_about(ann, "Bank"))
+    _ = worlds.secretly_either(
+      owner: ann,
+      outsiders: [bo, anonymous()],
+      () => ann.post_call(Server.declarations.declare_tie(seen, ShownTie {
+        kind: :job,
+        details: "Teller",
+      })),
+      () => ann.post_call(Server.declarations.declare_tie(seen, ShownTie {
+        kind: :money,
+        details: "A mortgage",
+      })),
+    )
+  })
+}
+
+fn play_with_lists(scene: fn()) {
+  play(() => {
+    _ = (listed("Bank"), listed("Cafe"))
+    scene()
+  })
+}
+
 // This is called for each of two members, on one server.
 fn set_up_users(name: Str) -> Customer {
   (member, signed_out, office) = (invited(name), invited("old-{name}"), secretary())
   expect signed_out.post("/_calls/sign_out", "").status() == 204
   leaver = invited("left-{name}", :secretary_and_member)
+  has_tie(member, "Bank", "The sister of {name} works there.")
+  has_no_tie(member, ["Cafe"])
   Customer {
     people: [member],
     staff: [copy office],

@@ -4,6 +4,7 @@ import server/http
 import ./account
 import ./account_mail
 import ./bylaws
+import ./declarations
 import ./organizations
 import ./people
 import ./reset
@@ -20,6 +21,7 @@ pub fn config() -> http.Config {
 pub fn add(edit router: backend.Router) {
   account.add_routes(edit router)
   bylaws.add_routes(edit router)
+  declarations.add_routes(edit router)
   organizations.add_routes(edit router)
   people.add_routes(edit router)
   reset.add_routes(edit router)

@@ -2,9 +2,10 @@
 // synced to a log on disk before the reply is sent.
 import time
 import server/members
+import server/private_rows { Private }
 import server/saved_state
 import server/store
-import ../share/terms { Dealing }
+import ../share/terms { Dealing, TieKind }
 import ./roles
 
 // A form shows the message that follows each `where`.
@@ -24,11 +25,20 @@ pub data Profile { name: Name, dealing: Dealing = :supplier, note: Note = "" }
 
 pub data Organization { profile: Profile, is_archived: Bool = false }
 
+pub data Tie { kind: TieKind, details: Note }
+
+// What a member said about an organization. If `tie` is none, they declared that they have no tie,
+// and a member who has said nothing has no Answer at all. It keeps the name that they were shown,
+// so that renaming an organization can't put words in their mouth.
+pub data Answer { id: Text, organization_name: Text, tie: Private<Tie>?, given_at: Moment }
+
 pub type State {
   pub quorum: Headcount = 3,
   pub first_month: time.Month = 1,                                     // of the board's year
   pub people: store.Table<Text, Person> = store.Table(),               // by account id
   pub organizations: store.Table<Text, Organization> = store.Table(),  // by id
+  pub answers: store.Table<(Text, Text), Answer> = store.Table(),      // by member and organization
+  pub history: store.Table<(Text, Text), Answer> = store.Table(),      // by member and answer id
 }
 
 pub State is store.Tables
@@ -53,7 +63,7 @@ pub State is saved_state.Stored {
   // `proved require` also has `stet prove` show that no mutation can break its rule.
   fn rules(before: State, after: State, edit tx: saved_state.Tx) {
     // A new table won't compile until it's listed here.
-    State { quorum, first_month, people, organizations } = after
+    State { quorum, first_month, people, organizations, answers, history } = after
 
     are_lists_unchanged = (quorum, first_month) == (before.quorum, before.first_month)
       and people.all_changes(before.people, (_, _, _) => false)
@@ -63,6 +73,31 @@ pub State is saved_state.Stored {
       are_lists_unchanged or roles.is_secretary(tx.role),
     )
     proved require kept_lists
+
+    are_own = answers.all_changes(before.answers, (key, _, answer) => {
+      key.0 == tx.user_id and before.is_on_board(key.0) and (answer?.tie?.owner else key.0) == key.0
+    }) and history.all_changes(before.history, (key, _, _) => key.0 == tx.user_id)
+
+    kept_own = tx.keeps_rule("only a member makes or changes their declaration", are_own)
+    proved require kept_own
+
+    are_stamped = answers.all_changes(before.answers, (key, _, new_answer) => {
+      new_answer is some(answer)
+        and answer.given_at == tx.now
+        and organizations.get(key.1)?.profile.name == answer.organization_name
+    })
+
+    kept_stamps =
+      tx.keeps_rule("an answer has its true date and its organization's name", are_stamped)
+    proved require kept_stamps
+
+    are_on_record = history.all_old_rows(before.history, _ => false)
+      and answers.all_changes(before.answers, (key, _, new_answer) => {
+        new_answer is some(answer) and history.get((key.0, answer.id)) == answer
+      })
+
+    kept_history = tx.keeps_rule("every answer stays in its member's history", are_on_record)
+    proved require kept_history
   }
 }
 

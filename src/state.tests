@@ -1,10 +1,34 @@
 // These tests break each rule in `State.rules` on purpose. The mutations never do, so nothing else
-// would notice if a rule were weakened or removed. The same works for a rule that you add.
+// would notice if a rule were weakened or removed.
 
-// Returns whether the rules let `user_id` make this edit.
+const now = Moment.epoch() + 1h
+
+// Ann and Bo are on the board, Cy has left it, and Sam has no seat. Ann has answered about the
+// bank.
+fn sample_state() -> State {
+  var db = State {}
+  for id in ["ann", "bo", "cy", "sam"] {
+    db.people.put(id, Person { name: "Someone", has_seat: id != "sam", has_left: id == "cy" })
+  }
+
+  db.organizations.put("bank", Organization { profile: Profile { name: "Bank" } })
+  force_answer(edit db, "ann", Answer { ..no_tie(), id: "old", given_at: Moment.epoch() })
+  db
+}
+
+fn no_tie() -> Answer {
+  Answer { id: "new", organization_name: "Bank", tie: none, given_at: now }
+}
+
+// Saves an answer without any of the mutations' checks.
+fn force_answer(edit db: State, member_id: Str, answer: Answer) {
+  db.answers.put((member_id, "bank"), answer)
+  db.history.put((member_id, answer.id), answer)
+}
+
 fn is_allowed(user_id: Str, role: Int = 0, make_edit: fn(edit State)) -> Bool {
-  before = State {}
-  var after = copy before, tx = saved_state.fake_tx(user_id, Moment.epoch(), role)
+  before = sample_state()
+  var after = copy before, tx = saved_state.fake_tx(user_id, now, role)
   make_edit(edit after)
   saved_state.run_rules(before, after, edit tx)
   tx.broken_rule is none  // It's an Error, whose text() is the rule's message, or else its name.
@@ -15,8 +39,38 @@ test "only a secretary changes the board's lists and rules" {
   may = rank == roles.secretary_rank
   expect is_allowed("bo", rank, db => { db.quorum = 1 }) == may
   expect is_allowed("bo", rank, db => { db.first_month = 4 }) == may
-  bank = Organization { profile: Profile { name: "Bank" } }
+  bank = Organization { profile: Profile { name: "Oak Bank" } }
   expect is_allowed("bo", rank, db => db.organizations.put("bank", bank)) == may
   expect is_allowed("bo", rank, db => db.people.put("bo", Person { name: "Bob", has_seat: true }))
     == may
+}
+
+test "only a member makes or changes their declaration" {
+  expect is_allowed("ann", db => force_answer(edit db, "ann", no_tie()))
+  expect not is_allowed("bo", db => force_answer(edit db, "ann", no_tie()))
+  expect not is_allowed("cy", db => force_answer(edit db, "cy", no_tie()))
+  expect not is_allowed("bo", db => db.history.put(("ann", "new"), no_tie()))
+  for id in ["ann", "bo", "sam"] {
+    expect not is_allowed("sam", roles.secretary_rank, db => force_answer(edit db, id, no_tie()))
+  }
+
+  bos_tie = Answer { ..no_tie(), tie: Private("bo", Tie { kind: :job, details: "" }) }
+  expect is_allowed("bo", db => force_answer(edit db, "bo", bos_tie))
+  expect not is_allowed("ann", db => force_answer(edit db, "ann", bos_tie))
+}
+
+test "an answer has its true date and its organization's name" {
+  wrong = each(
+    Answer { ..no_tie(), given_at: now - 1s },
+    Answer { ..no_tie(), given_at: now + 1s },
+    Answer { ..no_tie(), organization_name: "Cafe" },
+  )
+  expect not is_allowed("ann", db => force_answer(edit db, "ann", wrong))
+}
+
+test "every answer stays in its member's history" {
+  expect not is_allowed("ann", db => db.answers.put(("ann", "bank"), no_tie()))
+  expect not is_allowed("ann", db => db.answers.remove(("ann", "bank")))
+  expect not is_allowed("ann", db => db.history.remove(("ann", "old")))
+  expect not is_allowed("ann", db => force_answer(edit db, "ann", Answer { ..no_tie(), id: "old" }))
 }

@@ -1,0 +1,87 @@
+// A member's yearly declaration. No mutation here takes a member's id, so each can only answer for
+// themselves.
+import calls { Seen }
+import server/backend { Now, Tx, User }
+import server/private_rows { Private }
+import ./access
+import ./questions { Question, ShownAnswer, ShownTie }
+import ./state { Answer, State, Tie }
+
+pub data Declaration {
+  member_name: Text,
+  year: Text,
+  questions: List<Question>,
+  history: List<ShownAnswer>,
+}
+
+export query mine(user: User, db: State, now: Now) -> Declaration {
+  access.check_may_declare(db, user.id)
+  Declaration(db, access.declaration_of(db, user, user.id), now)
+}
+
+fn Declaration.new(db: State, pass: access.DeclarationPass, now: Moment) -> Declaration {
+  Declaration {
+    member_name: db.name_of(pass.member_id),
+    year: questions.year_label(db, now),
+    questions: questions.all_for(db, pass, now),
+    history: access.history(db, pass).map(answer => questions.shown(pass, answer)),
+  }
+}
+
+export mutation declare_tie(
+  user: User,
+  edit db: State,
+  edit tx: Tx,
+  seen: Seen<Question>,
+  tie: ShownTie,
+) {
+  id = seen.value.organization_id
+  seen.check_unchanged(own_question(db, user, id, tx.now))
+  if tie.kind is :other and tie.details.is_blank() {
+    fail calls.invalid("Say what the tie is.", field: "details")
+  }
+
+  save_answer(edit db, edit tx, id, Tie { kind: tie.kind, details: tie.details })
+}
+
+// This answers just the questions that were shown, so "no tie to any of these" never covers an
+// organization that was added meanwhile, or undoes a tie that was declared on another device.
+export mutation declare_no_tie(
+  user: User,
+  edit db: State,
+  edit tx: Tx,
+  seen: Seen<List<Question>>,
+) {
+  ids = seen.value.map(question => question.organization_id)
+  if Set.of(ids).size != ids.size { fail calls.invalid("Answer each question once.") }
+  seen.check_unchanged(ids.map(id => own_question(db, user, id, tx.now)))
+  for id in ids { save_answer(edit db, edit tx, id, none) }
+}
+
+fn own_question(db: State, user: User, organization_id: Str, now: Moment) -> Question {
+  access.check_may_declare(db, user.id)
+  pass = access.declaration_of(db, user, user.id)
+  questions.about(db, pass, organization_id, asked_about(db, organization_id), now)
+}
+
+fn asked_about(db: State, organization_id: Str) -> state.Organization {
+  organization = db.organizations.get(organization_id) else fail calls.not_found()
+  if organization.is_archived {
+    fail calls.invalid("{organization.profile.name} has been taken off the form.")
+  }
+
+  organization
+}
+
+fn save_answer(edit db: State, edit tx: Tx, organization_id: Str, tie: Tie?) {
+  access.check_may_declare(db, tx.user_id)
+  answer = Answer {
+    id: tx.new_id(),
+    organization_name: asked_about(db, organization_id).profile.name,
+    tie: tie.map(it => Private(tx.user_id, it)),
+    given_at: tx.now,
+  }
+
+  db.history.insert((tx.user_id, answer.id), answer)
+  db.answers.put((tx.user_id, organization_id), answer)
+}

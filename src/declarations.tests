@@ -1,0 +1,96 @@
+import server/scenarios { TestClient, wait }
+import ./account { secretary, signed_in }
+import ./bylaws { Bylaws, set_bylaws }
+import ./main { play }
+import ./organizations { archive, listed, rename }
+import ./people { invited }
+import ./questions { Status }
+
+with scenarios
+
+pub fn question_about(member: TestClient, name: Str) -> Question {
+  asked = member.send(Server.declarations.mine()).questions
+  asked.first_where(it => it.profile.name == name) else panic("not on the form")
+}
+
+pub fn has_no_tie(member: TestClient, names: [Str]) {
+  asked = names.map(name => question_about(member, name))
+  member.send(Server.declarations.declare_no_tie(Seen.of(asked)))
+}
+
+pub fn has_tie(member: TestClient, name: Str, details: Str = "") {
+  tie = ShownTie { kind: :relative, details }
+  member.send(Server.declarations.declare_tie(Seen.of(question_about(member, name)), tie))
+}
+
+fn statuses(member: TestClient) -> List<Status> {
+  member.send(Server.declarations.mine()).questions.map(it => it.status)
+}
+
+test "an organization that's added or renamed after someone answered is unanswered for them" {
+  play(() => {
+    (ann, _, _) = (invited("Ann"), listed("Bank"), listed("Cafe"))
+    has_no_tie(ann, ["Bank", "Cafe"])
+    _ = listed("Dairy")
+    rename("Cafe", "Caterer")
+    expect statuses(ann) == [:answered, :renamed, :never_answered]
+  })
+}
+
+test "a form that was open while an organization was added doesn't answer for it" {
+  play(() => {
+    (ann, _) = (invited("Ann"), listed("Bank"))
+    shown = ann.send(Server.declarations.mine()).questions
+    _ = listed("Cafe")
+    ann.send(Server.declarations.declare_no_tie(Seen.of(shown)))
+    expect statuses(ann) == [:answered, :never_answered]
+  })
+}
+
+test "a form that's out of date can't undo a newer tie, or answer about a new name" {
+  play(() => {
+    (ann, _, _) = (invited("Ann"), listed("Bank"), listed("Cafe"))
+    shown = ann.send(Server.declarations.mine()).questions
+    if each(true, false) { has_tie(ann, "Cafe") } else { rename("Cafe", "Casino") }
+    expect ann.send(Server.declarations.declare_no_tie(Seen.of(shown))) fails e
+      and e.code == "changed_elsewhere"
+    expect question_about(ann, "Bank").status is :never_answered
+  })
+}
+
+test "an archived organization leaves the form, and can't be answered about" {
+  play(() => {
+    (ann, _) = (invited("Ann"), listed("Bank"))
+    shown = ann.send(Server.declarations.mine()).questions
+    archive("Bank")
+    expect statuses(ann).is_empty()
+    expect ann.send(Server.declarations.declare_no_tie(Seen.of(shown))) fails e
+      and e.message == "Bank has been taken off the form."
+  })
+}
+
+test "sending someone else's form never answers for them" {
+  play(() => {
+    (ann, bo, _) = (invited("Ann"), invited("Bo", :secretary_and_member), listed("Bank"))
+    anns_form =
+      Server.declarations.declare_no_tie(Seen.of(ann.send(Server.declarations.mine()).questions))
+    expect secretary().send(anns_form) fails e
+      and e.message == "Only members of the board make a declaration."
+    bo.send(anns_form)
+    expect statuses(ann) == [:never_answered] and statuses(bo) == [:answered]
+  })
+}
+
+test "everyone is asked again when the next year's form opens" {
+  play(() => {
+    set_bylaws(Bylaws { quorum: 3, first_month: 5 })
+    (ann, _) = (invited("Ann"), listed("Bank"))
+    has_no_tie(ann, ["Bank"])
+
+    wait(24h * 30)  // A scene starts on March 1, so this is March 31.
+    expect statuses(signed_in("Ann")) == [:answered]
+    wait(24h)
+    expect statuses(signed_in("Ann")) == [:from_earlier_year]
+    expect signed_in("Ann").send(Server.declarations.mine()).year == "2027–28"
+  })
+}

@@ -1,0 +1,71 @@
+// A member's form has a question for each organization that isn't archived.
+import time
+import extra/text_order
+import ../share/terms { TieKind }
+import ../share/years
+import ./access { DeclarationPass }
+import ./state { Answer, Note, Organization, Profile, State }
+
+pub data ShownTie { kind: TieKind, details: Note = "" }
+
+// `tie` is none if the member declared that they have no tie.
+pub data ShownAnswer { key id: Text, organization_name: Text, tie: ShownTie?, given_at: Moment }
+
+// All but the first are reasons for asking.
+pub type Status = answered | never_answered | renamed | from_earlier_year
+
+pub data Question {
+  key organization_id: Text,
+  profile: Profile,
+  status: Status,
+  latest: ShownAnswer?,
+}
+
+pub fn all_for(db: State, pass: DeclarationPass, now: Moment) -> List<Question> {
+  var questions = on_form(db).map(((id, organization)) => about(db, pass, id, organization, now))
+  text_order.sort_by(edit questions, question => question.profile.name)
+  questions
+}
+
+fn on_form(db: State) -> List<(Text, Organization)> {
+  db.organizations.all().to_list().filter(((_, organization)) => not organization.is_archived)
+}
+
+pub fn about(
+  db: State,
+  pass: DeclarationPass,
+  organization_id: Str,
+  organization: Organization,
+  now: Moment,
+) -> Question {
+  latest = access.answer(db, pass, organization_id)
+  Question {
+    organization_id,
+    profile: organization.profile,
+    status: status_of(db, latest, organization.profile.name, now),
+    latest: latest.map(answer => shown(pass, answer)),
+  }
+}
+
+fn status_of(db: State, latest: Answer?, name: Str, now: Moment) -> Status {
+  answer = latest else return :never_answered
+  if answer.organization_name != name { return :renamed }
+  if form_year(db, answer.given_at) < form_year(db, now) { :from_earlier_year } else { :answered }
+}
+
+fn form_year(db: State, at: Moment) -> Int { years.form_year(time.date(at), db.first_month) }
+
+// The name of the year that members are declaring for.
+pub fn year_label(db: State, now: Moment) -> Text {
+  years.label(form_year(db, now), db.first_month)
+}
+
+pub fn shown(pass: DeclarationPass, answer: Answer) -> ShownAnswer {
+  tie = answer.tie.map(stored => access.tie(pass, stored))
+  ShownAnswer {
+    id: answer.id,
+    organization_name: answer.organization_name,
+    tie: tie.map(it => ShownTie { kind: it.kind, details: it.details }),
+    given_at: answer.given_at,
+  }
+}
