@@ -6,6 +6,11 @@
 :root {
   --font-heading: "Iowan Old Style", "Palatino Linotype", Palatino, Charter, Georgia, serif;
   --font-size: 15px;
+
+  /* Each of these means the same on every screen. */
+  --stays: light-dark(#1d7048, #6fcf9b);
+  --leaves: light-dark(#b0302b, #f4938c);
+  --to-ask: light-dark(#8f5d00, #e9bb5c);
 }
 
 h1 { font-size: 1.9rem }
@@ -35,6 +40,21 @@ h1 { font-size: 1.9rem }
 /* A dialog may be drawn in a table's cell, and would inherit its alignment. */
 .form-dialog { width: 32rem; text-align: start; white-space: normal; font-weight: normal }
 .form-dialog > h2 { margin-bottom: 1rem }
+
+/* A declaration */
+.progress { display: grid; gap: .4rem }
+.progress p { font-weight: 600 }
+.progress progress { width: 100% }
+
+.questions { padding: 0; border: 1px solid var(--border); border-radius: var(--radius); background: var(--card); list-style: none }
+.questions > li { display: flex; flex-wrap: wrap; align-items: center; gap: .6rem 1.5rem; padding: .85rem 1.1rem }
+.questions > li + li { border-top: 1px solid var(--border) }
+.questions > li > :first-child { flex: 1 1 16rem; overflow-wrap: anywhere }
+.questions h3 { font-size: 1.1rem }
+.questions h3 ~ p { font-size: .875rem }
+.answer { color: var(--stays) }
+.answer.has-tie { color: var(--leaves) }
+.due .answer { color: var(--to-ask) }
 
 @media print {
   .no-print { display: none !important }

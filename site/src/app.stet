@@ -4,6 +4,7 @@ import calls { CallError }
 import site
 import ./layout { Lobby }
 import ./account_screen
+import ./declaration_screen
 import ./organizations_screen
 import ./board_screen
 import ./reset_screens

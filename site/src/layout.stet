@@ -44,6 +44,14 @@ pub view Shell(children: view()) in Layout {
     <header>
       <a class="brand" href="/"><Icon name={icons.scale}/>"Board Interests"</a>
       <nav>
+        if @me.is_on_board {
+          <NavLink section="declaration" href="/declaration">
+            <Icon name={icons.file_pen_line}/>"Declaration"
+            if @me.unanswered > 0 {
+              <span class="badge warning" title="Still to answer">"{@me.unanswered}"</span>
+            }
+          </NavLink>
+        }
         if @me.is_secretary {
           <NavLink section="" href="/"><Icon name={icons.building_2}/>"Organizations"</NavLink>
           <NavLink section="board" href="/board"><Icon name={icons.users}/>"Board"</NavLink>

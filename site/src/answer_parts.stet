@@ -1,0 +1,46 @@
+// How answers are shown, both to their member and to a secretary.
+import locale
+import ../../src/questions { Question, ShownAnswer }
+
+pub fn describe(answer: ShownAnswer) -> Text {
+  tie = answer.tie else return "No tie"
+  if tie.details.is_blank() { tie.kind.label } else { "{tie.kind.label}: {tie.details}" }
+}
+
+fn status_text(question: Question) -> Text {
+  answer = question.latest else return "Not answered yet"
+  match question.status {
+    :renamed => "Answered when it was “{answer.organization_name}” · {describe(answer)}"
+    :from_earlier_year => "To renew from {locale.moment_date(answer.given_at)} · {describe(answer)}"
+    else => "Declared {locale.moment_date(answer.given_at)} · {describe(answer)}"
+  }
+}
+
+pub view QuestionText(question: Question) {
+  live profile = question.profile
+
+  <div>
+    <h3>{@profile.name}</h3>
+    <p class="muted">
+      {@profile.dealing.label}
+      if not @profile.note.is_blank() { " · {@profile.note}" }
+    </p>
+    <p class="answer" class.has-tie={question.latest?.tie is not none}>{status_text(question)}</p>
+  </div>
+}
+
+pub view History(answers: List<ShownAnswer>) {
+  if not answers.is_empty() {
+    <details class="history">
+      <summary>"History of answers"</summary>
+      <ul class="list">
+        for answer in answers {
+          <li>
+            <div>{answer.organization_name}<small>{describe(answer)}</small></div>
+            <small class="muted">{locale.date_time(answer.given_at)}</small>
+          </li>
+        }
+      </ul>
+    </details>
+  }
+}

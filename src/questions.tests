@@ -1,0 +1,107 @@
+// The yearly form, as a member uses it.
+import test_tabs { css }
+import server/scenarios { becomes_true, wait }
+import ./account { secretary, signed_in }
+import ./bylaws { Bylaws, set_bylaws }
+import ./declarations { has_no_tie, has_tie, question_about }
+import ./main { play }
+import ./organizations { listed }
+import ./people { invited }
+
+with scenarios, test_tabs
+
+test "a member declares one tie, and then no tie to the rest" {
+  play(() => {
+    for name in ["Dairy", "Bank", "Cafe"] { _ = listed(name) }
+    tab = invited("Ann").open_tab("/declaration")
+    expect tab.is_visible("Your 2027 declaration") and tab.is_visible("0 of 3 answered")
+
+    tab.click("I have a tie to Cafe")
+    tab.click("Other tie")
+    tab.click("Declare this tie")
+    expect tab.is_visible("Say what the tie is.")
+    tab.type("Details", "An old friend runs it")
+    tab.click("Declare this tie")
+    expect tab.is_visible("1 of 3 answered") and tab.texts(css("nav .badge")) == ["2"]
+
+    tab.click("No tie to the remaining 2")
+    expect tab.is_visible("I have no tie to Bank or Dairy.")
+    tab.click("I declare this")
+    expect tab.texts(css(".answer")) == [
+      "Declared Mar 1, 2027 · No tie",
+      "Declared Mar 1, 2027 · Other tie: An old friend runs it",
+      "Declared Mar 1, 2027 · No tie",
+    ]
+    expect tab.texts(css("[aria-pressed=true]")) == ["No tie", "I have a tie", "No tie"]
+    expect tab.has_text(css(".alert"), "Your declaration is complete.")
+  })
+}
+
+test "ending a tie is confirmed first, and both answers stay in the history" {
+  play(() => {
+    (ann, _) = (invited("Ann"), listed("Bank"))
+    has_tie(ann, "Bank", "My son")
+    tab = ann.open_tab("/declaration")
+    tab.click("No tie to Bank")
+    tab.click("Cancel")
+    expect question_about(ann, "Bank").latest?.tie is not none
+
+    tab.click("No tie to Bank")
+    tab.click("I have no tie")
+    tab.click("History of answers")
+    expect tab.texts(css(".history div small")) == ["No tie", "Relative: My son"]
+  })
+}
+
+test "renewing the rest in a new year leaves last year's tie to be confirmed by itself" {
+  play(() => {
+    set_bylaws(Bylaws { quorum: 3, first_month: 5 })
+    for name in ["Bank", "Cafe", "Dairy"] { _ = listed(name) }
+    ann = invited("Ann")
+    has_tie(ann, "Bank", "My son")
+    has_no_tie(ann, ["Cafe", "Dairy"])
+    wait(24h * 31)
+
+    tab = signed_in("Ann").open_tab("/declaration")
+    expect tab.is_visible("0 of 3 answered") and tab.count(css("[aria-pressed=true]")) == 0
+    tab.click("No tie to the remaining 2")
+    tab.click("I declare this")
+    expect tab.texts(css(".due .answer")) == ["To renew from Mar 1, 2027 · Relative: My son"]
+    tab.click("I have a tie to Bank")
+    tab.click("Declare this tie")
+    expect tab.is_visible("Declared Apr 1, 2027 · Relative: My son")
+  })
+}
+
+test "an organization that's added while a member is confirming the rest stays unanswered" {
+  play(() => {
+    (ann, _, _) = (invited("Ann"), listed("Bank"), listed("Cafe"))
+    tab = ann.open_tab("/declaration")
+    tab.click("No tie to the remaining 2")
+    _ = listed("Dairy")
+    expect becomes_true(15s, () => tab.count(css(".due")) == 3)
+    tab.click("I declare this")
+    expect question_about(ann, "Dairy").status is :never_answered
+  })
+}
+
+test "an answer is saved once, whatever the network does" {
+  play(() => {
+    (ann, _) = (invited("Ann"), listed("Bank"))
+    tab = ann.open_tab("/declaration")
+    tab.set_network(each(:lost_request(1), :lost_reply(1), :repeat(5s)))
+    tab.click("No tie to Bank")
+    wait(45s)
+    expect ann.send(Server.declarations.mine()).history.size == 1
+    expect tab.is_visible("Declared Mar 1, 2027 · No tie")
+  })
+}
+
+test "a secretary with no seat has no form" {
+  play(() => {
+    tab = secretary().open_tab("/board")
+    expect not tab.is_visible("Declaration")
+    tab.visit("/declaration")
+    expect tab.is_visible("Only members of the board make a declaration.")
+  })
+}
