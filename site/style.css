@@ -14,6 +14,9 @@
 }
 
 h1 { font-size: 1.9rem }
+h2 { font-family: var(--font-heading); font-size: 1.3rem }
+.alert { max-width: none }
+nav .badge { background: var(--to-ask); color: var(--background); font-weight: 600 }
 
 /* Signing in */
 .lobby { display: grid; grid-template-columns: 1fr 1fr; min-height: 100dvh }
@@ -36,6 +39,7 @@ h1 { font-size: 1.9rem }
 
 /* Parts that several screens use */
 .person { display: inline-flex; align-items: center; gap: .55rem; color: inherit; font-weight: 500; text-decoration: none }
+.person .avatar { width: 1.75rem; height: 1.75rem; font-size: .7rem }
 
 /* A dialog may be drawn in a table's cell, and would inherit its alignment. */
 .form-dialog { width: 32rem; text-align: start; white-space: normal; font-weight: normal }
@@ -43,7 +47,7 @@ h1 { font-size: 1.9rem }
 
 /* A declaration */
 .progress { display: grid; gap: .4rem }
-.progress p { font-weight: 600 }
+.progress p { margin: 0; font-weight: 600 }
 .progress progress { width: 100% }
 
 .questions { padding: 0; border: 1px solid var(--border); border-radius: var(--radius); background: var(--card); list-style: none }
@@ -51,7 +55,7 @@ h1 { font-size: 1.9rem }
 .questions > li + li { border-top: 1px solid var(--border) }
 .questions > li > :first-child { flex: 1 1 16rem; overflow-wrap: anywhere }
 .questions h3 { font-size: 1.1rem }
-.questions h3 ~ p { font-size: .875rem }
+.questions h3 ~ p { margin: .1rem 0 0; font-size: .875rem }
 .answer { color: var(--stays) }
 .answer.has-tie { color: var(--leaves) }
 .due .answer { color: var(--to-ask) }

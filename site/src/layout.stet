@@ -20,7 +20,9 @@ pub view Layout(children: view()) {
 }
 
 // Goes around the screens that need no account.
-pub view Lobby(children: view()) in Layout {
+pub view LobbyLayout(children: view()) in Layout { <Lobby>children()</Lobby> }
+
+pub view Lobby(children: view()) {
   <div class="lobby">
     <aside>
       <Icon name={icons.scale}/>

@@ -1,5 +1,4 @@
 .choices { display: flex; gap: .5rem }
-.choices svg { color: var(--muted-foreground) }
 .no-tie { --tone: var(--stays) }
 .tie { --tone: var(--leaves) }
 
@@ -9,6 +8,5 @@
   color: var(--tone);
 }
 
-.choices [aria-pressed=true] :global(svg) { stroke-width: 3 }
 .kinds { display: grid; gap: .6rem }
 .kinds small { display: block; font-weight: normal }

@@ -37,7 +37,8 @@ pub view QuestionRow(question: Question) {
         aria-pressed={@is_answered and not @has_tie}
         on.click={declare_no_tie()}
       >
-        <Icon name={icons.check}/>"No tie"
+        <Icon name={if @is_answered and not @has_tie { icons.circle_check } else { icons.circle }}/>
+        "No tie"
       </button>
       <button
         class="tie"
@@ -45,7 +46,8 @@ pub view QuestionRow(question: Question) {
         aria-pressed={@is_answered and @has_tie}
         on.click={@is_describing = true}
       >
-        <Icon name={icons.link}/>"I have a tie"
+        <Icon name={if @is_answered and @has_tie { icons.circle_check } else { icons.circle }}/>
+        "I have a tie"
       </button>
     </div>
     if @is_describing {
@@ -84,7 +86,7 @@ view TieFields(earlier: ShownTie?) {
   <div>
     <label>"Details" <textarea name="details" value={earlier?.details else ""}></textarea></label>
     <small class="muted">
-      "Only you and a secretary can read this. If you have several ties, list them all."
+      "Only you and a secretary can read this. List every tie, if there are several."
     </small>
   </div>
 }

@@ -1,10 +1,10 @@
 // A form that asks for a link by email, and the form that a reset link or an invitation opens.
 import router
 import ../../src/reset
-import ./layout { Lobby }
+import ./layout { LobbyLayout }
 import ./parts { Field }
 
-view ForgotPassword() at "/forgot-password" in Lobby {
+view ForgotPassword() at "/forgot-password" in LobbyLayout {
   var is_sent = false
 
   <title>"Forgot your password?"</title>
@@ -29,7 +29,7 @@ view ForgotPassword() at "/forgot-password" in Lobby {
 }
 
 // The mailed link is /reset#CODE. Opening a second one in the same tab changes only the code.
-view ChoosePassword() at "/reset" in Lobby {
+view ChoosePassword() at "/reset" in LobbyLayout {
   var is_set = false
 
   <title>"Choose a password"</title>
