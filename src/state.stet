@@ -12,6 +12,9 @@ import ./roles
 pub type Name = Text
   where not it.is_blank() and it.char_count() <= 100, "Enter a name of up to 100 characters."
 
+pub type Title = Text
+  where not it.is_blank() and it.char_count() <= 200, "Enter a title of up to 200 characters."
+
 pub type Note = Text where it.char_count() <= 500, "Keep this to 500 characters."
 
 pub type Headcount = Int where it >= 1, "Enter a whole number, 1 or more."
@@ -32,6 +35,13 @@ pub data Tie { kind: TieKind, details: Note }
 // so that renaming an organization can't put words in their mouth.
 pub data Answer { id: Text, organization_name: Text, tie: Private<Tie>?, given_at: Moment }
 
+// `needs` is for a decision that takes more members than the quorum.
+pub data Topic { title: Title, organization_ids: List<Text> = [], needs: Headcount? = none }
+
+pub data Item { id: Text, topic: Topic }
+pub data Occasion { title: Title, day: time.Date }
+pub data Meeting { occasion: Occasion, items: List<Item> = [] }
+
 pub type State {
   pub quorum: Headcount = 3,
   pub first_month: time.Month = 1,                                     // of the board's year
@@ -39,6 +49,10 @@ pub type State {
   pub organizations: store.Table<Text, Organization> = store.Table(),  // by id
   pub answers: store.Table<(Text, Text), Answer> = store.Table(),      // by member and organization
   pub history: store.Table<(Text, Text), Answer> = store.Table(),      // by member and answer id
+  pub meetings: store.Table<Text, Meeting> = store.Table(),            // by id
+
+  // When each was sent, by meeting and member.
+  pub apologies: store.Table<(Text, Text), Moment> = store.Table(),
 }
 
 pub State is store.Tables
@@ -63,11 +77,13 @@ pub State is saved_state.Stored {
   // `proved require` also has `stet prove` show that no mutation can break its rule.
   fn rules(before: State, after: State, edit tx: saved_state.Tx) {
     // A new table won't compile until it's listed here.
-    State { quorum, first_month, people, organizations, answers, history } = after
+    State { quorum, first_month, people, organizations, answers, history, meetings, apologies } =
+      after
 
     are_lists_unchanged = (quorum, first_month) == (before.quorum, before.first_month)
       and people.all_changes(before.people, (_, _, _) => false)
       and organizations.all_changes(before.organizations, (_, _, _) => false)
+      and meetings.all_changes(before.meetings, (_, _, _) => false)
     kept_lists = tx.keeps_rule(
       "only a secretary changes the board's lists and rules",
       are_lists_unchanged or roles.is_secretary(tx.role),
@@ -98,11 +114,33 @@ pub State is saved_state.Stored {
 
     kept_history = tx.keeps_rule("every answer stays in its member's history", are_on_record)
     proved require kept_history
+
+    are_own_apologies = apologies.all_changes(before.apologies, (key, _, _) => {
+      key.1 == tx.user_id or roles.is_secretary(tx.role)
+    })
+
+    kept_apologies =
+      tx.keeps_rule("only a secretary gives someone else's apologies", are_own_apologies)
+    proved require kept_apologies
   }
 }
 
 pub fn State.is_on_board(self, id: Str) -> Bool {
+  // The rules and the code both call this, so only this claim would notice a mistake in it.
+  claim result == (@people.row(id)?.has_seat == true and @people.row(id)?.has_left == false)
+
   @people.get(id) is some(person) and person.has_seat and not person.has_left
 }
 
 pub fn State.name_of(self, id: Str) -> Text { @people.get(id)?.name else "" }
+
+// The ids of the board's members.
+pub fn State.board(self) -> List<Text> {
+  claim every id: Text { result.has(id) == @is_on_board(id) }
+
+  @people.all().keys().filter(id => @is_on_board(id))
+}
+
+pub fn State.organization_names(self, ids: [Text]) -> List<Text> {
+  ids.map(id => Text(@organizations.get(id)?.profile.name else ""))
+}

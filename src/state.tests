@@ -39,6 +39,8 @@ test "only a secretary changes the board's lists and rules" {
   may = rank == roles.secretary_rank
   expect is_allowed("bo", rank, db => { db.quorum = 1 }) == may
   expect is_allowed("bo", rank, db => { db.first_month = 4 }) == may
+  meeting = Meeting { occasion: Occasion { title: "AGM", day: time.date(now) } }
+  expect is_allowed("bo", rank, db => db.meetings.put("agm", meeting)) == may
   bank = Organization { profile: Profile { name: "Oak Bank" } }
   expect is_allowed("bo", rank, db => db.organizations.put("bank", bank)) == may
   expect is_allowed("bo", rank, db => db.people.put("bo", Person { name: "Bob", has_seat: true }))
@@ -73,4 +75,10 @@ test "every answer stays in its member's history" {
   expect not is_allowed("ann", db => db.answers.remove(("ann", "bank")))
   expect not is_allowed("ann", db => db.history.remove(("ann", "old")))
   expect not is_allowed("ann", db => force_answer(edit db, "ann", Answer { ..no_tie(), id: "old" }))
+}
+
+test "only a secretary gives someone else's apologies" {
+  expect is_allowed("ann", db => db.apologies.put(("agm", "ann"), now))
+  expect is_allowed("sam", roles.secretary_rank, db => db.apologies.put(("agm", "ann"), now))
+  expect not is_allowed("bo", db => db.apologies.put(("agm", "ann"), now))
 }

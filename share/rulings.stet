@@ -1,0 +1,25 @@
+// What the declarations mean for one agenda item. src/clearance.stet works these out.
+
+pub table Standing | label: Str {
+  may_stay         | "Can decide"
+  to_ask           | "Still to ask"
+  must_leave       | "Must leave"
+  absent           | "Apologies"
+}
+
+// `reasons` names the organizations that the member has to leave for, or to be asked about.
+pub data Seat { key member_id: Text, name: Text, standing: Standing, reasons: List<Text> }
+
+// An item is `waiting` if the answers that are missing could still clear it.
+pub table Verdict | label: Str {
+  cleared         | "Cleared"
+  waiting         | "Waiting for answers"
+  too_few         | "Too few can decide"
+}
+
+// There's a seat for each member of the board.
+pub data Ruling { needed: Int, seats: List<Seat>, verdict: Verdict }
+
+pub fn Ruling.who(self, standing: Standing) -> List<Seat> {
+  @seats.filter(seat => seat.standing == standing)
+}

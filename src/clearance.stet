@@ -1,0 +1,105 @@
+// Works out who must leave for an agenda item, and whether the rest can decide it.
+import time { Date }
+import ../share/rulings { Ruling, Seat, Standing, Verdict }
+import ../share/years
+import ./state { State, Topic }
+
+// An item, with the meeting that it comes before.
+pub data Case { meeting_id: Text, day: Date, topic: Topic }
+
+pub fn rule_on(db: State, case: Case) -> Ruling {
+  spec free = db.people.all().keys().count(id => may_decide(db, case, id))
+  claim (result.verdict is :cleared) == (free >= db.quorum and free >= (case.topic.needs else 1))
+  claim result.seats.map(seat => seat.member_id) == db.board()
+  claim every seat in result.seats {
+    (seat.standing is :may_stay) == may_decide(db, case, seat.member_id)
+      and (seat.standing is :must_leave) == must_leave(db, case, seat.member_id)
+      and (seat.standing is :absent) == not attends(db, case, seat.member_id)
+  }
+
+  seats = db.board().map(member_id => seat_of(db, case, member_id))
+  needed = max(db.quorum, case.topic.needs else 1)
+  Ruling { needed, verdict: verdict_on(seats, needed), seats }
+}
+
+fn verdict_on(seats: [Seat], needed: Int) -> Verdict {
+  staying = seats.count(seat => seat.standing is :may_stay)
+  to_ask = seats.count(seat => seat.standing is :to_ask)
+  if staying >= needed {
+    :cleared
+  } else if staying + to_ask >= needed {
+    :waiting
+  } else {
+    :too_few
+  }
+}
+
+fn seat_of(db: State, case: Case, member_id: Str) -> Seat {
+  proved require db.is_on_board(member_id)
+  claim result.member_id == member_id
+  claim (result.standing is :may_stay) == may_decide(db, case, member_id)
+  claim (result.standing is :must_leave) == must_leave(db, case, member_id)
+  claim (result.standing is :absent) == not attends(db, case, member_id)
+
+  involved = case.topic.organization_ids
+  tied = involved.filter(id => standing_with(db, member_id, id, case.day) is :must_leave)
+  unanswered = involved.filter(id => standing_with(db, member_id, id, case.day) is :to_ask)
+  (standing, reasons) = if db.apologies.has((case.meeting_id, member_id)) {
+    (Standing.absent, List<Text>())
+  } else if not tied.is_empty() {
+    (Standing.must_leave, tied)
+  } else if not unanswered.is_empty() {
+    (Standing.to_ask, unanswered)
+  } else {
+    (Standing.may_stay, List<Text>())
+  }
+
+  Seat { member_id, name: db.name_of(member_id), standing, reasons: db.organization_names(reasons) }
+}
+
+// Where a member would stand if an item involved just this organization.
+fn standing_with(db: State, member_id: Str, organization_id: Str, day: Date) -> Standing {
+  answer = db.answers.get((member_id, organization_id)) else return :to_ask
+
+  // A tie holds until the member ends it, even if the year or the organization's name has changed.
+  if answer.tie is not none { return :must_leave }
+
+  is_same_name = db.organizations.get(organization_id)?.profile.name == answer.organization_name
+  is_recent = years.covers(time.date(answer.given_at), day, db.first_month)
+  if is_same_name and is_recent { :may_stay } else { :to_ask }
+}
+
+// ## The rules that the code above is proved to follow
+
+spec fn attends(db: State, case: Case, member_id: Str) -> Bool {
+  db.people.row(member_id) is some(person)
+    and person.has_seat
+    and not person.has_left
+    and db.apologies.row((case.meeting_id, member_id)) is none
+}
+
+spec fn must_leave(db: State, case: Case, member_id: Str) -> Bool {
+  attends(db, case, member_id) and any id in case.topic.organization_ids {
+    db.answers.row((member_id, id)) is some(answer) and answer.tie is not none
+  }
+}
+
+spec fn may_decide(db: State, case: Case, member_id: Str) -> Bool {
+  attends(db, case, member_id) and every id in case.topic.organization_ids {
+    db.answers.row((member_id, id)) is some(answer)
+      and answer.tie is none
+      and db.organizations.row(id)?.profile.name == answer.organization_name
+      and years.covers(time.date(answer.given_at), case.day, db.first_month)
+  }
+}
+
+// The harm that all of this is for: a decision taken by someone who has a tie, or was never asked.
+pub proof fn nobody_tied_or_silent_decides(db: State, case: Case) {
+  claim every seat in rule_on(db, case).seats {
+    every id in case.topic.organization_ids {
+      if seat.standing is :may_stay {
+        db.answers.row((seat.member_id, id)) is some(answer) and answer.tie is none
+      }
+    }
+  }
+}
