@@ -23,3 +23,7 @@ pub data Ruling { needed: Int, seats: List<Seat>, verdict: Verdict }
 pub fn Ruling.who(self, standing: Standing) -> List<Seat> {
   @seats.filter(seat => seat.standing == standing)
 }
+
+pub fn Ruling.standing_of(self, member_id: Str) -> Standing? {
+  @seats.first_where(seat => seat.member_id == member_id)?.standing
+}

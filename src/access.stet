@@ -4,7 +4,7 @@ import calls
 import server/backend { Staff, User }
 import server/private_rows { Private }
 import ./roles
-import ./state { Answer, Organization, State, Tie }
+import ./state { Answer, Meeting, Organization, State, Tie }
 
 pub fn organizations(db: State, _staff: Staff) -> List<(Text, Organization)> {
   db.organizations.all().to_list()
@@ -49,3 +49,18 @@ pub fn check_may_declare(db: State, user_id: Str) {
     fail calls.forbidden("Only members of the board make a declaration.")
   }
 }
+
+// ## Meetings
+// Everyone with an account was invited by a secretary, and may read every agenda.
+
+pub fn meetings(db: State, _user: User) -> List<(Text, Meeting)> { db.meetings.all().to_list() }
+
+pub fn meeting(db: State, _user: User, id: Str) -> Meeting {
+  db.meetings.get(id) else fail calls.not_found(no_such_meeting)
+}
+
+pub fn meeting_to_change(db: State, id: Str) -> Meeting {
+  db.meetings.get(id) else fail calls.not_found(no_such_meeting)
+}
+
+const no_such_meeting = "There's no such meeting. It may have been deleted."

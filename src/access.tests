@@ -3,6 +3,7 @@ import server/access_test { Customer }
 import server/scenarios { anonymous }
 import server/two_worlds
 import ./account { secretary }
+import ./agenda { agenda_of, put_on_agenda, scheduled }
 import ./declarations { has_no_tie, has_tie, question_about }
 import ./main { play }
 import ./organizations { listed }
@@ -13,7 +14,10 @@ import ./people { Appointment, invited, leaving }
 // finds each export by itself.
 test "each route keeps users apart" with scenarios {
   set_time_limit(5m)
-  access_test.run(play_with_lists, set_up_users, [:shared("/_calls/reset/*")])
+  access_test.run(play_with_lists, set_up_users, [
+    :shared("/_calls/reset/*"),
+    :shared("/_calls/meetings/list /_calls/agenda/get"),
+  ])
 }
 
 // The test above lets a `:shared` route send anything. These play a scene twice, changing only a
@@ -35,6 +39,7 @@ test "no other member can tell what a tie is" with scenarios {
   set_time_limit(5m)
   two_worlds.run(play, worlds => {
     (ann, bo, _) = (invited("Ann"), invited("Bo"), listed("Bank"))
+    put_on_agenda(scheduled("AGM", "2027-03-01"), "Loan", ["Bank"])
     seen = Seen.of(question_about(ann, "Bank"))
     _ = worlds.secretly_either(
       owner: ann,
@@ -58,6 +63,12 @@ fn play_with_lists(scene: fn()) {
   })
 }
 
+// What members may use is listed after `except`, so a route that's added later has to refuse them.
+const only_for_secretaries = """
+  /_calls/* except /_calls/account/* /_calls/reset/* /_calls/session /_calls/sign_out
+  /_calls/declarations/* /_calls/meetings/list /_calls/agenda/get
+  """
+
 // This is called for each of two members, on one server.
 fn set_up_users(name: Str) -> Customer {
   (member, signed_out, office) = (invited(name), invited("old-{name}"), secretary())
@@ -65,10 +76,17 @@ fn set_up_users(name: Str) -> Customer {
   leaver = invited("left-{name}", :secretary_and_member)
   has_tie(member, "Bank", "The sister of {name} works there.")
   has_no_tie(member, ["Cafe"])
+  friend = ShownTie { kind: :other, details: "A friend of {name} runs it." }
+  member.send(Server.declarations.declare_tie(Seen.of(question_about(member, "Cafe")), friend))
+  meeting_id = scheduled("Meeting for {name}", "2027-03-01")
+  put_on_agenda(meeting_id, "Loan", ["Bank"])
+  put_on_agenda(meeting_id, "Lunch", ["Cafe"])
+  items = agenda_of(meeting_id).items
+  office.send(Server.agenda.move_item(meeting_id, items[1].id, items[0].id))
   Customer {
     people: [member],
     staff: [copy office],
-    staff_only: ["/_calls/bylaws/*", "/_calls/people/*", "/_calls/organizations/*"],
+    staff_only: [only_for_secretaries],
     refused: [(signed_out, "/_calls/account/me")],
     leavers: [(leaver, office.new_call(leaving("left-{name}")))],
   }

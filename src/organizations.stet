@@ -41,7 +41,20 @@ export mutation set_archived(_: Staff, edit db: State, seen: Seen<Listing>, is_a
   id = seen.value.id
   saved = db.organizations.get(id) else fail calls.not_found()
   seen.check_unchanged(Listing(id, saved))
+  if is_archived { check_is_on_no_agenda(db, id, saved.profile.name) }
   db.organizations.put(id, Organization { ..saved, is_archived })
+}
+
+// Members have to be able to answer about whatever they may be asked to decide.
+fn check_is_on_no_agenda(db: State, id: Text, name: Str) {
+  for row in db.meetings.all() {
+    meeting = row.value()
+    if meeting.items.any(item => item.topic.organization_ids.has(id)) {
+      fail calls.invalid(
+        "{name} is on the agenda of “{meeting.occasion.title}”, so it can't be archived yet."
+      )
+    }
+  }
 }
 
 // With two entries for one organization, a member could declare a tie to one and be cleared for the

@@ -3,8 +3,10 @@ import server/backend
 import server/http
 import ./account
 import ./account_mail
+import ./agenda
 import ./bylaws
 import ./declarations
+import ./meetings
 import ./organizations
 import ./people
 import ./reset
@@ -20,8 +22,10 @@ pub fn config() -> http.Config {
 // A file's add_routes serves its queries and mutations.
 pub fn add(edit router: backend.Router) {
   account.add_routes(edit router)
+  agenda.add_routes(edit router)
   bylaws.add_routes(edit router)
   declarations.add_routes(edit router)
+  meetings.add_routes(edit router)
   organizations.add_routes(edit router)
   people.add_routes(edit router)
   reset.add_routes(edit router)

@@ -1,0 +1,107 @@
+// One meeting's items, each with its ruling.
+import calls { Edit, Seen }
+import time
+import extra/text_order
+import server/backend { Now, Staff, Tx, User }
+import ../share/rulings { Ruling }
+import ../share/years
+import ./access
+import ./clearance { Case }
+import ./state { Meeting, Occasion, State }
+
+pub type Topic = state.Topic
+pub type Item = state.Item
+
+// `organizations` has the names that go with the topic's ids.
+pub data RuledItem { key id: Text, topic: Topic, organizations: List<Text>, ruling: Ruling }
+
+pub data Agenda {
+  id: Text,
+  occasion: Occasion,
+  items: List<RuledItem>,
+
+  // The meeting's year, if the form for that hasn't opened yet.
+  unopened_year: Text?,
+}
+
+export query get(user: User, db: State, now: Now, id: Text) -> Agenda {
+  Agenda(db, id, access.meeting(db, user, id), now)
+}
+
+pub fn Agenda.new(db: State, id: Str, meeting: Meeting, now: Moment) -> Agenda {
+  Agenda {
+    id,
+    occasion: meeting.occasion,
+    items: ruled_items(db, id, meeting),
+    unopened_year: unopened_year(db, meeting.occasion.day, now),
+  }
+}
+
+fn unopened_year(db: State, day: time.Date, now: Moment) -> Text? {
+  if years.covers(time.date(now), day, db.first_month) { return none }
+  years.label(years.year_of(day, db.first_month), db.first_month)
+}
+
+pub fn ruled_items(db: State, meeting_id: Str, meeting: Meeting) -> List<RuledItem> {
+  meeting.items.map((Item { id, topic }) => {
+    var ruling = clearance.rule_on(db, Case { meeting_id, day: meeting.occasion.day, topic })
+    text_order.sort_by(edit ruling.seats, seat => seat.name)
+    RuledItem { id, topic, organizations: db.organization_names(topic.organization_ids), ruling }
+  })
+}
+
+export mutation add_item(_: Staff, edit db: State, edit tx: Tx, id: Text, topic: Topic) {
+  var meeting = access.meeting_to_change(db, id)
+  check_organizations(db, topic.organization_ids)
+  meeting.items.push(Item { id: tx.new_id(), topic })
+  db.meetings.put(id, meeting)
+}
+
+export mutation update_item(
+  _: Staff,
+  edit db: State,
+  id: Text,
+  item_id: Text,
+  change: Edit<Topic>,
+) -> Topic {
+  var meeting = access.meeting_to_change(db, id)
+  at = position_of(meeting, item_id)
+  topic = change.over(meeting.items[at].topic)
+  check_organizations(db, topic.organization_ids)
+  meeting.items[at].topic = topic
+  db.meetings.put(id, meeting)
+  topic
+}
+
+export mutation remove_item(_: Staff, edit db: State, id: Text, seen: Seen<Item>) {
+  var meeting = access.meeting_to_change(db, id)
+  seen.check_unchanged(meeting.items.remove(position_of(meeting, seen.value.id)))
+  db.meetings.put(id, meeting)
+}
+
+// Puts an item in front of another, or else at the end.
+export mutation move_item(_: Staff, edit db: State, id: Text, item_id: Text, before_id: Text?) {
+  var meeting = access.meeting_to_change(db, id)
+  item = meeting.items.remove(position_of(meeting, item_id))
+  at = if before_id is some(next_id) { position_of(meeting, next_id) } else { meeting.items.size }
+  meeting.items.insert(at, item)
+  db.meetings.put(id, meeting)
+}
+
+fn position_of(meeting: Meeting, item_id: Str) -> Int {
+  meeting.items.find_where(item => item.id == item_id)
+    else fail calls.not_found("That item has been taken off the agenda.")
+}
+
+fn check_organizations(db: State, ids: [Text]) {
+  if Set.of(ids).size != ids.size { fail calls.invalid("Choose each organization once.") }
+  for id in ids {
+    organization =
+      db.organizations.get(id) else fail calls.invalid("Choose organizations from the list.")
+    if organization.is_archived {
+      fail calls.invalid(
+        "{organization.profile.name} is archived, so members aren't asked about it. Restore it first."
+      )
+    }
+  }
+}
