@@ -5,6 +5,7 @@ import site
 import ./layout { Layout, Lobby }
 import ./account_screen
 import ./declaration_screen
+import ./meeting_screen
 import ./organizations_screen
 import ./board_screen
 import ./reset_screens

@@ -4,6 +4,7 @@ import icons { Icon }
 import router
 import widgets/dialog
 import widgets/toasts
+import widgets/tooltips
 import ../../src/account
 import ./sign_in { SignInAgain }
 
@@ -77,6 +78,7 @@ pub view Shell(children: view()) in Layout {
   </div>
   <dialog.ConfirmDialog/>
   <toasts.ToastList/>
+  <tooltips.Tooltips/>
 }
 
 view NavLink(section: Str, children: view(), ...a) {

@@ -1,0 +1,70 @@
+// One meeting's agenda, with who must step out for each item.
+import icons { Icon }
+import locale
+import ../../share/rulings { Standing }
+import ../../src/account
+import ../../src/agenda { Agenda }
+import ./item_card { ItemCard }
+import ./layout { Shell }
+
+view MeetingScreen(id: Text) at "/meetings/{id}" in Shell {
+  live meeting = await Server.agenda.get(id)
+  live me = await Server.account.me()
+  live cleared = @meeting.items.count(item => item.ruling.verdict is :cleared)
+
+  <title>{@meeting.occasion.title}</title>
+  <header>
+    <hgroup>
+      <h1>{@meeting.occasion.title}</h1>
+      <p>
+        {locale.date(@meeting.occasion.day, :full)}
+        if not @meeting.items.is_empty() {
+          " · {@cleared} of {@meeting.items.size.with_noun("item", "items")} cleared"
+        }
+      </p>
+    </hgroup>
+    <button class="ghost no-print wide-only" on.click={Window.print()}>
+      <Icon name={icons.printer}/>"Print"
+    </button>
+  </header>
+  <div class="stack">
+    <Notices meeting={@meeting} own_id={@me.id}/>
+    if @meeting.items.is_empty() { <p class="empty">"There's nothing on the agenda yet."</p> }
+    for i, item in @meeting.items { <ItemCard number={i + 1} item={item} me={@me}/> }
+  </div>
+}
+
+view Notices(meeting: Agenda, own_id: Str) {
+  if meeting.unopened_year is some(year) {
+    <p class="alert warning">
+      "This meeting falls in {year}. Nobody can declare “no tie” for it until that year's form opens, a month before the year begins."
+    </p>
+  } else if items_where(meeting, own_id, :to_ask) is some(items) {
+    <p class="alert warning no-print">
+      <Icon name={icons.file_pen_line}/>
+      <span>
+        "You won't be counted for {items} until you "
+        <a href="/declaration">"finish your declaration"</a> "."
+      </span>
+    </p>
+  }
+  if items_where(meeting, own_id, :must_leave) is some(items) {
+    <p class="alert danger no-print">
+      <Icon name={icons.door_open}/>"You must leave the room for {items}."
+    </p>
+  }
+}
+
+// Names the items on which a member has this standing, as in "items 2 and 4".
+fn items_where(meeting: Agenda, member_id: Str, standing: Standing) -> Text? {
+  var numbers = List<Text>()
+  for i, item in meeting.items {
+    if item.ruling.standing_of(member_id) == standing { numbers.push("{i + 1}") }
+  }
+
+  match numbers {
+    [] => none
+    [number] => "item {number}"
+    else => "items {locale.list(numbers)}"
+  }
+}

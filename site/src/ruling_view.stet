@@ -1,0 +1,79 @@
+// Who must leave for an item, who is still to be asked, and whether the rest can decide it.
+import icons { Icon }
+import locale
+import ../../share/rulings { Ruling, Standing, Verdict }
+
+pub table tone_of(verdict: Verdict) -> Literal {
+  :cleared => "success"
+  :waiting => "warning"
+  :too_few => "danger"
+}
+
+pub view RulingView(ruling: Ruling, own_id: Str) {
+  <div class="tally">
+    <SeatRow ruling={ruling}/>
+    <p>{explain(ruling)}</p>
+  </div>
+  <div class="groups">
+    for standing in [Standing.must_leave, Standing.to_ask, Standing.may_stay] {
+      <Group ruling={ruling} standing={standing} own_id={own_id}/>
+    }
+  </div>
+}
+
+fn explain(ruling: Ruling) -> Text {
+  (staying, to_ask) = (ruling.who(:may_stay).size, ruling.who(:to_ask).size)
+  count = "{staying} can decide, and it takes {ruling.needed}."
+  match ruling.verdict {
+    :waiting => "{count} It clears if {(ruling.needed - staying).with_noun("more declares", "more declare")} no tie."
+    :too_few if to_ask > 0 =>
+      "{count} Even with every answer in, there would be {staying + to_ask} at most."
+    else => count
+  }
+}
+
+// A mark for each member. The item is cleared if those who can decide reach the line.
+view SeatRow(ruling: Ruling) {
+  <div class="seats" aria-hidden="true">
+    for i, seat in ruling.seats.sorted_by(seat => Int(seat.standing)) {
+      <span class="seat {seat.standing.name}" data-tip="{seat.name}: {seat.standing.label}">
+        <StandingIcon standing={seat.standing}/>
+      </span>
+      if i + 1 == ruling.needed {
+        <span class="quorum-line" data-tip="It takes {ruling.needed}"></span>
+      }
+    }
+  </div>
+}
+
+view StandingIcon(standing: Standing) {
+  match standing {
+    :may_stay => <Icon name={icons.check}/>
+    :to_ask => <b>"?"</b>
+    :must_leave => <Icon name={icons.door_open}/>
+    :absent => <Icon name={icons.minus}/>
+  }
+}
+
+view Group(ruling: Ruling, standing: Standing, own_id: Str) {
+  live seats = ruling.who(standing)
+
+  <div class="group {standing.name}" class.vacant={@seats.is_empty()}>
+    <h3>"{standing.label} · {@seats.size}"</h3>
+    if @seats.is_empty() { <p>"Nobody"</p> }
+    <ul>
+      for seat in @seats {
+        <li>
+          <span class.own={seat.member_id == own_id}>{seat.name}</span>
+          if not seat.reasons.is_empty() {
+            " "
+            <small>
+              if standing is :must_leave { "tie to " } else { "about " }
+              {locale.list(seat.reasons)}
+            </small>
+          }
+        </li>
+      }
+    </ul>
+  </div>
+}

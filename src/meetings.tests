@@ -1,0 +1,63 @@
+// The screens about meetings. agenda.tests says what's in the sample.
+import test_tabs { css }
+import server/scenarios { becomes_true }
+import ./agenda { put_on_agenda, Sample, sample_meeting }
+import ./declarations { has_no_tie }
+import ./main { play }
+
+with scenarios, test_tabs
+
+test "an agenda shows who must leave, who is still to be asked, and whether enough remain" {
+  play(() => {
+    Sample { id, ann, .. } = sample_meeting()
+    put_on_agenda(id, "Fair", ["Bank", "Cafe", "Dairy"])
+    tab = ann.open_tab("/meetings/{id}")
+    expect tab.is_visible("Monday, March 1, 2027 · 1 of 4 items cleared")
+    expect tab.texts(css(".item h2")) == ["1. Loan", "2. Lunch", "3. Milk", "4. Fair"]
+    expect tab.texts(css(".verdict"))
+      == ["Cleared", "Waiting for answers", "Too few can decide", "Too few can decide"]
+    expect tab.texts(css(".tally p")) == [
+      "3 can decide, and it takes 3.",
+      "2 can decide, and it takes 3. It clears if 1 more declares no tie.",
+      "1 can decide, and it takes 3. Even with every answer in, there would be 2 at most.",
+      "1 can decide, and it takes 3.",
+    ]
+
+    expect group(tab, 1, :may_stay) == ["Ann", "Bo", "Cy"]
+    expect group(tab, 1, :must_leave) == ["Di tie to Bank"] and group(tab, 1, :to_ask).is_empty()
+    expect group(tab, 2, :to_ask) == ["Cy about Cafe", "Di about Cafe"]
+    expect group(tab, 4, :must_leave) == ["Bo tie to Dairy", "Cy tie to Dairy", "Di tie to Bank"]
+    expect tab.texts(css(".item:nth-of-type(3) h3"))
+      == ["Must leave · 2", "Still to ask · 1", "Can decide · 1"]
+    expect not tab.received_text().contains("My son")
+  })
+}
+
+fn group(tab: test_tabs.BrowserTab, item: Int, standing: Standing) -> List<Text> {
+  tab.texts(css(".item:nth-of-type({item}) .group.{standing.name} li"))
+}
+
+test "those who can decide reach the line on a cleared item, and on no other" {
+  play(() => {
+    Sample { id, ann, .. } = sample_meeting()
+    tab = ann.open_tab("/meetings/{id}")
+    expect [1, 2, 3].map(n => tab.count(css(".item:nth-of-type({n}) .seat.may_stay"))) == [3, 2, 1]
+    expect tab.count(css(".seat:nth-child(3) + .quorum-line")) == 3
+    expect tab.count(css(".seat.may_stay + .quorum-line")) == 1
+  })
+}
+
+test "a member is told their own part, and sees the agenda change as they answer" {
+  play(() => {
+    Sample { id, di, .. } = sample_meeting()
+    tab = di.open_tab("/meetings/{id}")
+    expect tab.texts(css(".alert")) == [
+      "You won't be counted for items 2 and 3 until you finish your declaration.",
+      "You must leave the room for item 1.",
+    ]
+
+    has_no_tie(di, ["Cafe", "Dairy"])
+    expect becomes_true(15s, () => tab.texts(css(".verdict"))[1] == "Cleared")
+    expect tab.texts(css(".alert")) == ["You must leave the room for item 1."]
+  })
+}
