@@ -1,7 +1,8 @@
 // The screens about meetings. agenda.tests says what's in the sample.
 import test_tabs { css }
 import server/scenarios { becomes_true }
-import ./agenda { put_on_agenda, Sample, sample_meeting }
+import ./account { secretary }
+import ./agenda { put_on_agenda, Sample, sample_meeting, scheduled }
 import ./declarations { has_no_tie }
 import ./main { play }
 
@@ -59,5 +60,45 @@ test "a member is told their own part, and sees the agenda change as they answer
     has_no_tie(di, ["Cafe", "Dairy"])
     expect becomes_true(15s, () => tab.texts(css(".verdict"))[1] == "Cleared")
     expect tab.texts(css(".alert")) == ["You must leave the room for item 1."]
+  })
+}
+
+test "the first screen has the next meetings first, with each verdict and a member's own part" {
+  play(() => {
+    _ = (
+      scheduled("AGM", "2027-09-01"),
+      scheduled("Winter", "2027-01-05"),
+      scheduled("Eve", "2027-02-28"),
+    )
+    tab = sample_meeting().di.open_tab("/")
+    expect tab.is_visible("Your declaration has 2 organizations still to answer.")
+    expect tab.texts(css(".meeting h2")) == ["Spring meeting", "AGM"]
+    expect tab.texts(css(".earlier a")) == ["Eve", "Winter"]
+    expect tab.texts(css(".meeting .status"))
+      == ["Cleared", "Waiting for answers", "Too few can decide"]
+    expect tab.texts(css(".meeting li > div"))
+      == ["1. Loan You step out", "2. Lunch Needs your answer", "3. Milk Needs your answer"]
+    expect not tab.is_visible("New meeting")
+  })
+}
+
+test "a secretary adds a meeting, puts it off until next year, and deletes it" {
+  play(() => {
+    tab = secretary().open_tab("/")
+    tab.click("New meeting")
+    tab.type("Date", "2027-04-06")
+    tab.click("Add meeting")
+    expect tab.is_visible("Tuesday, April 6, 2027")
+
+    tab.click("Actions for this meeting")
+    tab.click("Change title or date")
+    tab.type("Date", "2028-01-04")
+    tab.click("Save")
+    expect tab.has_text(css(".alert"), "This meeting falls in 2028.")
+
+    tab.click("Actions for this meeting")
+    tab.click("Delete meeting")
+    tab.click("Delete")
+    expect tab.address() == "/" and tab.is_visible("Invite the board")
   })
 }

@@ -23,7 +23,7 @@ pub fn rename(name: Str, new_name: Str) {
 
 test "organizations are listed by name, and none is listed twice" with scenarios, test_tabs {
   play(() => {
-    tab = secretary().open_tab("/")
+    tab = secretary().open_tab("/organizations")
     for name in ["Oak Bank", "alder Print", " oak  BANK"] {
       tab.click("Add organization")
       tab.type("Name", name)
@@ -40,7 +40,7 @@ test "organizations are listed by name, and none is listed twice" with scenarios
 test "an organization is renamed with a warning, archived and restored" with scenarios, test_tabs {
   play(() => {
     _ = (listed("Bank"), listed("Printer"))
-    tab = secretary().open_tab("/")
+    tab = secretary().open_tab("/organizations")
     tab.click("Actions for Bank")
     tab.click("Edit")
     tab.type("Name", "Oak Bank")

@@ -17,7 +17,6 @@ test "a mailed link replaces a forgotten password, and works once" with scenario
     tab.click("Set password")
     tab.click("Sign in with it")
     sign_in_by_form(tab, "ann", "another-password")
-    tab.visit("/account")
     expect tab.is_visible("Sign out")
     expect old_session.send(Server.account.me()) fails e and e.kind is :signed_out
     expect anonymous().send(Server.reset.set_password(code, "a-third-password")) fails _

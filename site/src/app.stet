@@ -5,6 +5,7 @@ import site
 import ./layout { Layout, Lobby }
 import ./account_screen
 import ./declaration_screen
+import ./home_screen
 import ./meeting_screen
 import ./organizations_screen
 import ./board_screen
@@ -23,7 +24,7 @@ view ErrorPage(error: CallError) at else in Layout {
       <SignInForm/>
     } else {
       <h1>{error.message}</h1>
-      <a href="/">"Go to the first page"</a>
+      <a href="/">"Go to the meetings"</a>
     }
   </Lobby>
 }

@@ -47,6 +47,7 @@ pub view Shell(children: view()) in Layout {
     <header>
       <a class="brand" href="/"><Icon name={icons.scale}/>"Board Interests"</a>
       <nav>
+        <NavLink section="meetings" href="/"><Icon name={icons.calendar_days}/>"Meetings"</NavLink>
         if @me.is_on_board {
           <NavLink section="declaration" href="/declaration">
             <Icon name={icons.file_pen_line}/>"Declaration"
@@ -56,7 +57,9 @@ pub view Shell(children: view()) in Layout {
           </NavLink>
         }
         if @me.is_secretary {
-          <NavLink section="" href="/"><Icon name={icons.building_2}/>"Organizations"</NavLink>
+          <NavLink section="organizations" href="/organizations">
+            <Icon name={icons.building_2}/>"Organizations"
+          </NavLink>
           <NavLink section="board" href="/board"><Icon name={icons.users}/>"Board"</NavLink>
         }
       </nav>
@@ -82,7 +85,7 @@ pub view Shell(children: view()) in Layout {
 }
 
 view NavLink(section: Str, children: view(), ...a) {
-  <a aria-current={if (router.segments().first() else "") == section { "page" }} ...>
+  <a aria-current={if (router.segments().first() else "meetings") == section { "page" }} ...>
     children()
   </a>
 }

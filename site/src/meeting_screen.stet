@@ -6,6 +6,7 @@ import ../../src/account
 import ../../src/agenda { Agenda }
 import ./item_card { ItemCard }
 import ./layout { Shell }
+import ./meeting_forms { MeetingActions }
 
 view MeetingScreen(id: Text) at "/meetings/{id}" in Shell {
   live meeting = await Server.agenda.get(id)
@@ -23,9 +24,12 @@ view MeetingScreen(id: Text) at "/meetings/{id}" in Shell {
         }
       </p>
     </hgroup>
-    <button class="ghost no-print wide-only" on.click={Window.print()}>
-      <Icon name={icons.printer}/>"Print"
-    </button>
+    <div class="row no-print">
+      <button class="ghost wide-only" on.click={Window.print()}>
+        <Icon name={icons.printer}/>"Print"
+      </button>
+      if @me.is_secretary { <MeetingActions meeting={@meeting}/> }
+    </div>
   </header>
   <div class="stack">
     <Notices meeting={@meeting} own_id={@me.id}/>

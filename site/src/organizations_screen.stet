@@ -9,7 +9,7 @@ import ./layout { Shell }
 import ./organization_forms { EditOrganizationDialog, NewOrganizationDialog }
 import ./parts { ActionsMenu }
 
-view OrganizationsScreen() at "/" in Shell {
+view OrganizationsScreen() at "/organizations" in Shell {
   live listings = await Server.organizations.list()
   live on_form = @listings.count(listing => not listing.is_archived)
   var is_adding = false
