@@ -41,6 +41,9 @@ nav .badge { background: var(--to-ask); color: var(--background); font-weight: 6
 .person { display: inline-flex; align-items: center; gap: .55rem; color: inherit; font-weight: 500; text-decoration: none }
 .person .avatar { width: 1.75rem; height: 1.75rem; font-size: .7rem }
 
+.prompt { display: flex; flex-wrap: wrap; align-items: center; justify-content: space-between }
+.picker { display: grid; gap: .4rem }
+
 /* A dialog may be drawn in a table's cell, and would inherit its alignment. */
 .form-dialog { width: 32rem; text-align: start; white-space: normal; font-weight: normal }
 .form-dialog > h2 { margin-bottom: 1rem }

@@ -96,8 +96,8 @@ fn position_of(meeting: Meeting, item_id: Str) -> Int {
 fn check_organizations(db: State, ids: [Text]) {
   if Set.of(ids).size != ids.size { fail calls.invalid("Choose each organization once.") }
   for id in ids {
-    organization =
-      db.organizations.get(id) else fail calls.invalid("Choose organizations from the list.")
+    organization = db.organizations.get(id)
+      else fail calls.invalid("Add “{id}” to the list, or take it off this item.")
     if organization.is_archived {
       fail calls.invalid(
         "{organization.profile.name} is archived, so members aren't asked about it. Restore it first."

@@ -121,7 +121,7 @@ test "an agenda involves only organizations that members are asked about" {
     expect put_on_agenda(id, "Loans", ["Bank", "Bank"]) fails e and e.message.contains("once")
     made_up = Topic { title: "Posters", organization_ids: ["nothing"] }
     expect secretary().send(Server.agenda.add_item(id, made_up)) fails e
-      and e.message.contains("from the list")
+      and e.message.contains("to the list")
   })
 }
 

@@ -1,5 +1,5 @@
 // The screens about meetings. agenda.tests says what's in the sample.
-import test_tabs { css }
+import test_tabs { css, role }
 import server/scenarios { becomes_true }
 import ./account { secretary }
 import ./agenda { put_on_agenda, Sample, sample_meeting, scheduled }
@@ -100,5 +100,62 @@ test "a secretary adds a meeting, puts it off until next year, and deletes it" {
     tab.click("Delete meeting")
     tab.click("Delete")
     expect tab.address() == "/" and tab.is_visible("Invite the board")
+  })
+}
+
+test "a secretary enters an item with two organizations, narrows it, and removes it" {
+  play(() => {
+    tab = secretary().open_tab("/meetings/{sample_meeting().id}")
+    tab.click("Add item")
+    tab.type("What's to be decided", "Fair")
+    for name in ["Bank", "Cafe"] {
+      tab.type("Organizations involved", name)
+      tab.click(role(:option, name))
+    }
+
+    tab.click("Add to agenda")
+    expect tab.is_visible("Involves Bank and Cafe") and group(tab, 4, :may_stay) == ["Ann", "Bo"]
+
+    tab.click("Actions for Fair")
+    tab.click("Edit")
+    tab.press_in("Organizations involved", "backspace")
+    tab.type("Members needed", "4")
+    tab.click("Save")
+    expect tab.texts(css(".tally p"))[3] == "3 can decide, and it takes 4."
+
+    tab.click("Actions for Fair")
+    tab.click("Remove")
+    tab.click("Remove it")
+    expect tab.texts(css(".item h2")) == ["1. Loan", "2. Lunch", "3. Milk"]
+  })
+}
+
+// Otherwise the item would involve nobody, and be cleared.
+test "an item isn't saved with an organization that was typed but not picked" {
+  play(() => {
+    tab = secretary().open_tab("/meetings/{sample_meeting().id}")
+    tab.click("Add item")
+    tab.type("What's to be decided", "Posters")
+    tab.type("Organizations involved", each("Printer", "Ban"))
+    tab.focus("Members needed")
+    tab.click("Add to agenda")
+    expect tab.count(css(".item")) == 3
+
+    tab.click("Add it to the list")
+    tab.click("Add to agenda")
+    expect tab.texts(css(".verdict"))[3] == "Waiting for answers"
+  })
+}
+
+test "a secretary moves an item down the agenda" {
+  play(() => {
+    tab = secretary().open_tab("/meetings/{sample_meeting().id}")
+    tab.click("Actions for this meeting")
+    tab.click("Reorder items")
+    tab.press_in("Move Loan", "enter")
+    tab.press("arrowdown")
+    tab.press("enter")
+    tab.click("Done")
+    expect tab.texts(css(".item h2")) == ["1. Lunch", "2. Loan", "3. Milk"]
   })
 }

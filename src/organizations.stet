@@ -7,6 +7,7 @@ import server/backend { Staff, Tx }
 import ./access
 import ./state { Organization, State }
 
+pub type Name = state.Name
 pub type Profile = state.Profile
 
 pub data Listing { key id: Text, profile: Profile, is_archived: Bool }

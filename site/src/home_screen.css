@@ -1,5 +1,3 @@
-.prompt { display: flex; flex-wrap: wrap; align-items: center; justify-content: space-between }
-
 .meeting { position: relative; display: grid; grid-template-columns: auto 1fr auto; align-items: center; gap: .75rem 1rem; overflow-wrap: anywhere }
 .meeting:hover { border-color: var(--primary) }
 .meeting > * { margin: 0 }

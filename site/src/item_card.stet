@@ -1,14 +1,20 @@
 // One item on an agenda.
+import calls
 import locale
-import ../../src/account { Me }
-import ../../src/agenda { RuledItem }
+import widgets/dialog
+import widgets/menus { MenuItem }
+import ../../src/agenda { Item, RuledItem }
+import ./item_forms { EditItemDialog }
+import ./parts { ActionsMenu }
 import ./ruling_view { RulingView, tone_of }
 
-pub view ItemCard(number: Int, item: RuledItem, me: Me) {
+// `children` are drawn at the end of the heading.
+pub view ItemCard(number: Int, item: RuledItem, own_id: Str, children: view()) {
   <article class="card stack item">
     <header>
       <h2>"{number}. {item.topic.title}"</h2>
       <span class="badge verdict {tone_of(item.ruling.verdict)}">{item.ruling.verdict.label}</span>
+      children()
     </header>
     <p class="muted involves">
       if item.organizations.is_empty() {
@@ -17,6 +23,32 @@ pub view ItemCard(number: Int, item: RuledItem, me: Me) {
         "Involves {locale.list(item.organizations)}"
       }
     </p>
-    <RulingView ruling={item.ruling} own_id={me.id}/>
+    <RulingView ruling={item.ruling} own_id={own_id}/>
   </article>
+}
+
+pub view ItemActions(meeting_id: Str, item: RuledItem) {
+  live decision = calls.deciding_on(Item { id: item.id, topic: item.topic })
+  var is_editing = false
+
+  action remove() {
+    skip if running
+
+    if await dialog.confirm(
+      "Remove this item?",
+      item.topic.title,
+      accept: "Remove it",
+      is_destructive: true,
+    ) {
+      await Server.agenda.remove_item(meeting_id, @decision.seen)
+    }
+  }
+
+  <ActionsMenu subject={item.topic.title}>
+    <MenuItem on.click={@is_editing = true}>"Edit"</MenuItem>
+    <MenuItem on.click={remove()}>"Remove"</MenuItem>
+  </ActionsMenu>
+  if @is_editing {
+    <EditItemDialog meeting_id={meeting_id} item={item} on.close={@is_editing = false}/>
+  }
 }

@@ -1,11 +1,13 @@
 // Adding a meeting, and what a secretary can do to one.
 import calls
 import editing { Draft }
+import icons { Icon }
 import router
 import widgets/dialog
 import widgets/menus { MenuItem }
 import ../../src/agenda { Agenda }
 import ../../src/meetings { Outline }
+import ./item_forms { NewItemDialog, ReorderDialog }
 import ./parts { ActionsMenu, Field, FormButtons, FormDialog }
 
 pub view NewMeetingDialog(on.close) {
@@ -30,6 +32,8 @@ pub view NewMeetingDialog(on.close) {
   </FormDialog>
 }
 
+type OpenDialog = new_item | occasion | order
+
 pub view MeetingActions(meeting: Agenda) {
   live decision = calls.deciding_on(Outline {
     id: meeting.id,
@@ -37,7 +41,7 @@ pub view MeetingActions(meeting: Agenda) {
     item_ids: meeting.items.map(item => item.id),
   })
 
-  var is_editing = false
+  var open: OpenDialog? = none
 
   action delete() {
     skip if running
@@ -54,12 +58,19 @@ pub view MeetingActions(meeting: Agenda) {
     }
   }
 
+  <button class="primary" on.click={@open = :new_item}><Icon name={icons.plus}/>"Add item"</button>
   <ActionsMenu subject="this meeting">
-    <MenuItem on.click={@is_editing = true}>"Change title or date"</MenuItem>
+    <MenuItem on.click={@open = :occasion}>"Change title or date"</MenuItem>
+    if meeting.items.size > 1 {
+      <MenuItem on.click={@open = :order}>"Reorder items"</MenuItem>
+    }
     <MenuItem on.click={delete()}>"Delete meeting"</MenuItem>
   </ActionsMenu>
-  if @is_editing {
-    <OccasionDialog meeting={meeting} on.close={@is_editing = false}/>
+  match @open {
+    some(:new_item) => <NewItemDialog meeting_id={meeting.id} on.close={@open = none}/>
+    some(:occasion) => <OccasionDialog meeting={meeting} on.close={@open = none}/>
+    some(:order) => <ReorderDialog meeting={meeting} on.close={@open = none}/>
+    none => {}
   }
 }
 

@@ -4,7 +4,7 @@ import locale
 import ../../share/rulings { Standing }
 import ../../src/account
 import ../../src/agenda { Agenda }
-import ./item_card { ItemCard }
+import ./item_card { ItemActions, ItemCard }
 import ./layout { Shell }
 import ./meeting_forms { MeetingActions }
 
@@ -34,7 +34,11 @@ view MeetingScreen(id: Text) at "/meetings/{id}" in Shell {
   <div class="stack">
     <Notices meeting={@meeting} own_id={@me.id}/>
     if @meeting.items.is_empty() { <p class="empty">"There's nothing on the agenda yet."</p> }
-    for i, item in @meeting.items { <ItemCard number={i + 1} item={item} me={@me}/> }
+    for i, item in @meeting.items {
+      <ItemCard number={i + 1} item={item} own_id={@me.id}>
+        if @me.is_secretary { <ItemActions meeting_id={id} item={item}/> }
+      </ItemCard>
+    }
   </div>
 }
 
