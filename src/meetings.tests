@@ -25,8 +25,8 @@ test "an agenda shows who must leave, who is still to be asked, and whether enou
     ]
 
     expect group(tab, 1, :may_stay) == ["Ann", "Bo", "Cy"]
-    expect group(tab, 1, :must_leave) == ["Di tie to Bank"] and group(tab, 1, :to_ask).is_empty()
-    expect group(tab, 2, :to_ask) == ["Cy about Cafe", "Di about Cafe"]
+    expect group(tab, 1, :must_leave) == ["Di"] and group(tab, 1, :to_ask).is_empty()
+    expect group(tab, 2, :to_ask) == ["Cy", "Di"]
     expect group(tab, 4, :must_leave) == ["Bo tie to Dairy", "Cy tie to Dairy", "Di tie to Bank"]
     expect tab.texts(css(".item:nth-of-type(3) h3"))
       == ["Must leave · 2", "Still to ask · 1", "Can decide · 1"]
@@ -115,6 +115,7 @@ test "a secretary enters an item with two organizations, narrows it, and removes
 
     tab.click("Add to agenda")
     expect tab.is_visible("Involves Bank and Cafe") and group(tab, 4, :may_stay) == ["Ann", "Bo"]
+    expect group(tab, 4, :to_ask) == ["Cy about Cafe"]
 
     tab.click("Actions for Fair")
     tab.click("Edit")

@@ -23,7 +23,7 @@ pub view ItemCard(number: Int, item: RuledItem, own_id: Str, children: view()) {
         "Involves {locale.list(item.organizations)}"
       }
     </p>
-    <RulingView ruling={item.ruling} own_id={own_id}/>
+    <RulingView ruling={item.ruling} own_id={own_id} shows_reasons={item.organizations.size > 1}/>
   </article>
 }
 

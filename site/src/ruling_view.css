@@ -3,7 +3,7 @@
 .must_leave { --tone: var(--leaves) }
 .absent, .vacant { --tone: var(--muted-foreground) }
 
-.tally { display: flex; flex-wrap: wrap; align-items: center; gap: .4rem 1rem }
+.tally { display: flex; flex-wrap: wrap; align-items: center; gap: .4rem 1rem; margin: 0 }
 .tally p { margin: 0 }
 .seats { display: flex; flex-wrap: wrap; align-items: center; gap: 4px; print-color-adjust: exact }
 .seat { display: grid; place-content: center; width: 1.5rem; height: 1.5rem; border: 1.5px solid var(--tone); border-radius: 50%; color: var(--tone); font-size: .8rem }
@@ -20,6 +20,6 @@
 .group ul { margin: .25rem 0 0; padding: 0; list-style: none }
 .group li { margin: 0 }
 .group small { display: block; margin-bottom: .2rem; color: var(--muted-foreground) }
-.group.may_stay li { display: inline }
+.group.may_stay li { display: inline-block; white-space: pre-wrap }
 .group.may_stay li:not(:last-child)::after { content: ", " }
 .own { font-weight: 700 }

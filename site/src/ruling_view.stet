@@ -9,14 +9,15 @@ pub table tone_of(verdict: Verdict) -> Literal {
   :too_few => "danger"
 }
 
-pub view RulingView(ruling: Ruling, own_id: Str) {
+// If an item involves just one organization, there's no need to show that as everyone's reason.
+pub view RulingView(ruling: Ruling, own_id: Str, shows_reasons: Bool) {
   <div class="tally">
     <SeatRow ruling={ruling}/>
     <p>{explain(ruling)}</p>
   </div>
   <div class="groups">
     for standing in [Standing.must_leave, Standing.to_ask, Standing.may_stay] {
-      <Group ruling={ruling} standing={standing} own_id={own_id}/>
+      <Group ruling={ruling} standing={standing} own_id={own_id} shows_reasons={shows_reasons}/>
     }
   </div>
 }
@@ -25,6 +26,7 @@ fn explain(ruling: Ruling) -> Text {
   (staying, to_ask) = (ruling.who(:may_stay).size, ruling.who(:to_ask).size)
   count = "{staying} can decide, and it takes {ruling.needed}."
   match ruling.verdict {
+    :cleared if to_ask > 0 => "{count} Anyone who hasn't answered should do so before taking part."
     :waiting => "{count} It clears if {(ruling.needed - staying).with_noun("more declares", "more declare")} no tie."
     :too_few if to_ask > 0 =>
       "{count} Even with every answer in, there would be {staying + to_ask} at most."
@@ -55,7 +57,7 @@ view StandingIcon(standing: Standing) {
   }
 }
 
-view Group(ruling: Ruling, standing: Standing, own_id: Str) {
+view Group(ruling: Ruling, standing: Standing, own_id: Str, shows_reasons: Bool) {
   live seats = ruling.who(standing)
 
   <div class="group {standing.name}" class.vacant={@seats.is_empty()}>
@@ -65,7 +67,7 @@ view Group(ruling: Ruling, standing: Standing, own_id: Str) {
       for seat in @seats {
         <li>
           <span class.own={seat.member_id == own_id}>{seat.name}</span>
-          if not seat.reasons.is_empty() {
+          if shows_reasons and not seat.reasons.is_empty() {
             " "
             <small>
               if standing is :must_leave { "tie to " } else { "about " }
