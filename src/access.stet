@@ -1,7 +1,7 @@
 // Who may see and do what. Queries get their rows from these functions, and don't test the user
 // themselves. A function that takes `Staff` is only for a secretary.
 import calls
-import server/backend { Staff, User }
+import server/backend { Staff, Tx, User }
 import server/private_rows { Private }
 import ./roles
 import ./state { Answer, Meeting, Organization, State, Tie }
@@ -61,6 +61,12 @@ pub fn meeting(db: State, _user: User, id: Str) -> Meeting {
 
 pub fn meeting_to_change(db: State, id: Str) -> Meeting {
   db.meetings.get(id) else fail calls.not_found(no_such_meeting)
+}
+
+pub fn check_may_excuse(tx: Tx, member_id: Str) {
+  if member_id != tx.user_id and not roles.is_secretary(tx.role) {
+    fail calls.forbidden("Only a secretary can give someone else's apologies.")
+  }
 }
 
 const no_such_meeting = "There's no such meeting. It may have been deleted."

@@ -17,6 +17,7 @@ test "each route keeps users apart" with scenarios {
   access_test.run(play_with_lists, set_up_users, [
     :shared("/_calls/reset/*"),
     :shared("/_calls/meetings/list /_calls/agenda/get"),
+    :shared_input("/_calls/attendance/set_coming", "meeting_id"),
   ])
 }
 
@@ -66,7 +67,7 @@ fn play_with_lists(scene: fn()) {
 // What members may use is listed after `except`, so a route that's added later has to refuse them.
 const only_for_secretaries = """
   /_calls/* except /_calls/account/* /_calls/reset/* /_calls/session /_calls/sign_out
-  /_calls/declarations/* /_calls/meetings/list /_calls/agenda/get
+  /_calls/declarations/* /_calls/attendance/set_coming /_calls/meetings/list /_calls/agenda/get
   """
 
 // This is called for each of two members, on one server.

@@ -6,6 +6,7 @@ import server/backend { Now, Staff, Tx, User }
 import ../share/rulings { Ruling }
 import ../share/years
 import ./access
+import ./attendance { Attendee }
 import ./clearance { Case }
 import ./state { Meeting, Occasion, State }
 
@@ -18,6 +19,7 @@ pub data RuledItem { key id: Text, topic: Topic, organizations: List<Text>, ruli
 pub data Agenda {
   id: Text,
   occasion: Occasion,
+  attendees: List<Attendee>,
   items: List<RuledItem>,
 
   // The meeting's year, if the form for that hasn't opened yet.
@@ -32,6 +34,7 @@ pub fn Agenda.new(db: State, id: Str, meeting: Meeting, now: Moment) -> Agenda {
   Agenda {
     id,
     occasion: meeting.occasion,
+    attendees: attendance.at(db, id),
     items: ruled_items(db, id, meeting),
     unopened_year: unopened_year(db, meeting.occasion.day, now),
   }

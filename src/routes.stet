@@ -4,6 +4,7 @@ import server/http
 import ./account
 import ./account_mail
 import ./agenda
+import ./attendance
 import ./bylaws
 import ./declarations
 import ./meetings
@@ -23,6 +24,7 @@ pub fn config() -> http.Config {
 pub fn add(edit router: backend.Router) {
   account.add_routes(edit router)
   agenda.add_routes(edit router)
+  attendance.add_routes(edit router)
   bylaws.add_routes(edit router)
   declarations.add_routes(edit router)
   meetings.add_routes(edit router)

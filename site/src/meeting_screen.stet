@@ -4,6 +4,7 @@ import locale
 import ../../share/rulings { Standing }
 import ../../src/account
 import ../../src/agenda { Agenda }
+import ./attendance_list { AttendanceList }
 import ./item_card { ItemActions, ItemCard }
 import ./layout { Shell }
 import ./meeting_forms { MeetingActions }
@@ -33,6 +34,7 @@ view MeetingScreen(id: Text) at "/meetings/{id}" in Shell {
   </header>
   <div class="stack">
     <Notices meeting={@meeting} own_id={@me.id}/>
+    if not @meeting.attendees.is_empty() { <AttendanceList meeting={@meeting} me={@me}/> }
     if @meeting.items.is_empty() { <p class="empty">"There's nothing on the agenda yet."</p> }
     for i, item in @meeting.items {
       <ItemCard number={i + 1} item={item} own_id={@me.id}>

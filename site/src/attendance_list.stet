@@ -1,0 +1,45 @@
+// Who will be at a meeting. A member can change their own box, and a secretary anyone's.
+import ../../src/account { Me }
+import ../../src/agenda { Agenda }
+import ../../src/attendance { Attendee }
+
+pub view AttendanceList(meeting: Agenda, me: Me) {
+  live coming = meeting.attendees.count(attendee => attendee.is_coming)
+
+  <fieldset class="attendance">
+    <legend>
+      <strong>"{@coming} of {meeting.attendees.size} attending"</strong>
+      " "
+      <small class="muted no-print">
+        if me.is_secretary {
+          "Untick anyone who sends apologies."
+        } else {
+          "Untick yourself to send apologies."
+        }
+      </small>
+    </legend>
+    for attendee in meeting.attendees {
+      <AttendeeBox
+        meeting_id={meeting.id}
+        attendee={attendee}
+        may_change={me.is_secretary or attendee.member_id == me.id}
+      />
+    }
+  </fieldset>
+}
+
+view AttendeeBox(meeting_id: Str, attendee: Attendee, may_change: Bool) {
+  // The box shows what's being saved until the server replies, and goes back if that's refused.
+  live is_coming =
+    Server.attendance.set_coming.pending_for(attendee.member_id)?.is_coming else attendee.is_coming
+
+  <label class.away={not @is_coming}>
+    <input
+      type="checkbox"
+      checked={@is_coming}
+      disabled={not may_change}
+      on.change={Server.attendance.set_coming(attendee.member_id, meeting_id, checked)}
+    />
+    {attendee.name}
+  </label>
+}
