@@ -1,20 +1,21 @@
 // What the declarations mean for one agenda item. src/clearance.stet works these out.
 
-pub table Standing | label: Str {
-  may_stay         | "Can decide"
-  to_ask           | "Still to ask"
-  must_leave       | "Must leave"
-  absent           | "Apologies"
+// A `past_label` is for a meeting that has been recorded.
+pub table Standing | label: Str     | past_label: Str {
+  may_stay         | "Can decide"   | "Could decide"
+  to_ask           | "Still to ask" | "Hadn't answered"
+  must_leave       | "Must leave"   | "Had to leave"
+  absent           | "Apologies"    | "Apologies"
 }
 
 // `reasons` names the organizations that the member has to leave for, or to be asked about.
 pub data Seat { key member_id: Text, name: Text, standing: Standing, reasons: List<Text> }
 
 // An item is `waiting` if the answers that are missing could still clear it.
-pub table Verdict | label: Str {
-  cleared         | "Cleared"
-  waiting         | "Waiting for answers"
-  too_few         | "Too few can decide"
+pub table Verdict | label: Str            | past_label: Str {
+  cleared         | "Cleared"             | "Cleared"
+  waiting         | "Waiting for answers" | "Not cleared"
+  too_few         | "Too few can decide"  | "Not cleared"
 }
 
 // There's a seat for each member of the board.

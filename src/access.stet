@@ -4,7 +4,7 @@ import calls
 import server/backend { Staff, Tx, User }
 import server/private_rows { Private }
 import ./roles
-import ./state { Answer, Meeting, Organization, State, Tie }
+import ./state { Answer, Meeting, Organization, Record, State, Tie }
 
 pub fn organizations(db: State, _staff: Staff) -> List<(Text, Organization)> {
   db.organizations.all().to_list()
@@ -53,13 +53,22 @@ pub fn check_may_declare(db: State, user_id: Str) {
 // ## Meetings
 // Everyone with an account was invited by a secretary, and may read every agenda.
 
-pub fn meetings(db: State, _user: User) -> List<(Text, Meeting)> { db.meetings.all().to_list() }
+pub type SavedMeeting = open(Meeting) | recorded(Record)
 
-pub fn meeting(db: State, _user: User, id: Str) -> Meeting {
-  db.meetings.get(id) else fail calls.not_found(no_such_meeting)
+pub fn meeting_ids(db: State, _user: User) -> List<Text> {
+  db.meetings.all().keys() + db.records.all().keys()
+}
+
+pub fn meeting(db: State, _user: User, id: Str) -> SavedMeeting {
+  if db.records.get(id) is some(record) { return :recorded(record) }
+  :open(db.meetings.get(id) else fail calls.not_found(no_such_meeting))
 }
 
 pub fn meeting_to_change(db: State, id: Str) -> Meeting {
+  if db.records.has(id) {
+    fail calls.invalid("This meeting has been recorded, and can't be changed.")
+  }
+
   db.meetings.get(id) else fail calls.not_found(no_such_meeting)
 }
 

@@ -3,39 +3,51 @@ import calls { Edit, Seen }
 import time
 import extra/text_order
 import server/backend { Now, Staff, Tx, User }
-import ../share/rulings { Ruling }
 import ../share/years
 import ./access
 import ./attendance { Attendee }
 import ./clearance { Case }
-import ./state { Meeting, Occasion, State }
+import ./state { Meeting, Occasion, Record, Stamp, State }
 
 pub type Topic = state.Topic
 pub type Item = state.Item
-
-// `organizations` has the names that go with the topic's ids.
-pub data RuledItem { key id: Text, topic: Topic, organizations: List<Text>, ruling: Ruling }
+pub type RuledItem = state.RuledItem
 
 pub data Agenda {
   id: Text,
   occasion: Occasion,
   attendees: List<Attendee>,
   items: List<RuledItem>,
+  has_begun: Bool,
+  recorded: Stamp? = none,
 
   // The meeting's year, if the form for that hasn't opened yet.
-  unopened_year: Text?,
+  unopened_year: Text? = none,
 }
 
-export query get(user: User, db: State, now: Now, id: Text) -> Agenda {
-  Agenda(db, id, access.meeting(db, user, id), now)
+export query get(user: User, db: State, now: Now, id: Text) -> Agenda { find(db, user, id, now) }
+
+pub fn find(db: State, user: User, id: Str, now: Moment) -> Agenda {
+  match access.meeting(db, user, id) {
+    :open(meeting) => as_it_stands(db, id, meeting, now)
+    :recorded(Record { occasion, attendees, items, stamp }) => Agenda {
+      id,
+      occasion,
+      attendees,
+      items,
+      has_begun: true,
+      recorded: stamp,
+    }
+  }
 }
 
-pub fn Agenda.new(db: State, id: Str, meeting: Meeting, now: Moment) -> Agenda {
+pub fn as_it_stands(db: State, id: Str, meeting: Meeting, now: Moment) -> Agenda {
   Agenda {
     id,
     occasion: meeting.occasion,
     attendees: attendance.at(db, id),
     items: ruled_items(db, id, meeting),
+    has_begun: time.date(now + 14h) >= meeting.occasion.day,  // No time zone is further ahead.
     unopened_year: unopened_year(db, meeting.occasion.day, now),
   }
 }
@@ -45,7 +57,7 @@ fn unopened_year(db: State, day: time.Date, now: Moment) -> Text? {
   years.label(years.year_of(day, db.first_month), db.first_month)
 }
 
-pub fn ruled_items(db: State, meeting_id: Str, meeting: Meeting) -> List<RuledItem> {
+fn ruled_items(db: State, meeting_id: Str, meeting: Meeting) -> List<RuledItem> {
   meeting.items.map((Item { id, topic }) => {
     var ruling = clearance.rule_on(db, Case { meeting_id, day: meeting.occasion.day, topic })
     text_order.sort_by(edit ruling.seats, seat => seat.name)

@@ -1,5 +1,5 @@
 import server/scenarios { TestClient }
-import ../share/rulings { Standing }
+import ../share/rulings { Standing, Verdict }
 import ./account { secretary }
 import ./bylaws { Bylaws, set_bylaws }
 import ./declarations { has_no_tie, has_tie }
@@ -54,9 +54,7 @@ pub fn put_on_agenda(id: Str, title: Str, names: [Str]) {
 
 pub fn agenda_of(id: Str) -> Agenda { secretary().send(Server.agenda.get(id)) }
 
-pub fn verdicts(id: Str) -> List<rulings.Verdict> {
-  agenda_of(id).items.map(it => it.ruling.verdict)
-}
+pub fn verdicts(id: Str) -> List<Verdict> { agenda_of(id).items.map(it => it.ruling.verdict) }
 
 fn names(item: RuledItem, standing: Standing) -> List<Text> {
   item.ruling.who(standing).map(it => it.name)

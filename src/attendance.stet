@@ -5,7 +5,7 @@ import server/backend { Tx, User }
 import ./access
 import ./state { State }
 
-pub data Attendee { key member_id: Text, name: Text, is_coming: Bool }
+pub type Attendee = state.Attendee
 
 pub fn at(db: State, meeting_id: Str) -> List<Attendee> {
   var attendees = db.board().map(member_id => Attendee {

@@ -1,6 +1,6 @@
 // The board's meetings. agenda.stet has what's on each.
 import calls { Edit, Seen }
-import server/backend { Staff, Tx, User }
+import server/backend { Now, Staff, Tx, User }
 import ../share/rulings { Standing, Verdict }
 import ./access
 import ./agenda
@@ -10,17 +10,17 @@ pub type Occasion = state.Occasion
 
 // `own_standing` is none for someone who has no seat at the meeting.
 pub data ItemSummary { key id: Text, title: Text, verdict: Verdict, own_standing: Standing? }
-pub data Summary { key id: Text, occasion: Occasion, items: List<ItemSummary> }
+pub data Summary { key id: Text, occasion: Occasion, items: List<ItemSummary>, is_recorded: Bool }
 
 // Gives the earliest first.
-export query list(user: User, db: State) -> List<Summary> {
-  summaries = access.meetings(db, user).map(((id, meeting)) => Summary {
-    id,
+export query list(user: User, db: State, now: Now) -> List<Summary> {
+  agendas = access.meeting_ids(db, user).map(id => agenda.find(db, user, id, now))
+  agendas.sorted_by(meeting => meeting.occasion.day).map(meeting => Summary {
+    id: meeting.id,
     occasion: meeting.occasion,
-    items: agenda.ruled_items(db, id, meeting).map(item => summarize(item, user.id)),
+    items: meeting.items.map(item => summarize(item, user.id)),
+    is_recorded: meeting.recorded is not none,
   })
-
-  summaries.sorted_by(summary => summary.occasion.day)
 }
 
 fn summarize(item: agenda.RuledItem, user_id: Str) -> ItemSummary {
@@ -52,6 +52,5 @@ export mutation delete(_: Staff, edit db: State, seen: Seen<Outline>) {
   id = seen.value.id
   Meeting { occasion, items } = access.meeting_to_change(db, id)
   seen.check_unchanged(Outline { id, occasion, item_ids: items.map(item => item.id) })
-  for key in db.apologies.all().under(id).keys() { db.apologies.remove(key) }
-  db.meetings.remove(id)
+  db.remove_meeting(id)
 }

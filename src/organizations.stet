@@ -52,7 +52,7 @@ fn check_is_on_no_agenda(db: State, id: Text, name: Str) {
     meeting = row.value()
     if meeting.items.any(item => item.topic.organization_ids.has(id)) {
       fail calls.invalid(
-        "{name} is on the agenda of “{meeting.occasion.title}”, so it can't be archived yet."
+        "{name} is on the agenda of “{meeting.occasion.title}”, so it can't be archived until that's recorded."
       )
     }
   }

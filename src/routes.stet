@@ -8,6 +8,7 @@ import ./attendance
 import ./bylaws
 import ./declarations
 import ./meetings
+import ./minutes
 import ./organizations
 import ./people
 import ./reset
@@ -28,6 +29,7 @@ pub fn add(edit router: backend.Router) {
   bylaws.add_routes(edit router)
   declarations.add_routes(edit router)
   meetings.add_routes(edit router)
+  minutes.add_routes(edit router)
   organizations.add_routes(edit router)
   people.add_routes(edit router)
   reset.add_routes(edit router)

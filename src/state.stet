@@ -5,6 +5,7 @@ import server/members
 import server/private_rows { Private }
 import server/saved_state
 import server/store
+import ../share/rulings { Ruling }
 import ../share/terms { Dealing, TieKind }
 import ./roles
 
@@ -42,14 +43,29 @@ pub data Item { id: Text, topic: Topic }
 pub data Occasion { title: Title, day: time.Date }
 pub data Meeting { occasion: Occasion, items: List<Item> = [] }
 
+// `organizations` has the names that go with the topic's ids.
+pub data RuledItem { key id: Text, topic: Topic, organizations: List<Text>, ruling: Ruling }
+
+pub data Attendee { key member_id: Text, name: Text, is_coming: Bool }
+pub data Stamp { secretary_name: Text, at: Moment }
+
+// A meeting as it stood when it was recorded. It has its own copy of every name.
+pub data Record {
+  occasion: Occasion,
+  attendees: List<Attendee>,
+  items: List<RuledItem>,
+  stamp: Stamp,
+}
+
 pub type State {
   pub quorum: Headcount = 3,
-  pub first_month: time.Month = 1,                                     // of the board's year
-  pub people: store.Table<Text, Person> = store.Table(),               // by account id
+  pub first_month: time.Month = 1,  // of the board's year
+  pub people: store.Table<Text, Person> = store.Table(),  // by account id
   pub organizations: store.Table<Text, Organization> = store.Table(),  // by id
-  pub answers: store.Table<(Text, Text), Answer> = store.Table(),      // by member and organization
-  pub history: store.Table<(Text, Text), Answer> = store.Table(),      // by member and answer id
-  pub meetings: store.Table<Text, Meeting> = store.Table(),            // by id
+  pub answers: store.Table<(Text, Text), Answer> = store.Table(),  // by member and organization
+  pub history: store.Table<(Text, Text), Answer> = store.Table(),  // by member and answer id
+  pub meetings: store.Table<Text, Meeting> = store.Table(),  // by id, until they're recorded
+  pub records: store.Table<Text, Record> = store.Table(),  // by meeting id
 
   // When each was sent, by meeting and member.
   pub apologies: store.Table<(Text, Text), Moment> = store.Table(),
@@ -77,13 +93,23 @@ pub State is saved_state.Stored {
   // `proved require` also has `stet prove` show that no mutation can break its rule.
   fn rules(before: State, after: State, edit tx: saved_state.Tx) {
     // A new table won't compile until it's listed here.
-    State { quorum, first_month, people, organizations, answers, history, meetings, apologies } =
-      after
+    State {
+      quorum,
+      first_month,
+      people,
+      organizations,
+      answers,
+      history,
+      meetings,
+      records,
+      apologies,
+    } = after
 
     are_lists_unchanged = (quorum, first_month) == (before.quorum, before.first_month)
       and people.all_changes(before.people, (_, _, _) => false)
       and organizations.all_changes(before.organizations, (_, _, _) => false)
       and meetings.all_changes(before.meetings, (_, _, _) => false)
+      and records.all_changes(before.records, (_, _, _) => false)
     kept_lists = tx.keeps_rule(
       "only a secretary changes the board's lists and rules",
       are_lists_unchanged or roles.is_secretary(tx.role),
@@ -122,6 +148,10 @@ pub State is saved_state.Stored {
     kept_apologies =
       tx.keeps_rule("only a secretary gives someone else's apologies", are_own_apologies)
     proved require kept_apologies
+
+    are_final = records.all_old_rows(before.records, _ => false)
+    kept_records = tx.keeps_rule("a meeting's record never changes", are_final)
+    proved require kept_records
   }
 }
 
@@ -143,4 +173,9 @@ pub fn State.board(self) -> List<Text> {
 
 pub fn State.organization_names(self, ids: [Text]) -> List<Text> {
   ids.map(id => Text(@organizations.get(id)?.profile.name else ""))
+}
+
+pub fn State.remove_meeting(edit self, id: Str) {
+  for key in @apologies.all().under(id).keys() { @apologies.remove(key) }
+  @meetings.remove(id)
 }

@@ -13,7 +13,17 @@ fn sample_state() -> State {
 
   db.organizations.put("bank", Organization { profile: Profile { name: "Bank" } })
   force_answer(edit db, "ann", Answer { ..no_tie(), id: "old", given_at: Moment.epoch() })
+  db.records.put("last", empty_record("AGM"))
   db
+}
+
+fn empty_record(title: Title) -> Record {
+  Record {
+    occasion: Occasion { title, day: time.date(now) },
+    attendees: [],
+    items: [],
+    stamp: Stamp { secretary_name: "Sam", at: now },
+  }
 }
 
 fn no_tie() -> Answer {
@@ -41,6 +51,7 @@ test "only a secretary changes the board's lists and rules" {
   expect is_allowed("bo", rank, db => { db.first_month = 4 }) == may
   meeting = Meeting { occasion: Occasion { title: "AGM", day: time.date(now) } }
   expect is_allowed("bo", rank, db => db.meetings.put("agm", meeting)) == may
+  expect is_allowed("bo", rank, db => db.records.put("agm", empty_record("AGM"))) == may
   bank = Organization { profile: Profile { name: "Oak Bank" } }
   expect is_allowed("bo", rank, db => db.organizations.put("bank", bank)) == may
   expect is_allowed("bo", rank, db => db.people.put("bo", Person { name: "Bob", has_seat: true }))
@@ -81,4 +92,10 @@ test "only a secretary gives someone else's apologies" {
   expect is_allowed("ann", db => db.apologies.put(("agm", "ann"), now))
   expect is_allowed("sam", roles.secretary_rank, db => db.apologies.put(("agm", "ann"), now))
   expect not is_allowed("bo", db => db.apologies.put(("agm", "ann"), now))
+}
+
+test "a meeting's record never changes" {
+  rank = roles.secretary_rank
+  expect not is_allowed("sam", rank, db => db.records.put("last", empty_record("Picnic")))
+  expect not is_allowed("sam", rank, db => db.records.remove("last"))
 }

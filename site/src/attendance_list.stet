@@ -5,12 +5,13 @@ import ../../src/attendance { Attendee }
 
 pub view AttendanceList(meeting: Agenda, me: Me) {
   live coming = meeting.attendees.count(attendee => attendee.is_coming)
+  live is_open = meeting.recorded is none
 
   <fieldset class="attendance">
     <legend>
       <strong>"{@coming} of {meeting.attendees.size} attending"</strong>
       " "
-      <small class="muted no-print">
+      <small class="muted no-print" hidden={not @is_open}>
         if me.is_secretary {
           "Untick anyone who sends apologies."
         } else {
@@ -22,7 +23,7 @@ pub view AttendanceList(meeting: Agenda, me: Me) {
       <AttendeeBox
         meeting_id={meeting.id}
         attendee={attendee}
-        may_change={me.is_secretary or attendee.member_id == me.id}
+        may_change={@is_open and (me.is_secretary or attendee.member_id == me.id)}
       />
     }
   </fieldset>

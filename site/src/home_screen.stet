@@ -12,7 +12,7 @@ view HomeScreen() at "/" in Shell {
   live summaries = await Server.meetings.list()
   live me = await Server.account.me()
   var today = locale.local_date(Clock.now()) else time.date(Clock.now())
-  live coming = @summaries.filter(it => it.occasion.day >= @today)
+  live coming = @summaries.filter(it => it.occasion.day >= @today and not it.is_recorded)
   live earlier = @summaries.filter(it => not @coming.has(it)).reversed()
   var is_scheduling = false
 
@@ -102,6 +102,12 @@ view EarlierMeetings(earlier: List<Summary>) {
             <a href="/meetings/{meeting.id}">{meeting.occasion.title}</a>
             <small>{locale.date(meeting.occasion.day, :long)}</small>
           </div>
+          if meeting.is_recorded {
+            cleared = meeting.items.count(item => item.verdict is :cleared)
+            <span class="badge">"Recorded · {cleared} of {meeting.items.size} cleared"</span>
+          } else {
+            <span class="badge warning">"Not recorded yet"</span>
+          }
         </li>
       }
     </ul>

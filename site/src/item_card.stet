@@ -9,11 +9,15 @@ import ./parts { ActionsMenu }
 import ./ruling_view { RulingView, tone_of }
 
 // `children` are drawn at the end of the heading.
-pub view ItemCard(number: Int, item: RuledItem, own_id: Str, children: view()) {
+pub view ItemCard(number: Int, item: RuledItem, own_id: Str, is_past: Bool, children: view()) {
+  live verdict = item.ruling.verdict
+
   <article class="card stack item">
     <header>
       <h2>"{number}. {item.topic.title}"</h2>
-      <span class="badge verdict {tone_of(item.ruling.verdict)}">{item.ruling.verdict.label}</span>
+      <span class="badge verdict {tone_of(@verdict)}">
+        {if is_past { @verdict.past_label } else { @verdict.label }}
+      </span>
       children()
     </header>
     <p class="muted involves">
@@ -23,7 +27,7 @@ pub view ItemCard(number: Int, item: RuledItem, own_id: Str, children: view()) {
         "Involves {locale.list(item.organizations)}"
       }
     </p>
-    <RulingView ruling={item.ruling} own_id={own_id} shows_reasons={item.organizations.size > 1}/>
+    <RulingView item={item} own_id={own_id} is_past={is_past}/>
   </article>
 }
 

@@ -8,10 +8,13 @@ import ./attendance_list { AttendanceList }
 import ./item_card { ItemActions, ItemCard }
 import ./layout { Shell }
 import ./meeting_forms { MeetingActions }
+import ./minutes_view { RecordPrompt, Wording }
 
 view MeetingScreen(id: Text) at "/meetings/{id}" in Shell {
   live meeting = await Server.agenda.get(id)
   live me = await Server.account.me()
+  live is_past = @meeting.recorded is not none
+  live may_edit = @me.is_secretary and not @is_past
   live cleared = @meeting.items.count(item => item.ruling.verdict is :cleared)
 
   <title>{@meeting.occasion.title}</title>
@@ -29,19 +32,28 @@ view MeetingScreen(id: Text) at "/meetings/{id}" in Shell {
       <button class="ghost wide-only" on.click={Window.print()}>
         <Icon name={icons.printer}/>"Print"
       </button>
-      if @me.is_secretary { <MeetingActions meeting={@meeting}/> }
+      if @may_edit { <MeetingActions meeting={@meeting}/> }
     </div>
   </header>
   <div class="stack">
-    <Notices meeting={@meeting} own_id={@me.id}/>
+    if @meeting.recorded is some(stamp) {
+      <p class="alert">
+        <Icon name={icons.stamp}/>
+        "Recorded by {stamp.secretary_name} on {locale.moment_date(stamp.at, :long)}. This is how things stood then."
+      </p>
+    } else {
+      <Notices meeting={@meeting} own_id={@me.id}/>
+    }
+    if @may_edit and @meeting.has_begun { <RecordPrompt meeting={@meeting}/> }
     if not @meeting.attendees.is_empty() { <AttendanceList meeting={@meeting} me={@me}/> }
     if @meeting.items.is_empty() { <p class="empty">"There's nothing on the agenda yet."</p> }
     for i, item in @meeting.items {
-      <ItemCard number={i + 1} item={item} own_id={@me.id}>
-        if @me.is_secretary { <ItemActions meeting_id={id} item={item}/> }
+      <ItemCard number={i + 1} item={item} own_id={@me.id} is_past={@is_past}>
+        if @may_edit { <ItemActions meeting_id={id} item={item}/> }
       </ItemCard>
     }
   </div>
+  if @is_past and not @meeting.items.is_empty() { <Wording items={@meeting.items}/> }
 }
 
 view Notices(meeting: Agenda, own_id: Str) {

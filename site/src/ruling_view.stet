@@ -2,6 +2,7 @@
 import icons { Icon }
 import locale
 import ../../share/rulings { Ruling, Standing, Verdict }
+import ../../src/agenda { RuledItem }
 
 pub table tone_of(verdict: Verdict) -> Literal {
   :cleared => "success"
@@ -9,21 +10,24 @@ pub table tone_of(verdict: Verdict) -> Literal {
   :too_few => "danger"
 }
 
-// If an item involves just one organization, there's no need to show that as everyone's reason.
-pub view RulingView(ruling: Ruling, own_id: Str, shows_reasons: Bool) {
+pub view RulingView(item: RuledItem, own_id: Str, is_past: Bool) {
   <div class="tally">
-    <SeatRow ruling={ruling}/>
-    <p>{explain(ruling)}</p>
+    <SeatRow ruling={item.ruling}/>
+    <p>{explain(item.ruling, is_past)}</p>
   </div>
   <div class="groups">
     for standing in [Standing.must_leave, Standing.to_ask, Standing.may_stay] {
-      <Group ruling={ruling} standing={standing} own_id={own_id} shows_reasons={shows_reasons}/>
+      <Group item={item} standing={standing} own_id={own_id} is_past={is_past}/>
     }
   </div>
 }
 
-fn explain(ruling: Ruling) -> Text {
+fn explain(ruling: Ruling, is_past: Bool) -> Text {
   (staying, to_ask) = (ruling.who(:may_stay).size, ruling.who(:to_ask).size)
+  if is_past {
+    return "{staying} could decide, and it took {ruling.needed}."
+  }
+
   count = "{staying} can decide, and it takes {ruling.needed}."
   match ruling.verdict {
     :cleared if to_ask > 0 => "{count} Anyone who hasn't answered should do so before taking part."
@@ -57,17 +61,19 @@ view StandingIcon(standing: Standing) {
   }
 }
 
-view Group(ruling: Ruling, standing: Standing, own_id: Str, shows_reasons: Bool) {
-  live seats = ruling.who(standing)
+view Group(item: RuledItem, standing: Standing, own_id: Str, is_past: Bool) {
+  live seats = item.ruling.who(standing)
+  live label = if is_past { standing.past_label } else { standing.label }
 
   <div class="group {standing.name}" class.vacant={@seats.is_empty()}>
-    <h3>"{standing.label} · {@seats.size}"</h3>
+    <h3>"{@label} · {@seats.size}"</h3>
     if @seats.is_empty() { <p>"Nobody"</p> }
     <ul>
       for seat in @seats {
         <li>
           <span class.own={seat.member_id == own_id}>{seat.name}</span>
-          if shows_reasons and not seat.reasons.is_empty() {
+          // With just one organization, the reason goes without saying.
+          if item.organizations.size > 1 and not seat.reasons.is_empty() {
             " "
             <small>
               if standing is :must_leave { "tie to " } else { "about " }

@@ -1,0 +1,72 @@
+// Recording a meeting, and the wording that a recorded one suggests for the minutes.
+import calls
+import icons { Icon }
+import locale
+import widgets/dialog
+import widgets/toasts
+import ../../share/rulings { Seat }
+import ../../src/agenda { Agenda, RuledItem }
+import ../../src/minutes
+
+pub view RecordPrompt(meeting: Agenda) {
+  live decision = calls.deciding_on(meeting)
+
+  action record() {
+    skip if running
+
+    detail = "Check who attended first. The meeting is then kept just as it's shown now, and this can't be undone."
+    if await dialog.confirm("Record this meeting?", detail, accept: "Record it") {
+      await Server.minutes.record(@decision.seen)
+    }
+  }
+
+  <div class="alert prompt no-print">
+    <span>
+      "Once the meeting is over, record it, so that later answers can't change what it shows."
+    </span>
+    <button on.click={record()}><Icon name={icons.stamp}/>"Record for the minutes"</button>
+  </div>
+}
+
+pub view Wording(items: List<RuledItem>) {
+  live paragraphs = items.map(minute)
+
+  action copy_wording() {
+    skip if running
+
+    if await Clipboard.write(@paragraphs.join("\n\n")) {
+      toasts.show("Copied.", kind: :success)
+    } else {
+      toasts.show("The browser wouldn't copy that. Select the text instead.", kind: :error)
+    }
+  }
+
+  <section class="wording">
+    <header>
+      <h2>"Wording for the minutes"</h2>
+      <button class="no-print" on.click={copy_wording()}>
+        <Icon name={icons.clipboard}/>"Copy"
+      </button>
+    </header>
+    for i, paragraph in @paragraphs key i { <p>{paragraph}</p> }
+  </section>
+}
+
+fn minute(item: RuledItem) -> Text {
+  ruling = item.ruling
+  var text = "{item.topic.title}:"
+  for seat in ruling.who(:must_leave) {
+    text += " {seat.name} had declared a tie to {locale.list(seat.reasons)}, and had to leave."
+  }
+
+  unasked = ruling.who(:to_ask)
+  if not unasked.is_empty() {
+    text += " Not counted, for want of a declaration: {names(unasked)}."
+  }
+
+  staying = ruling.who(:may_stay).size.with_noun("member", "members")
+  outcome = if ruling.verdict is :cleared { "which met" } else { "short of" }
+  "{text} {staying} could decide, {outcome} the {ruling.needed} needed."
+}
+
+fn names(seats: [Seat]) -> Text { locale.list(seats.map(seat => seat.name)) }

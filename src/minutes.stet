@@ -1,0 +1,22 @@
+// Recording a meeting, which keeps its rulings as they stood whatever anyone declares later.
+import calls { Seen }
+import server/backend { Staff, Tx }
+import ./access
+import ./agenda { Agenda }
+import ./state { Record, Stamp, State }
+
+// The secretary vouches for what their screen showed, so this is refused if any of it has changed.
+export mutation record(staff: Staff, edit db: State, edit tx: Tx, seen: Seen<Agenda>) {
+  id = seen.value.id
+  current = agenda.as_it_stands(db, id, access.meeting_to_change(db, id), tx.now)
+  if not current.has_begun {
+    fail calls.invalid("A meeting can't be recorded before its day.")
+  }
+
+  seen.check_unchanged(current)
+
+  Agenda { occasion, attendees, items, .. } = current
+  stamp = Stamp { secretary_name: db.name_of(staff.id), at: tx.now }
+  db.records.insert(id, Record { occasion, attendees, items, stamp })
+  db.remove_meeting(id)
+}
