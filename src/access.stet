@@ -30,6 +30,12 @@ pub fn declaration_of(db: State, user: User, member_id: Str) -> DeclarationPass 
   DeclarationPass { member_id, reader: private_rows.read_as(member_id) }
 }
 
+pub fn all_declarations(db: State, staff: Staff) -> List<DeclarationPass> {
+  db.board().map(member_id => declaration_of(db, User.of_staff(staff), member_id)) catch _ {
+    panic("a secretary may read every member's declaration")
+  }
+}
+
 // The member's latest answer about an organization.
 pub fn answer(db: State, pass: DeclarationPass, organization_id: Str) -> Answer? {
   db.answers.get((pass.member_id, organization_id))

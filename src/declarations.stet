@@ -8,6 +8,7 @@ import ./questions { Question, ShownAnswer, ShownTie }
 import ./state { Answer, State, Tie }
 
 pub data Declaration {
+  member_id: Text,
   member_name: Text,
   year: Text,
   questions: List<Question>,
@@ -19,8 +20,9 @@ export query mine(user: User, db: State, now: Now) -> Declaration {
   Declaration(db, access.declaration_of(db, user, user.id), now)
 }
 
-fn Declaration.new(db: State, pass: access.DeclarationPass, now: Moment) -> Declaration {
+pub fn Declaration.new(db: State, pass: access.DeclarationPass, now: Moment) -> Declaration {
   Declaration {
+    member_id: pass.member_id,
     member_name: db.name_of(pass.member_id),
     year: questions.year_label(db, now),
     questions: questions.all_for(db, pass, now),

@@ -11,6 +11,7 @@ import ./meetings
 import ./minutes
 import ./organizations
 import ./people
+import ./register
 import ./reset
 import ./state { database }
 
@@ -32,6 +33,8 @@ pub fn add(edit router: backend.Router) {
   minutes.add_routes(edit router)
   organizations.add_routes(edit router)
   people.add_routes(edit router)
+  register.add_routes(edit router)
+  register.add_download(edit router)
   reset.add_routes(edit router)
   backend.add_sign_out(edit router, database)
   router.background(() => account_mail.send_links(database))

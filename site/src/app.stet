@@ -9,6 +9,7 @@ import ./home_screen
 import ./meeting_screen
 import ./organizations_screen
 import ./board_screen
+import ./register_screen
 import ./reset_screens
 import ./sign_in { SignInForm }
 

@@ -5,7 +5,7 @@ import icons { Icon }
 import locale
 import extra/data_table { column }
 import widgets/dialog
-import widgets/menus { MenuItem }
+import widgets/menus { MenuItem, MenuLink }
 import widgets/toasts
 import ../../share/years
 import ../../src/bylaws { Bylaws }
@@ -126,6 +126,7 @@ view AccountActions(account: Account, is_own: Bool) {
 
   <ActionsMenu subject={account.appointment.name}>
     <MenuItem on.click={@is_editing = true}>"Edit"</MenuItem>
+    <MenuLink href="/register/{account.id}">"Read declaration"</MenuLink>
     if account.has_left {
       <MenuItem on.click={await Server.people.set_left(@decision.seen, false)}>
         "Bring back"

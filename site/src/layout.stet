@@ -57,6 +57,9 @@ pub view Shell(children: view()) in Layout {
           </NavLink>
         }
         if @me.is_secretary {
+          <NavLink section="register" href="/register">
+            <Icon name={icons.book_open}/>"Register"
+          </NavLink>
           <NavLink section="organizations" href="/organizations">
             <Icon name={icons.building_2}/>"Organizations"
           </NavLink>
