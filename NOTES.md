@@ -37,3 +37,4 @@ The brief doesn't settle these. Each has the answer that the app goes by today.
 - An organization is archived, and never deleted. That takes it off the form, so it's refused while a meeting that isn't recorded yet involves it.
 - Until a meeting is recorded, it follows the latest answers, even after its day has passed. It can't be recorded before its day.
 - Years change by the date in UTC. A meeting's day has come once it has begun anywhere in the world.
+- A reminder is mailed only when a secretary asks, only to members who have something to answer, and to each at most once an hour.

@@ -1,7 +1,6 @@
 // Signing in, and a user's own account. Nobody can join by themselves, and people.stet has the
 // invitations.
 import server/backend { Now, Password, Session, User }
-import ./access
 import ./questions
 import ./roles
 import ./state { database, State }
@@ -9,13 +8,12 @@ import ./state { database, State }
 pub data Me { id: Text, name: Text, is_secretary: Bool, is_on_board: Bool, unanswered: Int }
 
 export query me(user: User, db: State, now: Now) -> Me {
-  asked = questions.all_for(db, access.declaration_of(db, user, user.id), now)
   Me {
     id: user.id,
     name: db.name_of(user.id),
     is_secretary: roles.is_secretary(user.role),
     is_on_board: db.is_on_board(user.id),
-    unanswered: asked.count(question => question.status is not :answered),
+    unanswered: questions.unanswered_names(db, user.id, now).size,
   }
 }
 

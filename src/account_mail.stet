@@ -11,7 +11,7 @@ pub fn check_can_send() {
   _ = read_settings() catch _ { fail calls.forbidden("This site can't send email yet.") }
 }
 
-fn read_settings() -> (Mailer, Href) { (mail_settings.mailer(), mail_settings.site_url()) }
+pub fn read_settings() -> (Mailer, Href) { (mail_settings.mailer(), mail_settings.site_url()) }
 
 // Sends the links to choose a password until the server stops.
 pub fn send_links<D: members.Database>(database: D) {

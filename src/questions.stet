@@ -27,6 +27,17 @@ pub fn all_for(db: State, pass: DeclarationPass, now: Moment) -> List<Question> 
   questions
 }
 
+// The organizations that a member has yet to answer about. There are none if they aren't on the
+// board.
+pub fn unanswered_names(db: State, member_id: Str, now: Moment) -> List<Text> {
+  if not db.is_on_board(member_id) { return [] }
+
+  on_form(db).filter_map(((id, organization)) => {
+    name = Text(organization.profile.name)
+    if status_of(db, db.answers.get((member_id, id)), name, now) is :answered { none } else { name }
+  })
+}
+
 fn on_form(db: State) -> List<(Text, Organization)> {
   db.organizations.all().to_list().filter(((_, organization)) => not organization.is_archived)
 }

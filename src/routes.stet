@@ -12,6 +12,7 @@ import ./minutes
 import ./organizations
 import ./people
 import ./register
+import ./reminders
 import ./reset
 import ./state { database }
 
@@ -35,9 +36,11 @@ pub fn add(edit router: backend.Router) {
   people.add_routes(edit router)
   register.add_routes(edit router)
   register.add_download(edit router)
+  reminders.add_routes(edit router)
   reset.add_routes(edit router)
   backend.add_sign_out(edit router, database)
   router.background(() => account_mail.send_links(database))
+  router.background(() => reminders.deliver_all())
 }
 
 // Says who sent each request.

@@ -69,6 +69,9 @@ pub type State {
 
   // When each was sent, by meeting and member.
   pub apologies: store.Table<(Text, Text), Moment> = store.Table(),
+
+  // When each member was last reminded.
+  pub reminders: store.Table<Text, Moment> = store.Table(),
 }
 
 pub State is store.Tables
@@ -103,6 +106,7 @@ pub State is saved_state.Stored {
       meetings,
       records,
       apologies,
+      reminders,
     } = after
 
     are_lists_unchanged = (quorum, first_month) == (before.quorum, before.first_month)
@@ -110,6 +114,7 @@ pub State is saved_state.Stored {
       and organizations.all_changes(before.organizations, (_, _, _) => false)
       and meetings.all_changes(before.meetings, (_, _, _) => false)
       and records.all_changes(before.records, (_, _, _) => false)
+      and reminders.all_changes(before.reminders, (_, _, _) => false)
     kept_lists = tx.keeps_rule(
       "only a secretary changes the board's lists and rules",
       are_lists_unchanged or roles.is_secretary(tx.role),

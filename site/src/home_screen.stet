@@ -26,7 +26,7 @@ view HomeScreen() at "/" in Shell {
     }
   </header>
   <div class="stack">
-    if @me.is_on_board and @me.unanswered > 0 {
+    if @me.unanswered > 0 {
       <div class="alert warning prompt">
         <span>
           "Your declaration has {@me.unanswered.with_noun("organization", "organizations")} still to answer."

@@ -9,6 +9,7 @@ import ../../src/agenda { Agenda }
 import ../../src/meetings { Outline }
 import ./item_forms { NewItemDialog, ReorderDialog }
 import ./parts { ActionsMenu, Field, FormButtons, FormDialog }
+import ./remind_button { RemindButton }
 
 pub view NewMeetingDialog(on.close) {
   <FormDialog title="Add a meeting" on.close={on.close()}>
@@ -58,6 +59,7 @@ pub view MeetingActions(meeting: Agenda) {
     }
   }
 
+  if meeting.unopened_year is none { <RemindButton member_ids={still_to_ask(meeting)}/> }
   <button class="primary" on.click={@open = :new_item}><Icon name={icons.plus}/>"Add item"</button>
   <ActionsMenu subject="this meeting">
     <MenuItem on.click={@open = :occasion}>"Change title or date"</MenuItem>
@@ -72,6 +74,11 @@ pub view MeetingActions(meeting: Agenda) {
     some(:order) => <ReorderDialog meeting={meeting} on.close={@open = none}/>
     none => {}
   }
+}
+
+fn still_to_ask(meeting: Agenda) -> List<Text> {
+  ids = meeting.attendees.map(attendee => attendee.member_id)
+  ids.filter(id => meeting.items.any(item => item.ruling.standing_of(id) == :to_ask))
 }
 
 view OccasionDialog(meeting: Agenda, on.close) {

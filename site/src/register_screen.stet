@@ -5,6 +5,7 @@ import ../../src/register
 import ./answer_parts { History, QuestionText }
 import ./layout { Shell }
 import ./register_tables { MemberTable, OrganizationTable, TieTable }
+import ./remind_button { RemindButton }
 
 table Part      | label: Str {
   members       | "By member"
@@ -25,6 +26,9 @@ view RegisterScreen(edit part: Part = :members) at "/register" in Shell {
       </p>
     </hgroup>
     <div class="row no-print">
+      <RemindButton
+        member_ids={@overview.members.filter(it => it.unanswered > 0).map(it => it.id)}
+      />
       <a class="button" href="/register.csv" download><Icon name={icons.download}/>"Download"</a>
     </div>
   </header>

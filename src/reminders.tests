@@ -1,0 +1,47 @@
+import tasks
+import test_tabs
+import server/scenarios { Checkpoint, checkpoint, last_as_reply, wait }
+import ./account { secretary }
+import ./agenda { sample_meeting }
+import ./main { play }
+import ./people { account_of, leaving }
+
+with scenarios
+
+// How many mails Ann, Bo, Cy and Di have each had.
+fn mail_counts(since: Checkpoint) -> List<Int> {
+  wait(1m)
+  ["ann", "bo", "cy", "di"].map(name => Int(since.outgoing_calls("MAIL {name}@example.com").size))
+}
+
+test "a reminder goes to whoever is still to be asked, at most once an hour" with test_tabs {
+  play(() => {
+    id = sample_meeting().id
+    address: Text = if each(true, false) { "/meetings/{id}" } else { "/register" }
+    (tab, since) = (secretary().open_tab(address), checkpoint())
+    tab.click("Remind 2 members")
+    expect tab.is_visible("A reminder is on its way to Cy and Di.")
+    tab.click("Remind 2 members")
+    expect tab.screen().contains("Nothing was sent.")
+    expect mail_counts(since) == [0, 0, 1, 1]
+
+    lines =
+      last_as_reply(since.outgoing_calls("MAIL di@example.com")).body.lines().map(it => Text(it))
+    expect lines.filter(line => line.starts_with("- ")) == ["- Cafe", "- Dairy"]
+    expect lines.has("https://app.example/declaration")
+
+    wait(1h)
+    tab.click("Remind 2 members")
+    expect mail_counts(since) == [0, 0, 2, 2]
+  })
+}
+
+test "reminding everyone twice at once mails only those on the board who owe answers, once" {
+  play(() => {
+    (_, office) = (sample_meeting(), secretary())
+    office.send(leaving("Cy"))
+    (ids, since) = (["Ann", "Bo", "Cy", "Di"].map(name => account_of(name).id), checkpoint())
+    _ = tasks.map_index(2, _ => office.post_call(Server.reminders.send(ids)))
+    expect mail_counts(since) == [0, 0, 0, 1]
+  })
+}
