@@ -15,12 +15,14 @@
 
 h1 { font-size: 1.9rem }
 h2 { font-family: var(--font-heading); font-size: 1.3rem }
+td.wrap { padding-block: .6rem }
 .alert { max-width: none }
 nav .badge { background: var(--to-ask); color: var(--background); font-weight: 600 }
 
 /* Signing in */
 .lobby { display: grid; grid-template-columns: 1fr 1fr; min-height: 100dvh }
 .lobby > aside { display: grid; align-content: center; gap: 1rem; padding: clamp(1.5rem, 6vw, 6rem); background: #1c3156; color: #dfe6f3 }
+.lobby > aside > * { margin: 0 }
 .lobby > aside svg { width: 3rem; height: 3rem; color: #e3c37c }
 .lobby > aside h2 { font-size: clamp(1.8rem, 4vw, 2.8rem); color: #fff }
 .lobby > aside p { max-width: 26rem; font-size: 1.15rem }
@@ -57,7 +59,7 @@ nav .badge { background: var(--to-ask); color: var(--background); font-weight: 6
 .questions > li { display: flex; flex-wrap: wrap; align-items: center; gap: .6rem 1.5rem; padding: .85rem 1.1rem }
 .questions > li + li { border-top: 1px solid var(--border) }
 .questions > li > :first-child { flex: 1 1 16rem; overflow-wrap: anywhere }
-.questions h3 { font-size: 1.1rem }
+.questions h3 { margin: 0; font-size: 1.1rem }
 .questions h3 ~ p { margin: .1rem 0 0; font-size: .875rem }
 .answer { color: var(--stays) }
 .answer.has-tie { color: var(--leaves) }

@@ -9,7 +9,9 @@ pub view AttendanceList(meeting: Agenda, me: Me) {
 
   <fieldset class="attendance">
     <legend>
-      <strong>"{@coming} of {meeting.attendees.size} attending"</strong>
+      <strong>
+        "{@coming} of {meeting.attendees.size} {if @is_open { "attending" } else { "attended" }}"
+      </strong>
       " "
       <small class="muted no-print" hidden={not @is_open}>
         if me.is_secretary {

@@ -24,7 +24,7 @@ view DeclarationScreen() at "/declaration" in Shell {
     <hgroup>
       <h1>"Your {@declaration.year} declaration"</h1>
       <p>
-        "A tie is a job, a relative, a board seat, money, or anything else that could seem to sway you. The board is told when you must step out, but only a secretary sees why."
+        "A tie is a job, a relative, a board seat, money, or anything else that could seem to sway you. An agenda shows the board that you have a tie, but only a secretary sees what it is."
       </p>
     </hgroup>
   </header>

@@ -15,10 +15,12 @@ pub view ItemCard(number: Int, item: RuledItem, own_id: Str, is_past: Bool, chil
   <article class="card stack item">
     <header>
       <h2>"{number}. {item.topic.title}"</h2>
-      <span class="badge verdict {tone_of(@verdict)}">
-        {if is_past { @verdict.past_label } else { @verdict.label }}
-      </span>
-      children()
+      <div class="row">
+        <span class="badge verdict {tone_of(@verdict)}">
+          {if is_past { @verdict.past_label } else { @verdict.label }}
+        </span>
+        children()
+      </div>
     </header>
     <p class="muted involves">
       if item.organizations.is_empty() {

@@ -48,7 +48,7 @@ pub view EditOrganizationDialog(listing: Listing, on.close) {
 view ProfileFields(edit profile: Draft<Profile>) {
   <Field label="Name" value={edit @profile.name} required autocomplete="off" autofocus/>
   <label>
-    "What it is to us"
+    "Relationship"
     <select value={edit @profile.dealing}>
       for dealing in Dealing.all { <option value={dealing.name}>{dealing.label}</option> }
     </select>

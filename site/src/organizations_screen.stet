@@ -39,7 +39,7 @@ view OrganizationTable(listings: List<Listing>) {
   live columns = [
     column("profile.name", "Organization", cell_class: "wrap"),
     column("profile.dealing", "Relationship", options: @dealings),
-    column("profile.note", "About", sortable: false, cell_class: "wrap"),
+    column("profile.note", "Description", sortable: false, cell_class: "wrap"),
     data_table.actions_column("Actions"),
   ]
   live table = data_table.table(listings, listing => listing.id, @columns)
