@@ -27,6 +27,7 @@ The brief doesn't settle these. Each has the answer that the app goes by today.
 - An item is cleared only when enough members who'll be there have expressly declared no tie to every organization that it involves.
 - A member with a tie to any of an item's organizations must leave, whatever else they've answered.
 - "No tie" counts only for meetings up to the end of the year that it was declared for.
+- Nobody is cleared in hindsight. "No tie" has to have been declared by the meeting's day.
 - Nobody is counted twice, and nobody is counted who has left the board or sent apologies.
 - Once a meeting is recorded for the minutes, its record never changes.
 
@@ -35,6 +36,6 @@ The brief doesn't settle these. Each has the answer that the app goes by today.
 - Someone who has been invited to the board is on it, and still to be asked, even before they first sign in.
 - Two organizations can't have the same name, whatever the capitals or spacing.
 - An organization is archived, and never deleted. That takes it off the form, so it's refused while a meeting that isn't recorded yet involves it.
-- Until a meeting is recorded, it follows the latest answers, even after its day has passed. It can't be recorded before its day.
-- Years change by the date in UTC. A meeting's day has come once it has begun anywhere in the world.
+- A meeting can't be recorded before its day. Until it's recorded, it follows changes to the board, its rules and the organizations' names, and shows a tie that's declared late.
+- Years change by the date in UTC. A meeting's day lasts for as long as it's that day anywhere in the world.
 - A reminder is mailed only when a secretary asks, only to members who have something to answer, and to each at most once an hour.

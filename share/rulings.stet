@@ -1,6 +1,6 @@
 // What the declarations mean for one agenda item. src/clearance.stet works these out.
 
-// A `past_label` is for a meeting that has been recorded.
+// A `past_label` is for a meeting that's over.
 pub table Standing | label: Str     | past_label: Str {
   may_stay         | "Can decide"   | "Could decide"
   to_ask           | "Still to ask" | "Hadn't answered"

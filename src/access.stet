@@ -38,12 +38,13 @@ pub fn all_declarations(db: State, staff: Staff) -> List<DeclarationPass> {
 
 // The member's latest answer about an organization.
 pub fn answer(db: State, pass: DeclarationPass, organization_id: Str) -> Answer? {
-  db.answers.get((pass.member_id, organization_id))
+  db.answers_about(pass.member_id, organization_id).last()
 }
 
 // Every answer that the member has given, newest first.
 pub fn history(db: State, pass: DeclarationPass) -> List<Answer> {
-  db.history.all().under(pass.member_id).reversed().values()
+  given = db.answers.all().under(pass.member_id).values().flat_map(answers => answers)
+  given.sorted_by(answer => answer.id).reversed()
 }
 
 pub fn tie(pass: DeclarationPass, stored: Private<Tie>) -> Tie {

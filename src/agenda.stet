@@ -3,6 +3,7 @@ import calls { Edit, Seen }
 import time
 import extra/text_order
 import server/backend { Now, Staff, Tx, User }
+import ../share/timing { Timing }
 import ../share/years
 import ./access
 import ./attendance { Attendee }
@@ -18,7 +19,7 @@ pub data Agenda {
   occasion: Occasion,
   attendees: List<Attendee>,
   items: List<RuledItem>,
-  has_begun: Bool,
+  timing: Timing,
   recorded: Stamp? = none,
 
   // The meeting's year, if the form for that hasn't opened yet.
@@ -35,7 +36,7 @@ pub fn find(db: State, user: User, id: Str, now: Moment) -> Agenda {
       occasion,
       attendees,
       items,
-      has_begun: true,
+      timing: :over,
       recorded: stamp,
     }
   }
@@ -47,7 +48,7 @@ pub fn as_it_stands(db: State, id: Str, meeting: Meeting, now: Moment) -> Agenda
     occasion: meeting.occasion,
     attendees: attendance.at(db, id),
     items: ruled_items(db, id, meeting),
-    has_begun: time.date(now + 14h) >= meeting.occasion.day,  // No time zone is further ahead.
+    timing: timing.of(meeting.occasion.day, now),
     unopened_year: unopened_year(db, meeting.occasion.day, now),
   }
 }

@@ -1,4 +1,4 @@
-import server/scenarios { TestClient }
+import server/scenarios { TestClient, wait }
 import ../share/rulings { Standing, Verdict }
 import ./account { secretary }
 import ./bylaws { Bylaws, set_bylaws }
@@ -107,6 +107,19 @@ test "this year's answers don't clear an item that's put off until next year" {
     _ = secretary().send(Server.meetings.update(id, Edit.of(occasion, later)))
     expect verdicts(id)[0] is :waiting and agenda_of(id).unopened_year == "2028"
     expect names(agenda_of(id).items[0], :must_leave) == ["Di"]
+  })
+}
+
+test "once a meeting's day is over, an answer can reveal a tie but can't clear anyone" {
+  play(() => {
+    Sample { id, ann, cy, .. } = sample_meeting()
+    wait(48h)
+    has_no_tie(cy, ["Bank", "Cafe", "Dairy"])
+    expect verdicts(id) == [:cleared, :waiting, :too_few]
+    expect names(agenda_of(id).items[2], :must_leave) == ["Bo", "Cy"]
+
+    has_tie(ann, "Bank")
+    expect verdicts(id)[0] is :too_few
   })
 }
 

@@ -1,8 +1,9 @@
 // Works out who must leave for an agenda item, and whether the rest can decide it.
 import time { Date }
 import ../share/rulings { Ruling, Seat, Standing, Verdict }
+import ../share/timing
 import ../share/years
-import ./state { State, Topic }
+import ./state { Answer, State, Topic }
 
 // An item, with the meeting that it comes before.
 pub data Case { meeting_id: Text, day: Date, topic: Topic }
@@ -59,9 +60,13 @@ fn seat_of(db: State, case: Case, member_id: Str) -> Seat {
 
 // Where a member would stand if an item involved just this organization.
 fn standing_with(db: State, member_id: Str, organization_id: Str, day: Date) -> Standing {
-  answer = db.answers.get((member_id, organization_id)) else return :to_ask
+  given = db.answers_about(member_id, organization_id)
 
   // A tie holds until the member ends it, even if the year or the organization's name has changed.
+  if given.last()?.tie is not none { return :must_leave }
+
+  // Nobody is cleared in hindsight, so "no tie" has to have been said by the meeting's day.
+  answer = given.last_where(it => not timing.is_over(day, it.given_at)) else return :to_ask
   if answer.tie is not none { return :must_leave }
 
   is_same_name = db.organizations.get(organization_id)?.profile.name == answer.organization_name
@@ -78,15 +83,27 @@ spec fn attends(db: State, case: Case, member_id: Str) -> Bool {
     and db.apologies.row((case.meeting_id, member_id)) is none
 }
 
+spec fn latest(db: State, member_id: Str, id: Str) -> Answer? {
+  (db.answers.row((member_id, id)) else []).last()
+}
+
+spec fn on_the_day(db: State, case: Case, member_id: Str, id: Str) -> Answer? {
+  (db.answers.row((member_id, id)) else []).last_where(
+    it => not timing.is_over(case.day, it.given_at)
+  )
+}
+
 spec fn must_leave(db: State, case: Case, member_id: Str) -> Bool {
   attends(db, case, member_id) and any id in case.topic.organization_ids {
-    db.answers.row((member_id, id)) is some(answer) and answer.tie is not none
+    latest(db, member_id, id)?.tie is not none
+      or on_the_day(db, case, member_id, id)?.tie is not none
   }
 }
 
 spec fn may_decide(db: State, case: Case, member_id: Str) -> Bool {
   attends(db, case, member_id) and every id in case.topic.organization_ids {
-    db.answers.row((member_id, id)) is some(answer)
+    latest(db, member_id, id)?.tie is none
+      and on_the_day(db, case, member_id, id) is some(answer)
       and answer.tie is none
       and db.organizations.row(id)?.profile.name == answer.organization_name
       and years.covers(time.date(answer.given_at), case.day, db.first_month)
@@ -98,7 +115,7 @@ pub proof fn nobody_tied_or_silent_decides(db: State, case: Case) {
   claim every seat in rule_on(db, case).seats {
     every id in case.topic.organization_ids {
       if seat.standing is :may_stay {
-        db.answers.row((seat.member_id, id)) is some(answer) and answer.tie is none
+        latest(db, seat.member_id, id) is some(answer) and answer.tie is none
       }
     }
   }

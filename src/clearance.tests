@@ -38,7 +38,7 @@ fn add_member(edit db: State, id: Str, member: Member) {
 
   db.apologies.put((if presence is :apologized { "June" } else { "May" }, id), Moment.epoch())
   for (name, reply) in [("Bank", bank), ("Cafe", cafe), ("Dairy", dairy)] {
-    if reply is not :silent { db.answers.put((id, name), answer_for(id, name, reply)) }
+    if reply is not :silent { db.answers.put((id, name), [answer_for(id, name, reply)]) }
   }
 }
 

@@ -55,9 +55,8 @@ export mutation declare_no_tie(
   seen: Seen<List<Question>>,
 ) {
   ids = seen.value.map(question => question.organization_id)
-  if Set.of(ids).size != ids.size { fail calls.invalid("Answer each question once.") }
   seen.check_unchanged(ids.map(id => own_question(db, user, id, tx.now)))
-  for id in ids { save_answer(edit db, edit tx, id, none) }
+  for id in Set.of(ids) { save_answer(edit db, edit tx, id, none) }
 }
 
 fn own_question(db: State, user: User, organization_id: Str, now: Moment) -> Question {
@@ -84,6 +83,6 @@ fn save_answer(edit db: State, edit tx: Tx, organization_id: Str, tie: Tie?) {
     given_at: tx.now,
   }
 
-  db.history.insert((tx.user_id, answer.id), answer)
-  db.answers.put((tx.user_id, organization_id), answer)
+  given = db.answers_about(tx.user_id, organization_id) + [answer]
+  db.answers.put((tx.user_id, organization_id), given)
 }

@@ -1,6 +1,6 @@
 // The screens about meetings. agenda.tests says what's in the sample.
 import test_tabs { css, role }
-import server/scenarios { becomes_true }
+import server/scenarios { becomes_true, wait }
 import ./account { secretary }
 import ./agenda { put_on_agenda, Sample, sample_meeting, scheduled }
 import ./declarations { has_no_tie }
@@ -60,6 +60,17 @@ test "a member is told their own part, and sees the agenda change as they answer
     has_no_tie(di, ["Cafe", "Dairy"])
     expect becomes_true(15s, () => tab.texts(css(".verdict"))[1] == "Cleared")
     expect tab.texts(css(".alert")) == ["You must leave the room for item 1."]
+  })
+}
+
+test "a meeting that's over no longer asks for answers" {
+  play(() => {
+    Sample { id, di, .. } = sample_meeting()
+    wait(48h)
+    tab = di.open_tab("/meetings/{id}")
+    expect tab.texts(css(".verdict")) == ["Cleared", "Not cleared", "Not cleared"]
+    expect tab.count(css(".alert")) == 0
+    expect not secretary().open_tab("/meetings/{id}").is_visible("Remind 2 members")
   })
 }
 

@@ -9,7 +9,7 @@ import ./state { Record, Stamp, State }
 export mutation record(staff: Staff, edit db: State, edit tx: Tx, seen: Seen<Agenda>) {
   id = seen.value.id
   current = agenda.as_it_stands(db, id, access.meeting_to_change(db, id), tx.now)
-  if not current.has_begun {
+  if current.timing is :ahead {
     fail calls.invalid("A meeting can't be recorded before its day.")
   }
 

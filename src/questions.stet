@@ -34,7 +34,8 @@ pub fn unanswered_names(db: State, member_id: Str, now: Moment) -> List<Text> {
 
   on_form(db).filter_map(((id, organization)) => {
     name = Text(organization.profile.name)
-    if status_of(db, db.answers.get((member_id, id)), name, now) is :answered { none } else { name }
+    latest = db.answers_about(member_id, id).last()
+    if status_of(db, latest, name, now) is :answered { none } else { name }
   })
 }
 

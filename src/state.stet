@@ -59,13 +59,15 @@ pub data Record {
 
 pub type State {
   pub quorum: Headcount = 3,
-  pub first_month: time.Month = 1,  // of the board's year
-  pub people: store.Table<Text, Person> = store.Table(),  // by account id
+  pub first_month: time.Month = 1,                                     // of the board's year
+  pub people: store.Table<Text, Person> = store.Table(),               // by account id
   pub organizations: store.Table<Text, Organization> = store.Table(),  // by id
-  pub answers: store.Table<(Text, Text), Answer> = store.Table(),  // by member and organization
-  pub history: store.Table<(Text, Text), Answer> = store.Table(),  // by member and answer id
+
+  // All that a member has said about an organization, oldest first, by member and organization.
+  pub answers: store.Table<(Text, Text), List<Answer>> = store.Table(),
+
   pub meetings: store.Table<Text, Meeting> = store.Table(),  // by id, until they're recorded
-  pub records: store.Table<Text, Record> = store.Table(),  // by meeting id
+  pub records: store.Table<Text, Record> = store.Table(),    // by meeting id
 
   // When each was sent, by meeting and member.
   pub apologies: store.Table<(Text, Text), Moment> = store.Table(),
@@ -102,7 +104,6 @@ pub State is saved_state.Stored {
       people,
       organizations,
       answers,
-      history,
       meetings,
       records,
       apologies,
@@ -121,15 +122,24 @@ pub State is saved_state.Stored {
     )
     proved require kept_lists
 
-    are_own = answers.all_changes(before.answers, (key, _, answer) => {
-      key.0 == tx.user_id and before.is_on_board(key.0) and (answer?.tie?.owner else key.0) == key.0
-    }) and history.all_changes(before.history, (key, _, _) => key.0 == tx.user_id)
+    are_own = answers.all_changes(before.answers, (key, _, given) => {
+      key.0 == tx.user_id
+        and before.is_on_board(key.0)
+        and (given?.last()?.tie?.owner else key.0) == key.0
+    })
 
     kept_own = tx.keeps_rule("only a member makes or changes their declaration", are_own)
     proved require kept_own
 
-    are_stamped = answers.all_changes(before.answers, (key, _, new_answer) => {
-      new_answer is some(answer)
+    are_only_added = answers.all_changes(before.answers, (_, earlier, given) => {
+      given is some(all) and not all.is_empty() and all[..all.size - 1] == (earlier else [])
+    })
+
+    kept_history = tx.keeps_rule("every answer stays in its member's history", are_only_added)
+    proved require kept_history
+
+    are_stamped = answers.all_changes(before.answers, (key, _, given) => {
+      given?.last() is some(answer)
         and answer.given_at == tx.now
         and organizations.get(key.1)?.profile.name == answer.organization_name
     })
@@ -137,14 +147,6 @@ pub State is saved_state.Stored {
     kept_stamps =
       tx.keeps_rule("an answer has its true date and its organization's name", are_stamped)
     proved require kept_stamps
-
-    are_on_record = history.all_old_rows(before.history, _ => false)
-      and answers.all_changes(before.answers, (key, _, new_answer) => {
-        new_answer is some(answer) and history.get((key.0, answer.id)) == answer
-      })
-
-    kept_history = tx.keeps_rule("every answer stays in its member's history", are_on_record)
-    proved require kept_history
 
     are_own_apologies = apologies.all_changes(before.apologies, (key, _, _) => {
       key.1 == tx.user_id or roles.is_secretary(tx.role)
@@ -174,6 +176,10 @@ pub fn State.board(self) -> List<Text> {
   claim every id: Text { result.has(id) == @is_on_board(id) }
 
   @people.all().keys().filter(id => @is_on_board(id))
+}
+
+pub fn State.answers_about(self, member_id: Str, organization_id: Str) -> List<Answer> {
+  @answers.get((member_id, organization_id)) else []
 }
 
 pub fn State.organization_names(self, ids: [Text]) -> List<Text> {

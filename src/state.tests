@@ -32,8 +32,7 @@ fn no_tie() -> Answer {
 
 // Saves an answer without any of the mutations' checks.
 fn force_answer(edit db: State, member_id: Str, answer: Answer) {
-  db.answers.put((member_id, "bank"), answer)
-  db.history.put((member_id, answer.id), answer)
+  db.answers.put((member_id, "bank"), db.answers_about(member_id, "bank") + [answer])
 }
 
 fn is_allowed(user_id: Str, role: Int = 0, make_edit: fn(edit State)) -> Bool {
@@ -62,7 +61,6 @@ test "only a member makes or changes their declaration" {
   expect is_allowed("ann", db => force_answer(edit db, "ann", no_tie()))
   expect not is_allowed("bo", db => force_answer(edit db, "ann", no_tie()))
   expect not is_allowed("cy", db => force_answer(edit db, "cy", no_tie()))
-  expect not is_allowed("bo", db => db.history.put(("ann", "new"), no_tie()))
   for id in ["ann", "bo", "sam"] {
     expect not is_allowed("sam", roles.secretary_rank, db => force_answer(edit db, id, no_tie()))
   }
@@ -82,10 +80,11 @@ test "an answer has its true date and its organization's name" {
 }
 
 test "every answer stays in its member's history" {
-  expect not is_allowed("ann", db => db.answers.put(("ann", "bank"), no_tie()))
   expect not is_allowed("ann", db => db.answers.remove(("ann", "bank")))
-  expect not is_allowed("ann", db => db.history.remove(("ann", "old")))
-  expect not is_allowed("ann", db => force_answer(edit db, "ann", Answer { ..no_tie(), id: "old" }))
+  expect not is_allowed(
+    "ann",
+    db => db.answers.put(("ann", "bank"), List.filled(each(0, 1, 2), no_tie())),
+  )
 }
 
 test "only a secretary gives someone else's apologies" {

@@ -59,7 +59,9 @@ pub view MeetingActions(meeting: Agenda) {
     }
   }
 
-  if meeting.unopened_year is none { <RemindButton member_ids={still_to_ask(meeting)}/> }
+  if meeting.timing is not :over and meeting.unopened_year is none {
+    <RemindButton member_ids={still_to_ask(meeting)}/>
+  }
   <button class="primary" on.click={@open = :new_item}><Icon name={icons.plus}/>"Add item"</button>
   <ActionsMenu subject="this meeting">
     <MenuItem on.click={@open = :occasion}>"Change title or date"</MenuItem>

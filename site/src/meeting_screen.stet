@@ -13,8 +13,8 @@ import ./minutes_view { RecordPrompt, Wording }
 view MeetingScreen(id: Text) at "/meetings/{id}" in Shell {
   live meeting = await Server.agenda.get(id)
   live me = await Server.account.me()
-  live is_past = @meeting.recorded is not none
-  live may_edit = @me.is_secretary and not @is_past
+  live is_past = @meeting.timing is :over
+  live may_edit = @me.is_secretary and @meeting.recorded is none
   live cleared = @meeting.items.count(item => item.ruling.verdict is :cleared)
 
   <title>{@meeting.occasion.title}</title>
@@ -41,10 +41,10 @@ view MeetingScreen(id: Text) at "/meetings/{id}" in Shell {
         <Icon name={icons.stamp}/>
         "Recorded by {stamp.secretary_name} on {locale.moment_date(stamp.at, :long)}. This is how things stood then."
       </p>
-    } else {
+    } else if not @is_past {
       <Notices meeting={@meeting} own_id={@me.id}/>
     }
-    if @may_edit and @meeting.has_begun { <RecordPrompt meeting={@meeting}/> }
+    if @may_edit and @meeting.timing is not :ahead { <RecordPrompt meeting={@meeting}/> }
     if not @meeting.attendees.is_empty() { <AttendanceList meeting={@meeting} me={@me}/> }
     if @meeting.items.is_empty() { <p class="empty">"There's nothing on the agenda yet."</p> }
     for i, item in @meeting.items {
@@ -53,7 +53,9 @@ view MeetingScreen(id: Text) at "/meetings/{id}" in Shell {
       </ItemCard>
     }
   </div>
-  if @is_past and not @meeting.items.is_empty() { <Wording items={@meeting.items}/> }
+  if @meeting.recorded is not none and not @meeting.items.is_empty() {
+    <Wording items={@meeting.items}/>
+  }
 }
 
 view Notices(meeting: Agenda, own_id: Str) {

@@ -22,7 +22,7 @@ pub view RecordPrompt(meeting: Agenda) {
 
   <div class="alert prompt no-print">
     <span>
-      "Once the meeting is over, record it, so that later answers can't change what it shows."
+      "Once the meeting is over, record it, so that nothing that changes later can alter it."
     </span>
     <button on.click={record()}><Icon name={icons.stamp}/>"Record for the minutes"</button>
   </div>
