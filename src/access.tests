@@ -57,6 +57,24 @@ test "no other member can tell what a tie is" with scenarios {
   })
 }
 
+test "no other member can tell that there's a tie to an organization that's on no agenda"
+    with scenarios {
+  set_time_limit(5m)
+  two_worlds.run(play_with_lists, worlds => {
+    (ann, bo) = (invited("Ann"), invited("Bo"))
+    put_on_agenda(scheduled("AGM", "2027-03-01"), "Lunch", ["Cafe"])
+    question = question_about(ann, "Bank")
+    _ = worlds.secretly_either(
+      owner: ann,
+      outsiders: [bo, anonymous()],
+      () => ann.post_call(Server.declarations.declare_tie(Seen.of(question), ShownTie {
+        kind: :job,
+      })),
+      () => ann.post_call(Server.declarations.declare_no_tie(Seen.of(List.filled(1, question)))),
+    )
+  })
+}
+
 fn play_with_lists(scene: fn()) {
   play(() => {
     _ = (listed("Bank"), listed("Cafe"))

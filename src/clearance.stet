@@ -10,7 +10,10 @@ pub data Case { meeting_id: Text, day: Date, topic: Topic }
 
 pub fn rule_on(db: State, case: Case) -> Ruling {
   spec free = db.people.all().keys().count(id => may_decide(db, case, id))
+  spec in_room =
+    db.people.all().keys().count(id => attends(db, case, id) and not must_leave(db, case, id))
   claim (result.verdict is :cleared) == (free >= db.quorum and free >= (case.topic.needs else 1))
+  claim (result.verdict is :too_few) == (in_room < db.quorum or in_room < (case.topic.needs else 1))
   claim result.seats.map(seat => seat.member_id) == db.board()
   claim every seat in result.seats {
     (seat.standing is :may_stay) == may_decide(db, case, seat.member_id)
@@ -25,14 +28,8 @@ pub fn rule_on(db: State, case: Case) -> Ruling {
 
 fn verdict_on(seats: [Seat], needed: Int) -> Verdict {
   staying = seats.count(seat => seat.standing is :may_stay)
-  to_ask = seats.count(seat => seat.standing is :to_ask)
-  if staying >= needed {
-    :cleared
-  } else if staying + to_ask >= needed {
-    :waiting
-  } else {
-    :too_few
-  }
+  at_best = seats.count(seat => seat.standing is :may_stay | :to_ask)
+  if staying >= needed { :cleared } else if at_best >= needed { :waiting } else { :too_few }
 }
 
 fn seat_of(db: State, case: Case, member_id: Str) -> Seat {
