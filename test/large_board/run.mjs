@@ -1,0 +1,122 @@
+// 30 members answer about 300 organizations at the same time, and a meeting of 40 items is then
+// recorded. With SMTP=log, the server prints each invitation.
+import assert from "node:assert/strict";
+import { spawn } from "node:child_process";
+import { once } from "node:events";
+import { mkdtempSync, rmSync } from "node:fs";
+import { createServer } from "node:net";
+import { tmpdir } from "node:os";
+import { join } from "node:path";
+import { setTimeout as sleep } from "node:timers/promises";
+
+const password = "a-long-password";
+const port = await freePort();
+const folder = mkdtempSync(join(tmpdir(), "large-board-"));
+const server = spawn(process.argv[2], {
+  env: {
+    PORT: port,
+    DATA: folder,
+    SMTP: "log",
+    ADMIN_EMAIL: "sam@example.com",
+    ADMIN_PASSWORD: password,
+  },
+  timeout: 180_000,
+});
+const exited = once(server, "exit");
+let log = "";
+for (const stream of [server.stdout, server.stderr]) stream.on("data", (text) => (log += text));
+
+try {
+  await until(() => fetch(`http://127.0.0.1:${port}/healthz`).catch(() => null));
+  await holdMeeting();
+} finally {
+  server.kill();
+  await exited;
+  rmSync(folder, { recursive: true });
+}
+
+async function holdMeeting() {
+  const secretary = await signIn("sam@example.com");
+  const ids = [];
+  for (let n = 0; n < 300; n++) {
+    ids.push(await secretary("organizations/add", { profile: { name: `Organization ${n}` } }));
+  }
+
+  // Member n has a tie to organization n, and item n involves organizations n and n + 1.
+  const members = await inviteBoard(secretary, 30);
+  await Promise.all(members.map((member, n) => declare(member, ids[n])));
+  const occasion = { title: "AGM", day: new Date().toISOString().slice(0, 10) };
+  const id = await secretary("meetings/schedule", { occasion });
+  for (let n = 0; n < 40; n++) {
+    const topic = { title: `Item ${n}`, organization_ids: ids.slice(n, n + 2), needs: 29 };
+    await secretary("agenda/add_item", { id, topic });
+  }
+
+  console.time("recording");
+  await secretary("minutes/record", { seen: await secretary("agenda/get", { id }) });
+  console.timeEnd("recording");
+  const { items } = await members[0]("agenda/get", { id });
+  const verdicts = [...Array(29).fill("too_few"), ...Array(11).fill("cleared")];
+  assert.deepEqual(items.map((item) => item.ruling.verdict), verdicts);
+
+  console.time("the register");
+  const register = await secretary("register/overview", {});
+  console.timeEnd("the register");
+  assert.equal(register.ties.length, 30);
+  assert.deepEqual(register.members.map((member) => member.answered), Array(30).fill(300));
+}
+
+async function inviteBoard(secretary, size) {
+  const emails = Array.from({ length: size }, (_, n) => `member${n}@example.com`);
+  for (const email of emails) {
+    await secretary("people/invite", { email, appointment: { name: email, position: "member" } });
+  }
+
+  const codes = () => log.match(/(?<=\/reset#)[\w-]+/g) ?? [];
+  await until(() => codes().length === size);
+  for (const code of codes()) await post("reset/set_password", { code, password });
+
+  const members = [];
+  for (const email of emails) members.push(await signIn(email));
+  return members;
+}
+
+async function declare(member, tiedId) {
+  const { questions } = await member("declarations/mine", {});
+  const tied = questions.find((question) => question.organization_id === tiedId);
+  await member("declarations/declare_tie", { seen: tied, tie: { kind: "job" } });
+  await member("declarations/declare_no_tie", { seen: questions.filter((it) => it !== tied) });
+}
+
+// Returns a function that calls the server as this person.
+async function signIn(email) {
+  const reply = await post("account/sign_in", { email, password });
+  const cookie = reply.headers.getSetCookie().map((line) => line.split(";")[0]).join("; ");
+  return async (name, body) => JSON.parse((await (await post(name, body, cookie)).text()) || "null");
+}
+
+async function post(name, body, cookie = "") {
+  const origin = `http://127.0.0.1:${port}`;
+  const reply = await fetch(`${origin}/_calls/${name}`, {
+    method: "POST",
+    headers: { "content-type": "application/json", origin, cookie },
+    body: JSON.stringify(body),
+  });
+  if (!reply.ok) assert.fail(`${name}: ${reply.status} ${await reply.text()}`);
+  return reply;
+}
+
+async function until(isReady) {
+  for (let tries = 0; !(await isReady()); tries++) {
+    assert.ok(tries < 600, `gave up waiting, and the log ends:\n${log.slice(-2000)}`);
+    await sleep(100);
+  }
+}
+
+async function freePort() {
+  const probe = createServer().listen(0, "127.0.0.1");
+  await once(probe, "listening");
+  const { port } = probe.address();
+  await once(probe.close(), "close");
+  return port;
+}
