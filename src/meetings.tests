@@ -3,8 +3,9 @@ import test_tabs { css, role }
 import server/scenarios { becomes_true, wait }
 import ./account { secretary }
 import ./agenda { put_on_agenda, Sample, sample_meeting, scheduled }
-import ./declarations { has_no_tie }
+import ./declarations { has_no_tie, has_tie }
 import ./main { play }
+import ./organizations { archive, listed }
 
 with scenarios, test_tabs
 
@@ -40,11 +41,17 @@ fn group(tab: test_tabs.BrowserTab, item: Int, standing: Standing) -> List<Text>
 
 test "those who can decide reach the line on a cleared item, and on no other" {
   play(() => {
-    Sample { id, ann, .. } = sample_meeting()
+    Sample { id, ann, di, .. } = sample_meeting()
+
+    // Those who can decide the loan are then not the first in the alphabet.
+    has_tie(ann, "Bank")
+    has_no_tie(di, ["Bank"])
     tab = ann.open_tab("/meetings/{id}")
     expect [1, 2, 3].map(n => tab.count(css(".item:nth-of-type({n}) .seat.may_stay"))) == [3, 2, 1]
     expect tab.count(css(".seat:nth-child(3) + .quorum-line")) == 3
     expect tab.count(css(".seat.may_stay + .quorum-line")) == 1
+    expect tab.count(css(".quorum-line ~ .seat.may_stay")) == 0
+    expect tab.texts(css(".verdict.success")) == ["Cleared"]
   })
 }
 
@@ -69,6 +76,7 @@ test "a meeting that's over no longer asks for answers" {
     wait(48h)
     tab = di.open_tab("/meetings/{id}")
     expect tab.texts(css(".verdict")) == ["Cleared", "Not cleared", "Not cleared"]
+    expect tab.texts(css(".tally p"))[1] == "2 could decide, and it took 3."
     expect tab.count(css(".alert")) == 0
     expect not secretary().open_tab("/meetings/{id}").is_visible("Remind 2 members")
   })
@@ -149,13 +157,24 @@ test "an item isn't saved with an organization that was typed but not picked" {
     tab.click("Add item")
     tab.type("What's to be decided", "Posters")
     tab.type("Organizations involved", each("Printer", "Ban"))
-    tab.focus("Members needed")
+    if each(true, false) { tab.focus("Members needed") }
     tab.click("Add to agenda")
     expect tab.count(css(".item")) == 3
 
     tab.click("Add it to the list")
     tab.click("Add to agenda")
     expect tab.texts(css(".verdict"))[3] == "Waiting for answers"
+  })
+}
+
+test "an archived organization isn't offered for an item" {
+  play(() => {
+    _ = (listed("Bank"), listed("Bakery"))
+    archive("Bakery")
+    tab = secretary().open_tab("/meetings/{scheduled("AGM", "2027-06-01")}")
+    tab.click("Add item")
+    tab.type("Organizations involved", "Ba")
+    expect tab.texts(role(:option)) == ["Bank"]
   })
 }
 

@@ -85,3 +85,20 @@ test "an invitation can be withdrawn until it's accepted, and can't take over an
     expect office.send(Server.people.list()).map(it => it.appointment.name) == ["Ann", "Secretary"]
   })
 }
+
+test "someone who has left isn't counted, even after their name is corrected"
+    with scenarios, test_tabs {
+  play(() => {
+    for name in ["Ann", "Bo", "Cy"] { _ = invited(name) }
+    tab = secretary().open_tab("/board")
+    expect tab.is_visible("3 members sit on the board.") and tab.count(css(".alert")) == 0
+
+    secretary().send(leaving("Cy"))
+    tab.click("Actions for Cy")
+    tab.click("Edit")
+    tab.type("Name", "Cyril")
+    tab.click("Save")
+    expect tab.is_visible("2 members sit on the board.") and account_of("Cyril").has_left
+    expect tab.has_text(css(".alert"), "The board is smaller than its quorum")
+  })
+}

@@ -1,8 +1,9 @@
 // The register's screens. agenda.tests says what's in the sample.
 import test_tabs { BrowserTab, css, role }
-import server/scenarios { anonymous }
+import server/scenarios { anonymous, wait }
 import ./account { secretary }
 import ./agenda { sample_meeting }
+import ./declarations { has_no_tie }
 import ./main { play }
 import ./organizations { rename }
 import ./people { account_of, leaving }
@@ -15,11 +16,14 @@ fn column(tab: BrowserTab, number: Int) -> List<Text> {
 
 test "the register adds up by member, by organization and by tie" with test_tabs {
   play(() => {
-    _ = sample_meeting()
+    bo = sample_meeting().bo
+    wait(48h)
+    has_no_tie(bo, ["Bank"])
     tab = secretary().open_tab("/register")
     expect tab.is_visible("2 of 4 declarations complete")
     expect tab.texts(css("tbody a")) == ["Ann", "Bo", "Cy", "Di"]
     expect column(tab, 2) == ["Complete", "Complete", "2 of 3 answered", "1 of 3 answered"]
+    expect column(tab, 3) == ["Mar 1, 2027", "Mar 3, 2027", "Mar 1, 2027", "Mar 1, 2027"]
     expect column(tab, 4) == ["0", "1", "1", "1"]
 
     tab.click("By organization")
