@@ -21,7 +21,16 @@ nav .badge { background: var(--to-ask); color: var(--background); font-weight: 6
 
 /* Signing in */
 .lobby { display: grid; grid-template-columns: 1fr 1fr; min-height: 100dvh }
-.lobby > aside { display: grid; align-content: center; gap: 1rem; padding: clamp(1.5rem, 6vw, 6rem); background: #1c3156; color: #dfe6f3 }
+
+.lobby > aside {
+  display: grid;
+  align-content: center;
+  gap: 1rem;
+  padding: clamp(1.5rem, 6vw, 6rem);
+  background: #1c3156;
+  color: #dfe6f3;
+}
+
 .lobby > aside > * { margin: 0 }
 .lobby > aside svg { width: 3rem; height: 3rem; color: #e3c37c }
 .lobby > aside h2 { font-size: clamp(1.8rem, 4vw, 2.8rem); color: #fff }
@@ -40,7 +49,15 @@ nav .badge { background: var(--to-ask); color: var(--background); font-weight: 6
 .sign-in-again::backdrop { background: var(--background) }
 
 /* Parts that several screens use */
-.person { display: inline-flex; align-items: center; gap: .55rem; color: inherit; font-weight: 500; text-decoration: none }
+.person {
+  display: inline-flex;
+  align-items: center;
+  gap: .55rem;
+  color: inherit;
+  font-weight: 500;
+  text-decoration: none;
+}
+
 .person .avatar { width: 1.75rem; height: 1.75rem; font-size: .7rem }
 
 .prompt { display: flex; flex-wrap: wrap; align-items: center; justify-content: space-between }
@@ -55,8 +72,22 @@ nav .badge { background: var(--to-ask); color: var(--background); font-weight: 6
 .progress p { margin: 0; font-weight: 600 }
 .progress progress { width: 100% }
 
-.questions { padding: 0; border: 1px solid var(--border); border-radius: var(--radius); background: var(--card); list-style: none }
-.questions > li { display: flex; flex-wrap: wrap; align-items: center; gap: .6rem 1.5rem; padding: .85rem 1.1rem }
+.questions {
+  padding: 0;
+  border: 1px solid var(--border);
+  border-radius: var(--radius);
+  background: var(--card);
+  list-style: none;
+}
+
+.questions > li {
+  display: flex;
+  flex-wrap: wrap;
+  align-items: center;
+  gap: .6rem 1.5rem;
+  padding: .85rem 1.1rem;
+}
+
 .questions > li + li { border-top: 1px solid var(--border) }
 .questions > li > :first-child { flex: 1 1 16rem; overflow-wrap: anywhere }
 .questions h3 { margin: 0; font-size: 1.1rem }

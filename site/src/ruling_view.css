@@ -6,7 +6,18 @@
 .tally { display: flex; flex-wrap: wrap; align-items: center; gap: .4rem 1rem; margin: 0 }
 .tally p { margin: 0 }
 .seats { display: flex; flex-wrap: wrap; align-items: center; gap: 4px; print-color-adjust: exact }
-.seat { display: grid; place-content: center; width: 1.5rem; height: 1.5rem; border: 1.5px solid var(--tone); border-radius: 50%; color: var(--tone); font-size: .8rem }
+
+.seat {
+  display: grid;
+  place-content: center;
+  width: 1.5rem;
+  height: 1.5rem;
+  border: 1.5px solid var(--tone);
+  border-radius: 50%;
+  color: var(--tone);
+  font-size: .8rem;
+}
+
 .seat :global(svg) { width: .85rem; height: .85rem; stroke-width: 2.5 }
 .seat.may_stay { background: var(--tone); color: var(--card) }
 .seat.to_ask { border-style: dashed }
@@ -14,8 +25,20 @@
 .quorum-line { width: 2px; height: 2rem; margin-inline: 2px; background: var(--foreground) }
 
 .groups { display: grid; grid-template-columns: repeat(auto-fit, minmax(11rem, 1fr)); gap: .5rem }
-.group { padding: .6rem .8rem; border-radius: var(--radius); background: color-mix(in srgb, var(--tone) 8%, transparent) }
-.group h3 { color: var(--tone); font-size: .75rem; letter-spacing: .04em; text-transform: uppercase }
+
+.group {
+  padding: .6rem .8rem;
+  border-radius: var(--radius);
+  background: color-mix(in srgb, var(--tone) 8%, transparent);
+}
+
+.group h3 {
+  color: var(--tone);
+  font-size: .75rem;
+  letter-spacing: .04em;
+  text-transform: uppercase;
+}
+
 .group p { margin: .25rem 0 0; color: var(--muted-foreground) }
 .group ul { margin: .25rem 0 0; padding: 0; list-style: none }
 .group li { margin: 0 }
