@@ -34,6 +34,7 @@ The brief doesn't settle these. Each has the answer that the app goes by today.
 ## Other rules that a user would notice
 - An item that involves no organization is cleared as long as enough members will be there.
 - Someone who has been invited to the board is on it, and still to be asked, even before they first sign in.
+- Changing an organization's description doesn't ask anyone again. Changing its name back restores the answers that were given about that name and haven't been replaced.
 - Two organizations can't have the same name, whatever the capitals or spacing.
 - An organization is archived, and never deleted. That takes it off the form, so it's refused while a meeting that isn't recorded yet involves it.
 - A meeting can't be recorded before its day. Until it's recorded, it follows changes to the board, its rules and the organizations' names, and shows a tie that's declared late.
