@@ -17,7 +17,7 @@ Proved of every change that the server can make:
 Proved of the function that rules on an item, for any saved data:
 - The item is cleared exactly when enough members who attend have declared no tie to every organization that it involves, under its present name and in time. It has too few exactly when fewer than enough would be left in the room.
 - Each member who attends with a tie must leave, and nobody who has a tie or has never answered is counted.
-- No meeting relies on a "no tie" from over twelve calendar months before it. Just where a year or a meeting's day ends is only tested.
+- No meeting relies on a "no tie" that is thirteen months old or more on its day. Just where a year or a meeting's day ends is only tested.
 
 It's also proved that only a tie's member or a secretary is given leave to read what the tie is, and the compiler checks that there's no other way to open one. That no reply leaks it is tested.
 

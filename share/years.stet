@@ -19,7 +19,7 @@ pub fn opening_month(first_month: Month) -> Month {
 
 // Whether an answer is recent enough for a meeting.
 pub fn covers(answered: Date, meeting: Date, first_month: Month) -> Bool {
-  // However the year is set, no meeting relies on an answer from over twelve calendar months ago.
+  // However the year is set, no meeting relies on an answer that's thirteen months old or more.
   claim if result { months_between(answered, meeting) <= 12 }
 
   // Answering in the month of the meeting, or the one before, is always enough.
