@@ -47,6 +47,12 @@ pub fn scheduled(title: Str, day: Str) -> Text {
   secretary().send(Server.meetings.schedule(occasion))
 }
 
+pub fn reschedule(id: Str, day: Str) {
+  occasion = agenda_of(id).occasion
+  moved = Occasion { ..occasion, day: time.Date.parse(day) else panic("that's a date") }
+  _ = secretary().send(Server.meetings.update(id, Edit.of(occasion, moved)))
+}
+
 pub fn put_on_agenda(id: Str, title: Str, names: [Str]) {
   topic = Topic { title, organization_ids: names.map(name => listing_of(name).id) }
   secretary().send(Server.agenda.add_item(id, topic))
@@ -56,7 +62,7 @@ pub fn agenda_of(id: Str) -> Agenda { secretary().send(Server.agenda.get(id)) }
 
 pub fn verdicts(id: Str) -> List<Verdict> { agenda_of(id).items.map(it => it.ruling.verdict) }
 
-fn names(item: RuledItem, standing: Standing) -> List<Text> {
+pub fn names(item: RuledItem, standing: Standing) -> List<Text> {
   item.ruling.who(standing).map(it => it.name)
 }
 

@@ -2,7 +2,8 @@
 import calls { Seen }
 import tasks
 import test_tabs { css, role }
-import server/scenarios { anonymous, becomes_true }
+import time
+import server/scenarios { anonymous, becomes_true, checkpoint, move_clock }
 import ./account { secretary }
 import ./agenda { agenda_of, Sample, sample_meeting, verdicts }
 import ./declarations { has_tie, question_about }
@@ -22,6 +23,12 @@ pub fn play(scene: fn()) {
   ]
 
   scenarios.run(main, settings: settings, scene)
+}
+
+// Sets the server's clock to a time such as "2027-03-04T09:00:00Z".
+pub fn skip_to(text: Str) {
+  wanted = time.parse(text) else panic("that's a time")
+  move_clock(Duration.from_ms(wanted.ms() - checkpoint().at))
 }
 
 // ## What happens between people

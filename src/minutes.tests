@@ -1,13 +1,16 @@
 import test_tabs { css, role }
 import server/scenarios { kill, start, wait }
+import ../share/rulings { Verdict }
 import ./account { secretary }
-import ./agenda { agenda_of, put_on_agenda, Sample, sample_meeting, scheduled }
+import ./agenda {
+  agenda_of, names, put_on_agenda, reschedule, Sample, sample_meeting, scheduled, verdicts,
+}
 import ./bylaws { Bylaws, set_bylaws }
 import ./declarations { has_no_tie, has_tie }
-import ./main { play }
+import ./main { play, skip_to }
 import ./meetings { Outline }
-import ./organizations { archive, rename }
-import ./people { account_of, leaving }
+import ./organizations { archive, listed, rename }
+import ./people { account_of, Appointment, invited, leaving, reappoint }
 import ./attendance
 
 with scenarios
@@ -83,5 +86,168 @@ test "a meeting can't be recorded until its day has begun somewhere" {
     expect record_now(id) fails e and e.message.contains("before its day")
     wait(1h)  // It's now 10:00 in UTC, and midnight in Kiribati.
     record_now(id)
+  })
+}
+
+// ## A meeting that's recorded after its day
+
+const march_4 = "2027-03-04T09:00:00Z"
+
+// This is `sample_meeting` without the dairy, on any day.
+fn loan_and_lunch(day: Str = "2027-03-01") -> Sample {
+  _ = (listed("Bank"), listed("Cafe"))
+  (ann, bo, cy, di) = (invited("Ann"), invited("Bo"), invited("Cy"), invited("Di"))
+  for member in [ann, bo] { has_no_tie(member, ["Bank", "Cafe"]) }
+  has_no_tie(cy, ["Bank"])
+  has_tie(di, "Bank")
+
+  id = meeting_about("Bank", day)
+  put_on_agenda(id, "Lunch", ["Cafe"])
+  Sample { id, ann, bo, cy, di }
+}
+
+fn meeting_about(name: Str, day: Str) -> Text {
+  id = scheduled("Board meeting", day)
+  put_on_agenda(id, "Loan", [name])
+  id
+}
+
+const usual_wording: List<Text> = [
+  "Loan: Di had declared a tie to Bank, and had to leave. 3 members could decide, which met the 3 needed.",
+  "Lunch: Not counted, for want of a declaration: Cy and Di. 2 members could decide, short of the 3 needed.",
+]
+
+fn wording_once_recorded(id: Str) -> List<Text> {
+  record_now(id)
+  secretary().open_tab("/meetings/{id}").texts(css(".wording p"))
+}
+
+fn attendees(id: Str) -> List<Text> { agenda_of(id).attendees.map(it => it.name) }
+
+test "a past meeting keeps a member who has left, and doesn't gain a new one" with test_tabs {
+  play(() => {
+    id = loan_and_lunch().id
+    skip_to(march_4)
+    secretary().send(leaving("Cy"))
+    _ = invited("Ed")
+    kill()
+    start([])
+    expect attendees(id) == ["Ann", "Bo", "Cy", "Di"]
+    expect wording_once_recorded(id) == usual_wording
+
+    next = meeting_about("Bank", "2027-03-10")
+    expect attendees(next) == ["Ann", "Bo", "Di", "Ed"]
+    expect verdicts(next) == [:waiting] and names(agenda_of(next).items[0], :to_ask) == ["Ed"]
+  })
+}
+
+test "a past meeting keeps its quorum and its organizations' names" with test_tabs {
+  play(() => {
+    id = loan_and_lunch().id
+    skip_to(march_4)
+    rename("Bank", "Bank plc")
+    set_bylaws(Bylaws { quorum: 2, first_month: 1 })
+    expect wording_once_recorded(id) == usual_wording
+    expect agenda_of(id).items[0].organizations == ["Bank"]
+
+    next = copy agenda_of(meeting_about("Bank plc", "2027-03-10")).items[0]
+    expect next.ruling.needed == 2 and next.organizations == ["Bank plc"]
+    expect names(next, :must_leave) == ["Di"] and names(next, :to_ask) == ["Ann", "Bo", "Cy"]
+  })
+}
+
+test "a past meeting keeps its year" with test_tabs {
+  play(() => {
+    id = loan_and_lunch(day: "2027-06-01").id
+    skip_to("2027-06-04T09:00:00Z")
+    set_bylaws(Bylaws { quorum: 3, first_month: 5 })
+    expect wording_once_recorded(id) == usual_wording
+  })
+}
+
+test "attendance is corrected for someone who has since left, but not for someone who joined later"
+    with test_tabs {
+  play(() => {
+    id = loan_and_lunch().id
+    skip_to(march_4)
+    secretary().send(leaving("Cy"))
+    ed = invited("Ed")
+    tab = secretary().open_tab("/meetings/{id}")
+    tab.click(role(:checkbox, "Cy"))
+    expect tab.texts(css(".verdict"))[0] == "Not cleared"
+    tab.click(role(:checkbox, "Cy"))
+    expect tab.texts(css(".verdict"))[0] == "Cleared"
+
+    for is_coming in [false, true] {
+      for sender in [secretary(), ed] {
+        expect sender.send(Server.attendance.set_coming(account_of("Ed").id, id, is_coming)) fails e
+          and e.message == "They weren't on the board that day."
+      }
+    }
+
+    expect not ed.open_tab("/meetings/{id}").is_visible("Untick yourself to send apologies.")
+  })
+}
+
+test "a meeting that's entered or moved afterwards goes by its day" {
+  play(() => {
+    _ = loan_and_lunch()
+    skip_to(march_4)
+    set_bylaws(Bylaws { quorum: 4, first_month: 1 })
+    secretary().send(leaving("Cy"))
+    skip_to("2027-03-05T09:00:00Z")
+    id = meeting_about("Bank", "2027-03-02")
+    entered = copy agenda_of(id).items[0]
+    expect entered.ruling.verdict is :cleared and entered.ruling.needed == 3
+    expect names(entered, :may_stay) == ["Ann", "Bo", "Cy"]
+
+    reschedule(id, "2027-03-10")
+    moved = copy agenda_of(id).items[0]
+    expect moved.ruling.verdict is :too_few and moved.ruling.needed == 4
+    expect names(moved, :may_stay) == ["Ann", "Bo"]
+
+    reschedule(id, "2027-03-02")
+    expect agenda_of(id).items == [entered]
+  })
+}
+
+test "a change applies to a meeting until the minute that its day ends" {
+  (clock, verdict, needed) = each(("11:59", Verdict.cleared, 2), ("12:01", Verdict.waiting, 3))
+  play(() => {
+    id = loan_and_lunch().id
+    skip_to("2027-03-02T{clock}:00Z")
+    set_bylaws(Bylaws { quorum: 2, first_month: 1 })
+    skip_to(march_4)
+    lunch = copy agenda_of(id).items[1].ruling
+    expect lunch.verdict == verdict and lunch.needed == needed
+  })
+}
+
+test "a past meeting shows corrected names, even once a seat or an invitation is taken away" {
+  play(() => {
+    id = loan_and_lunch().id
+    secretary()
+      .send(Server.people.invite("ed@example.com", Appointment { name: "Ed", position: :member }))
+    skip_to(march_4)
+    reappoint("Cy", Appointment { name: "Cyril", position: :secretary })
+    reappoint("Ed", Appointment { name: "Edwin", position: :member })
+    secretary().send(Server.people.withdraw(account_of("Edwin").id))
+    expect attendees(id) == ["Ann", "Bo", "Cyril", "Di", "Edwin"]
+    loan = copy agenda_of(id).items[0]
+    expect names(loan, :may_stay) == ["Ann", "Bo", "Cyril"] and names(loan, :to_ask) == ["Edwin"]
+  })
+}
+
+test "an organization that's added after a meeting has its present name, and no answers" {
+  play(() => {
+    Sample { id, ann, .. } = loan_and_lunch()
+    skip_to(march_4)
+    _ = listed("Diary")
+    skip_to("2027-03-06T09:00:00Z")
+    rename("Diary", "Dairy")
+    has_no_tie(ann, ["Dairy"])
+    put_on_agenda(id, "Milk", ["Dairy"])
+    milk = copy agenda_of(id).items[2]
+    expect milk.organizations == ["Dairy"] and names(milk, :to_ask) == ["Ann", "Bo", "Cy", "Di"]
   })
 }

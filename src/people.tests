@@ -22,6 +22,11 @@ pub fn leaving(name: Str) -> calls.ExportCall<()> {
   Server.people.set_left(Seen.of(account_of(name)), true)
 }
 
+pub fn reappoint(name: Str, wanted: Appointment) {
+  Account { id, appointment, .. } = account_of(name)
+  _ = secretary().send(Server.people.update(id, Edit.of(appointment, wanted)))
+}
+
 test "a secretary invites someone, promotes them, and marks them as having left"
     with scenarios, test_tabs {
   play(() => {
