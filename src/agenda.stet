@@ -46,7 +46,7 @@ pub fn as_it_stands(db: State, id: Str, meeting: Meeting, now: Moment) -> Agenda
   Agenda {
     id,
     occasion: meeting.occasion,
-    attendees: attendance.at(db, id),
+    attendees: attendance.at(db, id, meeting.occasion.day),
     items: ruled_items(db, id, meeting),
     timing: timing.of(meeting.occasion.day, now),
     unopened_year: unopened_year(db, meeting.occasion.day, now),
@@ -59,10 +59,12 @@ fn unopened_year(db: State, day: time.Date, now: Moment) -> Text? {
 }
 
 fn ruled_items(db: State, meeting_id: Str, meeting: Meeting) -> List<RuledItem> {
+  day = meeting.occasion.day
   meeting.items.map((Item { id, topic }) => {
-    var ruling = clearance.rule_on(db, Case { meeting_id, day: meeting.occasion.day, topic })
+    var ruling = clearance.rule_on(db, Case { meeting_id, day, topic })
     text_order.sort_by(edit ruling.seats, seat => seat.name)
-    RuledItem { id, topic, organizations: db.organization_names(topic.organization_ids), ruling }
+    organizations = db.organization_names(topic.organization_ids, day)
+    RuledItem { id, topic, organizations, ruling }
   })
 }
 

@@ -1,5 +1,6 @@
 // Who will be at a meeting. Every member is expected unless they've sent apologies.
 import calls
+import time
 import extra/text_order
 import server/backend { Tx, User }
 import ./access
@@ -7,8 +8,8 @@ import ./state { State }
 
 pub type Attendee = state.Attendee
 
-pub fn at(db: State, meeting_id: Str) -> List<Attendee> {
-  var attendees = db.board().map(member_id => Attendee {
+pub fn at(db: State, meeting_id: Str, day: time.Date) -> List<Attendee> {
+  var attendees = db.board_on(day).map(member_id => Attendee {
     member_id,
     name: db.name_of(member_id),
     is_coming: not db.apologies.has((meeting_id, member_id)),

@@ -1,17 +1,14 @@
 // The board's own rules: its quorum, and when its year begins.
 import calls { Edit }
-import time
 import server/backend { Staff }
-import ./state { Headcount, State }
+import ./state { State }
 
-pub data Bylaws { quorum: Headcount, first_month: time.Month }
+pub type Bylaws = state.Bylaws
 
-fn Bylaws.new(db: State) -> Bylaws { Bylaws { quorum: db.quorum, first_month: db.first_month } }
-
-export query current(_: Staff, db: State) -> Bylaws { Bylaws(db) }
+export query current(_: Staff, db: State) -> Bylaws { db.bylaws() }
 
 export mutation update(_: Staff, edit db: State, change: Edit<Bylaws>) -> Bylaws {
-  wanted = change.over(Bylaws(db))
+  wanted = change.over(db.bylaws())
   db.quorum = wanted.quorum
   db.first_month = wanted.first_month
   wanted

@@ -9,20 +9,21 @@ import ./state { Answer, State, Topic }
 pub data Case { meeting_id: Text, day: Date, topic: Topic }
 
 pub fn rule_on(db: State, case: Case) -> Ruling {
-  spec free = db.people.all().keys().count(id => may_decide(db, case, id))
+  spec quorum = db.bylaws_on(case.day).quorum
+  spec free = db.board_on(case.day).count(id => may_decide(db, case, id))
   spec in_room =
-    db.people.all().keys().count(id => attends(db, case, id) and not must_leave(db, case, id))
-  claim (result.verdict is :cleared) == (free >= db.quorum and free >= (case.topic.needs else 1))
-  claim (result.verdict is :too_few) == (in_room < db.quorum or in_room < (case.topic.needs else 1))
-  claim result.seats.map(seat => seat.member_id) == db.board()
+    db.board_on(case.day).count(id => attends(db, case, id) and not must_leave(db, case, id))
+  claim (result.verdict is :cleared) == (free >= quorum and free >= (case.topic.needs else 1))
+  claim (result.verdict is :too_few) == (in_room < quorum or in_room < (case.topic.needs else 1))
+  claim result.seats.map(seat => seat.member_id) == db.board_on(case.day)
   claim every seat in result.seats {
     (seat.standing is :may_stay) == may_decide(db, case, seat.member_id)
       and (seat.standing is :must_leave) == must_leave(db, case, seat.member_id)
       and (seat.standing is :absent) == not attends(db, case, seat.member_id)
   }
 
-  seats = db.board().map(member_id => seat_of(db, case, member_id))
-  needed = max(db.quorum, case.topic.needs else 1)
+  seats = db.board_on(case.day).map(member_id => seat_of(db, case, member_id))
+  needed = max(db.bylaws_on(case.day).quorum, case.topic.needs else 1)
   Ruling { needed, verdict: verdict_on(seats, needed), seats }
 }
 
@@ -33,7 +34,7 @@ fn verdict_on(seats: [Seat], needed: Int) -> Verdict {
 }
 
 fn seat_of(db: State, case: Case, member_id: Str) -> Seat {
-  proved require db.is_on_board(member_id)
+  proved require db.has_seat_on(member_id, case.day)
   claim result.member_id == member_id
   claim (result.standing is :may_stay) == may_decide(db, case, member_id)
   claim (result.standing is :must_leave) == must_leave(db, case, member_id)
@@ -52,7 +53,12 @@ fn seat_of(db: State, case: Case, member_id: Str) -> Seat {
     (Standing.may_stay, List<Text>())
   }
 
-  Seat { member_id, name: db.name_of(member_id), standing, reasons: db.organization_names(reasons) }
+  Seat {
+    member_id,
+    name: db.name_of(member_id),
+    standing,
+    reasons: db.organization_names(reasons, case.day),
+  }
 }
 
 // Where a member would stand if an item involved just this organization.
@@ -66,18 +72,15 @@ fn standing_with(db: State, member_id: Str, organization_id: Str, day: Date) -> 
   answer = given.last_where(it => not timing.is_over(day, it.given_at)) else return :to_ask
   if answer.tie is not none { return :must_leave }
 
-  is_same_name = db.organizations.get(organization_id)?.profile.name == answer.organization_name
-  is_recent = years.covers(time.date(answer.given_at), day, db.first_month)
+  is_same_name = db.organization_name_on(organization_id, day) == answer.organization_name
+  is_recent = years.covers(time.date(answer.given_at), day, db.bylaws_on(day).first_month)
   if is_same_name and is_recent { :may_stay } else { :to_ask }
 }
 
 // ## The rules that the code above is proved to follow
 
 spec fn attends(db: State, case: Case, member_id: Str) -> Bool {
-  db.people.row(member_id) is some(person)
-    and person.has_seat
-    and not person.has_left
-    and db.apologies.row((case.meeting_id, member_id)) is none
+  db.has_seat_on(member_id, case.day) and db.apologies.row((case.meeting_id, member_id)) is none
 }
 
 spec fn latest(db: State, member_id: Str, id: Str) -> Answer? {
@@ -102,8 +105,8 @@ spec fn may_decide(db: State, case: Case, member_id: Str) -> Bool {
     latest(db, member_id, id)?.tie is none
       and on_the_day(db, case, member_id, id) is some(answer)
       and answer.tie is none
-      and db.organizations.row(id)?.profile.name == answer.organization_name
-      and years.covers(time.date(answer.given_at), case.day, db.first_month)
+      and db.organization_name_on(id, case.day) == answer.organization_name
+      and years.covers(time.date(answer.given_at), case.day, db.bylaws_on(case.day).first_month)
   }
 }
 

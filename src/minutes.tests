@@ -251,3 +251,89 @@ test "an organization that's added after a meeting has its present name, and no 
     expect milk.organizations == ["Dairy"] and names(milk, :to_ask) == ["Ann", "Bo", "Cy", "Di"]
   })
 }
+
+table Member | label: Str {
+  ann        | "Ann"
+  di         | "Di"
+}
+
+type Few = Int where 1 <= it <= 4
+
+// Each of the first four is undone by doing it again.
+type Step =
+  | leave(Member)
+  | give_up_seat(Member)
+  | invite_ed
+  | rename_bank
+  | set_rules(quorum: Few, starts_in_may: Bool)
+
+type Day = List<Step> where it.size <= 3
+type Days = List<Day> where it.size <= 4
+
+fn take_step(step: Step) {
+  office = secretary()
+  match step {
+    :leave(member) => {
+      account = account_of(member.label)
+      office.send(Server.people.set_left(Seen.of(account), not account.has_left))
+    }
+    :give_up_seat(member) => {
+      Appointment { name, position } = account_of(member.label).appointment
+      reappoint(name, Appointment {
+        name,
+        position: if position.has_seat { :secretary } else { :member },
+      })
+    }
+    :invite_ed => if present_board().has("Ed") {
+      office.send(Server.people.withdraw(account_of("Ed").id))
+    } else {
+      office.send(Server.people.invite("ed@example.com", Appointment {
+        name: "Ed",
+        position: :member,
+      }))
+    }
+    :rename_bank => if bank_name() == "Bank" {
+      rename("Bank", "Bank plc")
+    } else {
+      rename("Bank plc", "Bank")
+    }
+    :set_rules(quorum, starts_in_may) =>
+      set_bylaws(Bylaws { quorum, first_month: if starts_in_may { 5 } else { 1 } })
+  }
+}
+
+fn present_board() -> List<Text> {
+  accounts = secretary().send(Server.people.list())
+  seated = accounts.filter(it => it.appointment.position.has_seat and not it.has_left)
+  seated.map(it => Text(it.appointment.name))
+}
+
+fn bank_name() -> Text {
+  secretary().send(Server.organizations.list())[0].profile.name
+}
+
+test "a meeting follows any changes until its day ends, and none after that" (days: Days) {
+  set_time_limit(5m)
+  play(() => {
+    id = loan_and_lunch().id
+    var as_they_ended = List<Agenda>()
+    for i, steps in days {
+      day = "2027-06-0{i + 1}"
+      skip_to("{day}T12:00:01Z")  // The day before has just ended.
+      reschedule(id, day)
+      for step in steps { take_step(step) }
+
+      (shown, rules) = (agenda_of(id), secretary().send(Server.bylaws.current()))
+      loan = shown.items[0]
+      expect attendees(id) == present_board()
+      expect loan.ruling.needed == rules.quorum and loan.organizations == [bank_name()]
+      expect names(loan, :may_stay).has("Bo") == (bank_name() == "Bank" and rules.first_month == 1)
+      as_they_ended.push(shown)
+    }
+
+    for ended in as_they_ended {
+      reschedule(id, "{ended.occasion.day}")
+      expect agenda_of(id).attendees == ended.attendees and agenda_of(id).items == ended.items
+    }
+  })
+}

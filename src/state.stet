@@ -7,6 +7,7 @@ import server/saved_state
 import server/store
 import ../share/rulings { Ruling }
 import ../share/terms { Dealing, TieKind }
+import ../share/timing
 import ./roles
 
 // A form shows the message that follows each `where`.
@@ -19,6 +20,8 @@ pub type Title = Text
 pub type Note = Text where it.char_count() <= 500, "Keep this to 500 characters."
 
 pub type Headcount = Int where it >= 1, "Enter a whole number, 1 or more."
+
+pub data Bylaws { quorum: Headcount, first_month: time.Month }
 
 // Everyone with an account has a seat on the board, except for a secretary who only keeps its
 // books.
@@ -159,8 +162,26 @@ pub State is saved_state.Stored {
     are_final = records.all_old_rows(before.records, _ => false)
     kept_records = tx.keeps_rule("a meeting's record never changes", are_final)
     proved require kept_records
+
+    // This is about every day there has been, so it's proved and never run. The tests that break
+    // the rules on purpose skip it.
+    if not tx.skips_proof {
+      proved require every day: time.Date {
+        if timing.is_over(day, tx.now) { agree_about(day, before, after) }
+      }
+    }
   }
 }
+
+// Whether a meeting on this day goes by the same board, rules and names in both.
+spec fn agree_about(day: time.Date, before: State, after: State) -> Bool {
+  before.bylaws_on(day) == after.bylaws_on(day) and every id: Text {
+    before.has_seat_on(id, day) == after.has_seat_on(id, day)
+      and before.organization_name_on(id, day) == after.organization_name_on(id, day)
+  }
+}
+
+pub fn State.bylaws(self) -> Bylaws { Bylaws { quorum: @quorum, first_month: @first_month } }
 
 pub fn State.is_on_board(self, id: Str) -> Bool {
   // The rules and the code both call this, so only this claim would notice a mistake in it.
@@ -182,11 +203,31 @@ pub fn State.answers_about(self, member_id: Str, organization_id: Str) -> List<A
   @answers.get((member_id, organization_id)) else []
 }
 
-pub fn State.organization_names(self, ids: [Text]) -> List<Text> {
-  ids.map(id => Text(@organizations.get(id)?.profile.name else ""))
-}
-
 pub fn State.remove_meeting(edit self, id: Str) {
   for key in @apologies.all().under(id).keys() { @apologies.remove(key) }
   @meetings.remove(id)
+}
+
+// ## What a meeting on a given day goes by
+
+pub fn State.bylaws_on(self, _day: time.Date) -> Bylaws { @bylaws() }
+
+pub fn State.has_seat_on(self, id: Str, _day: time.Date) -> Bool { @is_on_board(id) }
+
+pub fn State.board_on(self, day: time.Date) -> List<Text> {
+  claim every id: Text { result.has(id) == @has_seat_on(id, day) }
+
+  @people.all().keys().filter(id => @has_seat_on(id, day))
+}
+
+// This is none if the organization isn't on that day's list.
+pub fn State.organization_name_on(self, id: Str, _day: time.Date) -> Name? {
+  @organizations.get(id)?.profile.name
+}
+
+// An organization that has been added since the day is shown under its present name.
+pub fn State.organization_names(self, ids: [Text], day: time.Date) -> List<Text> {
+  ids.map(
+    id => Text(@organization_name_on(id, day) else @organizations.get(id)?.profile.name else "")
+  )
 }
