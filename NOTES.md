@@ -28,7 +28,8 @@ The brief doesn't settle these. Each has the answer that the app goes by today.
 - A member with a tie to any of an item's organizations must leave, whatever else they've answered.
 - "No tie" counts only for meetings up to the end of the year that it was declared for.
 - Nobody is cleared in hindsight. "No tie" has to have been declared by the meeting's day.
-- Nobody is counted twice, and nobody is counted who has left the board or sent apologies.
+- Nobody is counted twice, and nobody is counted who had left the board by the end of the meeting's day, or who sent apologies.
+- Once a meeting's day is over, no later change to the board, its rules or an organization's name alters who was counted, or any verdict.
 - Once a meeting is recorded for the minutes, its record never changes.
 
 ## Other rules that a user would notice
@@ -37,6 +38,8 @@ The brief doesn't settle these. Each has the answer that the app goes by today.
 - Changing an organization's description doesn't ask anyone again. Changing its name back restores the answers that were given about that name and haven't been replaced.
 - Two organizations can't have the same name, whatever the capitals or spacing.
 - An organization is archived, and never deleted. That takes it off the form, so it's refused while a meeting that isn't recorded yet involves it.
-- A meeting can't be recorded before its day. Until it's recorded, it follows changes to the board, its rules and the organizations' names, and shows a tie that's declared late.
+- A meeting can't be recorded before its day. Until it's recorded, it shows a correction to a person's name, and a tie that's declared late.
+- Until a meeting is recorded, a secretary can correct its day, its items and who attended, even for someone who has since left or whose invitation has been withdrawn. Someone who joined after its day isn't listed, and can't be ticked or unticked.
+- An organization that was added after a meeting's day has its present name there, and nobody had answered about it.
 - Years change by the date in UTC. A meeting's day lasts for as long as it's that day anywhere in the world.
 - A reminder is mailed only when a secretary asks, only to members who have something to answer, and to each at most once an hour.

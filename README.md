@@ -8,14 +8,20 @@ Open http://127.0.0.1:8081 and sign in as that account, which is the first secre
 
 NOTES.md has the rules, and the choices that the brief left open. To read the code, start with src/state.stet (the data and its rules), src/clearance.stet (the verdicts) and src/access.stet (who sees what). The page is in site/.
 
+## Meetings that are recorded late
+Once a meeting's day is over, at 12:00 UTC on the next day, it goes by who was on the board, the quorum, the year's first month and the organizations' names as they stood at that moment. So does a meeting that's entered, or moved to that day, afterwards. This has two limits:
+- A change that's made before the day is over still applies to the meeting, even if the meeting itself has finished.
+- Changes that were saved by an earlier version of the app, which didn't keep their dates, count as having always been so. Its records stay as they are.
+
 ## What's proved, and what's only tested
 Proved of every change that the server can make:
 - Only a member of the board adds to their own declaration. Each answer has the time that it was given and the organization's name at that time, and none is ever altered or removed.
 - Only a secretary changes the board's list, its rules, the organizations, the meetings or someone else's apologies.
+- Once a day is over, the board, the quorum, the year's first month and the organizations' names that are kept for it never change. That they take in every change up to its end is only tested.
 - A meeting's record is never altered or removed.
 
-Proved of the function that rules on an item, for any saved data:
-- The item is cleared exactly when enough members who attend have declared no tie to every organization that it involves, under its present name and in time. It has too few exactly when fewer than enough would be left in the room.
+Proved of the function that rules on an item, for any saved data, going by the board, the rules and the names that are kept for the meeting's day:
+- The item is cleared exactly when enough members who attend have declared no tie to every organization that it involves, under that day's name and in time. It has too few exactly when fewer than enough would be left in the room.
 - Each member who attends with a tie must leave, and nobody who has a tie or has never answered is counted.
 - No meeting relies on a "no tie" that is thirteen months old or more on its day. Just where a year or a meeting's day ends is only tested.
 

@@ -3,6 +3,7 @@ import calls
 import time
 import extra/text_order
 import server/backend { Tx, User }
+import ../share/timing
 import ./access
 import ./state { State }
 
@@ -28,8 +29,12 @@ export mutation set_coming(
   is_coming: Bool,
 ) {
   access.check_may_excuse(tx, member_id)
-  _ = access.meeting_to_change(db, meeting_id)
-  if not db.is_on_board(member_id) { fail calls.invalid("They aren't on the board.") }
+  day = access.meeting_to_change(db, meeting_id).occasion.day
+  if not db.has_seat_on(member_id, day) {
+    if timing.is_over(day, tx.now) { fail calls.invalid("They weren't on the board that day.") }
+    fail calls.invalid("They aren't on the board.")
+  }
+
   if is_coming {
     db.apologies.remove((meeting_id, member_id))
   } else {

@@ -26,24 +26,36 @@ export query list(staff: Staff, db: State) -> List<Listing> {
 export mutation add(_: Staff, edit db: State, edit tx: Tx, profile: Profile) -> Text {
   id = tx.new_id()
   check_name_is_free(db, id, profile.name)
-  db.organizations.insert(id, Organization { profile })
+  db.set_organization(id, Organization { profile }, tx.now)
   id
 }
 
-export mutation update(_: Staff, edit db: State, id: Text, change: Edit<Profile>) -> Profile {
+export mutation update(
+  _: Staff,
+  edit db: State,
+  edit tx: Tx,
+  id: Text,
+  change: Edit<Profile>,
+) -> Profile {
   var saved = db.organizations.get(id) else fail calls.not_found()
   saved.profile = change.over(saved.profile)
   check_name_is_free(db, id, saved.profile.name)
-  db.organizations.put(id, saved)
+  db.set_organization(id, saved, tx.now)
   saved.profile
 }
 
-export mutation set_archived(_: Staff, edit db: State, seen: Seen<Listing>, is_archived: Bool) {
+export mutation set_archived(
+  _: Staff,
+  edit db: State,
+  edit tx: Tx,
+  seen: Seen<Listing>,
+  is_archived: Bool,
+) {
   id = seen.value.id
   saved = db.organizations.get(id) else fail calls.not_found()
   seen.check_unchanged(Listing(id, saved))
   if is_archived { check_is_on_no_agenda(db, id, saved.profile.name) }
-  db.organizations.put(id, Organization { ..saved, is_archived })
+  db.set_organization(id, Organization { ..saved, is_archived }, tx.now)
 }
 
 // Members have to be able to answer about whatever they may be asked to decide.

@@ -41,7 +41,7 @@ pub data Account {
 pub Account is fields.Fields
 
 fn Account.new(db: State, login: members.Member) -> Account {
-  person = db.people.get(login.id) else panic("every account is saved with a person")
+  person = person_of(db, login.id)
   position = position_of(roles.is_secretary(login.role), person.has_seat)
   Account {
     id: login.id,
@@ -50,6 +50,10 @@ fn Account.new(db: State, login: members.Member) -> Account {
     is_invited: login.invited,
     has_left: person.has_left,
   }
+}
+
+fn person_of(db: State, account_id: Str) -> Person {
+  db.people.get(account_id) else panic("every account is saved with a person")
 }
 
 table position_of(is_secretary: Bool, has_seat: Bool) -> Position {
@@ -90,7 +94,7 @@ Invitation is backend.Change {
     Appointment { name, position } = @appointment
     login = password_reset.invite(edit tx, @email, members.as_staff(staff), database)
     members.set_role(edit tx, login.id, rank_of(position), members.as_staff(staff), database)
-    db.people.put(login.id, Person { name, has_seat: position.has_seat })
+    db.set_person(login.id, Person { name, has_seat: position.has_seat }, tx.now)
   }
 }
 
@@ -101,7 +105,7 @@ export mutation withdraw(staff: Staff, edit db: State, edit tx: Tx, id: Text) {
   }
 
   members.withdraw_invitation(edit tx, id, members.as_staff(staff), database)
-  db.people.remove(id)
+  db.set_person(id, none, tx.now)
 }
 
 export mutation update(
@@ -119,12 +123,13 @@ export mutation update(
     members.set_role(edit tx, id, rank, members.as_staff(staff), database)
   }
 
-  db.people.put(id, Person {
+  person = Person {
     name: appointment.name,
     has_seat: appointment.position.has_seat,
     has_left: account.has_left,
-  })
+  }
 
+  db.set_person(id, person, tx.now)
   appointment
 }
 
@@ -145,7 +150,7 @@ export mutation set_left(
     members.enable(edit tx, id, members.as_staff(staff), database)
   }
 
-  _ = db.people.update(id, person => { person.has_left = has_left })
+  db.set_person(id, Person { ..person_of(db, id), has_left }, tx.now)
 }
 
 fn check_is_someone_else(staff: Staff, id: Str) {

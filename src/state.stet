@@ -60,11 +60,19 @@ pub data Record {
   stamp: Stamp,
 }
 
+// What something was until a change replaced it.
+pub data Former<T> { value: T, until: Moment }
+
 pub type State {
   pub quorum: Headcount = 3,
   pub first_month: time.Month = 1,                                     // of the board's year
   pub people: store.Table<Text, Person> = store.Table(),               // by account id
   pub organizations: store.Table<Text, Organization> = store.Table(),  // by id
+
+  // What those were before each change, oldest first. A row is none until it's added.
+  pub former_bylaws: List<Former<Bylaws>> = [],
+  pub former_people: store.Table<Text, List<Former<Person?>>> = store.Table(),
+  pub former_organizations: store.Table<Text, List<Former<Organization?>>> = store.Table(),
 
   // All that a member has said about an organization, oldest first, by member and organization.
   pub answers: store.Table<(Text, Text), List<Answer>> = store.Table(),
@@ -106,6 +114,9 @@ pub State is saved_state.Stored {
       first_month,
       people,
       organizations,
+      former_bylaws,
+      former_people,
+      former_organizations,
       answers,
       meetings,
       records,
@@ -116,6 +127,9 @@ pub State is saved_state.Stored {
     are_lists_unchanged = (quorum, first_month) == (before.quorum, before.first_month)
       and people.all_changes(before.people, (_, _, _) => false)
       and organizations.all_changes(before.organizations, (_, _, _) => false)
+      and former_bylaws == before.former_bylaws
+      and former_people.all_changes(before.former_people, (_, _, _) => false)
+      and former_organizations.all_changes(before.former_organizations, (_, _, _) => false)
       and meetings.all_changes(before.meetings, (_, _, _) => false)
       and records.all_changes(before.records, (_, _, _) => false)
       and reminders.all_changes(before.reminders, (_, _, _) => false)
@@ -190,7 +204,10 @@ pub fn State.is_on_board(self, id: Str) -> Bool {
   @people.get(id) is some(person) and person.has_seat and not person.has_left
 }
 
-pub fn State.name_of(self, id: Str) -> Text { @people.get(id)?.name else "" }
+// Someone whose invitation was withdrawn keeps the name that they had by then.
+pub fn State.name_of(self, id: Str) -> Text {
+  @people.get(id)?.name else @former_people.get(id)?.last()?.value?.name else ""
+}
 
 // The ids of the board's members.
 pub fn State.board(self) -> List<Text> {
@@ -210,19 +227,29 @@ pub fn State.remove_meeting(edit self, id: Str) {
 
 // ## What a meeting on a given day goes by
 
-pub fn State.bylaws_on(self, _day: time.Date) -> Bylaws { @bylaws() }
+// How something stood when a day ended, which is what the first change after that replaced.
+fn as_of<T: Copy>(day: time.Date, history: [Former<T>], present: T) -> T {
+  former = history.first_where(it => timing.is_over(day, it.until)) else return present
+  former.value
+}
 
-pub fn State.has_seat_on(self, id: Str, _day: time.Date) -> Bool { @is_on_board(id) }
+pub fn State.bylaws_on(self, day: time.Date) -> Bylaws { as_of(day, @former_bylaws, @bylaws()) }
+
+pub fn State.has_seat_on(self, id: Str, day: time.Date) -> Bool {
+  listed = as_of(day, @former_people.get(id) else [], @people.get(id))
+  listed is some(person) and person.has_seat and not person.has_left
+}
 
 pub fn State.board_on(self, day: time.Date) -> List<Text> {
   claim every id: Text { result.has(id) == @has_seat_on(id, day) }
 
-  @people.all().keys().filter(id => @has_seat_on(id, day))
+  withdrawn = @former_people.all().keys().filter(id => not @people.has(id))
+  (@people.all().keys() + withdrawn).filter(id => @has_seat_on(id, day))
 }
 
 // This is none if the organization isn't on that day's list.
-pub fn State.organization_name_on(self, id: Str, _day: time.Date) -> Name? {
-  @organizations.get(id)?.profile.name
+pub fn State.organization_name_on(self, id: Str, day: time.Date) -> Name? {
+  as_of(day, @former_organizations.get(id) else [], @organizations.get(id))?.profile.name
 }
 
 // An organization that has been added since the day is shown under its present name.
@@ -230,4 +257,25 @@ pub fn State.organization_names(self, ids: [Text], day: time.Date) -> List<Text>
   ids.map(
     id => Text(@organization_name_on(id, day) else @organizations.get(id)?.profile.name else "")
   )
+}
+
+// ## Changes that leave the days that are over as they were
+
+pub fn State.set_bylaws(edit self, bylaws: Bylaws, at: Moment) {
+  @former_bylaws.push(Former { value: @bylaws(), until: at })
+  @quorum = bylaws.quorum
+  @first_month = bylaws.first_month
+}
+
+// Passing none removes them.
+pub fn State.set_person(edit self, id: Str, person: Person?, at: Moment) {
+  former = Former { value: @people.get(id), until: at }
+  @former_people.put(id, (@former_people.get(id) else []) + [former])
+  if person is some(row) { @people.put(id, row) } else { @people.remove(id) }
+}
+
+pub fn State.set_organization(edit self, id: Str, organization: Organization, at: Moment) {
+  former = Former { value: @organizations.get(id), until: at }
+  @former_organizations.put(id, (@former_organizations.get(id) else []) + [former])
+  @organizations.put(id, organization)
 }

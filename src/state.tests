@@ -48,6 +48,9 @@ test "only a secretary changes the board's lists and rules" {
   may = rank == roles.secretary_rank
   expect is_allowed("bo", rank, db => { db.quorum = 1 }) == may
   expect is_allowed("bo", rank, db => { db.first_month = 4 }) == may
+  expect is_allowed("bo", rank, db => db.set_bylaws(db.bylaws(), now)) == may
+  expect is_allowed("bo", rank, db => db.former_people.put("bo", [])) == may
+  expect is_allowed("bo", rank, db => db.former_organizations.put("bank", [])) == may
   meeting = Meeting { occasion: Occasion { title: "AGM", day: time.date(now) } }
   expect is_allowed("bo", rank, db => db.meetings.put("agm", meeting)) == may
   expect is_allowed("bo", rank, db => db.records.put("agm", empty_record("AGM"))) == may

@@ -6,6 +6,7 @@ import ../../src/attendance { Attendee }
 pub view AttendanceList(meeting: Agenda, me: Me) {
   live coming = meeting.attendees.count(attendee => attendee.is_coming)
   live is_open = meeting.recorded is none
+  live has_a_say = me.is_secretary or meeting.attendees.any(attendee => attendee.member_id == me.id)
 
   <fieldset class="attendance">
     <legend>
@@ -13,7 +14,7 @@ pub view AttendanceList(meeting: Agenda, me: Me) {
         "{@coming} of {meeting.attendees.size} {if @is_open { "attending" } else { "attended" }}"
       </strong>
       " "
-      <small class="muted no-print" hidden={not @is_open}>
+      <small class="muted no-print" hidden={not (@is_open and @has_a_say)}>
         if me.is_secretary {
           "Untick anyone who sends apologies."
         } else {

@@ -91,7 +91,7 @@ pub view BylawsDialog(rules: Bylaws, on.close) {
         </select>
       </label>
       <p class="muted">
-        "A change applies at once to every meeting that isn't recorded yet. Moving the year can mean that members are asked again."
+        "A change applies at once to every meeting that isn't over or recorded yet. Moving the year can mean that members are asked again."
       </p>
       <FormButtons label="Save" on.cancel={on.close()}/>
     </form>

@@ -105,8 +105,7 @@ view AccountActions(account: Account, is_own: Bool) {
   action mark_as_left() {
     skip if running
 
-    detail =
-      "They won't be able to sign in, and won't be counted at any meeting that isn't recorded yet."
+    detail = "They won't be able to sign in, and won't be counted at any meeting that isn't over or recorded yet."
     if await dialog.confirm(
       "Has {account.appointment.name} left?",
       detail,

@@ -39,7 +39,7 @@ view MeetingScreen(id: Text) at "/meetings/{id}" in Shell {
     if @meeting.recorded is some(stamp) {
       <p class="alert">
         <Icon name={icons.stamp}/>
-        "Recorded by {stamp.secretary_name} on {locale.moment_date(stamp.at, :long)}. This is how things stood then."
+        "Recorded by {stamp.secretary_name} on {locale.moment_date(stamp.at, :long)}. Nothing can alter it now."
       </p>
     } else if not @is_past {
       <Notices meeting={@meeting} own_id={@me.id}/>
