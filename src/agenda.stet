@@ -68,6 +68,21 @@ fn ruled_items(db: State, meeting_id: Str, meeting: Meeting) -> List<RuledItem> 
   })
 }
 
+// An organization to pick for an item. `name` is the one that the meeting goes by.
+pub data Choice { id: Text, name: Text, present_name: Text, is_archived: Bool }
+
+export query choices(staff: Staff, db: State, day: time.Date) -> List<Choice> {
+  var all = access.organizations(db, staff).map(((id, saved)) => Choice {
+    id,
+    name: db.organization_name_on(id, day) else saved.profile.name,
+    present_name: saved.profile.name,
+    is_archived: saved.is_archived,
+  })
+
+  text_order.sort_by(edit all, choice => choice.name)
+  all
+}
+
 export mutation add_item(_: Staff, edit db: State, edit tx: Tx, id: Text, topic: Topic) {
   var meeting = access.meeting_to_change(db, id)
   check_organizations(db, topic.organization_ids)

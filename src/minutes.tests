@@ -252,6 +252,25 @@ test "an organization that's added after a meeting has its present name, and no 
   })
 }
 
+test "a past meeting's items are corrected under the names of its day" with test_tabs {
+  play(() => {
+    id = loan_and_lunch().id
+    skip_to(march_4)
+    rename("Bank", "Trust")
+    rename("Cafe", "Bistro")
+    tab = secretary().open_tab("/meetings/{id}")
+    tab.click("Actions for Loan")
+    tab.click("Edit")
+    expect tab.has_text(css(".picker"), "Bank") and not tab.screen().contains("Trust")
+
+    tab.type("Organizations involved", each("Cafe", "Bistro"))
+    expect tab.texts(role(:option)) == ["Cafe now Bistro"]
+    if each(true, false) { tab.click(role(:option)) } else { tab.focus("Members needed") }
+    tab.click("Save")
+    expect tab.is_visible("Involves Bank and Cafe")
+  })
+}
+
 table Member | label: Str {
   ann        | "Ann"
   di         | "Di"

@@ -1,6 +1,7 @@
 // One item on an agenda.
 import calls
 import locale
+import time
 import widgets/dialog
 import widgets/menus { MenuItem }
 import ../../src/agenda { Item, RuledItem }
@@ -33,7 +34,7 @@ pub view ItemCard(number: Int, item: RuledItem, own_id: Str, is_past: Bool, chil
   </article>
 }
 
-pub view ItemActions(meeting_id: Str, item: RuledItem) {
+pub view ItemActions(meeting_id: Str, day: time.Date, item: RuledItem) {
   live decision = calls.deciding_on(Item { id: item.id, topic: item.topic })
   var is_editing = false
 
@@ -55,6 +56,6 @@ pub view ItemActions(meeting_id: Str, item: RuledItem) {
     <MenuItem on.click={remove()}>"Remove"</MenuItem>
   </ActionsMenu>
   if @is_editing {
-    <EditItemDialog meeting_id={meeting_id} item={item} on.close={@is_editing = false}/>
+    <EditItemDialog meeting_id={meeting_id} day={day} item={item} on.close={@is_editing = false}/>
   }
 }

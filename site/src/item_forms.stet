@@ -2,13 +2,14 @@
 import calls
 import editing { Draft }
 import text_search
+import time
 import extra/sortable { Sortable }
 import widgets/combobox { MultiSelect, Option }
-import ../../src/agenda { Agenda, RuledItem, Topic }
-import ../../src/organizations { Listing, Name, Profile }
+import ../../src/agenda { Agenda, Choice, RuledItem, Topic }
+import ../../src/organizations { Name, Profile }
 import ./parts { Field, FormButtons, FormDialog }
 
-pub view NewItemDialog(meeting_id: Str, on.close) {
+pub view NewItemDialog(meeting_id: Str, day: time.Date, on.close) {
   var draft = Draft<Topic>.blank()
 
   <FormDialog title="New agenda item" on.close={on.close()}>
@@ -20,13 +21,13 @@ pub view NewItemDialog(meeting_id: Str, on.close) {
         on.close()
       }
     >
-      <TopicFields topic={edit @draft}/>
+      <TopicFields day={day} topic={edit @draft}/>
       <FormButtons label="Add to agenda" on.cancel={on.close()}/>
     </form>
   </FormDialog>
 }
 
-pub view EditItemDialog(meeting_id: Str, item: RuledItem, on.close) {
+pub view EditItemDialog(meeting_id: Str, day: time.Date, item: RuledItem, on.close) {
   var draft = Draft.of(item.topic)
 
   <FormDialog title="Edit agenda item" on.close={on.close()}>
@@ -38,14 +39,14 @@ pub view EditItemDialog(meeting_id: Str, item: RuledItem, on.close) {
         on.close()
       }
     >
-      <TopicFields topic={edit @draft}/>
+      <TopicFields day={day} topic={edit @draft}/>
       <FormButtons label="Save" on.cancel={on.close()}/>
     </form>
   </FormDialog>
 }
 
-view TopicFields(edit topic: Draft<Topic>) {
-  live listings = Server.organizations.list()
+view TopicFields(day: time.Date, edit topic: Draft<Topic>) {
+  live choices = Server.agenda.choices(day)
 
   <Field
     label="What's to be decided"
@@ -54,8 +55,8 @@ view TopicFields(edit topic: Draft<Topic>) {
     autocomplete="off"
     autofocus
   />
-  if @listings is some(listings) {
-    <OrganizationPicker listings={listings} ids={edit @topic.organization_ids}/>
+  if @choices is some(choices) {
+    <OrganizationPicker choices={choices} ids={edit @topic.organization_ids}/>
   } else {
     <p class="muted">"Loading the organizations…"</p>
   }
@@ -69,16 +70,18 @@ view TopicFields(edit topic: Draft<Topic>) {
 
 // A name that's typed but not picked stays among the ids, where the server refuses it. If it were
 // dropped, the item would be cleared without anyone being asked about that organization.
-view OrganizationPicker(listings: List<Listing>, edit ids: Draft<List<Text>>) {
+view OrganizationPicker(choices: List<Choice>, edit ids: Draft<List<Text>>) {
   var search = ""
   live entries = @ids.value() else []
-  live unlisted = @entries.filter(entry => not listings.any(it => it.id == entry))
-  live offered =
-    listings.filter(it => not it.is_archived and text_search.contains(it.profile.name, @search))
+  live unlisted = @entries.filter(entry => not choices.any(it => it.id == entry))
+  live offered = choices.filter(it => {
+    not it.is_archived
+      and [it.name, it.present_name].any(name => text_search.contains(name, @search))
+  })
 
   fn choose(options: [Option]) {
     var chosen = List<Text>()
-    for option in options { chosen.push_unique(option_for(listings, option.value).value) }
+    for option in options { chosen.push_unique(option_for(choices, option.value).value) }
     @ids.set(chosen)
   }
 
@@ -94,11 +97,19 @@ view OrganizationPicker(listings: List<Listing>, edit ids: Draft<List<Text>>) {
       id="involved"
       placeholder="Search the list"
       allows_custom={true}
-      chosen={@entries.map(entry => option_for(listings, entry))}
+      chosen={@entries.map(entry => option_for(choices, entry))}
       options={@offered.map(as_option)}
       on.search={@search = value}
       on.change={choose(value)}
-    />
+    >
+      view row(option) {
+        {option.label}
+        if choices.first_where(it => it.id == option.value and it.name != it.present_name)
+            is some(renamed) {
+          " " <small class="muted">"now {renamed.present_name}"</small>
+        }
+      }
+    </MultiSelect>
     <small class="muted">"Include every one that could gain or lose, such as each bidder."</small>
     for typed in @unlisted {
       <div class="alert warning prompt">
@@ -111,15 +122,14 @@ view OrganizationPicker(listings: List<Listing>, edit ids: Draft<List<Text>>) {
   </div>
 }
 
-// Finds an organization by its id, or by its name as someone typed it.
-fn option_for(listings: [Listing], entry: Str) -> Option {
-  found = listings.first_where(it => it.id == entry or it.profile.name.equals_no_case_ascii(entry))
+// Finds an organization by its id, or by either name as someone typed it.
+fn option_for(choices: [Choice], entry: Str) -> Option {
+  found = choices.first_where(it => it.id == entry or it.name.equals_no_case_ascii(entry))
+    else choices.first_where(it => it.present_name.equals_no_case_ascii(entry))
   found.map(as_option) else Option { value: entry, label: entry }
 }
 
-fn as_option(listing: Listing) -> Option {
-  Option { value: listing.id, label: listing.profile.name }
-}
+fn as_option(choice: Choice) -> Option { Option { value: choice.id, label: choice.name } }
 
 pub view ReorderDialog(meeting: Agenda, on.close) {
   // A move is drawn while it's being saved, or its row would jump back until the answer came.

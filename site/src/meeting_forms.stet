@@ -71,7 +71,11 @@ pub view MeetingActions(meeting: Agenda) {
     <MenuItem on.click={delete()}>"Delete meeting"</MenuItem>
   </ActionsMenu>
   match @open {
-    some(:new_item) => <NewItemDialog meeting_id={meeting.id} on.close={@open = none}/>
+    some(:new_item) => <NewItemDialog
+      meeting_id={meeting.id}
+      day={meeting.occasion.day}
+      on.close={@open = none}
+    />
     some(:occasion) => <OccasionDialog meeting={meeting} on.close={@open = none}/>
     some(:order) => <ReorderDialog meeting={meeting} on.close={@open = none}/>
     none => {}

@@ -49,7 +49,9 @@ view MeetingScreen(id: Text) at "/meetings/{id}" in Shell {
     if @meeting.items.is_empty() { <p class="empty">"There's nothing on the agenda yet."</p> }
     for i, item in @meeting.items {
       <ItemCard number={i + 1} item={item} own_id={@me.id} is_past={@is_past}>
-        if @may_edit { <ItemActions meeting_id={id} item={item}/> }
+        if @may_edit {
+          <ItemActions meeting_id={id} day={@meeting.occasion.day} item={item}/>
+        }
       </ItemCard>
     }
   </div>
