@@ -356,3 +356,67 @@ test "a meeting follows any changes until its day ends, and none after that" (da
     }
   })
 }
+
+// ## A tie that's declared after the meeting's day
+
+test "a late tie isn't counted and is called late, but new details don't make a tie late"
+    with test_tabs {
+  play(() => {
+    Sample { id, ann, di, .. } = loan_and_lunch()
+    skip_to(march_4)
+    has_tie(ann, "Bank")
+    has_tie(di, "Bank", "My son is now its manager")
+    expect wording_once_recorded(id) == [
+      "Loan: Di had declared a tie to Bank, and had to leave. Ann declared a tie to Bank after the meeting, and isn't counted. 2 members could decide, short of the 3 needed.",
+      usual_wording[1],
+    ]
+    expect verdicts(id) == [:too_few, :waiting]
+  })
+}
+
+test "a member with one tie on the day and one late has a sentence for each" with test_tabs {
+  play(() => {
+    Sample { id, di, .. } = loan_and_lunch()
+    put_on_agenda(id, "Party", ["Bank", "Cafe"])
+    skip_to(march_4)
+    has_tie(di, "Cafe")
+    expect wording_once_recorded(id) == [
+      usual_wording[0],
+      "Lunch: Di declared a tie to Cafe after the meeting, and isn't counted. Not counted, for want of a declaration: Cy. 2 members could decide, short of the 3 needed.",
+      "Party: Di had declared a tie to Bank, and had to leave. Di declared a tie to Cafe after the meeting, and isn't counted. Not counted, for want of a declaration: Cy. 2 members could decide, short of the 3 needed.",
+    ]
+  })
+}
+
+test "a tie that had ended by the day is late if it's declared again, unless its member was away"
+    with test_tabs {
+  play(() => {
+    Sample { id, bo, di, .. } = loan_and_lunch()
+    has_no_tie(di, ["Bank"])
+    bo.send(Server.attendance.set_coming(account_of("Bo").id, id, false))
+    skip_to(march_4)
+    rename("Bank", "Bank plc")
+    for member in [bo, di] { has_tie(member, "Bank plc") }
+    expect wording_once_recorded(id)[0]
+      == "Loan: Di declared a tie to Bank after the meeting, and isn't counted. 2 members could decide, short of the 3 needed."
+  })
+}
+
+test "a meeting's screen says which ties were declared after it" with test_tabs {
+  play(() => {
+    Sample { id, ann, bo, di, .. } = loan_and_lunch()
+    put_on_agenda(id, "Party", ["Bank", "Cafe"])
+    skip_to(march_4)
+    has_tie(ann, "Bank")
+    has_tie(di, "Cafe")
+    if each(true, false) { record_now(id) }
+    tab = bo.open_tab("/meetings/{id}")
+    expect tab.texts(css(".group.must_leave li"))
+      == ["Di", "Di tie to Bank tie to Cafe declared after the meeting"]
+    expect tab.texts(css(".group.tied_late li")) == [
+      "Ann tie to Bank declared after the meeting",
+      "Di tie to Cafe declared after the meeting",
+      "Ann tie to Bank declared after the meeting",
+    ]
+  })
+}
