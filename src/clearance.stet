@@ -120,3 +120,20 @@ pub proof fn nobody_tied_or_silent_decides(db: State, case: Case) {
     }
   }
 }
+
+// The minutes say that whoever had to leave "had declared a tie to" each of their reasons, which
+// mustn't be said of a tie that was only declared afterwards.
+pub proof fn no_tie_is_backdated(db: State, case: Case) {
+  claim every seat in rule_on(db, case).seats {
+    if seat.standing is :must_leave {
+      not seat.reasons.is_empty() and seat.reasons == ties_on_the_day(db, case, seat.member_id)
+    }
+  }
+}
+
+spec fn ties_on_the_day(db: State, case: Case, member_id: Str) -> [Text] {
+  ids = case.topic.organization_ids.filter(
+    id => on_the_day(db, case, member_id, id)?.tie is not none
+  )
+  db.organization_names(ids, case.day)
+}
