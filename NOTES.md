@@ -25,7 +25,8 @@ The brief doesn't settle these. Each has the answer that the app goes by today.
 
 ### Meetings
 - An item is cleared only when enough members who'll be there have expressly declared no tie to every organization that it involves.
-- A member with a tie to any of an item's organizations must leave, whatever else they've answered.
+- A member with a tie to any of an item's organizations must leave, whatever else they've answered. If their only ties are late, they aren't said to have had to leave, but still aren't counted.
+- The minutes never say that someone had declared a tie that they only declared afterwards.
 - "No tie" counts only for meetings up to the end of the year that it was declared for.
 - Nobody is cleared in hindsight. "No tie" has to have been declared by the meeting's day.
 - Nobody is counted twice, and nobody is counted who had left the board by the end of the meeting's day, or who sent apologies.
@@ -39,6 +40,7 @@ The brief doesn't settle these. Each has the answer that the app goes by today.
 - Two organizations can't have the same name, whatever the capitals or spacing.
 - An organization is archived, and never deleted. That takes it off the form, so it's refused while a meeting that isn't recorded yet involves it.
 - A meeting can't be recorded before its day. Until it's recorded, it shows a correction to a person's name, and a tie that's declared late.
+- A tie is late if the member's last answer about that organization by the end of the meeting's day wasn't a tie, or there was none. The screen and the wording say that it was declared after the meeting, and the wording has those sentences after all the ones about who had to leave. A late tie isn't mentioned if its member sent apologies, or ends it before the meeting is recorded.
 - Until a meeting is recorded, a secretary can correct its day, its items and who attended, even for someone who has since left or whose invitation has been withdrawn. Someone who joined after its day isn't listed, and can't be ticked or unticked.
 - An organization that was added after a meeting's day has its present name there, and nobody had answered about it.
 - Years change by the date in UTC. A meeting's day lasts for as long as it's that day anywhere in the world.

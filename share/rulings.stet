@@ -1,15 +1,24 @@
 // What the declarations mean for one agenda item. src/clearance.stet works these out.
 
-// A `past_label` is for a meeting that's over.
-pub table Standing | label: Str     | past_label: Str {
-  may_stay         | "Can decide"   | "Could decide"
-  to_ask           | "Still to ask" | "Hadn't answered"
-  must_leave       | "Must leave"   | "Had to leave"
-  absent           | "Apologies"    | "Apologies"
+// A `past_label` is for a meeting that's over. A member is `tied_late`, and isn't counted, if their
+// only ties were declared after the meeting's day.
+pub table Standing | label: Str      | past_label: Str {
+  may_stay         | "Can decide"    | "Could decide"
+  to_ask           | "Still to ask"  | "Hadn't answered"
+  must_leave       | "Must leave"    | "Had to leave"
+  tied_late        | "Declared late" | "Declared late"
+  absent           | "Apologies"     | "Apologies"
 }
 
 // `reasons` names the organizations that the member has to leave for, or to be asked about.
-pub data Seat { key member_id: Text, name: Text, standing: Standing, reasons: List<Text> }
+// A tie that they only declared after the meeting's day is never a reason, and is in `late_ties`.
+pub data Seat {
+  key member_id: Text,
+  name: Text,
+  standing: Standing,
+  reasons: List<Text>,
+  late_ties: List<Text> = [],
+}
 
 // An item is `waiting` if the answers that are missing could still clear it.
 pub table Verdict | label: Str            | past_label: Str {

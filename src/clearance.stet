@@ -11,15 +11,29 @@ pub data Case { meeting_id: Text, day: Date, topic: Topic }
 pub fn rule_on(db: State, case: Case) -> Ruling {
   spec quorum = db.bylaws_on(case.day).quorum
   spec free = db.board_on(case.day).count(id => may_decide(db, case, id))
-  spec in_room =
-    db.board_on(case.day).count(id => attends(db, case, id) and not must_leave(db, case, id))
+  spec in_room = db.board_on(case.day).count(
+    id => attends(db, case, id) and not must_leave(db, case, id) and not is_tied_late(db, case, id)
+  )
   claim (result.verdict is :cleared) == (free >= quorum and free >= (case.topic.needs else 1))
   claim (result.verdict is :too_few) == (in_room < quorum or in_room < (case.topic.needs else 1))
   claim result.seats.map(seat => seat.member_id) == db.board_on(case.day)
   claim every seat in result.seats {
     (seat.standing is :may_stay) == may_decide(db, case, seat.member_id)
       and (seat.standing is :must_leave) == must_leave(db, case, seat.member_id)
+      and (seat.standing is :tied_late) == is_tied_late(db, case, seat.member_id)
       and (seat.standing is :absent) == not attends(db, case, seat.member_id)
+  }
+
+  // The minutes say that whoever had to leave "had declared a tie to" each of their reasons, which
+  // mustn't be said of a tie that was only declared afterwards. Nor may such a tie be left out.
+  claim every seat in result.seats {
+    if seat.standing is :must_leave {
+      not seat.reasons.is_empty() and seat.reasons == ties_on_the_day(db, case, seat.member_id)
+    }
+  }
+
+  claim every seat in result.seats {
+    seat.late_ties == ties_since_the_day(db, case, seat.member_id)
   }
 
   seats = db.board_on(case.day).map(member_id => seat_of(db, case, member_id))
@@ -38,15 +52,27 @@ fn seat_of(db: State, case: Case, member_id: Str) -> Seat {
   claim result.member_id == member_id
   claim (result.standing is :may_stay) == may_decide(db, case, member_id)
   claim (result.standing is :must_leave) == must_leave(db, case, member_id)
+  claim (result.standing is :tied_late) == is_tied_late(db, case, member_id)
   claim (result.standing is :absent) == not attends(db, case, member_id)
+  claim if result.standing is :must_leave {
+    not result.reasons.is_empty() and result.reasons == ties_on_the_day(db, case, member_id)
+  }
+
+  claim result.late_ties == ties_since_the_day(db, case, member_id)
+
+  name = db.name_of(member_id)
+  if db.apologies.has((case.meeting_id, member_id)) {
+    return Seat { member_id, name, standing: :absent, reasons: [] }
+  }
 
   involved = case.topic.organization_ids
   tied = involved.filter(id => standing_with(db, member_id, id, case.day) is :must_leave)
+  late = involved.filter(id => has_late_tie(db, member_id, id, case.day))
   unanswered = involved.filter(id => standing_with(db, member_id, id, case.day) is :to_ask)
-  (standing, reasons) = if db.apologies.has((case.meeting_id, member_id)) {
-    (Standing.absent, List<Text>())
-  } else if not tied.is_empty() {
+  (standing, reasons) = if not tied.is_empty() {
     (Standing.must_leave, tied)
+  } else if not late.is_empty() {
+    (Standing.tied_late, List<Text>())
   } else if not unanswered.is_empty() {
     (Standing.to_ask, unanswered)
   } else {
@@ -55,26 +81,32 @@ fn seat_of(db: State, case: Case, member_id: Str) -> Seat {
 
   Seat {
     member_id,
-    name: db.name_of(member_id),
+    name,
     standing,
     reasons: db.organization_names(reasons, case.day),
+    late_ties: db.organization_names(late, case.day),
   }
 }
 
-// Where a member would stand if an item involved just this organization.
+// Where a member would stand, by the end of the day, if an item involved just this organization.
 fn standing_with(db: State, member_id: Str, organization_id: Str, day: Date) -> Standing {
   given = db.answers_about(member_id, organization_id)
 
-  // A tie holds until the member ends it, even if the year or the organization's name has changed.
-  if given.last()?.tie is not none { return :must_leave }
-
   // Nobody is cleared in hindsight, so "no tie" has to have been said by the meeting's day.
   answer = given.last_where(it => not timing.is_over(day, it.given_at)) else return :to_ask
+
+  // A tie holds until the member ends it, even if the year or the organization's name has changed.
   if answer.tie is not none { return :must_leave }
 
   is_same_name = db.organization_name_on(organization_id, day) == answer.organization_name
   is_recent = years.covers(time.date(answer.given_at), day, db.bylaws_on(day).first_month)
   if is_same_name and is_recent { :may_stay } else { :to_ask }
+}
+
+// Nobody knows when such a tie began, so its member isn't counted.
+fn has_late_tie(db: State, member_id: Str, organization_id: Str, day: Date) -> Bool {
+  db.answers_about(member_id, organization_id).last()?.tie is not none
+    and standing_with(db, member_id, organization_id, day) is not :must_leave
 }
 
 // ## The rules that the code above is proved to follow
@@ -95,9 +127,14 @@ spec fn on_the_day(db: State, case: Case, member_id: Str, id: Str) -> Answer? {
 
 spec fn must_leave(db: State, case: Case, member_id: Str) -> Bool {
   attends(db, case, member_id) and any id in case.topic.organization_ids {
-    latest(db, member_id, id)?.tie is not none
-      or on_the_day(db, case, member_id, id)?.tie is not none
+    on_the_day(db, case, member_id, id)?.tie is not none
   }
+}
+
+spec fn is_tied_late(db: State, case: Case, member_id: Str) -> Bool {
+  attends(db, case, member_id)
+    and not must_leave(db, case, member_id)
+    and any id in case.topic.organization_ids { latest(db, member_id, id)?.tie is not none }
 }
 
 spec fn may_decide(db: State, case: Case, member_id: Str) -> Bool {
@@ -110,6 +147,23 @@ spec fn may_decide(db: State, case: Case, member_id: Str) -> Bool {
   }
 }
 
+spec fn ties_on_the_day(db: State, case: Case, member_id: Str) -> [Text] {
+  ids = case.topic.organization_ids.filter(
+    id => on_the_day(db, case, member_id, id)?.tie is not none
+  )
+  db.organization_names(ids, case.day)
+}
+
+spec fn ties_since_the_day(db: State, case: Case, member_id: Str) -> [Text] {
+  if not attends(db, case, member_id) { return [] }
+
+  ids = case.topic.organization_ids.filter(id => {
+    latest(db, member_id, id)?.tie is not none and on_the_day(db, case, member_id, id)?.tie is none
+  })
+
+  db.organization_names(ids, case.day)
+}
+
 // The harm that all of this is for: a decision taken by someone who has a tie, or was never asked.
 pub proof fn nobody_tied_or_silent_decides(db: State, case: Case) {
   claim every seat in rule_on(db, case).seats {
@@ -119,21 +173,4 @@ pub proof fn nobody_tied_or_silent_decides(db: State, case: Case) {
       }
     }
   }
-}
-
-// The minutes say that whoever had to leave "had declared a tie to" each of their reasons, which
-// mustn't be said of a tie that was only declared afterwards.
-pub proof fn no_tie_is_backdated(db: State, case: Case) {
-  claim every seat in rule_on(db, case).seats {
-    if seat.standing is :must_leave {
-      not seat.reasons.is_empty() and seat.reasons == ties_on_the_day(db, case, seat.member_id)
-    }
-  }
-}
-
-spec fn ties_on_the_day(db: State, case: Case, member_id: Str) -> [Text] {
-  ids = case.topic.organization_ids.filter(
-    id => on_the_day(db, case, member_id, id)?.tie is not none
-  )
-  db.organization_names(ids, case.day)
 }

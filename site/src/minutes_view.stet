@@ -59,6 +59,11 @@ fn minute(item: RuledItem) -> Text {
     text += " {seat.name} had declared a tie to {locale.list(seat.reasons)}, and had to leave."
   }
 
+  for seat in ruling.seats.filter(it => not it.late_ties.is_empty()) {
+    ties = locale.list(seat.late_ties)
+    text += " {seat.name} declared a tie to {ties} after the meeting, and isn't counted."
+  }
+
   unasked = ruling.who(:to_ask)
   if not unasked.is_empty() {
     text += " Not counted, for want of a declaration: {names(unasked)}."

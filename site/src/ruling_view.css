@@ -1,6 +1,6 @@
 .may_stay { --tone: var(--stays) }
 .to_ask { --tone: var(--to-ask) }
-.must_leave { --tone: var(--leaves) }
+.must_leave, .tied_late { --tone: var(--leaves) }
 .absent, .vacant { --tone: var(--muted-foreground) }
 
 .tally { display: flex; flex-wrap: wrap; align-items: center; gap: .4rem 1rem; margin: 0 }

@@ -16,7 +16,8 @@ pub view RulingView(item: RuledItem, own_id: Str, is_past: Bool) {
     <p>{explain(item.ruling, is_past)}</p>
   </div>
   <div class="groups">
-    for standing in [Standing.must_leave, Standing.to_ask, Standing.may_stay] {
+    for standing in [Standing.must_leave, Standing.tied_late, Standing.to_ask, Standing.may_stay] {
+      if standing is :tied_late and item.ruling.who(standing).is_empty() { continue }
       <Group item={item} standing={standing} own_id={own_id} is_past={is_past}/>
     }
   </div>
@@ -57,6 +58,7 @@ view StandingIcon(standing: Standing) {
     :may_stay => <Icon name={icons.check}/>
     :to_ask => <b>"?"</b>
     :must_leave => <Icon name={icons.door_open}/>
+    :tied_late => <Icon name={icons.clock}/>
     :absent => <Icon name={icons.minus}/>
   }
 }
@@ -79,6 +81,10 @@ view Group(item: RuledItem, standing: Standing, own_id: Str, is_past: Bool) {
               if standing is :must_leave { "tie to " } else { "about " }
               {locale.list(seat.reasons)}
             </small>
+          }
+          if not seat.late_ties.is_empty() {
+            " "
+            <small>"tie to {locale.list(seat.late_ties)} declared after the meeting"</small>
           }
         </li>
       }
