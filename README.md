@@ -23,7 +23,7 @@ Proved of every change that the server can make:
 Proved of the function that rules on an item, for any saved data, going by the board, the rules and the names that are kept for the meeting's day:
 - The item is cleared exactly when enough members who attend have declared no tie to every organization that it involves, under that day's name and in time. It has too few exactly when fewer than enough attend without a tie, counting late ones.
 - A member who attends must leave exactly when they had a tie by the end of the day, and just those ties are given as their reasons. Any others that they have now are named as late. Turning that into the minutes' sentences is only tested.
-- Nobody who has a tie, late or not, or has never answered is counted.
+- Nobody who has a tie, late or not, or has never answered is counted, and nobody is counted twice.
 - No meeting relies on a "no tie" that is thirteen months old or more on its day. Just where a year or a meeting's day ends is only tested.
 
 It's also proved that only a tie's member or a secretary is given leave to read what the tie is, and the compiler checks that there's no other way to open one. That no reply leaks it is tested.

@@ -226,6 +226,7 @@ pub fn State.remove_meeting(edit self, id: Str) {
 }
 
 // ## What a meeting on a given day goes by
+// The verdicts and their claims both call these, so each has a claim of its own.
 
 // How something stood when a day ended, which is what the first change after that replaced.
 fn as_of<T: Copy>(day: time.Date, history: [Former<T>], present: T) -> T {
@@ -233,22 +234,41 @@ fn as_of<T: Copy>(day: time.Date, history: [Former<T>], present: T) -> T {
   former.value
 }
 
-pub fn State.bylaws_on(self, day: time.Date) -> Bylaws { as_of(day, @former_bylaws, @bylaws()) }
+spec fn is_unchanged_since<T>(day: time.Date, history: [Former<T>]) -> Bool {
+  every former in history { not timing.is_over(day, former.until) }
+}
+
+pub fn State.bylaws_on(self, day: time.Date) -> Bylaws {
+  claim if is_unchanged_since(day, @former_bylaws) {
+    result.quorum == @quorum and result.first_month == @first_month
+  }
+
+  as_of(day, @former_bylaws, @bylaws())
+}
 
 pub fn State.has_seat_on(self, id: Str, day: time.Date) -> Bool {
+  claim if is_unchanged_since(day, @former_people.row(id) else []) { result == @is_on_board(id) }
+
   listed = as_of(day, @former_people.get(id) else [], @people.get(id))
   listed is some(person) and person.has_seat and not person.has_left
 }
 
 pub fn State.board_on(self, day: time.Date) -> List<Text> {
   claim every id: Text { result.has(id) == @has_seat_on(id, day) }
+  claim result.all_distinct(id => id)
 
+  listed = @people.all().keys()
   withdrawn = @former_people.all().keys().filter(id => not @people.has(id))
-  (@people.all().keys() + withdrawn).filter(id => @has_seat_on(id, day))
+  prove (listed + withdrawn).all_distinct(id => id)
+  (listed + withdrawn).filter(id => @has_seat_on(id, day))
 }
 
 // This is none if the organization isn't on that day's list.
 pub fn State.organization_name_on(self, id: Str, day: time.Date) -> Name? {
+  claim if is_unchanged_since(day, @former_organizations.row(id) else []) {
+    result == @organizations.row(id)?.profile.name
+  }
+
   as_of(day, @former_organizations.get(id) else [], @organizations.get(id))?.profile.name
 }
 
