@@ -66,9 +66,21 @@ fn seat_of(db: State, case: Case, member_id: Str) -> Seat {
   }
 
   involved = case.topic.organization_ids
-  tied = involved.filter(id => standing_with(db, member_id, id, case.day) is :must_leave)
+  var tied = List<Text>(), unanswered = List<Text>()
+  for at, id in involved {
+    invariant tied
+      == involved[..at].filter(it => standing_with(db, member_id, it, case.day) is :must_leave)
+    invariant unanswered
+      == involved[..at].filter(it => standing_with(db, member_id, it, case.day) is :to_ask)
+
+    match standing_with(db, member_id, id, case.day) {
+      :must_leave => tied.push(id)
+      :to_ask => unanswered.push(id)
+      else => {}
+    }
+  }
+
   late = involved.filter(id => has_late_tie(db, member_id, id, case.day))
-  unanswered = involved.filter(id => standing_with(db, member_id, id, case.day) is :to_ask)
   (standing, reasons) = if not tied.is_empty() {
     (Standing.must_leave, tied)
   } else if not late.is_empty() {
