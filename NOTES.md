@@ -1,13 +1,7 @@
 # Notes
 
 ## Open questions
-The brief doesn't settle these. Each has the answer that the app goes by today.
-
-- **How many members are "enough"?** The board's quorum, a fixed number that the secretary sets. It starts at 3. An item can ask for more, but never for fewer.
-- **When does a year begin?** In the month that the secretary chooses, which starts as January. Each year's form opens a month early, so that the year's first meeting can be cleared in time.
-- **Does last year's tie still count?** Yes. "No tie" runs out with its year, but a tie keeps a member out of the room until they say that it has ended.
-- **Can an item be cleared while someone is still to be asked?** Yes, if enough others have declared no tie. Whoever hasn't answered isn't counted, and stays listed as still to be asked.
-- **Who may know what a tie is?** Only its member and the secretaries. The rest of the board learns only that there is one, when the organization is on an agenda.
+There are none.
 
 ## Rules that always hold
 
@@ -21,19 +15,22 @@ The brief doesn't settle these. Each has the answer that the app goes by today.
 - Silence is never taken for "no tie". An organization that's added after I answered is unanswered for me.
 - My answer is about the name that I was shown. If the organization is renamed, I'm asked again.
 - An answer can't be backdated, and every answer that I've given stays in my history.
-- No other board member finds out what my tie is.
+- Only I and the secretaries find out what my tie is. The rest of the board learns only that there is one, when the organization is on an agenda.
 
 ### Meetings
 - An item is cleared only when enough members who'll be there have expressly declared no tie to every organization that it involves.
 - A member with a tie to any of an item's organizations must leave, whatever else they've answered. If their only ties are late, they aren't said to have had to leave, but still aren't counted.
 - The minutes never say that someone had declared a tie that they only declared afterwards.
-- "No tie" counts only for meetings up to the end of the year that it was declared for.
+- "No tie" counts only for meetings up to the end of the year that it was declared for. A tie stands until its member says that it has ended.
 - Nobody is cleared in hindsight. "No tie" has to have been declared by the meeting's day.
 - Nobody is counted twice, and nobody is counted who had left the board by the end of the meeting's day, or who sent apologies.
 - Once a meeting's day is over, no later change to the board, its rules or an organization's name alters who was counted, or any verdict.
 - Once a meeting is recorded for the minutes, its record never changes.
 
 ## Other rules that a user would notice
+- "Enough" members is the board's quorum, a fixed number that the secretary sets. It starts at 3. An item can ask for more, but never for fewer.
+- The year begins in the month that the secretary chooses, which starts as January. Each year's form opens a month early, so that the year's first meeting can be cleared in time.
+- An item can be cleared while someone is still to be asked, if enough others have declared no tie. Whoever hasn't answered isn't counted, and stays listed as still to be asked.
 - An item that involves no organization is cleared as long as enough members will be there.
 - Someone who has been invited to the board is on it, and still to be asked, even before they first sign in.
 - Changing an organization's description doesn't ask anyone again. Changing its name back restores the answers that were given about that name and haven't been replaced.
@@ -42,6 +39,6 @@ The brief doesn't settle these. Each has the answer that the app goes by today.
 - A meeting can't be recorded before its day. Until it's recorded, it shows a correction to a person's name, and a tie that's declared late.
 - A tie is late if the member's last answer about that organization by the end of the meeting's day wasn't a tie, or there was none. The screen and the wording say that it was declared after the meeting, and the wording has those sentences after all the ones about who had to leave. A late tie isn't mentioned if its member sent apologies, or ends it before the meeting is recorded.
 - Until a meeting is recorded, a secretary can correct its day, its items and who attended, even for someone who has since left or whose invitation has been withdrawn. Someone who joined after its day isn't listed, and can't be ticked or unticked.
-- An organization that was added after a meeting's day has its present name there, and nobody had answered about it.
+- An organization that was added after a meeting's day has its present name there, and nobody had answered about it. One that has been renamed since is offered for the meeting's items under its name on the day, and is found by either name.
 - Years change by the date in UTC. A meeting's day lasts for as long as it's that day anywhere in the world.
 - A reminder is mailed only when a secretary asks, only to members who have something to answer, and to each at most once an hour.

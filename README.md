@@ -6,7 +6,7 @@ A web app for a charity's board. Once a year, each member declares whether they 
 
 Open http://127.0.0.1:8081 and sign in as that account, which is the first secretary. The first screen says what to do next. Invitations and reminders are printed in the terminal until mail is set up. That command and `stet test` need Node 22.15 or later, and a few tests need Chromium.
 
-NOTES.md has the rules, and the choices that the brief left open. To read the code, start with src/state.stet (the data and its rules), src/clearance.stet (the verdicts) and src/access.stet (who sees what). The page is in site/.
+NOTES.md has the rules. To read the code, start with src/state.stet (the data and its rules), src/clearance.stet (the verdicts) and src/access.stet (who sees what). The page is in site/.
 
 ## Meetings that are recorded late
 Once a meeting's day is over, at 12:00 UTC on the next day, it goes by who was on the board, the quorum, the year's first month and the organizations' names as they stood at that moment. So does a meeting that's entered, or moved to that day, afterwards. This has two limits:
