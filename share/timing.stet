@@ -5,10 +5,23 @@ import time { Date }
 pub type Timing = ahead | today | over
 
 pub fn of(day: Date, now: Moment) -> Timing {
+  claim if is_in_calendar(now) {
+    (result is :ahead) == (now < day.start_of_day() - 14h)
+      and (result is :over) == (now >= day.start_of_day() + 36h)
+  }
+
   if is_over(day, now) { :over } else if time.date(now + 14h) < day { :ahead } else { :today }
 }
 
-pub fn is_over(day: Date, now: Moment) -> Bool { time.date(now - 12h) > day }
+pub fn is_over(day: Date, now: Moment) -> Bool {
+  // The verdicts and their claims both call this. A day ends at 12:00 UTC on the next.
+  claim if is_in_calendar(now) { result == (now >= day.start_of_day() + 36h) }
+
+  time.date(now - 12h) > day
+}
+
+// Dates stop at the years 0 and 9999, and a Moment doesn't.
+spec fn is_in_calendar(now: Moment) -> Bool { time.min_millis <= now.ms() <= time.max_millis }
 
 test "a day begins in Kiribati, and ends on Baker Island" {
   day = Date { year: 2027, month: 3, day: 2 }

@@ -3,12 +3,16 @@
 import time { Date, Month }
 
 pub fn year_of(day: Date, first_month: Month) -> Int {
+  claim 0 <= month_number(day) - start_of(result, first_month) < 12
+
   if day.month >= first_month { day.year } else { day.year - 1 }
 }
 
 // The year that members are declaring for on this day. Each year's form opens a month early, so
 // that the year's first meeting can be cleared in time.
 pub fn form_year(day: Date, first_month: Month) -> Int {
+  claim -1 <= month_number(day) - start_of(result, first_month) < 11
+
   year = year_of(day, first_month)
   if day.month == opening_month(first_month) { year + 1 } else { year }
 }
@@ -19,6 +23,12 @@ pub fn opening_month(first_month: Month) -> Month {
 
 // Whether an answer is recent enough for a meeting.
 pub fn covers(answered: Date, meeting: Date, first_month: Month) -> Bool {
+  // The verdicts and their claims both call this. An answer lapses when a year begins, unless
+  // that's in the month after it was given, when that year's form was already open.
+  claim result == not any year: Int {
+    month_number(answered) + 1 < start_of(year, first_month) <= month_number(meeting)
+  }
+
   // However the year is set, no meeting relies on an answer that's thirteen months old or more.
   claim if result { months_between(answered, meeting) <= 12 }
 
@@ -27,6 +37,10 @@ pub fn covers(answered: Date, meeting: Date, first_month: Month) -> Bool {
 
   form_year(answered, first_month) >= year_of(meeting, first_month)
 }
+
+// These two count months from January of the year 0.
+spec fn month_number(day: Date) -> Int { day.year * 12 + day.month - 1 }
+spec fn start_of(year: Int, first_month: Month) -> Int { year * 12 + first_month - 1 }
 
 spec fn months_between(earlier: Date, later: Date) -> Int {
   (later.year - earlier.year) * 12 + later.month - earlier.month
