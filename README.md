@@ -17,14 +17,17 @@ Once a meeting's day is over, at 12:00 UTC on the next day, it goes by who was o
 Proved of every change that the server can make:
 - Only a member of the board adds to their own declaration. Each answer has the time that it was given and the organization's name at that time, and none is ever altered or removed.
 - Only a secretary changes the board's list, its rules, the organizations, the meetings or someone else's apologies.
-- Once a day is over, the board, the quorum, the year's first month and the organizations' names that are kept for it never change. That they take in every change up to its end is only tested.
+- Once a day is over, the board, the quorum, the year's first month and the organizations' names that are kept for it never change.
+- No change to any of those is dated ahead of the server's clock.
 - A meeting's record is never altered or removed.
 
 Proved of the function that rules on an item, for any saved data, going by the board, the rules and the names that are kept for the meeting's day:
 - The item is cleared exactly when enough members who attend have declared no tie to every organization that it involves, under that day's name and in time. It has too few exactly when fewer than enough attend without a tie, counting late ones.
 - A member who attends must leave exactly when they had a tie by the end of the day, and just those ties are given as their reasons. Any others that they have now are named as late. Turning that into the minutes' sentences is only tested.
 - Nobody who has a tie, late or not, or has never answered is counted, and nobody is counted twice.
-- No meeting relies on a "no tie" that is thirteen months old or more on its day. Just where a year or a meeting's day ends is only tested.
+- A meeting's day ends at exactly 12:00 UTC on the next. A "no tie" lapses exactly when a year begins, unless it was given in the month before, so no meeting relies on one that is thirteen months old or more.
+
+It's proved that until its day is over, a meeting goes by the present board, quorum, first month and names, so someone who has left isn't counted. **That assumes that no change was saved while the server's clock read later than the end of that day,** which holds if the clock is never set back. If it does run that far ahead, then once it's put right, the meeting misses that change, and any later one to the same person, organization or rules.
 
 It's also proved that only a tie's member or a secretary is given leave to read what the tie is, and the compiler checks that there's no other way to open one. That no reply leaks it is tested.
 

@@ -3,7 +3,7 @@ import ../share/rulings { Standing, Verdict }
 import ./account { secretary }
 import ./bylaws { Bylaws, set_bylaws }
 import ./declarations { has_no_tie, has_tie }
-import ./main { play }
+import ./main { play, skip_to }
 import ./meetings
 import ./organizations { archive, listed, listing_of, rename }
 import ./people { invited, leaving }
@@ -102,6 +102,19 @@ test "an item stops being cleared after a renaming, a resignation or a higher qu
     }
 
     expect verdicts(id)[0] is :too_few
+  })
+}
+
+test "a change that's saved by a fast clock reaches any meeting whose day it hadn't passed" {
+  play(() => {
+    id = sample_meeting().id
+    reschedule(id, "2027-03-10")
+    skip_to("2027-03-11T11:59:00Z")
+    secretary().send(leaving("Cy"))
+    skip_to("2027-03-02T09:00:00Z")
+    set_bylaws(Bylaws { quorum: 4, first_month: 1 })
+    loan = copy agenda_of(id).items[0]
+    expect names(loan, :may_stay) == ["Ann", "Bo"] and loan.ruling.needed == 4
   })
 }
 

@@ -186,3 +186,28 @@ pub proof fn nobody_tied_or_silent_decides(db: State, case: Case) {
     }
   }
 }
+
+// Nor may a decision that's still to be taken rest on someone who has left, on a quorum that has
+// been raised, or on an answer about a former name or year.
+pub proof fn a_meeting_to_come_goes_by_the_present(db: State, case: Case, now: Moment) {
+  require db.has_no_change_after(now)
+  require not timing.is_over(case.day, now)
+
+  spec ruling = rule_on(db, case)
+  claim every id: Text {
+    ruling.seats.any(seat => seat.member_id == id) == db.is_on_board(id)
+  }
+
+  claim ruling.needed == max(db.quorum, case.topic.needs else 1)
+  claim every seat in ruling.seats {
+    every id in case.topic.organization_ids {
+      if seat.standing is :may_stay {
+        on_the_day(db, case, seat.member_id, id) is some(answer)
+          and db.organizations.row(id)?.profile.name == answer.organization_name
+          and years.covers(time.date(answer.given_at), case.day, db.first_month)
+      }
+    }
+  }
+
+  state.a_day_to_come_goes_by_the_present(db, case.day, now)
+}

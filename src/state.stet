@@ -177,11 +177,19 @@ pub State is saved_state.Stored {
     kept_records = tx.keeps_rule("a meeting's record never changes", are_final)
     proved require kept_records
 
-    // This is about every day there has been, so it's proved and never run. The tests that break
-    // the rules on purpose skip it.
+    // These are about every day and every moment, so they're proved and never run. The tests that
+    // break the rules on purpose skip them.
     if not tx.skips_proof {
       proved require every day: time.Date {
         if timing.is_over(day, tx.now) { agree_about(day, before, after) }
+      }
+
+      // No change is dated ahead of the clock. A new server has none that's dated after any moment,
+      // so that stays true of each moment until the clock has passed it.
+      proved require every moment: Moment {
+        if tx.now <= moment and before.has_no_change_after(moment) {
+          after.has_no_change_after(moment)
+        }
       }
     }
   }
@@ -277,6 +285,35 @@ pub fn State.organization_names(self, ids: [Text], day: time.Date) -> List<Text>
   ids.map(
     id => Text(@organization_name_on(id, day) else @organizations.get(id)?.profile.name else "")
   )
+}
+
+// ## A meeting whose day isn't over goes by the present
+
+pub spec fn State.has_no_change_after(self, moment: Moment) -> Bool {
+  ends_by(moment, @former_bylaws) and every id: Text {
+    ends_by(moment, @former_people.row(id) else [])
+      and ends_by(moment, @former_organizations.row(id) else [])
+  }
+}
+
+spec fn ends_by<T>(moment: Moment, history: [Former<T>]) -> Bool {
+  every former in history { former.until <= moment }
+}
+
+pub proof fn a_new_server_has_no_changes(moment: Moment) {
+  claim State {}.has_no_change_after(moment)
+}
+
+// `State.rules` keeps the first condition true, unless the clock is set back behind a change.
+pub proof fn a_day_to_come_goes_by_the_present(db: State, day: time.Date, now: Moment) {
+  require db.has_no_change_after(now)
+  require not timing.is_over(day, now)
+
+  claim db.bylaws_on(day).quorum == db.quorum and db.bylaws_on(day).first_month == db.first_month
+  claim every id: Text { db.has_seat_on(id, day) == db.is_on_board(id) }
+  claim every id: Text {
+    db.organization_name_on(id, day) == db.organizations.row(id)?.profile.name
+  }
 }
 
 // ## Changes that leave the days that are over as they were
