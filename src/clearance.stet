@@ -36,7 +36,21 @@ pub fn rule_on(db: State, case: Case) -> Ruling {
     seat.late_ties == ties_since_the_day(db, case, seat.member_id)
   }
 
+  // Whoever is still to be asked is asked about just what keeps them from being counted.
+  claim every seat in result.seats {
+    if seat.standing is :to_ask {
+      not seat.reasons.is_empty() and seat.reasons == left_to_ask(db, case, seat.member_id)
+    } else {
+      seat.standing is :must_leave or seat.reasons.is_empty()
+    }
+  }
+
+  // The screen and the minutes give these two numbers as the reason for the verdict.
+  claim result.needed == max(quorum, case.topic.needs else 1)
+  claim (result.verdict is :cleared) == (result.who(:may_stay).size >= result.needed)
+
   seats = db.board_on(case.day).map(member_id => seat_of(db, case, member_id))
+  prove seats.count(seat => seat.standing is :may_stay | :to_ask) == in_room  // for a quicker proof
   needed = max(db.bylaws_on(case.day).quorum, case.topic.needs else 1)
   Ruling { needed, verdict: verdict_on(seats, needed), seats }
 }
@@ -58,6 +72,12 @@ fn seat_of(db: State, case: Case, member_id: Str) -> Seat {
     not result.reasons.is_empty() and result.reasons == ties_on_the_day(db, case, member_id)
   }
 
+  claim if result.standing is :to_ask {
+    not result.reasons.is_empty() and result.reasons == left_to_ask(db, case, member_id)
+  } else {
+    result.standing is :must_leave or result.reasons.is_empty()
+  }
+
   claim result.late_ties == ties_since_the_day(db, case, member_id)
 
   name = db.name_of(member_id)
@@ -69,18 +89,18 @@ fn seat_of(db: State, case: Case, member_id: Str) -> Seat {
   var tied = List<Text>(), unanswered = List<Text>()
   for at, id in involved {
     invariant tied
-      == involved[..at].filter(it => standing_with(db, member_id, it, case.day) is :must_leave)
+      == involved[..at].filter(it => standing_with(db, case, member_id, it) is :must_leave)
     invariant unanswered
-      == involved[..at].filter(it => standing_with(db, member_id, it, case.day) is :to_ask)
+      == involved[..at].filter(it => standing_with(db, case, member_id, it) is :to_ask)
 
-    match standing_with(db, member_id, id, case.day) {
+    match standing_with(db, case, member_id, id) {
       :must_leave => tied.push(id)
       :to_ask => unanswered.push(id)
       else => {}
     }
   }
 
-  late = involved.filter(id => has_late_tie(db, member_id, id, case.day))
+  late = involved.filter(id => has_late_tie(db, case, member_id, id))
   (standing, reasons) = if not tied.is_empty() {
     (Standing.must_leave, tied)
   } else if not late.is_empty() {
@@ -101,7 +121,13 @@ fn seat_of(db: State, case: Case, member_id: Str) -> Seat {
 }
 
 // Where a member would stand, by the end of the day, if an item involved just this organization.
-fn standing_with(db: State, member_id: Str, organization_id: Str, day: Date) -> Standing {
+fn standing_with(db: State, case: Case, member_id: Str, organization_id: Str) -> Standing {
+  claim result is :must_leave | :may_stay | :to_ask
+  claim (result is :may_stay) == said_no_tie(db, case, member_id, organization_id)
+  claim (result is :must_leave)
+    == (on_the_day(db, case, member_id, organization_id)?.tie is not none)
+
+  day = case.day
   given = db.answers_about(member_id, organization_id)
 
   // Nobody is cleared in hindsight, so "no tie" has to have been said by the meeting's day.
@@ -116,9 +142,9 @@ fn standing_with(db: State, member_id: Str, organization_id: Str, day: Date) -> 
 }
 
 // Nobody knows when such a tie began, so its member isn't counted.
-fn has_late_tie(db: State, member_id: Str, organization_id: Str, day: Date) -> Bool {
+fn has_late_tie(db: State, case: Case, member_id: Str, organization_id: Str) -> Bool {
   db.answers_about(member_id, organization_id).last()?.tie is not none
-    and standing_with(db, member_id, organization_id, day) is not :must_leave
+    and standing_with(db, case, member_id, organization_id) is not :must_leave
 }
 
 // ## The rules that the code above is proved to follow
@@ -151,12 +177,20 @@ spec fn is_tied_late(db: State, case: Case, member_id: Str) -> Bool {
 
 spec fn may_decide(db: State, case: Case, member_id: Str) -> Bool {
   attends(db, case, member_id) and every id in case.topic.organization_ids {
-    latest(db, member_id, id)?.tie is none
-      and on_the_day(db, case, member_id, id) is some(answer)
-      and answer.tie is none
-      and db.organization_name_on(id, case.day) == answer.organization_name
-      and years.covers(time.date(answer.given_at), case.day, db.bylaws_on(case.day).first_month)
+    latest(db, member_id, id)?.tie is none and said_no_tie(db, case, member_id, id)
   }
+}
+
+spec fn said_no_tie(db: State, case: Case, member_id: Str, id: Str) -> Bool {
+  on_the_day(db, case, member_id, id) is some(answer)
+    and answer.tie is none
+    and db.organization_name_on(id, case.day) == answer.organization_name
+    and years.covers(time.date(answer.given_at), case.day, db.bylaws_on(case.day).first_month)
+}
+
+spec fn left_to_ask(db: State, case: Case, member_id: Str) -> [Text] {
+  ids = case.topic.organization_ids.filter(id => not said_no_tie(db, case, member_id, id))
+  db.organization_names(ids, case.day)
 }
 
 spec fn ties_on_the_day(db: State, case: Case, member_id: Str) -> [Text] {

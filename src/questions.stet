@@ -22,6 +22,8 @@ pub data Question {
 }
 
 pub fn all_for(db: State, pass: DeclarationPass, now: Moment) -> List<Question> {
+  claim is_permutation(result, on_form(db).map(((id, listed)) => about(db, pass, id, listed, now)))
+
   var questions = on_form(db).map(((id, organization)) => about(db, pass, id, organization, now))
   text_order.sort_by(edit questions, question => question.profile.name)
   questions
@@ -30,6 +32,19 @@ pub fn all_for(db: State, pass: DeclarationPass, now: Moment) -> List<Question> 
 // The organizations that a member has yet to answer about. There are none if they aren't on the
 // board.
 pub fn unanswered_names(db: State, member_id: Str, now: Moment) -> List<Text> {
+  claim if not db.is_on_board(member_id) { result.is_empty() }
+  claim every (id, organization) in db.organizations.entries() {
+    if db.is_on_board(member_id) and is_due(db, member_id, id, organization, now) {
+      result.has(organization.profile.name)
+    }
+  }
+
+  claim every name in result {
+    any (id, organization) in db.organizations.entries() {
+      organization.profile.name == name and is_due(db, member_id, id, organization, now)
+    }
+  }
+
   if not db.is_on_board(member_id) { return [] }
 
   on_form(db).filter_map(((id, organization)) => {
@@ -40,6 +55,8 @@ pub fn unanswered_names(db: State, member_id: Str, now: Moment) -> List<Text> {
 }
 
 fn on_form(db: State) -> List<(Text, Organization)> {
+  claim result == db.organizations.entries().filter(((_, listed)) => not listed.is_archived)
+
   db.organizations.all().to_list().filter(((_, organization)) => not organization.is_archived)
 }
 
@@ -50,6 +67,10 @@ pub fn about(
   organization: Organization,
   now: Moment,
 ) -> Question {
+  claim result.organization_id == organization_id and result.profile == organization.profile
+  claim (result.status is :answered)
+    == has_answered(db, pass.member_id, organization_id, organization.profile.name, now)
+
   latest = access.answer(db, pass, organization_id)
   Question {
     organization_id,
@@ -63,6 +84,18 @@ fn status_of(db: State, latest: Answer?, name: Str, now: Moment) -> Status {
   answer = latest else return :never_answered
   if answer.organization_name != name { return :renamed }
   if form_year(db, answer.given_at) < form_year(db, now) { :from_earlier_year } else { :answered }
+}
+
+// Their last answer is about this name, and was given since the present form opened.
+spec fn has_answered(db: State, member_id: Str, id: Str, name: Str, now: Moment) -> Bool {
+  (db.answers.row((member_id, id)) else []).last() is some(answer)
+    and answer.organization_name == name
+    and years.form_year(time.date(answer.given_at), db.first_month)
+      >= years.form_year(time.date(now), db.first_month)
+}
+
+spec fn is_due(db: State, member_id: Str, id: Str, listed: Organization, now: Moment) -> Bool {
+  not listed.is_archived and not has_answered(db, member_id, id, listed.profile.name, now)
 }
 
 fn form_year(db: State, at: Moment) -> Int { years.form_year(time.date(at), db.first_month) }

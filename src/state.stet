@@ -282,6 +282,15 @@ pub fn State.organization_name_on(self, id: Str, day: time.Date) -> Name? {
 
 // An organization that has been added since the day is shown under its present name.
 pub fn State.organization_names(self, ids: [Text], day: time.Date) -> List<Text> {
+  claim result.size == ids.size
+  claim every i, id in ids {
+    if @organization_name_on(id, day) is some(name) {
+      result[i] == name
+    } else if @organizations.row(id) is some(added) {
+      result[i] == added.profile.name
+    }
+  }
+
   ids.map(
     id => Text(@organization_name_on(id, day) else @organizations.get(id)?.profile.name else "")
   )
