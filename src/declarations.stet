@@ -37,6 +37,11 @@ export mutation declare_tie(
   seen: Seen<Question>,
   tie: ShownTie,
 ) {
+  claim if succeeds {
+    db.answers.differs_only_at(old db.answers, (tx.user_id, seen.value.organization_id))
+      and last_said(db, tx.user_id, seen.value, Tie { kind: tie.kind, details: tie.details })
+  }
+
   id = seen.value.organization_id
   seen.check_unchanged(own_question(db, user, id, tx.now))
   if tie.kind is :other and tie.details.is_blank() {
@@ -54,9 +59,44 @@ export mutation declare_no_tie(
   edit tx: Tx,
   seen: Seen<List<Question>>,
 ) {
+  claim if succeeds {
+    every question in seen.value { last_said(db, tx.user_id, question, none) }
+  }
+
+  // Silence is never taken for "no tie".
+  claim every member_id: Text, id: Text {
+    if member_id != tx.user_id or not seen.value.any(question => question.organization_id == id) {
+      db.answers.row((member_id, id)) == old db.answers.row((member_id, id))
+    }
+  }
+
   ids = seen.value.map(question => question.organization_id)
-  seen.check_unchanged(ids.map(id => own_question(db, user, id, tx.now)))
-  for id in Set.of(ids) { save_answer(edit db, edit tx, id, none) }
+  seen.check_unchanged(own_questions(db, user, ids, tx.now))
+  distinct_ids = Set.of(ids)
+  for id in distinct_ids {
+    invariant every question in seen.value {
+      db.organizations.row(question.organization_id)?.profile.name == question.profile.name
+    }
+
+    invariant every question in seen.value {
+      _rest.has(question.organization_id) or last_said(db, tx.user_id, question, none)
+    }
+
+    save_answer(edit db, edit tx, id, none)
+  }
+}
+
+fn own_questions(db: State, user: User, ids: [Text], now: Moment) -> List<Question> {
+  claim if succeeds { have_listed_names(db, ids, result) }
+
+  var asked = List<Question>()
+  for at, id in ids {
+    invariant have_listed_names(db, ids[..at], asked)
+
+    asked.push(own_question(db, user, id, now))
+  }
+
+  asked
 }
 
 fn own_question(db: State, user: User, organization_id: Str, now: Moment) -> Question {
@@ -85,4 +125,17 @@ fn save_answer(edit db: State, edit tx: Tx, organization_id: Str, tie: Tie?) {
 
   given = db.answers_about(tx.user_id, organization_id) + [answer]
   db.answers.put((tx.user_id, organization_id), given)
+}
+
+// Whether this is the member's latest answer to a question, under the name that it showed.
+spec fn last_said(db: State, member_id: Str, question: Question, tie: Tie?) -> Bool {
+  db.answers.row((member_id, question.organization_id))?.last() is some(answer)
+    and answer.organization_name == question.profile.name
+    and answer.tie == tie.map(it => Private(member_id, it))
+}
+
+spec fn have_listed_names(db: State, ids: [Text], asked: [Question]) -> Bool {
+  asked.size == ids.size and every i, id in ids {
+    db.organizations.row(id)?.profile.name == asked[i].profile.name
+  }
 }
