@@ -8,6 +8,7 @@ import ../share/years
 import ./access
 import ./attendance { Attendee }
 import ./clearance { Case }
+import ./name_order
 import ./state { Meeting, Occasion, Record, Stamp, State }
 
 pub type Topic = state.Topic
@@ -26,7 +27,57 @@ pub data Agenda {
   unopened_year: Text? = none,
 }
 
-export query get(user: User, db: State, now: Now, id: Text) -> Agenda { find(db, user, id, now) }
+export query get(user: User, db: State, now: Now, id: Text) -> Agenda {
+  claim succeeds == (db.records.has(id) or db.meetings.has(id))
+  claim if succeeds {
+    result.id == id
+      and if db.records.row(id) is some(record) {
+        result.occasion == record.occasion
+          and result.attendees == record.attendees
+          and result.items == record.items
+      } else {
+        describes(db, id, result.occasion, result.attendees, result.items)
+      }
+  }
+
+  find(db, user, id, now)
+}
+
+// Whether these are an open meeting as it stands. An agenda and a new record both have to be.
+pub spec fn describes(
+  db: State,
+  id: Str,
+  occasion: Occasion,
+  attendees: [Attendee],
+  items: [RuledItem],
+) -> Bool {
+  db.meetings.row(id) is some(meeting)
+    and occasion == meeting.occasion
+    and attendance.is_roll(db, id, occasion.day, attendees)
+    and are_ruled_on(db, id, meeting, items)
+}
+
+spec fn are_ruled_on(db: State, meeting_id: Str, meeting: Meeting, items: [RuledItem]) -> Bool {
+  items.size == meeting.items.size and every i, item in meeting.items {
+    is_ruled_on(db, meeting_id, meeting.occasion.day, item, items[i])
+  }
+}
+
+spec fn is_ruled_on(
+  db: State,
+  meeting_id: Str,
+  day: time.Date,
+  item: Item,
+  shown: RuledItem,
+) -> Bool {
+  ruling = clearance.rule_on(db, Case { meeting_id, day, topic: item.topic })
+  shown.id == item.id
+    and shown.topic == item.topic
+    and shown.organizations == db.organization_names(item.topic.organization_ids, day)
+    and shown.ruling.verdict == ruling.verdict
+    and shown.ruling.needed == ruling.needed
+    and is_permutation(shown.ruling.seats, ruling.seats)
+}
 
 pub fn find(db: State, user: User, id: Str, now: Moment) -> Agenda {
   match access.meeting(db, user, id) {
@@ -59,13 +110,19 @@ fn unopened_year(db: State, day: time.Date, now: Moment) -> Text? {
 }
 
 fn ruled_items(db: State, meeting_id: Str, meeting: Meeting) -> List<RuledItem> {
-  day = meeting.occasion.day
-  meeting.items.map((Item { id, topic }) => {
-    var ruling = clearance.rule_on(db, Case { meeting_id, day, topic })
-    text_order.sort_by(edit ruling.seats, seat => seat.name)
-    organizations = db.organization_names(topic.organization_ids, day)
-    RuledItem { id, topic, organizations, ruling }
-  })
+  claim are_ruled_on(db, meeting_id, meeting, result)
+
+  meeting.items.map(item => ruled_item(db, meeting_id, meeting.occasion.day, item))
+}
+
+fn ruled_item(db: State, meeting_id: Str, day: time.Date, item: Item) -> RuledItem {
+  claim is_ruled_on(db, meeting_id, day, item, result)
+
+  Item { id, topic } = item
+  var ruling = clearance.rule_on(db, Case { meeting_id, day, topic })
+  ruling.seats = name_order.sorted(ruling.seats, seat => seat.name)
+  organizations = db.organization_names(topic.organization_ids, day)
+  RuledItem { id, topic, organizations, ruling }
 }
 
 // An organization to pick for an item. `name` is the one that the meeting goes by.

@@ -1,23 +1,31 @@
 // Who will be at a meeting. Every member is expected unless they've sent apologies.
 import calls
 import time
-import extra/text_order
 import server/backend { Tx, User }
 import ../share/timing
 import ./access
+import ./name_order
 import ./state { State }
 
 pub type Attendee = state.Attendee
 
 pub fn at(db: State, meeting_id: Str, day: time.Date) -> List<Attendee> {
-  var attendees = db.board_on(day).map(member_id => Attendee {
+  claim is_roll(db, meeting_id, day, result)
+
+  attendees = db.board_on(day).map(member_id => Attendee {
     member_id,
     name: db.name_of(member_id),
     is_coming: not db.apologies.has((meeting_id, member_id)),
   })
 
-  text_order.sort_by(edit attendees, attendee => attendee.name)
-  attendees
+  name_order.sorted(attendees, attendee => attendee.name)
+}
+
+// Whether this lists the day's board, with everyone coming who hasn't sent apologies.
+pub spec fn is_roll(db: State, meeting_id: Str, day: time.Date, attendees: [Attendee]) -> Bool {
+  is_permutation(attendees.map(it => it.member_id), db.board_on(day)) and every it in attendees {
+    it.is_coming == (db.apologies.row((meeting_id, it.member_id)) is none)
+  }
 }
 
 export mutation set_coming(
@@ -28,6 +36,9 @@ export mutation set_coming(
   meeting_id: Text,
   is_coming: Bool,
 ) {
+  claim if succeeds { db.apologies.has((meeting_id, member_id)) == not is_coming }
+  claim db.apologies.differs_only_at(old db.apologies, (meeting_id, member_id))
+
   access.check_may_excuse(tx, member_id)
   day = access.meeting_to_change(db, meeting_id).occasion.day
   if not db.has_seat_on(member_id, day) {
