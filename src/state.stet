@@ -8,6 +8,7 @@ import server/store
 import ../share/rulings { Ruling }
 import ../share/terms { Dealing, TieKind }
 import ../share/timing
+import ./agenda
 import ./roles
 
 // A form shows the message that follows each `where`.
@@ -177,9 +178,27 @@ pub State is saved_state.Stored {
     kept_records = tx.keeps_rule("a meeting's record never changes", are_final)
     proved require kept_records
 
-    // These are about every day and every moment, so they're proved and never run. The tests that
-    // break the rules on purpose skip them.
+    are_timely = records.all_changes(before.records, (id, _, saved) => {
+      saved is some(record)
+        and before.meetings.get(id)?.occasion == record.occasion
+        and not meetings.has(id)
+        and timing.of(record.occasion.day, tx.now) is not :ahead
+        and record.stamp.at == tx.now
+    })
+
+    kept_timing = tx.keeps_rule("a record replaces a meeting whose day has come", are_timely)
+    proved require kept_timing
+
+    // These can't be worked out, so they're proved and never run. The tests that break the rules on
+    // purpose skip them.
     if not tx.skips_proof {
+      // A new record holds its meeting's attendance and rulings, as they stood.
+      proved require every id: Text {
+        if records.row(id) is some(record) and before.records.row(id) is none {
+          agenda.describes(before, id, record.occasion, record.attendees, record.items)
+        }
+      }
+
       proved require every day: time.Date {
         if timing.is_over(day, tx.now) { agree_about(day, before, after) }
       }

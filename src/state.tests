@@ -4,7 +4,7 @@
 const now = Moment.epoch() + 1h
 
 // Ann and Bo are on the board, Cy has left it, and Sam has no seat. Ann has answered about the
-// bank.
+// bank. One meeting has been recorded, and another is today.
 fn sample_state() -> State {
   var db = State {}
   for id in ["ann", "bo", "cy", "sam"] {
@@ -14,6 +14,7 @@ fn sample_state() -> State {
   db.organizations.put("bank", Organization { profile: Profile { name: "Bank" } })
   force_answer(edit db, "ann", Answer { ..no_tie(), id: "old", given_at: Moment.epoch() })
   db.records.put("last", empty_record("AGM"))
+  db.meetings.put("today", Meeting { occasion: empty_record("AGM").occasion })
   db
 }
 
@@ -35,9 +36,17 @@ fn force_answer(edit db: State, member_id: Str, answer: Answer) {
   db.answers.put((member_id, "bank"), db.answers_about(member_id, "bank") + [answer])
 }
 
+fn force_record(edit db: State, id: Str, record: Record) {
+  db.records.put(id, record)
+  db.remove_meeting(id)
+}
+
 fn is_allowed(user_id: Str, role: Int = 0, make_edit: fn(edit State)) -> Bool {
-  before = sample_state()
-  var after = copy before, tx = saved_state.fake_tx(user_id, now, role)
+  keeps_rules(sample_state(), saved_state.fake_tx(user_id, now, role), make_edit)
+}
+
+fn keeps_rules(before: State, take tx: saved_state.Tx, make_edit: fn(edit State)) -> Bool {
+  var after = copy before
   make_edit(edit after)
   saved_state.run_rules(before, after, edit tx)
   tx.broken_rule is none  // It's an Error, whose text() is the rule's message, or else its name.
@@ -53,7 +62,8 @@ test "only a secretary changes the board's lists and rules" {
   expect is_allowed("bo", rank, db => db.former_organizations.put("bank", [])) == may
   meeting = Meeting { occasion: Occasion { title: "AGM", day: time.date(now) } }
   expect is_allowed("bo", rank, db => db.meetings.put("agm", meeting)) == may
-  expect is_allowed("bo", rank, db => db.records.put("agm", empty_record("AGM"))) == may
+  expect is_allowed("bo", rank, db => force_record(edit db, "today", empty_record("AGM"))) == may
+  expect is_allowed("bo", rank, db => db.reminders.put("ann", now)) == may
   bank = Organization { profile: Profile { name: "Oak Bank" } }
   expect is_allowed("bo", rank, db => db.organizations.put("bank", bank)) == may
   expect is_allowed("bo", rank, db => db.people.put("bo", Person { name: "Bob", has_seat: true }))
@@ -100,4 +110,19 @@ test "a meeting's record never changes" {
   rank = roles.secretary_rank
   expect not is_allowed("sam", rank, db => db.records.put("last", empty_record("Picnic")))
   expect not is_allowed("sam", rank, db => db.records.remove("last"))
+}
+
+fn may_record(id: Str, record: Record, at: Moment = now) -> Bool {
+  tx = saved_state.fake_tx("sam", at, roles.secretary_rank)
+  keeps_rules(sample_state(), tx, db => force_record(edit db, id, record))
+}
+
+test "a record replaces a meeting whose day has come" {
+  record = empty_record("AGM")
+  expect may_record("today", record)
+  expect not may_record("made up", record) and not may_record("today", empty_record("Picnic"))
+  expect not is_allowed("sam", roles.secretary_rank, db => db.records.put("today", record))
+
+  early = Record { ..record, stamp: Stamp { secretary_name: "Sam", at: now - 24h } }
+  expect not may_record("today", early, at: each(now, now - 24h))
 }
