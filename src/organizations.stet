@@ -37,11 +37,11 @@ export mutation update(
   id: Text,
   change: Edit<Profile>,
 ) -> Profile {
-  var saved = db.organizations.get(id) else fail calls.not_found()
-  saved.profile = change.over(saved.profile)
-  check_name_is_free(db, id, saved.profile.name)
-  db.set_organization(id, saved, tx.now)
-  saved.profile
+  saved = db.organizations.get(id) else fail calls.not_found()
+  profile = change.over(saved.profile)
+  if profile.name != saved.profile.name { check_name_is_free(db, id, profile.name) }
+  db.set_organization(id, Organization { ..saved, profile }, tx.now)
+  profile
 }
 
 export mutation set_archived(
@@ -82,4 +82,4 @@ fn check_name_is_free(db: State, id: Str, name: Str) {
   }
 }
 
-fn name_key(name: Str) -> Text { unicode.name_key(name).words().list().join(" ") }
+fn name_key(name: Str) -> Text { unicode.words(unicode.name_key(name)).join(" ") }

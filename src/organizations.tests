@@ -37,6 +37,15 @@ test "organizations are listed by name, and none is listed twice" with scenarios
   })
 }
 
+test "a name that's pasted with another kind of space is still the same name" with scenarios {
+  play(() => {
+    _ = listed("Oak Bank")
+    for space in ["\t", "\u{a0}", " \u{a0}", "\u{2009}", "\u{202f}", "\u{3000}"] {
+      expect listed("Oak{space}Bank") fails e and e.message == "Oak Bank is already on the list."
+    }
+  })
+}
+
 test "an organization is renamed with a warning, archived and restored" with scenarios, test_tabs {
   play(() => {
     _ = (listed("Bank"), listed("Printer"))
