@@ -1,7 +1,6 @@
 // The secretary's list of the organizations that the charity deals with.
 import calls { Edit, Seen }
 import fields
-import unicode
 import extra/text_order
 import server/backend { Staff, Tx }
 import ./access
@@ -73,13 +72,7 @@ fn check_is_on_no_agenda(db: State, id: Text, name: Str) {
 // With two entries for one organization, a member could declare a tie to one and be cleared for the
 // other.
 fn check_name_is_free(db: State, id: Str, name: Str) {
-  wanted = name_key(name)
-  for row in db.organizations.all() {
-    other = row.value()
-    if row.key() == id or name_key(other.profile.name) != wanted { continue }
-    place = if other.is_archived { "in the archive. Restore it instead" } else { "on the list" }
-    fail calls.invalid("{other.profile.name} is already {place}.", field: "name")
-  }
+  other = db.namesake_of(id, name) else return
+  place = if other.is_archived { "in the archive. Restore it instead" } else { "on the list" }
+  fail calls.invalid("{other.profile.name} is already {place}.", field: "name")
 }
-
-fn name_key(name: Str) -> Text { unicode.words(unicode.name_key(name)).join(" ") }

@@ -1,6 +1,7 @@
 // What the server saves, and the rules that it follows. Rows are held in memory, and each change is
 // synced to a log on disk before the reply is sent.
 import time
+import unicode
 import server/members
 import server/private_rows { Private }
 import server/saved_state
@@ -32,6 +33,9 @@ pub data Person { name: Name, has_seat: Bool, has_left: Bool = false }
 pub data Profile { name: Name, dealing: Dealing = :supplier, note: Note = "" }
 
 pub data Organization { profile: Profile, is_archived: Bool = false }
+
+// Two names are the same if they differ only in capitals or spacing.
+pub fn name_key(name: Str) -> Text { unicode.words(unicode.name_key(name)).join(" ") }
 
 pub data Tie { kind: TieKind, details: Note }
 
@@ -140,6 +144,20 @@ pub State is saved_state.Stored {
     )
     proved require kept_lists
 
+    are_all_kept = organizations.all_changes(before.organizations, (_, _, row) => row is not none)
+    kept_organizations = tx.keeps_rule("an organization is never deleted", are_all_kept)
+    proved require kept_organizations
+
+    // An earlier version let some alike names through. If this were one of the store's invariants,
+    // those would keep the server from starting.
+    are_names_free = organizations.all_changes(before.organizations, (id, earlier, row) => {
+      name = row?.profile.name else return true
+      earlier?.profile.name == name or after.namesake_of(id, name) is none
+    })
+
+    kept_names = tx.keeps_rule("no organization is given another's name", are_names_free)
+    proved require kept_names
+
     are_own = answers.all_changes(before.answers, (key, _, given) => {
       key.0 == tx.user_id
         and before.is_on_board(key.0)
@@ -241,6 +259,21 @@ pub fn State.board(self) -> List<Text> {
   claim every id: Text { result.has(id) == @is_on_board(id) }
 
   @people.all().keys().filter(id => @is_on_board(id))
+}
+
+// Finds any other organization that has this name, even in the archive.
+pub fn State.namesake_of(self, id: Str, name: Str) -> Organization? {
+  // The rules and the code both call this.
+  claim (result is none) == every (other_id, other) in @organizations.entries() {
+    other_id == id or name_key(other.profile.name) != name_key(name)
+  }
+
+  wanted = name_key(name)
+  for (other_id, other) in @organizations.all().to_list() {
+    if other_id != id and name_key(other.profile.name) == wanted { return other }
+  }
+
+  none
 }
 
 pub fn State.answers_about(self, member_id: Str, organization_id: Str) -> List<Answer> {

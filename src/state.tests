@@ -126,3 +126,40 @@ test "a record replaces a meeting whose day has come" {
   early = Record { ..record, stamp: Stamp { secretary_name: "Sam", at: now - 24h } }
   expect not may_record("today", early, at: each(now, now - 24h))
 }
+
+test "an organization is never deleted" {
+  expect not is_allowed("sam", roles.secretary_rank, db => db.organizations.remove("bank"))
+  expect may_list(sample_state(), "bank", "Bank", is_archived: true)
+}
+
+fn may_list(before: State, id: Str, name: Name, is_archived: Bool = false) -> Bool {
+  organization = Organization { profile: Profile { name }, is_archived }
+  tx = saved_state.fake_tx("sam", now, roles.secretary_rank)
+  keeps_rules(before, tx, db => db.set_organization(id, organization, now))
+}
+
+test "no organization is given another's name" {
+  var db = sample_state()
+  cafe = Organization { profile: Profile { name: "Oak Café" }, is_archived: each(false, true) }
+  db.organizations.put("cafe", cafe)
+  for id in ["bank", "new"] {
+    expect may_list(db, id, "Oak Cafés")
+    expect not may_list(db, id, "Oak Café") and not may_list(db, id, " OAK\u{a0} CAFÉ")
+  }
+
+  expect may_list(db, "cafe", "OAK CAFÉ")
+}
+
+test "two organizations aren't given one name in the same change" {
+  cafe = Organization { profile: Profile { name: "Cafe" } }
+  expect not is_allowed("sam", roles.secretary_rank, db => {
+    for id in ["one", "other"] { db.set_organization(id, cafe, now) }
+  })
+}
+
+test "namesakes that an earlier version saved can still be archived or renamed" {
+  var db = sample_state()
+  db.organizations.put("typed", Organization { profile: Profile { name: "Oak Bank" } })
+  db.organizations.put("pasted", Organization { profile: Profile { name: "Oak\u{a0}Bank" } })
+  expect may_list(db, "typed", "Oak Bank", is_archived: true) and may_list(db, "typed", "Elm Bank")
+}
