@@ -59,14 +59,10 @@ export mutation set_archived(
 
 // Members have to be able to answer about whatever they may be asked to decide.
 fn check_is_on_no_agenda(db: State, id: Text, name: Str) {
-  for row in db.meetings.all() {
-    meeting = row.value()
-    if meeting.items.any(item => item.topic.organization_ids.has(id)) {
-      fail calls.invalid(
-        "{name} is on the agenda of “{meeting.occasion.title}”, so it can't be archived until that's recorded."
-      )
-    }
-  }
+  meeting = db.meeting_about(id) else return
+  fail calls.invalid(
+    "{name} is on the agenda of “{meeting.occasion.title}”, so it can't be archived until that's recorded."
+  )
 }
 
 // With two entries for one organization, a member could declare a tie to one and be cleared for the

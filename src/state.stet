@@ -51,6 +51,10 @@ pub data Item { id: Text, topic: Topic }
 pub data Occasion { title: Title, day: time.Date }
 pub data Meeting { occasion: Occasion, items: List<Item> = [] }
 
+fn Meeting.involves(self, organization_id: Text) -> Bool {
+  @items.any(item => item.topic.organization_ids.has(organization_id))
+}
+
 // `organizations` has the names that go with the topic's ids.
 pub data RuledItem { key id: Text, topic: Topic, organizations: List<Text>, ruling: Ruling }
 
@@ -158,6 +162,24 @@ pub State is saved_state.Stored {
     kept_names = tx.keeps_rule("no organization is given another's name", are_names_free)
     proved require kept_names
 
+    // Otherwise a member could be waited on for an answer that their form doesn't ask for.
+    are_archived_unused = organizations.all_changes(before.organizations, (id, _, _) => {
+      not before.is_on_form(id) or after.is_on_form(id) or after.meeting_about(id) is none
+    })
+
+    are_added_from_form = meetings.all_changes(before.meetings, (_, earlier, row) => {
+      meeting = row else return true
+      meeting.items.all(item => item.topic.organization_ids.all(id => {
+        after.is_on_form(id) or earlier?.involves(id) == true
+      }))
+    })
+
+    kept_on_form = tx.keeps_rule(
+      "what an open meeting involves is on the form",
+      are_archived_unused and are_added_from_form,
+    )
+    proved require kept_on_form
+
     are_own = answers.all_changes(before.answers, (key, _, given) => {
       key.0 == tx.user_id
         and before.is_on_board(key.0)
@@ -259,6 +281,18 @@ pub fn State.board(self) -> List<Text> {
   claim every id: Text { result.has(id) == @is_on_board(id) }
 
   @people.all().keys().filter(id => @is_on_board(id))
+}
+
+fn State.is_on_form(self, id: Str) -> Bool { @organizations.get(id)?.is_archived == false }
+
+// Finds any open meeting that involves an organization.
+pub fn State.meeting_about(self, organization_id: Text) -> Meeting? {
+  // The rules and the code both call this.
+  claim (result is not none) == any meeting in @meetings.all().values() {
+    any item in meeting.items { item.topic.organization_ids.has(organization_id) }
+  }
+
+  @meetings.all().values().first_where(meeting => meeting.involves(organization_id))
 }
 
 // Finds any other organization that has this name, even in the archive.

@@ -163,3 +163,24 @@ test "namesakes that an earlier version saved can still be archived or renamed" 
   db.organizations.put("pasted", Organization { profile: Profile { name: "Oak\u{a0}Bank" } })
   expect may_list(db, "typed", "Oak Bank", is_archived: true) and may_list(db, "typed", "Elm Bank")
 }
+
+fn force_item(edit db: State, organization_id: Text) {
+  item = Item { id: "loan", topic: Topic { title: "Loan", organization_ids: [organization_id] } }
+  db.meetings.put("today", Meeting { occasion: empty_record("AGM").occasion, items: [item] })
+}
+
+test "what an open meeting involves is on the form" {
+  var db = sample_state()
+  db.organizations.put("cafe", Organization {
+    profile: Profile { name: "Cafe" },
+    is_archived: true,
+  })
+
+  for id in ["bank", "cafe", "made up"] {
+    tx = saved_state.fake_tx("sam", now, roles.secretary_rank)
+    expect keeps_rules(db, tx, after => force_item(edit after, id)) == (id == "bank")
+  }
+
+  force_item(edit db, "bank")
+  expect may_list(db, "bank", "Oak Bank") and not may_list(db, "bank", "Bank", is_archived: true)
+}
