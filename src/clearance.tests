@@ -1,5 +1,5 @@
 import server/private_rows { Private }
-import ./state { Answer, Organization, Person, Profile, Tie }
+import ./state { Answer, Name, Organization, Person, Profile, Tie }
 
 type Reply =
   | silent
@@ -10,12 +10,12 @@ type Reply =
   | no_tie_to_old_name
   | tie_to_old_name
 
-type Presence = present | apologized | left_board | no_seat
+pub type Presence = present | apologized | left_board | no_seat
 
 // The item involves the bank and the cafe, and not the dairy.
 data Member { bank: Reply, cafe: Reply, dairy: Reply = :silent, presence: Presence = :present }
 
-type Few = Int where 1 <= it <= 4
+pub type Few = Int where 1 <= it <= 4
 
 fn ruling_for(board: [Member], quorum: Few, needs: Few? = none) -> Ruling {
   var db = State { quorum }
@@ -30,16 +30,20 @@ fn ruling_for(board: [Member], quorum: Few, needs: Few? = none) -> Ruling {
 
 fn add_member(edit db: State, id: Str, member: Member) {
   Member { bank, cafe, dairy, presence } = member
+  add_person(edit db, id, "Someone", presence)
+  for (name, reply) in [("Bank", bank), ("Cafe", cafe), ("Dairy", dairy)] {
+    if reply is not :silent { db.answers.put((id, name), [answer_for(id, name, reply)]) }
+  }
+}
+
+fn add_person(edit db: State, id: Str, name: Name, presence: Presence) {
   db.people.put(id, Person {
-    name: "Someone",
+    name,
     has_seat: presence is not :no_seat,
     has_left: presence is :left_board,
   })
 
   db.apologies.put((if presence is :apologized { "June" } else { "May" }, id), Moment.epoch())
-  for (name, reply) in [("Bank", bank), ("Cafe", cafe), ("Dairy", dairy)] {
-    if reply is not :silent { db.answers.put((id, name), [answer_for(id, name, reply)]) }
-  }
 }
 
 fn answer_for(member_id: Str, name: Str, reply: Reply) -> Answer {
@@ -86,4 +90,141 @@ test "any board gets the verdict that counting heads gives" (board: List<Member>
   expect (ruling.verdict is :cleared) == (sure >= quorum)
   expect (ruling.verdict is :too_few) == (in_room.size < quorum)
   expect ruling.who(:to_ask).size == in_room.size - sure
+}
+
+// ## Members who answer many times, before the meeting and after it
+
+// The meeting is on 2027-06-01, so these are on both sides of its form's opening and its day's end.
+pub table When | at: Str                    | is_late: Bool {
+  form_opens   | "2026-12-01T00:00:00.000Z" | false
+  day_ends     | "2027-06-02T11:59:59.999Z" | false
+  just_late    | "2027-06-02T12:00:00.000Z" | true
+  year_before  | "2026-11-30T23:59:59.999Z" | false
+  year_after   | "2028-02-01T00:00:00.000Z" | true
+}
+
+pub table About | label: Str {
+  bank          | "Bank"
+  cafe          | "Cafe"
+}
+
+pub data Said { about: About, when: When, is_tie: Bool, is_to_old_name: Bool }
+
+// Answers are saved in this order whatever their times, since a clock can be set back.
+pub data Declarer { answers: List<Said>, presence: Presence = :present }
+
+// The item always involves the bank. Its members are called M0, M1 and so on.
+pub data World { board: List<Declarer>, quorum: Few, needs: Few?, involves_cafe: Bool }
+
+fn World.involved(self) -> List<About> {
+  if @involves_cafe { [:cafe, :bank] } else { [:bank] }
+}
+
+pub fn World.ruling(self) -> Ruling {
+  var db = State { quorum: @quorum }
+  for about in About.all {
+    db.organizations.put(about.name, Organization { profile: Profile { name: about.label } })
+  }
+
+  for i, member in @board {
+    id = i.zero_pad(6)
+    add_person(edit db, id, "M{i}", member.presence)
+    for said in member.answers {
+      given = db.answers_about(id, said.about.name) + [said.as_saved(id)]
+      db.answers.put((id, said.about.name), given)
+    }
+  }
+
+  topic = Topic {
+    title: "Loan",
+    organization_ids: @involved().map(it => Text(it.name)),
+    needs: @needs,
+  }
+
+  rule_on(db, Case { meeting_id: "June", day: Date { year: 2027, month: 6, day: 1 }, topic })
+}
+
+fn Said.as_saved(self, member_id: Str) -> Answer {
+  Answer {
+    id: "",
+    organization_name: if @is_to_old_name { "Old" } else { @about.label },
+    tie: if @is_tie { Private(member_id, Tie { kind: :job, details: "" }) } else { none },
+    given_at: time.parse(@when.at) else panic("that's a time"),
+  }
+}
+
+// The ruling that NOTES.md calls for. This uses none of the code that it checks.
+pub fn World.expected(self) -> Ruling {
+  var seats = List<Seat>(), free = 0, unasked = 0
+  for i, member in @board {
+    if member.presence is :left_board | :no_seat { continue }
+    var seat = Seat { member_id: i.zero_pad(6), name: "M{i}", standing: :absent, reasons: [] }
+    if member.presence is :present { fill_in(edit seat, member.answers, @involved()) }
+    if seat.standing is :may_stay { free += 1 }
+    if seat.standing is :to_ask { unasked += 1 }
+    seats.push(seat)
+  }
+
+  needed = if @needs is some(more) and more > @quorum { more } else { @quorum }
+  verdict: Verdict = if free + unasked < needed {
+    :too_few
+  } else if free < needed {
+    :waiting
+  } else {
+    :cleared
+  }
+
+  Ruling { needed, seats, verdict }
+}
+
+// Plays a member's answers forward, where the real code looks back from the last.
+fn fill_in(edit seat: Seat, answers: [Said], involved: [About]) {
+  var ties = List<Text>(), missing = List<Text>()
+  for about in involved {
+    var was_tied = false, was_free = false, is_tied = false
+    for said in answers.filter(it => it.about == about) {
+      is_tied = said.is_tie
+      if said.when.is_late { continue }
+      was_tied = said.is_tie
+      was_free = not said.is_tie and not said.is_to_old_name and said.when is not :year_before
+    }
+
+    if was_tied { ties.push(about.label) } else if is_tied { seat.late_ties.push(about.label) }
+    if not was_free { missing.push(about.label) }
+  }
+
+  if not ties.is_empty() {
+    seat.standing = :must_leave
+    seat.reasons = ties
+  } else if not seat.late_ties.is_empty() {
+    seat.standing = :tied_late
+  } else {
+    seat.standing = if missing.is_empty() { :may_stay } else { :to_ask }
+    seat.reasons = missing
+  }
+}
+
+test "any history of answers gets the ruling that replaying them gives" (world: World) {
+  expect world.ruling() == world.expected()
+}
+
+test "so does every pair of answers, from a member who was silent or free until then" {
+  var choices = List<Said>()
+  for about in About.all {
+    for when in When.all {
+      for (is_tie, is_to_old_name) in [(false, false), (false, true), (true, false), (true, true)] {
+        choices.push(Said { about, when, is_tie, is_to_old_name })
+      }
+    }
+  }
+
+  free = choices.filter(it => it.when is :form_opens and not it.is_tie and not it.is_to_old_name)
+  earlier = if each(true, false) { free } else { [] }
+  for first in choices {
+    for second in choices {
+      member = Declarer { answers: earlier + [first, second] }
+      world = World { board: [member], quorum: 1, needs: none, involves_cafe: true }
+      expect world.ruling() == world.expected()
+    }
+  }
 }
