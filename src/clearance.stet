@@ -2,6 +2,7 @@
 import time { Date }
 import ../share/rulings { Ruling, Seat, Standing, Verdict }
 import ../share/timing
+import ../share/wording
 import ../share/years
 import ./state { Answer, State, Topic }
 
@@ -17,6 +18,7 @@ pub fn rule_on(db: State, case: Case) -> Ruling {
   claim (result.verdict is :cleared) == (free >= quorum and free >= (case.topic.needs else 1))
   claim (result.verdict is :too_few) == (in_room < quorum or in_room < (case.topic.needs else 1))
   claim result.seats.map(seat => seat.member_id) == db.board_on(case.day)
+  claim every seat in result.seats { seat.name == db.name_of(seat.member_id) }
   claim every seat in result.seats {
     (seat.standing is :may_stay) == may_decide(db, case, seat.member_id)
       and (seat.standing is :must_leave) == must_leave(db, case, seat.member_id)
@@ -63,7 +65,7 @@ fn verdict_on(seats: [Seat], needed: Int) -> Verdict {
 
 fn seat_of(db: State, case: Case, member_id: Str) -> Seat {
   proved require db.has_seat_on(member_id, case.day)
-  claim result.member_id == member_id
+  claim result.member_id == member_id and result.name == db.name_of(member_id)
   claim (result.standing is :may_stay) == may_decide(db, case, member_id)
   claim (result.standing is :must_leave) == must_leave(db, case, member_id)
   claim (result.standing is :tied_late) == is_tied_late(db, case, member_id)
@@ -244,4 +246,50 @@ pub proof fn a_meeting_to_come_goes_by_the_present(db: State, case: Case, now: M
   }
 
   state.a_day_to_come_goes_by_the_present(db, case.day, now)
+}
+
+// Nor may the minutes say that someone had declared a tie that they only declared afterwards.
+pub proof fn the_minutes_backdate_no_tie(db: State, case: Case, shown: Ruling) {
+  // That's proved of every agenda and every new record, by `agenda.describes`.
+  require is_permutation(shown.seats, rule_on(db, case).seats)
+
+  claim every sentence in wording.sentences(shown) {
+    if sentence is :had_to_leave(member, ties) {
+      any seat in shown.seats {
+        member == db.name_of(seat.member_id) and had_declared(db, case, seat.member_id, ties)
+      }
+    }
+  }
+
+  prove every seat in shown.seats {
+    if seat.standing is :must_leave {
+      seat.name == db.name_of(seat.member_id)
+        and had_declared(db, case, seat.member_id, seat.reasons)
+    }
+  } by {
+    reasons_were_declared(db, case, seat.member_id, seat.reasons)
+  }
+}
+
+// Whether each name is that of a tie among the saved answers, from before the day ended.
+spec fn had_declared(db: State, case: Case, member_id: Str, names: [Text]) -> Bool {
+  opaque
+
+  every name in names {
+    any id in case.topic.organization_ids {
+      name
+          == (db.organization_name_on(id, case.day)
+            else db.organizations.row(id)?.profile.name
+            else "")
+        and any answer in db.answers.row((member_id, id)) else [] {
+          answer.tie is not none and not timing.is_over(case.day, answer.given_at)
+        }
+    }
+  }
+}
+
+proof fn reasons_were_declared(db: State, case: Case, member_id: Str, reasons: [Text]) {
+  require reasons == ties_on_the_day(db, case, member_id)
+
+  claim had_declared(db, case, member_id, reasons)
 }

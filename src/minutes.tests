@@ -420,3 +420,48 @@ test "a meeting's screen says which ties were declared after it" with test_tabs 
     ]
   })
 }
+
+data Reply { member: Member, is_about_bank: Bool, is_tie: Bool }
+type Replies = List<Reply> where it.size <= 4
+
+// `ties` has a member's name and an organization's for each tie that stands.
+fn send_all(sample: Sample, replies: [Reply], edit ties: Set<(Text, Text)>) {
+  for Reply { member, is_about_bank, is_tie } in replies {
+    client = if member is :ann { sample.ann } else { sample.di }
+    name = if is_about_bank { "Bank" } else { "Cafe" }
+    if is_tie {
+      has_tie(client, name)
+      ties.add((member.label, name))
+    } else {
+      has_no_tie(client, [name])
+      ties.swap_remove((member.label, name))
+    }
+  }
+}
+
+test "whatever is declared around a day's end, the page's minutes date each tie truly" (
+  in_time: Replies,
+  too_late: Replies,
+) with test_tabs {
+  set_time_limit(5m)
+  play(() => {
+    sample = loan_and_lunch()
+    var ties = Set<(Text, Text)>()
+    ties.add(("Di", "Bank"))
+    skip_to("2027-03-02T11:59:00Z")
+    send_all(sample, in_time, edit ties)
+    on_the_day = copy ties
+    skip_to("2027-03-02T12:00:01Z")
+    send_all(sample, too_late, edit ties)
+
+    paragraphs = wording_once_recorded(sample.id)
+    for i, name in ["Bank", "Cafe"] {
+      for who in ["Ann", "Bo", "Cy", "Di"] {
+        was_tied = on_the_day.has((who, name))
+        expect paragraphs[i].contains("{who} had declared a tie to {name},") == was_tied
+        expect paragraphs[i].contains("{who} declared a tie to {name} after the meeting")
+          == (ties.has((who, name)) and not was_tied)
+      }
+    }
+  })
+}

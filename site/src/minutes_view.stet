@@ -4,7 +4,7 @@ import icons { Icon }
 import locale
 import widgets/dialog
 import widgets/toasts
-import ../../share/rulings { Seat }
+import ../../share/wording
 import ../../src/agenda { Agenda, RuledItem }
 import ../../src/minutes
 
@@ -29,7 +29,8 @@ pub view RecordPrompt(meeting: Agenda) {
 }
 
 pub view Wording(items: List<RuledItem>) {
-  live paragraphs = items.map(minute)
+  live paragraphs =
+    items.map(item => wording.paragraph(item.topic.title, item.ruling, names => locale.list(names)))
 
   action copy_wording() {
     skip if running
@@ -51,27 +52,3 @@ pub view Wording(items: List<RuledItem>) {
     for i, paragraph in @paragraphs key i { <p>{paragraph}</p> }
   </section>
 }
-
-fn minute(item: RuledItem) -> Text {
-  ruling = item.ruling
-  var text = "{item.topic.title}:"
-  for seat in ruling.who(:must_leave) {
-    text += " {seat.name} had declared a tie to {locale.list(seat.reasons)}, and had to leave."
-  }
-
-  for seat in ruling.seats.filter(it => not it.late_ties.is_empty()) {
-    ties = locale.list(seat.late_ties)
-    text += " {seat.name} declared a tie to {ties} after the meeting, and isn't counted."
-  }
-
-  unasked = ruling.who(:to_ask)
-  if not unasked.is_empty() {
-    text += " Not counted, for want of a declaration: {names(unasked)}."
-  }
-
-  staying = ruling.who(:may_stay).size.with_noun("member", "members")
-  outcome = if ruling.verdict is :cleared { "which met" } else { "short of" }
-  "{text} {staying} could decide, {outcome} the {ruling.needed} needed."
-}
-
-fn names(seats: [Seat]) -> Text { locale.list(seats.map(seat => seat.name)) }
