@@ -250,7 +250,7 @@ pub proof fn a_meeting_to_come_goes_by_the_present(db: State, case: Case, now: M
 
 // Nor may the minutes say that someone had declared a tie that they only declared afterwards.
 pub proof fn the_minutes_backdate_no_tie(db: State, case: Case, shown: Ruling) {
-  // That's proved of every agenda and every new record, by `agenda.describes`.
+  // `agenda.describes` says this of each item on an open agenda or in a new record.
   require is_permutation(shown.seats, rule_on(db, case).seats)
 
   claim every sentence in wording.sentences(shown) {
@@ -277,15 +277,15 @@ spec fn had_declared(db: State, case: Case, member_id: Str, names: [Text]) -> Bo
 
   every name in names {
     any id in case.topic.organization_ids {
-      name
-          == (db.organization_name_on(id, case.day)
-            else db.organizations.row(id)?.profile.name
-            else "")
-        and any answer in db.answers.row((member_id, id)) else [] {
-          answer.tie is not none and not timing.is_over(case.day, answer.given_at)
-        }
+      name == name_on(db, case.day, id) and any answer in db.answers.row((member_id, id)) else [] {
+        answer.tie is not none and not timing.is_over(case.day, answer.given_at)
+      }
     }
   }
+}
+
+spec fn name_on(db: State, day: Date, id: Str) -> Text {
+  db.organization_name_on(id, day) else db.organizations.row(id)?.profile.name else ""
 }
 
 proof fn reasons_were_declared(db: State, case: Case, member_id: Str, reasons: [Text]) {

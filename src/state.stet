@@ -229,8 +229,7 @@ pub State is saved_state.Stored {
     kept_timing = tx.keeps_rule("a record replaces a meeting whose day has come", are_timely)
     proved require kept_timing
 
-    // These can't be worked out, so they're proved and never run. The tests that break the rules on
-    // purpose skip them.
+    // These are proved and never run. The tests that break the rules on purpose skip them.
     if not tx.skips_proof {
       // A new record holds its meeting's attendance and rulings, as they stood.
       proved require every id: Text {
@@ -239,6 +238,7 @@ pub State is saved_state.Stored {
         }
       }
 
+      // A day that's over stays as it was.
       proved require every day: time.Date {
         if timing.is_over(day, tx.now) { agree_about(day, before, after) }
       }
@@ -273,6 +273,8 @@ pub fn State.is_on_board(self, id: Str) -> Bool {
 
 // Someone whose invitation was withdrawn keeps the name that they had by then.
 pub fn State.name_of(self, id: Str) -> Text {
+  claim if @people.row(id) is some(person) { result == person.name }
+
   @people.get(id)?.name else @former_people.get(id)?.last()?.value?.name else ""
 }
 
