@@ -6,7 +6,7 @@ A web app for a charity's board. Once a year, each member declares whether they 
 
 Open http://127.0.0.1:8081 and sign in as that account, which is the first secretary. The first screen says what to do next. Invitations and reminders are printed in the terminal until mail is set up. That command and `stet test` need Node 22.15 or later, and a few tests need Chromium.
 
-NOTES.md has the rules. To read the code, start with src/state.stet (the data and its rules), src/clearance.stet (the verdicts) and src/access.stet (who sees what). The page is in site/.
+NOTES.md has the rules. To read the code, start with src/state.stet (the data and its rules), src/clearance.stet (the verdicts) and src/access.stet (who sees what). The page is in site/, and the minutes' wording in share/wording.stet.
 
 ## Meetings that are recorded late
 Once a meeting's day is over, at 12:00 UTC on the next day, it goes by who was on the board, the quorum, the year's first month and the organizations' names as they stood at that moment. So does a meeting that's entered, or moved to that day, afterwards. This has two limits:
@@ -14,24 +14,43 @@ Once a meeting's day is over, at 12:00 UTC on the next day, it goes by who was o
 - Changes that were saved by an earlier version of the app, which didn't keep their dates, count as having always been so. Its records stay as they are.
 
 ## What's proved, and what's only tested
-Proved of every change that the server can make:
+The proofs take Stet's store and libraries on trust, and say nothing of a call that panics.
+
+### Proved of every change that the server can make
+These are about changes, so they don't vouch for rows that an earlier version saved. They're also checked as each change is saved:
 - Only a member of the board adds to their own declaration. Each answer has the time that it was given and the organization's name at that time, and none is ever altered or removed.
 - Only a secretary changes the board's list, its rules, the organizations, the meetings or someone else's apologies.
+- An organization is never deleted, or given a name that another has. Which capitals and spaces count as the same is only tested.
+- An organization isn't archived while an open meeting involves it, or put on an agenda once it's archived.
+- A record replaces an open meeting whose day has come, and is never altered or removed.
+
+These aren't checked at run time:
+- A new record holds its meeting's attendance, and the ruling on each of its items, as they stood.
 - Once a day is over, the board, the quorum, the year's first month and the organizations' names that are kept for it never change.
 - No change to any of those is dated ahead of the server's clock.
-- A meeting's record is never altered or removed.
 
-Proved of the function that rules on an item, for any saved data, going by the board, the rules and the names that are kept for the meeting's day:
+### Proved of a ruling
+This is for any saved data, going by the board, the rules and the names that are kept for the meeting's day:
 - The item is cleared exactly when enough members who attend have declared no tie to every organization that it involves, under that day's name and in time. It has too few exactly when fewer than enough attend without a tie, counting late ones.
-- A member who attends must leave exactly when they had a tie by the end of the day, and just those ties are given as their reasons. Any others that they have now are named as late. Turning that into the minutes' sentences is only tested.
+- The number given as needed is the one that the verdict used: the quorum, or the item's own number if that's higher.
+- A member who attends must leave exactly when they had a tie by the end of the day, and just those ties are given as their reasons. Any others that they have now are named as late.
+- Someone who's still to be asked is asked about just those of the item's organizations for which they have no "no tie" that counts.
 - Nobody who has a tie, late or not, or has never answered is counted, and nobody is counted twice.
-- A meeting's day ends at exactly 12:00 UTC on the next. A "no tie" lapses exactly when a year begins, unless it was given in the month before, so no meeting relies on one that is thirteen months old or more.
+- A meeting's day begins at exactly 10:00 UTC on the day before, and ends at 12:00 UTC on the next. A "no tie" lapses exactly when a year begins, unless it was given in the month before, so no meeting relies on one that is thirteen months old or more.
 
-It's proved that until its day is over, a meeting goes by the present board, quorum, first month and names, so someone who has left isn't counted. **That assumes that no change was saved while the server's clock read later than the end of that day,** which holds if the clock is never set back. If it does run that far ahead, then once it's put right, the meeting misses that change, and any later one to the same person, organization or rules.
+### What's assumed of the clock
+It's proved that until its day is over, a meeting goes by the present board, quorum, first month and names, so someone who has left isn't counted. **That assumes that no change was saved while the server's clock had already reached the end of that day,** which holds if the clock is never set back. If a clock does run that far ahead, then once it's put right, the meeting misses that change, and any later one to the same person, organization or rules. "In time", "late" and "over" go by that clock too.
 
-It's also proved that only a tie's member or a secretary is given leave to read what the tie is, and the compiler checks that there's no other way to open one. That no reply leaks it is tested.
+### Proved of single functions
+A route that's added later wouldn't be covered by these.
+- When an answer is accepted, what's saved is the tie or the "no tie" that the member sent, under the name that they were shown, and no other answer changes. Apologies are saved as they were sent.
+- A member's form has a question for each organization that isn't archived. One counts as answered exactly when their last answer is about its present name, and was given since this year's form opened. The list that a reminder is written from has just the others.
+- A meeting's agenda has each of its own items in order, ruled on for its own day and apologies. Once it's recorded, it has just what the record holds.
+- The sentences that are chosen for the minutes never backdate a tie: each tie that someone "had declared" is among their saved answers from before the day ended. None of a ruling's ties is left out, and the figures are the ruling's. Putting each sentence into words, and their order, are only tested.
+- Only a tie's member or a secretary is given leave to read what the tie is, and the compiler checks that there's no other way to open one. That no reply leaks it is only tested.
 
-Everything else is only tested. That includes saving the answer that a member chose, passing the right item to be ruled on and its ruling into the record, out-of-date screens, races and crashes, the register, reminders, and all that the page shows.
+### Only tested
+Everything else is. That includes signing in, that a valid change is accepted, out-of-date screens, races and crashes, the list of meetings, the register, sending reminders, and all that the page shows and sends. Rulings and their wording are also compared with a plain model, on drawn histories with repeated, late and out-of-order answers.
 
 Secretaries are trusted to say who is on the board. One can't sign in as a member who has accepted, but could invite an address of their own under any name. Any secretary can demote or remove another.
 
