@@ -39,7 +39,10 @@ export mutation declare_tie(
 ) {
   claim if succeeds {
     db.answers.differs_only_at(old db.answers, (tx.user_id, seen.value.organization_id))
-      and last_said(db, tx.user_id, seen.value, Tie { kind: tie.kind, details: tie.details })
+      and last_said(db, tx.user_id, tx.now, seen.value, Tie {
+        kind: tie.kind,
+        details: tie.details,
+      })
   }
 
   id = seen.value.organization_id
@@ -60,7 +63,7 @@ export mutation declare_no_tie(
   seen: Seen<List<Question>>,
 ) {
   claim if succeeds {
-    every question in seen.value { last_said(db, tx.user_id, question, none) }
+    every question in seen.value { last_said(db, tx.user_id, tx.now, question, none) }
   }
 
   // Silence is never taken for "no tie".
@@ -79,7 +82,7 @@ export mutation declare_no_tie(
     }
 
     invariant every question in seen.value {
-      _rest.has(question.organization_id) or last_said(db, tx.user_id, question, none)
+      _rest.has(question.organization_id) or last_said(db, tx.user_id, tx.now, question, none)
     }
 
     save_answer(edit db, edit tx, id, none)
@@ -128,8 +131,9 @@ fn save_answer(edit db: State, edit tx: Tx, organization_id: Str, tie: Tie?) {
 }
 
 // Whether this is the member's latest answer to a question, under the name that it showed.
-spec fn last_said(db: State, member_id: Str, question: Question, tie: Tie?) -> Bool {
+spec fn last_said(db: State, member_id: Str, at: Moment, question: Question, tie: Tie?) -> Bool {
   db.answers.row((member_id, question.organization_id))?.last() is some(answer)
+    and answer.given_at == at
     and answer.organization_name == question.profile.name
     and answer.tie == tie.map(it => Private(member_id, it))
 }
