@@ -1,8 +1,9 @@
 import test_tabs { css, role }
 import server/scenarios
 import ./account { secretary }
-import ./agenda { put_on_agenda, Sample, sample_meeting, scheduled, verdicts }
-import ./main { play }
+import ./agenda { agenda_of, names, put_on_agenda, Sample, sample_meeting, scheduled, verdicts }
+import ./declarations { has_tie }
+import ./main { play, skip_to }
 import ./people { account_of }
 
 test "apologies take a member out of the count, at that meeting only" with scenarios, test_tabs {
@@ -27,5 +28,35 @@ test "a member can't give someone else's apologies" with scenarios, test_tabs {
     expect bo.open_tab("/meetings/{id}").is_disabled(role(:checkbox, "Ann"))
     expect bo.send(Server.attendance.set_coming(account_of("Ann").id, id, false)) fails e
       and e.message == "Only a secretary can give someone else's apologies."
+  })
+}
+
+const too_late = "This meeting is over, so only a secretary can correct who attended."
+
+test "a member who was away can't clear an item by ticking themselves afterwards"
+    with scenarios, test_tabs {
+  play(() => {
+    (Sample { id, cy, .. }, own_id) = (sample_meeting(), account_of("Cy").id)
+    skip_to("2027-03-02T11:59:00Z")
+    cy.send(Server.attendance.set_coming(own_id, id, false))
+    skip_to("2027-03-02T12:00:01Z")
+    expect cy.send(Server.attendance.set_coming(own_id, id, true)) fails e and e.message == too_late
+    expect verdicts(id)[0] is :too_few
+
+    tab = cy.open_tab("/meetings/{id}")
+    expect tab.is_disabled(role(:checkbox, "Cy")) and tab.is_visible("3 of 4 attended")
+    expect not tab.is_visible("Untick yourself to send apologies.")
+  })
+}
+
+test "a member can't keep their late tie out of the minutes by unticking themselves"
+    with scenarios {
+  play(() => {
+    Sample { id, ann, .. } = sample_meeting()
+    skip_to("2027-03-04T09:00:00Z")
+    has_tie(ann, "Bank")
+    expect ann.send(Server.attendance.set_coming(account_of("Ann").id, id, false)) fails e
+      and e.message == too_late
+    expect names(agenda_of(id).items[0], :tied_late) == ["Ann"]
   })
 }
