@@ -214,6 +214,17 @@ pub State is saved_state.Stored {
       tx.keeps_rule("only a secretary gives someone else's apologies", are_own_apologies)
     proved require kept_apologies
 
+    are_apologies_in_time = apologies.all_changes(before.apologies, (key, _, _) => {
+      before.meetings.get(key.0) is some(meeting)
+        and not timing.is_over(meeting.occasion.day, tx.now)
+    })
+
+    kept_attendance = tx.keeps_rule(
+      "only a secretary corrects who attended",
+      are_apologies_in_time or roles.is_secretary(tx.role),
+    )
+    proved require kept_attendance
+
     are_final = records.all_old_rows(before.records, _ => false)
     kept_records = tx.keeps_rule("a meeting's record never changes", are_final)
     proved require kept_records

@@ -101,9 +101,22 @@ test "every answer stays in its member's history" {
 }
 
 test "only a secretary gives someone else's apologies" {
-  expect is_allowed("ann", db => db.apologies.put(("agm", "ann"), now))
-  expect is_allowed("sam", roles.secretary_rank, db => db.apologies.put(("agm", "ann"), now))
-  expect not is_allowed("bo", db => db.apologies.put(("agm", "ann"), now))
+  expect is_allowed("ann", db => db.apologies.put(("today", "ann"), now))
+  expect is_allowed("sam", roles.secretary_rank, db => db.apologies.put(("today", "ann"), now))
+  expect not is_allowed("bo", db => db.apologies.put(("today", "ann"), now))
+}
+
+test "only a secretary corrects who attended" {
+  ends = Moment.epoch() + 36h
+  (rank, at) = (each(roles.member_rank, roles.secretary_rank), each(ends - 1ms, ends))
+  may = rank == roles.secretary_rank or at < ends
+  var db = sample_state()
+  giving = saved_state.fake_tx("ann", at, rank)
+  expect keeps_rules(db, giving, after => after.apologies.put(("today", "ann"), at)) == may
+
+  db.apologies.put(("today", "ann"), now)
+  taking_back = saved_state.fake_tx("ann", at, rank)
+  expect keeps_rules(db, taking_back, after => after.apologies.remove(("today", "ann"))) == may
 }
 
 test "a meeting's record never changes" {
