@@ -6,7 +6,7 @@
 ## Rules that always hold
 
 ### Who may see and do what
-- A **board member** makes and changes their own declaration, reads every agenda with who must leave, and says whether they'll be at a meeting.
+- A **board member** makes and changes their own declaration, reads every agenda with who must leave, and says whether they'll be at a meeting, until its day is over.
 - A **secretary** keeps the organizations, the meetings, the board's list and its rules, and reads every declaration. A secretary declares, and is counted, only if they also sit on the board.
 - **Anyone else** sees nothing. People get in only by a secretary's invitation, and someone who has left can't sign in.
 

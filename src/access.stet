@@ -85,4 +85,10 @@ pub fn check_may_excuse(tx: Tx, member_id: Str) {
   }
 }
 
+pub fn check_may_correct_attendance(tx: Tx) {
+  if not roles.is_secretary(tx.role) {
+    fail calls.forbidden("This meeting is over, so only a secretary can correct who attended.")
+  }
+}
+
 const no_such_meeting = "There's no such meeting. It may have been deleted."

@@ -41,11 +41,13 @@ export mutation set_coming(
 
   access.check_may_excuse(tx, member_id)
   day = access.meeting_to_change(db, meeting_id).occasion.day
+  is_over = timing.is_over(day, tx.now)
   if not db.has_seat_on(member_id, day) {
-    if timing.is_over(day, tx.now) { fail calls.invalid("They weren't on the board that day.") }
+    if is_over { fail calls.invalid("They weren't on the board that day.") }
     fail calls.invalid("They aren't on the board.")
   }
 
+  if is_over { access.check_may_correct_attendance(tx) }
   if is_coming {
     db.apologies.remove((meeting_id, member_id))
   } else {

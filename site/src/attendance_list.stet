@@ -1,20 +1,25 @@
-// Who will be at a meeting. A member can change their own box, and a secretary anyone's.
+// Who will be at a meeting. A member can change their own box until it's over, and a secretary
+// anyone's until it's recorded.
 import ../../src/account { Me }
 import ../../src/agenda { Agenda }
 import ../../src/attendance { Attendee }
 
 pub view AttendanceList(meeting: Agenda, me: Me) {
   live coming = meeting.attendees.count(attendee => attendee.is_coming)
-  live is_open = meeting.recorded is none
-  live has_a_say = me.is_secretary or meeting.attendees.any(attendee => attendee.member_id == me.id)
+  live is_past = meeting.timing is :over
+  live has_a_say = if me.is_secretary {
+    meeting.recorded is none
+  } else {
+    not @is_past and meeting.attendees.any(attendee => attendee.member_id == me.id)
+  }
 
   <fieldset class="attendance">
     <legend>
       <strong>
-        "{@coming} of {meeting.attendees.size} {if @is_open { "attending" } else { "attended" }}"
+        "{@coming} of {meeting.attendees.size} {if @is_past { "attended" } else { "attending" }}"
       </strong>
       " "
-      <small class="muted no-print" hidden={not (@is_open and @has_a_say)}>
+      <small class="muted no-print" hidden={not @has_a_say}>
         if me.is_secretary {
           "Untick anyone who sends apologies."
         } else {
@@ -26,7 +31,7 @@ pub view AttendanceList(meeting: Agenda, me: Me) {
       <AttendeeBox
         meeting_id={meeting.id}
         attendee={attendee}
-        may_change={@is_open and (me.is_secretary or attendee.member_id == me.id)}
+        may_change={@has_a_say and (me.is_secretary or attendee.member_id == me.id)}
       />
     }
   </fieldset>
