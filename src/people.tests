@@ -107,3 +107,54 @@ test "someone who has left isn't counted, even after their name is corrected"
     expect tab.has_text(css(".alert"), "The board is smaller than its quorum")
   })
 }
+
+// ## Someone who has yet to accept
+
+// Invites Ed, and returns the code that he's mailed.
+fn invite_ed(position: Position) -> Text {
+  since = checkpoint()
+  secretary().send(Server.people.invite("ed@example.com", Appointment { name: "Ed", position }))
+  mailed_code("Ed", since)
+}
+
+test "a new link replaces the old one" with scenarios, test_tabs {
+  play(() => {
+    first = invite_ed(each(:member, :secretary))
+    (tab, since) = (secretary().open_tab("/board"), checkpoint())
+    tab.click("Actions for Ed")
+    tab.click("Send a new link")
+    second = mailed_code("Ed", since)
+    expect anonymous().send(Server.reset.set_password(first, "a-password")) fails e
+      and e.code == "bad-link"
+    anonymous().send(Server.reset.set_password(second, "a-password"))
+  })
+}
+
+test "a new link from an out-of-date screen doesn't undo a demotion or a withdrawal"
+    with scenarios, test_tabs {
+  play(() => {
+    (_, office) = (invite_ed(:secretary_and_member), secretary())
+    tab = secretary().open_tab("/board")
+    tab.click("Actions for Ed")
+    if each(true, false) {
+      reappoint("Ed", Appointment { name: "Ed", position: :member })
+    } else {
+      office.send(Server.people.withdraw(account_of("Ed").id))
+    }
+
+    corrected = office.send(Server.people.list())
+    tab.click("Send a new link")
+    expect office.send(Server.people.list()) == corrected
+  })
+}
+
+test "inviting someone else at their address doesn't take them off the board" with scenarios {
+  play(() => {
+    (code, flo) = (invite_ed(:member), Appointment { name: "Flo", position: :secretary })
+    expect secretary().send(Server.people.invite("ED@example.com", flo)) fails e
+      and e.message == "Ed has already been invited at that address."
+    anonymous().send(Server.reset.set_password(code, "a-password"))
+    me = signed_in("Ed").send(Server.account.me())
+    expect me.name == "Ed" and me.is_on_board and not me.is_secretary
+  })
+}
