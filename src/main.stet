@@ -10,6 +10,7 @@ import server/compression
 import server/config
 import server/earlier_pages
 import server/http
+import server/members
 import server/private_rows
 import server/saved_state
 import ./access
@@ -19,6 +20,9 @@ import ./state { database }
 
 // The only way to see what a tie is lies through access.declaration_of.
 claim never uses private_rows.read_as except [access.declaration_of]
+
+// A route gives someone a role only by inviting them, or by an edit that starts from what's saved.
+claim never uses members.set_role except [people.Invitation.save, people.update]
 
 fn main() {
   system.private_file_modes()  // so that this machine's other users can't read what it saves

@@ -91,6 +91,11 @@ data Invitation { email: Text, appointment: Appointment }
 
 Invitation is backend.Change {
   fn save(self, staff: Staff, edit db: State, edit tx: Tx) {
+    // An invitation doesn't say what its sender saw, so it mustn't alter anyone who's on the list.
+    claim every id: Text {
+      if succeeds and old db.people.has(id) { db.people.row(id) == old db.people.row(id) }
+    }
+
     Appointment { name, position } = @appointment
     login = password_reset.invite(edit tx, @email, members.as_staff(staff), database)
     members.set_role(edit tx, login.id, rank_of(position), members.as_staff(staff), database)
