@@ -32,7 +32,7 @@
 - The year begins in the month that the secretary chooses, which starts as January. Each year's form opens a month early, so that the year's first meeting can be cleared in time.
 - An item can be cleared while someone is still to be asked, if enough others have declared no tie. Whoever hasn't answered isn't counted, and stays listed as still to be asked.
 - An item that involves no organization is cleared as long as enough members will be there.
-- Someone who has been invited to the board is on it, and still to be asked, even before they first sign in.
+- Someone who has been invited to the board is on it, and still to be asked, even before they first sign in. Their address can't be invited a second time, but they can be sent a new link, which changes nothing else.
 - Changing an organization's description doesn't ask anyone again. Changing its name back restores the answers that were given about that name and haven't been replaced.
 - Two organizations can't have the same name, whatever the capitals or spacing. Any run of spaces counts as one, even no-break spaces, but "OakBank" isn't "Oak Bank". Two that an earlier version let through stay as they are until one is renamed.
 - An organization is archived, and never deleted. That takes it off the form, so it's refused while a meeting that isn't recorded yet involves it.

@@ -47,6 +47,7 @@ A route that's added later wouldn't be covered by these.
 - A member's form has a question for each organization that isn't archived. One counts as answered exactly when their last answer is about its present name, and was given since this year's form opened. The list that a reminder is written from has just the others. That those are fetched for the right member is only tested.
 - A meeting's agenda has each of its own items in order, ruled on for its own day and apologies. Once it's recorded, it has just what the record holds.
 - The sentences that are chosen for the minutes never backdate a tie: each tie that someone "had declared" is among their saved answers from before the day ended. None of a ruling's ties is left out, and the figures are the ruling's. Putting each sentence into words, and their order, are only tested.
+- An invitation never changes the name or seat of someone who is already on the list, and nor does a new link. That they leave a secretary's role alone is only tested.
 - Only a tie's member or a secretary is given leave to read what the tie is, and the compiler checks that there's no other way to open one. That no reply leaks it is only tested.
 
 ### Only tested

@@ -79,9 +79,8 @@ export query list(_: Staff) -> List<Account> {
   accounts
 }
 
-// Adds someone, and mails them a link. Until they've used it, inviting them again sends a new one.
-// Checking the mail settings needs a port, which a transaction can't use. So this returns `After`,
-// and Invitation's `save` is the transaction.
+// Adds someone, and mails them a link. Checking the mail settings needs a port, which a transaction
+// can't use. So this returns `After`, and Invitation's `save` is the transaction.
 export mutation invite(_: Staff, email: Text, appointment: Appointment) -> After<Invitation, ()> {
   account_mail.check_can_send()
   After(Invitation { email, appointment })
@@ -98,8 +97,30 @@ Invitation is backend.Change {
 
     Appointment { name, position } = @appointment
     login = password_reset.invite(edit tx, @email, members.as_staff(staff), database)
+    if db.people.get(login.id) is some(earlier) {
+      fail calls.invalid("{earlier.name} has already been invited at that address.", field: "email")
+    }
+
     members.set_role(edit tx, login.id, rank_of(position), members.as_staff(staff), database)
     db.set_person(login.id, Person { name, has_seat: position.has_seat }, tx.now)
+  }
+}
+
+// Mails a new link to someone who hasn't accepted, which ends their old one.
+export mutation send_new_link(_: Staff, id: Text) -> After<NewLink, ()> {
+  account_mail.check_can_send()
+  After(NewLink { id })
+}
+
+data NewLink { id: Text }
+
+NewLink is backend.Change {
+  fn save(self, staff: Staff, edit db: State, edit tx: Tx) {
+    claim identical(db, old db)
+
+    account = find_account(db, tx, @id)
+    if not account.is_invited { fail calls.invalid("They've already accepted.") }
+    _ = password_reset.invite(edit tx, account.email, members.as_staff(staff), database)
   }
 }
 

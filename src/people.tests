@@ -127,6 +127,8 @@ test "a new link replaces the old one" with scenarios, test_tabs {
     expect anonymous().send(Server.reset.set_password(first, "a-password")) fails e
       and e.code == "bad-link"
     anonymous().send(Server.reset.set_password(second, "a-password"))
+    expect secretary().send(Server.people.send_new_link(account_of("Ed").id)) fails e
+      and e.message == "They've already accepted."
   })
 }
 

@@ -119,7 +119,7 @@ view AccountActions(account: Account, is_own: Bool) {
   action invite_again() {
     skip if running
 
-    await Server.people.invite(account.email, account.appointment)
+    await Server.people.send_new_link(account.id)
     toasts.show("A new link is on its way to {account.email}.", kind: :success)
   }
 
