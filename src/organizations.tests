@@ -46,6 +46,21 @@ test "a name that's pasted with another kind of space is still the same name" wi
   })
 }
 
+test "so is one with a hidden character, or with a phone's apostrophe or dash" with scenarios {
+  play(() => {
+    _ = listed("St Mary's Co-op")
+    for name in [
+      "St Mary's\u{200b} Co-op",
+      "St Ma\u{ad}ry's Co-op",
+      "St Mary's Co-op\u{200e}",
+      "St Mary’s Co-op",
+      "St Mary's Co–op",
+    ] {
+      expect listed(name) fails e and e.message == "St Mary's Co-op is already on the list."
+    }
+  })
+}
+
 test "an organization is renamed with a warning, archived and restored" with scenarios, test_tabs {
   play(() => {
     _ = (listed("Bank"), listed("Printer"))
