@@ -34,7 +34,7 @@
 - An item that involves no organization is cleared as long as enough members will be there.
 - Someone who has been invited to the board is on it, and still to be asked, even before they first sign in. Their address can't be invited a second time, but they can be sent a new link, which changes nothing else.
 - Changing an organization's description doesn't ask anyone again. Changing its name back restores the answers that were given about that name and haven't been replaced.
-- Two organizations can't have the same name, whatever the capitals or spacing. Any run of spaces counts as one, even no-break spaces, but "OakBank" isn't "Oak Bank". Two that an earlier version let through stay as they are until one is renamed.
+- Two organizations can't have the same name, whatever the capitals, spacing, hidden characters, or style of dash or quotation mark. Turkish capitals of i are the exception. Any run of spaces counts as one, even no-break spaces, but "OakBank" isn't "Oak Bank". Two that an earlier version let through stay as they are until one is renamed.
 - An organization is archived, and never deleted. That takes it off the form, so it's refused while a meeting that isn't recorded yet involves it.
 - A meeting can't be recorded before its day. Until it's recorded, it shows a correction to a person's name, and a tie that's declared late.
 - A tie is late if the member's last answer about that organization by the end of the meeting's day wasn't a tie, or there was none. The screen and the wording say that it was declared after the meeting, and the wording has those sentences after all the ones about who had to leave. A late tie isn't mentioned if its member sent apologies, or ends it before the meeting is recorded.

@@ -34,8 +34,24 @@ pub data Profile { name: Name, dealing: Dealing = :supplier, note: Note = "" }
 
 pub data Organization { profile: Profile, is_archived: Bool = false }
 
-// Two names are the same if they differ only in capitals or spacing.
-pub fn name_key(name: Str) -> Text { unicode.words(unicode.name_key(name)).join(" ") }
+// Two names are the same if they differ only in capitals, spacing, hidden characters, or the style
+// of a dash or a quotation mark.
+pub fn name_key(name: Str) -> Text {
+  var plain = ""
+  for c in name.chars {
+    if not unicode.is_default_ignorable(c) { plain.push_char(plain_mark(c)) }
+  }
+
+  unicode.words(unicode.name_key(plain)).join(" ")
+}
+
+fn plain_mark(c: Char) -> Char {
+  match c {
+    '‘' | '’' | 'ʼ' => '\''
+    '“' | '”' => '"'
+    else => if unicode.category(c) is :dash_punctuation { '-' } else { c }
+  }
+}
 
 pub data Tie { kind: TieKind, details: Note }
 
