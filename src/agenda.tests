@@ -6,7 +6,7 @@ import ./declarations { has_no_tie, has_tie }
 import ./main { play, skip_to }
 import ./meetings
 import ./organizations { archive, listed, listing_of, rename }
-import ./people { invited, leaving }
+import ./people { Appointment, invited, leaving, reappoint }
 
 with scenarios
 
@@ -115,6 +115,28 @@ test "a change that's saved by a fast clock reaches any meeting whose day it had
     set_bylaws(Bylaws { quorum: 4, first_month: 1 })
     loan = copy agenda_of(id).items[0]
     expect names(loan, :may_stay) == ["Ann", "Bo"] and loan.ruling.needed == 4
+  })
+}
+
+test "once a fast clock is put right, a change isn't held up behind one that it dated" {
+  play(() => {
+    id = sample_meeting().id
+    reschedule(id, "2027-03-10")
+    skip_to("2028-03-01T09:00:00Z")
+    reappoint("Cy", Appointment { name: "Cyril", position: :member })
+    set_bylaws(Bylaws { quorum: 2, first_month: 1 })
+    rename("Cafe", "Caterer")
+
+    skip_to("2027-03-02T09:00:00Z")
+    secretary().send(leaving("Cyril"))
+    set_bylaws(Bylaws { quorum: 4, first_month: 1 })
+    rename("Caterer", "Casino")
+    for clock in ["2027-03-03T09:00:00Z", "2027-03-12T09:00:00Z"] {
+      skip_to(clock)
+      items = agenda_of(id).items
+      expect names(items[0], :may_stay) == ["Ann", "Bo"]
+      expect items[0].ruling.needed == 4 and items[1].organizations == ["Casino"]
+    }
   })
 }
 
