@@ -270,6 +270,11 @@ pub State is saved_state.Stored {
         if timing.is_over(day, tx.now) { agree_about(day, before, after) }
       }
 
+      // Every other day gets the change, however the earlier ones were dated.
+      proved require every day: time.Date {
+        if not timing.is_over(day, tx.now) { gets_change(day, before, after) }
+      }
+
       // No change is dated ahead of the clock. A new server has none that's dated after any moment,
       // so that stays true of each moment until the clock has passed it.
       proved require every moment: Moment {
@@ -287,6 +292,27 @@ spec fn agree_about(day: time.Date, before: State, after: State) -> Bool {
     before.has_seat_on(id, day) == after.has_seat_on(id, day)
       and before.organization_name_on(id, day) == after.organization_name_on(id, day)
   }
+}
+
+// Whether a meeting on this day goes by the present state of whatever was just saved.
+spec fn gets_change(day: time.Date, before: State, after: State) -> Bool {
+  are_rules_saved = before.bylaws() != after.bylaws() or before.former_bylaws != after.former_bylaws
+  gets_rules = if are_rules_saved { after.bylaws_on(day) == after.bylaws() }
+  gets_board = every id: Text {
+    if before.is_on_board(id) != after.is_on_board(id)
+        or before.former_people.row(id) != after.former_people.row(id) {
+      after.has_seat_on(id, day) == after.is_on_board(id)
+    }
+  }
+
+  gets_names = every id: Text {
+    if before.organizations.row(id) != after.organizations.row(id)
+        or before.former_organizations.row(id) != after.former_organizations.row(id) {
+      after.organization_name_on(id, day) == after.organizations.row(id)?.profile.name
+    }
+  }
+
+  gets_rules and gets_board and gets_names
 }
 
 pub fn State.bylaws(self) -> Bylaws { Bylaws { quorum: @quorum, first_month: @first_month } }
