@@ -27,6 +27,7 @@ These are about changes, so they don't vouch for rows that an earlier version sa
 These aren't checked at run time:
 - A new record holds its meeting's attendance, and the ruling on each of its items, as they stood.
 - Once a day is over, the board, the quorum, the year's first month and the organizations' names that are kept for it never change.
+- A change to any of those reaches every day that isn't over, however earlier changes were dated.
 - No change to any of those is dated ahead of the server's clock.
 
 ### Proved of a ruling
@@ -39,7 +40,7 @@ This is for any saved data, going by the board, the rules and the names that are
 - A meeting's day begins at exactly 10:00 UTC on the day before, and ends at 12:00 UTC on the next. A "no tie" lapses exactly when a year begins, unless it was given in the month before, so no meeting relies on one that is thirteen months old or more.
 
 ### What's assumed of the clock
-It's proved that until its day is over, a meeting goes by the present board, quorum, first month and names, so someone who has left isn't counted. **That assumes that no change was saved while the server's clock had already reached the end of that day,** which holds if the clock is never set back. If a clock does run that far ahead, then once it's put right, the meeting misses that change, and any later one to the same person, organization or rules. "In time", "late" and "over" go by that clock too.
+It's proved that until its day is over, a meeting goes by the present board, quorum, first month and names, so someone who has left isn't counted. **That assumes that no change was saved while the server's clock had already reached the end of that day,** which holds if the clock is never set back. If a clock does run that far ahead, then once it's put right, the meeting misses that change until a secretary saves the same person, organization or rules again. If a clock runs behind, what's saved also reaches the unrecorded meetings that it takes to be still to come. "In time", "late" and "over" go by that clock too.
 
 ### Proved of single functions
 A route that's added later wouldn't be covered by these.

@@ -377,9 +377,11 @@ pub fn State.remove_meeting(edit self, id: Str) {
 // ## What a meeting on a given day goes by
 // The verdicts and their claims both call these, so each has a claim of its own.
 
-// How something stood when a day ended, which is what the first change after that replaced.
+// How something stood when a day ended, which is how the last change before then left it. The times
+// are out of order if the clock has been set back, so this doesn't stop at the first that's later.
 fn as_of<T: Copy>(day: time.Date, history: [Former<T>], present: T) -> T {
-  former = history.first_where(it => timing.is_over(day, it.until)) else return present
+  last_in_time = history.find_last_where(it => not timing.is_over(day, it.until)) else -1
+  former = history.get(last_in_time + 1) else return present
   former.value
 }
 
