@@ -2,9 +2,10 @@
 import test_tabs { css }
 import server/scenarios { becomes_true, wait }
 import ./account { secretary, signed_in }
+import ./agenda { agenda_of, names, put_on_agenda, scheduled }
 import ./bylaws { Bylaws, set_bylaws }
 import ./declarations { has_no_tie, has_tie, question_about }
-import ./main { play }
+import ./main { play, skip_to }
 import ./organizations { listed }
 import ./people { invited }
 
@@ -70,6 +71,28 @@ test "renewing the rest in a new year leaves last year's tie to be confirmed by 
     tab.click("I have a tie to Bank")
     tab.click("Declare this tie")
     expect tab.is_visible("Declared Apr 1, 2027 · Relative: My son")
+  })
+}
+
+test "what was answered by a fast clock is asked again, since no meeting can go by it yet" {
+  play(() => {
+    _ = (invited("Ann"), listed("Bank"), listed("Cafe"))
+    id = scheduled("AGM", "2027-03-10")
+    put_on_agenda(id, "Loan", ["Bank"])
+    put_on_agenda(id, "Lunch", ["Cafe"])
+    skip_to("2027-03-20T09:00:00Z")
+    has_tie(signed_in("Ann"), "Bank")
+    has_no_tie(signed_in("Ann"), ["Cafe"])
+
+    skip_to("2027-03-02T09:00:00Z")
+    tab = signed_in("Ann").open_tab("/declaration")
+    expect tab.is_visible("0 of 2 answered")
+    expect tab.is_visible("To confirm, since it's dated Mar 20, 2027 · No tie")
+    tab.click("I have a tie to Bank")
+    tab.click("Declare this tie")
+    tab.click("No tie to Cafe")
+    items = agenda_of(id).items
+    expect names(items[0], :must_leave) == ["Ann"] and names(items[1], :may_stay) == ["Ann"]
   })
 }
 
