@@ -4,6 +4,7 @@ import ../share/rulings { Ruling, Seat, Standing, Verdict }
 import ../share/timing
 import ../share/wording
 import ../share/years
+import ./questions
 import ./state { Answer, State, Topic }
 
 // An item, with the meeting that it comes before.
@@ -242,6 +243,24 @@ pub proof fn a_meeting_to_come_goes_by_the_present(db: State, case: Case, now: M
           and db.organizations.row(id)?.profile.name == answer.organization_name
           and years.covers(time.date(answer.given_at), case.day, db.first_month)
       }
+    }
+  }
+
+  state.a_day_to_come_goes_by_the_present(db, case.day, now)
+}
+
+// Nor may it wait for an answer, or call one late, that the member's form says they've given.
+pub proof fn a_meeting_to_come_agrees_with_the_form(db: State, case: Case, now: Moment) {
+  require db.has_no_change_after(now)
+  require not timing.is_over(case.day, now)
+  require years.covers(time.date(now), case.day, db.first_month)  // Its year's form has opened.
+
+  claim every seat in rule_on(db, case).seats {
+    if every id in case.topic.organization_ids {
+      db.organizations.row(id) is some(listed)
+        and questions.has_answered(db, seat.member_id, id, listed.profile.name, now)
+    } {
+      seat.standing is :may_stay | :must_leave | :absent
     }
   }
 

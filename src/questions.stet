@@ -87,7 +87,7 @@ fn status_of(db: State, latest: Answer?, name: Str, now: Moment) -> Status {
 }
 
 // Their last answer is about this name, and was given since the present form opened.
-spec fn has_answered(db: State, member_id: Str, id: Str, name: Str, now: Moment) -> Bool {
+pub spec fn has_answered(db: State, member_id: Str, id: Str, name: Str, now: Moment) -> Bool {
   (db.answers.row((member_id, id)) else []).last() is some(answer)
     and answer.organization_name == name
     and years.form_year(time.date(answer.given_at), db.first_month)
