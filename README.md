@@ -40,12 +40,12 @@ This is for any saved data, going by the board, the rules and the names that are
 - A meeting's day begins at exactly 10:00 UTC on the day before, and ends at 12:00 UTC on the next. A "no tie" lapses exactly when a year begins, unless it was given in the month before, so no meeting relies on one that is thirteen months old or more.
 
 ### What's assumed of the clock
-It's proved that until its day is over, a meeting goes by the present board, quorum, first month and names, so someone who has left isn't counted. **That assumes that no change was saved while the server's clock had already reached the end of that day,** which holds if the clock is never set back. If a clock does run that far ahead, then once it's put right, the meeting misses that change until a secretary saves the same person, organization or rules again. If a clock runs behind, what's saved also reaches the unrecorded meetings that it takes to be still to come. "In time", "late" and "over" go by that clock too.
+It's proved that until its day is over, a meeting goes by the present board, quorum, first month and names, so someone who has left isn't counted. Once its year's form has opened, it never waits on a member whose form calls each of an item's organizations answered. **That assumes that no change to the board, its rules or an organization was saved while the server's clock had already reached the end of that day,** which holds if the clock is never set back. If a clock does run that far ahead, then once it's put right, the meeting misses that change until a secretary saves the same person, organization or rules again. If a clock runs behind, what's saved also reaches the unrecorded meetings that it takes to be still to come. "In time", "late" and "over" go by that clock too.
 
 ### Proved of single functions
 A route that's added later wouldn't be covered by these.
 - When an answer is accepted, what's saved is the tie or the "no tie" that the member sent, under the name that they were shown, and no other answer changes. Apologies are saved as they were sent.
-- A member's form has a question for each organization that isn't archived. One counts as answered exactly when their last answer is about its present name, and was given since this year's form opened. The list that a reminder is written from has just the others. That those are fetched for the right member is only tested.
+- A member's form has a question for each organization that isn't archived. One counts as answered exactly when their last answer is about its present name, was given since this year's form opened, and isn't dated after a day that has yet to end. The list that a reminder is written from has just the others. That those are fetched for the right member is only tested.
 - A meeting's agenda has each of its own items in order, ruled on for its own day and apologies. Once it's recorded, it has just what the record holds.
 - The sentences that are chosen for the minutes never backdate a tie: each tie that someone "had declared" is among their saved answers from before the day ended. None of a ruling's ties is left out, and the figures are the ruling's. Putting each sentence into words, and their order, are only tested.
 - An invitation never changes the name or seat of someone who is already on the list, and nor does a new link. That they leave a secretary's role alone is only tested.

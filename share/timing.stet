@@ -20,6 +20,13 @@ pub fn is_over(day: Date, now: Moment) -> Bool {
   time.date(now - 12h) > day
 }
 
+// Whether a saved time falls after a day that isn't over yet, so the clock must have been set back.
+pub fn is_dated_ahead(saved_at: Moment, now: Moment) -> Bool {
+  claim if result { saved_at > now }
+
+  is_over(time.date(now - 12h), saved_at)
+}
+
 // Dates stop at the years 0 and 9999, and a Moment doesn't.
 spec fn is_in_calendar(now: Moment) -> Bool { time.min_millis <= now.ms() <= time.max_millis }
 

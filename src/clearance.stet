@@ -265,6 +265,11 @@ pub proof fn a_meeting_to_come_agrees_with_the_form(db: State, case: Case, now: 
   }
 
   state.a_day_to_come_goes_by_the_present(db, case.day, now)
+  prove every member_id: Text, id: Text {
+    if latest(db, member_id, id) is some(answer) and not timing.is_over(case.day, answer.given_at) {
+      on_the_day(db, case, member_id, id) == answer
+    }
+  }
 }
 
 // Nor may the minutes say that someone had declared a tie that they only declared afterwards.

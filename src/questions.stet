@@ -2,6 +2,7 @@
 import time
 import extra/text_order
 import ../share/terms { TieKind }
+import ../share/timing
 import ../share/years
 import ./access { DeclarationPass }
 import ./state { Answer, Note, Organization, Profile, State }
@@ -12,7 +13,7 @@ pub data ShownTie { kind: TieKind, details: Note = "" }
 pub data ShownAnswer { key id: Text, organization_name: Text, tie: ShownTie?, given_at: Moment }
 
 // All but the first are reasons for asking.
-pub type Status = answered | never_answered | renamed | from_earlier_year
+pub type Status = answered | never_answered | renamed | from_earlier_year | dated_ahead
 
 pub data Question {
   key organization_id: Text,
@@ -83,13 +84,15 @@ pub fn about(
 fn status_of(db: State, latest: Answer?, name: Str, now: Moment) -> Status {
   answer = latest else return :never_answered
   if answer.organization_name != name { return :renamed }
+  if timing.is_dated_ahead(answer.given_at, now) { return :dated_ahead }
   if form_year(db, answer.given_at) < form_year(db, now) { :from_earlier_year } else { :answered }
 }
 
-// Their last answer is about this name, and was given since the present form opened.
+// Their last answer is about this name, and was given between the present form's opening and today.
 pub spec fn has_answered(db: State, member_id: Str, id: Str, name: Str, now: Moment) -> Bool {
   (db.answers.row((member_id, id)) else []).last() is some(answer)
     and answer.organization_name == name
+    and not timing.is_dated_ahead(answer.given_at, now)
     and years.form_year(time.date(answer.given_at), db.first_month)
       >= years.form_year(time.date(now), db.first_month)
 }

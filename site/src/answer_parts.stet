@@ -12,6 +12,8 @@ fn status_text(question: Question) -> Text {
   match question.status {
     :renamed => "Answered when it was “{answer.organization_name}” · {describe(answer)}"
     :from_earlier_year => "To renew from {locale.moment_date(answer.given_at)} · {describe(answer)}"
+    :dated_ahead =>
+      "To confirm, since it's dated {locale.moment_date(answer.given_at)} · {describe(answer)}"
     else => "Declared {locale.moment_date(answer.given_at)} · {describe(answer)}"
   }
 }
