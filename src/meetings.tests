@@ -2,7 +2,7 @@
 import test_tabs { css, role }
 import server/scenarios { becomes_true, wait }
 import ./account { secretary }
-import ./agenda { put_on_agenda, Sample, sample_meeting, scheduled }
+import ./agenda { put_on_agenda, reschedule, Sample, sample_meeting, scheduled }
 import ./declarations { has_no_tie, has_tie }
 import ./main { play }
 import ./organizations { archive, listed }
@@ -98,6 +98,14 @@ test "the first screen has the next meetings first, with each verdict and a memb
     expect tab.texts(css(".meeting li > div"))
       == ["1. Loan You step out", "2. Lunch Needs your answer", "3. Milk Needs your answer"]
     expect not tab.is_visible("New meeting")
+  })
+}
+
+test "the first screen doesn't ask for an answer that can't be given until next year's form" {
+  play(() => {
+    Sample { id, ann, .. } = sample_meeting()
+    reschedule(id, "2028-01-04")
+    expect ann.open_tab("/").texts(css(".meeting li > div")) == ["1. Loan", "2. Lunch", "3. Milk"]
   })
 }
 
