@@ -2,10 +2,11 @@
 import test_tabs { css, role }
 import server/scenarios { becomes_true, wait }
 import ./account { secretary }
-import ./agenda { put_on_agenda, reschedule, Sample, sample_meeting, scheduled }
+import ./agenda { agenda_of, names, put_on_agenda, reschedule, Sample, sample_meeting, scheduled }
 import ./declarations { has_no_tie, has_tie }
-import ./main { play }
+import ./main { play, skip_to }
 import ./organizations { archive, listed }
+import ./people { invited }
 
 with scenarios, test_tabs
 
@@ -106,6 +107,20 @@ test "the first screen doesn't ask for an answer that can't be given until next 
     Sample { id, ann, .. } = sample_meeting()
     reschedule(id, "2028-01-04")
     expect ann.open_tab("/").texts(css(".meeting li > div")) == ["1. Loan", "2. Lunch", "3. Milk"]
+  })
+}
+
+test "both screens ask for an answer just when giving it gets the member counted" {
+  clock = each("2027-11-30T23:00:00Z", "2027-12-01T01:00:00Z")
+  day = each("2027-11-28", "2027-12-31", "2028-01-01", "2029-01-01")
+  play(() => {
+    skip_to(clock)
+    (ann, _, id) = (invited("Ann"), listed("Bank"), scheduled("AGM", day))
+    put_on_agenda(id, "Loan", ["Bank"])
+    is_asked = ann.open_tab("/").is_visible("Needs your answer")
+    expect ann.open_tab("/meetings/{id}").is_visible("finish your declaration") == is_asked
+    has_no_tie(ann, ["Bank"])
+    expect names(agenda_of(id).items[0], :may_stay).has("Ann") == is_asked
   })
 }
 
