@@ -10,7 +10,14 @@ pub type Occasion = state.Occasion
 
 // `own_standing` is none for someone who has no seat at the meeting.
 pub data ItemSummary { key id: Text, title: Text, verdict: Verdict, own_standing: Standing? }
-pub data Summary { key id: Text, occasion: Occasion, items: List<ItemSummary>, is_recorded: Bool }
+
+pub data Summary {
+  key id: Text,
+  occasion: Occasion,
+  items: List<ItemSummary>,
+  is_recorded: Bool,
+  takes_answers: Bool,  // whether a "no tie" that's given now would count
+}
 
 // Gives the earliest first.
 export query list(user: User, db: State, now: Now) -> List<Summary> {
@@ -20,6 +27,7 @@ export query list(user: User, db: State, now: Now) -> List<Summary> {
     occasion: meeting.occasion,
     items: meeting.items.map(item => summarize(item, user.id)),
     is_recorded: meeting.recorded is not none,
+    takes_answers: meeting.timing is not :over and meeting.unopened_year is none,
   })
 }
 

@@ -75,18 +75,22 @@ view MeetingCard(meeting: Summary) {
     </hgroup>
     <Icon name={icons.chevron_right}/>
     <ul class="list">
-      for i, item in meeting.items { <ItemLine number={i + 1} item={item}/> }
+      for i, item in meeting.items {
+        <ItemLine number={i + 1} item={item} takes_answers={meeting.takes_answers}/>
+      }
       if meeting.items.is_empty() { <li class="muted">"There's nothing on the agenda yet."</li> }
     </ul>
   </article>
 }
 
-view ItemLine(number: Int, item: ItemSummary) {
+view ItemLine(number: Int, item: ItemSummary, takes_answers: Bool) {
   <li>
     <div>
       "{number}. {item.title} "
       if item.own_standing == :must_leave { <span class="badge danger">"You step out"</span> }
-      if item.own_standing == :to_ask { <span class="badge warning">"Needs your answer"</span> }
+      if item.own_standing == :to_ask and takes_answers {
+        <span class="badge warning">"Needs your answer"</span>
+      }
     </div>
     <span class="status {tone_of(item.verdict)}">{item.verdict.label}</span>
   </li>
