@@ -1,5 +1,5 @@
 // The yearly form, as a member uses it.
-import test_tabs { css }
+import test_tabs { css, role }
 import server/scenarios { becomes_true, wait }
 import ./account { secretary, signed_in }
 import ./agenda { agenda_of, names, put_on_agenda, scheduled }
@@ -35,6 +35,22 @@ test "a member declares one tie, and then no tie to the rest" {
     ]
     expect tab.texts(css("[aria-pressed=true]")) == ["No tie", "I have a tie", "No tie"]
     expect tab.has_text(css(".alert"), "Your declaration is complete.")
+  })
+}
+
+test "a stray click beside a form doesn't throw away what's typed in it" {
+  play(() => {
+    _ = listed("Bank")
+    tab = invited("Ann").open_tab("/declaration")
+    tab.click("I have a tie to Bank")
+    tab.type("Details", "My son manages the branch")
+    tab.point_at(role(:dialog), -20.0, 20.0)
+    tab.pointer_down()
+    tab.pointer_up()
+    expect tab.is_visible(role(:dialog)) and tab.value("Details") == "My son manages the branch"
+
+    tab.press("escape")
+    expect not tab.is_visible("Details")
   })
 }
 
