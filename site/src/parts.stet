@@ -12,11 +12,12 @@ pub view Field(label: Str, hint: Str = "", ...input) {
   </div>
 }
 
+// A click outside a plain Dialog would close it, and lose what was typed.
 pub view FormDialog(title: Str, on.close, children: view()) {
-  <dialog.Dialog class="form-dialog" aria-label={title} on.close={on.close()}>
+  <dialog.AlertDialog role="dialog" class="form-dialog" aria-label={title} on.close={on.close()}>
     <h2>{title}</h2>
     children()
-  </dialog.Dialog>
+  </dialog.AlertDialog>
 }
 
 pub view FormButtons(label: Str, on.cancel) {
