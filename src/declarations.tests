@@ -94,3 +94,20 @@ test "everyone is asked again when the next year's form opens" {
     expect signed_in("Ann").send(Server.declarations.mine()).year == "2027–28"
   })
 }
+
+test "answers about one organization stop at ten a day, but a new tie is never turned away" {
+  play(() => {
+    (ann, bo, _, _) = (invited("Ann"), invited("Bo"), listed("Bank"), listed("Cafe"))
+    refusal = "You've answered about Bank too often today. Try again tomorrow."
+    for _ in 0..10 { has_no_tie(ann, ["Bank"]) }
+    expect has_no_tie(ann, ["Bank"]) fails e and e.message == refusal
+    has_no_tie(ann, ["Cafe"])
+    has_no_tie(bo, ["Bank"])
+
+    has_tie(ann, "Bank")
+    expect has_tie(ann, "Bank", "My son") fails e and e.message == refusal
+    expect has_no_tie(ann, ["Bank"]) fails e and e.message == refusal
+    wait(15h)  // A scene starts at 09:00.
+    has_no_tie(ann, ["Bank"])
+  })
+}
