@@ -60,6 +60,10 @@ pub data Tie { kind: TieKind, details: Note }
 // so that renaming an organization can't put words in their mouth.
 pub data Answer { id: Text, organization_name: Text, tie: Private<Tie>?, given_at: Moment }
 
+// Each answer saves its member's whole history about that organization again, so without a limit,
+// one member could fill the disk in minutes.
+pub const max_daily_answers = 10
+
 // `needs` is for a decision that takes more members than the quorum.
 pub data Topic { title: Title, organization_ids: List<Text> = [], needs: Headcount? = none }
 
@@ -222,6 +226,14 @@ pub State is saved_state.Stored {
       tx.keeps_rule("an answer has its true date and its organization's name", are_stamped)
     proved require kept_stamps
 
+    are_few = answers.all_changes(before.answers, (key, earlier, given) => {
+      is_new_tie = earlier?.last()?.tie is none and given?.last()?.tie is not none
+      is_new_tie or before.answers_given_on(key.0, key.1, time.date(tx.now)) < max_daily_answers
+    })
+
+    kept_few = tx.keeps_rule("past a day's limit, only a new tie is saved", are_few)
+    proved require kept_few
+
     are_own_apologies = apologies.all_changes(before.apologies, (key, _, _) => {
       key.1 == tx.user_id or roles.is_secretary(tx.role)
     })
@@ -367,6 +379,10 @@ pub fn State.namesake_of(self, id: Str, name: Str) -> Organization? {
 
 pub fn State.answers_about(self, member_id: Str, organization_id: Str) -> List<Answer> {
   @answers.get((member_id, organization_id)) else []
+}
+
+pub fn State.answers_given_on(self, member_id: Str, organization_id: Str, day: time.Date) -> Int {
+  @answers_about(member_id, organization_id).count(answer => time.date(answer.given_at) == day)
 }
 
 pub fn State.remove_meeting(edit self, id: Str) {

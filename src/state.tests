@@ -100,6 +100,15 @@ test "every answer stays in its member's history" {
   )
 }
 
+test "past a day's limit, only a new tie is saved" {
+  var db = sample_state()
+  tie = Answer { ..no_tie(), tie: Private("bo", Tie { kind: :job, details: "" }) }
+  (count, last, next) = (each(9, 10), each(no_tie(), tie), each(no_tie(), tie))
+  db.answers.put(("bo", "bank"), List.filled(count, last))
+  expect keeps_rules(db, saved_state.fake_tx("bo", now, 0), it => force_answer(edit it, "bo", next))
+    == (count == 9 or (last != tie and next == tie))
+}
+
 test "only a secretary gives someone else's apologies" {
   expect is_allowed("ann", db => db.apologies.put(("today", "ann"), now))
   expect is_allowed("sam", roles.secretary_rank, db => db.apologies.put(("today", "ann"), now))
