@@ -40,6 +40,7 @@
 - A tie is late if the member's last answer about that organization by the end of the meeting's day wasn't a tie, or there was none. The screen and the wording say that it was declared after the meeting, and the wording has those sentences after all the ones about who had to leave. A late tie isn't mentioned if its member sent apologies, or ends it before the meeting is recorded.
 - Until a meeting is recorded, a secretary can correct its day, its items and who attended, even for someone who has since left or whose invitation has been withdrawn. Someone who joined after its day isn't listed, and can't be ticked or unticked.
 - An organization that was added after a meeting's day has its present name there, and nobody had answered about it. One that has been renamed since is offered for the meeting's items under its name on the day, and is found by either name.
+- A member can answer about one organization ten times in a day, going by UTC. After that only a new tie is accepted, until the next day.
 - If the server's clock is set back to an earlier day, the answers that are dated after that day are asked for again.
 - Years change by the date in UTC. A meeting's day lasts for as long as it's that day anywhere in the world.
 - A reminder is mailed only when a secretary asks, only to members who have something to answer, and to each at most once an hour.

@@ -19,6 +19,7 @@ The proofs take Stet's store and libraries on trust, and say nothing of a call t
 ### Proved of every change that the server can make
 These are about changes, so they don't vouch for rows that an earlier version saved. They're also checked as each change is saved:
 - Only a member of the board adds to their own declaration. Each answer has the time that it was given and the organization's name at that time, and none is ever altered or removed.
+- After a member's tenth answer in a day about one organization, only a new tie is added.
 - Only a secretary changes the board's list, its rules, the organizations, the meetings or someone else's apologies. Once a meeting's day is over, only a secretary changes who attended.
 - An organization is never deleted, or given a name that another has. Which names count as the same is only tested.
 - An organization isn't archived while an open meeting involves it, or put on an agenda once it's archived.

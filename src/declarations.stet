@@ -1,6 +1,7 @@
 // A member's yearly declaration. No mutation here takes a member's id, so each can only answer for
 // themselves.
 import calls { Seen }
+import time
 import server/backend { Now, Tx, User }
 import server/private_rows { Private }
 import ./access
@@ -119,15 +120,22 @@ fn asked_about(db: State, organization_id: Str) -> state.Organization {
 
 fn save_answer(edit db: State, edit tx: Tx, organization_id: Str, tie: Tie?) {
   access.check_may_declare(db, tx.user_id)
+  name = asked_about(db, organization_id).profile.name
+  earlier = db.answers_about(tx.user_id, organization_id)
+  is_new_tie = tie is not none and earlier.last()?.tie is none
+  given_today = db.answers_given_on(tx.user_id, organization_id, time.date(tx.now))
+  if given_today >= state.max_daily_answers and not is_new_tie {
+    fail calls.invalid("You've answered about {name} too often today. Try again tomorrow.")
+  }
+
   answer = Answer {
     id: tx.new_id(),
-    organization_name: asked_about(db, organization_id).profile.name,
+    organization_name: name,
     tie: tie.map(it => Private(tx.user_id, it)),
     given_at: tx.now,
   }
 
-  given = db.answers_about(tx.user_id, organization_id) + [answer]
-  db.answers.put((tx.user_id, organization_id), given)
+  db.answers.put((tx.user_id, organization_id), earlier + [answer])
 }
 
 // Whether this is the member's latest answer to a question, under the name that it showed.
