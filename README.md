@@ -48,7 +48,7 @@ A route that's added later wouldn't be covered by these.
 - When an answer is accepted, what's saved is the tie or the "no tie" that the member sent, under the name that they were shown, and no other answer changes. Apologies are saved as they were sent.
 - A member's form has a question for each organization that isn't archived. One counts as answered exactly when their last answer is about its present name, was given since this year's form opened, and isn't dated after a day that has yet to end. The list that a reminder is written from has just the others. That those are fetched for the right member is only tested.
 - A meeting's agenda has each of its own items in order, ruled on for its own day and apologies. Once it's recorded, it has just what the record holds.
-- The sentences that are chosen for the minutes never backdate a tie: each tie that someone "had declared" is among their saved answers from before the day ended. None of a ruling's ties is left out, and the figures are the ruling's. Putting each sentence into words, and their order, are only tested.
+- The sentences that are chosen for the minutes never backdate a tie: each tie that someone "had declared" is among their saved answers from before the day ended. None of a ruling's ties is left out, nor anyone whom it had still to ask, and the last sentence has its figures. Putting each sentence into words, and the order of the rest, are only tested.
 - An invitation never changes the name or seat of someone who is already on the list, and nor does a new link. That they leave a secretary's role alone is only tested.
 - Only a tie's member or a secretary is given leave to read what the tie is, and the compiler checks that there's no other way to open one. That no reply leaks it is only tested.
 

@@ -22,7 +22,8 @@ pub fn is_over(day: Date, now: Moment) -> Bool {
 
 // Whether a saved time falls after a day that isn't over yet, so the clock must have been set back.
 pub fn is_dated_ahead(saved_at: Moment, now: Moment) -> Bool {
-  claim if result { saved_at > now }
+  // The form and its claims both call this.
+  claim result == any day: Date { is_over(day, saved_at) and not is_over(day, now) }
 
   is_over(time.date(now - 12h), saved_at)
 }

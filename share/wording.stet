@@ -40,6 +40,11 @@ pub fn sentences(ruling: Ruling) -> List<Sentence> {
     if not seat.late_ties.is_empty() { result.has(:declared_late(seat.name, seat.late_ties)) }
   }
 
+  // Nor is anyone who hadn't answered, or the outcome.
+  spec silent = ruling.seats.filter(seat => seat.standing is :to_ask)
+  claim silent.is_empty() or result.any(sentence => sentence is :unanswered(..))
+  claim result.last() is some(:tally(..))
+
   late = ruling.seats.filter(seat => not seat.late_ties.is_empty())
   var all = ruling.who(:must_leave).map(seat => Sentence.had_to_leave(seat.name, seat.reasons))
     + late.map(seat => Sentence.declared_late(seat.name, seat.late_ties))

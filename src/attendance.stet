@@ -21,10 +21,11 @@ pub fn at(db: State, meeting_id: Str, day: time.Date) -> List<Attendee> {
   name_order.sorted(attendees, attendee => attendee.name)
 }
 
-// Whether this lists the day's board, with everyone coming who hasn't sent apologies.
+// Whether this lists the day's board by name, with everyone coming who hasn't sent apologies.
 pub spec fn is_roll(db: State, meeting_id: Str, day: time.Date, attendees: [Attendee]) -> Bool {
   is_permutation(attendees.map(it => it.member_id), db.board_on(day)) and every it in attendees {
-    it.is_coming == (db.apologies.row((meeting_id, it.member_id)) is none)
+    it.name == db.name_of(it.member_id)
+      and it.is_coming == (db.apologies.row((meeting_id, it.member_id)) is none)
   }
 }
 
