@@ -1,7 +1,14 @@
 # Notes
 
 ## Open questions
-- Should the server refuse changes when its clock is behind one that it has saved? Today it trusts the clock, so a resignation that's saved while the clock is far ahead doesn't reach the meetings before that date. Refusing would make that noticed, but could lock the secretary out until then.
+Each of the first five lets an item be cleared that perhaps shouldn't be, so settle those before the next release.
+
+1. **Should ending a late tie have its member counted again?** Today Ann can declare a job at Bank three days after a meeting, and end it before that's recorded. The item is cleared again, and the minutes don't mention it. Keeping her out would be safer, but a tie that was declared by mistake would then undo a valid decision for good.
+2. **Should members be asked again when an organization is restored?** Nobody can declare a tie while it's archived, yet today the year's earlier "no tie" clears an item as soon as it's back. It could be treated as newly added. The same goes for a member who is brought back.
+3. **Should the board set its time zone?** Today a "no tie" at 11:00 UTC on the morning after still clears an item, a tie then is minuted as "had declared", and a meeting can be recorded for good from 10:00 UTC on the day before. A zone would narrow all three to the day itself.
+4. **Should a second person confirm changes to the board?** Today one secretary can invite addresses of their own and clear an item with them, or give one member another's name, which then goes in the minutes.
+5. **Should verdicts be withheld while a saved change is dated ahead of the clock?** Today someone who is marked as having left by a fast clock is still counted at meetings before that date, until a secretary edits and saves them again. Only the server's log warns of it. The app can't tell which time was wrong, and refusing changes would block that remedy.
+6. **Should apologies be dropped when a meeting is moved?** Today they go with it, so a member who comes after all isn't told to leave until they're ticked. Dropping them would count people who may still be away.
 
 ## Rules that always hold
 
