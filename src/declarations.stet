@@ -86,6 +86,12 @@ export mutation declare_no_tie(
       _rest.has(question.organization_id) or last_said(db, tx.user_id, tx.now, question, none)
     }
 
+    invariant every other: Text {
+      if _rest.has(other) {
+        db.answers.row((tx.user_id, other)) == old db.answers.row((tx.user_id, other))
+      }
+    }
+
     save_answer(edit db, edit tx, id, none)
   }
 }
