@@ -1,14 +1,7 @@
 # Notes
 
 ## Open questions
-Each of the first five lets an item be cleared that perhaps shouldn't be, so settle those before the next release.
-
-1. **Should ending a late tie have its member counted again?** Today Ann can declare a job at Bank three days after a meeting, and end it before that's recorded. The item is cleared again, and the minutes don't mention it. Keeping her out would be safer, but a tie that was declared by mistake would then undo a valid decision for good.
-2. **Should members be asked again when an organization is restored?** Nobody can declare a tie while it's archived, yet today the year's earlier "no tie" clears an item as soon as it's back. It could be treated as newly added. The same goes for a member who is brought back.
-3. **Should the board set its time zone?** Today a "no tie" at 11:00 UTC on the morning after still clears an item, a tie then is minuted as "had declared", and a meeting can be recorded for good from 10:00 UTC on the day before. A zone would narrow all three to the day itself.
-4. **Should a second person confirm changes to the board?** Today one secretary can invite addresses of their own and clear an item with them, or give one member another's name, which then goes in the minutes.
-5. **Should verdicts be withheld while a saved change is dated ahead of the clock?** Today someone who is marked as having left by a fast clock is still counted at meetings before that date, until a secretary edits and saves them again. Only the server's log warns of it. The app can't tell which time was wrong, and refusing changes would block that remedy.
-6. **Should apologies be dropped when a meeting is moved?** Today they go with it, so a member who comes after all isn't told to leave until they're ticked. Dropping them would count people who may still be away.
+There are none.
 
 ## Rules that always hold
 
@@ -44,10 +37,11 @@ Each of the first five lets an item be cleared that perhaps shouldn't be, so set
 - Two organizations can't have the same name, whatever the capitals, spacing, hidden characters, or style of dash or quotation mark. Turkish capitals of i are the exception. Any run of spaces counts as one, even no-break spaces, but "OakBank" isn't "Oak Bank". Two that an earlier version let through stay as they are until one is renamed.
 - An organization is archived, and never deleted. That takes it off the form, so it's refused while a meeting that isn't recorded yet involves it.
 - A meeting can't be recorded before its day. Until it's recorded, it shows a correction to a person's name, and a tie that's declared late.
-- A tie is late if the member's last answer about that organization by the end of the meeting's day wasn't a tie, or there was none. The screen and the wording say that it was declared after the meeting, and the wording has those sentences after all the ones about who had to leave. A late tie isn't mentioned if its member sent apologies, or ends it before the meeting is recorded.
-- Until a meeting is recorded, a secretary can correct its day, its items and who attended, even for someone who has since left or whose invitation has been withdrawn. Someone who joined after its day isn't listed, and can't be ticked or unticked.
+- A tie is late if the member's last answer about that organization by the end of the meeting's day wasn't a tie, or there was none. The screen and the wording say that it was declared after the meeting, and the wording has those sentences after all the ones about who had to leave. A late tie isn't mentioned if its member sent apologies, or ends it before the meeting is recorded. A member who ends one is counted again.
+- Until a meeting is recorded, a secretary can correct its day, its items and who attended, even for someone who has since left or whose invitation has been withdrawn. Someone who joined after its day isn't listed, and can't be ticked or unticked. Apologies go with a meeting that's moved.
 - An organization that was added after a meeting's day has its present name there, and nobody had answered about it. One that has been renamed since is offered for the meeting's items under its name on the day, and is found by either name.
 - A member can answer about one organization ten times in a day, going by UTC. After that only a new tie is accepted, until the next day.
-- If the server's clock is set back to an earlier day, the answers that are dated after that day are asked for again.
+- No second person confirms a change to the board.
+- The server trusts its clock, and withholds no verdict. If it's set back to an earlier day, the answers that are dated after that day are asked for again.
 - Years change by the date in UTC. A meeting's day lasts for as long as it's that day anywhere in the world.
 - A reminder is mailed only when a secretary asks, only to members who have something to answer, and to each at most once an hour.
