@@ -111,7 +111,7 @@ test "someone who has left isn't counted, even after their name is corrected"
 // ## Someone who has yet to accept
 
 // Invites Ed, and returns the code that he's mailed.
-fn invite_ed(position: Position) -> Text {
+pub fn invite_ed(position: Position) -> Text {
   since = checkpoint()
   secretary().send(Server.people.invite("ed@example.com", Appointment { name: "Ed", position }))
   mailed_code("Ed", since)

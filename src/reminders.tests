@@ -1,10 +1,12 @@
 import tasks
 import test_tabs
-import server/scenarios { Checkpoint, checkpoint, last_as_reply, wait }
+import server/scenarios { Checkpoint, anonymous, checkpoint, last_as_reply, wait }
 import ./account { secretary }
 import ./agenda { sample_meeting }
 import ./main { play }
-import ./people { account_of, leaving }
+import ./organizations { listed }
+import ./people { account_of, invite_ed, leaving }
+import ./reset
 
 with scenarios
 
@@ -43,5 +45,28 @@ test "reminding everyone twice at once mails only those on the board who owe ans
     (ids, since) = (["Ann", "Bo", "Cy", "Di"].map(name => account_of(name).id), checkpoint())
     _ = tasks.map_index(2, _ => office.post_call(Server.reminders.send(ids)))
     expect mail_counts(since) == [0, 0, 0, 1]
+  })
+}
+
+// Reminds a member, and returns the mail that they get.
+pub fn reminder_to(name: Str) -> Text {
+  since = checkpoint()
+  expect secretary().send(Server.reminders.send([account_of(name).id])) == [name]
+  wait(1m)
+  last_as_reply(since.outgoing_calls("MAIL {name.lower_ascii()}@example.com")).body
+}
+
+test "a reminder names no organization until its member has accepted their invitation" {
+  play(() => {
+    (_, _, code) = (listed("Bank"), listed("Cafe"), invite_ed(:member))
+    first = reminder_to("Ed")
+    expect not first.contains("Bank") and not first.contains("Cafe")
+    expect first.contains("accept your invitation")
+    expect first.contains("ask a secretary for a new link")
+
+    anonymous().send(Server.reset.set_password(code, "a-password"))
+    wait(2h)
+    second = reminder_to("Ed")
+    expect second.lines().filter(line => line.starts_with("- ")) == ["- Bank", "- Cafe"]
   })
 }
