@@ -1,3 +1,4 @@
+import calls { Seen }
 import tasks
 import test_tabs
 import server/scenarios { Checkpoint, anonymous, checkpoint, last_as_reply, wait }
@@ -5,7 +6,7 @@ import ./account { secretary }
 import ./agenda { sample_meeting }
 import ./main { play }
 import ./organizations { listed }
-import ./people { account_of, invite_ed, leaving }
+import ./people { account_of, Appointment, invite_ed, leaving, reappoint }
 import ./reset
 
 with scenarios
@@ -68,5 +69,43 @@ test "a reminder names no organization until its member has accepted their invit
     wait(2h)
     second = reminder_to("Ed")
     expect second.lines().filter(line => line.starts_with("- ")) == ["- Bank", "- Cafe"]
+  })
+}
+
+type Step =
+  | remind
+  | send_new_link
+  | forget_password
+  | promote
+  | leave_and_return
+  | list_another
+  | let_link_expire
+
+type Steps = List<Step> where it.size <= 5
+
+test "whatever is done before someone accepts, no mail to them names an organization" (
+  steps: Steps,
+) {
+  set_time_limit(5m)
+  play(() => {
+    (since, _, _) = (checkpoint(), listed("Bank"), invite_ed(:member))
+    id = account_of("Ed").id
+    for i, step in steps {
+      match step {
+        :remind => _ = secretary().send(Server.reminders.send([id]))
+        :send_new_link => secretary().send(Server.people.send_new_link(id))
+        :forget_password => _ = anonymous().post_call(Server.reset.send_link("ed@example.com"))
+        :promote => reappoint("Ed", Appointment { name: "Ed", position: :secretary_and_member })
+        :leave_and_return => for has_left in [true, false] {
+          secretary().send(Server.people.set_left(Seen.of(account_of("Ed")), has_left))
+        }
+        :list_another => _ = listed("Bank {i}")
+        :let_link_expire => wait(24h * 8)
+      }
+
+      wait(1m)
+    }
+
+    for sent in since.outgoing_calls("MAIL ed@example.com") { expect not sent.contains("Bank") }
   })
 }
