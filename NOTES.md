@@ -8,7 +8,7 @@ There are none.
 ### Who may see and do what
 - A **board member** makes and changes their own declaration, reads every agenda with who must leave, and says whether they'll be at a meeting, until its day is over.
 - A **secretary** keeps the organizations, the meetings, the board's list and its rules, and reads every declaration. A secretary declares, and is counted, only if they also sit on the board.
-- **Anyone else** sees nothing. People get in only by a secretary's invitation, and someone who has left can't sign in.
+- **Anyone else** sees nothing. People get in only by a secretary's invitation, and someone who has left can't sign in. No mail names an organization to someone who has yet to accept.
 
 ### Declarations
 - Nobody makes, changes or removes a declaration for someone else, not even a secretary.
@@ -44,4 +44,4 @@ There are none.
 - No second person confirms a change to the board.
 - The server trusts its clock, and withholds no verdict. If it's set back to an earlier day, the answers that are dated after that day are asked for again.
 - Years change by the date in UTC. A meeting's day lasts for as long as it's that day anywhere in the world.
-- A reminder is mailed only when a secretary asks, only to members who have something to answer, and to each at most once an hour.
+- A reminder is mailed only when a secretary asks, only to members who have something to answer, and to each at most once an hour. One to someone who has yet to accept tells them to do so, or to ask a secretary for a new link. Their link keeps working.

@@ -53,7 +53,7 @@ A route that's added later wouldn't be covered by these.
 - Only a tie's member or a secretary is given leave to read what the tie is, and the compiler checks that there's no other way to open one. That no reply leaks it is only tested.
 
 ### Only tested
-Everything else is. That includes signing in, that a valid change is accepted, out-of-date screens, races and crashes, the list of meetings, the register, sending reminders, and all that the page shows and sends. Rulings and their wording are also compared with a plain model, on drawn histories with repeated, late and out-of-order answers.
+Everything else is. That includes signing in, that a valid change is accepted, out-of-date screens, races and crashes, the list of meetings, the register, sending reminders, what a mail says, and all that the page shows and sends. Rulings and their wording are also compared with a plain model, on drawn histories with repeated, late and out-of-order answers.
 
 Secretaries are trusted to say who is on the board. One can't sign in as a member who has accepted, but could invite an address of their own under any name, or change a member's name. Any secretary can demote or remove another.
 

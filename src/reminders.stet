@@ -53,14 +53,32 @@ fn deliver(mailer: Mailer, site_url: Href, member_id: Str) {
   login = database.members().get(member_id) else return
   address =
     smtp.Address.parse_international(login.name) else fail jobs.give_up(error.other("bad address"))
+  name = db.name_of(member_id)
   message = smtp.Mail {
     sender: smtp.Mailbox { name: "", address: mailer.sender },
     to: [smtp.Mailbox { name: "", address }],
     subject: "Please finish your declaration of interests",
-    text: letter(db.name_of(member_id), names, "{site_url}/declaration"),
+    text: if login.invited {
+      letter_to_invitee(name)
+    } else {
+      letter(name, names, "{site_url}/declaration")
+    },
   }
 
   jobs.require_sent(mail.try_send_smtp(mailer.relay, "", message))
+}
+
+// Until they accept, the address may be a stranger's. A link here would have to replace their own.
+fn letter_to_invitee(member_name: Str) -> Text {
+  """
+    Dear {member_name},
+
+    The board is waiting for your declaration of interests.
+
+    Please accept your invitation, by the link that you were mailed.
+
+    If it's lost or has expired, ask a secretary for a new link.
+    """
 }
 
 fn letter(member_name: Str, organization_names: [Text], link: Href) -> Text {
