@@ -1,5 +1,6 @@
+import tasks
 import test_tabs { css }
-import server/scenarios { TestClient, anonymous, checkpoint }
+import server/scenarios { TestClient, anonymous, checkpoint, start, wait }
 import ./account { mailed_code, secretary, signed_in }
 import ./main { play }
 import ./reset
@@ -159,4 +160,92 @@ test "inviting someone else at their address doesn't take them off the board" wi
     me = signed_in("Ed").send(Server.account.me())
     expect me.name == "Ed" and me.is_on_board and not me.is_secretary
   })
+}
+
+// ## Two people with one name
+
+const ann_is_listed = "Ann is already on the list."
+
+fn inviting(name: Str, email: Str) -> calls.ExportCall<()> {
+  Server.people.invite(email, Appointment { name, position: :member })
+}
+
+test "nobody is given the name of someone else, even one who has left" with scenarios {
+  play(() => {
+    (office, _, _) = (secretary(), invited("Ann"), invited("Di"))
+    if each(false, true) { office.send(leaving("Ann")) }
+    since = checkpoint()
+    for name in ["ANN", "ann", " A\u{200b}nn\u{a0}"] {
+      expect reappoint("Di", Appointment { name, position: :member }) fails e
+        and e.message == ann_is_listed
+      expect office.send(inviting(name, "new@example.com")) fails e and e.message == ann_is_listed
+    }
+
+    wait(1m)
+    expect since.outgoing_calls("MAIL").is_empty()
+    office.send(inviting("Flo", "new@example.com"))
+    reappoint("Ann", Appointment { name: "ANN", position: :member })
+    expect office.send(Server.people.list()).map(it => it.appointment.name)
+      == ["ANN", "Di", "Flo", "Secretary"]
+  })
+}
+
+test "an invitation holds its name until it's withdrawn" with scenarios {
+  play(() => {
+    (office, _) = (secretary(), invite_ed(:member))
+    expect office.send(inviting("Ed", "other@example.com")) fails e
+      and e.message == "Ed is already on the list."
+    office.send(Server.people.withdraw(account_of("Ed").id))
+    office.send(inviting("Ed", "other@example.com"))
+  })
+}
+
+test "both forms say that a name is taken" with scenarios, test_tabs {
+  play(() => {
+    _ = (invited("Ann"), invited("Di"))
+    tab = secretary().open_tab("/board")
+    tab.click("Invite someone")
+    tab.type("Name", "ann")
+    tab.type("Email", "new@example.com")
+    tab.click("Send invitation")
+    expect tab.is_visible(ann_is_listed)
+
+    tab.click("Cancel")
+    tab.click("Actions for Di")
+    tab.click("Edit")
+    tab.type("Name", "ANN")
+    tab.click("Save")
+    expect tab.is_visible(ann_is_listed)
+  })
+}
+
+test "of two invitations with one name that are sent at once, just one is taken" with scenarios {
+  play(() => {
+    office = secretary()
+    replies = tasks.map_index(2, i => office.post_call(inviting("Ed", "ed{i}@example.com")))
+    expect replies.count(reply => reply.status() == 200) == 1
+  })
+}
+
+test "a secretary who's added at the start may be a namesake, and be edited or brought back"
+    with scenarios {
+  play(() => {
+    start(["ADMIN_EMAIL=second@example.com"])
+    office = signed_in("second")
+    expect office.send(Server.people.list()).map(it => it.appointment.name)
+      == ["Secretary", "Secretary"]
+
+    for has_left in [true, false] {
+      office.send(Server.people.set_left(Seen.of(first_secretary(office)), has_left))
+    }
+
+    Account { id, appointment, .. } = first_secretary(office)
+    edited = Appointment { name: each("Secretary", "SECRETARY", "Sam"), position: :member }
+    expect office.send(Server.people.update(id, Edit.of(appointment, edited))) == edited
+  })
+}
+
+fn first_secretary(office: TestClient) -> Account {
+  accounts = office.send(Server.people.list())
+  accounts.first_where(it => it.email == "secretary@example.com") else panic("not listed")
 }
