@@ -45,6 +45,8 @@ pub fn name_key(name: Str) -> Text {
   unicode.words(unicode.name_key(plain)).join(" ")
 }
 
+pub fn is_same_name(one: Str, other: Str) -> Bool { name_key(one) == name_key(other) }
+
 fn plain_mark(c: Char) -> Char {
   match c {
     '‘' | '’' | 'ʼ' => '\''
@@ -181,6 +183,21 @@ pub State is saved_state.Stored {
 
     kept_names = tx.keeps_rule("no organization is given another's name", are_names_free)
     proved require kept_names
+
+    // The only person who adds themselves is a secretary whom the server adds as it starts.
+    are_people_distinct = people.all_changes(before.people, (id, earlier, row) => {
+      name = row?.name else return true
+      is_exempt = if earlier is some(person) {
+        is_same_name(person.name, name)
+      } else {
+        id == tx.user_id
+      }
+
+      is_exempt or after.someone_else_called(id, name) is none
+    })
+
+    kept_distinct = tx.keeps_rule("nobody is given another person's name", are_people_distinct)
+    proved require kept_distinct
 
     // Otherwise a member could be waited on for an answer that their form doesn't ask for.
     are_archived_unused = organizations.all_changes(before.organizations, (id, _, _) => {
@@ -372,6 +389,21 @@ pub fn State.namesake_of(self, id: Str, name: Str) -> Organization? {
   wanted = name_key(name)
   for (other_id, other) in @organizations.all().to_list() {
     if other_id != id and name_key(other.profile.name) == wanted { return other }
+  }
+
+  none
+}
+
+// Finds anyone else on the list who has this name, even if they've left or have yet to accept.
+pub fn State.someone_else_called(self, id: Str, name: Str) -> Person? {
+  // The rules and the code both call this.
+  claim (result is none) == every (other_id, other) in @people.entries() {
+    other_id == id or name_key(other.name) != name_key(name)
+  }
+
+  wanted = name_key(name)
+  for (other_id, other) in @people.all().to_list() {
+    if other_id != id and name_key(other.name) == wanted { return other }
   }
 
   none

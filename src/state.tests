@@ -212,6 +212,25 @@ test "namesakes that an earlier version saved can still be archived or renamed" 
   expect may_list(db, "typed", "Oak Bank", is_archived: true) and may_list(db, "typed", "Elm Bank")
 }
 
+fn may_name(before: State, id: Str, name: Name, by: Str = "sam") -> Bool {
+  tx = saved_state.fake_tx(by, now, roles.secretary_rank)
+  keeps_rules(before, tx, db => db.set_person(id, Person { name, has_seat: true }, now))
+}
+
+test "nobody is given another person's name" {
+  var db = sample_state()
+  (has_seat, has_left) = (each(true, false), each(true, false))
+  db.people.put("ann", Person { name: "Ann", has_seat, has_left })
+  for id in ["bo", "sam", "new"] {
+    expect may_name(db, id, "Anna") and not may_name(db, id, " ANN")
+  }
+
+  expect may_name(db, "ann", "ANN") and may_name(db, "new", "Ann", by: "new")
+
+  // Bo and Cy were saved with one name.
+  expect may_name(db, "cy", "Someone") and may_name(db, "cy", "SOMEONE")
+}
+
 fn force_item(edit db: State, organization_id: Text) {
   item = Item { id: "loan", topic: Topic { title: "Loan", organization_ids: [organization_id] } }
   db.meetings.put("today", Meeting { occasion: empty_record("AGM").occasion, items: [item] })
