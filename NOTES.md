@@ -35,6 +35,7 @@ There are none.
 - Someone who has been invited to the board is on it, and still to be asked, even before they first sign in. Their address can't be invited a second time, but they can be sent a new link, which changes nothing else.
 - Changing an organization's description doesn't ask anyone again. Changing its name back restores the answers that were given about that name and haven't been replaced.
 - Two organizations can't have the same name, whatever the capitals, spacing, hidden characters, or style of dash or quotation mark. Turkish capitals of i are the exception. Any run of spaces counts as one, even no-break spaces, but "OakBank" isn't "Oak Bank". Two that an earlier version let through stay as they are until one is renamed.
+- Nobody can be invited under, or renamed to, the name of anyone else on the board's list, even one who has left or has yet to accept. Names are compared as for organizations, and withdrawing an invitation frees its name. Saved namesakes stay, and can be edited or brought back, or have their name's capitals or spacing changed. A secretary who's added when the server starts is never refused for their name.
 - An organization is archived, and never deleted. That takes it off the form, so it's refused while a meeting that isn't recorded yet involves it.
 - A meeting can't be recorded before its day. Until it's recorded, it shows a correction to a person's name, and a tie that's declared late.
 - A tie is late if the member's last answer about that organization by the end of the meeting's day wasn't a tie, or there was none. The screen and the wording say that it was declared after the meeting, and the wording has those sentences after all the ones about who had to leave. A late tie isn't mentioned if its member sent apologies, or ends it before the meeting is recorded. A member who ends one is counted again.

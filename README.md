@@ -22,6 +22,7 @@ These are about changes, so they don't vouch for rows that an earlier version sa
 - After a member's tenth answer in a day about one organization, only a new tie is added. Counting them is only tested.
 - Only a secretary changes the board's list, its rules, the organizations, the meetings or someone else's apologies. Once a meeting's day is over, only a secretary changes who attended.
 - An organization is never deleted, or given a name that another has. Which names count as the same is only tested.
+- Nobody is given a name that someone else on the board's list has, except a secretary who's added when the server starts.
 - An organization isn't archived while an open meeting involves it, or put on an agenda once it's archived.
 - A record replaces an open meeting whose day has come, and is never altered or removed.
 
@@ -55,7 +56,7 @@ A route that's added later wouldn't be covered by these.
 ### Only tested
 Everything else is. That includes signing in, that a valid change is accepted, out-of-date screens, races and crashes, the list of meetings, the register, sending reminders, what a mail says, and all that the page shows and sends. Rulings and their wording are also compared with a plain model, on drawn histories with repeated, late and out-of-order answers.
 
-Secretaries are trusted to say who is on the board. One can't sign in as a member who has accepted, but could invite an address of their own under any name, or change a member's name. Any secretary can demote or remove another.
+Secretaries are trusted to say who is on the board. One can't sign in as a member who has accepted, but could invite an address of their own under any name that's free, or change a member's name. Any secretary can demote or remove another.
 
 ## Parts
 The page uses Stet's look, data table, sortable list, multi-select, dialogs, menus, tabs, toasts, tooltips and icons. A member's form and an agenda are lists and not data tables, since each entry has its own controls and several lines of text, and none should be out of sight on a later page.

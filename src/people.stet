@@ -101,6 +101,7 @@ Invitation is backend.Change {
       fail calls.invalid("{earlier.name} has already been invited at that address.", field: "email")
     }
 
+    check_name_is_free(db, login.id, name)
     members.set_role(edit tx, login.id, rank_of(position), members.as_staff(staff), database)
     db.set_person(login.id, Person { name, has_seat: position.has_seat }, tx.now)
   }
@@ -143,6 +144,10 @@ export mutation update(
 ) -> Appointment {
   account = find_account(db, tx, id)
   appointment = change.over(account.appointment)
+  if not state.is_same_name(account.appointment.name, appointment.name) {
+    check_name_is_free(db, id, appointment.name)
+  }
+
   rank = rank_of(appointment.position)
   if rank != rank_of(account.appointment.position) {
     check_is_someone_else(staff, id)
@@ -177,6 +182,12 @@ export mutation set_left(
   }
 
   db.set_person(id, Person { ..person_of(db, id), has_left }, tx.now)
+}
+
+// An agenda and the minutes tell members apart only by name.
+fn check_name_is_free(db: State, id: Str, name: Str) {
+  other = db.someone_else_called(id, name) else return
+  fail calls.invalid("{other.name} is already on the list.", field: "name")
 }
 
 fn check_is_someone_else(staff: Staff, id: Str) {
