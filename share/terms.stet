@@ -22,3 +22,5 @@ pub table TieKind | label: Str        | example: Str {
   money           | "Financial stake" | "I have shares or a loan, or have had gifts or fees"
   other           | "Other tie"       | "Something else, such as a close friendship"
 }
+
+pub const unknown_zone = "There's no such time zone. Choose one such as Europe/London."

@@ -1,8 +1,14 @@
 // Whether a meeting's day has come or gone. The server doesn't know where the board meets, so a day
 // lasts for as long as it's that day anywhere, from 14 hours ahead of UTC to 12 behind.
 import time { Date }
+import tzdata
 
 pub type Timing = ahead | today | over
+
+pub fn is_known(time_zone: Text?) -> Bool {
+  name = time_zone else return true
+  tzdata.load(name) is not none
+}
 
 pub fn of(day: Date, now: Moment) -> Timing {
   claim if is_in_calendar(now) {

@@ -5,7 +5,14 @@ import ./questions
 import ./roles
 import ./state { database, State }
 
-pub data Me { id: Text, name: Text, is_secretary: Bool, is_on_board: Bool, unanswered: Int }
+pub data Me {
+  id: Text,
+  name: Text,
+  is_secretary: Bool,
+  is_on_board: Bool,
+  unanswered: Int,
+  board_has_zone: Bool,
+}
 
 export query me(user: User, db: State, now: Now) -> Me {
   Me {
@@ -14,6 +21,7 @@ export query me(user: User, db: State, now: Now) -> Me {
     is_secretary: roles.is_secretary(user.role),
     is_on_board: db.is_on_board(user.id),
     unanswered: questions.unanswered_names(db, user.id, now).size,
+    board_has_zone: db.time_zone is not none,
   }
 }
 

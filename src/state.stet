@@ -23,7 +23,8 @@ pub type Note = Text where it.char_count() <= 500, "Keep this to 500 characters.
 
 pub type Headcount = Int where it >= 1, "Enter a whole number, 1 or more."
 
-pub data Bylaws { quorum: Headcount, first_month: time.Month }
+// `time_zone` is a name such as Europe/London, if the board has chosen one.
+pub data Bylaws { quorum: Headcount, first_month: time.Month, time_zone: Text? = none }
 
 // Everyone with an account has a seat on the board, except for a secretary who only keeps its
 // books.
@@ -96,7 +97,8 @@ pub data Former<T> { value: T, until: Moment }
 
 pub type State {
   pub quorum: Headcount = 3,
-  pub first_month: time.Month = 1,                                     // of the board's year
+  pub first_month: time.Month = 1,  // of the board's year
+  pub time_zone: Text? = none,
   pub people: store.Table<Text, Person> = store.Table(),               // by account id
   pub organizations: store.Table<Text, Organization> = store.Table(),  // by id
 
@@ -143,6 +145,7 @@ pub State is saved_state.Stored {
     State {
       quorum,
       first_month,
+      time_zone,
       people,
       organizations,
       former_bylaws,
@@ -156,6 +159,7 @@ pub State is saved_state.Stored {
     } = after
 
     are_lists_unchanged = (quorum, first_month) == (before.quorum, before.first_month)
+      and time_zone == before.time_zone
       and people.all_changes(before.people, (_, _, _) => false)
       and organizations.all_changes(before.organizations, (_, _, _) => false)
       and former_bylaws == before.former_bylaws
@@ -169,6 +173,10 @@ pub State is saved_state.Stored {
       are_lists_unchanged or roles.is_secretary(tx.role),
     )
     proved require kept_lists
+
+    is_zone_known = time_zone == before.time_zone or timing.is_known(time_zone)
+    kept_zone = tx.keeps_rule("the board's time zone is a known one", is_zone_known)
+    proved require kept_zone
 
     are_all_kept = organizations.all_changes(before.organizations, (_, _, row) => row is not none)
     kept_organizations = tx.keeps_rule("an organization is never deleted", are_all_kept)
@@ -344,7 +352,9 @@ spec fn gets_change(day: time.Date, before: State, after: State) -> Bool {
   gets_rules and gets_board and gets_names
 }
 
-pub fn State.bylaws(self) -> Bylaws { Bylaws { quorum: @quorum, first_month: @first_month } }
+pub fn State.bylaws(self) -> Bylaws {
+  Bylaws { quorum: @quorum, first_month: @first_month, time_zone: @time_zone }
+}
 
 pub fn State.is_on_board(self, id: Str) -> Bool {
   // The rules and the code both call this, so only this claim would notice a mistake in it.
@@ -522,6 +532,7 @@ pub fn State.set_bylaws(edit self, bylaws: Bylaws, at: Moment) {
   @former_bylaws.push(Former { value: @bylaws(), until: at })
   @quorum = bylaws.quorum
   @first_month = bylaws.first_month
+  @time_zone = bylaws.time_zone
 }
 
 // Passing none removes them.

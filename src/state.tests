@@ -57,6 +57,7 @@ test "only a secretary changes the board's lists and rules" {
   may = rank == roles.secretary_rank
   expect is_allowed("bo", rank, db => { db.quorum = 1 }) == may
   expect is_allowed("bo", rank, db => { db.first_month = 4 }) == may
+  expect is_allowed("bo", rank, db => { db.time_zone = "Europe/London" }) == may
   expect is_allowed("bo", rank, db => db.set_bylaws(db.bylaws(), now)) == may
   expect is_allowed("bo", rank, db => db.former_people.put("bo", [])) == may
   expect is_allowed("bo", rank, db => db.former_organizations.put("bank", [])) == may
@@ -68,6 +69,10 @@ test "only a secretary changes the board's lists and rules" {
   expect is_allowed("bo", rank, db => db.organizations.put("bank", bank)) == may
   expect is_allowed("bo", rank, db => db.people.put("bo", Person { name: "Bob", has_seat: true }))
     == may
+}
+
+test "the board's time zone is a known one" {
+  expect not is_allowed("sam", roles.secretary_rank, db => { db.time_zone = "Europe/Londn" })
 }
 
 test "only a member makes or changes their declaration" {

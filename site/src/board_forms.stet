@@ -1,6 +1,8 @@
 // The forms of the Board screen.
 import editing { Draft }
 import locale
+import text_search
+import widgets/combobox { Option, SelectField }
 import ../../share/terms { Position }
 import ../../src/bylaws { Bylaws }
 import ../../src/people { Account }
@@ -90,6 +92,7 @@ pub view BylawsDialog(rules: Bylaws, on.close) {
           }
         </select>
       </label>
+      <TimeZoneField saved={rules.time_zone} time_zone={edit @draft.time_zone}/>
       <p class="muted">
         "A change applies at once to every meeting that isn't over or recorded yet. Moving the year can mean that members are asked again."
       </p>
@@ -97,3 +100,31 @@ pub view BylawsDialog(rules: Bylaws, on.close) {
     </form>
   </FormDialog>
 }
+
+view TimeZoneField(saved: Text?, edit time_zone: Draft<Text?>) {
+  var search = ""
+  live names = Server.bylaws.time_zones()
+
+  <div class="picker">
+    <label for="time-zone">"Time zone"</label>
+    <SelectField
+      id="time-zone"
+      placeholder="Such as Europe/London"
+      value={edit @time_zone}
+      saved={saved.map(name => as_option(name))}
+      options={@names.map(all => zones_matching(all, @search))}
+      not_an_option={terms.unknown_zone}
+      on.search={@search = value}
+    />
+    <small class="muted">"A meeting's day runs from midnight to midnight there."</small>
+  </div>
+}
+
+// "New York" finds America/New_York. There are too many zones to draw them all.
+fn zones_matching(names: [Text], search: Str) -> List<Option> {
+  var found = names.filter(name => text_search.contains(name, search.trim().replace(" ", "_")))
+  found.truncate(100)
+  found.map(name => as_option(name))
+}
+
+fn as_option(name: Str) -> Option { Option { value: name, label: name } }

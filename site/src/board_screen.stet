@@ -52,6 +52,7 @@ view Rules(rules: Bylaws, seats: Int) {
         <dt>"Members declare afresh each"</dt>
         <dd>{locale.month_name(years.opening_month(rules.first_month))}</dd>
       </div>
+      <div><dt>"Time zone"</dt><dd>{rules.time_zone else "Not chosen"}</dd></div>
     </dl>
     if seats < rules.quorum {
       <p class="alert warning">

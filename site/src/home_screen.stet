@@ -34,6 +34,14 @@ view HomeScreen() at "/" in Shell {
         <a class="button primary" href="/declaration">"Answer now"</a>
       </div>
     }
+    if @me.is_secretary and not @me.board_has_zone {
+      <div class="alert warning prompt">
+        <span>
+          "Until the board has a time zone, a meeting's day lasts until noon UTC on the next."
+        </span>
+        <a class="button primary" href="/board">"Choose a time zone"</a>
+      </div>
+    }
     if @me.is_secretary and @summaries.is_empty() {
       <FirstSteps/>
     } else if @coming.is_empty() {
