@@ -3,11 +3,12 @@ import calls { Edit, Seen }
 import time
 import extra/text_order
 import server/backend { Now, Staff, Tx, User }
-import ../share/timing { Timing }
+import ../share/timing { Day, Timing }
 import ../share/years
 import ./access
 import ./attendance { Attendee }
 import ./clearance { Case }
+import ./days
 import ./name_order
 import ./state { Meeting, Occasion, Record, Stamp, State }
 
@@ -53,23 +54,17 @@ pub spec fn describes(
 ) -> Bool {
   db.meetings.row(id) is some(meeting)
     and occasion == meeting.occasion
-    and attendance.is_roll(db, id, occasion.day, attendees)
+    and attendance.is_roll(db, id, days.of(db, occasion.day), attendees)
     and are_ruled_on(db, id, meeting, items)
 }
 
 spec fn are_ruled_on(db: State, meeting_id: Str, meeting: Meeting, items: [RuledItem]) -> Bool {
   items.size == meeting.items.size and every i, item in meeting.items {
-    is_ruled_on(db, meeting_id, meeting.occasion.day, item, items[i])
+    is_ruled_on(db, meeting_id, days.of(db, meeting.occasion.day), item, items[i])
   }
 }
 
-spec fn is_ruled_on(
-  db: State,
-  meeting_id: Str,
-  day: time.Date,
-  item: Item,
-  shown: RuledItem,
-) -> Bool {
+spec fn is_ruled_on(db: State, meeting_id: Str, day: Day, item: Item, shown: RuledItem) -> Bool {
   ruling = clearance.rule_on(db, Case { meeting_id, day, topic: item.topic })
   shown.id == item.id
     and shown.topic == item.topic
@@ -97,9 +92,9 @@ pub fn as_it_stands(db: State, id: Str, meeting: Meeting, now: Moment) -> Agenda
   Agenda {
     id,
     occasion: meeting.occasion,
-    attendees: attendance.at(db, id, meeting.occasion.day),
+    attendees: attendance.at(db, id, days.of(db, meeting.occasion.day)),
     items: ruled_items(db, id, meeting),
-    timing: timing.of(meeting.occasion.day, now),
+    timing: days.timing_of(db, meeting.occasion.day, now),
     unopened_year: unopened_year(db, meeting.occasion.day, now),
   }
 }
@@ -112,10 +107,11 @@ fn unopened_year(db: State, day: time.Date, now: Moment) -> Text? {
 fn ruled_items(db: State, meeting_id: Str, meeting: Meeting) -> List<RuledItem> {
   claim are_ruled_on(db, meeting_id, meeting, result)
 
-  meeting.items.map(item => ruled_item(db, meeting_id, meeting.occasion.day, item))
+  day = days.of(db, meeting.occasion.day)
+  meeting.items.map(item => ruled_item(db, meeting_id, day, item))
 }
 
-fn ruled_item(db: State, meeting_id: Str, day: time.Date, item: Item) -> RuledItem {
+fn ruled_item(db: State, meeting_id: Str, day: Day, item: Item) -> RuledItem {
   claim is_ruled_on(db, meeting_id, day, item, result)
 
   Item { id, topic } = item
@@ -129,9 +125,10 @@ fn ruled_item(db: State, meeting_id: Str, day: time.Date, item: Item) -> RuledIt
 pub data Choice { id: Text, name: Text, present_name: Text, is_archived: Bool }
 
 export query choices(staff: Staff, db: State, day: time.Date) -> List<Choice> {
+  meeting_day = days.of(db, day)
   var all = access.organizations(db, staff).map(((id, saved)) => Choice {
     id,
-    name: db.organization_name_on(id, day) else saved.profile.name,
+    name: db.organization_name_on(id, meeting_day) else saved.profile.name,
     present_name: saved.profile.name,
     is_archived: saved.is_archived,
   })

@@ -1,15 +1,15 @@
 // Who will be at a meeting. Every member is expected unless they've sent apologies.
 import calls
-import time
 import server/backend { Tx, User }
-import ../share/timing
+import ../share/timing { Day }
 import ./access
+import ./days
 import ./name_order
 import ./state { State }
 
 pub type Attendee = state.Attendee
 
-pub fn at(db: State, meeting_id: Str, day: time.Date) -> List<Attendee> {
+pub fn at(db: State, meeting_id: Str, day: Day) -> List<Attendee> {
   claim is_roll(db, meeting_id, day, result)
 
   attendees = db.board_on(day).map(member_id => Attendee {
@@ -22,7 +22,7 @@ pub fn at(db: State, meeting_id: Str, day: time.Date) -> List<Attendee> {
 }
 
 // Whether this lists the day's board by name, with everyone coming who hasn't sent apologies.
-pub spec fn is_roll(db: State, meeting_id: Str, day: time.Date, attendees: [Attendee]) -> Bool {
+pub spec fn is_roll(db: State, meeting_id: Str, day: Day, attendees: [Attendee]) -> Bool {
   is_permutation(attendees.map(it => it.member_id), db.board_on(day)) and every it in attendees {
     it.name == db.name_of(it.member_id)
       and it.is_coming == (db.apologies.row((meeting_id, it.member_id)) is none)
@@ -41,7 +41,7 @@ export mutation set_coming(
   claim db.apologies.differs_only_at(old db.apologies, (meeting_id, member_id))
 
   access.check_may_excuse(tx, member_id)
-  day = access.meeting_to_change(db, meeting_id).occasion.day
+  day = days.of(db, access.meeting_to_change(db, meeting_id).occasion.day)
   is_over = timing.is_over(day, tx.now)
   if not db.has_seat_on(member_id, day) {
     if is_over { fail calls.invalid("They weren't on the board that day.") }

@@ -1,14 +1,15 @@
 // Works out who must leave for an agenda item, and whether the rest can decide it.
-import time { Date }
+import time
 import ../share/rulings { Ruling, Seat, Standing, Verdict }
-import ../share/timing
+import ../share/timing { Day }
 import ../share/wording
 import ../share/years
+import ./days
 import ./questions
 import ./state { Answer, State, Topic }
 
 // An item, with the meeting that it comes before.
-pub data Case { meeting_id: Text, day: Date, topic: Topic }
+pub data Case { meeting_id: Text, day: Day, topic: Topic }
 
 pub fn rule_on(db: State, case: Case) -> Ruling {
   spec quorum = db.bylaws_on(case.day).quorum
@@ -140,7 +141,7 @@ fn standing_with(db: State, case: Case, member_id: Str, organization_id: Str) ->
   if answer.tie is not none { return :must_leave }
 
   is_same_name = db.organization_name_on(organization_id, day) == answer.organization_name
-  is_recent = years.covers(time.date(answer.given_at), day, db.bylaws_on(day).first_month)
+  is_recent = years.covers(time.date(answer.given_at), day.date, db.bylaws_on(day).first_month)
   if is_same_name and is_recent { :may_stay } else { :to_ask }
 }
 
@@ -188,7 +189,7 @@ spec fn said_no_tie(db: State, case: Case, member_id: Str, id: Str) -> Bool {
   on_the_day(db, case, member_id, id) is some(answer)
     and answer.tie is none
     and db.organization_name_on(id, case.day) == answer.organization_name
-    and years.covers(time.date(answer.given_at), case.day, db.bylaws_on(case.day).first_month)
+    and years.covers(time.date(answer.given_at), case.day.date, db.bylaws_on(case.day).first_month)
 }
 
 spec fn left_to_ask(db: State, case: Case, member_id: Str) -> [Text] {
@@ -241,7 +242,7 @@ pub proof fn a_meeting_to_come_goes_by_the_present(db: State, case: Case, now: M
       if seat.standing is :may_stay {
         on_the_day(db, case, seat.member_id, id) is some(answer)
           and db.organizations.row(id)?.profile.name == answer.organization_name
-          and years.covers(time.date(answer.given_at), case.day, db.first_month)
+          and years.covers(time.date(answer.given_at), case.day.date, db.first_month)
       }
     }
   }
@@ -253,7 +254,10 @@ pub proof fn a_meeting_to_come_goes_by_the_present(db: State, case: Case, now: M
 pub proof fn a_meeting_to_come_agrees_with_the_form(db: State, case: Case, now: Moment) {
   require db.has_no_change_after(now)
   require not timing.is_over(case.day, now)
-  require years.covers(time.date(now), case.day, db.first_month)  // Its year's form has opened.
+  require case.day == days.of(db, case.day.date)
+
+  // Its year's form has opened.
+  require years.covers(time.date(now), case.day.date, db.first_month)
 
   claim every seat in rule_on(db, case).seats {
     if every id in case.topic.organization_ids {
@@ -308,7 +312,7 @@ spec fn had_declared(db: State, case: Case, member_id: Str, names: [Text]) -> Bo
   }
 }
 
-spec fn name_on(db: State, day: Date, id: Str) -> Text {
+spec fn name_on(db: State, day: Day, id: Str) -> Text {
   db.organization_name_on(id, day) else db.organizations.row(id)?.profile.name else ""
 }
 

@@ -1,5 +1,8 @@
+import time { Date }
 import server/private_rows { Private }
 import ./state { Answer, Name, Organization, Person, Profile, Tie }
+
+const june_1 = Date { year: 2027, month: 6, day: 1 }
 
 type Reply =
   | silent
@@ -25,7 +28,7 @@ fn ruling_for(board: [Member], quorum: Few, needs: Few? = none) -> Ruling {
 
   for i, member in board { add_member(edit db, i.zero_pad(6), member) }
   topic = Topic { title: "Loan", organization_ids: ["Bank", "Cafe"], needs }
-  rule_on(db, Case { meeting_id: "June", day: Date { year: 2027, month: 6, day: 1 }, topic })
+  rule_on(db, Case { meeting_id: "June", day: days.of(db, june_1), topic })
 }
 
 fn add_member(edit db: State, id: Str, member: Member) {
@@ -141,7 +144,7 @@ pub fn World.ruling(self) -> Ruling {
     needs: @needs,
   }
 
-  rule_on(db, Case { meeting_id: "June", day: Date { year: 2027, month: 6, day: 1 }, topic })
+  rule_on(db, Case { meeting_id: "June", day: days.of(db, june_1), topic })
 }
 
 fn Said.as_saved(self, member_id: Str) -> Answer {

@@ -2,9 +2,9 @@
 import time
 import extra/text_order
 import ../share/terms { TieKind }
-import ../share/timing
 import ../share/years
 import ./access { DeclarationPass }
+import ./days
 import ./state { Answer, Note, Organization, Profile, State }
 
 pub data ShownTie { kind: TieKind, details: Note = "" }
@@ -84,7 +84,7 @@ pub fn about(
 fn status_of(db: State, latest: Answer?, name: Str, now: Moment) -> Status {
   answer = latest else return :never_answered
   if answer.organization_name != name { return :renamed }
-  if timing.is_dated_ahead(answer.given_at, now) { return :dated_ahead }
+  if days.is_dated_ahead(db, answer.given_at, now) { return :dated_ahead }
   if form_year(db, answer.given_at) < form_year(db, now) { :from_earlier_year } else { :answered }
 }
 
@@ -92,7 +92,7 @@ fn status_of(db: State, latest: Answer?, name: Str, now: Moment) -> Status {
 pub spec fn has_answered(db: State, member_id: Str, id: Str, name: Str, now: Moment) -> Bool {
   (db.answers.row((member_id, id)) else []).last() is some(answer)
     and answer.organization_name == name
-    and not timing.is_dated_ahead(answer.given_at, now)
+    and not days.is_dated_ahead(db, answer.given_at, now)
     and years.form_year(time.date(answer.given_at), db.first_month)
       >= years.form_year(time.date(now), db.first_month)
 }

@@ -8,8 +8,9 @@ import server/saved_state
 import server/store
 import ../share/rulings { Ruling }
 import ../share/terms { Dealing, TieKind }
-import ../share/timing
+import ../share/timing { Day }
 import ./agenda
+import ./days
 import ./roles
 
 // A form shows the message that follows each `where`.
@@ -269,7 +270,7 @@ pub State is saved_state.Stored {
 
     are_apologies_in_time = apologies.all_changes(before.apologies, (key, _, _) => {
       before.meetings.get(key.0) is some(meeting)
-        and not timing.is_over(meeting.occasion.day, tx.now)
+        and not timing.is_over(days.of(before, meeting.occasion.day), tx.now)
     })
 
     kept_attendance = tx.keeps_rule(
@@ -286,7 +287,7 @@ pub State is saved_state.Stored {
       saved is some(record)
         and before.meetings.get(id)?.occasion == record.occasion
         and not meetings.has(id)
-        and timing.of(record.occasion.day, tx.now) is not :ahead
+        and days.timing_of(before, record.occasion.day, tx.now) is not :ahead
         and record.stamp.at == tx.now
     })
 
@@ -303,12 +304,12 @@ pub State is saved_state.Stored {
       }
 
       // A day that's over stays as it was.
-      proved require every day: time.Date {
+      proved require every day: Day {
         if timing.is_over(day, tx.now) { agree_about(day, before, after) }
       }
 
       // Every other day gets the change, however the earlier ones were dated.
-      proved require every day: time.Date {
+      proved require every day: Day {
         if not timing.is_over(day, tx.now) { gets_change(day, before, after) }
       }
 
@@ -324,7 +325,7 @@ pub State is saved_state.Stored {
 }
 
 // Whether a meeting on this day goes by the same board, rules and names in both.
-spec fn agree_about(day: time.Date, before: State, after: State) -> Bool {
+spec fn agree_about(day: Day, before: State, after: State) -> Bool {
   before.bylaws_on(day) == after.bylaws_on(day) and every id: Text {
     before.has_seat_on(id, day) == after.has_seat_on(id, day)
       and before.organization_name_on(id, day) == after.organization_name_on(id, day)
@@ -332,7 +333,7 @@ spec fn agree_about(day: time.Date, before: State, after: State) -> Bool {
 }
 
 // Whether a meeting on this day goes by the present state of whatever was just saved.
-spec fn gets_change(day: time.Date, before: State, after: State) -> Bool {
+spec fn gets_change(day: Day, before: State, after: State) -> Bool {
   are_rules_saved = before.bylaws() != after.bylaws() or before.former_bylaws != after.former_bylaws
   gets_rules = if are_rules_saved { after.bylaws_on(day) == after.bylaws() }
   gets_board = every id: Text {
@@ -437,17 +438,17 @@ pub fn State.remove_meeting(edit self, id: Str) {
 
 // How something stood when a day ended, which is how the last change before then left it. The times
 // are out of order if the clock has been set back, so this doesn't stop at the first that's later.
-fn as_of<T: Copy>(day: time.Date, history: [Former<T>], present: T) -> T {
+fn as_of<T: Copy>(day: Day, history: [Former<T>], present: T) -> T {
   last_in_time = history.find_last_where(it => not timing.is_over(day, it.until)) else -1
   former = history.get(last_in_time + 1) else return present
   former.value
 }
 
-spec fn is_unchanged_since<T>(day: time.Date, history: [Former<T>]) -> Bool {
+spec fn is_unchanged_since<T>(day: Day, history: [Former<T>]) -> Bool {
   every former in history { not timing.is_over(day, former.until) }
 }
 
-pub fn State.bylaws_on(self, day: time.Date) -> Bylaws {
+pub fn State.bylaws_on(self, day: Day) -> Bylaws {
   claim if is_unchanged_since(day, @former_bylaws) {
     result.quorum == @quorum and result.first_month == @first_month
   }
@@ -455,14 +456,14 @@ pub fn State.bylaws_on(self, day: time.Date) -> Bylaws {
   as_of(day, @former_bylaws, @bylaws())
 }
 
-pub fn State.has_seat_on(self, id: Str, day: time.Date) -> Bool {
+pub fn State.has_seat_on(self, id: Str, day: Day) -> Bool {
   claim if is_unchanged_since(day, @former_people.row(id) else []) { result == @is_on_board(id) }
 
   listed = as_of(day, @former_people.get(id) else [], @people.get(id))
   listed is some(person) and person.has_seat and not person.has_left
 }
 
-pub fn State.board_on(self, day: time.Date) -> List<Text> {
+pub fn State.board_on(self, day: Day) -> List<Text> {
   claim every id: Text { result.has(id) == @has_seat_on(id, day) }
   claim result.all_distinct(id => id)
 
@@ -473,7 +474,7 @@ pub fn State.board_on(self, day: time.Date) -> List<Text> {
 }
 
 // This is none if the organization isn't on that day's list.
-pub fn State.organization_name_on(self, id: Str, day: time.Date) -> Name? {
+pub fn State.organization_name_on(self, id: Str, day: Day) -> Name? {
   claim if is_unchanged_since(day, @former_organizations.row(id) else []) {
     result == @organizations.row(id)?.profile.name
   }
@@ -482,7 +483,7 @@ pub fn State.organization_name_on(self, id: Str, day: time.Date) -> Name? {
 }
 
 // An organization that has been added since the day is shown under its present name.
-pub fn State.organization_names(self, ids: [Text], day: time.Date) -> List<Text> {
+pub fn State.organization_names(self, ids: [Text], day: Day) -> List<Text> {
   claim result.size == ids.size
   claim every i, id in ids {
     if @organization_name_on(id, day) is some(name) {
@@ -515,7 +516,7 @@ pub proof fn a_new_server_has_no_changes(moment: Moment) {
 }
 
 // `State.rules` keeps the first condition true, unless the clock is set back behind a change.
-pub proof fn a_day_to_come_goes_by_the_present(db: State, day: time.Date, now: Moment) {
+pub proof fn a_day_to_come_goes_by_the_present(db: State, day: Day, now: Moment) {
   require db.has_no_change_after(now)
   require not timing.is_over(day, now)
 
