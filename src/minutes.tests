@@ -15,7 +15,7 @@ import ./attendance
 
 with scenarios
 
-fn record_now(id: Str) {
+pub fn record_now(id: Str) {
   secretary().send(Server.minutes.record(Seen.of(agenda_of(id))))
 }
 
@@ -94,7 +94,7 @@ test "a meeting can't be recorded until its day has begun somewhere" {
 const march_4 = "2027-03-04T09:00:00Z"
 
 // This is `sample_meeting` without the dairy, on any day.
-fn loan_and_lunch(day: Str = "2027-03-01") -> Sample {
+pub fn loan_and_lunch(day: Str = "2027-03-01") -> Sample {
   _ = (listed("Bank"), listed("Cafe"))
   (ann, bo, cy, di) = (invited("Ann"), invited("Bo"), invited("Cy"), invited("Di"))
   for member in [ann, bo] { has_no_tie(member, ["Bank", "Cafe"]) }
@@ -106,7 +106,7 @@ fn loan_and_lunch(day: Str = "2027-03-01") -> Sample {
   Sample { id, ann, bo, cy, di }
 }
 
-fn meeting_about(name: Str, day: Str) -> Text {
+pub fn meeting_about(name: Str, day: Str) -> Text {
   id = scheduled("Board meeting", day)
   put_on_agenda(id, "Loan", [name])
   id
@@ -117,7 +117,7 @@ const usual_wording: List<Text> = [
   "Lunch: Not counted, for want of a declaration: Cy and Di. 2 members could decide, short of the 3 needed.",
 ]
 
-fn wording_once_recorded(id: Str) -> List<Text> {
+pub fn wording_once_recorded(id: Str) -> List<Text> {
   record_now(id)
   secretary().open_tab("/meetings/{id}").texts(css(".wording p"))
 }
