@@ -1,5 +1,5 @@
-// Whether a meeting's day has come or gone. The server doesn't know where the board meets, so a day
-// lasts for as long as it's that day anywhere, from 14 hours ahead of UTC to 12 behind.
+// Whether a meeting's day has come or gone. It runs from midnight to midnight in a time zone. With
+// no zone, it lasts for as long as it's that day anywhere, from 14 hours ahead of UTC to 12 behind.
 import time { Date }
 import tzdata
 
@@ -18,4 +18,35 @@ pub fn is_over(day: Day, now: Moment) -> Bool {
   claim result == not (now < day.ends)
 
   now >= day.ends
+}
+
+pub fn start_in(time_zone: Text?, date: Date) -> Moment {
+  claim if time_zone is none { result == date.start_of_day() - 14h }
+
+  name = time_zone else return date.start_of_day() - 14h
+  midnight_in(name, date)
+}
+
+pub fn end_in(time_zone: Text?, date: Date) -> Moment {
+  claim if time_zone is none {
+    result == date.start_of_day() + 36h
+  } else if date.plus_days(1) is some(next) {
+    result == start_in(time_zone, next)
+  }
+
+  claim date.start_of_day() < result < date.start_of_day() + 48h
+
+  name = time_zone else return date.start_of_day() + 36h
+  if date.plus_days(1) is some(next) { return midnight_in(name, next) }
+  midnight_in(name, date) + 24h  // The calendar stops with the year 9999.
+}
+
+fn midnight_in(name: Str, date: Date) -> Moment {
+  zone = tzdata.load(name) else panic("only a known time zone is saved")
+  midnight = zone.start_of_day(date)
+  if not (date.start_of_day() - 24h < midnight < date.start_of_day() + 24h) {
+    panic("no time zone is a whole day from UTC")
+  }
+
+  midnight
 }

@@ -11,7 +11,8 @@ pub fn of(_db: State, date: Date) -> Day {
 
 pub fn timing_of(db: State, date: Date, now: Moment) -> Timing {
   claim (result is :over) == (now >= of(db, date).ends)
-  claim (result is :ahead) == (now < date.start_of_day() - 14h)
+  claim (result is :ahead)
+    == (now < of(db, date).ends and now < timing.start_in(db.time_zone, date))
 
   if timing.is_over(of(db, date), now) { return :over }
   if now < date.start_of_day() - 14h { :ahead } else { :today }

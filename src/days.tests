@@ -16,6 +16,46 @@ test "with no zone, a day begins in Kiribati, and ends on Baker Island" {
     == [:ahead, :today, :today, :over]
 }
 
+table Place   | time_zone: Str?       | hours_ahead: Int {
+  nowhere     | none                  | 0
+  london      | "Europe/London"       | 1
+  los_angeles | "America/Los_Angeles" | -7
+  kiritimati  | "Pacific/Kiritimati"  | 14
+  pago_pago   | "Pacific/Pago_Pago"   | -11
+}
+
+type Hours = Int where 0 <= it <= 30
+data Stay { place: Place, hours: Hours }
+type Stays = List<Stay> where it.size <= 6
+
+// This looks at the wall clock each hour from the start of June, and crosses off the days.
+test "however the zone changes, a day is over from when the board's clock first passes it" (
+  stays: Stays,
+) {
+  june = Date { year: 2027, month: 6, day: 1 }
+  var db = State {}, hour = 0, crossed_off = 0
+  for Stay { place, hours } in stays {
+    rules = Bylaws { quorum: 3, first_month: 1, time_zone: place.time_zone.map(it => Text(it)) }
+    db.set_bylaws(rules, june.start_of_day() + 1h * hour)
+    (slowest, fastest) = if place is :nowhere {
+      (-12, 14)
+    } else {
+      (place.hours_ahead, place.hours_ahead)
+    }
+
+    for at in hour..=hour + hours {
+      crossed_off = max(crossed_off, (at + slowest).floor_div(24))
+      begun = (at + fastest).floor_div(24) + 1
+      for day in 1..=9 {
+        expect timing_of(db, june.with_day(day), june.start_of_day() + 1h * at)
+          == if day <= crossed_off { :over } else if day <= begun { :today } else { :ahead }
+      }
+    }
+
+    hour += hours
+  }
+}
+
 // ## A board with a time zone
 
 pub fn meeting_in_london(day: Str = "2027-03-01") -> Sample {

@@ -303,6 +303,16 @@ pub State is saved_state.Stored {
         }
       }
 
+      // An end that has passed never moves. Saving the rules has any other day end at midnight in
+      // their zone, or at once if that has gone by, and nothing else moves it.
+      proved require every date: time.Date {
+        if timing.is_over(days.of(before, date), tx.now) or not are_rules_saved(before, after) {
+          days.of(after, date) == days.of(before, date)
+        } else {
+          days.of(after, date).ends == max(tx.now, timing.end_in(time_zone, date))
+        }
+      }
+
       // A day that's over stays as it was.
       proved require every day: Day {
         if timing.is_over(day, tx.now) { agree_about(day, before, after) }
@@ -334,8 +344,7 @@ spec fn agree_about(day: Day, before: State, after: State) -> Bool {
 
 // Whether a meeting on this day goes by the present state of whatever was just saved.
 spec fn gets_change(day: Day, before: State, after: State) -> Bool {
-  are_rules_saved = before.bylaws() != after.bylaws() or before.former_bylaws != after.former_bylaws
-  gets_rules = if are_rules_saved { after.bylaws_on(day) == after.bylaws() }
+  gets_rules = if are_rules_saved(before, after) { after.bylaws_on(day) == after.bylaws() }
   gets_board = every id: Text {
     if before.is_on_board(id) != after.is_on_board(id)
         or before.former_people.row(id) != after.former_people.row(id) {
@@ -351,6 +360,10 @@ spec fn gets_change(day: Day, before: State, after: State) -> Bool {
   }
 
   gets_rules and gets_board and gets_names
+}
+
+spec fn are_rules_saved(before: State, after: State) -> Bool {
+  before.bylaws() != after.bylaws() or before.former_bylaws != after.former_bylaws
 }
 
 pub fn State.bylaws(self) -> Bylaws {
