@@ -24,7 +24,8 @@ There are none.
 - "No tie" counts only for meetings up to the end of the year that it was declared for. A tie stands until its member says that it has ended.
 - Nobody is cleared in hindsight. "No tie" has to have been declared by the meeting's day.
 - Nobody is counted twice, and nobody is counted who had left the board by the end of the meeting's day, or who sent apologies.
-- Once a meeting's day is over, no later change to the board, its rules or an organization's name alters who was counted, or any verdict.
+- A day that's over stays over, and its end never moves, even for a meeting that's entered afterwards.
+- Once a meeting's day is over, no later change to the board, its rules, its time zone or an organization's name alters who was counted, or any verdict.
 - Once a meeting is recorded for the minutes, its record never changes.
 
 ## Other rules that a user would notice
@@ -44,5 +45,8 @@ There are none.
 - A member can answer about one organization ten times in a day, going by UTC. After that only a new tie is accepted, until the next day.
 - No second person confirms a change to the board.
 - The server trusts its clock, and withholds no verdict. If it's set back to an earlier day, the answers that are dated after that day are asked for again.
-- Years change by the date in UTC. A meeting's day lasts for as long as it's that day anywhere in the world.
+- Years change by the date in UTC.
+- A meeting's day runs from midnight to midnight in the board's time zone, with summer time. A secretary chooses that by its exact name, such as Europe/London, and an unknown one is refused. The first screen lists an unrecorded meeting as coming until its day is over. The dates on answers and on a record's stamp are still shown in the reader's own zone.
+- With no zone, which a secretary can also go back to, a day lasts for as long as it's that day anywhere in the world. The first screen then also goes by the reader's date, and asks a secretary for a zone.
+- A change of zone applies only to days that aren't over. One that has already ended in the new zone ends at the moment of the change, and misses any other rule that's saved with it. One that hasn't begun there can't be recorded until it does.
 - A reminder is mailed only when a secretary asks, only to members who have something to answer, and to each at most once an hour. One to someone who has yet to accept tells them to do so, or to ask a secretary for a new link. Their link keeps working.

@@ -6,10 +6,10 @@ A web app for a charity's board. Once a year, each member declares whether they 
 
 Open http://127.0.0.1:8081 and sign in as that account, which is the first secretary. The first screen says what to do next. Invitations and reminders are printed in the terminal until mail is set up. That command and `stet test` need Node 22.15 or later, and a few tests need Chromium.
 
-NOTES.md has the rules. To read the code, start with src/state.stet (the data and its rules), src/clearance.stet (the verdicts) and src/access.stet (who sees what). The page is in site/, and the minutes' wording in share/wording.stet.
+NOTES.md has the rules. To read the code, start with src/state.stet (the data and its rules), src/days.stet (when a day ends), src/clearance.stet (the verdicts) and src/access.stet (who sees what). The page is in site/, and the minutes' wording in share/wording.stet.
 
 ## Meetings that are recorded late
-Once a meeting's day is over, at 12:00 UTC on the next day, it goes by who was on the board, the quorum, the year's first month and the organizations' names as they stood at that moment. So does a meeting that's entered, or moved to that day, afterwards. This has two limits:
+A meeting's day is over at midnight in the board's time zone, or with no zone, at 12:00 UTC on the next day. From then on, it goes by who was on the board, the quorum, the year's first month and the organizations' names as they stood at that moment. So does a meeting that's entered, or moved to that day, afterwards. This has two limits:
 - A change that's made before the day is over still applies to the meeting, even if the meeting itself has finished.
 - Changes that were saved by an earlier version of the app, which didn't keep their dates, count as having always been so. Its records stay as they are.
 
@@ -21,6 +21,7 @@ These are about changes, so they don't vouch for rows that an earlier version sa
 - Only a member of the board adds to their own declaration. Each answer has the time that it was given and the organization's name at that time, and none is ever altered or removed.
 - After a member's tenth answer in a day about one organization, only a new tie is added. Counting them is only tested.
 - Only a secretary changes the board's list, its rules, the organizations, the meetings or someone else's apologies. Once a meeting's day is over, only a secretary changes who attended.
+- The board is never given an unknown time zone.
 - An organization is never deleted, or given a name that another has. Which names count as the same is only tested.
 - Nobody is given a name that someone else on the board's list has, except a secretary who's added when the server starts.
 - An organization isn't archived while an open meeting involves it, or put on an agenda once it's archived.
@@ -28,6 +29,7 @@ These are about changes, so they don't vouch for rows that an earlier version sa
 
 These aren't checked at run time:
 - A new record holds its meeting's attendance, and the ruling on each of its items, as they stood.
+- The end of a day that's over never moves. Saving the rules has any other day end when it does in their zone, or at once if that has gone by, and no other change moves it. Finding a zone's midnight is only tested.
 - Once a day is over, the board, the quorum, the year's first month and the organizations' names that are kept for it never change.
 - A change to any of those reaches every day that isn't over, however earlier changes were dated.
 - No change to any of those is dated ahead of the server's clock.
@@ -39,10 +41,12 @@ This is for any saved data, going by the board, the rules and the names that are
 - A member who attends must leave exactly when they had a tie by the end of the day, and just those ties are given as their reasons. Any others that they have now are named as late.
 - Someone who's still to be asked is asked about just those of the item's organizations for which they have no "no tie" that counts.
 - Nobody who has a tie, late or not, or has never answered is counted, and nobody is counted twice.
-- A meeting's day begins at exactly 10:00 UTC on the day before, and ends at 12:00 UTC on the next. A "no tie" lapses exactly when a year begins, unless it was given in the month before, so no meeting relies on one that is thirteen months old or more.
+- If no zone has ever been chosen, a meeting's day begins at exactly 10:00 UTC on the day before, and ends at 12:00 UTC on the next. A "no tie" lapses exactly when a year begins, unless it was given in the month before, so no meeting relies on one that is thirteen months old or more.
 
 ### What's assumed of the clock
 It's proved that until its day is over, a meeting goes by the present board, quorum, first month and names, so someone who has left isn't counted. Once its year's form has opened, it never waits on a member whose form calls each of an item's organizations answered. **That assumes that no change to the board, its rules or an organization was saved while the server's clock had already reached the end of that day,** which holds if the clock is never set back. If a clock does run that far ahead, then once it's put right, the meeting misses that change until a secretary saves the same person, organization or rules again. If a clock runs behind, what's saved also reaches the unrecorded meetings that it takes to be still to come. "In time", "late" and "over" go by that clock too.
+
+Time zones come from the copy of the tz database that's built into the program. If the board's country changes its clocks, rebuild with a newer Stet before that takes effect. Ends are worked out from that copy, so one that corrects a past date's clocks would move that day's end.
 
 ### Proved of single functions
 A route that's added later wouldn't be covered by these.
@@ -59,7 +63,7 @@ Everything else is. That includes signing in, that a valid change is accepted, o
 Secretaries are trusted to say who is on the board. One can't sign in as a member who has accepted, but could invite an address of their own under any name that's free, or change a member's name. Any secretary can demote or remove another.
 
 ## Parts
-The page uses Stet's look, data table, sortable list, multi-select, dialogs, menus, tabs, toasts, tooltips and icons. A member's form and an agenda are lists and not data tables, since each entry has its own controls and several lines of text, and none should be out of sight on a later page.
+The page uses Stet's look, data table, sortable list, multi-select, searchable select, dialogs, menus, tabs, toasts, tooltips and icons. A member's form and an agenda are lists and not data tables, since each entry has its own controls and several lines of text, and none should be out of sight on a later page.
 
 ## Putting it online
 Stet's pages are experimental.

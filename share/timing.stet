@@ -23,8 +23,7 @@ pub fn is_over(day: Day, now: Moment) -> Bool {
 pub fn start_in(time_zone: Text?, date: Date) -> Moment {
   claim if time_zone is none { result == date.start_of_day() - 14h }
 
-  name = time_zone else return date.start_of_day() - 14h
-  midnight_in(name, date)
+  midnight_in(time_zone, date) else (date.start_of_day() - 14h)
 }
 
 pub fn end_in(time_zone: Text?, date: Date) -> Moment {
@@ -36,12 +35,16 @@ pub fn end_in(time_zone: Text?, date: Date) -> Moment {
 
   claim date.start_of_day() < result < date.start_of_day() + 48h
 
-  name = time_zone else return date.start_of_day() + 36h
-  if date.plus_days(1) is some(next) { return midnight_in(name, next) }
-  midnight_in(name, date) + 24h  // The calendar stops with the year 9999.
+  midnight = match date.plus_days(1) {
+    some(next) => midnight_in(time_zone, next)
+    none => midnight_in(time_zone, date).map(it => it + 24h)  // The calendar stops in 9999.
+  }
+
+  midnight else (date.start_of_day() + 36h)
 }
 
-fn midnight_in(name: Str, date: Date) -> Moment {
+fn midnight_in(time_zone: Text?, date: Date) -> Moment? {
+  name = try time_zone
   zone = tzdata.load(name) else panic("only a known time zone is saved")
   midnight = zone.start_of_day(date)
   if not (date.start_of_day() - 24h < midnight < date.start_of_day() + 24h) {

@@ -254,7 +254,7 @@ pub proof fn a_meeting_to_come_goes_by_the_present(db: State, case: Case, now: M
 pub proof fn a_meeting_to_come_agrees_with_the_form(db: State, case: Case, now: Moment) {
   require db.has_no_change_after(now)
   require not timing.is_over(case.day, now)
-  require case.day == days.of(db, case.day.date)
+  require case.day.ends == days.end_of(db, case.day.date)
 
   // Its year's form has opened.
   require years.covers(time.date(now), case.day.date, db.first_month)

@@ -3,7 +3,7 @@ import server/scenarios { kill, start, wait }
 import ./account { signed_in }
 import ./agenda { agenda_of, names, Sample, verdicts }
 import ./attendance
-import ./bylaws { Bylaws, set_bylaws, set_zone }
+import ./bylaws { set_bylaws, set_zone }
 import ./declarations { has_no_tie, has_tie, question_about }
 import ./main { play, skip_to }
 import ./minutes { loan_and_lunch, meeting_about, record_now, wording_once_recorded }
@@ -54,6 +54,15 @@ test "however the zone changes, a day is over from when the board's clock first 
 
     hour += hours
   }
+}
+
+test "once a fast clock is put right, saving the zone again has it reach the days between" {
+  day = Date { year: 2027, month: 3, day: 10 }
+  rules = Bylaws { quorum: 3, first_month: 1, time_zone: "Europe/London" }
+  var db = State {}
+  db.set_bylaws(rules, day.start_of_day() + 24h * 365)
+  db.set_bylaws(rules, day.start_of_day())
+  expect of(db, day).ends == day.start_of_day() + 24h
 }
 
 // ## A board with a time zone

@@ -16,6 +16,7 @@ pub data Summary {
   occasion: Occasion,
   items: List<ItemSummary>,
   is_recorded: Bool,
+  is_over: Bool,        // whether it's recorded, or its day has ended
   takes_answers: Bool,  // whether a "no tie" that's given now would count
 }
 
@@ -27,6 +28,7 @@ export query list(user: User, db: State, now: Now) -> List<Summary> {
     occasion: meeting.occasion,
     items: meeting.items.map(item => summarize(item, user.id)),
     is_recorded: meeting.recorded is not none,
+    is_over: meeting.timing is :over,
     takes_answers: meeting.timing is not :over and meeting.unopened_year is none,
   })
 }

@@ -92,7 +92,7 @@ fn status_of(db: State, latest: Answer?, name: Str, now: Moment) -> Status {
 pub spec fn has_answered(db: State, member_id: Str, id: Str, name: Str, now: Moment) -> Bool {
   (db.answers.row((member_id, id)) else []).last() is some(answer)
     and answer.organization_name == name
-    and not days.is_dated_ahead(db, answer.given_at, now)
+    and not days.one_ends_between(db, now, answer.given_at)
     and years.form_year(time.date(answer.given_at), db.first_month)
       >= years.form_year(time.date(now), db.first_month)
 }

@@ -303,15 +303,8 @@ pub State is saved_state.Stored {
         }
       }
 
-      // An end that has passed never moves. Saving the rules has any other day end at midnight in
-      // their zone, or at once if that has gone by, and nothing else moves it.
-      proved require every date: time.Date {
-        if timing.is_over(days.of(before, date), tx.now) or not are_rules_saved(before, after) {
-          days.of(after, date) == days.of(before, date)
-        } else {
-          days.of(after, date).ends == max(tx.now, timing.end_in(time_zone, date))
-        }
-      }
+      // From this, `days.only_a_day_to_come_follows_a_new_zone` shows that no past end moves.
+      proved require keeps_former_bylaws(before, after, tx.now)
 
       // A day that's over stays as it was.
       proved require every day: Day {
@@ -362,8 +355,15 @@ spec fn gets_change(day: Day, before: State, after: State) -> Bool {
   gets_rules and gets_board and gets_names
 }
 
-spec fn are_rules_saved(before: State, after: State) -> Bool {
+pub spec fn are_rules_saved(before: State, after: State) -> Bool {
   before.bylaws() != after.bylaws() or before.former_bylaws != after.former_bylaws
+}
+
+// Whether any rules that were replaced have been added to the history, with the time.
+pub spec fn keeps_former_bylaws(before: State, after: State, now: Moment) -> Bool {
+  if are_rules_saved(before, after) {
+    after.former_bylaws == before.former_bylaws + [Former { value: before.bylaws(), until: now }]
+  }
 }
 
 pub fn State.bylaws(self) -> Bylaws {

@@ -11,8 +11,11 @@ import ./ruling_view { tone_of }
 view HomeScreen() at "/" in Shell {
   live summaries = await Server.meetings.list()
   live me = await Server.account.me()
+
+  // Until the board has a time zone, the reader's own says which meetings are past.
   var today = locale.local_date(Clock.now()) else time.date(Clock.now())
-  live coming = @summaries.filter(it => it.occasion.day >= @today and not it.is_recorded)
+  live coming =
+    @summaries.filter(it => not it.is_over and (@me.board_has_zone or it.occasion.day >= @today))
   live earlier = @summaries.filter(it => not @coming.has(it)).reversed()
   var is_scheduling = false
 
