@@ -15,6 +15,10 @@ pub fn archive(name: Str) {
   secretary().send(Server.organizations.set_archived(Seen.of(listing_of(name)), true))
 }
 
+pub fn restore(name: Str) {
+  secretary().send(Server.organizations.set_archived(Seen.of(listing_of(name)), false))
+}
+
 pub fn rename(name: Str, new_name: Str) {
   Listing { id, profile, .. } = listing_of(name)
   _ = secretary()
