@@ -6,6 +6,7 @@ import ../share/wording
 import ../share/years
 import ./days
 import ./questions
+import ./returns
 import ./state { Answer, State, Topic }
 
 // An item, with the meeting that it comes before.
@@ -189,6 +190,7 @@ spec fn said_no_tie(db: State, case: Case, member_id: Str, id: Str) -> Bool {
   on_the_day(db, case, member_id, id) is some(answer)
     and answer.tie is none
     and db.organization_name_on(id, case.day) == answer.organization_name
+    and returns.follows_all(db, member_id, id, answer, case.day)
     and years.covers(time.date(answer.given_at), case.day.date, db.bylaws_on(case.day).first_month)
 }
 
@@ -221,6 +223,33 @@ pub proof fn nobody_tied_or_silent_decides(db: State, case: Case) {
       if seat.standing is :may_stay {
         latest(db, seat.member_id, id) is some(answer) and answer.tie is none
       }
+    }
+  }
+}
+
+// Nor by someone whose "no tie" has been through a time when they couldn't have corrected it.
+pub proof fn nobody_decides_on_an_answer_from_before_a_return(
+  db: State,
+  case: Case,
+  member_id: Text,
+  id: Text,
+) {
+  require any seat in rule_on(db, case).seats {
+    seat.member_id == member_id and seat.standing is :may_stay
+  }
+
+  require case.topic.organization_ids.has(id)
+
+  spec said = on_the_day(db, case, member_id, id)
+  claim every i, change in db.former_people.row(member_id) else [] {
+    if returns.regains_seat(db, member_id, i) and change.until < case.day.ends {
+      said is some(answer) and returns.follows(answer, change.until)
+    }
+  }
+
+  claim every i, change in db.former_organizations.row(id) else [] {
+    if returns.is_restored(db, id, i) and change.until < case.day.ends {
+      said is some(answer) and returns.follows(answer, change.until)
     }
   }
 }

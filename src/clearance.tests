@@ -113,11 +113,26 @@ pub table About | label: Str {
 
 pub data Said { about: About, when: When, is_tie: Bool, is_to_old_name: Bool }
 
+// When a member or the bank came back. The first is before the form opens, and the second after.
+pub table Return | at: Str {
+  in_november    | "2026-11-15T00:00:00.000Z"
+  in_may         | "2027-05-01T00:00:00.000Z"
+  too_late       | "2027-06-02T12:00:00.000Z"
+}
+
+fn moment(text: Str) -> Moment { time.parse(text) else panic("that's a time") }
+
 // Answers are saved in this order whatever their times, since a clock can be set back.
-pub data Declarer { answers: List<Said>, presence: Presence = :present }
+pub data Declarer { answers: List<Said>, presence: Presence = :present, back: List<Return> = [] }
 
 // The item always involves the bank. Its members are called M0, M1 and so on.
-pub data World { board: List<Declarer>, quorum: Few, needs: Few?, involves_cafe: Bool }
+pub data World {
+  board: List<Declarer>,
+  quorum: Few,
+  needs: Few?,
+  involves_cafe: Bool,
+  bank_back: List<Return> = [],
+}
 
 fn World.involved(self) -> List<About> {
   if @involves_cafe { [:cafe, :bank] } else { [:bank] }
@@ -129,9 +144,25 @@ pub fn World.ruling(self) -> Ruling {
     db.organizations.put(about.name, Organization { profile: Profile { name: about.label } })
   }
 
+  for back in @bank_back.sorted_by(it => Int(it)) {
+    for is_archived in [true, false] {
+      db.set_organization(
+        "bank",
+        Organization { profile: Profile { name: "Bank" }, is_archived },
+        moment(back.at),
+      )
+    }
+  }
+
   for i, member in @board {
     id = i.zero_pad(6)
     add_person(edit db, id, "M{i}", member.presence)
+    person = db.people.get(id) else panic("they were just added")
+    for back in member.back.sorted_by(it => Int(it)) {
+      db.set_person(id, Person { ..person, has_left: true }, moment(back.at))
+      db.set_person(id, person, moment(back.at))
+    }
+
     for said in member.answers {
       given = db.answers_about(id, said.about.name) + [said.as_saved(id)]
       db.answers.put((id, said.about.name), given)
@@ -152,7 +183,7 @@ fn Said.as_saved(self, member_id: Str) -> Answer {
     id: "",
     organization_name: if @is_to_old_name { "Old" } else { @about.label },
     tie: if @is_tie { Private(member_id, Tie { kind: :job, details: "" }) } else { none },
-    given_at: time.parse(@when.at) else panic("that's a time"),
+    given_at: moment(@when.at),
   }
 }
 
@@ -162,7 +193,7 @@ pub fn World.expected(self) -> Ruling {
   for i, member in @board {
     if member.presence is :left_board | :no_seat { continue }
     var seat = Seat { member_id: i.zero_pad(6), name: "M{i}", standing: :absent, reasons: [] }
-    if member.presence is :present { fill_in(edit seat, member.answers, @involved()) }
+    if member.presence is :present { @fill_in(edit seat, member) }
     if seat.standing is :may_stay { free += 1 }
     if seat.standing is :to_ask { unasked += 1 }
     seats.push(seat)
@@ -181,15 +212,17 @@ pub fn World.expected(self) -> Ruling {
 }
 
 // Plays a member's answers forward, where the real code looks back from the last.
-fn fill_in(edit seat: Seat, answers: [Said], involved: [About]) {
+fn World.fill_in(self, edit seat: Seat, member: Declarer) {
   var ties = List<Text>(), missing = List<Text>()
-  for about in involved {
+  for about in @involved() {
+    is_back_in_may = member.back.has(:in_may) or (about is :bank and @bank_back.has(:in_may))
     var was_tied = false, was_free = false, is_tied = false
-    for said in answers.filter(it => it.about == about) {
+    for said in member.answers.filter(it => it.about == about) {
       is_tied = said.is_tie
       if said.when.is_late { continue }
       was_tied = said.is_tie
       was_free = not said.is_tie and not said.is_to_old_name and said.when is not :year_before
+      if is_back_in_may and said.when is :form_opens { was_free = false }
     }
 
     if was_tied { ties.push(about.label) } else if is_tied { seat.late_ties.push(about.label) }
@@ -223,10 +256,12 @@ test "so does every pair of answers, from a member who was silent or free until 
 
   free = choices.filter(it => it.when is :form_opens and not it.is_tie and not it.is_to_old_name)
   earlier = if each(true, false) { free } else { [] }
+  back = List.filled(each(0, 1), each(Return.in_november, Return.in_may, Return.too_late))
+  (own_back, bank_back) = each((back, List<Return>()), (List<Return>(), back))
   for first in choices {
     for second in choices {
-      member = Declarer { answers: earlier + [first, second] }
-      world = World { board: [member], quorum: 1, needs: none, involves_cafe: true }
+      member = Declarer { answers: earlier + [first, second], back: own_back }
+      world = World { board: [member], quorum: 1, needs: none, involves_cafe: true, bank_back }
       expect world.ruling() == world.expected()
     }
   }

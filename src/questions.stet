@@ -5,6 +5,7 @@ import ../share/terms { TieKind }
 import ../share/years
 import ./access { DeclarationPass }
 import ./days
+import ./returns
 import ./state { Answer, Note, Organization, Profile, State }
 
 pub data ShownTie { kind: TieKind, details: Note = "" }
@@ -88,10 +89,12 @@ fn status_of(db: State, latest: Answer?, name: Str, now: Moment) -> Status {
   if form_year(db, answer.given_at) < form_year(db, now) { :from_earlier_year } else { :answered }
 }
 
-// Their last answer is about this name, and was given between the present form's opening and today.
+// Their last answer is about this name, follows any return, and was given between the present form's
+// opening and today.
 pub spec fn has_answered(db: State, member_id: Str, id: Str, name: Str, now: Moment) -> Bool {
   (db.answers.row((member_id, id)) else []).last() is some(answer)
     and answer.organization_name == name
+    and returns.follows_all(db, member_id, id, answer, none)
     and not days.one_ends_between(db, now, answer.given_at)
     and years.form_year(time.date(answer.given_at), db.first_month)
       >= years.form_year(time.date(now), db.first_month)

@@ -11,6 +11,7 @@ import ../share/terms { Dealing, TieKind }
 import ../share/timing { Day }
 import ./agenda
 import ./days
+import ./returns
 import ./roles
 
 // A form shows the message that follows each `where`.
@@ -62,7 +63,16 @@ pub data Tie { kind: TieKind, details: Note }
 // What a member said about an organization. If `tie` is none, they declared that they have no tie,
 // and a member who has said nothing has no Answer at all. It keeps the name that they were shown,
 // so that renaming an organization can't put words in their mouth.
-pub data Answer { id: Text, organization_name: Text, tie: Private<Tie>?, given_at: Moment }
+pub data Answer {
+  id: Text,
+  organization_name: Text,
+  tie: Private<Tie>?,
+  given_at: Moment,
+
+  // The returns that were saved before it but aren't dated before it. Without these, nobody could
+  // answer after a return by a fast clock.
+  follows_returns: List<Moment> = [],
+}
 
 // Each answer saves its member's whole history about that organization again, so without a limit,
 // one member could fill the disk in minutes.
@@ -245,6 +255,7 @@ pub State is saved_state.Stored {
     are_stamped = answers.all_changes(before.answers, (key, _, given) => {
       given?.last() is some(answer)
         and answer.given_at == tx.now
+        and answer.follows_returns == returns.not_before(before, key.0, key.1, tx.now)
         and organizations.get(key.1)?.profile.name == answer.organization_name
     })
 
@@ -316,6 +327,9 @@ pub State is saved_state.Stored {
         if not timing.is_over(day, tx.now) { gets_change(day, before, after) }
       }
 
+      // A return reaches just the days that aren't over, however it's made, and is never lost.
+      proved require every day: Day { keeps_returns(day, before, after, tx.now) }
+
       // No change is dated ahead of the clock. A new server has none that's dated after any moment,
       // so that stays true of each moment until the clock has passed it.
       proved require every moment: Moment {
@@ -353,6 +367,25 @@ spec fn gets_change(day: Day, before: State, after: State) -> Bool {
   }
 
   gets_rules and gets_board and gets_names
+}
+
+spec fn keeps_returns(day: Day, before: State, after: State, now: Moment) -> Bool {
+  every id: Text {
+    is_seated = before.people.has(id) and not before.is_on_board(id) and after.is_on_board(id)
+    is_restored = before.organizations.has(id) and not before.is_on_form(id) and after.is_on_form(id)
+    are_kept(returns.of_member(before, id, by: day), returns.of_member(after, id, by: day), is_seated, day, now)
+      and are_kept(returns.of_organization(before, id, by: day), returns.of_organization(after, id, by: day), is_restored, day, now)
+  }
+}
+
+spec fn are_kept(earlier: [Moment], later: [Moment], is_back: Bool, day: Day, now: Moment) -> Bool {
+  every at: Moment {
+    if timing.is_over(day, now) {
+      later.has(at) == earlier.has(at)
+    } else if earlier.has(at) or (is_back and at == now) {
+      later.has(at)
+    }
+  }
 }
 
 pub spec fn are_rules_saved(before: State, after: State) -> Bool {
@@ -449,11 +482,15 @@ pub fn State.remove_meeting(edit self, id: Str) {
 // ## What a meeting on a given day goes by
 // The verdicts and their claims both call these, so each has a claim of its own.
 
-// How something stood when a day ended, which is how the last change before then left it. The times
-// are out of order if the clock has been set back, so this doesn't stop at the first that's later.
+// How many changes had been saved when a day ended. The times are out of order if the clock has been
+// set back, so this doesn't stop at the first that's later.
+pub fn changes_by<T>(day: Day, history: [Former<T>]) -> Int {
+  (history.find_last_where(it => not timing.is_over(day, it.until)) else -1) + 1
+}
+
+// How something stood when a day ended, which is how the last change before then left it.
 fn as_of<T: Copy>(day: Day, history: [Former<T>], present: T) -> T {
-  last_in_time = history.find_last_where(it => not timing.is_over(day, it.until)) else -1
-  former = history.get(last_in_time + 1) else return present
+  former = history.get(changes_by(day, history)) else return present
   former.value
 }
 

@@ -93,6 +93,7 @@ test "an answer has its true date and its organization's name" {
     Answer { ..no_tie(), given_at: now - 1s },
     Answer { ..no_tie(), given_at: now + 1s },
     Answer { ..no_tie(), organization_name: "Cafe" },
+    Answer { ..no_tie(), follows_returns: [now + 1s] },
   )
   expect not is_allowed("ann", db => force_answer(edit db, "ann", wrong))
 }
