@@ -14,6 +14,7 @@ There are none.
 - Nobody makes, changes or removes a declaration for someone else, not even a secretary.
 - Silence is never taken for "no tie". An organization that's added after I answered is unanswered for me.
 - My answer is about the name that I was shown. If the organization is renamed, I'm asked again.
+- I'm asked again about an answer from before its organization was last restored, or before I last regained a seat in any way. The form says why, and the register and reminders follow it. A tie still stands meanwhile.
 - An answer can't be backdated, and every answer that I've given stays in my history.
 - Only I and the secretaries find out what my tie is. The rest of the board learns only that there is one, when the organization is on an agenda.
 
@@ -23,9 +24,10 @@ There are none.
 - The minutes never say that someone had declared a tie that they only declared afterwards.
 - "No tie" counts only for meetings up to the end of the year that it was declared for. A tie stands until its member says that it has ended.
 - Nobody is cleared in hindsight. "No tie" has to have been declared by the meeting's day.
+- Nobody is counted on a "no tie" from before they, or its organization, last came back by the end of the meeting's day.
 - Nobody is counted twice, and nobody is counted who had left the board by the end of the meeting's day, or who sent apologies.
 - A day that's over stays over, and its end never moves, even for a meeting that's entered afterwards.
-- Once a meeting's day is over, no later change to the board, its rules, its time zone or an organization's name alters who was counted, or any verdict.
+- Once a meeting's day is over, no later return, or change to the board, its rules, its time zone or an organization's name, alters who was counted, or any verdict.
 - Once a meeting is recorded for the minutes, its record never changes.
 
 ## Other rules that a user would notice

@@ -11,7 +11,7 @@ NOTES.md has the rules. To read the code, start with src/state.stet (the data an
 ## Meetings that are recorded late
 A meeting's day is over at midnight in the board's time zone, or with no zone, at 12:00 UTC on the next day. From then on, it goes by who was on the board, the quorum, the year's first month and the organizations' names as they stood at that moment. So does a meeting that's entered, or moved to that day, afterwards. This has two limits:
 - A change that's made before the day is over still applies to the meeting, even if the meeting itself has finished.
-- Changes that were saved by an earlier version of the app, which didn't keep their dates, count as having always been so. Its records stay as they are.
+- Changes that were saved by an earlier version of the app, which didn't keep their dates, count as having always been so, and aren't known as returns. Its records stay as they are.
 
 ## What's proved, and what's only tested
 The proofs take Stet's store and libraries on trust, and say nothing of a call that panics.
@@ -32,11 +32,12 @@ These aren't checked at run time:
 - The end of a day that's over never moves. Saving the rules has any other day end when it does in their zone, or at once if that has gone by, and no other change moves it. Finding a zone's midnight is only tested.
 - Once a day is over, the board, the quorum, the year's first month and the organizations' names that are kept for it never change.
 - A change to any of those reaches every day that isn't over, however earlier changes were dated.
+- Each time that a member regains a seat or an organization is restored, that return is kept for every day that isn't over, and for no other. None is ever lost.
 - No change to any of those is dated ahead of the server's clock.
 
 ### Proved of a ruling
 This is for any saved data, going by the board, the rules and the names that are kept for the meeting's day:
-- The item is cleared exactly when enough members who attend have declared no tie to every organization that it involves, under that day's name and in time. It has too few exactly when fewer than enough attend without a tie, counting late ones.
+- The item is cleared exactly when enough members who attend have declared no tie to every organization that it involves, under that day's name, in time, and since any return of theirs or its by the end of that day. It has too few exactly when fewer than enough attend without a tie, counting late ones.
 - The number given as needed is the one that the verdict used: the quorum, or the item's own number if that's higher.
 - A member who attends must leave exactly when they had a tie by the end of the day, and just those ties are given as their reasons. Any others that they have now are named as late.
 - Someone who's still to be asked is asked about just those of the item's organizations for which they have no "no tie" that counts.
@@ -44,14 +45,14 @@ This is for any saved data, going by the board, the rules and the names that are
 - If no zone has ever been chosen, a meeting's day begins at exactly 10:00 UTC on the day before, and ends at 12:00 UTC on the next. A "no tie" lapses exactly when a year begins, unless it was given in the month before, so no meeting relies on one that is thirteen months old or more.
 
 ### What's assumed of the clock
-It's proved that until its day is over, a meeting goes by the present board, quorum, first month and names, so someone who has left isn't counted. Once its year's form has opened, it never waits on a member whose form calls each of an item's organizations answered. **That assumes that no change to the board, its rules or an organization was saved while the server's clock had already reached the end of that day,** which holds if the clock is never set back. If a clock does run that far ahead, then once it's put right, the meeting misses that change until a secretary saves the same person, organization or rules again. If a clock runs behind, what's saved also reaches the unrecorded meetings that it takes to be still to come. "In time", "late" and "over" go by that clock too.
+It's proved that until its day is over, a meeting goes by the present board, quorum, first month and names, so someone who has left isn't counted. Once its year's form has opened, it never waits on a member whose form calls each of an item's organizations answered. **That assumes that no change to the board, its rules or an organization was saved while the server's clock had already reached the end of that day,** which holds if the clock is never set back. If a clock does run that far ahead, then once it's put right, the meeting misses that change until a secretary saves the same person, organization or rules again. If a clock runs behind, what's saved also reaches the unrecorded meetings that it takes to be still to come, and a return doesn't affect the answers that are dated after it. "In time", "late" and "over" go by that clock too.
 
 Time zones come from the copy of the tz database that's built into the program. If the board's country changes its clocks, rebuild with a newer Stet before that takes effect. Ends are worked out from that copy, so one that corrects a past date's clocks would move that day's end.
 
 ### Proved of single functions
 A route that's added later wouldn't be covered by these.
 - When an answer is accepted, what's saved is the tie or the "no tie" that the member sent, under the name that they were shown, and no other answer changes. Apologies are saved as they were sent.
-- A member's form has a question for each organization that isn't archived. One counts as answered exactly when their last answer is about its present name, was given since this year's form opened, and isn't dated after a day that has yet to end. The list that a reminder is written from has just the others. That those are fetched for the right member is only tested.
+- A member's form has a question for each organization that isn't archived. One counts as answered exactly when their last answer is about its present name, was given since this year's form opened and since any return, and isn't dated after a day that has yet to end. The list that a reminder is written from has just the others. That those are fetched for the right member is only tested.
 - A meeting's agenda has each of its own items in order, ruled on for its own day and apologies. Once it's recorded, it has just what the record holds.
 - The sentences that are chosen for the minutes never backdate a tie: each tie that someone "had declared" is among their saved answers from before the day ended. None of a ruling's ties is left out, nor anyone whom it had still to ask, and the last sentence has its figures. Putting each sentence into words, and the order of the rest, are only tested.
 - An invitation never changes the name or seat of someone who is already on the list, and nor does a new link. That they leave a secretary's role alone is only tested.

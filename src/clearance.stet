@@ -138,12 +138,14 @@ fn standing_with(db: State, case: Case, member_id: Str, organization_id: Str) ->
   // Nobody is cleared in hindsight, so "no tie" has to have been said by the meeting's day.
   answer = given.last_where(it => not timing.is_over(day, it.given_at)) else return :to_ask
 
-  // A tie holds until the member ends it, even if the year or the organization's name has changed.
+  // A tie holds until the member ends it, even through a new year, a new name or a return.
   if answer.tie is not none { return :must_leave }
 
   is_same_name = db.organization_name_on(organization_id, day) == answer.organization_name
   is_recent = years.covers(time.date(answer.given_at), day.date, db.bylaws_on(day).first_month)
-  if is_same_name and is_recent { :may_stay } else { :to_ask }
+  is_outdated = returns.outdate(returns.of_member(db, member_id, by: day), answer)
+    or returns.outdate(returns.of_organization(db, organization_id, by: day), answer)
+  if is_same_name and is_recent and not is_outdated { :may_stay } else { :to_ask }
 }
 
 // Nobody knows when such a tie began, so its member isn't counted.
@@ -252,6 +254,11 @@ pub proof fn nobody_decides_on_an_answer_from_before_a_return(
       said is some(answer) and returns.follows(answer, change.until)
     }
   }
+
+  prove said_no_tie(db, case, member_id, id)
+  if on_the_day(db, case, member_id, id) is some(answer) {
+    unfold returns.follows_all(db, member_id, id, answer, case.day)
+  }
 }
 
 // Nor may a decision that's still to be taken rest on someone who has left, on a quorum that has
@@ -298,6 +305,14 @@ pub proof fn a_meeting_to_come_agrees_with_the_form(db: State, case: Case, now: 
   }
 
   state.a_day_to_come_goes_by_the_present(db, case.day, now)
+  prove every member_id: Text, id: Text, answer: Answer {
+    if returns.follows_all(db, member_id, id, answer, none) {
+      returns.follows_all(db, member_id, id, answer, case.day)
+    }
+  } by {
+    returns.a_day_has_no_other_returns(db, member_id, id, answer, case.day)
+  }
+
   prove every member_id: Text, id: Text {
     if latest(db, member_id, id) is some(answer) and not timing.is_over(case.day, answer.given_at) {
       on_the_day(db, case, member_id, id) == answer

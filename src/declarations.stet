@@ -6,6 +6,7 @@ import server/backend { Now, Tx, User }
 import server/private_rows { Private }
 import ./access
 import ./questions { Question, ShownAnswer, ShownTie }
+import ./returns
 import ./state { Answer, State, Tie }
 
 pub data Declaration {
@@ -139,6 +140,7 @@ fn save_answer(edit db: State, edit tx: Tx, organization_id: Str, tie: Tie?) {
     organization_name: name,
     tie: tie.map(it => Private(tx.user_id, it)),
     given_at: tx.now,
+    follows_returns: returns.not_before(db, tx.user_id, organization_id, tx.now),
   }
 
   db.answers.put((tx.user_id, organization_id), earlier + [answer])

@@ -14,7 +14,14 @@ pub data ShownTie { kind: TieKind, details: Note = "" }
 pub data ShownAnswer { key id: Text, organization_name: Text, tie: ShownTie?, given_at: Moment }
 
 // All but the first are reasons for asking.
-pub type Status = answered | never_answered | renamed | from_earlier_year | dated_ahead
+pub type Status =
+  | answered
+  | never_answered
+  | renamed
+  | from_earlier_year
+  | dated_ahead
+  | restored
+  | rejoined
 
 pub data Question {
   key organization_id: Text,
@@ -51,8 +58,7 @@ pub fn unanswered_names(db: State, member_id: Str, now: Moment) -> List<Text> {
 
   on_form(db).filter_map(((id, organization)) => {
     name = Text(organization.profile.name)
-    latest = db.answers_about(member_id, id).last()
-    if status_of(db, latest, name, now) is :answered { none } else { name }
+    if status_of(db, member_id, id, name, now) is :answered { none } else { name }
   })
 }
 
@@ -77,20 +83,22 @@ pub fn about(
   Question {
     organization_id,
     profile: organization.profile,
-    status: status_of(db, latest, organization.profile.name, now),
+    status: status_of(db, pass.member_id, organization_id, organization.profile.name, now),
     latest: latest.map(answer => shown(pass, answer)),
   }
 }
 
-fn status_of(db: State, latest: Answer?, name: Str, now: Moment) -> Status {
-  answer = latest else return :never_answered
+fn status_of(db: State, member_id: Str, id: Str, name: Str, now: Moment) -> Status {
+  answer = db.answers_about(member_id, id).last() else return :never_answered
   if answer.organization_name != name { return :renamed }
   if days.is_dated_ahead(db, answer.given_at, now) { return :dated_ahead }
+  if returns.outdate(returns.of_organization(db, id), answer) { return :restored }
+  if returns.outdate(returns.of_member(db, member_id), answer) { return :rejoined }
   if form_year(db, answer.given_at) < form_year(db, now) { :from_earlier_year } else { :answered }
 }
 
-// Their last answer is about this name, follows any return, and was given between the present form's
-// opening and today.
+// Their last answer is about this name, follows any return, and was given between the present
+// form's opening and today.
 pub spec fn has_answered(db: State, member_id: Str, id: Str, name: Str, now: Moment) -> Bool {
   (db.answers.row((member_id, id)) else []).last() is some(answer)
     and answer.organization_name == name

@@ -327,8 +327,11 @@ pub State is saved_state.Stored {
         if not timing.is_over(day, tx.now) { gets_change(day, before, after) }
       }
 
-      // A return reaches just the days that aren't over, however it's made, and is never lost.
-      proved require every day: Day { keeps_returns(day, before, after, tx.now) }
+      // From this, returns.stet shows that a return reaches just the days that aren't over.
+      proved require every id: Text {
+        keeps_former_person(before, after, id, tx.now)
+          and keeps_former_organization(before, after, id, tx.now)
+      }
 
       // No change is dated ahead of the clock. A new server has none that's dated after any moment,
       // so that stays true of each moment until the clock has passed it.
@@ -369,25 +372,6 @@ spec fn gets_change(day: Day, before: State, after: State) -> Bool {
   gets_rules and gets_board and gets_names
 }
 
-spec fn keeps_returns(day: Day, before: State, after: State, now: Moment) -> Bool {
-  every id: Text {
-    is_seated = before.people.has(id) and not before.is_on_board(id) and after.is_on_board(id)
-    is_restored = before.organizations.has(id) and not before.is_on_form(id) and after.is_on_form(id)
-    are_kept(returns.of_member(before, id, by: day), returns.of_member(after, id, by: day), is_seated, day, now)
-      and are_kept(returns.of_organization(before, id, by: day), returns.of_organization(after, id, by: day), is_restored, day, now)
-  }
-}
-
-spec fn are_kept(earlier: [Moment], later: [Moment], is_back: Bool, day: Day, now: Moment) -> Bool {
-  every at: Moment {
-    if timing.is_over(day, now) {
-      later.has(at) == earlier.has(at)
-    } else if earlier.has(at) or (is_back and at == now) {
-      later.has(at)
-    }
-  }
-}
-
 pub spec fn are_rules_saved(before: State, after: State) -> Bool {
   before.bylaws() != after.bylaws() or before.former_bylaws != after.former_bylaws
 }
@@ -397,6 +381,20 @@ pub spec fn keeps_former_bylaws(before: State, after: State, now: Moment) -> Boo
   if are_rules_saved(before, after) {
     after.former_bylaws == before.former_bylaws + [Former { value: before.bylaws(), until: now }]
   }
+}
+
+pub spec fn keeps_former_person(before: State, after: State, id: Str, now: Moment) -> Bool {
+  earlier = before.former_people.row(id) else []
+  later = after.former_people.row(id) else []
+  later == earlier + [Former { value: before.people.row(id), until: now }]
+    or (later == earlier and after.is_on_board(id) == before.is_on_board(id))
+}
+
+pub spec fn keeps_former_organization(before: State, after: State, id: Str, now: Moment) -> Bool {
+  earlier = before.former_organizations.row(id) else []
+  later = after.former_organizations.row(id) else []
+  later == earlier + [Former { value: before.organizations.row(id), until: now }]
+    or (later == earlier and after.organizations.row(id) == before.organizations.row(id))
 }
 
 pub fn State.bylaws(self) -> Bylaws {
@@ -482,9 +480,13 @@ pub fn State.remove_meeting(edit self, id: Str) {
 // ## What a meeting on a given day goes by
 // The verdicts and their claims both call these, so each has a claim of its own.
 
-// How many changes had been saved when a day ended. The times are out of order if the clock has been
-// set back, so this doesn't stop at the first that's later.
+// How many changes had been saved when a day ended. The times are out of order if the clock has
+// been set back, so this doesn't stop at the first that's later.
 pub fn changes_by<T>(day: Day, history: [Former<T>]) -> Int {
+  claim 0 <= result <= history.size
+  claim result == 0 or history[result - 1].until < day.ends
+  claim every i in result..history.size { day.ends <= history[i].until }
+
   (history.find_last_where(it => not timing.is_over(day, it.until)) else -1) + 1
 }
 

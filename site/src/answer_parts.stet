@@ -9,13 +9,18 @@ pub fn describe(answer: ShownAnswer) -> Text {
 
 fn status_text(question: Question) -> Text {
   answer = question.latest else return "Not answered yet"
-  match question.status {
-    :renamed => "Answered when it was “{answer.organization_name}” · {describe(answer)}"
-    :from_earlier_year => "To renew from {locale.moment_date(answer.given_at)} · {describe(answer)}"
-    :dated_ahead =>
-      "To confirm, since it's dated {locale.moment_date(answer.given_at)} · {describe(answer)}"
-    else => "Declared {locale.moment_date(answer.given_at)} · {describe(answer)}"
+  date = locale.moment_date(answer.given_at)
+  status = match question.status {
+    :renamed => "Answered when it was “{answer.organization_name}”"
+    :from_earlier_year => "To renew from {date}"
+    :dated_ahead => "To confirm, since it's dated {date}"
+    :restored =>
+      "To confirm, since it was declared on {date}, before {question.profile.name} was restored"
+    :rejoined => "To confirm, since it was declared on {date}, before rejoining the board"
+    else => "Declared {date}"
   }
+
+  "{status} · {describe(answer)}"
 }
 
 pub view QuestionText(question: Question) {
