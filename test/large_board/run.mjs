@@ -1,5 +1,6 @@
 // 30 members answer about 300 organizations at the same time, and a meeting of 40 items is then
-// recorded. With SMTP=log, the server prints each invitation.
+// recorded. Then the board gets a time zone, and every organization is archived and restored.
+// With SMTP=log, the server prints each invitation.
 import assert from "node:assert/strict";
 import { spawn } from "node:child_process";
 import { once } from "node:events";
@@ -28,7 +29,7 @@ for (const stream of [server.stdout, server.stderr]) stream.on("data", (text) =>
 
 try {
   await until(() => fetch(`http://127.0.0.1:${port}/healthz`).catch(() => null));
-  await holdMeeting();
+  await restoreAll(await holdMeeting());
 } finally {
   server.kill();
   await exited;
@@ -45,12 +46,7 @@ async function holdMeeting() {
   // Member n has a tie to organization n, and item n involves organizations n and n + 1.
   const members = await inviteBoard(secretary, 30);
   await Promise.all(members.map((member, n) => declare(member, ids[n])));
-  const occasion = { title: "AGM", day: new Date().toISOString().slice(0, 10) };
-  const id = await secretary("meetings/schedule", { occasion });
-  for (let n = 0; n < 40; n++) {
-    const topic = { title: `Item ${n}`, organization_ids: ids.slice(n, n + 2), needs: 29 };
-    await secretary("agenda/add_item", { id, topic });
-  }
+  const id = await schedule(secretary, ids, Date.now());
 
   console.time("recording");
   await secretary("minutes/record", { seen: await secretary("agenda/get", { id }) });
@@ -64,6 +60,44 @@ async function holdMeeting() {
   console.timeEnd("the register");
   assert.equal(register.ties.length, 30);
   assert.deepEqual(register.members.map((member) => member.answered), Array(30).fill(300));
+  return { secretary, members, ids };
+}
+
+async function restoreAll({ secretary, members, ids }) {
+  const was = await secretary("bylaws/current", {});
+  const now = { ...was, time_zone: "Europe/London" };
+  await secretary("bylaws/update", { change: { was, now } });
+  for (const is_archived of [true, false]) {
+    for (const seen of await secretary("organizations/list", {})) {
+      await secretary("organizations/set_archived", { seen, is_archived });
+    }
+  }
+
+  const id = await schedule(secretary, ids, Date.now() + 2 * 86_400_000);
+  console.time("an agenda after the returns");
+  const { items } = await secretary("agenda/get", { id });
+  console.timeEnd("an agenda after the returns");
+  const standings = items.flatMap((item) => item.ruling.seats.map((seat) => seat.standing));
+  assert.deepEqual(new Set(standings), new Set(["must_leave", "to_ask"]));
+
+  const answered = async () =>
+    (await secretary("register/overview", {})).members.map((it) => it.answered);
+  assert.deepEqual(await answered(), Array(30).fill(0));
+  await Promise.all(members.map((member, n) => declare(member, ids[n])));
+  console.time("the register after the returns");
+  assert.deepEqual(await answered(), Array(30).fill(300));
+  console.timeEnd("the register after the returns");
+}
+
+async function schedule(secretary, ids, time) {
+  const occasion = { title: "AGM", day: new Date(time).toISOString().slice(0, 10) };
+  const id = await secretary("meetings/schedule", { occasion });
+  for (let n = 0; n < 40; n++) {
+    const topic = { title: `Item ${n}`, organization_ids: ids.slice(n, n + 2), needs: 29 };
+    await secretary("agenda/add_item", { id, topic });
+  }
+
+  return id;
 }
 
 async function inviteBoard(secretary, size) {
