@@ -109,6 +109,7 @@ view TimeZoneField(saved: Text?, edit time_zone: Draft<Text?>) {
     <label for="time-zone">"Time zone"</label>
     <SelectField
       id="time-zone"
+      style.width="100%"
       placeholder="Such as Europe/London"
       value={edit @time_zone}
       saved={saved.map(name => as_option(name))}
@@ -116,7 +117,7 @@ view TimeZoneField(saved: Text?, edit time_zone: Draft<Text?>) {
       not_an_option={terms.unknown_zone}
       on.search={@search = value}
     />
-    <small class="muted">"A meeting's day runs from midnight to midnight there."</small>
+    <small class="muted">"A meeting's day runs from midnight to midnight there. One that has already ended there ends when you save, and keeps the old rules."</small>
   </div>
 }
 

@@ -52,6 +52,8 @@ view Rules(rules: Bylaws, seats: Int) {
         <dt>"Members declare afresh each"</dt>
         <dd>{locale.month_name(years.opening_month(rules.first_month))}</dd>
       </div>
+    </dl>
+    <dl class="stats time-zone">
       <div><dt>"Time zone"</dt><dd>{rules.time_zone else "Not chosen"}</dd></div>
     </dl>
     if seats < rules.quorum {
