@@ -7,15 +7,17 @@ pub fn of(db: State, date: Date) -> Day {
   claim result.date == date and result.ends == end_of(db, date)
 
   history = db.former_bylaws
-  var ends = timing.end_in(zone_after(db, 0), date)
+  var midnight = timing.end_in(zone_after(db, 0), date), ends = midnight
   for at, former in history {
+    invariant midnight == end_after([], zone_after(db, at), date)
     invariant ends == end_after(history[..at], zone_after(db, at), date)
 
-    // The times are out of order if the clock has been set back, so this doesn't stop at a late
-    // one.
-    if former.until < ends {
-      ends = max(former.until, timing.end_in(zone_after(db, at + 1), date))
-    }
+    // Reading a zone is slow, and most saves keep the one that they found.
+    time_zone = zone_after(db, at + 1)
+    if time_zone != former.value.time_zone { midnight = timing.end_in(time_zone, date) }
+
+    // A save may be in time after one that was too late, if the clock has been set back.
+    if former.until < ends { ends = max(former.until, midnight) }
   }
 
   Day { date, ends }
