@@ -1,7 +1,7 @@
 # Notes
 
 ## Open questions
-There are none.
+1. **Should a withdrawn invitation hold its name while an unrecorded meeting still lists it?** Today withdrawing frees the name at once. So if Ed's is withdrawn after a meeting's day, and Di is renamed Ed before that's recorded, it shows two Eds. The withdrawn one is never counted.
 
 ## Rules that always hold
 

@@ -45,7 +45,7 @@ This is for any saved data, going by the board, the rules and the names that are
 - If no zone has ever been chosen, a meeting's day begins at exactly 10:00 UTC on the day before, and ends at 12:00 UTC on the next. A "no tie" lapses exactly when a year begins, unless it was given in the month before, so no meeting relies on one that is thirteen months old or more.
 
 ### What's assumed of the clock
-It's proved that until its day is over, a meeting goes by the present board, quorum, first month and names, so someone who has left isn't counted. Once its year's form has opened, it never waits on a member whose form calls each of an item's organizations answered. **That assumes that no change to the board, its rules or an organization was saved while the server's clock had already reached the end of that day,** which holds if the clock is never set back. If a clock does run that far ahead, then once it's put right, the meeting misses that change until a secretary saves the same person, organization or rules again. If a clock runs behind, what's saved also reaches the unrecorded meetings that it takes to be still to come, and a return doesn't affect the answers that are dated after it. "In time", "late" and "over" go by that clock too.
+It's proved that until its day is over, a meeting goes by the present board, quorum, first month and names, so someone who has left isn't counted. Once its year's form has opened, it never waits on a member whose form calls each of an item's organizations answered. **That assumes that no change to the board, its rules or an organization was saved while the server's clock had already reached the end of that day,** which holds if the clock is never set back. If a clock does run that far ahead, then once it's put right, the meeting misses that change until a secretary saves the same person, organization or rules again. An answer that's saved after a return follows it, however far ahead that's dated. If a clock runs behind, what's saved also reaches the unrecorded meetings that it takes to be still to come, and a return doesn't affect the answers that are dated after it. "In time", "late" and "over" go by that clock too.
 
 Time zones come from the copy of the tz database that's built into the program. If the board's country changes its clocks, rebuild with a newer Stet before that takes effect. Ends are worked out from that copy, so one that corrects a past date's clocks would move that day's end.
 
