@@ -117,7 +117,9 @@ view TimeZoneField(saved: Text?, edit time_zone: Draft<Text?>) {
       not_an_option={terms.unknown_zone}
       on.search={@search = value}
     />
-    <small class="muted">"A meeting's day runs from midnight to midnight there. One that has already ended there ends when you save, and keeps the old rules."</small>
+    <small class="muted">
+      "A meeting's day runs from midnight to midnight there. One that has already ended there ends when you save, and keeps the old rules."
+    </small>
   </div>
 }
 
