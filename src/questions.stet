@@ -89,6 +89,8 @@ pub fn about(
 }
 
 fn status_of(db: State, member_id: Str, id: Str, name: Str, now: Moment) -> Status {
+  claim (result is :answered) == has_answered(db, member_id, id, name, now)
+
   answer = db.answers_about(member_id, id).last() else return :never_answered
   if answer.organization_name != name { return :renamed }
   if days.is_dated_ahead(db, answer.given_at, now) { return :dated_ahead }
