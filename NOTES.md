@@ -1,13 +1,13 @@
 # Notes
 
 ## Open questions
-1. **Should a withdrawn invitation hold its name while an unrecorded meeting still lists it?** Today withdrawing frees the name at once. So if Ed's is withdrawn after a meeting's day, and Di is renamed Ed before that's recorded, it shows two Eds. The withdrawn one is never counted.
+1. **Should an agenda's Remind button reach someone whose only unanswered items are ones that they must leave?** Today it reaches just those who are still to be asked, so it passes over them, as it does for a tie. The register's button still reaches them, and the mail is the same.
 
 ## Rules that always hold
 
 ### Who may see and do what
-- A **board member** makes and changes their own declaration, reads every agenda with who must leave, and says whether they'll be at a meeting, until its day is over.
-- A **secretary** keeps the organizations, the meetings, the board's list and its rules, and reads every declaration. A secretary declares, and is counted, only if they also sit on the board.
+- A **board member** makes and changes their own declaration and personal interests, reads every agenda with who must leave, and says whether they'll be at a meeting, until its day is over.
+- A **secretary** keeps the organizations, the meetings, the board's list and its rules, and reads every declaration and personal interest. A secretary declares, and is counted, only if they also sit on the board.
 - **Anyone else** sees nothing. People get in only by a secretary's invitation, and someone who has left can't sign in. No mail names an organization to someone who has yet to accept.
 
 ### Declarations
@@ -18,10 +18,18 @@
 - An answer can't be backdated, and every answer that I've given stays in my history.
 - Only I and the secretaries find out what my tie is. The rest of the board learns only that there is one, when the organization is on an agenda.
 
+### Personal interests
+- Only its member declares, changes or withdraws a personal interest, and only they and the secretaries can find out its reason. No reason is ever in the minutes, a printed agenda or a mail.
+- Each of those steps needs a seat both now and at the meeting, which mustn't be recorded yet. It's dated, and stays in its member's history with the meeting's title and day and the item's title as they were shown.
+- An interest stands until it's withdrawn, through edits to its item, a move of the meeting, a new year or a return. It affects no other item, and no yearly form or reminder. Withdrawing one is never a "no tie".
+- Being named on an item is part of the item. It's nobody's declaration, and only a secretary changes it.
+
 ### Meetings
 - An item is cleared only when enough members who'll be there have expressly declared no tie to every organization that it involves.
 - A member with a tie to any of an item's organizations must leave, whatever else they've answered. If their only ties are late, they aren't said to have had to leave, but still aren't counted.
-- The minutes never say that someone had declared a tie that they only declared afterwards.
+- Nobody is counted for an item that names them, or in which they have a personal interest, or had one at the end of the meeting's day.
+- A member who attends must leave an item that names them, or in which their interest stood at the end of the day, whatever they've answered. They aren't still to be asked.
+- The minutes never say that someone had declared a tie or an interest that they only declared afterwards.
 - "No tie" counts only for meetings up to the end of the year that it was declared for. A tie stands until its member says that it has ended.
 - Nobody is cleared in hindsight. "No tie" has to have been declared by the meeting's day.
 - Nobody is counted on a "no tie" from before they, or its organization, last came back by the end of the meeting's day.
@@ -34,14 +42,21 @@
 - "Enough" members is the board's quorum, a fixed number that the secretary sets. It starts at 3. An item can ask for more, but never for fewer.
 - The year begins in the month that the secretary chooses, which starts as January. Each year's form opens a month early, so that the year's first meeting can be cleared in time.
 - An item can be cleared while someone is still to be asked, if enough others have declared no tie. Whoever hasn't answered isn't counted, and stays listed as still to be asked.
-- An item that involves no organization is cleared as long as enough members will be there.
+- An item that involves no organization is cleared as long as enough members will be there who aren't named on it and have no interest in it. Nobody has to declare that they have none.
 - Someone who has been invited to the board is on it, and still to be asked, even before they first sign in. Their address can't be invited a second time, but they can be sent a new link, which changes nothing else.
 - Changing an organization's description doesn't ask anyone again. Changing its name back restores the answers that were given about that name and haven't been replaced.
 - Two organizations can't have the same name, whatever the capitals, spacing, hidden characters, or style of dash or quotation mark. Turkish capitals of i are the exception. Any run of spaces counts as one, even no-break spaces, but "OakBank" isn't "Oak Bank". Two that an earlier version let through stay as they are until one is renamed.
-- Nobody can be invited under, or renamed to, the name of anyone else on the board's list, even one who has left or has yet to accept. Names are compared as for organizations, and withdrawing an invitation frees its name. Saved namesakes stay, and can be edited or brought back, or have their name's capitals or spacing changed. A secretary who's added when the server starts is never refused for their name.
+- Nobody can be invited under, or renamed to, the name of anyone else on the board's list, even one who has left or has yet to accept. Names are compared as for organizations, and withdrawing an invitation frees its name at once, even if an unrecorded meeting still lists it. Saved namesakes stay, and can be edited or brought back, or have their name's capitals or spacing changed. A secretary who's added when the server starts is never refused for their name.
 - An organization is archived, and never deleted. That takes it off the form, so it's refused while a meeting that isn't recorded yet involves it.
-- A meeting can't be recorded before its day. Until it's recorded, it shows a correction to a person's name, and a tie that's declared late.
+- A meeting can't be recorded before its day. Until it's recorded, it shows a correction to a person's name, and a tie or an interest that's declared late.
 - A tie is late if the member's last answer about that organization by the end of the meeting's day wasn't a tie, or there was none. The screen and the wording say that it was declared after the meeting, and the wording has those sentences after all the ones about who had to leave. A late tie isn't mentioned if its member sent apologies, or ends it before the meeting is recorded. A member who ends one is counted again.
+- A personal interest is late under the same rules as a tie, so a new reason doesn't make one late.
+- An interest needs a reason that isn't blank, of up to 500 characters. After a member's ten steps on one item in a day, going by UTC, only a new interest is accepted.
+- A step is refused if the meeting's title or day, the item's title, or its organizations or their names differ from what the member's screen showed. So is one from a screen that has missed their own last step on that item.
+- A secretary can name on an item only those with a seat at its meeting. Someone who loses that seat stays on the item and is ignored, so they must leave again if they regain it.
+- An agenda says of each member who must leave whether it's for a tie, for a personal interest, or because the item concerns them.
+- The minutes go: ties, whom the item concerned, personal interests, late ties, late interests, who hadn't answered, and the count. Each kind is in order of name. A member who attended gets every sentence that's true of them, and one who sent apologies gets none.
+- The register lists personal interests, even of members who have left, newest first. Each member and item has one row, with the titles, day, reason and date of their latest declaration or change of reason. Its status is the first that's true of "Withdrawn", "Item removed" (also for a deleted meeting) and "Declared". Its download dates each by UTC, as the other one does.
 - Until a meeting is recorded, a secretary can correct its day, its items and who attended, even for someone who has since left or whose invitation has been withdrawn. Someone who joined after its day isn't listed, and can't be ticked or unticked. Apologies go with a meeting that's moved.
 - An organization that was added after a meeting's day has its present name there, and nobody had answered about it. One that has been renamed since is offered for the meeting's items under its name on the day, and is found by either name.
 - A member can answer about one organization ten times in a day, going by UTC. After that only a new tie is accepted, until the next day.
