@@ -18,6 +18,7 @@ pub data Seat {
   standing: Standing,
   reasons: List<Text>,
   late_ties: List<Text> = [],
+  is_named: Bool = false,  // whether they have to leave because the item concerns them
 }
 
 // An item is `waiting` if the answers that are missing could still clear it.

@@ -3,6 +3,7 @@ import ./rulings { Ruling }
 
 pub type Sentence =
   | had_to_leave(member: Text, ties: List<Text>)
+  | concerned(member: Text)
   | declared_late(member: Text, ties: List<Text>)
   | unanswered(members: List<Text>)
   | tally(free: Int, needed: Int, is_met: Bool)
@@ -17,6 +18,7 @@ pub fn paragraph(title: Str, ruling: Ruling, list: fn([Text]) -> Text) -> Text {
 fn Sentence.text(self, list: fn([Text]) -> Text) -> Text {
   match self {
     :had_to_leave(member, ties) => "{member} had declared a tie to {list(ties)}, and had to leave."
+    :concerned(member) => "The item concerned {member}, who had to leave."
     :declared_late(member, ties) =>
       "{member} declared a tie to {list(ties)} after the meeting, and isn't counted."
     :unanswered(members) => "Not counted, for want of a declaration: {list(members)}."
@@ -33,11 +35,18 @@ pub fn sentences(ruling: Ruling) -> List<Sentence> {
 
   // No tie is left out.
   claim every seat in ruling.seats {
-    if seat.standing is :must_leave { result.has(:had_to_leave(seat.name, seat.reasons)) }
+    if seat.standing is :must_leave and not seat.reasons.is_empty() {
+      result.has(:had_to_leave(seat.name, seat.reasons))
+    }
   }
 
   claim every seat in ruling.seats {
     if not seat.late_ties.is_empty() { result.has(:declared_late(seat.name, seat.late_ties)) }
+  }
+
+  // Nor is anyone whom the item concerned.
+  claim every seat in ruling.seats {
+    if seat.is_named { result.has(:concerned(seat.name)) }
   }
 
   // Nor is anyone who hadn't answered, or the outcome.
@@ -45,8 +54,11 @@ pub fn sentences(ruling: Ruling) -> List<Sentence> {
   claim silent.is_empty() or result.any(sentence => sentence is :unanswered(..))
   claim result.last() is some(:tally(..))
 
+  tied = ruling.who(:must_leave).filter(seat => not seat.reasons.is_empty())
+  named = ruling.seats.filter(seat => seat.is_named)
   late = ruling.seats.filter(seat => not seat.late_ties.is_empty())
-  var all = ruling.who(:must_leave).map(seat => Sentence.had_to_leave(seat.name, seat.reasons))
+  var all = tied.map(seat => Sentence.had_to_leave(seat.name, seat.reasons))
+    + named.map(seat => Sentence.concerned(seat.name))
     + late.map(seat => Sentence.declared_late(seat.name, seat.late_ties))
 
   unasked = ruling.who(:to_ask).map(seat => seat.name)
@@ -57,9 +69,10 @@ pub fn sentences(ruling: Ruling) -> List<Sentence> {
 
 spec fn is_true_to(ruling: Ruling, sentence: Sentence) -> Bool {
   match sentence {
-    :had_to_leave(member, ties) => any seat in ruling.seats {
+    :had_to_leave(member, ties) => not ties.is_empty() and any seat in ruling.seats {
       seat.name == member and seat.standing is :must_leave and seat.reasons == ties
     }
+    :concerned(member) => any seat in ruling.seats { seat.name == member and seat.is_named }
     :declared_late(member, ties) => any seat in ruling.seats {
       seat.name == member and not ties.is_empty() and seat.late_ties == ties
     }

@@ -140,6 +140,7 @@ export query choices(staff: Staff, db: State, day: time.Date) -> List<Choice> {
 export mutation add_item(_: Staff, edit db: State, edit tx: Tx, id: Text, topic: Topic) {
   var meeting = access.meeting_to_change(db, id)
   check_organizations(db, topic.organization_ids)
+  check_named(db, meeting.occasion.day, topic.named_ids, [])
   meeting.items.push(Item { id: tx.new_id(), topic })
   db.meetings.put(id, meeting)
 }
@@ -155,6 +156,7 @@ export mutation update_item(
   at = position_of(meeting, item_id)
   topic = change.over(meeting.items[at].topic)
   check_organizations(db, topic.organization_ids)
+  check_named(db, meeting.occasion.day, topic.named_ids, meeting.items[at].topic.named_ids)
   meeting.items[at].topic = topic
   db.meetings.put(id, meeting)
   topic
@@ -191,4 +193,18 @@ fn check_organizations(db: State, ids: [Text]) {
       )
     }
   }
+}
+
+// Someone who has lost their seat since they were named mustn't keep the item from being edited.
+fn check_named(db: State, date: time.Date, ids: [Text], named_before: [Text]) {
+  if Set.of(ids).size != ids.size { fail calls.invalid("Name each member once.") }
+  day = days.of(db, date)
+  stranger =
+    ids.first_where(id => not named_before.has(id) and not db.has_seat_on(id, day)) else return
+
+  // What the secretary typed comes in place of an id if it's nobody's name.
+  name = db.name_of(stranger)
+  fail calls.invalid(
+    "“{if name.is_empty() { stranger } else { name }}” has no seat at this meeting, so can't be named."
+  )
 }

@@ -1,12 +1,14 @@
+import test_tabs
 import server/scenarios { TestClient, wait }
 import ../share/rulings { Standing, Verdict }
 import ./account { secretary }
-import ./bylaws { Bylaws, set_bylaws }
+import ./bylaws { Bylaws, set_bylaws, set_zone }
 import ./declarations { has_no_tie, has_tie }
 import ./main { play, skip_to }
 import ./meetings
+import ./minutes { wording_once_recorded }
 import ./organizations { archive, listed, listing_of, rename }
-import ./people { Appointment, invited, leaving, reappoint }
+import ./people { account_of, Appointment, bring_back, invited, leaving, reappoint }
 
 with scenarios
 
@@ -184,5 +186,99 @@ test "a meeting isn't deleted from a screen that hasn't shown its newest item" {
     put_on_agenda(id, "Minutes", [])
     expect secretary().send(Server.meetings.delete(Seen.of(shown))) fails e
       and e.code == "changed_elsewhere"
+  })
+}
+
+// ## Naming the members whom an item concerns
+
+// Today's meeting in London has Loan (Bank), Lunch (Cafe) and Expenses (no organization). Di has a
+// tie to the bank, and every other answer is "no tie".
+pub fn spring_meeting() -> Sample {
+  set_zone("Europe/London")
+  _ = (listed("Bank"), listed("Cafe"))
+  (di, cy, bo, ann) = (invited("Di"), invited("Cy"), invited("Bo"), invited("Ann"))
+  for member in [ann, bo, cy] { has_no_tie(member, ["Bank", "Cafe"]) }
+  has_tie(di, "Bank")
+  has_no_tie(di, ["Cafe"])
+
+  id = scheduled("Spring meeting", "2027-03-01")
+  put_on_agenda(id, "Loan", ["Bank"])
+  put_on_agenda(id, "Lunch", ["Cafe"])
+  put_on_agenda(id, "Expenses", [])
+  Sample { id, ann, bo, cy, di }
+}
+
+pub fn item_called(id: Str, title: Str) -> RuledItem {
+  agenda_of(id).items.first_where(it => it.topic.title == title) else panic("not on the agenda")
+}
+
+pub fn edit_item(id: Str, title: Str, change: fn(edit Topic)) {
+  item = item_called(id, title)
+  var topic = copy item.topic
+  change(edit topic)
+  _ = secretary().send(Server.agenda.update_item(id, item.id, Edit.of(item.topic, topic)))
+}
+
+pub fn name_on(id: Str, title: Str, members: [Str]) {
+  edit_item(id, title, topic => { topic.named_ids = members.map(name => account_of(name).id) })
+}
+
+// An item's verdict, then who can decide it, who is still to be asked, and who must leave.
+pub fn outcome(id: Str, title: Str) -> Text {
+  item = item_called(id, title)
+  groups = [names(item, :may_stay), names(item, :to_ask), names(item, :must_leave)]
+  "{item.ruling.verdict.name}: {groups.map(it => it.join(" ")).join("/")}"
+}
+
+test "a member who's named must leave that item alone, until it's corrected" with test_tabs {
+  play(() => {
+    Sample { id, ann, .. } = spring_meeting()
+    declared = ann.send(Server.declarations.mine())
+    name_on(id, "Expenses", ["Cy", "Bo"])
+    expect outcome(id, "Expenses") == "too_few: Ann Di//Bo Cy"
+
+    skip_to("2027-03-02T09:00:00Z")
+    name_on(id, "Expenses", ["Ann"])
+    expect outcome(id, "Expenses") == "cleared: Bo Cy Di//Ann"
+    expect outcome(id, "Loan") == "cleared: Ann Bo Cy//Di"
+    expect outcome(id, "Lunch") == "cleared: Ann Bo Cy Di//"
+    expect ann.send(Server.declarations.mine()) == declared
+    expect wording_once_recorded(id)[2]
+      == "Expenses: The item concerned Ann, who had to leave. 3 members could decide, which met the 3 needed."
+    expect name_on(id, "Expenses", []) fails e and e.message.contains("has been recorded")
+  })
+}
+
+test "a named member who has lost their seat is ignored, and a newcomer can't be named"
+    with test_tabs {
+  play(() => {
+    id = spring_meeting().id
+    name_on(id, "Expenses", ["Ann"])
+    skip_to("2027-03-01T10:00:00Z")
+    secretary().send(leaving("Ann"))
+    edit_item(id, "Expenses", topic => { topic.title = "Travel" })
+
+    skip_to("2027-03-02T09:00:00Z")
+    _ = invited("Ed")
+    for name in ["Ann", "Ed", "Secretary"] {
+      refusal = "“{name}” has no seat at this meeting, so can't be named."
+      expect name_on(id, "Lunch", [name]) fails e and e.message == refusal
+      added = Topic { title: "Gifts", named_ids: [account_of(name).id] }
+      expect secretary().send(Server.agenda.add_item(id, added)) fails e and e.message == refusal
+    }
+
+    expect name_on(id, "Lunch", ["Bo", "Bo"]) fails e and e.message == "Name each member once."
+    expect wording_once_recorded(id)[2] == "Travel: 3 members could decide, which met the 3 needed."
+  })
+}
+
+test "a named member who regains their seat must leave again" {
+  play(() => {
+    id = spring_meeting().id
+    name_on(id, "Expenses", ["Ann"])
+    secretary().send(leaving("Ann"))
+    edit_item(id, "Expenses", topic => { topic.title = "Travel" })
+    bring_back("Ann")
+    expect outcome(id, "Travel") == "cleared: Bo Cy Di//Ann"
   })
 }

@@ -33,9 +33,12 @@ pub fn rule_on(db: State, case: Case) -> Ruling {
   // mustn't be said of a tie that was only declared afterwards. Nor may such a tie be left out.
   claim every seat in result.seats {
     if seat.standing is :must_leave {
-      not seat.reasons.is_empty() and seat.reasons == ties_on_the_day(db, case, seat.member_id)
+      seat.reasons == ties_on_the_day(db, case, seat.member_id)
+        and (not seat.reasons.is_empty() or seat.is_named)
     }
   }
+
+  claim every seat in result.seats { seat.is_named == is_concerned(db, case, seat.member_id) }
 
   claim every seat in result.seats {
     seat.late_ties == ties_since_the_day(db, case, seat.member_id)
@@ -74,7 +77,8 @@ fn seat_of(db: State, case: Case, member_id: Str) -> Seat {
   claim (result.standing is :tied_late) == is_tied_late(db, case, member_id)
   claim (result.standing is :absent) == not attends(db, case, member_id)
   claim if result.standing is :must_leave {
-    not result.reasons.is_empty() and result.reasons == ties_on_the_day(db, case, member_id)
+    result.reasons == ties_on_the_day(db, case, member_id)
+      and (not result.reasons.is_empty() or result.is_named)
   }
 
   claim if result.standing is :to_ask {
@@ -84,6 +88,7 @@ fn seat_of(db: State, case: Case, member_id: Str) -> Seat {
   }
 
   claim result.late_ties == ties_since_the_day(db, case, member_id)
+  claim result.is_named == is_concerned(db, case, member_id)
 
   name = db.name_of(member_id)
   if db.apologies.has((case.meeting_id, member_id)) {
@@ -106,7 +111,8 @@ fn seat_of(db: State, case: Case, member_id: Str) -> Seat {
   }
 
   late = involved.filter(id => has_late_tie(db, case, member_id, id))
-  (standing, reasons) = if not tied.is_empty() {
+  is_named = case.topic.named_ids.has(member_id)
+  (standing, reasons) = if not tied.is_empty() or is_named {
     (Standing.must_leave, tied)
   } else if not late.is_empty() {
     (Standing.tied_late, List<Text>())
@@ -122,6 +128,7 @@ fn seat_of(db: State, case: Case, member_id: Str) -> Seat {
     standing,
     reasons: db.organization_names(reasons, case.day),
     late_ties: db.organization_names(late, case.day),
+    is_named,
   }
 }
 
@@ -171,6 +178,14 @@ spec fn on_the_day(db: State, case: Case, member_id: Str, id: Str) -> Answer? {
 }
 
 spec fn must_leave(db: State, case: Case, member_id: Str) -> Bool {
+  was_tied(db, case, member_id) or is_concerned(db, case, member_id)
+}
+
+spec fn is_concerned(db: State, case: Case, member_id: Str) -> Bool {
+  attends(db, case, member_id) and any id in case.topic.named_ids { id == member_id }
+}
+
+spec fn was_tied(db: State, case: Case, member_id: Str) -> Bool {
   attends(db, case, member_id) and any id in case.topic.organization_ids {
     on_the_day(db, case, member_id, id)?.tie is not none
   }
@@ -183,9 +198,11 @@ spec fn is_tied_late(db: State, case: Case, member_id: Str) -> Bool {
 }
 
 spec fn may_decide(db: State, case: Case, member_id: Str) -> Bool {
-  attends(db, case, member_id) and every id in case.topic.organization_ids {
-    latest(db, member_id, id)?.tie is none and said_no_tie(db, case, member_id, id)
-  }
+  attends(db, case, member_id)
+    and not is_concerned(db, case, member_id)
+    and every id in case.topic.organization_ids {
+      latest(db, member_id, id)?.tie is none and said_no_tie(db, case, member_id, id)
+    }
 }
 
 spec fn said_no_tie(db: State, case: Case, member_id: Str, id: Str) -> Bool {

@@ -123,7 +123,12 @@ pub table Return | at: Str {
 fn moment(text: Str) -> Moment { time.parse(text) else panic("that's a time") }
 
 // Answers are saved in this order whatever their times, since a clock can be set back.
-pub data Declarer { answers: List<Said>, presence: Presence = :present, back: List<Return> = [] }
+pub data Declarer {
+  answers: List<Said>,
+  presence: Presence = :present,
+  back: List<Return> = [],
+  is_named: Bool = false,
+}
 
 // The item always involves the bank. Its members are called M0, M1 and so on.
 pub data World {
@@ -154,8 +159,10 @@ pub fn World.ruling(self) -> Ruling {
     }
   }
 
+  var named_ids = List<Text>()
   for i, member in @board {
     id = i.zero_pad(6)
+    if member.is_named { named_ids.push(id) }
     add_person(edit db, id, "M{i}", member.presence)
     person = db.people.get(id) else panic("they were just added")
     for back in member.back.sorted_by(it => Int(it)) {
@@ -173,6 +180,7 @@ pub fn World.ruling(self) -> Ruling {
     title: "Loan",
     organization_ids: @involved().map(it => Text(it.name)),
     needs: @needs,
+    named_ids,
   }
 
   rule_on(db, Case { meeting_id: "June", day: days.of(db, june_1), topic })
@@ -229,7 +237,8 @@ fn World.fill_in(self, edit seat: Seat, member: Declarer) {
     if not was_free { missing.push(about.label) }
   }
 
-  if not ties.is_empty() {
+  seat.is_named = member.is_named
+  if member.is_named or not ties.is_empty() {
     seat.standing = :must_leave
     seat.reasons = ties
   } else if not seat.late_ties.is_empty() {

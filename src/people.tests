@@ -23,6 +23,10 @@ pub fn leaving(name: Str) -> calls.ExportCall<()> {
   Server.people.set_left(Seen.of(account_of(name)), true)
 }
 
+pub fn bring_back(name: Str) {
+  secretary().send(Server.people.set_left(Seen.of(account_of(name)), false))
+}
+
 pub fn reappoint(name: Str, wanted: Appointment) {
   Account { id, appointment, .. } = account_of(name)
   _ = secretary().send(Server.people.update(id, Edit.of(appointment, wanted)))

@@ -1,4 +1,3 @@
-import calls { Seen }
 import test_tabs { css }
 import server/scenarios { kill, start }
 import ./account { secretary, signed_in }
@@ -8,12 +7,8 @@ import ./declarations { has_no_tie }
 import ./main { play, skip_to }
 import ./minutes { meeting_about, record_now }
 import ./organizations { archive, restore }
-import ./people { account_of, Appointment, leaving, reappoint }
+import ./people { Appointment, bring_back, leaving, reappoint }
 import ./reminders { reminder_to }
-
-fn bring_back(name: Str) {
-  secretary().send(Server.people.set_left(Seen.of(account_of(name)), false))
-}
 
 fn asked_of(name: Str) -> List<Text> {
   form = signed_in(name).send(Server.declarations.mine()).questions

@@ -78,8 +78,12 @@ pub data Answer {
 // one member could fill the disk in minutes.
 pub const max_daily_answers = 10
 
-// `needs` is for a decision that takes more members than the quorum.
-pub data Topic { title: Title, organization_ids: List<Text> = [], needs: Headcount? = none }
+pub data Topic {
+  title: Title,
+  organization_ids: List<Text> = [],
+  needs: Headcount? = none,    // for a decision that takes more members than the quorum
+  named_ids: List<Text> = [],  // the members whom it concerns
+}
 
 pub data Item { id: Text, topic: Topic }
 pub data Occasion { title: Title, day: time.Date }
