@@ -137,6 +137,17 @@ export query choices(staff: Staff, db: State, day: time.Date) -> List<Choice> {
   all
 }
 
+// Someone to name on an item. One who has no seat isn't offered, but may be named on it already.
+pub data Nominee { id: Text, name: Text, has_seat: Bool }
+
+export query nominees(_: Staff, db: State, day: time.Date) -> List<Nominee> {
+  meeting_day = days.of(db, day)
+  all = db.ever_listed()
+    .map(id => Nominee { id, name: db.name_of(id), has_seat: db.has_seat_on(id, meeting_day) })
+
+  name_order.sorted(all, nominee => nominee.name)
+}
+
 export mutation add_item(_: Staff, edit db: State, edit tx: Tx, id: Text, topic: Topic) {
   var meeting = access.meeting_to_change(db, id)
   check_organizations(db, topic.organization_ids)

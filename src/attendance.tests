@@ -14,7 +14,7 @@ test "apologies take a member out of the count, at that meeting only" with scena
     tab.click(role(:checkbox, "Bo"))
     expect tab.is_visible("3 of 4 attending")
     expect tab.texts(css(".tally p"))[0] == "2 can decide, and it takes 3."
-    expect tab.texts(css(".group.must_leave li")) == ["Di", "Cy"]
+    expect tab.texts(css(".group.must_leave li")) == ["Di tie to Bank", "Cy tie to Dairy"]
     expect verdicts(id) == [:too_few, :waiting, :too_few] and verdicts(later) == [:cleared]
 
     secretary().open_tab("/meetings/{id}").click(role(:checkbox, "Bo"))

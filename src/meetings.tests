@@ -2,11 +2,14 @@
 import test_tabs { css, role }
 import server/scenarios { becomes_true, wait }
 import ./account { secretary }
-import ./agenda { agenda_of, names, put_on_agenda, reschedule, Sample, sample_meeting, scheduled }
+import ./agenda {
+  agenda_of, names, put_on_agenda, reschedule, Sample, sample_meeting, scheduled, name_on,
+  spring_meeting, outcome,
+}
 import ./declarations { has_no_tie, has_tie }
 import ./main { play, skip_to }
 import ./organizations { archive, listed }
-import ./people { invited }
+import ./people { invited, leaving }
 
 with scenarios, test_tabs
 
@@ -27,7 +30,7 @@ test "an agenda shows who must leave, who is still to be asked, and whether enou
     ]
 
     expect group(tab, 1, :may_stay) == ["Ann", "Bo", "Cy"]
-    expect group(tab, 1, :must_leave) == ["Di"] and group(tab, 1, :to_ask).is_empty()
+    expect group(tab, 1, :must_leave) == ["Di tie to Bank"] and group(tab, 1, :to_ask).is_empty()
     expect group(tab, 2, :to_ask) == ["Cy", "Di"]
     expect group(tab, 4, :must_leave) == ["Bo tie to Dairy", "Cy tie to Dairy", "Di tie to Bank"]
     expect tab.texts(css(".item:nth-of-type(3) h3"))
@@ -36,7 +39,7 @@ test "an agenda shows who must leave, who is still to be asked, and whether enou
   })
 }
 
-fn group(tab: test_tabs.BrowserTab, item: Int, standing: Standing) -> List<Text> {
+pub fn group(tab: test_tabs.BrowserTab, item: Int, standing: Standing) -> List<Text> {
   tab.texts(css(".item:nth-of-type({item}) .group.{standing.name} li"))
 }
 
@@ -187,6 +190,58 @@ test "an item isn't saved with an organization that was typed but not picked" {
     tab.click("Add it to the list")
     tab.click("Add to agenda")
     expect tab.texts(css(".verdict"))[3] == "Waiting for answers"
+  })
+}
+
+test "a secretary names members on a new item, and takes one off it" {
+  play(() => {
+    Sample { id, bo, .. } = spring_meeting()
+    tab = secretary().open_tab("/meetings/{id}")
+    tab.click("Add item")
+    tab.type("What's to be decided", "Gifts")
+    tab.type("Members it concerns", "B")
+    tab.click(role(:option, "Bo"))
+    tab.type("Members it concerns", "ann")  // A whole name needn't be picked.
+    tab.click("Add to agenda")
+    expect group(tab, 4, :must_leave) == ["Ann the item concerns them", "Bo the item concerns them"]
+
+    tab.click("Actions for Gifts")
+    tab.click("Edit")
+    tab.press_in("Members it concerns", "backspace")
+    tab.click("Save")
+    expect outcome(id, "Gifts") == "cleared: Ann Cy Di//Bo"
+    expect bo.open_tab("/").texts(css(".meeting li > div"))
+      == ["1. Loan", "2. Lunch", "3. Expenses", "4. Gifts You step out"]
+  })
+}
+
+test "only members with a seat are offered, and one who has left doesn't hold up an edit" {
+  play(() => {
+    id = spring_meeting().id
+    name_on(id, "Expenses", ["Ann"])
+    secretary().send(leaving("Ann"))
+    tab = secretary().open_tab("/meetings/{id}")
+    tab.click("Actions for Expenses")
+    tab.click("Edit")
+    expect tab.screen().contains("Ann (no seat)")
+    tab.press_in("Members it concerns", "arrowdown")
+    expect tab.texts(role(:option)) == ["Bo", "Cy", "Di"]
+
+    tab.type("What's to be decided", "Travel")
+    tab.click("Save")
+    expect outcome(id, "Travel") == "cleared: Bo Cy Di//"
+  })
+}
+
+test "an item isn't saved with part of a member's name" {
+  play(() => {
+    tab = secretary().open_tab("/meetings/{spring_meeting().id}")
+    tab.click("Add item")
+    tab.type("What's to be decided", "Gifts")
+    tab.type("Members it concerns", "An")
+    tab.click("Add to agenda")
+    expect tab.is_visible("“An” has no seat at this meeting, so can't be named.")
+    expect tab.count(css(".item")) == 3
   })
 }
 

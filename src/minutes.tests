@@ -412,7 +412,7 @@ test "a meeting's screen says which ties were declared after it" with test_tabs 
     if each(true, false) { record_now(id) }
     tab = bo.open_tab("/meetings/{id}")
     expect tab.texts(css(".group.must_leave li"))
-      == ["Di", "Di tie to Bank tie to Cafe declared after the meeting"]
+      == ["Di tie to Bank", "Di tie to Bank tie to Cafe declared after the meeting"]
     expect tab.texts(css(".group.tied_late li")) == [
       "Ann tie to Bank declared after the meeting",
       "Di tie to Cafe declared after the meeting",

@@ -523,10 +523,13 @@ pub fn State.board_on(self, day: Day) -> List<Text> {
   claim every id: Text { result.has(id) == @has_seat_on(id, day) }
   claim result.all_distinct(id => id)
 
-  listed = @people.all().keys()
-  withdrawn = @former_people.all().keys().filter(id => not @people.has(id))
-  prove (listed + withdrawn).all_distinct(id => id)
-  (listed + withdrawn).filter(id => @has_seat_on(id, day))
+  @ever_listed().filter(id => @has_seat_on(id, day))
+}
+
+pub fn State.ever_listed(self) -> List<Text> {
+  claim result.all_distinct(id => id)
+
+  @people.all().keys() + @former_people.all().keys().filter(id => not @people.has(id))
 }
 
 // This is none if the organization isn't on that day's list.

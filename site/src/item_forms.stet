@@ -5,7 +5,7 @@ import text_search
 import time
 import extra/sortable { Sortable }
 import widgets/combobox { MultiSelect, Option }
-import ../../src/agenda { Agenda, Choice, RuledItem, Topic }
+import ../../src/agenda { Agenda, Choice, Nominee, RuledItem, Topic }
 import ../../src/organizations { Name, Profile }
 import ./parts { Field, FormButtons, FormDialog }
 
@@ -47,6 +47,7 @@ pub view EditItemDialog(meeting_id: Str, day: time.Date, item: RuledItem, on.clo
 
 view TopicFields(day: time.Date, edit topic: Draft<Topic>) {
   live choices = Server.agenda.choices(day)
+  live nominees = Server.agenda.nominees(day)
 
   <Field
     label="What's to be decided"
@@ -59,6 +60,11 @@ view TopicFields(day: time.Date, edit topic: Draft<Topic>) {
     <OrganizationPicker choices={choices} ids={edit @topic.organization_ids}/>
   } else {
     <p class="muted">"Loading the organizations…"</p>
+  }
+  if @nominees is some(nominees) {
+    <MemberPicker nominees={nominees} ids={edit @topic.named_ids}/>
+  } else {
+    <p class="muted">"Loading the board…"</p>
   }
   <Field
     label="Members needed"
@@ -130,6 +136,47 @@ fn option_for(choices: [Choice], entry: Str) -> Option {
 }
 
 fn as_option(choice: Choice) -> Option { Option { value: choice.id, label: choice.name } }
+
+// Here too the server refuses a name that matches nobody. If it were dropped, its member would be
+// counted.
+view MemberPicker(nominees: List<Nominee>, edit ids: Draft<List<Text>>) {
+  var search = ""
+  live offered = nominees.filter(it => it.has_seat and text_search.contains(it.name, @search))
+
+  fn choose(options: [Option]) {
+    var chosen = List<Text>()
+    for option in options {
+      chosen.push_unique(member_option(nominees, option.value).value)
+    }
+
+    @ids.set(chosen)
+  }
+
+  <div class="picker">
+    <label for="concerned">"Members it concerns"</label>
+    <MultiSelect
+      id="concerned"
+      placeholder="Search the board"
+      allows_custom={true}
+      chosen={(@ids.value() else []).map(entry => member_option(nominees, entry))}
+      options={@offered.map(it => Option { value: it.id, label: it.name })}
+      on.search={@search = value}
+      on.change={choose(value)}
+    />
+    <small class="muted">"Only if it's about them, as their expenses are. They must leave."</small>
+  </div>
+}
+
+// Finds someone by their id, or by a typed name that just one member has.
+fn member_option(nominees: [Nominee], entry: Str) -> Option {
+  [found] = nominees.filter(
+    it => it.id == entry or (it.has_seat and it.name.equals_no_case_ascii(entry))
+  ) else return Option { value: entry, label: entry }
+  Option {
+    value: found.id,
+    label: if found.has_seat { found.name } else { "{found.name} (no seat)" },
+  }
+}
 
 pub view ReorderDialog(meeting: Agenda, on.close) {
   // A move is drawn while it's being saved, or its row would jump back until the answer came.

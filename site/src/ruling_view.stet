@@ -74,14 +74,14 @@ view Group(item: RuledItem, standing: Standing, own_id: Str, is_past: Bool) {
       for seat in @seats {
         <li>
           <span class.own={seat.member_id == own_id}>{seat.name}</span>
-          // With just one organization, the reason goes without saying.
-          if item.organizations.size > 1 and not seat.reasons.is_empty() {
-            " "
-            <small>
-              if standing is :must_leave { "tie to " } else { "about " }
-              {locale.list(seat.reasons)}
-            </small>
+          if standing is :must_leave and not seat.reasons.is_empty() {
+            " " <small>"tie to {locale.list(seat.reasons)}"</small>
           }
+          // With just one organization, what to ask about goes without saying.
+          if standing is :to_ask and item.organizations.size > 1 {
+            " " <small>"about {locale.list(seat.reasons)}"</small>
+          }
+          if seat.is_named { " " <small>"the item concerns them"</small> }
           if not seat.late_ties.is_empty() {
             " "
             <small>"tie to {locale.list(seat.late_ties)} declared after the meeting"</small>
