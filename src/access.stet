@@ -3,8 +3,9 @@
 import calls
 import server/backend { Staff, Tx, User }
 import server/private_rows { Private }
+import ../share/timing { Day }
 import ./roles
-import ./state { Answer, Meeting, Organization, Record, State, Tie }
+import ./state { Answer, InterestStep, Meeting, Organization, Reason, Record, State, Tie }
 
 pub fn organizations(db: State, _staff: Staff) -> List<(Text, Organization)> {
   db.organizations.all().to_list()
@@ -12,7 +13,7 @@ pub fn organizations(db: State, _staff: Staff) -> List<(Text, Organization)> {
 
 // ## Declarations
 
-// Leave to read one member's declaration. Only `declaration_of` gives it.
+// Leave to read one member's declaration and personal interests. Only `declaration_of` gives it.
 pub check DeclarationPass { pub readonly member_id: Text, reader: private_rows.Reader }
 
 pub fn declaration_of(db: State, user: User, member_id: Str) -> DeclarationPass {
@@ -51,6 +52,18 @@ pub fn tie(pass: DeclarationPass, stored: Private<Tie>) -> Tie {
   stored.read(pass.reader) else panic("a tie belongs to the member whose answer it's in")
 }
 
+// A member's steps on one item, oldest first.
+pub data Interest { meeting_id: Text, item_id: Text, steps: List<InterestStep> }
+
+pub fn interests(db: State, pass: DeclarationPass) -> List<Interest> {
+  rows = db.interests.all().under(pass.member_id).to_list()
+  rows.map(((key, steps)) => Interest { meeting_id: key.1, item_id: key.2, steps })
+}
+
+pub fn reason(pass: DeclarationPass, stored: Private<Reason>) -> Reason {
+  stored.read(pass.reader) else panic("a reason belongs to the member whose step it's in")
+}
+
 pub fn check_may_declare(db: State, user_id: Str) {
   if not db.is_on_board(user_id) {
     fail calls.forbidden("Only members of the board make a declaration.")
@@ -77,6 +90,11 @@ pub fn meeting_to_change(db: State, id: Str) -> Meeting {
   }
 
   db.meetings.get(id) else fail calls.not_found(no_such_meeting)
+}
+
+pub fn check_may_declare_at(db: State, user_id: Str, day: Day) {
+  check_may_declare(db, user_id)
+  if not db.has_seat_on(user_id, day) { fail calls.forbidden("You weren't on the board that day.") }
 }
 
 pub fn check_may_excuse(tx: Tx, member_id: Str) {

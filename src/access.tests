@@ -5,6 +5,7 @@ import server/two_worlds
 import ./account { secretary }
 import ./agenda { agenda_of, put_on_agenda, scheduled }
 import ./declarations { has_no_tie, has_tie, question_about }
+import ./interests { declares, seen_by, withdraws }
 import ./main { play }
 import ./organizations { listed }
 import ./questions { ShownTie }
@@ -57,6 +58,21 @@ test "no other member can tell what a tie is" with scenarios {
   })
 }
 
+test "no other member can tell the reason for a personal interest" with scenarios {
+  set_time_limit(5m)
+  two_worlds.run(play, worlds => {
+    (ann, bo, id) = (invited("Ann"), invited("Bo"), scheduled("AGM", "2027-03-01"))
+    put_on_agenda(id, "Lunch", [])
+    seen = seen_by(ann, id, "Lunch")
+    _ = worlds.secretly_either(
+      owner: ann,
+      outsiders: [bo, anonymous()],
+      () => ann.post_call(Server.interests.declare(seen, "My niece is the cook")),
+      () => ann.post_call(Server.interests.declare(seen, "I own the van")),
+    )
+  })
+}
+
 test "no other member can tell that there's a tie to an organization that's on no agenda"
     with scenarios {
   set_time_limit(5m)
@@ -85,7 +101,8 @@ fn play_with_lists(scene: fn()) {
 // What members may use is listed after `except`, so a route that's added later has to refuse them.
 const only_for_secretaries = """
   /_calls/* except /_calls/account/* /_calls/reset/* /_calls/session /_calls/sign_out
-  /_calls/declarations/* /_calls/attendance/set_coming /_calls/meetings/list /_calls/agenda/get
+  /_calls/declarations/* /_calls/interests/* /_calls/attendance/set_coming /_calls/meetings/list
+  /_calls/agenda/get
   """
 
 // This is called for each of two members, on one server.
@@ -100,6 +117,9 @@ fn set_up_users(name: Str) -> Customer {
   meeting_id = scheduled("Meeting for {name}", "2027-03-01")
   put_on_agenda(meeting_id, "Loan", ["Bank"])
   put_on_agenda(meeting_id, "Lunch", ["Cafe"])
+  declares(member, meeting_id, "Loan", "The son of {name} would guarantee it.")
+  withdraws(member, meeting_id, "Loan")
+  declares(member, meeting_id, "Lunch", "The niece of {name} is the cook.")
   items = agenda_of(meeting_id).items
   office.send(Server.agenda.move_item(meeting_id, items[1].id, items[0].id))
   Customer {

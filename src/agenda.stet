@@ -188,7 +188,7 @@ export mutation move_item(_: Staff, edit db: State, id: Text, item_id: Text, bef
   db.meetings.put(id, meeting)
 }
 
-fn position_of(meeting: Meeting, item_id: Str) -> Int {
+pub fn position_of(meeting: Meeting, item_id: Str) -> Int {
   meeting.items.find_where(item => item.id == item_id)
     else fail calls.not_found("That item has been taken off the agenda.")
 }

@@ -5,6 +5,7 @@ import time
 import server/backend { Now, Tx, User }
 import server/private_rows { Private }
 import ./access
+import ./interests { ShownStep }
 import ./questions { Question, ShownAnswer, ShownTie }
 import ./returns
 import ./state { Answer, State, Tie }
@@ -15,6 +16,7 @@ pub data Declaration {
   year: Text,
   questions: List<Question>,
   history: List<ShownAnswer>,
+  interest_history: List<ShownStep>,
 }
 
 export query mine(user: User, db: State, now: Now) -> Declaration {
@@ -29,6 +31,7 @@ pub fn Declaration.new(db: State, pass: access.DeclarationPass, now: Moment) -> 
     year: questions.year_label(db, now),
     questions: questions.all_for(db, pass, now),
     history: access.history(db, pass).map(answer => questions.shown(pass, answer)),
+    interest_history: interests.history(db, pass),
   }
 }
 

@@ -18,7 +18,7 @@ import ./people
 import ./routes
 import ./state { database }
 
-// The only way to see what a tie is lies through access.declaration_of.
+// The only way to see what a tie is, or an interest's reason, lies through access.declaration_of.
 claim never uses private_rows.read_as except [access.declaration_of]
 
 // A route gives someone a role only by inviting them, or by an edit that starts from what's saved.

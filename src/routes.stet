@@ -7,6 +7,7 @@ import ./agenda
 import ./attendance
 import ./bylaws
 import ./declarations
+import ./interests
 import ./meetings
 import ./minutes
 import ./organizations
@@ -30,6 +31,7 @@ pub fn add(edit router: backend.Router) {
   attendance.add_routes(edit router)
   bylaws.add_routes(edit router)
   declarations.add_routes(edit router)
+  interests.add_routes(edit router)
   meetings.add_routes(edit router)
   minutes.add_routes(edit router)
   organizations.add_routes(edit router)

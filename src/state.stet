@@ -23,6 +23,9 @@ pub type Title = Text
 
 pub type Note = Text where it.char_count() <= 500, "Keep this to 500 characters."
 
+pub type Reason = Text
+  where not it.is_blank() and it.char_count() <= 500, "Enter a reason of up to 500 characters."
+
 pub type Headcount = Int where it >= 1, "Enter a whole number, 1 or more."
 
 // `time_zone` is a name such as Europe/London, if the board has chosen one.
@@ -93,6 +96,21 @@ fn Meeting.involves(self, organization_id: Text) -> Bool {
   @items.any(item => item.topic.organization_ids.has(organization_id))
 }
 
+pub fn Meeting.item(self, id: Str) -> Item? { @items.first_where(item => item.id == id) }
+
+// A member declared a personal interest in an item or changed its reason, or if `reason` is none,
+// withdrew it. This keeps what they were shown, since the item may be edited or removed.
+pub data InterestStep {
+  id: Text,
+  occasion: Occasion,
+  item_title: Title,
+  reason: Private<Reason>?,
+  taken_at: Moment,
+}
+
+// As with answers, each step saves all the earlier ones again.
+pub const max_daily_steps = 10
+
 // `organizations` has the names that go with the topic's ids.
 pub data RuledItem { key id: Text, topic: Topic, organizations: List<Text>, ruling: Ruling }
 
@@ -124,6 +142,9 @@ pub type State {
 
   // All that a member has said about an organization, oldest first, by member and organization.
   pub answers: store.Table<(Text, Text), List<Answer>> = store.Table(),
+
+  // Each member's steps on an item, oldest first, by member, meeting and item.
+  pub interests: store.Table<(Text, Text, Text), List<InterestStep>> = store.Table(),
 
   pub meetings: store.Table<Text, Meeting> = store.Table(),  // by id, until they're recorded
   pub records: store.Table<Text, Record> = store.Table(),    // by meeting id
@@ -167,6 +188,7 @@ pub State is saved_state.Stored {
       former_people,
       former_organizations,
       answers,
+      interests,
       meetings,
       records,
       apologies,
@@ -274,6 +296,48 @@ pub State is saved_state.Stored {
 
     kept_few = tx.keeps_rule("past a day's limit, only a new tie is saved", are_few)
     proved require kept_few
+
+    are_own_interests = interests.all_changes(before.interests, (key, _, steps) => {
+      key.0 == tx.user_id
+        and before.is_on_board(key.0)
+        and before.meetings.get(key.1) is some(meeting)
+        and before.has_seat_on(key.0, days.of(before, meeting.occasion.day))
+        and (steps?.last()?.reason?.owner else key.0) == key.0
+    })
+
+    kept_own_interests = tx.keeps_rule(
+      "only a member with a seat at an open meeting changes their interests in it",
+      are_own_interests,
+    )
+    proved require kept_own_interests
+
+    are_steps_only_added = interests.all_changes(before.interests, (_, earlier, steps) => {
+      steps is some(all) and not all.is_empty() and all[..all.size - 1] == (earlier else [])
+    })
+
+    kept_steps = tx.keeps_rule("every step stays in its member's history", are_steps_only_added)
+    proved require kept_steps
+
+    are_steps_stamped = interests.all_changes(before.interests, (key, _, steps) => {
+      steps?.last() is some(step)
+        and step.taken_at == tx.now
+        and before.meetings.get(key.1) is some(meeting)
+        and meeting.occasion == step.occasion
+        and meeting.item(key.2)?.topic.title == step.item_title
+    })
+
+    kept_step_stamps =
+      tx.keeps_rule("a step has its true date, meeting and item", are_steps_stamped)
+    proved require kept_step_stamps
+
+    are_steps_few = interests.all_changes(before.interests, (_, earlier, steps) => {
+      is_new = earlier?.last()?.reason is none and steps?.last()?.reason is not none
+      is_new or count_taken_on(earlier else [], time.date(tx.now)) < max_daily_steps
+    })
+
+    kept_steps_few =
+      tx.keeps_rule("past a day's limit, only a new interest is saved", are_steps_few)
+    proved require kept_steps_few
 
     are_own_apologies = apologies.all_changes(before.apologies, (key, _, _) => {
       key.1 == tx.user_id or roles.is_secretary(tx.role)
@@ -474,6 +538,14 @@ pub fn State.answers_about(self, member_id: Str, organization_id: Str) -> List<A
 
 pub fn State.answers_given_on(self, member_id: Str, organization_id: Str, day: time.Date) -> Int {
   @answers_about(member_id, organization_id).count(answer => time.date(answer.given_at) == day)
+}
+
+pub fn State.steps_on(self, member_id: Str, meeting_id: Str, item_id: Str) -> List<InterestStep> {
+  @interests.get((member_id, meeting_id, item_id)) else []
+}
+
+pub fn count_taken_on(steps: [InterestStep], day: time.Date) -> Int {
+  steps.count(step => time.date(step.taken_at) == day)
 }
 
 pub fn State.remove_meeting(edit self, id: Str) {

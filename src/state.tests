@@ -115,6 +115,71 @@ test "past a day's limit, only a new tie is saved" {
     == (count == 9 or (last != tie and next == tie))
 }
 
+// Today's meeting has the loan on it, and Di joined the board after its day.
+fn state_with_loan() -> State {
+  var db = sample_state()
+  force_item(edit db, "bank")
+  db.set_person("di", Person { name: "Di", has_seat: true }, now + 48h)
+  db
+}
+
+fn interest_of(member_id: Str) -> InterestStep {
+  InterestStep {
+    id: "new",
+    occasion: empty_record("AGM").occasion,
+    item_title: "Loan",
+    reason: Private<Reason>(member_id, "It's personal"),
+    taken_at: now,
+  }
+}
+
+fn may_save(before: State, by: Str, key: (Text, Text, Text), steps: List<InterestStep>) -> Bool {
+  tx = saved_state.fake_tx(by, now, roles.secretary_rank)
+  keeps_rules(before, tx, db => db.interests.put(key, steps))
+}
+
+test "only a member with a seat at an open meeting changes their interests in it" {
+  var db = state_with_loan()
+  db.set_person("bo", Person { name: "Bo", has_seat: false }, now + 48h)
+  for id in ["ann", "bo", "cy", "di", "sam"] {
+    expect may_save(db, id, (id, "today", "loan"), [interest_of(id)]) == (id == "ann")
+    expect may_save(db, id, ("ann", "today", "loan"), [interest_of("ann")]) == (id == "ann")
+  }
+
+  expect not may_save(db, "ann", ("ann", "today", "loan"), [interest_of("bo")])
+  expect not may_save(db, "ann", ("ann", "last", "loan"), [interest_of("ann")])
+}
+
+test "a step has its true date, meeting and item" {
+  step = interest_of("ann")
+  wrong = each(
+    InterestStep { ..step, taken_at: now - 1s },
+    InterestStep { ..step, taken_at: now + 1s },
+    InterestStep { ..step, occasion: empty_record("Picnic").occasion },
+    InterestStep { ..step, item_title: "Lunch" },
+  )
+  expect not may_save(state_with_loan(), "ann", ("ann", "today", "loan"), [wrong])
+  expect not may_save(state_with_loan(), "ann", ("ann", "today", "made up"), [step])
+}
+
+test "every step stays in its member's history" {
+  var db = state_with_loan()
+  key: (Text, Text, Text) = ("ann", "today", "loan")
+  db.interests.put(key, [InterestStep { ..interest_of("ann"), id: "old" }])
+  expect not keeps_rules(db, saved_state.fake_tx("ann", now, 0), it => it.interests.remove(key))
+  expect not may_save(db, "ann", key, List.filled(each(0, 1, 2), interest_of("ann")))
+}
+
+test "past a day's limit, only a new interest is saved" {
+  var db = state_with_loan()
+  key: (Text, Text, Text) = ("ann", "today", "loan")
+  (declared, withdrawn) = (interest_of("ann"), InterestStep { ..interest_of("ann"), reason: none })
+  (count, last, next) = (each(9, 10), each(declared, withdrawn), each(declared, withdrawn))
+  db.interests.put(key, List.filled(count, last))
+  expect may_save(db, "ann", key, List.filled(count, last) + [next])
+    == (count == 9 or (last == withdrawn and next == declared))
+}
+
 test "only a secretary gives someone else's apologies" {
   expect is_allowed("ann", db => db.apologies.put(("today", "ann"), now))
   expect is_allowed("sam", roles.secretary_rank, db => db.apologies.put(("today", "ann"), now))
