@@ -65,7 +65,7 @@ spec fn are_ruled_on(db: State, meeting_id: Str, meeting: Meeting, items: [Ruled
 }
 
 spec fn is_ruled_on(db: State, meeting_id: Str, day: Day, item: Item, shown: RuledItem) -> Bool {
-  ruling = clearance.rule_on(db, Case { meeting_id, day, topic: item.topic })
+  ruling = clearance.rule_on(db, Case { meeting_id, day, item_id: item.id, topic: item.topic })
   shown.id == item.id
     and shown.topic == item.topic
     and shown.organizations == db.organization_names(item.topic.organization_ids, day)
@@ -115,7 +115,7 @@ fn ruled_item(db: State, meeting_id: Str, day: Day, item: Item) -> RuledItem {
   claim is_ruled_on(db, meeting_id, day, item, result)
 
   Item { id, topic } = item
-  var ruling = clearance.rule_on(db, Case { meeting_id, day, topic })
+  var ruling = clearance.rule_on(db, Case { meeting_id, day, item_id: id, topic })
   ruling.seats = name_order.sorted(ruling.seats, seat => seat.name)
   organizations = db.organization_names(topic.organization_ids, day)
   RuledItem { id, topic, organizations, ruling }

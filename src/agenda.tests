@@ -219,6 +219,11 @@ pub fn edit_item(id: Str, title: Str, change: fn(edit Topic)) {
   _ = secretary().send(Server.agenda.update_item(id, item.id, Edit.of(item.topic, topic)))
 }
 
+pub fn take_off(id: Str, title: Str) {
+  item = item_called(id, title)
+  secretary().send(Server.agenda.remove_item(id, Seen.of(Item { id: item.id, topic: item.topic })))
+}
+
 pub fn name_on(id: Str, title: Str, members: [Str]) {
   edit_item(id, title, topic => { topic.named_ids = members.map(name => account_of(name).id) })
 }

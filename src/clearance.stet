@@ -1,16 +1,16 @@
 // Works out who must leave for an agenda item, and whether the rest can decide it.
 import time
-import ../share/rulings { Ruling, Seat, Standing, Verdict }
+import ../share/rulings { Declared, Ruling, Seat, Standing, Verdict }
 import ../share/timing { Day }
 import ../share/wording
 import ../share/years
 import ./days
 import ./questions
 import ./returns
-import ./state { Answer, State, Topic }
+import ./state { Answer, InterestStep, State, Topic }
 
 // An item, with the meeting that it comes before.
-pub data Case { meeting_id: Text, day: Day, topic: Topic }
+pub data Case { meeting_id: Text, day: Day, item_id: Text, topic: Topic }
 
 pub fn rule_on(db: State, case: Case) -> Ruling {
   spec quorum = db.bylaws_on(case.day).quorum
@@ -34,11 +34,16 @@ pub fn rule_on(db: State, case: Case) -> Ruling {
   claim every seat in result.seats {
     if seat.standing is :must_leave {
       seat.reasons == ties_on_the_day(db, case, seat.member_id)
-        and (not seat.reasons.is_empty() or seat.is_named)
+        and (not seat.reasons.is_empty() or seat.is_named or seat.interest is some(:in_time))
     }
   }
 
-  claim every seat in result.seats { seat.is_named == is_concerned(db, case, seat.member_id) }
+  // The same goes for a personal interest, and for being named.
+  claim every seat in result.seats {
+    seat.is_named == is_concerned(db, case, seat.member_id)
+      and (seat.interest is some(:in_time)) == had_interest(db, case, seat.member_id)
+      and (seat.interest is some(:late)) == has_late_interest(db, case, seat.member_id)
+  }
 
   claim every seat in result.seats {
     seat.late_ties == ties_since_the_day(db, case, seat.member_id)
@@ -78,7 +83,7 @@ fn seat_of(db: State, case: Case, member_id: Str) -> Seat {
   claim (result.standing is :absent) == not attends(db, case, member_id)
   claim if result.standing is :must_leave {
     result.reasons == ties_on_the_day(db, case, member_id)
-      and (not result.reasons.is_empty() or result.is_named)
+      and (not result.reasons.is_empty() or result.is_named or result.interest is some(:in_time))
   }
 
   claim if result.standing is :to_ask {
@@ -89,6 +94,8 @@ fn seat_of(db: State, case: Case, member_id: Str) -> Seat {
 
   claim result.late_ties == ties_since_the_day(db, case, member_id)
   claim result.is_named == is_concerned(db, case, member_id)
+  claim (result.interest is some(:in_time)) == had_interest(db, case, member_id)
+  claim (result.interest is some(:late)) == has_late_interest(db, case, member_id)
 
   name = db.name_of(member_id)
   if db.apologies.has((case.meeting_id, member_id)) {
@@ -112,9 +119,10 @@ fn seat_of(db: State, case: Case, member_id: Str) -> Seat {
 
   late = involved.filter(id => has_late_tie(db, case, member_id, id))
   is_named = case.topic.named_ids.has(member_id)
-  (standing, reasons) = if not tied.is_empty() or is_named {
+  interest = interest_of(db, case, member_id)
+  (standing, reasons) = if not tied.is_empty() or is_named or interest is some(:in_time) {
     (Standing.must_leave, tied)
-  } else if not late.is_empty() {
+  } else if not late.is_empty() or interest is some(:late) {
     (Standing.tied_late, List<Text>())
   } else if not unanswered.is_empty() {
     (Standing.to_ask, unanswered)
@@ -129,6 +137,7 @@ fn seat_of(db: State, case: Case, member_id: Str) -> Seat {
     reasons: db.organization_names(reasons, case.day),
     late_ties: db.organization_names(late, case.day),
     is_named,
+    interest,
   }
 }
 
@@ -161,6 +170,13 @@ fn has_late_tie(db: State, case: Case, member_id: Str, organization_id: Str) -> 
     and standing_with(db, case, member_id, organization_id) is not :must_leave
 }
 
+fn interest_of(db: State, case: Case, member_id: Str) -> Declared? {
+  steps = db.steps_on(member_id, case.meeting_id, case.item_id)
+  by_the_day = steps.last_where(step => not timing.is_over(case.day, step.taken_at))
+  if by_the_day?.reason is not none { return :in_time }
+  if steps.last()?.reason is not none { :late } else { none }
+}
+
 // ## The rules that the code above is proved to follow
 
 spec fn attends(db: State, case: Case, member_id: Str) -> Bool {
@@ -178,7 +194,25 @@ spec fn on_the_day(db: State, case: Case, member_id: Str, id: Str) -> Answer? {
 }
 
 spec fn must_leave(db: State, case: Case, member_id: Str) -> Bool {
-  was_tied(db, case, member_id) or is_concerned(db, case, member_id)
+  was_tied(db, case, member_id)
+    or is_concerned(db, case, member_id)
+    or had_interest(db, case, member_id)
+}
+
+spec fn steps_taken(db: State, case: Case, member_id: Str) -> [InterestStep] {
+  db.interests.row((member_id, case.meeting_id, case.item_id)) else []
+}
+
+spec fn had_interest(db: State, case: Case, member_id: Str) -> Bool {
+  on_time =
+    steps_taken(db, case, member_id).last_where(it => not timing.is_over(case.day, it.taken_at))
+  attends(db, case, member_id) and on_time?.reason is not none
+}
+
+spec fn has_late_interest(db: State, case: Case, member_id: Str) -> Bool {
+  attends(db, case, member_id)
+    and not had_interest(db, case, member_id)
+    and steps_taken(db, case, member_id).last()?.reason is not none
 }
 
 spec fn is_concerned(db: State, case: Case, member_id: Str) -> Bool {
@@ -194,12 +228,15 @@ spec fn was_tied(db: State, case: Case, member_id: Str) -> Bool {
 spec fn is_tied_late(db: State, case: Case, member_id: Str) -> Bool {
   attends(db, case, member_id)
     and not must_leave(db, case, member_id)
-    and any id in case.topic.organization_ids { latest(db, member_id, id)?.tie is not none }
+    and (has_late_interest(db, case, member_id)
+      or any id in case.topic.organization_ids { latest(db, member_id, id)?.tie is not none })
 }
 
 spec fn may_decide(db: State, case: Case, member_id: Str) -> Bool {
   attends(db, case, member_id)
     and not is_concerned(db, case, member_id)
+    and not had_interest(db, case, member_id)
+    and not has_late_interest(db, case, member_id)
     and every id in case.topic.organization_ids {
       latest(db, member_id, id)?.tie is none and said_no_tie(db, case, member_id, id)
     }
@@ -318,6 +355,9 @@ pub proof fn a_meeting_to_come_agrees_with_the_form(db: State, case: Case, now: 
         and questions.has_answered(db, seat.member_id, id, listed.profile.name, now)
     } {
       seat.standing is :may_stay | :must_leave | :absent
+        or (seat.standing is :tied_late
+          and seat.late_ties.is_empty()
+          and seat.interest is some(:late))
     }
   }
 

@@ -1,6 +1,6 @@
 import time { Date }
 import server/private_rows { Private }
-import ./state { Answer, Name, Organization, Person, Profile, Tie }
+import ./state { Answer, Name, Occasion, Organization, Person, Profile, Reason, Tie }
 
 const june_1 = Date { year: 2027, month: 6, day: 1 }
 
@@ -28,7 +28,7 @@ fn ruling_for(board: [Member], quorum: Few, needs: Few? = none) -> Ruling {
 
   for i, member in board { add_member(edit db, i.zero_pad(6), member) }
   topic = Topic { title: "Loan", organization_ids: ["Bank", "Cafe"], needs }
-  rule_on(db, Case { meeting_id: "June", day: days.of(db, june_1), topic })
+  rule_on(db, Case { meeting_id: "June", day: days.of(db, june_1), item_id: "loan", topic })
 }
 
 fn add_member(edit db: State, id: Str, member: Member) {
@@ -113,6 +113,9 @@ pub table About | label: Str {
 
 pub data Said { about: About, when: When, is_tie: Bool, is_to_old_name: Bool }
 
+// A step on a personal interest, in the item that's ruled on or in another.
+pub data Stepped { when: When, is_withdrawal: Bool, is_elsewhere: Bool = false }
+
 // When a member or the bank came back. The first is before the form opens, and the second after.
 pub table Return | at: Str {
   in_november    | "2026-11-15T00:00:00.000Z"
@@ -128,6 +131,7 @@ pub data Declarer {
   presence: Presence = :present,
   back: List<Return> = [],
   is_named: Bool = false,
+  steps: List<Stepped> = [],
 }
 
 // The item always involves the bank. Its members are called M0, M1 and so on.
@@ -174,6 +178,14 @@ pub fn World.ruling(self) -> Ruling {
       given = db.answers_about(id, said.about.name) + [said.as_saved(id)]
       db.answers.put((id, said.about.name), given)
     }
+
+    for step in member.steps {
+      item_id = if step.is_elsewhere { "lunch" } else { "loan" }
+      db.interests.put(
+        (id, "June", item_id),
+        db.steps_on(id, "June", item_id) + [step.as_saved(id)],
+      )
+    }
   }
 
   topic = Topic {
@@ -183,7 +195,7 @@ pub fn World.ruling(self) -> Ruling {
     named_ids,
   }
 
-  rule_on(db, Case { meeting_id: "June", day: days.of(db, june_1), topic })
+  rule_on(db, Case { meeting_id: "June", day: days.of(db, june_1), item_id: "loan", topic })
 }
 
 fn Said.as_saved(self, member_id: Str) -> Answer {
@@ -192,6 +204,16 @@ fn Said.as_saved(self, member_id: Str) -> Answer {
     organization_name: if @is_to_old_name { "Old" } else { @about.label },
     tie: if @is_tie { Private(member_id, Tie { kind: :job, details: "" }) } else { none },
     given_at: moment(@when.at),
+  }
+}
+
+fn Stepped.as_saved(self, member_id: Str) -> InterestStep {
+  InterestStep {
+    id: "",
+    occasion: Occasion { title: "Before it was moved", day: june_1.with_day(20) },
+    item_title: "Before it was renamed",
+    reason: if @is_withdrawal { none } else { Private<Reason>(member_id, "It's personal") },
+    taken_at: moment(@when.at),
   }
 }
 
@@ -237,11 +259,18 @@ fn World.fill_in(self, edit seat: Seat, member: Declarer) {
     if not was_free { missing.push(about.label) }
   }
 
+  var stood = false, stands = false
+  for step in member.steps.filter(it => not it.is_elsewhere) {
+    stands = not step.is_withdrawal
+    if not step.when.is_late { stood = stands }
+  }
+
+  if stood { seat.interest = :in_time } else if stands { seat.interest = :late }
   seat.is_named = member.is_named
-  if member.is_named or not ties.is_empty() {
+  if stood or member.is_named or not ties.is_empty() {
     seat.standing = :must_leave
     seat.reasons = ties
-  } else if not seat.late_ties.is_empty() {
+  } else if stands or not seat.late_ties.is_empty() {
     seat.standing = :tied_late
   } else {
     seat.standing = if missing.is_empty() { :may_stay } else { :to_ask }
@@ -272,6 +301,31 @@ test "so does every pair of answers, from a member who was silent or free until 
       member = Declarer { answers: earlier + [first, second], back: own_back }
       world = World { board: [member], quorum: 1, needs: none, involves_cafe: true, bank_back }
       expect world.ruling() == world.expected()
+    }
+  }
+}
+
+test "so do any three steps on an interest, whatever the member has answered" {
+  var choices = List<Stepped>()
+  for when in [When.day_ends, When.just_late] {
+    for is_withdrawal in [false, true] { choices.push(Stepped { when, is_withdrawal }) }
+  }
+
+  said = Said {
+    about: :bank,
+    when: each(When.day_ends, When.just_late),
+    is_tie: each(false, true),
+    is_to_old_name: false,
+  }
+
+  is_named = each(false, true)
+  for first in choices {
+    for second in choices {
+      for third in choices {
+        member = Declarer { answers: [said], is_named, steps: [first, second, third] }
+        world = World { board: [member], quorum: 1, needs: none, involves_cafe: false }
+        expect world.ruling() == world.expected()
+      }
     }
   }
 }

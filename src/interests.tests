@@ -1,15 +1,21 @@
 // agenda.tests says what's in `spring_meeting`.
 import calls { Edit }
 import tasks
-import server/scenarios { TestClient }
+import test_tabs
+import server/scenarios { kill, start, TestClient }
 import ./account { secretary, signed_in }
-import ./agenda { agenda_of, edit_item, item_called, name_on, reschedule, Sample, spring_meeting }
-import ./declarations
+import ./agenda {
+  agenda_of, edit_item, item_called, name_on, names, outcome, put_on_agenda, take_off, reschedule,
+  Sample, spring_meeting,
+}
+import ./attendance
+import ./declarations { has_tie, question_about }
 import ./main { play, skip_to }
-import ./meetings
-import ./minutes { record_now }
-import ./organizations { rename }
-import ./people { Appointment, invited, reappoint }
+import ./meetings { group }
+import ./minutes { record_now, wording_once_recorded }
+import ./organizations { listed, rename }
+import ./people { account_of, Appointment, bring_back, invited, leaving, reappoint }
+import ./reminders { reminder_to }
 
 with scenarios
 
@@ -151,5 +157,143 @@ test "steps on one item stop at ten a day, but a new interest is never turned aw
     skip_to("2027-03-02T00:01:00Z")
     withdraws(ann, id, "Lunch")
     expect steps_of(ann).count(step => step.contains("Lunch")) == 12
+    expect outcome(id, "Lunch") == "cleared: Bo Cy Di//Ann"
+  })
+}
+
+// ## Verdicts and minutes
+
+test "one member who's named and one with an interest leave too few" with test_tabs {
+  play(() => {
+    Sample { id, bo, .. } = spring_meeting()
+    name_on(id, "Expenses", ["Ann"])
+    declares(bo, id, "Expenses")
+    expect outcome(id, "Expenses") == "too_few: Cy Di//Ann Bo"
+    expect outcome(id, "Lunch") == "cleared: Ann Bo Cy Di//"
+    expect wording_once_recorded(id)[2]
+      == "Expenses: The item concerned Ann, who had to leave. Bo had declared a personal interest, and had to leave. 2 members could decide, short of the 3 needed."
+  })
+}
+
+fn declared_around_midnight() -> Sample {
+  sample = spring_meeting()
+  skip_to("2027-03-01T23:59:00Z")
+  declares(sample.ann, sample.id, "Lunch")
+  skip_to("2027-03-02T00:01:00Z")
+  declares(sample.bo, sample.id, "Lunch")
+  skip_to("2027-03-02T09:00:00Z")
+  withdraws(sample.ann, sample.id, "Lunch")
+  sample
+}
+
+test "an interest counts as it stood at midnight, and a later one is late" with test_tabs {
+  play(() => {
+    expect wording_once_recorded(declared_around_midnight().id)[1]
+      == "Lunch: Ann had declared a personal interest, and had to leave. Bo declared a personal interest after the meeting, and isn't counted. 2 members could decide, short of the 3 needed."
+  })
+}
+
+test "a member who withdraws a late interest is counted again" with test_tabs {
+  play(() => {
+    Sample { id, bo, .. } = declared_around_midnight()
+    withdraws(bo, id, "Lunch")
+    expect wording_once_recorded(id)[1]
+      == "Lunch: Ann had declared a personal interest, and had to leave. 3 members could decide, which met the 3 needed."
+  })
+}
+
+test "a meeting that's moved goes by the interests of its new day" {
+  play(() => {
+    id = declared_around_midnight().id
+    reschedule(id, "2027-03-10")
+    expect outcome(id, "Lunch") == "cleared: Ann Cy Di//Bo"
+  })
+}
+
+test "a member who attended gets every sentence that's true of them, and one who didn't gets none"
+    with test_tabs {
+  has_di_come = each(true, false)
+  play(() => {
+    Sample { id, ann, cy, di, .. } = spring_meeting()
+    name_on(id, "Loan", ["Di"])
+    declares(di, id, "Loan")
+    expect names(item_called(id, "Loan"), :must_leave) == ["Di"]
+
+    skip_to("2027-03-02T09:00:00Z")
+    declares(ann, id, "Loan")
+    has_tie(cy, "Bank")
+    secretary().send(Server.attendance.set_coming(account_of("Di").id, id, has_di_come))
+    tab = ann.open_tab("/meetings/{id}")
+    expect group(tab, 1, :tied_late) == [
+      "Ann personal interest declared after the meeting",
+      "Cy tie to Bank declared after the meeting",
+    ]
+    if has_di_come {
+      expect group(tab, 1, :must_leave)
+        == ["Di tie to Bank the item concerns them personal interest"]
+    }
+
+    about_di = " Di had declared a tie to Bank, and had to leave. The item concerned Di, who had to leave. Di had declared a personal interest, and had to leave."
+    the_rest = " Cy declared a tie to Bank after the meeting, and isn't counted. Ann declared a personal interest after the meeting, and isn't counted. 1 member could decide, short of the 3 needed."
+    expect wording_once_recorded(id)[0]
+      == "Loan:{if has_di_come { about_di } else { "" }}{the_rest}"
+  })
+}
+
+test "an interest is no answer about an organization, and nor is withdrawing it" {
+  play(() => {
+    Sample { id, ann, bo, .. } = spring_meeting()
+    _ = listed("Dairy")
+    put_on_agenda(id, "Milk", ["Dairy"])
+    declares(ann, id, "Milk", "My herd")
+    expect outcome(id, "Milk") == "waiting: /Bo Cy Di/Ann"
+    expect question_about(ann, "Dairy").status is :never_answered
+    letter = reminder_to("Ann")
+    expect letter.contains("- Dairy") and not letter.contains("My herd")
+
+    declares(bo, id, "Milk")
+    expect outcome(id, "Milk") == "too_few: /Cy Di/Ann Bo"
+    for member in [ann, bo] { withdraws(member, id, "Milk") }
+    expect outcome(id, "Milk") == "waiting: /Ann Bo Cy Di/"
+  })
+}
+
+test "an interest stands through edits, a move, a return and a restart, but goes with its item" {
+  play(() => {
+    Sample { id, bo, cy, .. } = spring_meeting()
+    declares(bo, id, "Lunch", "My niece is the cook")
+    cys_screen = seen_by(cy, id, "Lunch")
+    edit_item(id, "Lunch", topic => {
+      topic.title = "Catering"
+      topic.organization_ids.clear()
+    })
+
+    item = item_called(id, "Catering")
+    secretary().send(Server.agenda.move_item(id, item.id, item_called(id, "Loan").id))
+    reschedule(id, "2028-02-01")
+    secretary().send(leaving("Bo"))
+    bring_back("Bo")
+    kill()
+    start([])
+    expect outcome(id, "Catering") == "cleared: Ann Cy Di//Bo"
+    late_call = Server.interests.declare(cys_screen, "It's personal")
+    expect cy.send(late_call) fails e and e.code == "changed_elsewhere"
+
+    take_off(id, "Catering")
+    put_on_agenda(id, "Lunch", [])
+    expect cy.send(late_call) fails e and e.message == "That item has been taken off the agenda."
+    expect steps_of(signed_in("Bo"))
+      == ["2027-03-01: Spring meeting, 2027-03-01, Lunch, My niece is the cook"]
+    expect outcome(id, "Lunch") == "cleared: Ann Bo Cy Di//"
+  })
+}
+
+test "a meeting isn't recorded from a screen that has missed an interest" {
+  play(() => {
+    Sample { id, di, .. } = spring_meeting()
+    shown = agenda_of(id)
+    declares(di, id, "Loan")  // She had to leave it anyway, so only the wording changes.
+    expect secretary().send(Server.minutes.record(Seen.of(shown))) fails e
+      and e.code == "changed_elsewhere"
   })
 }

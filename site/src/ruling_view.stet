@@ -82,9 +82,13 @@ view Group(item: RuledItem, standing: Standing, own_id: Str, is_past: Bool) {
             " " <small>"about {locale.list(seat.reasons)}"</small>
           }
           if seat.is_named { " " <small>"the item concerns them"</small> }
+          if seat.interest is some(:in_time) { " " <small>"personal interest"</small> }
           if not seat.late_ties.is_empty() {
             " "
             <small>"tie to {locale.list(seat.late_ties)} declared after the meeting"</small>
+          }
+          if seat.interest is some(:late) {
+            " " <small>"personal interest declared after the meeting"</small>
           }
         </li>
       }
