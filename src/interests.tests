@@ -1,8 +1,8 @@
 // agenda.tests says what's in `spring_meeting`.
 import calls { Edit }
 import tasks
-import test_tabs
-import server/scenarios { kill, start, TestClient }
+import test_tabs { css }
+import server/scenarios { becomes_true, kill, start, TestClient }
 import ./account { secretary, signed_in }
 import ./agenda {
   agenda_of, edit_item, item_called, name_on, names, outcome, put_on_agenda, take_off, reschedule,
@@ -295,5 +295,119 @@ test "a meeting isn't recorded from a screen that has missed an interest" {
     declares(di, id, "Loan")  // She had to leave it anyway, so only the wording changes.
     expect secretary().send(Server.minutes.record(Seen.of(shown))) fails e
       and e.code == "changed_elsewhere"
+  })
+}
+
+// ## Screens
+
+test "a member declares an interest, changes its reason and withdraws it" with test_tabs {
+  play(() => {
+    Sample { id, bo, .. } = spring_meeting()
+    tab = bo.open_tab("/meetings/{id}")
+    tab.click("Declare a personal interest in Lunch")
+    for refused in [" ", "a".repeat(501)] {
+      tab.type("Reason", refused)
+      tab.click("Declare this interest")
+      expect tab.is_visible("Enter a reason of up to 500 characters.") and steps_of(bo).is_empty()
+    }
+
+    tab.type("Reason", "My niece is the cook")
+    tab.click("Declare this interest")
+    expect outcome(id, "Lunch") == "cleared: Ann Cy Di//Bo"
+    expect group(tab, 2, :must_leave) == ["Bo personal interest"]
+    expect tab.texts(css(".alert")) == ["You must leave the room for item 2."]
+    expect tab.texts(css(".own-interest p")) == ["Your personal interest: My niece is the cook"]
+    expect bo.open_tab("/").texts(css(".meeting li > div"))
+      == ["1. Loan", "2. Lunch You step out", "3. Expenses"]
+
+    tab.click("Change reason for Lunch")
+    expect tab.value("Reason") == "My niece is the cook"
+    tab.type("Reason", "My niece owns it")
+    tab.click("Declare this interest")
+    tab.click("Withdraw your interest in Lunch")
+    tab.click("Withdraw it")
+    expect outcome(id, "Lunch") == "cleared: Ann Bo Cy Di//"
+
+    tab.click("Declaration")
+    tab.click("History of personal interests")
+    expect tab.texts(css(".interests li > div small"))
+      == ["Withdrawn", "Declared: My niece owns it", "Declared: My niece is the cook"]
+  })
+}
+
+test "only its member and a secretary read a reason, before the record and after" with test_tabs {
+  is_recorded = each(false, true)
+  play(() => {
+    Sample { id, bo, cy, .. } = spring_meeting()
+    declares(bo, id, "Lunch", "My niece is the cook")
+    if is_recorded { record_now(id) }
+    expect not secretary().open_tab("/meetings/{id}").received_text().contains("niece")
+
+    bos_page = "/register/{account_of("Bo").id}"
+    for tab in [bo.open_tab("/declaration"), secretary().open_tab(bos_page)] {
+      tab.click("History of personal interests")
+      expect tab.has_text(css(".interests li"), "Lunch · Spring meeting, Mar 1, 2027")
+      expect tab.is_visible("Declared: My niece is the cook")
+    }
+
+    cys_tab = cy.open_tab("/meetings/{id}")
+    expect group(cys_tab, 2, :must_leave) == ["Bo personal interest"]
+    for address in ["/", "/declaration", "/register", bos_page] {
+      expect not cys_tab.received_text().contains("niece")
+      cys_tab.visit(address)
+    }
+
+    expect not cys_tab.received_text().contains("niece")
+  })
+}
+
+test "a member's own printout of an agenda leaves their reason out" with test_tabs {
+  test_tabs.browser_only()
+  play(() => {
+    Sample { id, bo, .. } = spring_meeting()
+    declares(bo, id, "Lunch", "My niece is the cook")
+    tab = bo.open_tab("/meetings/{id}")
+    expect tab.screen().contains("niece")
+    tab.set_printing(true)
+    expect tab.is_visible("personal interest") and not tab.screen().contains("niece")
+
+    tab.set_printing(false)
+    tab.click("Change reason for Lunch")
+    expect tab.is_visible(css("textarea"))
+    tab.set_printing(true)
+    expect not tab.is_visible(css("textarea"))
+  })
+}
+
+test "only those who may declare are offered to, and being named can't be withdrawn"
+    with test_tabs {
+  play(() => {
+    Sample { id, ann, .. } = spring_meeting()
+    name_on(id, "Expenses", ["Ann"])
+    skip_to("2027-03-02T09:00:00Z")
+    reappoint("Bo", Appointment { name: "Bo", position: :secretary })
+    for outsider in [secretary(), signed_in("Bo"), invited("Ed")] {
+      expect outsider.open_tab("/meetings/{id}").count(css(".own-interest")) == 0
+    }
+
+    expect ann.open_tab("/meetings/{id}").texts(css(".own-interest"))
+      == List.filled(3, Text("Declare a personal interest"))
+    record_now(id)
+    expect ann.open_tab("/meetings/{id}").count(css(".own-interest")) == 0
+  })
+}
+
+test "an item that's renamed while a member types stops their first press" with test_tabs {
+  play(() => {
+    Sample { id, cy, .. } = spring_meeting()
+    tab = cy.open_tab("/meetings/{id}")
+    tab.click("Declare a personal interest in Lunch")
+    tab.type("Reason", "I own the van")
+    edit_item(id, "Lunch", topic => { topic.title = "Catering" })
+    expect becomes_true(15s, () => tab.is_visible("Your interest in Catering"))
+    tab.click("Declare this interest")
+    expect tab.screen().contains("has changed since") and steps_of(cy).is_empty()
+    tab.click("Declare this interest")
+    expect steps_of(cy) == ["2027-03-01: Spring meeting, 2027-03-01, Catering, I own the van"]
   })
 }

@@ -1,5 +1,6 @@
-// How answers are shown, both to their member and to a secretary.
+// How answers and personal interests are shown, both to their member and to a secretary.
 import locale
+import ../../src/interests { ShownStep }
 import ../../src/questions { Question, ShownAnswer }
 
 pub fn describe(answer: ShownAnswer) -> Text {
@@ -45,6 +46,27 @@ pub view History(answers: List<ShownAnswer>) {
           <li>
             <div>{answer.organization_name}<small>{describe(answer)}</small></div>
             <small class="muted">{locale.date_time(answer.given_at)}</small>
+          </li>
+        }
+      </ul>
+    </details>
+  }
+}
+
+pub view InterestHistory(steps: List<ShownStep>) {
+  if not steps.is_empty() {
+    <details class="history interests">
+      <summary>"History of personal interests"</summary>
+      <ul class="list">
+        for step in steps {
+          <li>
+            <div>
+              "{step.item_title} · {step.occasion.title}, {locale.date(step.occasion.day)}"
+              <small>
+                if step.reason is some(reason) { "Declared: {reason}" } else { "Withdrawn" }
+              </small>
+            </div>
+            <small class="muted">{locale.date_time(step.taken_at)}</small>
           </li>
         }
       </ul>

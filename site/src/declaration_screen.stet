@@ -5,7 +5,7 @@ import locale
 import widgets/dialog
 import ../../src/declarations
 import ../../src/questions { Question }
-import ./answer_parts { History }
+import ./answer_parts { History, InterestHistory }
 import ./layout { Shell }
 import ./question_row { QuestionRow }
 
@@ -49,6 +49,7 @@ view DeclarationScreen() at "/declaration" in Shell {
     </section>
   }
   <History answers={@declaration.history}/>
+  <InterestHistory steps={@declaration.interest_history}/>
 }
 
 view Progress(asked: List<Question>) {

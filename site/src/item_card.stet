@@ -9,8 +9,15 @@ import ./item_forms { EditItemDialog }
 import ./parts { ActionsMenu }
 import ./ruling_view { RulingView, tone_of }
 
-// `children` are drawn at the end of the heading.
-pub view ItemCard(number: Int, item: RuledItem, own_id: Str, is_past: Bool, children: view()) {
+// `children` are drawn at the end of the heading, and `below` after the ruling.
+pub view ItemCard(
+  number: Int,
+  item: RuledItem,
+  own_id: Str,
+  is_past: Bool,
+  children: view(),
+  below: view(),
+) {
   live verdict = item.ruling.verdict
 
   <article class="card stack item">
@@ -31,6 +38,7 @@ pub view ItemCard(number: Int, item: RuledItem, own_id: Str, is_past: Bool, chil
       }
     </p>
     <RulingView item={item} own_id={own_id} is_past={is_past}/>
+    below()
   </article>
 }
 

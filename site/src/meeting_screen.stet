@@ -4,17 +4,23 @@ import locale
 import ../../share/rulings { Standing }
 import ../../src/account
 import ../../src/agenda { Agenda }
+import ../../src/interests
 import ./attendance_list { AttendanceList }
 import ./item_card { ItemActions, ItemCard }
 import ./layout { Shell }
 import ./meeting_forms { MeetingActions }
 import ./minutes_view { RecordPrompt, Wording }
+import ./own_interest { OwnInterest }
 
 view MeetingScreen(id: Text) at "/meetings/{id}" in Shell {
   live meeting = await Server.agenda.get(id)
   live me = await Server.account.me()
+  live own_steps = await Server.interests.mine(id)
   live is_past = @meeting.timing is :over
   live may_edit = @me.is_secretary and @meeting.recorded is none
+  live may_declare = @me.is_on_board
+    and @meeting.recorded is none
+    and @meeting.attendees.any(attendee => attendee.member_id == @me.id)
   live cleared = @meeting.items.count(item => item.ruling.verdict is :cleared)
 
   <title>{@meeting.occasion.title}</title>
@@ -51,6 +57,11 @@ view MeetingScreen(id: Text) at "/meetings/{id}" in Shell {
       <ItemCard number={i + 1} item={item} own_id={@me.id} is_past={@is_past}>
         if @may_edit {
           <ItemActions meeting_id={id} day={@meeting.occasion.day} item={item}/>
+        }
+        view below() {
+          if @may_declare {
+            <OwnInterest meeting={@meeting} item={item} last_step={@own_steps.get(item.id)}/>
+          }
         }
       </ItemCard>
     }

@@ -2,7 +2,7 @@
 import icons { Icon }
 import widgets/tabs
 import ../../src/register
-import ./answer_parts { History, QuestionText }
+import ./answer_parts { History, InterestHistory, QuestionText }
 import ./layout { Shell }
 import ./register_tables { MemberTable, OrganizationTable, TieTable }
 import ./remind_button { RemindButton }
@@ -75,4 +75,5 @@ view MemberScreen(id: Text) at "/register/{id}" in Shell {
     </ul>
   }
   <History answers={@declaration.history}/>
+  <InterestHistory steps={@declaration.interest_history}/>
 }
