@@ -15,7 +15,7 @@
 
 h1 { font-size: 1.9rem }
 h2 { font-family: var(--font-heading); font-size: 1.3rem }
-td.wrap { padding-block: .6rem }
+td.wrap { padding-block: .6rem; overflow-wrap: anywhere }
 .alert { max-width: none }
 nav .badge { background: var(--to-ask); color: var(--background); font-weight: 600 }
 
@@ -95,6 +95,7 @@ nav .badge { background: var(--to-ask); color: var(--background); font-weight: 6
 .answer { color: var(--stays) }
 .answer.has-tie { color: var(--leaves) }
 .due .answer { color: var(--to-ask) }
+.interests li > div, .interests li > div small { white-space: normal; overflow-wrap: anywhere }
 
 @media print {
   .no-print { display: none !important }

@@ -32,7 +32,16 @@ pub fn declaration_of(db: State, user: User, member_id: Str) -> DeclarationPass 
 }
 
 pub fn all_declarations(db: State, staff: Staff) -> List<DeclarationPass> {
-  db.board().map(member_id => declaration_of(db, User.of_staff(staff), member_id)) catch _ {
+  passes_for(db, staff, db.board())
+}
+
+// This includes those who have left the board.
+pub fn everyones_declarations(db: State, staff: Staff) -> List<DeclarationPass> {
+  passes_for(db, staff, db.people.all().keys())
+}
+
+fn passes_for(db: State, staff: Staff, member_ids: [Text]) -> List<DeclarationPass> {
+  member_ids.map(member_id => declaration_of(db, User.of_staff(staff), member_id)) catch _ {
     panic("a secretary may read every member's declaration")
   }
 }

@@ -125,7 +125,7 @@ fn set_up_users(name: Str) -> Customer {
   Customer {
     people: [member],
     staff: [copy office],
-    staff_only: [only_for_secretaries, "/register.csv"],
+    staff_only: [only_for_secretaries, "/register.csv", "/personal-interests.csv"],
     refused: [(signed_out, "/_calls/account/me")],
     leavers: [(leaver, office.new_call(leaving("left-{name}")))],
   }

@@ -15,6 +15,7 @@ import ./meetings { group }
 import ./minutes { record_now, wording_once_recorded }
 import ./organizations { listed, rename }
 import ./people { account_of, Appointment, bring_back, invited, leaving, reappoint }
+import ./register { interest_rows }
 import ./reminders { reminder_to }
 
 with scenarios
@@ -158,6 +159,8 @@ test "steps on one item stop at ten a day, but a new interest is never turned aw
     withdraws(ann, id, "Lunch")
     expect steps_of(ann).count(step => step.contains("Lunch")) == 12
     expect outcome(id, "Lunch") == "cleared: Bo Cy Di//Ann"
+    expect interest_rows().filter(row => row.contains("Lunch"))
+      == ["Ann,Spring meeting,2027-03-01,Lunch,It's personal,2027-03-01,Withdrawn"]
   })
 }
 
@@ -284,6 +287,8 @@ test "an interest stands through edits, a move, a return and a restart, but goes
     expect cy.send(late_call) fails e and e.message == "That item has been taken off the agenda."
     expect steps_of(signed_in("Bo"))
       == ["2027-03-01: Spring meeting, 2027-03-01, Lunch, My niece is the cook"]
+    expect interest_rows()
+      == ["Bo,Spring meeting,2027-03-01,Lunch,My niece is the cook,2027-03-01,Item removed"]
     expect outcome(id, "Lunch") == "cleared: Ann Bo Cy Di//"
   })
 }
@@ -362,7 +367,6 @@ test "only its member and a secretary read a reason, before the record and after
 }
 
 test "a member's own printout of an agenda leaves their reason out" with test_tabs {
-  test_tabs.browser_only()
   play(() => {
     Sample { id, bo, .. } = spring_meeting()
     declares(bo, id, "Lunch", "My niece is the cook")

@@ -7,7 +7,7 @@ import server/backend { Now, Staff, User }
 import server/http
 import server/sheets
 import server/verbs { Verbs }
-import ./access
+import ./access { Interest }
 import ./declarations { Declaration }
 import ./questions { Question }
 import ./state { database, State }
@@ -39,15 +39,29 @@ pub data OrganizationLine {
   free: Int = 0,
 }
 
+// One member's personal interest in one item, as they last declared it.
+pub data InterestLine {
+  id: Text,
+  member: Text,
+  meeting: Text,
+  day: time.Date,
+  item: Text,
+  reason: Text,
+  declared_at: Moment,
+  status: Text,
+}
+
 pub MemberLine is fields.Fields
 pub TieLine is fields.Fields
 pub OrganizationLine is fields.Fields
+pub InterestLine is fields.Fields
 
 pub data Register {
   year: Text,
   members: List<MemberLine>,
   ties: List<TieLine>,
   organizations: List<OrganizationLine>,
+  interests: List<InterestLine>,
 }
 
 export query overview(staff: Staff, db: State, now: Now) -> Register {
@@ -57,6 +71,7 @@ export query overview(staff: Staff, db: State, now: Now) -> Register {
     members: forms.map(member_line),
     ties: forms.flat_map(form => form.questions.filter_map(question => tie_line(form, question))),
     organizations: organization_lines(forms),
+    interests: interest_lines(db, staff),
   }
 }
 
@@ -115,17 +130,62 @@ fn organization_lines(forms: [Declaration]) -> List<OrganizationLine> {
   lines.values()
 }
 
-// ## The register as a spreadsheet, with a row for each member and organization
+// Gives the newest first.
+fn interest_lines(db: State, staff: Staff) -> List<InterestLine> {
+  var lines = List<InterestLine>()
+  var agendas = Map<Text, List<Text>>()  // by meeting, since reading a record copies all of it
+  for pass in access.everyones_declarations(db, staff) {
+    for Interest { meeting_id, item_id, steps } in access.interests(db, pass) {
+      step = steps.last_where(it => it.reason is not none) else continue
+      if not agendas.has(meeting_id) { agendas[meeting_id] = item_ids(db, meeting_id) }
+      lines.push(InterestLine {
+        id: step.id,
+        member: db.name_of(pass.member_id),
+        meeting: step.occasion.title,
+        day: step.occasion.day,
+        item: step.item_title,
+        reason: access.reason(pass, step.reason else panic("that's why it was picked")),
+        declared_at: step.taken_at,
+        status: status_of(steps.last()?.reason is none, agendas[meeting_id].has(item_id)),
+      })
+    }
+  }
 
-pub fn add_download(edit router: backend.Router) {
+  lines.sorted_by(line => line.id).reversed()
+}
+
+table status_of(is_withdrawn: Bool, is_on_agenda: Bool) -> Str {
+  true  | _     => "Withdrawn"
+  false | false => "Item removed"
+  false | true  => "Declared"
+}
+
+// A meeting that has been deleted has none.
+fn item_ids(db: State, meeting_id: Str) -> List<Text> {
+  if db.records.get(meeting_id) is some(record) { return record.items.map(item => item.id) }
+  meeting = db.meetings.get(meeting_id) else return []
+  meeting.items.map(item => item.id)
+}
+
+// ## The register as spreadsheets
+
+pub fn add_downloads(edit router: backend.Router) {
   router.read("GET /register.csv", (staff: Staff, request: http.Request, now: Now) => {
     database.read(
       request,
       db => sheets.download("register.csv", sheet_of(board_declarations(db, staff, now))),
     )
   })
+
+  router.read("GET /personal-interests.csv", (staff: Staff, request: http.Request) => {
+    database.read(
+      request,
+      db => sheets.download("personal-interests.csv", interest_sheet(interest_lines(db, staff))),
+    )
+  })
 }
 
+// This has a row for each member and organization.
 fn sheet_of(forms: [Declaration]) -> csv.Writer {
   var sheet = csv.Writer.for_people(',', [:words, :words, :words, :words, :words])
   sheet.write_row(["Member", "Organization", "Status", "Latest answer", "Details", "Declared on"])
@@ -146,4 +206,14 @@ fn cells(member: Str, question: Question) -> List<Text> {
     answer.tie?.details else "",
     "{time.date(answer.given_at)}",
   ]
+}
+
+fn interest_sheet(lines: [InterestLine]) -> csv.Writer {
+  var sheet = csv.Writer.for_people(',', [:words, :words, :general, :words, :words])
+  sheet.write_row(["Member", "Meeting", "Day", "Item", "Reason", "Declared on", "Status"])
+  for InterestLine { member, meeting, day, item, reason, declared_at, status, .. } in lines {
+    sheet.write_row([member, meeting, "{day}", item, reason, "{time.date(declared_at)}", status])
+  }
+
+  sheet
 }

@@ -1,10 +1,17 @@
 // The register's screens. agenda.tests says what's in the sample.
+import calls { Seen }
 import test_tabs { BrowserTab, css, role }
 import server/scenarios { anonymous, wait }
 import ./account { secretary }
-import ./agenda { sample_meeting }
+import ./agenda {
+  agenda_of, edit_item, put_on_agenda, reschedule, Sample, sample_meeting, scheduled,
+  spring_meeting, take_off,
+}
 import ./declarations { has_no_tie }
-import ./main { play }
+import ./interests { declares, withdraws }
+import ./main { play, skip_to }
+import ./meetings { Outline }
+import ./minutes { record_now }
 import ./organizations { rename }
 import ./people { account_of, leaving }
 
@@ -81,5 +88,75 @@ test "only a secretary can download the register, or read another's declaration"
     expect anonymous().get("/register.csv").status() == 401
     expect ann.send(Server.register.declaration(account_of("Di").id)) fails e
       and e.kind is :forbidden
+  })
+}
+
+// ## Personal interests
+
+pub fn interest_rows() -> List<Text> {
+  rows = secretary().get("/personal-interests.csv").body.lines()
+  expect rows[0].ends_with("Member,Meeting,Day,Item,Reason,Declared on,Status")
+  rows[1..].map(row => Text(row))
+}
+
+test "each member and item has one row, from their latest declaration" with test_tabs {
+  play(() => {
+    Sample { id, ann, bo, cy, di } = spring_meeting()
+    at_first = secretary().open_tab("/register?part=interests")
+    expect at_first.is_visible("Nobody has declared a personal interest.")
+    expect interest_rows().is_empty()
+    ties = secretary().get("/register.csv").body
+
+    declares(bo, id, "Lunch", "My niece is the cook")
+    declares(ann, id, "Expenses", "They're mine")
+    declares(di, id, "Expenses", "I drove")
+    declares(cy, id, "Loan", "I'd guarantee it")
+    edit_item(id, "Lunch", topic => { topic.title = "Catering" })
+    reschedule(id, "2027-03-03")
+    skip_to("2027-03-02T09:00:00Z")
+    declares(bo, id, "Catering", "My niece owns it")
+    withdraws(ann, id, "Expenses")
+    take_off(id, "Expenses")
+    expect secretary().get("/register.csv").body == ties
+
+    secretary().send(leaving("Cy"))
+    skip_to("2027-03-03T09:00:00Z")
+    if each(false, true) { record_now(id) }
+    expect interest_rows() == [
+      "Bo,Spring meeting,2027-03-03,Catering,My niece owns it,2027-03-02,Declared",
+      "Cy,Spring meeting,2027-03-01,Loan,I'd guarantee it,2027-03-01,Declared",
+      "Di,Spring meeting,2027-03-01,Expenses,I drove,2027-03-01,Item removed",
+      "Ann,Spring meeting,2027-03-01,Expenses,They're mine,2027-03-01,Withdrawn",
+    ]
+
+    tab = secretary().open_tab("/register?part=interests")
+    expect tab.texts(css("tbody tr:first-child > *")) == [
+      "Bo", "Spring meeting", "Mar 3, 2027", "Catering", "My niece owns it", "Mar 2, 2027",
+      "Declared",
+    ]
+    expect column(tab, 1) == ["Bo", "Cy", "Di", "Ann"]
+    expect column(tab, 7) == ["Declared", "Declared", "Item removed", "Withdrawn"]
+    expect tab.attribute("Download personal interests", "href") == "/personal-interests.csv"
+  })
+}
+
+test "a deleted meeting's interests stay, and only a secretary gets the list" {
+  play(() => {
+    (ann, id) = (spring_meeting().ann, scheduled("AGM", "2027-06-01"))
+    put_on_agenda(id, "Gifts", [])
+    declares(ann, id, "Gifts", "=1+1")
+    outline = Outline {
+      id,
+      occasion: agenda_of(id).occasion,
+      item_ids: agenda_of(id).items.map(it => it.id),
+    }
+
+    secretary().send(Server.meetings.delete(Seen.of(outline)))
+    expect interest_rows().map(row => row.replace("\"", ""))
+      == ["Ann,AGM,2027-06-01,Gifts,'=1+1,2027-03-01,Item removed"]
+
+    expect ann.send(Server.register.overview()) fails e and e.kind is :forbidden
+    expect ann.get("/personal-interests.csv").status() == 403
+    expect anonymous().get("/personal-interests.csv").status() == 401
   })
 }

@@ -37,7 +37,7 @@ pub fn add(edit router: backend.Router) {
   organizations.add_routes(edit router)
   people.add_routes(edit router)
   register.add_routes(edit router)
-  register.add_download(edit router)
+  register.add_downloads(edit router)
   reminders.add_routes(edit router)
   reset.add_routes(edit router)
   backend.add_sign_out(edit router, database)

@@ -4,13 +4,14 @@ import widgets/tabs
 import ../../src/register
 import ./answer_parts { History, InterestHistory, QuestionText }
 import ./layout { Shell }
-import ./register_tables { MemberTable, OrganizationTable, TieTable }
+import ./register_tables { InterestTable, MemberTable, OrganizationTable, TieTable }
 import ./remind_button { RemindButton }
 
 table Part      | label: Str {
   members       | "By member"
   organizations | "By organization"
   ties          | "All ties"
+  interests     | "Personal interests"
 }
 
 view RegisterScreen(edit part: Part = :members) at "/register" in Shell {
@@ -29,7 +30,13 @@ view RegisterScreen(edit part: Part = :members) at "/register" in Shell {
       <RemindButton
         member_ids={@overview.members.filter(it => it.unanswered > 0).map(it => it.id)}
       />
-      <a class="button" href="/register.csv" download><Icon name={icons.download}/>"Download"</a>
+      if @part is :interests {
+        <a class="button" href="/personal-interests.csv" download>
+          <Icon name={icons.download}/>"Download personal interests"
+        </a>
+      } else {
+        <a class="button" href="/register.csv" download><Icon name={icons.download}/>"Download"</a>
+      }
     </div>
   </header>
   <div class="stack">
@@ -47,6 +54,7 @@ view RegisterScreen(edit part: Part = :members) at "/register" in Shell {
         :members => <MemberTable lines={@overview.members}/>
         :organizations => <OrganizationTable lines={@overview.organizations}/>
         :ties => <TieTable lines={@overview.ties}/>
+        :interests => <InterestTable lines={@overview.interests}/>
       }
     </tabs.Panel>
   </div>

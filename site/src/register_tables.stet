@@ -1,8 +1,8 @@
-// The three ways to read the register.
+// The four ways to read the register.
 import avatar { Avatar }
 import locale
 import extra/data_table { column }
-import ../../src/register { MemberLine, OrganizationLine, TieLine }
+import ../../src/register { InterestLine, MemberLine, OrganizationLine, TieLine }
 
 pub view MemberTable(lines: List<MemberLine>) {
   live columns = [
@@ -87,6 +87,33 @@ pub view TieTable(lines: List<TieLine>) {
         if line.is_due { " " <span class="badge warning">"To renew"</span> }
       } else {
         {@table.cell_text(line, field)}
+      }
+    }
+  </data_table.DataTable>
+}
+
+pub view InterestTable(lines: List<InterestLine>) {
+  live columns = [
+    column("member", "Member", filter: true),
+    column("meeting", "Meeting", cell_class: "wrap"),
+    column("day", "Day"),
+    column("item", "Item", cell_class: "wrap"),
+    column("reason", "Reason", sortable: false, cell_class: "wrap"),
+    column("declared_at", "Declared on"),
+    column("status", "Status", filter: true),
+  ]
+  live table = data_table.table(lines, line => line.id, @columns)
+
+  <data_table.DataTable
+    table={@table}
+    label="Personal interests"
+    empty="Nobody has declared a personal interest."
+  >
+    view cell(line, field) {
+      match field {
+        "day" => "{locale.date(line.day)}"
+        "declared_at" => "{locale.moment_date(line.declared_at)}"
+        else => "{@table.cell_text(line, field)}"
       }
     }
   </data_table.DataTable>
