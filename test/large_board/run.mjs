@@ -1,5 +1,6 @@
 // 30 members answer about 300 organizations at the same time, and a meeting of 40 items is then
 // recorded. Then the board gets a time zone, and every organization is archived and restored.
+// Last, everyone declares an interest in every item of a meeting, with the longest reason.
 // With SMTP=log, the server prints each invitation.
 import assert from "node:assert/strict";
 import { spawn } from "node:child_process";
@@ -29,7 +30,9 @@ for (const stream of [server.stdout, server.stderr]) stream.on("data", (text) =>
 
 try {
   await until(() => fetch(`http://127.0.0.1:${port}/healthz`).catch(() => null));
-  await restoreAll(await holdMeeting());
+  const board = await holdMeeting();
+  await restoreAll(board);
+  await stepOutOfAll(board);
 } finally {
   server.kill();
   await exited;
@@ -89,6 +92,48 @@ async function restoreAll({ secretary, members, ids }) {
   console.timeEnd("the register after the returns");
 }
 
+async function stepOutOfAll({ secretary, members, ids }) {
+  const id = await schedule(secretary, ids, Date.now());
+  const { occasion, attendees, items } = await secretary("agenda/get", { id });
+  const named_ids = attendees.map((attendee) => attendee.member_id);
+  for (const { id: item_id, topic: was } of items) {
+    await secretary("agenda/update_item", { id, item_id, change: { was, now: { ...was, named_ids } } });
+  }
+
+  const declareIn = (member, item, last_step_id) => {
+    const { title: item_title, organization_ids } = item.topic;
+    const shown = { occasion, item_title, organization_ids, organizations: item.organizations };
+    const seen = { meeting_id: id, item_id: item.id, ...shown, last_step_id };
+    return member("interests/declare", { seen, reason: "🐄".repeat(500) });
+  };
+
+  await Promise.all(members.map(async (member) => {
+    for (const item of items) await declareIn(member, item, null);
+    for (let steps = 1; steps < 10; steps++) {
+      const latest = await member("interests/mine", { meeting_id: id });
+      await declareIn(member, items[0], latest[items[0].id].id);
+    }
+  }));
+
+  console.time("recording with interests");
+  const seen = await secretary("agenda/get", { id });
+  await secretary("minutes/record", { seen });
+  console.timeEnd("recording with interests");
+  const seats = seen.items.flatMap((item) => item.ruling.seats);
+  assert.equal(seats.filter((seat) => seat.is_named && seat.interest === "in_time").length, 1200);
+  assert.equal((await members[0]("declarations/mine", {})).interest_history.length, 49);
+
+  console.time("the register with interests");
+  const { interests } = await secretary("register/overview", {});
+  console.timeEnd("the register with interests");
+  assert.deepEqual(interests.map((line) => line.status), Array(1200).fill("Declared"));
+
+  console.time("their download");
+  const sheet = await secretary.download("personal-interests.csv");
+  console.timeEnd("their download");
+  assert.equal(sheet.trim().split("\n").length, 1201);
+}
+
 async function schedule(secretary, ids, time) {
   const occasion = { title: "AGM", day: new Date(time).toISOString().slice(0, 10) };
   const id = await secretary("meetings/schedule", { occasion });
@@ -126,7 +171,11 @@ async function declare(member, tiedId) {
 async function signIn(email) {
   const reply = await post("account/sign_in", { email, password });
   const cookie = reply.headers.getSetCookie().map((line) => line.split(";")[0]).join("; ");
-  return async (name, body) => JSON.parse((await (await post(name, body, cookie)).text()) || "null");
+  const call = async (name, body) =>
+    JSON.parse((await (await post(name, body, cookie)).text()) || "null");
+  call.download = async (file) =>
+    (await fetch(`http://127.0.0.1:${port}/${file}`, { headers: { cookie } })).text();
+  return call;
 }
 
 async function post(name, body, cookie = "") {
