@@ -1,5 +1,5 @@
 // The wording that's suggested for an item's minutes.
-import ./rulings { Ruling }
+import ./rulings { Ruling, Seat }
 
 pub type Sentence =
   | had_to_leave(member: Text, ties: List<Text>)
@@ -38,50 +38,54 @@ pub fn sentences(ruling: Ruling) -> List<Sentence> {
   // Each sentence is true to the ruling.
   claim every sentence in result { is_true_to(ruling, sentence) }
 
-  // No tie is left out.
-  claim every seat in ruling.seats {
-    if seat.standing is :must_leave and not seat.reasons.is_empty() {
-      result.has(:had_to_leave(seat.name, seat.reasons))
-    }
-  }
-
-  claim every seat in ruling.seats {
-    if not seat.late_ties.is_empty() { result.has(:declared_late(seat.name, seat.late_ties)) }
-  }
-
-  // Nor is anyone whom the item concerned, or any personal interest.
-  claim every seat in ruling.seats {
-    if seat.is_named { result.has(:concerned(seat.name)) }
-  }
-
-  claim every seat in ruling.seats {
-    if seat.interest is some(:in_time) { result.has(:had_interest(seat.name)) }
-  }
-
-  claim every seat in ruling.seats {
-    if seat.interest is some(:late) { result.has(:late_interest(seat.name)) }
-  }
+  // No tie or personal interest is left out, nor anyone whom the item concerned.
+  claim every seat in ruling.seats { tells_why_they_left(result, seat) }
+  claim every seat in ruling.seats { tells_what_was_late(result, seat) }
 
   // Nor is anyone who hadn't answered, or the outcome.
   spec silent = ruling.seats.filter(seat => seat.standing is :to_ask)
   claim silent.is_empty() or result.any(sentence => sentence is :unanswered(..))
   claim result.last() is some(:tally(..))
 
-  tied = ruling.who(:must_leave).filter(seat => not seat.reasons.is_empty())
-  named = ruling.seats.filter(seat => seat.is_named)
-  late = ruling.seats.filter(seat => not seat.late_ties.is_empty())
-  interested = ruling.seats.filter(seat => seat.interest is some(:in_time))
-  interested_late = ruling.seats.filter(seat => seat.interest is some(:late))
-  var all = tied.map(seat => Sentence.had_to_leave(seat.name, seat.reasons))
-    + named.map(seat => Sentence.concerned(seat.name))
-    + interested.map(seat => Sentence.had_interest(seat.name))
-    + late.map(seat => Sentence.declared_late(seat.name, seat.late_ties))
-    + interested_late.map(seat => Sentence.late_interest(seat.name))
-
+  var all = departures(ruling) + late_declarations(ruling)
   unasked = ruling.who(:to_ask).map(seat => seat.name)
   if not unasked.is_empty() { all.push(:unanswered(unasked)) }
   all.push(:tally(ruling.who(:may_stay).size, ruling.needed, ruling.verdict is :cleared))
   all
+}
+
+fn departures(ruling: Ruling) -> List<Sentence> {
+  claim every sentence in result { is_true_to(ruling, sentence) }
+  claim every seat in ruling.seats { tells_why_they_left(result, seat) }
+
+  tied = ruling.who(:must_leave).filter(seat => not seat.reasons.is_empty())
+  named = ruling.seats.filter(seat => seat.is_named)
+  interested = ruling.seats.filter(seat => seat.interest is some(:in_time))
+  tied.map(seat => Sentence.had_to_leave(seat.name, seat.reasons))
+    + named.map(seat => Sentence.concerned(seat.name))
+    + interested.map(seat => Sentence.had_interest(seat.name))
+}
+
+fn late_declarations(ruling: Ruling) -> List<Sentence> {
+  claim every sentence in result { is_true_to(ruling, sentence) }
+  claim every seat in ruling.seats { tells_what_was_late(result, seat) }
+
+  tied = ruling.seats.filter(seat => not seat.late_ties.is_empty())
+  interested = ruling.seats.filter(seat => seat.interest is some(:late))
+  tied.map(seat => Sentence.declared_late(seat.name, seat.late_ties))
+    + interested.map(seat => Sentence.late_interest(seat.name))
+}
+
+spec fn tells_why_they_left(told: [Sentence], seat: Seat) -> Bool {
+  was_tied = seat.standing is :must_leave and not seat.reasons.is_empty()
+  (if was_tied { told.has(:had_to_leave(seat.name, seat.reasons)) })
+    and (if seat.is_named { told.has(:concerned(seat.name)) })
+    and (if seat.interest is some(:in_time) { told.has(:had_interest(seat.name)) })
+}
+
+spec fn tells_what_was_late(told: [Sentence], seat: Seat) -> Bool {
+  (if not seat.late_ties.is_empty() { told.has(:declared_late(seat.name, seat.late_ties)) })
+    and (if seat.interest is some(:late) { told.has(:late_interest(seat.name)) })
 }
 
 spec fn is_true_to(ruling: Ruling, sentence: Sentence) -> Bool {

@@ -283,6 +283,24 @@ pub proof fn nobody_tied_or_silent_decides(db: State, case: Case) {
   }
 }
 
+// Nor by someone whom the item names, or who has an interest in it, or had one as the day ended.
+pub proof fn nobody_named_or_interested_decides(db: State, case: Case, member_id: Text) {
+  require any seat in rule_on(db, case).seats {
+    seat.member_id == member_id and seat.standing is :may_stay
+  }
+
+  spec steps = db.interests.row((member_id, case.meeting_id, case.item_id)) else []
+  claim not case.topic.named_ids.has(member_id)
+  claim steps.last()?.reason is none
+  claim every i, step in steps {
+    if step.reason is not none and step.taken_at < case.day.ends {
+      any later in i + 1..steps.size {
+        steps[later].reason is none and steps[later].taken_at < case.day.ends
+      }
+    }
+  }
+}
+
 // Nor by someone whose "no tie" has been through a time when they couldn't have corrected it.
 pub proof fn nobody_decides_on_an_answer_from_before_a_return(
   db: State,
@@ -397,6 +415,21 @@ pub proof fn the_minutes_backdate_no_tie(db: State, case: Case, shown: Ruling) {
     }
   } by {
     reasons_were_declared(db, case, seat.member_id, seat.reasons)
+  }
+}
+
+// Or an interest.
+pub proof fn the_minutes_backdate_no_interest(db: State, case: Case, shown: Ruling) {
+  require is_permutation(shown.seats, rule_on(db, case).seats)
+
+  claim every sentence in wording.sentences(shown) {
+    if sentence is :had_interest(member) {
+      any seat in shown.seats {
+        member == db.name_of(seat.member_id) and any step in steps_taken(db, case, seat.member_id) {
+          step.reason is not none and step.taken_at < case.day.ends
+        }
+      }
+    }
   }
 }
 

@@ -65,10 +65,14 @@ pub data Subject {
 
 // Declares an interest, or changes its reason.
 export mutation declare(_: User, edit db: State, edit tx: Tx, seen: Seen<Subject>, reason: Reason) {
+  claim if succeeds { is_saved(old db, db, tx.user_id, seen.value, reason) }
+
   save_step(edit db, edit tx, seen, reason)
 }
 
 export mutation withdraw(_: User, edit db: State, edit tx: Tx, seen: Seen<Subject>) {
+  claim if succeeds { is_saved(old db, db, tx.user_id, seen.value, none) }
+
   save_step(edit db, edit tx, seen, none)
 }
 
@@ -109,4 +113,24 @@ fn save_step(edit db: State, edit tx: Tx, seen: Seen<Subject>, reason: Reason?) 
   }
 
   db.interests.put((tx.user_id, meeting_id, item_id), earlier + [step])
+}
+
+// Whether this is now the member's last step on the item as they saw it, and nothing else that
+// anyone has declared is different.
+spec fn is_saved(
+  before: State,
+  after: State,
+  member_id: Text,
+  seen: Subject,
+  reason: Reason?,
+) -> Bool {
+  key = (member_id, seen.meeting_id, seen.item_id)
+  after.interests.differs_only_at(before.interests, key)
+    and identical(after.answers, before.answers)
+    and after.interests.row(key)?.last() is some(step)
+    and step.reason == reason.map(it => Private(member_id, it))
+    and step.occasion == seen.occasion
+    and step.item_title == seen.item_title
+    and before.meetings.row(seen.meeting_id)?.item(seen.item_id)?.topic.organization_ids
+      == seen.organization_ids
 }

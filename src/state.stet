@@ -599,6 +599,10 @@ pub fn State.board_on(self, day: Day) -> List<Text> {
 }
 
 pub fn State.ever_listed(self) -> List<Text> {
+  claim every id: Text {
+    result.has(id) == (@people.has(id) or @former_people.has(id))
+  }
+
   claim result.all_distinct(id => id)
 
   @people.all().keys() + @former_people.all().keys().filter(id => not @people.has(id))
