@@ -1,7 +1,7 @@
 # Notes
 
 ## Open questions
-1. **Should an agenda's Remind button reach someone whose only unanswered items are ones that they must leave?** Today it reaches just those who are still to be asked, so it passes over them, as it does for a tie. The register's button still reaches them, and the mail is the same.
+None.
 
 ## Rules that always hold
 
@@ -21,7 +21,7 @@
 ### Personal interests
 - Only its member declares, changes or withdraws a personal interest, and only they and the secretaries can find out its reason. No reason is ever in the minutes, a printed agenda or a mail.
 - Each of those steps needs a seat both now and at the meeting, which mustn't be recorded yet. It's dated, and stays in its member's history with the meeting's title and day and the item's title as they were shown.
-- An interest stands until it's withdrawn, through edits to its item, a move of the meeting, a new year or a return. It affects no other item, and no yearly form or reminder. Withdrawing one is never a "no tie".
+- An interest stands until it's withdrawn, through edits to its item, a move of the item or its meeting, a new year or a return. It affects no other item, and no yearly form or reminder. Withdrawing one is never a "no tie".
 - Being named on an item is part of the item. It's nobody's declaration, and only a secretary changes it.
 
 ### Meetings
@@ -37,6 +37,8 @@
 - A day that's over stays over, and its end never moves, even for a meeting that's entered afterwards.
 - Once a meeting's day is over, no later return, or change to the board, its rules, its time zone or an organization's name, alters who was counted, or any verdict.
 - Once a meeting is recorded for the minutes, its record never changes.
+- A move never loses an item, or leaves it on two agendas, even if two secretaries move it at once.
+- Only a secretary moves an item, and never onto or off a recorded meeting.
 
 ## Other rules that a user would notice
 - "Enough" members is the board's quorum, a fixed number that the secretary sets. It starts at 3. An item can ask for more, but never for fewer.
@@ -58,6 +60,10 @@
 - The minutes go: ties, whom the item concerned, personal interests, late ties, late interests, who hadn't answered, and the count. Each kind is in order of name. A member who attended gets every sentence that's true of them, and one who sent apologies gets none.
 - The register lists personal interests, even of members who have left, newest first. Each member and item has one row, with the titles, day, reason and date of their latest declaration or change of reason. Its status is the first that's true of "Withdrawn", "Item removed" (also for a deleted meeting) and "Declared". Its download dates each by UTC, as the other one does.
 - Until a meeting is recorded, a secretary can correct its day, its items and who attended, even for someone who has since left or whose invitation has been withdrawn. Someone who joined after its day isn't listed, and can't be ticked or unticked. Apologies go with a meeting that's moved.
+- A secretary can move an item off any meeting that isn't recorded, even one whose day is over. Every other meeting that isn't recorded and whose day isn't over is on offer, earliest first, and those on one day in the order that they were added. The secretary stays on the agenda, and is told where the item went. No mail is sent.
+- A moved item goes last, and is still the same item, with its title, organizations, own number needed and named members, even one who has no seat there. It's ruled on for its new meeting's day, board and apologies, and the meeting that it left keeps no trace of it.
+- Personal interests go with a moved item, and are then in time or late by its new meeting's day. Their members change or withdraw them there, under the same limit for the day. A history and the register still give the meeting at which each step was taken.
+- A move is refused if the item has been edited, removed or moved since the screen showed it, even if that has been undone, or if the chosen meeting's title or day differs from what was shown. Reordering an agenda doesn't count as moving an item.
 - An organization that was added after a meeting's day has its present name there, and nobody had answered about it. One that has been renamed since is offered for the meeting's items under its name on the day, and is found by either name.
 - A member can answer about one organization ten times in a day, going by UTC. After that only a new tie is accepted, until the next day.
 - No second person confirms a change to the board.
@@ -66,4 +72,5 @@
 - A meeting's day runs from midnight to midnight in the board's time zone, with summer time. A secretary chooses that by its exact name, such as Europe/London, and an unknown one is refused. The first screen lists an unrecorded meeting as coming until its day is over. The dates on answers and on a record's stamp are still shown in the reader's own zone.
 - With no zone, which a secretary can also go back to, a day lasts for as long as it's that day anywhere in the world. The first screen then also goes by the reader's date, and asks a secretary for a zone.
 - A change of zone applies only to days that aren't over. One that has already ended in the new zone ends at the moment of the change, and misses any other rule that's saved with it. One that hasn't begun there can't be recorded until it does.
+- An agenda's Remind button reaches only those who are still to be asked, so it passes over someone whose only unanswered items are ones that they must leave. The register's button reaches them.
 - A reminder is mailed only when a secretary asks, only to members who have something to answer, and to each at most once an hour. One to someone who has yet to accept tells them to do so, or to ask a secretary for a new link. Their link keeps working.
