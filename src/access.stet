@@ -62,11 +62,11 @@ pub fn tie(pass: DeclarationPass, stored: Private<Tie>) -> Tie {
 }
 
 // A member's steps on one item, oldest first.
-pub data Interest { meeting_id: Text, item_id: Text, steps: List<InterestStep> }
+pub data Interest { item_id: Text, steps: List<InterestStep> }
 
 pub fn interests(db: State, pass: DeclarationPass) -> List<Interest> {
   rows = db.interests.all().under(pass.member_id).to_list()
-  rows.map(((key, steps)) => Interest { meeting_id: key.1, item_id: key.2, steps })
+  rows.map(((key, steps)) => Interest { item_id: key.1, steps })
 }
 
 pub fn reason(pass: DeclarationPass, stored: Private<Reason>) -> Reason {

@@ -171,7 +171,7 @@ fn has_late_tie(db: State, case: Case, member_id: Str, organization_id: Str) -> 
 }
 
 fn interest_of(db: State, case: Case, member_id: Str) -> Declared? {
-  steps = db.steps_on(member_id, case.meeting_id, case.item_id)
+  steps = db.steps_on(member_id, case.item_id)
   by_the_day = steps.last_where(step => not timing.is_over(case.day, step.taken_at))
   if by_the_day?.reason is not none { return :in_time }
   if steps.last()?.reason is not none { :late } else { none }
@@ -200,7 +200,7 @@ spec fn must_leave(db: State, case: Case, member_id: Str) -> Bool {
 }
 
 spec fn steps_taken(db: State, case: Case, member_id: Str) -> [InterestStep] {
-  db.interests.row((member_id, case.meeting_id, case.item_id)) else []
+  db.interests.row((member_id, case.item_id)) else []
 }
 
 spec fn had_interest(db: State, case: Case, member_id: Str) -> Bool {
@@ -289,7 +289,7 @@ pub proof fn nobody_named_or_interested_decides(db: State, case: Case, member_id
     seat.member_id == member_id and seat.standing is :may_stay
   }
 
-  spec steps = db.interests.row((member_id, case.meeting_id, case.item_id)) else []
+  spec steps = db.interests.row((member_id, case.item_id)) else []
   claim not case.topic.named_ids.has(member_id)
   claim steps.last()?.reason is none
   claim every i, step in steps {

@@ -181,10 +181,7 @@ pub fn World.ruling(self) -> Ruling {
 
     for step in member.steps {
       item_id = if step.is_elsewhere { "lunch" } else { "loan" }
-      db.interests.put(
-        (id, "June", item_id),
-        db.steps_on(id, "June", item_id) + [step.as_saved(id)],
-      )
+      db.interests.put((id, item_id), db.steps_on(id, item_id) + [step.as_saved(id)])
     }
   }
 

@@ -37,13 +37,14 @@ pub fn history(db: State, pass: DeclarationPass) -> List<ShownStep> {
   steps.sorted_by(step => step.id).reversed()
 }
 
-// The user's last step on each of a meeting's items, by the item's id. This is kept out of the
-// agenda, which everyone reads.
+// The user's last step on each of an open meeting's items, by the item's id. This is kept out of
+// the agenda, which everyone reads.
 export query mine(user: User, db: State, meeting_id: Text) -> Map<Text, ShownStep> {
   pass = access.declaration_of(db, user, user.id)
   var latest = Map<Text, ShownStep>()
+  meeting = db.meetings.get(meeting_id) else return latest
   for interest in access.interests(db, pass) {
-    if interest.meeting_id == meeting_id and interest.steps.last() is some(step) {
+    if meeting.item(interest.item_id) is not none and interest.steps.last() is some(step) {
       latest[interest.item_id] = shown(pass, step)
     }
   }
@@ -83,7 +84,7 @@ fn save_step(edit db: State, edit tx: Tx, seen: Seen<Subject>, reason: Reason?) 
   access.check_may_declare_at(db, tx.user_id, day)
 
   topic = meeting.items[agenda.position_of(meeting, item_id)].topic
-  earlier = db.steps_on(tx.user_id, meeting_id, item_id)
+  earlier = db.steps_on(tx.user_id, item_id)
   seen.check_unchanged(Subject {
     meeting_id,
     occasion: meeting.occasion,
@@ -112,7 +113,7 @@ fn save_step(edit db: State, edit tx: Tx, seen: Seen<Subject>, reason: Reason?) 
     taken_at: tx.now,
   }
 
-  db.interests.put((tx.user_id, meeting_id, item_id), earlier + [step])
+  db.interests.put((tx.user_id, item_id), earlier + [step])
 }
 
 // Whether this is now the member's last step on the item as they saw it, and nothing else that
@@ -124,7 +125,7 @@ spec fn is_saved(
   seen: Subject,
   reason: Reason?,
 ) -> Bool {
-  key = (member_id, seen.meeting_id, seen.item_id)
+  key = (member_id, seen.item_id)
   after.interests.differs_only_at(before.interests, key)
     and identical(after.answers, before.answers)
     and after.interests.row(key)?.last() is some(step)

@@ -133,11 +133,10 @@ fn organization_lines(forms: [Declaration]) -> List<OrganizationLine> {
 // Gives the newest first.
 fn interest_lines(db: State, staff: Staff) -> List<InterestLine> {
   var lines = List<InterestLine>()
-  var agendas = Map<Text, List<Text>>()  // by meeting, since reading a record copies all of it
+  on_agendas = item_ids(db)
   for pass in access.everyones_declarations(db, staff) {
-    for Interest { meeting_id, item_id, steps } in access.interests(db, pass) {
+    for Interest { item_id, steps } in access.interests(db, pass) {
       step = steps.last_where(it => it.reason is not none) else continue
-      if not agendas.has(meeting_id) { agendas[meeting_id] = item_ids(db, meeting_id) }
       lines.push(InterestLine {
         id: step.id,
         member: db.name_of(pass.member_id),
@@ -146,7 +145,7 @@ fn interest_lines(db: State, staff: Staff) -> List<InterestLine> {
         item: step.item_title,
         reason: access.reason(pass, step.reason else panic("that's why it was picked")),
         declared_at: step.taken_at,
-        status: status_of(steps.last()?.reason is none, agendas[meeting_id].has(item_id)),
+        status: status_of(steps.last()?.reason is none, on_agendas.has(item_id)),
       })
     }
   }
@@ -160,11 +159,19 @@ table status_of(is_withdrawn: Bool, is_on_agenda: Bool) -> Str {
   false | true  => "Declared"
 }
 
-// A meeting that has been deleted has none.
-fn item_ids(db: State, meeting_id: Str) -> List<Text> {
-  if db.records.get(meeting_id) is some(record) { return record.items.map(item => item.id) }
-  meeting = db.meetings.get(meeting_id) else return []
-  meeting.items.map(item => item.id)
+// The items of every meeting, recorded or not.
+fn item_ids(db: State) -> Set<Text> {
+  var ids = Set<Text>()
+  for row in db.meetings.all() {
+    for item in row.value().items { ids.add(item.id) }
+  }
+
+  // `value` would copy every ruling in the record.
+  for row in db.records.all() {
+    for id in row.read(record => record.items.map(item => item.id)) { ids.add(id) }
+  }
+
+  ids
 }
 
 // ## The register as spreadsheets

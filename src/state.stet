@@ -143,8 +143,9 @@ pub type State {
   // All that a member has said about an organization, oldest first, by member and organization.
   pub answers: store.Table<(Text, Text), List<Answer>> = store.Table(),
 
-  // Each member's steps on an item, oldest first, by member, meeting and item.
-  pub interests: store.Table<(Text, Text, Text), List<InterestStep>> = store.Table(),
+  // Each member's steps on an item, oldest first, by member and item. The key leaves out the
+  // meeting, so that an interest goes wherever its item does.
+  pub interests: store.Table<(Text, Text), List<InterestStep>> = store.Table(),
 
   pub meetings: store.Table<Text, Meeting> = store.Table(),  // by id, until they're recorded
   pub records: store.Table<Text, Record> = store.Table(),    // by meeting id
@@ -156,7 +157,10 @@ pub type State {
   pub reminders: store.Table<Text, Moment> = store.Table(),
 }
 
-pub State is store.Tables
+pub State is store.Tables { interests as store.key_version(2, by: without_meeting) }
+
+// An interest's key used to be its member, meeting and item. No two meetings shared an item's id.
+fn without_meeting(key: (Text, Text, Text)) -> (Text, Text)? { (key.0, key.2) }
 
 pub const database = saved_state.Database<State>.new()
 
@@ -300,8 +304,10 @@ pub State is saved_state.Stored {
     are_own_interests = interests.all_changes(before.interests, (key, _, steps) => {
       key.0 == tx.user_id
         and before.is_on_board(key.0)
-        and before.meetings.get(key.1) is some(meeting)
-        and before.has_seat_on(key.0, days.of(before, meeting.occasion.day))
+        and before.meetings.all().values().any(meeting => {
+          meeting.item(key.1) is not none
+            and before.has_seat_on(key.0, days.of(before, meeting.occasion.day))
+        })
         and (steps?.last()?.reason?.owner else key.0) == key.0
     })
 
@@ -321,9 +327,9 @@ pub State is saved_state.Stored {
     are_steps_stamped = interests.all_changes(before.interests, (key, _, steps) => {
       steps?.last() is some(step)
         and step.taken_at == tx.now
-        and before.meetings.get(key.1) is some(meeting)
-        and meeting.occasion == step.occasion
-        and meeting.item(key.2)?.topic.title == step.item_title
+        and before.meetings.all().values().any(meeting => {
+          meeting.occasion == step.occasion and meeting.item(key.1)?.topic.title == step.item_title
+        })
     })
 
     kept_step_stamps =
@@ -540,8 +546,8 @@ pub fn State.answers_given_on(self, member_id: Str, organization_id: Str, day: t
   @answers_about(member_id, organization_id).count(answer => time.date(answer.given_at) == day)
 }
 
-pub fn State.steps_on(self, member_id: Str, meeting_id: Str, item_id: Str) -> List<InterestStep> {
-  @interests.get((member_id, meeting_id, item_id)) else []
+pub fn State.steps_on(self, member_id: Str, item_id: Str) -> List<InterestStep> {
+  @interests.get((member_id, item_id)) else []
 }
 
 pub fn count_taken_on(steps: [InterestStep], day: time.Date) -> Int {

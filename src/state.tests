@@ -133,7 +133,7 @@ fn interest_of(member_id: Str) -> InterestStep {
   }
 }
 
-fn may_save(before: State, by: Str, key: (Text, Text, Text), steps: List<InterestStep>) -> Bool {
+fn may_save(before: State, by: Str, key: (Text, Text), steps: List<InterestStep>) -> Bool {
   tx = saved_state.fake_tx(by, now, roles.secretary_rank)
   keeps_rules(before, tx, db => db.interests.put(key, steps))
 }
@@ -142,12 +142,18 @@ test "only a member with a seat at an open meeting changes their interests in it
   var db = state_with_loan()
   db.set_person("bo", Person { name: "Bo", has_seat: false }, now + 48h)
   for id in ["ann", "bo", "cy", "di", "sam"] {
-    expect may_save(db, id, (id, "today", "loan"), [interest_of(id)]) == (id == "ann")
-    expect may_save(db, id, ("ann", "today", "loan"), [interest_of("ann")]) == (id == "ann")
+    expect may_save(db, id, (id, "loan"), [interest_of(id)]) == (id == "ann")
+    expect may_save(db, id, ("ann", "loan"), [interest_of("ann")]) == (id == "ann")
   }
 
-  expect not may_save(db, "ann", ("ann", "today", "loan"), [interest_of("bo")])
-  expect not may_save(db, "ann", ("ann", "last", "loan"), [interest_of("ann")])
+  expect not may_save(db, "ann", ("ann", "loan"), [interest_of("bo")])
+  db.records.put("today", empty_record("AGM"))
+  db.remove_meeting("today")
+  expect not may_save(db, "ann", ("ann", "loan"), [interest_of("ann")])
+}
+
+test "an interest that an earlier version saved keeps its member and its item" {
+  expect without_meeting(("ann", "today", "loan")) == some(("ann", "loan"))
 }
 
 test "a step has its true date, meeting and item" {
@@ -158,13 +164,13 @@ test "a step has its true date, meeting and item" {
     InterestStep { ..step, occasion: empty_record("Picnic").occasion },
     InterestStep { ..step, item_title: "Lunch" },
   )
-  expect not may_save(state_with_loan(), "ann", ("ann", "today", "loan"), [wrong])
-  expect not may_save(state_with_loan(), "ann", ("ann", "today", "made up"), [step])
+  expect not may_save(state_with_loan(), "ann", ("ann", "loan"), [wrong])
+  expect not may_save(state_with_loan(), "ann", ("ann", "made up"), [step])
 }
 
 test "every step stays in its member's history" {
   var db = state_with_loan()
-  key: (Text, Text, Text) = ("ann", "today", "loan")
+  key: (Text, Text) = ("ann", "loan")
   db.interests.put(key, [InterestStep { ..interest_of("ann"), id: "old" }])
   expect not keeps_rules(db, saved_state.fake_tx("ann", now, 0), it => it.interests.remove(key))
   expect not may_save(db, "ann", key, List.filled(each(0, 1, 2), interest_of("ann")))
@@ -172,7 +178,7 @@ test "every step stays in its member's history" {
 
 test "past a day's limit, only a new interest is saved" {
   var db = state_with_loan()
-  key: (Text, Text, Text) = ("ann", "today", "loan")
+  key: (Text, Text) = ("ann", "loan")
   (declared, withdrawn) = (interest_of("ann"), InterestStep { ..interest_of("ann"), reason: none })
   (count, last, next) = (each(9, 10), each(declared, withdrawn), each(declared, withdrawn))
   db.interests.put(key, List.filled(count, last))
