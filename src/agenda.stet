@@ -193,7 +193,7 @@ pub fn position_of(meeting: Meeting, item_id: Str) -> Int {
     else fail calls.not_found("That item has been taken off the agenda.")
 }
 
-fn check_organizations(db: State, ids: [Text]) {
+pub fn check_organizations(db: State, ids: [Text]) {
   if Set.of(ids).size != ids.size { fail calls.invalid("Choose each organization once.") }
   for id in ids {
     organization = db.organizations.get(id)

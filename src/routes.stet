@@ -10,6 +10,7 @@ import ./declarations
 import ./interests
 import ./meetings
 import ./minutes
+import ./moves
 import ./organizations
 import ./people
 import ./register
@@ -34,6 +35,7 @@ pub fn add(edit router: backend.Router) {
   interests.add_routes(edit router)
   meetings.add_routes(edit router)
   minutes.add_routes(edit router)
+  moves.add_routes(edit router)
   organizations.add_routes(edit router)
   people.add_routes(edit router)
   register.add_routes(edit router)

@@ -1,0 +1,253 @@
+// agenda.tests says what's in `spring_meeting`.
+import calls { Edit, ExportCall }
+import tasks
+import test_tabs { css }
+import server/scenarios { checkpoint, kill, start, wait }
+import ./account { secretary }
+import ./agenda {
+  agenda_of, edit_item, item_called, name_on, names, outcome, put_on_agenda, reschedule, Sample,
+  scheduled, spring_meeting, take_off,
+}
+import ./attendance
+import ./declarations { has_tie }
+import ./main { play, skip_to }
+import ./meetings { Outline }
+import ./minutes { record_now, wording_once_recorded }
+import ./people { account_of, invited, leaving }
+
+with scenarios
+
+// Gives the spring meeting, and the id of one on April 5 that has just Budget.
+pub fn two_meetings() -> (Sample, Text) {
+  (spring, april) = (spring_meeting(), scheduled("April meeting", "2027-04-05"))
+  put_on_agenda(april, "Budget", [])
+  (spring, april)
+}
+
+// A move from a screen that shows both meetings as they are now.
+pub fn moving(id: Str, title: Str, to: Str) -> ExportCall<()> {
+  item = item_called(id, title)
+  destination = Destination { id: to, occasion: agenda_of(to).occasion }
+  Server.moves.move(id, Seen.of(Item { id: item.id, topic: item.topic }), Seen.of(destination))
+}
+
+pub fn move_to(id: Str, title: Str, to: Str) { secretary().send(moving(id, title, to)) }
+
+fn titles(id: Str) -> List<Text> { agenda_of(id).items.map(item => Text(item.topic.title)) }
+
+fn offered(id: Str) -> List<Text> {
+  secretary()
+    .send(Server.moves.destinations())
+    .filter(it => it.id != id)
+    .map(it => Text(it.occasion.title))
+}
+
+fn excuse(name: Str, id: Str) {
+  secretary().send(Server.attendance.set_coming(account_of(name).id, id, false))
+}
+
+pub fn delete_meeting(id: Str) {
+  meeting = agenda_of(id)
+  outline = Outline { id, occasion: meeting.occasion, item_ids: meeting.items.map(it => it.id) }
+  secretary().send(Server.meetings.delete(Seen.of(outline)))
+}
+
+test "a moved item goes last, stays there through a restart, and can be moved back" with test_tabs {
+  play(() => {
+    (Sample { id, di, .. }, april) = two_meetings()
+    (spring_items, april_items) = (agenda_of(id).items, agenda_of(april).items)
+    expect offered(id) == ["April meeting"]
+    move_to(id, "Loan", april)
+    if each(false, true) {
+      kill()
+      start([])
+    }
+
+    expect agenda_of(id).items == spring_items[1..]
+    expect agenda_of(april).items == april_items + spring_items[..1]
+    expect outcome(april, "Loan") == "cleared: Ann Bo Cy//Di"
+    expect di.open_tab("/").texts(css(".meeting li > div"))
+      == ["1. Lunch", "2. Expenses", "1. Budget", "2. Loan You step out"]
+
+    move_to(april, "Loan", id)
+    expect titles(id) == ["Lunch", "Expenses", "Loan"] and titles(april) == ["Budget"]
+  })
+}
+
+test "a move sends no mail" {
+  play(() => {
+    (Sample { id, .. }, april) = two_meetings()
+    since = checkpoint()
+    move_to(id, "Loan", april)
+    wait(1m)
+    for name in ["secretary", "ann", "bo", "cy", "di"] {
+      expect since.outgoing_calls("MAIL {name}@example.com").is_empty()
+    }
+  })
+}
+
+test "a moved item goes by its new meeting's apologies" {
+  play(() => {
+    (Sample { id, .. }, april) = two_meetings()
+    excuse("Cy", id)
+    expect outcome(id, "Loan") == "too_few: Ann Bo//Di"
+    move_to(id, "Loan", april)
+    expect outcome(april, "Loan") == "cleared: Ann Bo Cy//Di"
+    expect names(item_called(id, "Lunch"), :absent) == ["Cy"]
+    excuse("Bo", april)
+    expect outcome(april, "Loan") == "too_few: Ann Cy//Di"
+  })
+}
+
+test "a moved item keeps whom it names and the number that it needs, and goes by the new board" {
+  play(() => {
+    (Sample { id, .. }, april) = two_meetings()
+    name_on(id, "Expenses", ["Ann"])
+    edit_item(id, "Expenses", topic => { topic.needs = 4 })
+    expect outcome(id, "Expenses") == "too_few: Bo Cy Di//Ann"
+    skip_to("2027-03-02T09:00:00Z")
+    _ = invited("Ed")
+    move_to(id, "Expenses", april)
+    expect outcome(april, "Expenses") == "cleared: Bo Cy Di Ed//Ann"
+    expect item_called(april, "Expenses").ruling.needed == 4
+  })
+}
+
+test "an item can be moved to a meeting at which someone whom it names has no seat" {
+  play(() => {
+    (Sample { id, .. }, april) = two_meetings()
+    name_on(id, "Expenses", ["Ann"])
+    skip_to("2027-03-02T09:00:00Z")
+    secretary().send(leaving("Ann"))
+    move_to(id, "Expenses", april)
+    expect outcome(april, "Expenses") == "cleared: Bo Cy Di//"
+    expect item_called(april, "Expenses").topic.named_ids == [account_of("Ann").id]
+  })
+}
+
+test "a record leaves out an item that was moved, and nothing moves onto or off it" with test_tabs {
+  play(() => {
+    (Sample { id, .. }, april) = two_meetings()
+    skip_to(each("2027-03-02T09:00:00Z", "2027-03-01T10:00:00Z"))
+    move_to(id, "Lunch", april)
+    expect wording_once_recorded(id) == [
+      "Loan: Di had declared a tie to Bank, and had to leave. 3 members could decide, which met the 3 needed.",
+      "Expenses: 4 members could decide, which met the 3 needed.",
+    ]
+
+    expect offered(april).is_empty()
+    expect move_to(id, "Loan", april) fails e
+      and e.message == "This meeting has been recorded, and can't be changed."
+    expect move_to(april, "Lunch", id) fails e
+      and e.message == "“Spring meeting” has been recorded, so nothing can be moved there."
+    expect titles(id) == ["Loan", "Expenses"] and titles(april) == ["Budget", "Lunch"]
+  })
+}
+
+test "a tie that was late is in time for the new meeting, and the item can't go back" {
+  play(() => {
+    (Sample { id, ann, .. }, april) = two_meetings()
+    skip_to("2027-03-02T09:00:00Z")
+    has_tie(ann, "Bank")
+    expect names(item_called(id, "Loan"), :tied_late) == ["Ann"]
+    move_to(id, "Loan", april)
+    expect outcome(april, "Loan") == "too_few: Bo Cy//Ann Di"
+    expect item_called(april, "Loan").ruling.seats.all(seat => seat.late_ties.is_empty())
+    expect offered(april).is_empty()
+    expect move_to(april, "Loan", id) fails e
+      and e.message == "The day of “Spring meeting” is over, so nothing can be moved there."
+  })
+}
+
+test "a meeting is on offer until the board's midnight" {
+  play(() => {
+    (Sample { id, .. }, april) = two_meetings()
+    skip_to("2027-04-05T22:59:00Z")
+    expect offered(id) == ["April meeting"]
+    move_to(id, "Loan", april)
+    skip_to("2027-04-05T23:00:00Z")
+    expect offered(id).is_empty()
+    expect move_to(id, "Lunch", april) fails e and e.message.contains("is over")
+  })
+}
+
+test "the earliest meeting is offered first, and next year's needs new answers" {
+  play(() => {
+    id = two_meetings().0.id
+    winter = scheduled("Winter meeting", "2028-01-10")
+    _ = scheduled("March extra", "2027-03-15")
+    expect offered(id) == ["March extra", "April meeting", "Winter meeting"]
+    move_to(id, "Lunch", winter)
+    expect outcome(winter, "Lunch") == "waiting: /Ann Bo Cy Di/"
+    _ = scheduled("AGM", "2027-04-05")
+    expect offered(winter) == ["Spring meeting", "March extra", "April meeting", "AGM"]
+  })
+}
+
+table Fault     | refusal: Str {
+  by_a_member   | "You don't have permission to do that."
+  to_itself     | "That item is already on this meeting's agenda."
+  item_edited   | "That item has been edited since it was shown, so it wasn't moved."
+  item_removed  | "That item has already been moved or removed."
+  item_moved    | "That item has already been moved or removed."
+  new_day       | "“April meeting” has a new title or day, so the item wasn't moved."
+  new_title     | "“April meeting” has a new title or day, so the item wasn't moved."
+  april_deleted | "“April meeting” has been deleted."
+}
+
+test "a move that's refused says why, and changes no agenda" {
+  fault = each(Fault.all)
+  play(() => {
+    (Sample { id, ann, .. }, april) = two_meetings()
+    call = moving(id, "Loan", if fault is :to_itself { id } else { april })
+    occasion = agenda_of(april).occasion
+    match fault {
+      :by_a_member | :to_itself => {}
+      :item_edited => edit_item(id, "Loan", topic => { topic.title = "Mortgage" })
+      :item_removed => take_off(id, "Loan")
+      :item_moved => move_to(id, "Loan", april)
+      :new_day => reschedule(april, "2027-04-12")
+      :new_title => _ = secretary().send(Server.meetings.update(april, Edit.of(occasion, Occasion {
+        ..occasion,
+        title: "AGM",
+      })))
+      :april_deleted => delete_meeting(april)
+    }
+
+    before = all_agendas()
+    sender = if fault is :by_a_member { copy ann } else { secretary() }
+    expect sender.send(call) fails e and e.message == fault.refusal
+    expect all_agendas() == before
+  })
+}
+
+fn all_agendas() -> List<agenda.Agenda> {
+  secretary().send(Server.meetings.list()).map(meeting => agenda_of(meeting.id))
+}
+
+test "of two moves of one item at once, just one is accepted" {
+  play(() => {
+    (Sample { id, .. }, april) = two_meetings()
+    (offices, targets) =
+      ([secretary(), invited("Sam", :secretary)], [april, scheduled("May meeting", "2027-05-03")])
+    sent = targets.map(to => moving(id, "Loan", to))
+    replies = simulate(only: [], () => tasks.map_index(2, i => offices[i].post_call(sent[i])))
+    accepted = replies.map(reply => if reply.status() == 200 { 1 } else { 0 })
+    expect accepted.sum() == 1 and titles(id) == ["Lunch", "Expenses"]
+    expect targets.map(to => titles(to).count(title => title == "Loan")) == accepted
+  })
+}
+
+test "an item is moved once, even if the server crashes or its disk fails" {
+  set_time_limit(5m)
+  play(() => {
+    (id, april) =
+      (scheduled("Spring meeting", "2027-03-01"), scheduled("April meeting", "2027-04-05"))
+    put_on_agenda(id, "Loan", [])
+    (office, call) = (secretary().with_header("idempotency-key", "move"), moving(id, "Loan", april))
+    _ = simulate(() => office.post_call(call))
+    expect titles(id) + titles(april) == ["Loan"]
+    office.send(call)
+    expect titles(id).is_empty() and titles(april) == ["Loan"]
+  })
+}
