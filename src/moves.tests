@@ -3,17 +3,19 @@ import calls { Edit, ExportCall }
 import tasks
 import test_tabs { css }
 import server/scenarios { checkpoint, kill, start, wait }
-import ./account { secretary }
+import ./account { secretary, signed_in }
 import ./agenda {
   agenda_of, edit_item, item_called, name_on, names, outcome, put_on_agenda, reschedule, Sample,
   scheduled, spring_meeting, take_off,
 }
 import ./attendance
 import ./declarations { has_tie }
+import ./interests { declares, seen_by, steps_of, withdraws }
 import ./main { play, skip_to }
 import ./meetings { Outline }
 import ./minutes { record_now, wording_once_recorded }
 import ./people { account_of, invited, leaving }
+import ./register { interest_rows }
 
 with scenarios
 
@@ -249,5 +251,90 @@ test "an item is moved once, even if the server crashes or its disk fails" {
     expect titles(id) + titles(april) == ["Loan"]
     office.send(call)
     expect titles(id).is_empty() and titles(april) == ["Loan"]
+  })
+}
+
+// ## Personal interests
+
+test "an interest goes with its item, even once the meeting that it left is gone" with test_tabs {
+  play(() => {
+    (Sample { id, bo, .. }, april) = two_meetings()
+    declares(bo, id, "Lunch", "My niece is the cook")
+    move_to(id, "Lunch", april)
+    expect bo.send(Server.interests.mine(id)).size == 0
+    if each(true, false) { record_now(id) } else { delete_meeting(id) }
+    expect outcome(april, "Lunch") == "cleared: Ann Cy Di//Bo"
+    expect outcome(april, "Budget") == "cleared: Ann Bo Cy Di//"
+    expect bo.open_tab("/meetings/{april}").texts(css(".own-interest p"))
+      == ["Your personal interest: My niece is the cook"]
+
+    skip_to("2027-04-05T09:00:00Z")
+    expect wording_once_recorded(april)[1]
+      == "Lunch: Bo had declared a personal interest, and had to leave. 3 members could decide, which met the 3 needed."
+    expect steps_of(signed_in("Bo"))
+      == ["2027-03-01: Spring meeting, 2027-03-01, Lunch, My niece is the cook"]
+    expect interest_rows()
+      == ["Bo,Spring meeting,2027-03-01,Lunch,My niece is the cook,2027-03-01,Declared"]
+  })
+}
+
+test "an interest is changed and withdrawn at the new meeting, and a move back doesn't revive it" {
+  play(() => {
+    (Sample { id, bo, .. }, april) = two_meetings()
+    declares(bo, id, "Lunch", "My niece is the cook")
+    old_screen = seen_by(bo, id, "Lunch")
+    move_to(id, "Lunch", april)
+    expect bo.send(Server.interests.withdraw(old_screen)) fails e and e.kind is :not_found
+    declares(bo, april, "Lunch", "My niece owns it")
+    withdraws(bo, april, "Lunch")
+    move_to(april, "Lunch", id)
+    expect outcome(id, "Lunch") == "cleared: Ann Bo Cy Di//"
+    expect interest_rows()
+      == ["Bo,April meeting,2027-04-05,Lunch,My niece owns it,2027-03-01,Withdrawn"]
+    expect steps_of(bo) == [
+      "2027-03-01: April meeting, 2027-04-05, Lunch, withdrawn",
+      "2027-03-01: April meeting, 2027-04-05, Lunch, My niece owns it",
+      "2027-03-01: Spring meeting, 2027-03-01, Lunch, My niece is the cook",
+    ]
+  })
+}
+
+test "a moved item goes by the interests of its new day, and a newcomer can declare one there" {
+  play(() => {
+    (Sample { id, ann, bo, .. }, april) = two_meetings()
+    declares(ann, id, "Expenses")
+    skip_to("2027-03-02T09:00:00Z")
+    withdraws(ann, id, "Expenses")
+    declares(bo, id, "Expenses")
+    ed = invited("Ed")
+    expect outcome(id, "Expenses") == "too_few: Cy Di//Ann"
+    move_to(id, "Expenses", april)
+    declares(ed, april, "Expenses")
+    expect outcome(april, "Expenses") == "cleared: Ann Cy Di//Bo Ed"
+  })
+}
+
+test "a move doesn't start a member's ten steps for the day again" {
+  play(() => {
+    (Sample { id, bo, .. }, april) = two_meetings()
+    for _ in 0..10 { declares(bo, id, "Lunch") }
+    move_to(id, "Lunch", april)
+    expect declares(bo, april, "Lunch") fails e and e.message.contains("too often today")
+  })
+}
+
+test "an interest that's declared as its item is moved either goes with it or is refused" {
+  play(() => {
+    (Sample { id, bo, .. }, april) = two_meetings()
+    senders = [bo, secretary()]
+    sent = [
+      Server.interests.declare(seen_by(bo, id, "Lunch"), "It's personal"),
+      moving(id, "Lunch", april),
+    ]
+
+    replies = simulate(only: [], () => tasks.map_index(2, i => senders[i].post_call(sent[i])))
+    leaving_room = names(item_called(april, "Lunch"), :must_leave)
+    expect leaving_room.size == steps_of(bo).size
+    expect (leaving_room == ["Bo"]) == (replies[0].status() == 200)
   })
 }
