@@ -26,6 +26,9 @@ pub data Agenda {
 
   // The meeting's year, if the form for that hasn't opened yet.
   unopened_year: Text? = none,
+
+  // Each item's revision, by its id, until the meeting is recorded. Only a move goes by these.
+  revisions: Map<Text, Int> = Map(),
 }
 
 export query get(user: User, db: State, now: Now, id: Text) -> Agenda {
@@ -96,6 +99,7 @@ pub fn as_it_stands(db: State, id: Str, meeting: Meeting, now: Moment) -> Agenda
     items: ruled_items(db, id, meeting),
     timing: days.timing_of(db, meeting.occasion.day, now),
     unopened_year: unopened_year(db, meeting.occasion.day, now),
+    revisions: Map.of(meeting.items, item => (item.id, item.revision)),
   }
 }
 
@@ -114,7 +118,7 @@ fn ruled_items(db: State, meeting_id: Str, meeting: Meeting) -> List<RuledItem> 
 fn ruled_item(db: State, meeting_id: Str, day: Day, item: Item) -> RuledItem {
   claim is_ruled_on(db, meeting_id, day, item, result)
 
-  Item { id, topic } = item
+  Item { id, topic, .. } = item
   var ruling = clearance.rule_on(db, Case { meeting_id, day, item_id: id, topic })
   ruling.seats = name_order.sorted(ruling.seats, seat => seat.name)
   organizations = db.organization_names(topic.organization_ids, day)
@@ -168,6 +172,7 @@ export mutation update_item(
   topic = change.over(meeting.items[at].topic)
   check_organizations(db, topic.organization_ids)
   check_named(db, meeting.occasion.day, topic.named_ids, meeting.items[at].topic.named_ids)
+  if topic != meeting.items[at].topic { meeting.items[at].revision += 1 }
   meeting.items[at].topic = topic
   db.meetings.put(id, meeting)
   topic
@@ -175,7 +180,8 @@ export mutation update_item(
 
 export mutation remove_item(_: Staff, edit db: State, id: Text, seen: Seen<Item>) {
   var meeting = access.meeting_to_change(db, id)
-  seen.check_unchanged(meeting.items.remove(position_of(meeting, seen.value.id)))
+  item = meeting.items.remove(position_of(meeting, seen.value.id))
+  seen.check_unchanged(Item { ..item, revision: seen.value.revision })
   db.meetings.put(id, meeting)
 }
 

@@ -13,7 +13,7 @@ export mutation record(staff: Staff, edit db: State, edit tx: Tx, seen: Seen<Age
     fail calls.invalid("A meeting can't be recorded before its day.")
   }
 
-  seen.check_unchanged(current)
+  seen.check_unchanged(Agenda { ..current, revisions: seen.value.revisions })
 
   Agenda { occasion, attendees, items, .. } = current
   stamp = Stamp { secretary_name: db.name_of(staff.id), at: tx.now }

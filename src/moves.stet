@@ -28,7 +28,10 @@ export mutation move(
   at = source.items.find_where(it => it.id == seen.value.id)
     else fail calls.not_found("That item has already been moved or removed.")
   item = source.items.remove(at)
-  seen.check_unchanged(item, "That item has been edited since it was shown, so it wasn't moved.")
+  seen.check_unchanged(
+    item,
+    "That item has been edited or moved since it was shown, so check it first.",
+  )
 
   if to.value.id == id {
     fail calls.invalid("That item is already on this meeting's agenda.")
@@ -36,7 +39,7 @@ export mutation move(
 
   var target = meeting_on_offer(db, to, tx.now)
   agenda.check_organizations(db, item.topic.organization_ids)
-  target.items.push(item)
+  target.items.push(Item { ..item, revision: item.revision + 1 })
   db.meetings.put(id, source)
   db.meetings.put(to.value.id, target)
 }

@@ -30,7 +30,13 @@ pub fn two_meetings() -> (Sample, Text) {
 pub fn moving(id: Str, title: Str, to: Str) -> ExportCall<()> {
   item = item_called(id, title)
   destination = Destination { id: to, occasion: agenda_of(to).occasion }
-  Server.moves.move(id, Seen.of(Item { id: item.id, topic: item.topic }), Seen.of(destination))
+  seen = Item {
+    id: item.id,
+    topic: item.topic,
+    revision: agenda_of(id).revisions.get(item.id) else 0,
+  }
+
+  Server.moves.move(id, Seen.of(seen), Seen.of(destination))
 }
 
 pub fn move_to(id: Str, title: Str, to: Str) { secretary().send(moving(id, title, to)) }
@@ -189,7 +195,9 @@ test "the earliest meeting is offered first, and next year's needs new answers" 
 table Fault     | refusal: Str {
   by_a_member   | "You don't have permission to do that."
   to_itself     | "That item is already on this meeting's agenda."
-  item_edited   | "That item has been edited since it was shown, so it wasn't moved."
+  item_edited   | "That item has been edited or moved since it was shown, so check it first."
+  edit_undone   | "That item has been edited or moved since it was shown, so check it first."
+  move_undone   | "That item has been edited or moved since it was shown, so check it first."
   item_removed  | "That item has already been moved or removed."
   item_moved    | "That item has already been moved or removed."
   new_day       | "“April meeting” has a new title or day, so the item wasn't moved."
@@ -206,6 +214,14 @@ test "a move that's refused says why, and changes no agenda" {
     match fault {
       :by_a_member | :to_itself => {}
       :item_edited => edit_item(id, "Loan", topic => { topic.title = "Mortgage" })
+      :edit_undone => {
+        edit_item(id, "Loan", topic => { topic.needs = 4 })
+        edit_item(id, "Loan", topic => { topic.needs = none })
+      }
+      :move_undone => {
+        move_to(id, "Loan", april)
+        move_to(april, "Loan", id)
+      }
       :item_removed => take_off(id, "Loan")
       :item_moved => move_to(id, "Loan", april)
       :new_day => reschedule(april, "2027-04-12")
@@ -225,6 +241,33 @@ test "a move that's refused says why, and changes no agenda" {
 
 fn all_agendas() -> List<agenda.Agenda> {
   secretary().send(Server.meetings.list()).map(meeting => agenda_of(meeting.id))
+}
+
+test "a move isn't stopped by a new order, a save that changes nothing, or any other item" {
+  play(() => {
+    (Sample { id, ann, .. }, april) = two_meetings()
+    call = moving(id, "Loan", april)
+    secretary().send(Server.agenda.move_item(id, item_called(id, "Loan").id, none))
+    edit_item(id, "Loan", topic => { topic.title = "Loan" })
+    has_tie(ann, "Bank")
+    move_to(id, "Lunch", april)
+    secretary().send(call)
+    expect titles(id) == ["Expenses"] and titles(april) == ["Budget", "Lunch", "Loan"]
+  })
+}
+
+test "an edit that has been undone doesn't stop a removal or a record" {
+  play(() => {
+    id = spring_meeting().id
+    shown = agenda_of(id)
+    edit_item(id, "Loan", topic => { topic.needs = 4 })
+    edit_item(id, "Loan", topic => { topic.needs = none })
+    if each(true, false) {
+      take_off(id, "Loan")
+    } else {
+      secretary().send(Server.minutes.record(Seen.of(shown)))
+    }
+  })
 }
 
 test "of two moves of one item at once, just one is accepted" {

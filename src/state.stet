@@ -88,7 +88,10 @@ pub data Topic {
   named_ids: List<Text> = [],  // the members whom it concerns
 }
 
-pub data Item { id: Text, topic: Topic }
+// `revision` counts its edits and its moves to another meeting, so that a move from an old screen
+// is refused even if those have been undone.
+pub data Item { id: Text, topic: Topic, revision: Int = 0 }
+
 pub data Occasion { title: Title, day: time.Date }
 pub data Meeting { occasion: Occasion, items: List<Item> = [] }
 
