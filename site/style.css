@@ -67,6 +67,9 @@ nav .badge { background: var(--to-ask); color: var(--background); font-weight: 6
 .form-dialog { width: 32rem; text-align: start; white-space: normal; font-weight: normal }
 .form-dialog > h2 { margin-bottom: 1rem }
 
+/* The meetings on offer for an item. A long title mustn't push its day out of sight. */
+.destinations [role=menuitem] { max-width: 26rem; padding-block: .25rem; white-space: normal }
+
 /* A declaration */
 .progress { display: grid; gap: .4rem }
 .progress p { margin: 0; font-weight: 600 }

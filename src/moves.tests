@@ -1,8 +1,8 @@
 // agenda.tests says what's in `spring_meeting`.
 import calls { Edit, ExportCall }
 import tasks
-import test_tabs { css }
-import server/scenarios { checkpoint, kill, start, wait }
+import test_tabs { BrowserTab, css }
+import server/scenarios { becomes_true, checkpoint, kill, start, wait }
 import ./account { secretary, signed_in }
 import ./agenda {
   agenda_of, edit_item, item_called, name_on, names, outcome, put_on_agenda, reschedule, Sample,
@@ -379,5 +379,98 @@ test "an interest that's declared as its item is moved either goes with it or is
     leaving_room = names(item_called(april, "Lunch"), :must_leave)
     expect leaving_room.size == steps_of(bo).size
     expect (leaving_room == ["Bo"]) == (replies[0].status() == 200)
+  })
+}
+
+// ## Screens
+
+// Opens an item's menu, and gives what it offers.
+fn open_offers(tab: BrowserTab, title: Str) -> List<Text> {
+  tab.click("Actions for {title}")
+  tab.click("Move to another meeting")
+  tab.texts(css(".destinations [role=menuitem]"))
+}
+
+test "a secretary moves an item from its menu, stays put, and is told where it went"
+    with test_tabs {
+  play(() => {
+    (Sample { id, .. }, april) = two_meetings()
+    tab = secretary().open_tab("/meetings/{id}")
+    expect open_offers(tab, "Loan") == ["April meeting, April 5, 2027"]
+    tab.click("April meeting, April 5, 2027")
+    expect tab.is_visible("“Loan” was moved to April meeting, April 5, 2027.")
+    expect tab.address() == "/meetings/{id}"
+    expect tab.texts(css(".item h2")) == ["1. Lunch", "2. Expenses"]
+
+    tab.visit("/meetings/{april}")
+    expect tab.texts(css(".item h2")) == ["1. Budget", "2. Loan"]
+    tab.click("Actions for Loan")
+    tab.click("Edit")
+    tab.type("What's to be decided", "Mortgage")
+    tab.click("Save")
+    expect open_offers(tab, "Mortgage") == ["Spring meeting, March 1, 2027"]
+    tab.click("Spring meeting, March 1, 2027")
+    expect titles(id) == ["Lunch", "Expenses", "Mortgage"]
+  })
+}
+
+test "the menu lists the meetings by day, or says to add one, and is only for a secretary"
+    with test_tabs {
+  play(() => {
+    (Sample { id, ann, .. }, april) = two_meetings()
+    skip_to("2027-03-02T09:00:00Z")
+    expect open_offers(secretary().open_tab("/meetings/{april}"), "Budget")
+      == ["Add a meeting first."]
+
+    _ = (scheduled("Winter meeting", "2028-01-10"), scheduled("March extra", "2027-03-15"))
+    expect open_offers(secretary().open_tab("/meetings/{id}"), "Lunch") == [
+      "March extra, March 15, 2027",
+      "April meeting, April 5, 2027",
+      "Winter meeting, January 10, 2028",
+    ]
+
+    expect not ann.open_tab("/meetings/{id}").is_visible("Actions for Lunch")
+    expect ann.send(Server.moves.destinations()) fails e and e.kind is :forbidden
+    record_now(id)
+    expect not secretary().open_tab("/meetings/{id}").is_visible("Actions for Lunch")
+  })
+}
+
+test "a secretary is told why a move was refused, even if the item's menu has gone" with test_tabs {
+  is_recorded = each(false, true)
+  play(() => {
+    (Sample { id, .. }, april) = two_meetings()
+    may = scheduled("May meeting", "2027-05-03")
+    tab = secretary().open_tab("/meetings/{id}")
+    _ = open_offers(tab, "Loan")
+    tab.set_network(:late_request(5s))
+    tab.click("April meeting, April 5, 2027")
+    if is_recorded { record_now(id) } else { move_to(id, "Loan", may) }
+    reason = if is_recorded { "has been recorded" } else { "has already been moved or removed" }
+    expect becomes_true(20s, () => tab.screen().contains(reason))
+    wait(10s)  // for the first copy of the request, which is still on its way
+    expect not tab.screen().contains("was moved to") and titles(april) == ["Budget"]
+  })
+}
+
+test "a change that arrives while the menu is open stops the first press" with test_tabs {
+  is_item_edited = each(false, true)
+  play(() => {
+    (Sample { id, .. }, april) = two_meetings()
+    tab = secretary().open_tab("/meetings/{id}")
+    _ = open_offers(tab, "Loan")
+    if is_item_edited {
+      edit_item(id, "Loan", topic => { topic.needs = 4 })
+    } else {
+      reschedule(april, "2027-04-12")
+    }
+
+    wait(15s)
+    offer = "April meeting, April {if is_item_edited { 5 } else { 12 }}, 2027"
+    tab.click(offer)
+    expect tab.screen().contains("has changed since") and titles(april) == ["Budget"]
+    expect open_offers(tab, "Loan") == [offer]
+    tab.click(offer)
+    expect titles(april) == ["Budget", "Loan"]
   })
 }

@@ -1,11 +1,14 @@
 // One item on an agenda.
-import calls
+import calls { Seen }
 import locale
 import time
 import widgets/dialog
 import widgets/menus { MenuItem }
+import widgets/toasts
 import ../../src/agenda { Item, RuledItem }
+import ../../src/moves { Destination }
 import ./item_forms { EditItemDialog }
+import ./move_menu { MoveMenu, title_and_day }
 import ./parts { ActionsMenu }
 import ./ruling_view { RulingView, tone_of }
 
@@ -42,8 +45,8 @@ pub view ItemCard(
   </article>
 }
 
-pub view ItemActions(meeting_id: Str, day: time.Date, item: RuledItem) {
-  live decision = calls.deciding_on(Item { id: item.id, topic: item.topic })
+pub view ItemActions(meeting_id: Str, day: time.Date, item: RuledItem, revision: Int) {
+  live decision = calls.deciding_on(Item { id: item.id, topic: item.topic, revision })
   var is_editing = false
 
   action remove() {
@@ -59,8 +62,16 @@ pub view ItemActions(meeting_id: Str, day: time.Date, item: RuledItem) {
     }
   }
 
+  action move(to: Seen<Destination>) {
+    skip if running
+
+    await Server.moves.move(meeting_id, @decision.seen, to)
+    toasts.show("“{item.topic.title}” was moved to {title_and_day(to.value)}.", kind: :success)
+  }
+
   <ActionsMenu subject={item.topic.title}>
     <MenuItem on.click={@is_editing = true}>"Edit"</MenuItem>
+    <MoveMenu meeting_id={meeting_id} on.choose={move(value)}/>
     <MenuItem on.click={remove()}>"Remove"</MenuItem>
   </ActionsMenu>
   if @is_editing {
