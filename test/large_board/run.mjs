@@ -1,6 +1,7 @@
 // 30 members answer about 300 organizations at the same time, and a meeting of 40 items is then
 // recorded. Then the board gets a time zone, and every organization is archived and restored.
-// Last, everyone declares an interest in every item of a meeting, with the longest reason.
+// Last, everyone declares an interest in every item of a meeting, with the longest reason, and
+// those items are all moved to another meeting and back.
 // With SMTP=log, the server prints each invitation.
 import assert from "node:assert/strict";
 import { spawn } from "node:child_process";
@@ -115,6 +116,11 @@ async function stepOutOfAll({ secretary, members, ids }) {
     }
   }));
 
+  const later = await schedule(secretary, ids, Date.now() + 7 * 86_400_000);
+  const moved = items.map((item) => item.id);
+  await moveAll(secretary, moved, id, later);
+  await moveAll(secretary, moved, later, id);
+
   console.time("recording with interests");
   const seen = await secretary("agenda/get", { id });
   await secretary("minutes/record", { seen });
@@ -132,6 +138,27 @@ async function stepOutOfAll({ secretary, members, ids }) {
   const sheet = await secretary.download("personal-interests.csv");
   console.timeEnd("their download");
   assert.equal(sheet.trim().split("\n").length, 1201);
+}
+
+// Each move is sent twice, and all of them at once.
+async function moveAll(secretary, itemIds, id, toId) {
+  const { items, revisions } = await secretary("agenda/get", { id });
+  const to = (await secretary("moves/destinations", {})).find((it) => it.id === toId);
+  const moves = items.filter((item) => itemIds.includes(item.id)).map((item) => (
+    { id, seen: { id: item.id, topic: item.topic, revision: revisions[item.id] }, to }
+  ));
+
+  console.time("moving 40 items");
+  const replies = await Promise.allSettled([...moves, ...moves].map((it) => secretary("moves/move", it)));
+  console.timeEnd("moving 40 items");
+  const refusals = replies.filter((reply) => reply.status === "rejected");
+  assert.equal(refusals.length, 40);
+  for (const { reason } of refusals) assert.match(reason.message, /already been moved/);
+
+  assert.equal((await secretary("agenda/get", { id })).items.length, items.length - 40);
+  const arrived = (await secretary("agenda/get", { id: toId })).items.slice(-40);
+  assert.deepEqual(new Set(arrived.map((item) => item.id)), new Set(itemIds));
+  assert.ok(arrived.every((item) => item.ruling.seats.every((seat) => seat.interest === "in_time")));
 }
 
 async function schedule(secretary, ids, time) {
