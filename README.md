@@ -14,56 +14,67 @@ A meeting's day is over at midnight in the board's time zone, or with no zone, a
 - Changes that were saved by an earlier version of the app, which didn't keep their dates, count as having always been so, and aren't known as returns. Its records stay as they are.
 
 ## What's proved, and what's only tested
-The proofs take Stet's store and libraries on trust, and say nothing of a call that panics.
+The proofs take Stet's store and libraries on trust, and say nothing of a call that panics. Several rules below rest on these, which are only tested:
+- who is a secretary, since that's kept with the accounts
+- that an item, a meeting, a person or the board's rules are saved as the secretary entered them
+- which names count as the same
+- when it's midnight in a time zone.
 
 ### Proved of every change that the server can make
-These are about changes, so they don't vouch for rows that an earlier version saved. They're also checked as each change is saved:
+These don't vouch for what an earlier version saved, or for converting it. The first list is also checked as each change is saved:
 - Only a member of the board adds to their own declaration. Each answer has the time that it was given and the organization's name at that time, and none is ever altered or removed.
-- After a member's tenth answer in a day about one organization, only a new tie is added. Counting them is only tested.
-- Only its member declares, changes or withdraws a personal interest. They have a seat both then and on the day of a meeting that has the item and isn't recorded. Each step has the time that it was taken, and the meeting's title and day and the item's title at that time, and none is ever altered or removed.
-- After a member's tenth step in a day on one item, only a new interest is added. Counting them is only tested.
+- Only its member declares, changes or withdraws a personal interest. They need a seat both then and on the day of the item's meeting, which mustn't be recorded yet. Each of those steps keeps its time, the meeting's title and day, and the item's title, and none is ever altered or removed.
+- After ten answers in a day about one organization, a member can add only a new tie. After ten steps on one item, they can add only a new interest. Counting to ten is only tested.
 - Only a secretary changes the board's list, its rules, the organizations, the meetings, which meeting an item is on, whom it names, or someone else's apologies. Once a meeting's day is over, only a secretary changes who attended.
 - The board is never given an unknown time zone.
-- An organization is never deleted, or given a name that another has. Which names count as the same is only tested.
+- An organization is never deleted, or given a name that another has.
 - Nobody is given a name that someone else on the board's list has, except a secretary who's added when the server starts.
-- An organization isn't archived while an open meeting involves it, or put on an agenda once it's archived.
+- An organization isn't archived while an open meeting involves it, or put on an agenda once it's archived. A meeting is *open* until it's recorded.
 - A record replaces an open meeting whose day has come, and is never altered or removed.
 
-These aren't checked at run time:
+These are proved too, but aren't checked at run time:
 - A new record holds its meeting's attendance, and the ruling on each of its items, as they stood.
-- The end of a day that's over never moves. Saving the rules has any other day end when it does in their zone, or at once if that has gone by, and no other change moves it. Finding a zone's midnight is only tested.
-- Once a day is over, the board, the quorum, the year's first month and the organizations' names that are kept for it never change.
-- A change to any of those reaches every day that isn't over, however earlier changes were dated.
-- Each time that a member regains a seat or an organization is restored, that return is kept for every day that isn't over, and for no other. None is ever lost.
-- No change to any of those is dated ahead of the server's clock.
+- Once a day is over, its end never moves. Nor do the board, the quorum, the year's first month or the organizations' names that it goes by.
+- A change to the board, the quorum, the first month or a name reaches every day that isn't over. None is dated ahead of the server's clock.
+- A day that isn't over gets a new end only when the rules are saved. It then ends when it does in their zone, or at once if that has gone by.
+- A *return* is when a member regains a seat or an organization is restored. Each one applies to every day that isn't over and to no other, and none is ever lost.
 
 ### Proved of a ruling
-This is for any saved data, going by the board, the rules and the names that are kept for the meeting's day:
-- The item is cleared exactly when enough members who attend have declared no tie to every organization that it involves, under that day's name, in time, and since any return of theirs or its by the end of that day, leaving out anyone who is named on it or has a personal interest in it. It has too few exactly when fewer than enough attend who aren't named and have no tie or interest. An interest here is one that stands now or stood at the end of the day, and late ties count too.
-- The number given as needed is the one that the verdict used: the quorum, or the item's own number if that's higher.
-- A member who attends must leave exactly when the item names them, or they had a tie or a personal interest at the end of the day. The ruling says just which of those are so, and which ties. Any other tie or interest that they have now is given as late.
-- Someone who's still to be asked is asked about just those of the item's organizations for which they have no "no tie" that counts.
-- Nobody who has a tie, late or not, or has never answered is counted, and nobody is counted twice.
-- Nobody is counted for an item that names them, or in which they have an interest, or in which they declared one by the end of the day and hadn't withdrawn it by then.
-- If no zone has ever been chosen, a meeting's day begins at exactly 10:00 UTC on the day before, and ends at 12:00 UTC on the next. A "no tie" lapses exactly when a year begins, unless it was given in the month before, so no meeting relies on one that is thirteen months old or more.
+This holds for any saved data, going by the board, the rules and the names of the meeting's day. Ties and answers here are those about the item's organizations, and a tie or an interest is *late* if it stands now but didn't at the end of that day.
+- The number needed is the quorum, or the item's own number if that's higher. The ruling gives the number that it used.
+- An item is cleared exactly when that many members are counted. Nobody is counted twice.
+- A member is counted exactly when they attend, aren't named on the item, have no tie or interest (from the day or late), and have a valid "no tie" to each organization. So silence never counts.
+- A "no tie" is valid if it was their last answer by the end of the day, was about that day's name, came after any return of theirs or the organization's by then, and hasn't lapsed.
+- A "no tie" lapses exactly when a year begins, unless it was given in the month before. So no meeting relies on one that's thirteen months old or more. This goes by the first month that the meeting has. It isn't proved that an answer lapses with the year that it was declared for, and moving the first month can bring a lapsed one back (see REVIEWS.md).
+- An item has too few exactly when it wouldn't be cleared even if everyone who's still to be asked were counted.
+- A member who attends must leave exactly when the item names them, or they had a tie or an interest at the end of the day. The ruling says which of those it is and which ties, and gives any late ones as late.
+- Someone who's still to be asked is asked about just the organizations for which they have no valid "no tie".
+- If no zone has ever been chosen, a meeting's day begins at 10:00 UTC on the day before, and ends at 12:00 UTC on the next.
 
 ### What's assumed of the clock
-It's proved that until its day is over, a meeting goes by the present board, quorum, first month and names, so someone who has left isn't counted. Once its year's form has opened, it never waits on a member whose form calls each of an item's organizations answered. **That assumes that no change to the board, its rules or an organization was saved while the server's clock had already reached the end of that day,** which holds if the clock is never set back. If a clock does run that far ahead, then once it's put right, the meeting misses that change until a secretary saves the same person, organization or rules again. An answer that's saved after a return follows it, however far ahead that's dated. If a clock runs behind, what's saved also reaches the unrecorded meetings that it takes to be still to come, and a return doesn't affect the answers that are dated after it. "In time", "late" and "over" go by that clock too.
+Two more things are proved of a meeting whose day isn't over, **as long as the server's clock is never set back:**
+- It goes by the present board, quorum, first month and names, so someone who has left isn't counted.
+- Once its year's form has opened, it never waits on a member whose form shows each of the item's organizations as answered.
 
-Time zones come from the copy of the tz database that's built into the program. If the board's country changes its clocks, rebuild with a newer Stet before that takes effect. Ends are worked out from that copy, so one that corrects a past date's clocks would move that day's end.
+"In time", "late" and "over" all go by that clock. If it's wrong:
+- A clock that runs ahead can date a change after the day of a meeting that's still to come. Once it's put right, that meeting misses the change until a secretary saves the same person, organization or rules again. An answer that's given after a return still counts as coming after it.
+- With a clock that runs behind, a change also reaches past meetings that aren't recorded, if the clock takes them to be still to come. A return then doesn't affect the answers that are dated after it.
+
+Time zones come from the copy of the tz database that's built into the program. If the board's country changes its clocks, rebuild with a newer Stet before that takes effect. A newer copy that corrects a past date's clocks would move that day's end.
 
 ### Proved of single functions
 A route that's added later wouldn't be covered by these.
 - When an answer is accepted, what's saved is the tie or the "no tie" that the member sent, under the name that they were shown, and no other answer changes. Apologies are saved as they were sent.
-- When a step on an interest is accepted, what's saved is the reason or the withdrawal that the member sent. The meeting's title and day, the item's title and which organizations it involves are the ones that they sent as shown, and no other interest or answer changes. Refusing a screen that has missed an organization's new name, or their own last step, is only tested.
-- A move, accepted or refused, never changes how many times any item is on the open agendas, so it loses none and leaves none on two. It changes nothing but those agendas, so every record, apology and personal interest stays as it was, and a ruling finds an interest by its item alone. One that's refused changes nothing. That two at once take turns is up to the store, and is tested.
-- When a move is accepted, neither meeting is recorded, and the chosen one is another, whose day isn't over and whose title and day are the ones that were sent as shown. The item is the one that was sent as shown, and goes last, unchanged but for its count of edits and moves. All other items keep their order. That an edit adds to that count, so that one that was undone still stops a move, is only tested.
+- When a step on an interest is accepted, what's saved is the reason or the withdrawal that the member sent, and no other interest or answer changes. The meeting's title and day, and the item's title and organizations, are still the ones that their screen showed. Refusing a screen that has missed an organization's new name, or their own last step, is only tested.
+- A move never loses an item or leaves it on two agendas, and one that's refused changes nothing. Records, apologies and personal interests stay as they were, and the item's interests count at its new meeting. That two moves at once take turns is up to the store, and is tested.
+- A move is accepted only between two open meetings, onto one whose day isn't over. The item, and that meeting's title and day, are still as the screen showed them. The item goes last, unchanged, and all the others keep their order. That an edit that was undone still stops a move is only tested.
 - The meetings that the server offers for a move are just the open ones whose day isn't over, earliest first. That the menu leaves out the item's own is only tested.
-- A member's form has a question for each organization that isn't archived. One counts as answered exactly when their last answer is about its present name, was given since this year's form opened and since any return, and isn't dated after a day that has yet to end. The list that a reminder is written from has just the others. That those are fetched for the right member is only tested.
+- A member's form has a question for each organization that isn't archived. One counts as answered exactly when their last answer is about its present name, was given since this year's form opened and since any return, and isn't dated after a day that has yet to end. A reminder is written from a list of just the unanswered ones. That it's the right member's list is only tested.
 - A meeting's agenda has each of its own items in order, ruled on for its own day and apologies. Once it's recorded, it has just what the record holds.
-- The sentences that are chosen for the minutes never backdate a tie or an interest: each that someone "had declared" is among their saved answers or steps from before the day ended. None of a ruling's ties or interests is left out, nor anyone whom it has as named or still to ask, and the last sentence has its figures. Putting each sentence into words, and the order of the rest, are only tested.
+- The minutes never backdate a tie or an interest: whatever someone "had declared" was saved before the day ended. A tie is given under its organization's name on the day, which may not be the name that the member answered about.
+- Of those who attended, the minutes leave out no tie or interest, and nobody who was named or hadn't answered. They end with the ruling's figures. That's proved of which sentences are chosen. Their words, and the order of all but the last, are only tested.
 - An invitation never changes the name or seat of someone who is already on the list, and nor does a new link. That they leave a secretary's role alone is only tested.
-- Only its member or a secretary is given leave to read what a tie is, or the reason for an interest, and the compiler checks that there's no other way to open one. That no reply, mail or printed agenda leaks it is only tested.
+- Only its member or a secretary is given leave to read what a tie is, or the reason for an interest, and the compiler checks that no other code gives that leave. That no reply, mail or printed agenda leaks one is only tested.
 
 ### Only tested
 Everything else is. That includes signing in, that a valid change is accepted, out-of-date screens, races and crashes, that a move sends no mail, that only someone with a seat can be named on an item, the list of meetings, the register and its downloads, sending reminders, what a mail says, and all that the page shows and sends. Rulings and their wording are also compared with a plain model, on drawn histories with repeated, late and out-of-order answers and interests.
