@@ -37,3 +37,39 @@ I saw each of these. They look deliberate, or an owner could want them, but they
 8. **A member isn't told that an item was moved.** Bo declares an interest in Lunch from a screen that missed its move. He's told "That item has been taken off the agenda.", but it's on April's, where he's counted.
 9. **A clock that ran fast keeps someone who has left.** Ann is marked as having left while the clock says May 1. Once it's put back to March 1, she's still counted for April 5, with no warning.
 10. **Names that only look alike are accepted.** "Bank" can be listed again with a Cyrillic а, or with U+2800 after it.
+
+## 2027-01-08, at 404a26d
+
+A second look, where the review above didn't go. Two more bugs. The code hasn't changed since that review, so its findings stand and aren't repeated. The examples start from the same board, with TICKET.md's meetings.
+
+### What I tried
+- **Mail, through an SMTP relay on this machine:** addresses that it rejects, defers or hangs on among good ones, addresses and names that aren't ASCII, a name with line breaks, a kill while the relay is down, and a stranger asking to reset an invitee's password. The good mail got through, and none went to a withdrawn invitation.
+- **Saved data:** a folder from 3e8df6a, before changes were dated, with a record, namesakes and an open invitation; a journal cut in half and a second server on one folder, which are both refused; and ADMIN_EMAIL set to a member's or an invitee's address.
+- **Chromium:** one action straight after another on the form and the agenda, two secretaries editing one item, reloading mid-form, a shared browser, printing, dragging, the time zone's field, other languages, odd numbers, and the years 0 and 9999.
+- **Size:** a member's form of 4,000 organizations in Chromium, and records for 30 members. One of 200 items is saved, and one of 400 is refused as too large.
+- **Scenes:** correcting an invitation, December, attendance on the evening, and recording early.
+- **Not tried:** backups, since `stet deploy docker` needs a tool that this machine lacks, and a relay with TLS or a login.
+
+### Bugs
+
+**1. Correcting an invitation's address gets a member counted on an item that's about them.**
+- Input: the secretary invites Ed at edd@example.com by mistake, and names him on April's Budget, which then says that Ed must leave. An address can't be edited, so they withdraw that invitation and invite Ed at ed@example.com. He accepts. Nobody touches the item.
+- Right: Ed must still leave, or else the secretary is told that the item no longer names him. NOTES.md says that nobody is counted for an item that names them. It also says that someone who loses their seat is ignored, but to the secretary Ed never left the board.
+- Seen: Budget is cleared with Ann, Bo, Cy, Di and Ed, and the agenda has "Must leave · 0". Once recorded, it reads "Budget: 5 members could decide, which met the 3 needed." The only sign is a chip, "Ed (no seat)", inside the item's edit form.
+
+**2. "No tie to the remaining" is refused after a member has answered "No tie" on one row.**
+- Input: a new member has Bank, Cafe and Dairy to answer, and nobody else is using the app. They click "No tie" for Bank, wait for it to be saved, click "No tie to the remaining 2", and confirm with "I declare this".
+- Right: both answers are saved. The confirmation named just Cafe and Dairy, and neither has changed.
+- Seen: neither is saved, and the page says "That wasn't saved, because this has changed since you opened it." Doing it again works. It happened on every try, in a scene and in Chromium, with 3 to 4,000 organizations. It doesn't happen if the first answer was a tie.
+
+### For the owner to decide
+I saw each of these too.
+1. **A member can overrule the secretary on who attended, until midnight.** The secretary unticks Cy, so too few can decide Loan. At 23:30 Cy ticks himself, and Di unticks herself. The minutes say "Loan: 3 members could decide, which met the 3 needed.", and leave out Di's tie. Nothing shows who changed a box, or when.
+2. **An answer on next year's form ends this year's tie.** On 2027-12-02, under "Your 2028 declaration", Di declares no tie to Bank, as she might if her job ends with the year. She's then counted for a Bank item on 2027-12-15. The confirmation doesn't say from when it applies.
+3. **Two secretaries can't both add an organization to an item.** One adds Bank to Expenses while the other is adding Cafe. The second is told "Organization ids: This changed while you were editing.", and the form doesn't show what changed or offer both. "Keep mine" drops Bank, and Di is counted.
+4. **A meeting can be recorded before it's held, for good.** Spring is recorded at 09:00 on its day. Ann then declares a tie to Bank, and is still counted for Loan. Di's first screen lists it under "Earlier meetings", and no longer tells her to step out.
+5. **A removed secretary's invitations still work.** Eve invites another address of her own as a secretary, and is then marked as having left. She accepts afterwards, and is a secretary again. Should removing one withdraw, or point out, the invitations that they sent?
+6. **The register drops ties that were never ended.** Once Bank is archived, Di's tie is in neither "All ties" nor the download. It also leaves the download when she leaves the board. So that year's register can't be downloaded whole afterwards.
+7. **The download gives an answer under a name that its member never saw.** Once Cafe is renamed Casino, it has `Ann,Casino,To renew,No tie`, and doesn't say that she answered about Cafe.
+8. **Nobody is told that a mail was rejected.** The relay refuses an address for good, but its invitation succeeds, and Remind lists that member among those reminded. The server logs no warning.
+9. **A member's printed declaration leaves out their personal interests,** unless the secretary opens that history first. Only its heading is printed.
