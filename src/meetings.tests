@@ -1,15 +1,15 @@
 // The screens about meetings. agenda.tests says what's in the sample.
-import test_tabs { css, role }
+import test_tabs { BrowserTab, css, role }
 import server/scenarios { becomes_true, wait }
 import ./account { secretary }
 import ./agenda {
   agenda_of, names, put_on_agenda, reschedule, Sample, sample_meeting, scheduled, name_on,
-  spring_meeting, outcome,
+  spring_meeting, outcome, item_called,
 }
 import ./declarations { has_no_tie, has_tie }
 import ./main { play, skip_to }
 import ./organizations { archive, listed }
-import ./people { invited, leaving }
+import ./people { Appointment, invited, leaving, reappoint }
 
 with scenarios, test_tabs
 
@@ -39,7 +39,7 @@ test "an agenda shows who must leave, who is still to be asked, and whether enou
   })
 }
 
-pub fn group(tab: test_tabs.BrowserTab, item: Int, standing: Standing) -> List<Text> {
+pub fn group(tab: BrowserTab, item: Int, standing: Standing) -> List<Text> {
   tab.texts(css(".item:nth-of-type({item}) .group.{standing.name} li"))
 }
 
@@ -266,5 +266,111 @@ test "a secretary moves an item down the agenda" {
     tab.press("enter")
     tab.click("Done")
     expect tab.texts(css(".item h2")) == ["1. Lunch", "2. Loan", "3. Milk"]
+  })
+}
+
+// ## What's typed in an item's form
+
+pub const involved = "Organizations involved"
+const concerned = "Members it concerns"
+
+// Opens the form for a new item, which is called New.
+pub fn new_item_form(id: Str) -> BrowserTab {
+  tab = secretary().open_tab("/meetings/{id}")
+  tab.click("Add item")
+  tab.type("What's to be decided", "New")
+  tab
+}
+
+fn rename_member(name: Str, new_name: Str) {
+  reappoint(name, Appointment { name: new_name, position: :member })
+}
+
+test "Enter picks the organization whose whole name was typed, or else the first match" {
+  (typed, picked) = each(("bank", "Bank"), ("Caf", "Cafe"), ("Ban", "Allied Bank"))
+  play(() => {
+    (id, _) = (spring_meeting().id, listed("Allied Bank"))
+    tab = new_item_form(id)
+    tab.type(involved, typed)
+    tab.press("enter")
+    tab.click("Add to agenda")
+    expect item_called(id, "New").organizations == [picked]
+    expect names(item_called(id, "New"), :must_leave).has("Di") == (picked == "Bank")
+  })
+}
+
+test "another match can still be chosen by a click or the arrow keys" {
+  play(() => {
+    (id, _) = (spring_meeting().id, listed("Allied Bank"))
+    tab = new_item_form(id)
+    tab.type(involved, "Bank")
+    if each(true, false) {
+      tab.click(role(:option, "Allied Bank"))
+    } else {
+      tab.press("arrowdown")
+      tab.press("enter")
+    }
+
+    tab.click("Add to agenda")
+    expect item_called(id, "New").organizations == ["Allied Bank"]
+  })
+}
+
+test "a member's whole name names just them, even if it's part of another's or has a comma" {
+  (typed, key, expected) = each(
+    ("Ed Smith", "enter", "cleared: Alfred Smith Cy Young, Jr. Di//Ed Smith"),
+    ("Cy Young, Jr.", "tab", "cleared: Alfred Smith Di Ed Smith//Cy Young, Jr."),
+  )
+  play(() => {
+    id = spring_meeting().id
+    rename_member("Ann", "Alfred Smith")
+    rename_member("Bo", "Ed Smith")
+    rename_member("Cy", "Cy Young, Jr.")
+    tab = new_item_form(id)
+    tab.type(concerned, typed)
+    tab.press(key)
+    tab.click("Add to agenda")
+    expect outcome(id, "New") == expected
+  })
+}
+
+type Ending = enter | tab | click | save
+
+// Puts a name in a field, ends it in one of those ways, and saves the item.
+fn save_with(tab: BrowserTab, field: Str, name: Str, is_pasted: Bool, ending: Ending) {
+  if is_pasted { tab.paste(field, name) } else { tab.type(field, name) }
+  match ending {
+    :enter | :tab => tab.press(ending.name)
+    :click => tab.click(css("[role=option][aria-selected=true]"))
+    :save => {}
+  }
+
+  tab.click("Add to agenda")
+}
+
+test "an organization's name isn't cut at a comma" {
+  set_time_limit(2m)
+  play(() => {
+    (id, _, _) = (scheduled("AGM", "2027-06-01"), listed("Oak Trust"), listed("Oak Trust, Leeds"))
+    ending = each(Ending.enter, Ending.tab, Ending.click, Ending.save)
+    save_with(new_item_form(id), involved, "Oak Trust, Leeds", each(false, true), ending)
+    expect item_called(id, "New").organizations == ["Oak Trust, Leeds"]
+  })
+}
+
+test "a name with a comma that isn't listed gets one offer, and holds up the save" {
+  play(() => {
+    id = scheduled("AGM", "2027-06-01")
+    tab = new_item_form(id)
+    tab.type(involved, "Acme, Inc.")
+    tab.press("tab")
+    expect tab.texts(css(".picker .prompt span")) == ["“Acme, Inc.” isn't on the list."]
+    tab.click("Add to agenda")
+    expect agenda_of(id).items.is_empty()
+
+    is_taken = each(true, false)
+    tab.click(if is_taken { "Add it to the list" } else { "Remove: Acme, Inc." })
+    tab.click("Add to agenda")
+    expect item_called(id, "New").organizations == if is_taken { ["Acme, Inc."] } else { [] }
   })
 }
