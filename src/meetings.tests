@@ -1,5 +1,6 @@
 // The screens about meetings. agenda.tests says what's in the sample.
 import test_tabs { BrowserTab, css, role }
+import unicode
 import server/scenarios { becomes_true, wait }
 import ./account { secretary }
 import ./agenda {
@@ -336,16 +337,14 @@ test "a member's whole name names just them, even if it's part of another's or h
 
 type Ending = enter | tab | click | save
 
-// Puts a name in a field, ends it in one of those ways, and saves the item.
-fn save_with(tab: BrowserTab, field: Str, name: Str, is_pasted: Bool, ending: Ending) {
+// A click is on whichever option is highlighted. For `save`, the name is left in the field.
+fn enter(tab: BrowserTab, field: Str, name: Str, is_pasted: Bool, ending: Ending) {
   if is_pasted { tab.paste(field, name) } else { tab.type(field, name) }
   match ending {
     :enter | :tab => tab.press(ending.name)
     :click => tab.click(css("[role=option][aria-selected=true]"))
     :save => {}
   }
-
-  tab.click("Add to agenda")
 }
 
 test "an organization's name isn't cut at a comma" {
@@ -353,7 +352,9 @@ test "an organization's name isn't cut at a comma" {
   play(() => {
     (id, _, _) = (scheduled("AGM", "2027-06-01"), listed("Oak Trust"), listed("Oak Trust, Leeds"))
     ending = each(Ending.enter, Ending.tab, Ending.click, Ending.save)
-    save_with(new_item_form(id), involved, "Oak Trust, Leeds", each(false, true), ending)
+    tab = new_item_form(id)
+    enter(tab, involved, "Oak Trust, Leeds", each(false, true), ending)
+    tab.click("Add to agenda")
     expect item_called(id, "New").organizations == ["Oak Trust, Leeds"]
   })
 }
@@ -372,5 +373,61 @@ test "a name with a comma that isn't listed gets one offer, and holds up the sav
     tab.click(if is_taken { "Add it to the list" } else { "Remove: Acme, Inc." })
     tab.click("Add to agenda")
     expect item_called(id, "New").organizations == if is_taken { ["Acme, Inc."] } else { [] }
+  })
+}
+
+table Word | text: Str {
+  oak      | "Oak"
+  bank     | "Bank"
+  emile    | "Émile"
+}
+
+table Joint | text: Str {
+  space     | " "
+  comma     | ", "
+  semicolon | "; "
+  quote     | " \""
+  tab       | "\t"
+}
+
+// `which` is taken round the names that are on offer.
+data Entry { which: u8, is_upper: Bool, is_padded: Bool, is_pasted: Bool, ending: Ending }
+type Entries = List<Entry> where 1 <= it.size <= 3
+
+test "whatever the names, an item gets just those that were entered whole" (
+  first: Word,
+  joint: Joint,
+  second: Word,
+  is_about_members: Bool,
+  entries: Entries,
+) {
+  set_time_limit(5m)
+  whole = "{first.text}{joint.text}{second.text}"
+  offered =
+    Set.of([whole, "A {whole}", "{whole}, Leeds", Text(first.text), Text(second.text)]).keys()
+  play(() => {
+    for i, name in offered {
+      _ = listed(name)
+      secretary()
+        .send(Server.people.invite("m{i}@example.com", Appointment { name, position: :member }))
+    }
+
+    id = scheduled("AGM", "2027-06-01")
+    tab = new_item_form(id)
+    var meant = List<Text>()
+    for Entry { which, is_upper, is_padded, is_pasted, ending } in entries {
+      name = offered[Int(which) % offered.size]
+      meant.push_unique(name)
+      cased = if is_upper { unicode.upper(name) } else { unicode.lower(name) }
+      typed = if is_padded { " {cased} " } else { cased }
+      field = if is_about_members { concerned } else { involved }
+      enter(tab, field, typed, is_pasted or joint is :tab, ending)
+      if ending is :save { break }
+    }
+
+    tab.click("Add to agenda")
+    item = item_called(id, "New")
+    expect names(item, :must_leave).sorted() == if is_about_members { meant.sorted() } else { [] }
+    expect item.organizations == if is_about_members { [] } else { meant }
   })
 }
