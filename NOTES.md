@@ -25,6 +25,7 @@ None.
 - Being named on an item is part of the item. It's nobody's declaration, and only a secretary changes it.
 
 ### Meetings
+- An item involves and names just those that the secretary chose.
 - An item is cleared only when enough members who'll be there have expressly declared no tie to every organization that it involves.
 - A member with a tie to any of an item's organizations must leave, whatever else they've answered. If their only ties are late, they aren't said to have had to leave, but still aren't counted.
 - Nobody is counted for an item that names them, or in which they have a personal interest, or had one at the end of the meeting's day.
@@ -56,6 +57,7 @@ None.
 - An interest needs a reason that isn't blank, of up to 500 characters. After a member's ten steps on one item in a day, going by UTC, only a new interest is accepted.
 - A step is refused if the meeting's title or day, the item's title, or its organizations or their names differ from what the member's screen showed. So is one from a screen that has missed their own last step on that item.
 - A secretary can name on an item only those with a seat at its meeting. Someone who loses that seat stays on the item and is ignored, so they must leave again if they regain it.
+- In an item's form, what's typed or pasted is one name, commas and all. If it's the whole of a name on offer, whatever the capitals or the spaces at its ends, that one is listed first, and Enter, leaving the field or saving picks just it. Otherwise Enter picks the first match. A name that's left unmatched stops the save, and so does one that two namesakes share, until one of them is picked.
 - An agenda says of each member who must leave whether it's for a tie, for a personal interest, or because the item concerns them.
 - The minutes go: ties, whom the item concerned, personal interests, late ties, late interests, who hadn't answered, and the count. Each kind is in order of name. A member who attended gets every sentence that's true of them, and one who sent apologies gets none.
 - The register lists personal interests, even of members who have left, newest first. Each member and item has one row, with the titles, day, reason and date of their latest declaration or change of reason. Its status is the first that's true of "Withdrawn", "Item removed" (also for a deleted meeting) and "Declared". Its download dates each by UTC, as the other one does.

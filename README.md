@@ -82,7 +82,7 @@ Everything else is. That includes signing in, that a valid change is accepted, o
 Secretaries are trusted to say who is on the board. One can't sign in as a member who has accepted, but could invite an address of their own under any name that's free, or change a member's name. They're also trusted with the agenda: one can take a name off an item, even their own, and an item that's removed and entered again has none of its interests, though one that's moved keeps them. They can move an item off a meeting that's over but not recorded, and it's then ruled on afresh. Any secretary can demote or remove another.
 
 ## Parts
-The page uses Stet's look, data table, sortable list, multi-select, searchable select, dialogs, menus, tabs, toasts, tooltips and icons. A member's form and an agenda are lists and not data tables, since each entry has its own controls and several lines of text, and none should be out of sight on a later page.
+The page uses Stet's look, data table, sortable list, multi-select, searchable select, dialogs, menus, tabs, toasts, tooltips and icons. The multi-select's own way of taking typed text cuts it at each comma, so site/src/name_picker.stet takes it instead. A member's form and an agenda are lists and not data tables, since each entry has its own controls and several lines of text, and none should be out of sight on a later page.
 
 ## Putting it online
 Stet's pages are experimental.

@@ -376,6 +376,18 @@ test "a name with a comma that isn't listed gets one offer, and holds up the sav
   })
 }
 
+test "a name that's still in the field doesn't get in the way of removing another" {
+  play(() => {
+    id = spring_meeting().id
+    tab = new_item_form(id)
+    enter(tab, involved, "Bank", false, :enter)
+    tab.type(involved, "Cafe")
+    tab.click("Remove: Bank")
+    tab.click("Add to agenda")
+    expect item_called(id, "New").organizations == ["Cafe"]
+  })
+}
+
 table Word | text: Str {
   oak      | "Oak"
   bank     | "Bank"

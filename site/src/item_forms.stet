@@ -1,12 +1,11 @@
 // Adding an item to an agenda, editing one, and putting them in order.
 import calls
 import editing { Draft }
-import text_search
 import time
 import extra/sortable { Sortable }
-import widgets/combobox { MultiSelect, Option }
 import ../../src/agenda { Agenda, Choice, Nominee, RuledItem, Topic }
 import ../../src/organizations { Name, Profile }
+import ./name_picker { Candidate, NamePicker, keep_focus, picking }
 import ./parts { Field, FormButtons, FormDialog }
 
 pub view NewItemDialog(meeting_id: Str, day: time.Date, on.close) {
@@ -21,8 +20,7 @@ pub view NewItemDialog(meeting_id: Str, day: time.Date, on.close) {
         on.close()
       }
     >
-      <TopicFields day={day} topic={edit @draft}/>
-      <FormButtons label="Add to agenda" on.cancel={on.close()}/>
+      <TopicFields day={day} topic={edit @draft} save_label="Add to agenda" on.cancel={on.close()}/>
     </form>
   </FormDialog>
 }
@@ -39,15 +37,24 @@ pub view EditItemDialog(meeting_id: Str, day: time.Date, item: RuledItem, on.clo
         on.close()
       }
     >
-      <TopicFields day={day} topic={edit @draft}/>
-      <FormButtons label="Save" on.cancel={on.close()}/>
+      <TopicFields day={day} topic={edit @draft} save_label="Save" on.cancel={on.close()}/>
     </form>
   </FormDialog>
 }
 
-view TopicFields(day: time.Date, edit topic: Draft<Topic>) {
+view TopicFields(day: time.Date, edit topic: Draft<Topic>, save_label: Str, on.cancel) {
   live choices = Server.agenda.choices(day)
   live nominees = Server.agenda.nominees(day)
+  live organizations = picking(
+    (@choices else []).map(of_organization),
+    @topic.organization_ids.value() else [],
+    on.change: @topic.organization_ids.set(value),
+  )
+  live members = picking(
+    (@nominees else []).map(of_member),
+    @topic.named_ids.value() else [],
+    on.change: @topic.named_ids.set(value),
+  )
 
   <Field
     label="What's to be decided"
@@ -56,13 +63,22 @@ view TopicFields(day: time.Date, edit topic: Draft<Topic>) {
     autocomplete="off"
     autofocus
   />
-  if @choices is some(choices) {
-    <OrganizationPicker choices={choices} ids={edit @topic.organization_ids}/>
+  if @choices is not none {
+    <OrganizationPicker names={@organizations}/>
   } else {
     <p class="muted">"Loading the organizations…"</p>
   }
-  if @nominees is some(nominees) {
-    <MemberPicker nominees={nominees} ids={edit @topic.named_ids}/>
+  if @nominees is not none {
+    <NamePicker
+      id="concerned"
+      label="Members it concerns"
+      placeholder="Search the board"
+      names={@members}
+    >
+      <small class="muted">
+        "Only if it's about them, as their expenses are. They must leave."
+      </small>
+    </NamePicker>
   } else {
     <p class="muted">"Loading the board…"</p>
   }
@@ -72,50 +88,34 @@ view TopicFields(day: time.Date, edit topic: Draft<Topic>) {
     inputmode="numeric"
     value={edit @topic.needs}
   />
+
+  <FormButtons
+    role="presentation"
+    label={save_label}
+    on.cancel={on.cancel()}
+    on.mousedown={keep_focus(event)}
+    on.click={
+      @organizations.take_typed()
+      @members.take_typed()
+    }
+  />
 }
 
-// A name that's typed but not picked stays among the ids, where the server refuses it. If it were
-// dropped, the item would be cleared without anyone being asked about that organization.
-view OrganizationPicker(choices: List<Choice>, edit ids: Draft<List<Text>>) {
-  var search = ""
-  live entries = @ids.value() else []
-  live unlisted = @entries.filter(entry => not choices.any(it => it.id == entry))
-  live offered = choices.filter(it => {
-    not it.is_archived
-      and [it.name, it.present_name].any(name => text_search.contains(name, @search))
-  })
-
-  fn choose(options: [Option]) {
-    var chosen = List<Text>()
-    for option in options { chosen.push_unique(option_for(choices, option.value).value) }
-    @ids.set(chosen)
-  }
+view OrganizationPicker(names: picking) {
+  live unlisted = names.entries.filter(entry => not names.known.any(it => it.id == entry))
 
   fn add_to_list(typed: Text) {
     name = Name.of(typed) else fail calls.invalid("Enter a name of up to 100 characters.")
     id = await Server.organizations.add(Profile { name, dealing: :other })
-    @ids.set(@entries.map(entry => if entry == typed { id } else { entry }))
+    names.choose(names.entries.map(entry => if entry == typed { id } else { entry }))
   }
 
-  <div class="picker">
-    <label for="involved">"Organizations involved"</label>
-    <MultiSelect
-      id="involved"
-      placeholder="Search the list"
-      allows_custom={true}
-      chosen={@entries.map(entry => option_for(choices, entry))}
-      options={@offered.map(as_option)}
-      on.search={@search = value}
-      on.change={choose(value)}
-    >
-      view row(option) {
-        {option.label}
-        if choices.first_where(it => it.id == option.value and it.name != it.present_name)
-            is some(renamed) {
-          " " <small class="muted">"now {renamed.present_name}"</small>
-        }
-      }
-    </MultiSelect>
+  <NamePicker
+    id="involved"
+    label="Organizations involved"
+    placeholder="Search the list"
+    names={names}
+  >
     <small class="muted">"Include every one that could gain or lose, such as each bidder."</small>
     for typed in @unlisted {
       <div class="alert warning prompt">
@@ -125,57 +125,18 @@ view OrganizationPicker(choices: List<Choice>, edit ids: Draft<List<Text>>) {
         </button>
       </div>
     }
-  </div>
+  </NamePicker>
 }
 
-// Finds an organization by its id, or by either name as someone typed it.
-fn option_for(choices: [Choice], entry: Str) -> Option {
-  found = choices.first_where(it => it.id == entry or it.name.equals_no_case_ascii(entry))
-    else choices.first_where(it => it.present_name.equals_no_case_ascii(entry))
-  found.map(as_option) else Option { value: entry, label: entry }
+fn of_organization(choice: Choice) -> Candidate {
+  Choice { id, name, present_name, is_archived } = choice
+  new_name = if present_name == name { none } else { present_name }
+  Candidate { id, name, new_name, is_offered: not is_archived }
 }
 
-fn as_option(choice: Choice) -> Option { Option { value: choice.id, label: choice.name } }
-
-// Here too the server refuses a name that matches nobody. If it were dropped, its member would be
-// counted.
-view MemberPicker(nominees: List<Nominee>, edit ids: Draft<List<Text>>) {
-  var search = ""
-  live offered = nominees.filter(it => it.has_seat and text_search.contains(it.name, @search))
-
-  fn choose(options: [Option]) {
-    var chosen = List<Text>()
-    for option in options {
-      chosen.push_unique(member_option(nominees, option.value).value)
-    }
-
-    @ids.set(chosen)
-  }
-
-  <div class="picker">
-    <label for="concerned">"Members it concerns"</label>
-    <MultiSelect
-      id="concerned"
-      placeholder="Search the board"
-      allows_custom={true}
-      chosen={(@ids.value() else []).map(entry => member_option(nominees, entry))}
-      options={@offered.map(it => Option { value: it.id, label: it.name })}
-      on.search={@search = value}
-      on.change={choose(value)}
-    />
-    <small class="muted">"Only if it's about them, as their expenses are. They must leave."</small>
-  </div>
-}
-
-// Finds someone by their id, or by a typed name that just one member has.
-fn member_option(nominees: [Nominee], entry: Str) -> Option {
-  [found] = nominees.filter(
-    it => it.id == entry or (it.has_seat and it.name.equals_no_case_ascii(entry))
-  ) else return Option { value: entry, label: entry }
-  Option {
-    value: found.id,
-    label: if found.has_seat { found.name } else { "{found.name} (no seat)" },
-  }
+fn of_member(nominee: Nominee) -> Candidate {
+  Nominee { id, name, has_seat } = nominee
+  Candidate { id, name: if has_seat { name } else { "{name} (no seat)" }, is_offered: has_seat }
 }
 
 pub view ReorderDialog(meeting: Agenda, on.close) {

@@ -20,8 +20,8 @@ pub view FormDialog(title: Str, on.close, children: view()) {
   </dialog.AlertDialog>
 }
 
-pub view FormButtons(label: Str, on.cancel) {
-  <footer>
+pub view FormButtons(label: Str, on.cancel, ...footer) {
+  <footer ...>
     <button type="button" on.click={on.cancel()}>"Cancel"</button>
     <button class="primary">{label}</button>
   </footer>
