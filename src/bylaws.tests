@@ -1,8 +1,13 @@
 import test_tabs { css, role }
-import server/scenarios
-import ./account { secretary }
-import ./main { play }
-import ./people { invited }
+import time
+import server/scenarios { kill, start }
+import ./account { secretary, signed_in }
+import ./agenda { outcome, spring_meeting, verdicts }
+import ./declarations { has_no_tie }
+import ./main { play, skip_to }
+import ./minutes { meeting_about }
+import ./people { account_of, invited }
+import ./reminders
 
 pub fn set_bylaws(wanted: Bylaws) {
   office = secretary()
@@ -65,5 +70,51 @@ test "the server refuses an unknown time zone, and whatever is saved with it" wi
     }
 
     expect secretary().send(Server.bylaws.current()) == Bylaws { quorum: 3, first_month: 1 }
+  })
+}
+
+// ## Moving the year's first month
+
+fn start_year_in(first_month: time.Month) {
+  set_bylaws(Bylaws { ..secretary().send(Server.bylaws.current()), first_month })
+}
+
+fn left_to_answer(name: Str) -> Int { signed_in(name).send(Server.account.me()).unanswered }
+
+test "moving the first month doesn't bring back answers that have lapsed"
+    with scenarios, test_tabs {
+  play(() => {
+    _ = spring_meeting()
+    skip_to("2028-02-01T09:00:00Z")
+    id = meeting_about("Bank", "2028-02-10")
+    start_year_in(4)
+    if each(false, true) {
+      kill()
+      start([])
+    }
+
+    expect outcome(id, "Loan") == "waiting: /Ann Bo Cy/Di"
+    expect signed_in("Ann").open_tab("/declaration").texts(css(".due .answer"))
+      == List.filled(2, Text("To renew from Mar 1, 2027 · No tie"))
+    expect secretary().open_tab("/register").screen().contains("0 of 4 declarations complete")
+    expect secretary().send(Server.reminders.send([account_of("Ann").id])) == ["Ann"]
+
+    for name in ["Ann", "Bo", "Cy"] { has_no_tie(signed_in(name), ["Bank"]) }
+    expect outcome(id, "Loan") == "cleared: Ann Bo Cy//Di"
+  })
+}
+
+test "an answer that won't last the form's year is asked for again, but counts until it lapses"
+    with scenarios {
+  play(() => {
+    _ = spring_meeting()
+    skip_to("2027-06-01T09:00:00Z")
+    ids = ["2027-12-15", "2028-02-10"].map(day => meeting_about("Bank", day))
+    start_year_in(4)
+    expect ids.flat_map(id => verdicts(id)) == [:cleared, :waiting] and left_to_answer("Ann") == 2
+    start_year_in(1)
+    expect ids.flat_map(id => verdicts(id)) == [:cleared, :waiting] and left_to_answer("Ann") == 0
+    start_year_in(7)
+    expect ids.flat_map(id => verdicts(id)) == [:waiting, :waiting] and left_to_answer("Ann") == 2
   })
 }
