@@ -333,6 +333,24 @@ pub proof fn nobody_decides_on_an_answer_from_before_a_return(
   }
 }
 
+// Nor by someone whose "no tie" was for a year that has ended, whatever the board's year is now.
+pub proof fn nobody_decides_beyond_the_year_declared_for(
+  db: State,
+  case: Case,
+  member_id: Text,
+  id: Text,
+) {
+  require any seat in rule_on(db, case).seats {
+    seat.member_id == member_id and seat.standing is :may_stay
+  }
+
+  require case.topic.organization_ids.has(id)
+
+  claim on_the_day(db, case, member_id, id) is some(answer)
+    and years.year_of(case.day.date, db.first_month_for(answer))
+      <= years.form_year(time.date(answer.given_at), db.first_month_for(answer))
+}
+
 // Nor may a decision that's still to be taken rest on someone who has left, on a quorum that has
 // been raised, or on an answer about a former name or year.
 pub proof fn a_meeting_to_come_goes_by_the_present(db: State, case: Case, now: Moment) {

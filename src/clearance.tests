@@ -1,6 +1,6 @@
 import time { Date }
 import server/private_rows { Private }
-import ./state { Answer, Name, Occasion, Organization, Person, Profile, Reason, Tie }
+import ./state { Answer, Bylaws, Name, Occasion, Organization, Person, Profile, Reason, Tie }
 
 const june_1 = Date { year: 2027, month: 6, day: 1 }
 
@@ -323,6 +323,54 @@ test "so do any three steps on an interest, whatever the member has answered" {
         world = World { board: [member], quorum: 1, needs: none, involves_cafe: false }
         expect world.ruling() == world.expected()
       }
+    }
+  }
+}
+
+// ## A year that's moved
+
+// An answer that `is_old` is saved as an earlier version did, without its first month.
+type Event = wait_a_month | wait_five_months | move_year(time.Month) | answer(is_old: Bool)
+
+// Months are counted from January 2027.
+fn day_in(month: Int) -> Date {
+  Date { year: 2027 + month / 12, month: month % 12 + 1, day: 15 }
+}
+
+// The month after the end of the year that the form is headed with.
+fn next_year_after(month: Int, first_month: Int) -> Int {
+  var next = month + 2
+  while day_in(next).month != first_month { next += 1 }
+  next
+}
+
+test "however the year is moved, an answer counts and is renewed as a plain model says" (
+  events: List<Event>,
+) {
+  var db = State { quorum: 1 }, month = 0, given_in = 0, given_until = 0
+  db.organizations.put("bank", Organization { profile: Profile { name: "Bank" } })
+  add_person(edit db, "ann", "Ann", :present)
+  topic = Topic { title: "Loan", organization_ids: ["bank"] }
+  for i, event in events {
+    now = day_in(month).start_of_day() + Duration.from_ms(i)
+    match event {
+      :wait_a_month => month += 1
+      :wait_five_months => month += 5
+      :move_year(first_month) => db.set_bylaws(Bylaws { quorum: 1, first_month }, now)
+      :answer(is_old) => {
+        first_month = if is_old { none } else { db.first_month }
+        answer = Answer { id: "", organization_name: "Bank", tie: none, given_at: now, first_month }
+        db.answers.put(("ann", "bank"), [answer])
+        (given_in, given_until) = (month, next_year_after(month, db.first_month))
+      }
+    }
+
+    lapses = min(given_until, next_year_after(given_in, db.first_month))
+    is_due = not questions.unanswered_names(db, "ann", day_in(month).start_of_day() + 1h).is_empty()
+    expect is_due == (lapses < next_year_after(month, db.first_month))
+    for meets_in in month..month + 14 {
+      case = Case { meeting_id: "AGM", day: days.of(db, day_in(meets_in)), item_id: "loan", topic }
+      expect (rule_on(db, case).verdict is :cleared) == (meets_in < lapses)
     }
   }
 }

@@ -144,6 +144,7 @@ fn save_answer(edit db: State, edit tx: Tx, organization_id: Str, tie: Tie?) {
     tie: tie.map(it => Private(tx.user_id, it)),
     given_at: tx.now,
     follows_returns: returns.not_before(db, tx.user_id, organization_id, tx.now),
+    first_month: db.first_month,
   }
 
   db.answers.put((tx.user_id, organization_id), earlier + [answer])

@@ -75,6 +75,10 @@ pub data Answer {
   // The returns that were saved before it but aren't dated before it. Without these, nobody could
   // answer after a return by a fast clock.
   follows_returns: List<Moment> = [],
+
+  // That of the year that it was given for. An earlier version didn't save it, so read it with
+  // `State.first_month_for`.
+  first_month: time.Month? = none,
 }
 
 // Each answer saves its member's whole history about that organization again, so without a limit,
@@ -288,12 +292,13 @@ pub State is saved_state.Stored {
     are_stamped = answers.all_changes(before.answers, (key, _, given) => {
       given?.last() is some(answer)
         and answer.given_at == tx.now
+        and answer.first_month == before.first_month
         and answer.follows_returns == returns.not_before(before, key.0, key.1, tx.now)
         and organizations.get(key.1)?.profile.name == answer.organization_name
     })
 
     kept_stamps =
-      tx.keeps_rule("an answer has its true date and its organization's name", are_stamped)
+      tx.keeps_rule("an answer has its true date, year and organization's name", are_stamped)
     proved require kept_stamps
 
     are_few = answers.all_changes(before.answers, (key, earlier, given) => {
@@ -640,6 +645,24 @@ pub fn State.organization_names(self, ids: [Text], day: Day) -> List<Text> {
   ids.map(
     id => Text(@organization_name_on(id, day) else @organizations.get(id)?.profile.name else "")
   )
+}
+
+// ## The year that an answer was given for
+
+// The board's first month when an answer was given.
+pub fn State.first_month_for(self, answer: Answer) -> time.Month {
+  // The verdicts, the form and their claims all call this.
+  claim if answer.first_month is some(month) { result == month }
+
+  answer.first_month
+    else @bylaws_on(Day { date: time.date(answer.given_at), ends: answer.given_at }).first_month
+}
+
+pub proof fn an_answer_keeps_its_year(before: State, after: State, now: Moment, answer: Answer) {
+  require keeps_former_bylaws(before, after, now)  // `State.rules` says so of every change.
+  require answer.first_month is not none or answer.given_at <= now
+
+  claim after.first_month_for(answer) == before.first_month_for(answer)
 }
 
 // ## A meeting whose day isn't over goes by the present

@@ -28,7 +28,7 @@ fn empty_record(title: Title) -> Record {
 }
 
 fn no_tie() -> Answer {
-  Answer { id: "new", organization_name: "Bank", tie: none, given_at: now }
+  Answer { id: "new", organization_name: "Bank", tie: none, given_at: now, first_month: 1 }
 }
 
 // Saves an answer without any of the mutations' checks.
@@ -88,12 +88,14 @@ test "only a member makes or changes their declaration" {
   expect not is_allowed("ann", db => force_answer(edit db, "ann", bos_tie))
 }
 
-test "an answer has its true date and its organization's name" {
+test "an answer has its true date, year and organization's name" {
   wrong = each(
     Answer { ..no_tie(), given_at: now - 1s },
     Answer { ..no_tie(), given_at: now + 1s },
     Answer { ..no_tie(), organization_name: "Cafe" },
     Answer { ..no_tie(), follows_returns: [now + 1s] },
+    Answer { ..no_tie(), first_month: 4 },
+    Answer { ..no_tie(), first_month: none },
   )
   expect not is_allowed("ann", db => force_answer(edit db, "ann", wrong))
 }
