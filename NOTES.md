@@ -1,7 +1,7 @@
 # Notes
 
 ## Open questions
-None.
+- **Should changing the first month back undo a shortening?** Answers for 2027 lapse on June 30 if the first month is moved to July. As built, they count until December again once it's moved back to January, as they always have, so a slip can be undone. They never count past the year that they were declared for. If "never lengthens" is meant to rule this out too, members would have to answer again after such a slip.
 
 ## Rules that always hold
 
@@ -31,7 +31,7 @@ None.
 - Nobody is counted for an item that names them, or in which they have a personal interest, or had one at the end of the meeting's day.
 - A member who attends must leave an item that names them, or in which their interest stood at the end of the day, whatever they've answered. They aren't still to be asked.
 - The minutes never say that someone had declared a tie or an interest that they only declared afterwards.
-- "No tie" counts only for meetings up to the end of the year that it was declared for. A tie stands until its member says that it has ended.
+- "No tie" counts only for meetings up to the end of the year that it was declared for, as that year stood when it was given. No change to the board's rules makes it count beyond that. A tie stands until its member says that it has ended.
 - Nobody is cleared in hindsight. "No tie" has to have been declared by the meeting's day.
 - Nobody is counted on a "no tie" from before they, or its organization, last came back by the end of the meeting's day.
 - Nobody is counted twice, and nobody is counted who had left the board by the end of the meeting's day, or who sent apologies.
@@ -44,6 +44,7 @@ None.
 ## Other rules that a user would notice
 - "Enough" members is the board's quorum, a fixed number that the secretary sets. It starts at 3. An item can ask for more, but never for fewer.
 - The year begins in the month that the secretary chooses, which starts as January. Each year's form opens a month early, so that the year's first meeting can be cleared in time.
+- Moving the first month can shorten an answer's life, since it also lapses when a year begins by the new month. If an answer, even a tie, won't last to the end of the present form's year, its member is asked again at once, and the register and reminders follow the form. It still counts for meetings until it lapses.
 - An item can be cleared while someone is still to be asked, if enough others have declared no tie. Whoever hasn't answered isn't counted, and stays listed as still to be asked.
 - An item that involves no organization is cleared as long as enough members will be there who aren't named on it and have no interest in it. Nobody has to declare that they have none.
 - Someone who has been invited to the board is on it, and still to be asked, even before they first sign in. Their address can't be invited a second time, but they can be sent a new link, which changes nothing else.

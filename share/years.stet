@@ -38,6 +38,17 @@ pub fn covers(answered: Date, meeting: Date, first_month: Month) -> Bool {
   form_year(answered, first_month) >= year_of(meeting, first_month)
 }
 
+// Whether an answer that was given while years began in one month lasts as long as one that's given
+// today, when they may begin in another.
+pub fn lasts_the_year(answered: Date, month_then: Month, today: Date, month_now: Month) -> Bool {
+  // The form and its claims both call this.
+  claim result
+    == (start_of(form_year(answered, month_then) + 1, month_then)
+      >= start_of(form_year(today, month_now) + 1, month_now))
+
+  (form_year(answered, month_then), month_then) >= (form_year(today, month_now), month_now)
+}
+
 // These two count months from January of the year 0.
 spec fn month_number(day: Date) -> Int { day.year * 12 + day.month - 1 }
 spec fn start_of(year: Int, first_month: Month) -> Int { year * 12 + first_month - 1 }

@@ -118,3 +118,22 @@ test "an answer that won't last the form's year is asked for again, but counts u
     expect ids.flat_map(id => verdicts(id)) == [:waiting, :waiting] and left_to_answer("Ann") == 2
   })
 }
+
+test "an answer keeps the year that it was given for, even if the clock is set back"
+    with scenarios {
+  play(() => {
+    _ = spring_meeting()
+    id = meeting_about("Bank", "2028-02-10")
+    skip_to("2027-02-20T09:00:00Z")
+    start_year_in(3)
+    skip_to("2027-03-02T09:00:00Z")
+    expect verdicts(id) == [:waiting] and left_to_answer("Ann") == 2
+
+    // Nor is a member asked for ever after a change that's dated ahead.
+    skip_to("2027-09-01T09:00:00Z")
+    start_year_in(4)
+    skip_to("2027-03-03T09:00:00Z")
+    has_no_tie(signed_in("Ann"), ["Bank", "Cafe"])
+    expect outcome(id, "Loan") == "waiting: Ann/Bo Cy/Di" and left_to_answer("Ann") == 0
+  })
+}

@@ -158,7 +158,11 @@ fn standing_with(db: State, case: Case, member_id: Str, organization_id: Str) ->
   if answer.tie is not none { return :must_leave }
 
   is_same_name = db.organization_name_on(organization_id, day) == answer.organization_name
-  is_recent = years.covers(time.date(answer.given_at), day.date, db.bylaws_on(day).first_month)
+
+  // Moving the first month can shorten an answer's life, but can't take it past its own year.
+  given_on = time.date(answer.given_at)
+  is_recent = years.covers(given_on, day.date, db.bylaws_on(day).first_month)
+    and years.covers(given_on, day.date, db.first_month_for(answer))
   is_outdated = returns.outdate(returns.of_member(db, member_id, by: day), answer)
     or returns.outdate(returns.of_organization(db, organization_id, by: day), answer)
   if is_same_name and is_recent and not is_outdated { :may_stay } else { :to_ask }
@@ -248,6 +252,7 @@ spec fn said_no_tie(db: State, case: Case, member_id: Str, id: Str) -> Bool {
     and db.organization_name_on(id, case.day) == answer.organization_name
     and returns.follows_all(db, member_id, id, answer, case.day)
     and years.covers(time.date(answer.given_at), case.day.date, db.bylaws_on(case.day).first_month)
+    and years.covers(time.date(answer.given_at), case.day.date, db.first_month_for(answer))
 }
 
 spec fn left_to_ask(db: State, case: Case, member_id: Str) -> [Text] {

@@ -96,11 +96,12 @@ fn status_of(db: State, member_id: Str, id: Str, name: Str, now: Moment) -> Stat
   if days.is_dated_ahead(db, answer.given_at, now) { return :dated_ahead }
   if returns.outdate(returns.of_organization(db, id), answer) { return :restored }
   if returns.outdate(returns.of_member(db, member_id), answer) { return :rejoined }
-  if form_year(db, answer.given_at) < form_year(db, now) { :from_earlier_year } else { :answered }
+  if form_year(db, answer.given_at) < form_year(db, now) { return :from_earlier_year }
+  if lasts_the_year(db, answer, now) { :answered } else { :from_earlier_year }
 }
 
-// Their last answer is about this name, follows any return, and was given between the present
-// form's opening and today.
+// Their last answer is about this name, follows any return, was given between the present form's
+// opening and today, and lasts to the end of that form's year.
 pub spec fn has_answered(db: State, member_id: Str, id: Str, name: Str, now: Moment) -> Bool {
   (db.answers.row((member_id, id)) else []).last() is some(answer)
     and answer.organization_name == name
@@ -108,6 +109,12 @@ pub spec fn has_answered(db: State, member_id: Str, id: Str, name: Str, now: Mom
     and not days.one_ends_between(db, now, answer.given_at)
     and years.form_year(time.date(answer.given_at), db.first_month)
       >= years.form_year(time.date(now), db.first_month)
+    and years.lasts_the_year(
+      time.date(answer.given_at),
+      db.first_month_for(answer),
+      time.date(now),
+      db.first_month,
+    )
 }
 
 spec fn is_due(db: State, member_id: Str, id: Str, listed: Organization, now: Moment) -> Bool {
@@ -115,6 +122,12 @@ spec fn is_due(db: State, member_id: Str, id: Str, listed: Organization, now: Mo
 }
 
 fn form_year(db: State, at: Moment) -> Int { years.form_year(time.date(at), db.first_month) }
+
+// It may not, if the first month has been moved since it was given.
+fn lasts_the_year(db: State, answer: Answer, now: Moment) -> Bool {
+  month_then = db.first_month_for(answer)
+  years.lasts_the_year(time.date(answer.given_at), month_then, time.date(now), db.first_month)
+}
 
 // The name of the year that members are declaring for.
 pub fn year_label(db: State, now: Moment) -> Text {
