@@ -2,7 +2,9 @@ import tasks
 import test_tabs { css }
 import server/scenarios { TestClient, anonymous, checkpoint, start, wait }
 import ./account { mailed_code, secretary, signed_in }
-import ./main { play }
+import ./agenda { name_on, outcome, put_on_agenda, scheduled, spring_meeting, Topic }
+import ./main { play, skip_to }
+import ./minutes { wording_once_recorded }
 import ./reset
 
 // Returns someone who has accepted the secretary's invitation.
@@ -252,4 +254,58 @@ test "a secretary who's added at the start may be a namesake, and be edited or b
 fn first_secretary(office: TestClient) -> Account {
   accounts = office.send(Server.people.list())
   accounts.first_where(it => it.email == "secretary@example.com") else panic("not listed")
+}
+
+// ## Withdrawing the invitation of someone whom an item names
+
+fn withdrawing(name: Str) -> calls.ExportCall<()> { Server.people.withdraw(account_of(name).id) }
+
+test "an invitation isn't withdrawn until its invitee's name is taken off every item"
+    with scenarios, test_tabs {
+  play(() => {
+    (spring, april) = (spring_meeting().id, scheduled("April meeting", "2027-04-05"))
+    put_on_agenda(april, "Budget", [])
+    secretary().send(inviting("Ed", "edd@example.com"))
+    name_on(april, "Budget", ["Ed"])
+    name_on(spring, "Lunch", ["Ann", "Ed"])
+    tab = secretary().open_tab("/board")
+    tab.click("Actions for Ed")
+    tab.click("Withdraw invitation")
+    expect tab.screen().contains(
+      "Ed is named on “Lunch” at “Spring meeting” (2027-03-01) and on “Budget” at “April meeting” (2027-04-05). Take the name off before you withdraw this invitation, and put it back after any new one."
+    )
+    expect outcome(april, "Budget") == "cleared: Ann Bo Cy Di//Ed"
+
+    name_on(spring, "Lunch", ["Ann"])
+    expect secretary().send(withdrawing("Ed")) fails e and not e.message.contains("Lunch")
+    name_on(april, "Budget", [])
+    secretary().send(withdrawing("Ed"))
+    secretary().send(inviting("Ed", "ed@example.com"))
+    name_on(april, "Budget", ["Ed"])
+    expect outcome(april, "Budget") == "cleared: Ann Bo Cy Di//Ed"
+  })
+}
+
+test "a meeting that's over holds up a withdrawal until it's recorded" with scenarios, test_tabs {
+  play(() => {
+    (id, _) = (spring_meeting().id, invite_ed(:member))
+    name_on(id, "Expenses", ["Ed"])
+    skip_to("2027-03-02T09:00:00Z")
+    expect secretary().send(withdrawing("Ed")) fails e and e.message.contains("“Expenses”")
+    wording = wording_once_recorded(id)
+    secretary().send(withdrawing("Ed"))
+    expect wording[2]
+      == "Expenses: The item concerned Ed, who had to leave. 4 members could decide, which met the 3 needed."
+    expect secretary().open_tab("/meetings/{id}").is_visible(wording[2])
+  })
+}
+
+test "of a naming and a withdrawal that are sent at once, just one is taken" with scenarios {
+  play(() => {
+    (office, id, _) = (secretary(), scheduled("AGM", "2027-06-01"), invite_ed(:member))
+    topic = Topic { title: "Budget", named_ids: [account_of("Ed").id] }
+    sent = [Server.agenda.add_item(id, topic), withdrawing("Ed")]
+    replies = simulate(only: [], () => tasks.map_index(2, i => office.post_call(sent[i])))
+    expect replies.count(reply => reply.status() == 200) == 1
+  })
 }
