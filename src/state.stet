@@ -255,6 +255,17 @@ pub State is saved_state.Stored {
     kept_distinct = tx.keeps_rule("nobody is given another person's name", are_people_distinct)
     proved require kept_distinct
 
+    // Someone who's added again is a new person, and would be counted on an item about them.
+    are_removed_unnamed = people.all_changes(before.people, (id, _, row) => {
+      row is not none or before.meetings.all()
+        .values()
+        .all(meeting => { meeting.items.all(item => not item.topic.named_ids.has(id)) })
+    })
+
+    kept_named =
+      tx.keeps_rule("nobody is removed while an open meeting names them", are_removed_unnamed)
+    proved require kept_named
+
     // Otherwise a member could be waited on for an answer that their form doesn't ask for.
     are_archived_unused = organizations.all_changes(before.organizations, (id, _, _) => {
       not before.is_on_form(id) or after.is_on_form(id) or after.meeting_about(id) is none

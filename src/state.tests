@@ -330,3 +330,13 @@ test "what an open meeting involves is on the form" {
   force_item(edit db, "bank")
   expect may_list(db, "bank", "Oak Bank") and not may_list(db, "bank", "Bank", is_archived: true)
 }
+
+test "nobody is removed while an open meeting names them" {
+  var db = sample_state()
+  item = Item { id: "pay", topic: Topic { title: "Pay", named_ids: ["ann", "cy", "sam"] } }
+  db.meetings.put("today", Meeting { occasion: empty_record("AGM").occasion, items: [item] })
+  for id in ["ann", "bo", "cy", "sam"] {
+    tx = saved_state.fake_tx("sam", now, roles.secretary_rank)
+    expect keeps_rules(db, tx, after => after.set_person(id, none, now)) == (id == "bo")
+  }
+}
