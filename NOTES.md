@@ -23,6 +23,7 @@
 - Each of those steps needs a seat both now and at the meeting, which mustn't be recorded yet. It's dated, and stays in its member's history with the meeting's title and day and the item's title as they were shown.
 - An interest stands until it's withdrawn, through edits to its item, a move of the item or its meeting, a new year or a return. It affects no other item, and no yearly form or reminder. Withdrawing one is never a "no tie".
 - Being named on an item is part of the item. It's nobody's declaration, and only a secretary changes it.
+- Withdrawing an invitation never takes someone's name off an item unnoticed.
 
 ### Meetings
 - An item involves and names just those that the secretary chose.
@@ -58,6 +59,7 @@
 - An interest needs a reason that isn't blank, of up to 500 characters. After a member's ten steps on one item in a day, going by UTC, only a new interest is accepted.
 - A step is refused if the meeting's title or day, the item's title, or its organizations or their names differ from what the member's screen showed. So is one from a screen that has missed their own last step on that item.
 - A secretary can name on an item only those with a seat at its meeting. Someone who loses that seat stays on the item and is ignored, so they must leave again if they regain it.
+- An invitation can't be withdrawn while an item of an unrecorded meeting names its invitee, even if its day is over. The refusal gives each such item with its meeting, earliest first. An item that already names a withdrawn invitee stays as it is, and can be edited.
 - In an item's form, what's typed or pasted is one name, commas and all. If it's the whole of a name on offer, whatever the capitals or the spaces at its ends, that one is listed first, and Enter, leaving the field or saving picks just it. Otherwise Enter picks the first match. A name that's left unmatched stops the save, and so does one that two namesakes share, until one of them is picked.
 - An agenda says of each member who must leave whether it's for a tie, for a personal interest, or because the item concerns them.
 - The minutes go: ties, whom the item concerned, personal interests, late ties, late interests, who hadn't answered, and the count. Each kind is in order of name. A member who attended gets every sentence that's true of them, and one who sent apologies gets none.

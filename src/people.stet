@@ -12,7 +12,7 @@ import server/password_reset
 import ../share/terms { Position }
 import ./account_mail
 import ./roles
-import ./state { database, Name, Person, State }
+import ./state { database, Name, Occasion, Person, State }
 
 // If the role went to whoever came first, a stranger could take over a new server. If no secretary
 // can sign in, a new ADMIN_EMAIL adds another.
@@ -131,6 +131,7 @@ export mutation withdraw(staff: Staff, edit db: State, edit tx: Tx, id: Text) {
     fail calls.invalid("They've already accepted. Mark them as having left instead.")
   }
 
+  check_is_on_no_item(db, id)
   members.withdraw_invitation(edit tx, id, members.as_staff(staff), database)
   db.set_person(id, none, tx.now)
 }
@@ -182,6 +183,21 @@ export mutation set_left(
   }
 
   db.set_person(id, Person { ..person_of(db, id), has_left }, tx.now)
+}
+
+// Someone who's invited again is a new person, whom those items wouldn't name.
+fn check_is_on_no_item(db: State, id: Text) {
+  places = db.meetings.all().values().sorted_by(it => it.occasion.day).flat_map(meeting => {
+    Occasion { title, day } = meeting.occasion
+    meeting.items
+      .filter(item => item.topic.named_ids.has(id))
+      .map(item => Text("“{item.topic.title}” at “{title}” ({day})"))
+  })
+
+  if places.is_empty() { return }
+  fail calls.invalid(
+    "{db.name_of(id)} is named on {places.join(" and on ")}. Take the name off before you withdraw this invitation, and put it back after any new one."
+  )
 }
 
 // An agenda and the minutes tell members apart only by name.

@@ -2,7 +2,10 @@ import tasks
 import test_tabs { css }
 import server/scenarios { TestClient, anonymous, checkpoint, start, wait }
 import ./account { mailed_code, secretary, signed_in }
-import ./agenda { name_on, outcome, put_on_agenda, scheduled, spring_meeting, Topic }
+import ./agenda {
+  edit_item, item_called, reschedule, name_on, outcome, put_on_agenda, scheduled, spring_meeting,
+  Topic,
+}
 import ./main { play, skip_to }
 import ./minutes { wording_once_recorded }
 import ./reset
@@ -297,6 +300,22 @@ test "a meeting that's over holds up a withdrawal until it's recorded" with scen
     expect wording[2]
       == "Expenses: The item concerned Ed, who had to leave. 4 members could decide, which met the 3 needed."
     expect secretary().open_tab("/meetings/{id}").is_visible(wording[2])
+  })
+}
+
+test "an item that already names a withdrawn invitee keeps them, and can be edited" with scenarios {
+  play(() => {
+    (id, _) = (spring_meeting().id, invite_ed(:member))
+    first_ed = account_of("Ed").id
+    skip_to("2027-03-02T09:00:00Z")
+    secretary().send(withdrawing("Ed"))
+    edit_item(id, "Expenses", topic => { topic.named_ids = [first_ed] })  // He had a seat that day.
+    reschedule(id, "2027-04-05")
+
+    _ = invite_ed(:member)
+    edit_item(id, "Expenses", topic => { topic.title = "Travel" })
+    expect item_called(id, "Travel").topic.named_ids == [first_ed]
+    secretary().send(withdrawing("Ed"))
   })
 }
 
