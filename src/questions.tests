@@ -6,7 +6,7 @@ import ./agenda { agenda_of, names, put_on_agenda, scheduled }
 import ./bylaws { Bylaws, set_bylaws }
 import ./declarations { has_no_tie, has_tie, question_about }
 import ./main { play, skip_to }
-import ./organizations { listed }
+import ./organizations { listed, rename }
 import ./people { invited }
 
 with scenarios, test_tabs
@@ -142,5 +142,47 @@ test "a secretary with no seat has no form" {
     expect not tab.is_visible("Declaration")
     tab.visit("/declaration")
     expect tab.is_visible("Only members of the board make a declaration.")
+  })
+}
+
+// ## One answer after another
+
+test "no tie to the rest is saved after no tie to one, but not for one that's renamed meanwhile" {
+  play(() => {
+    for name in ["Bank", "Cafe", "Dairy"] { _ = listed(name) }
+    ed = invited("Ed")
+    tab = ed.open_tab("/declaration")
+    tab.click("No tie to Bank")
+    tab.click("No tie to the remaining 2")
+    is_renamed = each(false, true)
+    if is_renamed {
+      rename("Cafe", "Casino")
+      expect becomes_true(15s, () => tab.screen().contains("Casino"))
+    }
+
+    expect tab.is_visible("I have no tie to Cafe or Dairy.")
+    tab.click("I declare this")
+    expect tab.screen().contains("has changed since") == is_renamed
+    expect tab.screen().contains("Your declaration is complete.") == not is_renamed
+    if is_renamed {
+      expect question_about(ed, "Casino").status is :never_answered
+    }
+  })
+}
+
+test "no tie to the rest leaves out an answer that's still on its way" {
+  play(() => {
+    for name in ["Bank", "Cafe", "Dairy"] { _ = listed(name) }
+    ed = invited("Ed")
+    tab = ed.open_tab("/declaration")
+    tab.set_network(each(:late_request(5s), :late_reply(5s)))
+    tab.click("No tie to Bank")
+    tab.click(css("button.primary"))
+    expect tab.is_visible("I have no tie to Cafe or Dairy.")
+    wait(each(0s, 10s))
+    tab.click("I declare this")
+    wait(10s)
+    expect tab.has_text(css(".alert"), "Your declaration is complete.")
+    expect ed.send(Server.declarations.mine()).history.size == 3
   })
 }
