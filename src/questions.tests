@@ -186,3 +186,48 @@ test "no tie to the rest leaves out an answer that's still on its way" {
     expect ed.send(Server.declarations.mine()).history.size == 3
   })
 }
+
+table Row | label: Str {
+  bank    | "Bank"
+  cafe    | "Cafe"
+  dairy   | "Dairy"
+  farm    | "Farm"
+}
+
+type Press = no_tie(Row) | tie(Row) | the_rest
+type Presses = List<Press> where it.size <= 8
+
+test "a member who has the app to themselves is never refused, whatever they answered before" (
+  presses: Presses,
+) {
+  set_time_limit(5m)
+  play(() => {
+    for row in Row.all { _ = listed(row.label) }
+    ed = invited("Ed")
+    tab = ed.open_tab("/declaration")
+    var is_tied: List<Bool?> = List.filled(4, none)
+    for press in presses + [:the_rest] {
+      match press {
+        :no_tie(row) => {
+          tab.click("No tie to {row.label}")
+          if is_tied[Int(row)] == true { tab.click("I have no tie") }
+          is_tied[Int(row)] = false
+        }
+        :tie(row) => {
+          tab.click("I have a tie to {row.label}")
+          tab.click("Job")
+          tab.click("Declare this tie")
+          is_tied[Int(row)] = true
+        }
+        :the_rest => if is_tied.count(it => it is none) > 1 {
+          tab.click("No tie to the remaining {is_tied.count(it => it is none)}")
+          tab.click("I declare this")
+          is_tied = is_tied.map(it => some(it == true))
+        }
+      }
+
+      saved = ed.send(Server.declarations.mine()).questions
+      expect saved.map(it => it.latest.map(answer => answer.tie is not none)) == is_tied
+    }
+  })
+}
