@@ -1,5 +1,5 @@
 // A member's yearly form. Each answer is saved as it's given.
-import calls
+import calls { Seen }
 import icons { Icon }
 import locale
 import widgets/dialog
@@ -75,16 +75,26 @@ view QuestionList(asked: List<Question>) {
   </ul>
 }
 
-// This leaves out an earlier tie, which has to be confirmed or ended by itself.
+// This leaves out an earlier tie, which has to be confirmed or ended by itself, and any answer
+// that's on its way to the server.
 view NoTieToTheRest(asked: List<Question>) {
-  live rest = asked.filter(it => it.status is not :answered and it.latest?.tie is none)
-  live decision = calls.deciding_on(@rest)
+  live being_saved = Set.of(
+    Server.declarations.declare_no_tie.pending.flat_map(
+      call => call.args.seen.value.map(it => it.organization_id)
+    ) + Server.declarations.declare_tie.pending.map(call => call.args.seen.value.organization_id)
+  )
+  live rest = asked.filter(it => {
+    it.status is not :answered
+      and it.latest?.tie is none
+      and not @being_saved.has(it.organization_id)
+  })
 
   action declare() {
     skip if running
 
-    // The list may grow while they read the question, and only what it names is sent.
-    seen = @decision.seen
+    // The list may change while they read the question, and only what it names is sent.
+    // allow(unchecked-edit): It changes with their own answers, and they then read each name.
+    seen = Seen.of(@rest)
     names = locale.list(seen.value.map(it => Text(it.profile.name)), :disjunction)
     if await dialog.confirm(
       "No tie to any of these?",
