@@ -4,11 +4,12 @@ import ../share/rulings { Verdict }
 import ./account { secretary }
 import ./agenda {
   agenda_of, names, put_on_agenda, reschedule, Sample, sample_meeting, scheduled, verdicts,
+  item_called, spring_meeting,
 }
 import ./bylaws { Bylaws, set_bylaws }
 import ./declarations { has_no_tie, has_tie }
 import ./main { play, skip_to }
-import ./meetings { Outline }
+import ./meetings { involved, new_item_form, Outline }
 import ./organizations { archive, listed, rename }
 import ./people { account_of, Appointment, invited, leaving, reappoint }
 import ./attendance
@@ -268,6 +269,34 @@ test "a past meeting's items are corrected under the names of its day" with test
     if each(true, false) { tab.click(role(:option)) } else { tab.focus("Members needed") }
     tab.click("Save")
     expect tab.is_visible("Involves Bank and Cafe")
+  })
+}
+
+test "an organization that has since taken another's name is called \"added later\""
+    with test_tabs {
+  play(() => {
+    Sample { id, di, .. } = spring_meeting()
+    april = scheduled("April meeting", "2027-04-05")
+    skip_to("2027-03-02T09:00:00Z")
+    rename("Bank", "Old Bank")
+    _ = listed("Bank")
+    has_tie(di, "Bank")
+    put_on_agenda(april, "Switch", ["Old Bank", "Bank"])
+    expect item_called(april, "Switch").organizations == ["Old Bank", "Bank"]
+
+    tab = new_item_form(id)
+    tab.type("What's to be decided", "Switch")
+    tab.type(involved, "Bank")
+    expect tab.texts(role(:option)) == ["Bank now Old Bank", "Bank (added later)"]
+    tab.press("enter")
+    tab.type(involved, "bank (added later)")
+    tab.click("Add to agenda")
+    expect tab.is_visible("Involves Bank and Bank (added later)")
+    expect wording_once_recorded(id)[3]
+      == "Switch: Di had declared a tie to Bank, and had to leave. Di declared a tie to Bank (added later) after the meeting, and isn't counted. Not counted, for want of a declaration: Ann, Bo, and Cy. 0 members could decide, short of the 3 needed."
+    expect item_called(id, "Switch").organizations == ["Bank", "Bank (added later)"]
+    expect di.send(Server.declarations.mine()).questions.map(it => Text(it.profile.name))
+      == ["Bank", "Cafe", "Old Bank"]
   })
 }
 
