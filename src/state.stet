@@ -642,20 +642,29 @@ pub fn State.organization_name_on(self, id: Str, day: Day) -> Name? {
   as_of(day, @former_organizations.get(id) else [], @organizations.get(id))?.profile.name
 }
 
-// An organization that has been added since the day is shown under its present name.
+// An organization that has been added since the day is shown under its present name, which is
+// marked if another had it then.
 pub fn State.organization_names(self, ids: [Text], day: Day) -> List<Text> {
   claim result.size == ids.size
   claim every i, id in ids {
     if @organization_name_on(id, day) is some(name) {
       result[i] == name
     } else if @organizations.row(id) is some(added) {
-      result[i] == added.profile.name
+      result[i] == if @had_organization_called(added.profile.name, day) {
+        "{added.profile.name} (added later)"
+      } else {
+        added.profile.name
+      }
     }
   }
 
   ids.map(
     id => Text(@organization_name_on(id, day) else @organizations.get(id)?.profile.name else "")
   )
+}
+
+pub spec fn State.had_organization_called(self, name: Str, day: Day) -> Bool {
+  any id: Text { @organization_name_on(id, day) is some(other) and is_same_name(other, name) }
 }
 
 // ## The year that an answer was given for
