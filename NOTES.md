@@ -69,7 +69,7 @@
 - A moved item goes last, and is still the same item, with its title, organizations, own number needed and named members, even one who has no seat there. It's ruled on for its new meeting's day, board and apologies, and the meeting that it left keeps no trace of it.
 - Personal interests go with a moved item, and are then in time or late by its new meeting's day. Their members change or withdraw them there, under the same limit for the day. A history and the register still give the meeting at which each step was taken.
 - A move is refused if the item has been edited, removed or moved since the screen showed it, even if that has been undone, or if the chosen meeting's title or day differs from what was shown. Reordering an agenda doesn't count as moving an item.
-- An organization that was added after a meeting's day has its present name there, and nobody had answered about it. One that has been renamed since is offered for the meeting's items under its name on the day, and is found by either name.
+- An organization that was added after a meeting's day has its present name there, and nobody had answered about it. If any other had the same name on that day, even in the archive, that meeting's agenda, item form, record and minutes add "(added later)" to it. One that has been renamed since is offered for the meeting's items under its name on the day, and is found by either name.
 - "No tie to the remaining" answers just what its confirmation named, under those names, and leaves out an earlier tie or an answer that's still being saved. If one of those organizations, or the answer about it, changes before it's confirmed, none is saved.
 - A member can answer about one organization ten times in a day, going by UTC. After that only a new tie is accepted, until the next day.
 - No second person confirms a change to the board.

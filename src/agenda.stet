@@ -125,15 +125,17 @@ fn ruled_item(db: State, meeting_id: Str, day: Day, item: Item) -> RuledItem {
   RuledItem { id, topic, organizations, ruling }
 }
 
-// An organization to pick for an item. `name` is the one that the meeting goes by.
-pub data Choice { id: Text, name: Text, present_name: Text, is_archived: Bool }
+// An organization to pick for an item. `name` is the one that the meeting goes by, and one that
+// `is_new` wasn't on the list on its day.
+pub data Choice { id: Text, name: Text, present_name: Text, is_new: Bool, is_archived: Bool }
 
 export query choices(staff: Staff, db: State, day: time.Date) -> List<Choice> {
   meeting_day = days.of(db, day)
   var all = access.organizations(db, staff).map(((id, saved)) => Choice {
     id,
-    name: db.organization_name_on(id, meeting_day) else saved.profile.name,
+    name: db.organization_name_at(id, meeting_day),
     present_name: saved.profile.name,
+    is_new: db.organization_name_on(id, meeting_day) is none,
     is_archived: saved.is_archived,
   })
 

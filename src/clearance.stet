@@ -470,7 +470,13 @@ spec fn had_declared(db: State, case: Case, member_id: Str, names: [Text]) -> Bo
 }
 
 spec fn name_on(db: State, day: Day, id: Str) -> Text {
-  db.organization_name_on(id, day) else db.organizations.row(id)?.profile.name else ""
+  if db.organization_name_on(id, day) is some(name) { return name }
+  present = db.organizations.row(id)?.profile.name else return ""
+  was_taken = any other_id: Text {
+    db.organization_name_on(other_id, day) is some(other) and state.is_same_name(other, present)
+  }
+
+  if was_taken { "{present} (added later)" } else { present }
 }
 
 proof fn reasons_were_declared(db: State, case: Case, member_id: Str, reasons: [Text]) {

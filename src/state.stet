@@ -139,13 +139,16 @@ pub type State {
   pub quorum: Headcount = 3,
   pub first_month: time.Month = 1,  // of the board's year
   pub time_zone: Text? = none,
-  pub people: store.Table<Text, Person> = store.Table(),               // by account id
-  pub organizations: store.Table<Text, Organization> = store.Table(),  // by id
+  pub people: store.Table<Text, Person> = store.Table(),  // by account id
+
+  // By id.
+  pub organizations: store.Table<Text, Organization, store.InMemory, PresentNames> = store.Table(),
 
   // What those were before each change, oldest first. A row is none until it's added.
   pub former_bylaws: List<Former<Bylaws>> = [],
   pub former_people: store.Table<Text, List<Former<Person?>>> = store.Table(),
-  pub former_organizations: store.Table<Text, List<Former<Organization?>>> = store.Table(),
+  pub former_organizations: store.Table<Text, List<Former<Organization?>>, store.InMemory, FormerNames> =
+    store.Table(),
 
   // All that a member has said about an organization, oldest first, by member and organization.
   pub answers: store.Table<(Text, Text), List<Answer>> = store.Table(),
@@ -165,6 +168,28 @@ pub type State {
 }
 
 pub State is store.Tables { interests as store.key_version(2, by: without_meeting) }
+
+// These find the organizations that have or had a name, by its `name_key`.
+pub data PresentNames { name: store.Index<Text> }
+pub data FormerNames { name: store.Index<Text> }
+
+pub PresentNames is store.Indexes<Text, Organization> {
+  fn add_keys(edit self, _id: Text, organization: Organization) {
+    @name.add(name_key(organization.profile.name))
+  }
+}
+
+pub FormerNames is store.Indexes<Text, List<Former<Organization?>>> {
+  fn add_keys(edit self, _id: Text, history: List<Former<Organization?>>) {
+    claim every former in history {
+      if former.value is some(was) { @name.has(name_key(was.profile.name)) }
+    }
+
+    for former in history {
+      if former.value is some(was) { @name.add(name_key(was.profile.name)) }
+    }
+  }
+}
 
 // An interest's key used to be its member, meeting and item. No two meetings shared an item's id.
 fn without_meeting(key: (Text, Text, Text)) -> (Text, Text)? { (key.0, key.2) }
@@ -650,21 +675,34 @@ pub fn State.organization_names(self, ids: [Text], day: Day) -> List<Text> {
     if @organization_name_on(id, day) is some(name) {
       result[i] == name
     } else if @organizations.row(id) is some(added) {
-      result[i] == if @had_organization_called(added.profile.name, day) {
-        "{added.profile.name} (added later)"
-      } else {
-        added.profile.name
-      }
+      result[i]
+        == if @had_organization_called(added.profile.name, day) {
+          "{added.profile.name} (added later)"
+        } else {
+          added.profile.name
+        }
     }
   }
 
-  ids.map(
-    id => Text(@organization_name_on(id, day) else @organizations.get(id)?.profile.name else "")
-  )
+  ids.map(id => @organization_name_at(id, day))
 }
 
-pub spec fn State.had_organization_called(self, name: Str, day: Day) -> Bool {
-  any id: Text { @organization_name_on(id, day) is some(other) and is_same_name(other, name) }
+pub fn State.organization_name_at(self, id: Str, day: Day) -> Text {
+  if @organization_name_on(id, day) is some(name) { return name }
+  name = @organizations.get(id)?.profile.name else return ""
+  if @had_organization_called(name, day) { "{name} (added later)" } else { name }
+}
+
+fn State.had_organization_called(self, name: Str, day: Day) -> Bool {
+  // The code above and its claim both call this.
+  claim result == any id: Text {
+    @organization_name_on(id, day) is some(other) and is_same_name(other, name)
+  }
+
+  key = name_key(name)
+  ever_called = @organizations.all_with_key(it => it.name, key).keys()
+    + @former_organizations.all_with_key(it => it.name, key).keys()
+  ever_called.any(id => @organization_name_on(id, day) is some(other) and name_key(other) == key)
 }
 
 // ## The year that an answer was given for

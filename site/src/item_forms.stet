@@ -129,8 +129,8 @@ view OrganizationPicker(names: picking) {
 }
 
 fn of_organization(choice: Choice) -> Candidate {
-  Choice { id, name, present_name, is_archived } = choice
-  new_name = if present_name == name { none } else { present_name }
+  Choice { id, name, present_name, is_new, is_archived } = choice
+  new_name = if is_new or present_name == name { none } else { present_name }
   Candidate { id, name, new_name, is_offered: not is_archived }
 }
 
