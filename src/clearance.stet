@@ -63,7 +63,8 @@ pub fn rule_on(db: State, case: Case) -> Ruling {
   claim (result.verdict is :cleared) == (result.who(:may_stay).size >= result.needed)
 
   seats = db.board_on(case.day).map(member_id => seat_of(db, case, member_id))
-  prove seats.count(seat => seat.standing is :may_stay | :to_ask) == in_room  // for a quicker proof
+  prove seats.count(seat => seat.standing is :may_stay) == free  // These two quicken the proof.
+  prove seats.count(seat => seat.standing is :may_stay | :to_ask) == in_room
   needed = max(db.bylaws_on(case.day).quorum, case.topic.needs else 1)
   Ruling { needed, verdict: verdict_on(seats, needed), seats }
 }

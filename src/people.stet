@@ -187,14 +187,16 @@ export mutation set_left(
 
 // Someone who's invited again is a new person, whom those items wouldn't name.
 fn check_is_on_no_item(db: State, id: Text) {
-  places = db.meetings.all().values().sorted_by(it => it.occasion.day).flat_map(meeting => {
+  meetings =
+    db.meetings.all().values().filter(it => it.items.any(item => item.topic.named_ids.has(id)))
+  if meetings.is_empty() { return }
+
+  places = meetings.sorted_by(it => it.occasion.day).flat_map(meeting => {
     Occasion { title, day } = meeting.occasion
-    meeting.items
-      .filter(item => item.topic.named_ids.has(id))
-      .map(item => Text("“{item.topic.title}” at “{title}” ({day})"))
+    items = meeting.items.filter(item => item.topic.named_ids.has(id))
+    items.map(item => Text("“{item.topic.title}” at “{title}” ({day})"))
   })
 
-  if places.is_empty() { return }
   fail calls.invalid(
     "{db.name_of(id)} is named on {places.join(" and on ")}. Take the name off before you withdraw this invitation, and put it back after any new one."
   )
