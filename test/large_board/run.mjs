@@ -1,7 +1,8 @@
 // 30 members answer about 300 organizations at the same time, and a meeting of 40 items is then
 // recorded. Then the board gets a time zone, and every organization is archived and restored.
-// Last, everyone declares an interest in every item of a meeting, with the longest reason, and
-// those items are all moved to another meeting and back.
+// Everyone declares an interest in every item of a meeting, with the longest reason, and those
+// items are all moved to another meeting and back. Last, the year is moved, and an invitee is named
+// on 40 items with the longest titles.
 // With SMTP=log, the server prints each invitation.
 import assert from "node:assert/strict";
 import { spawn } from "node:child_process";
@@ -34,6 +35,8 @@ try {
   const board = await holdMeeting();
   await restoreAll(board);
   await stepOutOfAll(board);
+  await moveYear(board);
+  await withdrawNamed(board);
 } finally {
   server.kill();
   await exited;
@@ -138,6 +141,35 @@ async function stepOutOfAll({ secretary, members, ids }) {
   const sheet = await secretary.download("personal-interests.csv");
   console.timeEnd("their download");
   assert.equal(sheet.trim().split("\n").length, 1201);
+}
+
+// A year that starts three months from now ends either before the answers' own year or after it.
+async function moveYear({ secretary }) {
+  const was = await secretary("bylaws/current", {});
+  const month = new Date().getUTCMonth() + 1;
+  const first_month = ((month + 2) % 12) + 1;
+  await secretary("bylaws/update", { change: { was, now: { ...was, first_month } } });
+  console.time("the register after moving the year");
+  const { members } = await secretary("register/overview", {});
+  console.timeEnd("the register after moving the year");
+  const answered = month === 11 ? 0 : 300;
+  assert.deepEqual(members.map((member) => member.answered), Array(30).fill(answered));
+}
+
+async function withdrawNamed({ secretary }) {
+  const appointment = { name: "Ed", position: "member" };
+  await secretary("people/invite", { email: "edd@example.com", appointment });
+  const ed = (await secretary("people/list", {})).find((it) => it.appointment.name === "Ed");
+  const occasion = { title: "🐄".repeat(200), day: "9999-12-31" };
+  const id = await secretary("meetings/schedule", { occasion });
+  const titles = Array.from({ length: 40 }, (_, n) => `${n + 10}${"🐑".repeat(198)}`);
+  for (const title of titles) {
+    await secretary("agenda/add_item", { id, topic: { title, named_ids: [ed.id] } });
+  }
+
+  await assert.rejects(secretary("people/withdraw", { id: ed.id }), ({ message }) => (
+    titles.every((title) => message.includes(title)) && message.includes("put it back")
+  ));
 }
 
 // Each move is sent twice, and all of them at once.
