@@ -84,6 +84,7 @@ fn options_for(candidates: [Candidate], typed: Str) -> List<Option> {
   whole = only_one_called(offered, typed)
   others = offered
     .filter(it => it.id != whole?.id and it.contains(typed))
+    .sorted_by(it => not is_whole(it.name, typed))  // for namesakes
     .map(it => Option { value: it.id, label: it.name })
   if whole is some(found) { [Option { value: typed, label: found.name }] + others } else { others }
 }
