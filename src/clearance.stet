@@ -412,6 +412,12 @@ pub proof fn a_meeting_to_come_agrees_with_the_form(db: State, case: Case, now: 
     returns.a_day_has_no_other_returns(db, member_id, id, answer, case.day)
   }
 
+  prove every answered: time.Date, month_then: time.Month {
+    if years.lasts_the_year(answered, month_then, time.date(now), db.first_month) {
+      years.covers(answered, case.day.date, month_then)
+    }
+  }
+
   prove every member_id: Text, id: Text {
     if latest(db, member_id, id) is some(answer) and not timing.is_over(case.day, answer.given_at) {
       on_the_day(db, case, member_id, id) == answer
