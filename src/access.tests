@@ -2,14 +2,16 @@ import calls { Seen }
 import server/access_test { Customer }
 import server/scenarios { anonymous }
 import server/two_worlds
-import ./account { secretary }
-import ./agenda { agenda_of, put_on_agenda, scheduled }
-import ./declarations { has_no_tie, has_tie, question_about }
-import ./interests { declares, seen_by, withdraws }
+import ./agenda
+import ./declarations
+import ./interests
 import ./main { play }
-import ./organizations { listed }
+import ./people { Appointment }
 import ./questions { ShownTie }
-import ./people { Appointment, invited, leaving }
+import ./helpers/accounts { invited, leaving, secretary }
+import ./helpers/agendas { agenda_of, put_on_agenda, scheduled }
+import ./helpers/answers { declares, has_no_tie, has_tie, question_about, seen_by, withdraws }
+import ./helpers/lists { listed }
 
 // This fails if a user can see or change what's another's, or use what's only for a secretary. It
 // finds each export by itself.

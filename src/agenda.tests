@@ -1,72 +1,21 @@
 import test_tabs
-import server/scenarios { TestClient, wait }
-import ../share/rulings { Standing, Verdict }
-import ./account { secretary }
-import ./bylaws { Bylaws, set_bylaws, set_zone }
-import ./declarations { has_no_tie, has_tie }
-import ./main { play, skip_to }
+import server/scenarios { wait }
+import ./bylaws { Bylaws }
+import ./declarations
+import ./main { play }
 import ./meetings
-import ./minutes { wording_once_recorded }
-import ./organizations { archive, listed, listing_of, rename }
-import ./people { account_of, Appointment, bring_back, invited, leaving, reappoint }
+import ./people { Appointment }
+import ./helpers/accounts { account_of, bring_back, invited, leaving, reappoint, secretary }
+import ./helpers/agendas {
+  agenda_of, edit_item, name_on, names, outcome, put_on_agenda, reschedule, scheduled, verdicts,
+}
+import ./helpers/answers { has_no_tie, has_tie }
+import ./helpers/boards { Sample, sample_meeting, spring_meeting }
+import ./helpers/clock { skip_to }
+import ./helpers/lists { archive, listed, listing_of, rename, set_bylaws }
+import ./helpers/screens { wording_once_recorded }
 
 with scenarios
-
-pub type Sample {
-  pub id: Text,
-  pub ann: TestClient,
-  pub bo: TestClient,
-  pub cy: TestClient,
-  pub di: TestClient,
-}
-
-// A board of four with a quorum of three, and today's meeting, which has an item for each verdict.
-//
-//          Bank (Loan)   Cafe (Lunch)   Dairy (Milk)
-//     Ann  no tie        no tie         no tie
-//     Bo   no tie        no tie         tie
-//     Cy   no tie                       tie
-//     Di   tie
-pub fn sample_meeting() -> Sample {
-  for name in ["Bank", "Cafe", "Dairy"] { _ = listed(name) }
-  (di, cy, bo, ann) = (invited("Di"), invited("Cy"), invited("Bo"), invited("Ann"))
-  has_no_tie(ann, ["Bank", "Cafe", "Dairy"])
-  has_no_tie(bo, ["Bank", "Cafe"])
-  has_tie(bo, "Dairy", "My aunt")
-  has_no_tie(cy, ["Bank"])
-  has_tie(cy, "Dairy", "My uncle")
-  has_tie(di, "Bank", "My son")
-
-  id = scheduled("Spring meeting", "2027-03-01")
-  put_on_agenda(id, "Loan", ["Bank"])
-  put_on_agenda(id, "Lunch", ["Cafe"])
-  put_on_agenda(id, "Milk", ["Dairy"])
-  Sample { id, ann, bo, cy, di }
-}
-
-pub fn scheduled(title: Str, day: Str) -> Text {
-  occasion = Occasion { title, day: time.Date.parse(day) else panic("that's a date") }
-  secretary().send(Server.meetings.schedule(occasion))
-}
-
-pub fn reschedule(id: Str, day: Str) {
-  occasion = agenda_of(id).occasion
-  moved = Occasion { ..occasion, day: time.Date.parse(day) else panic("that's a date") }
-  _ = secretary().send(Server.meetings.update(id, Edit.of(occasion, moved)))
-}
-
-pub fn put_on_agenda(id: Str, title: Str, names: [Str]) {
-  topic = Topic { title, organization_ids: names.map(name => listing_of(name).id) }
-  secretary().send(Server.agenda.add_item(id, topic))
-}
-
-pub fn agenda_of(id: Str) -> Agenda { secretary().send(Server.agenda.get(id)) }
-
-pub fn verdicts(id: Str) -> List<Verdict> { agenda_of(id).items.map(it => it.ruling.verdict) }
-
-pub fn names(item: RuledItem, standing: Standing) -> List<Text> {
-  item.ruling.who(standing).map(it => it.name)
-}
 
 test "a verdict follows each new answer" {
   play(() => {
@@ -190,50 +139,6 @@ test "a meeting isn't deleted from a screen that hasn't shown its newest item" {
 }
 
 // ## Naming the members whom an item concerns
-
-// Today's meeting in London has Loan (Bank), Lunch (Cafe) and Expenses (no organization). Di has a
-// tie to the bank, and every other answer is "no tie".
-pub fn spring_meeting() -> Sample {
-  set_zone("Europe/London")
-  _ = (listed("Bank"), listed("Cafe"))
-  (di, cy, bo, ann) = (invited("Di"), invited("Cy"), invited("Bo"), invited("Ann"))
-  for member in [ann, bo, cy] { has_no_tie(member, ["Bank", "Cafe"]) }
-  has_tie(di, "Bank")
-  has_no_tie(di, ["Cafe"])
-
-  id = scheduled("Spring meeting", "2027-03-01")
-  put_on_agenda(id, "Loan", ["Bank"])
-  put_on_agenda(id, "Lunch", ["Cafe"])
-  put_on_agenda(id, "Expenses", [])
-  Sample { id, ann, bo, cy, di }
-}
-
-pub fn item_called(id: Str, title: Str) -> RuledItem {
-  agenda_of(id).items.first_where(it => it.topic.title == title) else panic("not on the agenda")
-}
-
-pub fn edit_item(id: Str, title: Str, change: fn(edit Topic)) {
-  item = item_called(id, title)
-  var topic = copy item.topic
-  change(edit topic)
-  _ = secretary().send(Server.agenda.update_item(id, item.id, Edit.of(item.topic, topic)))
-}
-
-pub fn take_off(id: Str, title: Str) {
-  item = item_called(id, title)
-  secretary().send(Server.agenda.remove_item(id, Seen.of(Item { id: item.id, topic: item.topic })))
-}
-
-pub fn name_on(id: Str, title: Str, members: [Str]) {
-  edit_item(id, title, topic => { topic.named_ids = members.map(name => account_of(name).id) })
-}
-
-// An item's verdict, then who can decide it, who is still to be asked, and who must leave.
-pub fn outcome(id: Str, title: Str) -> Text {
-  item = item_called(id, title)
-  groups = [names(item, :may_stay), names(item, :to_ask), names(item, :must_leave)]
-  "{item.ruling.verdict.name}: {groups.map(it => it.join(" ")).join("/")}"
-}
 
 test "a member who's named must leave that item alone, until it's corrected" with test_tabs {
   play(() => {

@@ -1,10 +1,11 @@
 import test_tabs { css, role }
 import server/scenarios
-import ./account { secretary }
-import ./agenda { agenda_of, names, put_on_agenda, Sample, sample_meeting, scheduled, verdicts }
-import ./declarations { has_tie }
-import ./main { play, skip_to }
-import ./people { account_of }
+import ./main { play }
+import ./helpers/accounts { account_of, secretary }
+import ./helpers/agendas { agenda_of, names, put_on_agenda, scheduled, verdicts }
+import ./helpers/answers { has_tie }
+import ./helpers/boards { Sample, sample_meeting }
+import ./helpers/clock { skip_to }
 
 test "apologies take a member out of the count, at that meeting only" with scenarios, test_tabs {
   play(() => {

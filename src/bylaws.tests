@@ -1,22 +1,14 @@
 import test_tabs { css, role }
-import time
 import server/scenarios { kill, start }
-import ./account { secretary, signed_in }
-import ./agenda { outcome, spring_meeting, verdicts }
-import ./declarations { has_no_tie }
-import ./main { play, skip_to }
-import ./minutes { meeting_about }
-import ./people { account_of, invited }
+import ./account
+import ./main { play }
 import ./reminders
-
-pub fn set_bylaws(wanted: Bylaws) {
-  office = secretary()
-  _ = office.send(Server.bylaws.update(Edit.of(office.send(Server.bylaws.current()), wanted)))
-}
-
-pub fn set_zone(time_zone: Text?) {
-  set_bylaws(Bylaws { ..secretary().send(Server.bylaws.current()), time_zone })
-}
+import ./helpers/accounts { account_of, invited, secretary, signed_in }
+import ./helpers/agendas { meeting_about, outcome, verdicts }
+import ./helpers/answers { has_no_tie }
+import ./helpers/boards { spring_meeting }
+import ./helpers/clock { skip_to }
+import ./helpers/lists { set_bylaws, start_year_in }
 
 test "the secretary sets the quorum, but not to nobody, and chooses the year"
     with scenarios, test_tabs {
@@ -74,10 +66,6 @@ test "the server refuses an unknown time zone, and whatever is saved with it" wi
 }
 
 // ## Moving the year's first month
-
-fn start_year_in(first_month: time.Month) {
-  set_bylaws(Bylaws { ..secretary().send(Server.bylaws.current()), first_month })
-}
 
 fn left_to_answer(name: Str) -> Int { signed_in(name).send(Server.account.me()).unanswered }
 

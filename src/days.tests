@@ -1,13 +1,14 @@
 import test_tabs { css }
 import server/scenarios { kill, start, wait }
-import ./account { signed_in }
-import ./agenda { agenda_of, names, Sample, verdicts }
 import ./attendance
-import ./bylaws { set_bylaws, set_zone }
-import ./declarations { has_no_tie, has_tie, question_about }
-import ./main { play, skip_to }
-import ./minutes { loan_and_lunch, meeting_about, record_now, wording_once_recorded }
-import ./people { account_of }
+import ./main { play }
+import ./helpers/accounts { account_of, signed_in }
+import ./helpers/agendas { agenda_of, meeting_about, names, record_now, verdicts }
+import ./helpers/answers { has_no_tie, has_tie, question_about }
+import ./helpers/boards { loan_and_lunch, meeting_in_london, Sample }
+import ./helpers/clock { skip_to }
+import ./helpers/lists { set_bylaws, set_zone }
+import ./helpers/screens { wording_once_recorded }
 
 test "with no zone, a day begins in Kiribati, and ends on Baker Island" {
   day = Date { year: 2027, month: 3, day: 2 }
@@ -66,11 +67,6 @@ test "once a fast clock is put right, saving the zone again has it reach the day
 }
 
 // ## A board with a time zone
-
-pub fn meeting_in_london(day: Str = "2027-03-01") -> Sample {
-  set_zone("Europe/London")
-  loan_and_lunch(day: day)
-}
 
 test "the morning after a meeting is too late for a tie, and for no tie" with scenarios, test_tabs {
   play(() => {

@@ -1,27 +1,12 @@
 import server/scenarios { TestClient, wait }
-import ./account { secretary, signed_in }
-import ./bylaws { Bylaws, set_bylaws }
+import ./bylaws { Bylaws }
 import ./main { play }
-import ./organizations { archive, listed, rename }
-import ./people { invited }
 import ./questions { Status }
+import ./helpers/accounts { invited, secretary, signed_in }
+import ./helpers/answers { has_no_tie, has_tie, question_about }
+import ./helpers/lists { archive, listed, rename, set_bylaws }
 
 with scenarios
-
-pub fn question_about(member: TestClient, name: Str) -> Question {
-  asked = member.send(Server.declarations.mine()).questions
-  asked.first_where(it => it.profile.name == name) else panic("not on the form")
-}
-
-pub fn has_no_tie(member: TestClient, names: [Str]) {
-  asked = names.map(name => question_about(member, name))
-  member.send(Server.declarations.declare_no_tie(Seen.of(asked)))
-}
-
-pub fn has_tie(member: TestClient, name: Str, details: Str = "") {
-  tie = ShownTie { kind: :relative, details }
-  member.send(Server.declarations.declare_tie(Seen.of(question_about(member, name)), tie))
-}
 
 fn statuses(member: TestClient) -> List<Status> {
   member.send(Server.declarations.mine()).questions.map(it => it.status)

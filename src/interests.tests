@@ -1,53 +1,28 @@
-// agenda.tests says what's in `spring_meeting`.
 import calls { Edit }
 import tasks
 import test_tabs { css }
-import server/scenarios { becomes_true, kill, start, TestClient }
-import ./account { secretary, signed_in }
-import ./agenda {
-  agenda_of, edit_item, item_called, name_on, names, outcome, put_on_agenda, take_off, reschedule,
-  Sample, spring_meeting,
-}
+import server/scenarios { becomes_true, kill, start }
 import ./attendance
-import ./declarations { has_tie, question_about }
-import ./main { play, skip_to }
-import ./meetings { group }
-import ./minutes { record_now, wording_once_recorded }
-import ./organizations { listed, rename }
-import ./people { account_of, Appointment, bring_back, invited, leaving, reappoint }
-import ./register { interest_rows }
-import ./reminders { reminder_to }
+import ./main { play }
+import ./meetings
+import ./minutes
+import ./people { Appointment }
+import ./helpers/accounts {
+  account_of, bring_back, invited, leaving, reappoint, secretary, signed_in,
+}
+import ./helpers/agendas {
+  agenda_of, edit_item, item_called, name_on, names, outcome, put_on_agenda, record_now, reschedule,
+  take_off,
+}
+import ./helpers/answers {
+  declares, has_tie, interest_rows, question_about, reminder_to, seen_by, steps_of, withdraws,
+}
+import ./helpers/boards { Sample, spring_meeting }
+import ./helpers/clock { skip_to }
+import ./helpers/lists { listed, rename }
+import ./helpers/screens { group, wording_once_recorded }
 
 with scenarios
-
-// An item as a member's screen shows it now.
-pub fn seen_by(member: TestClient, id: Str, title: Str) -> Seen<Subject> {
-  item = item_called(id, title)
-  Seen.of(Subject {
-    meeting_id: id,
-    occasion: agenda_of(id).occasion,
-    item_id: item.id,
-    item_title: title,
-    organization_ids: item.topic.organization_ids,
-    organizations: item.organizations,
-    last_step_id: member.send(Server.interests.mine(id)).get(item.id)?.id,
-  })
-}
-
-pub fn declares(member: TestClient, id: Str, title: Str, reason: Reason = "It's personal") {
-  member.send(Server.interests.declare(seen_by(member, id, title), reason))
-}
-
-pub fn withdraws(member: TestClient, id: Str, title: Str) {
-  member.send(Server.interests.withdraw(seen_by(member, id, title)))
-}
-
-pub fn steps_of(member: TestClient) -> List<Text> {
-  member.send(Server.declarations.mine()).interest_history.map(step => {
-    ShownStep { occasion, item_title, reason, taken_at, .. } = step
-    "{time.date(taken_at)}: {occasion.title}, {occasion.day}, {item_title}, {reason else "withdrawn"}"
-  })
-}
 
 test "a reason isn't blank, and has up to 500 characters" {
   expect Reason.of(each("", " \n\u{a0}", "a".repeat(501))) is none

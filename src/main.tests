@@ -2,15 +2,16 @@
 import calls { Seen }
 import tasks
 import test_tabs { css, role }
-import time
-import server/scenarios { anonymous, becomes_true, checkpoint, move_clock }
-import ./account { secretary }
-import ./agenda { agenda_of, Sample, sample_meeting, verdicts }
-import ./declarations { has_tie, question_about }
+import server/scenarios { anonymous, becomes_true }
+import ./agenda
+import ./declarations
 import ./meetings
-import ./organizations { listed }
-import ./people { invited }
 import ./questions { ShownTie }
+import ./helpers/accounts { invited, secretary }
+import ./helpers/agendas { agenda_of, verdicts }
+import ./helpers/answers { has_tie, question_about }
+import ./helpers/boards { Sample, sample_meeting }
+import ./helpers/lists { listed }
 
 // Starts the server and runs a scene. Put any settings that the server needs here, as in "LIMIT=5".
 pub fn play(scene: fn()) {
@@ -23,12 +24,6 @@ pub fn play(scene: fn()) {
   ]
 
   scenarios.run(main, settings: settings, scene)
-}
-
-// Sets the server's clock to a time such as "2027-03-04T09:00:00Z".
-pub fn skip_to(text: Str) {
-  wanted = time.parse(text) else panic("that's a time")
-  move_clock(Duration.from_ms(wanted.ms() - checkpoint().at))
 }
 
 // ## What happens between people

@@ -1,16 +1,18 @@
-// The screens about meetings. agenda.tests says what's in the sample.
+// The screens about meetings.
 import test_tabs { BrowserTab, css, role }
 import unicode
 import server/scenarios { becomes_true, wait }
-import ./account { secretary }
-import ./agenda {
-  agenda_of, names, put_on_agenda, reschedule, Sample, sample_meeting, scheduled, name_on,
-  spring_meeting, outcome, item_called,
+import ./main { play }
+import ./people { Appointment }
+import ./helpers/accounts { invited, leaving, reappoint, secretary }
+import ./helpers/agendas {
+  agenda_of, item_called, name_on, names, outcome, put_on_agenda, reschedule, scheduled,
 }
-import ./declarations { has_no_tie, has_tie }
-import ./main { play, skip_to }
-import ./organizations { archive, listed }
-import ./people { Appointment, invited, leaving, reappoint }
+import ./helpers/answers { has_no_tie, has_tie }
+import ./helpers/boards { Sample, sample_meeting, spring_meeting }
+import ./helpers/clock { skip_to }
+import ./helpers/lists { archive, listed }
+import ./helpers/screens { concerned, group, involved, new_item_form }
 
 with scenarios, test_tabs
 
@@ -38,10 +40,6 @@ test "an agenda shows who must leave, who is still to be asked, and whether enou
       == ["Must leave · 2", "Still to ask · 1", "Can decide · 1"]
     expect not tab.received_text().contains("My son")
   })
-}
-
-pub fn group(tab: BrowserTab, item: Int, standing: Standing) -> List<Text> {
-  tab.texts(css(".item:nth-of-type({item}) .group.{standing.name} li"))
 }
 
 test "those who can decide reach the line on a cleared item, and on no other" {
@@ -271,17 +269,6 @@ test "a secretary moves an item down the agenda" {
 }
 
 // ## What's typed in an item's form
-
-pub const involved = "Organizations involved"
-const concerned = "Members it concerns"
-
-// Opens the form for a new item, which is called New.
-pub fn new_item_form(id: Str) -> BrowserTab {
-  tab = secretary().open_tab("/meetings/{id}")
-  tab.click("Add item")
-  tab.type("What's to be decided", "New")
-  tab
-}
 
 fn rename_member(name: Str, new_name: Str) {
   reappoint(name, Appointment { name: new_name, position: :member })

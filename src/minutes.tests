@@ -1,24 +1,25 @@
 import test_tabs { css, role }
 import server/scenarios { kill, start, wait }
 import ../share/rulings { Verdict }
-import ./account { secretary }
-import ./agenda {
-  agenda_of, names, put_on_agenda, reschedule, Sample, sample_meeting, scheduled, verdicts,
-  item_called, spring_meeting,
-}
-import ./bylaws { Bylaws, set_bylaws }
-import ./declarations { has_no_tie, has_tie }
-import ./main { play, skip_to }
-import ./meetings { involved, new_item_form, Outline }
-import ./organizations { archive, listed, rename }
-import ./people { account_of, Appointment, invited, leaving, reappoint }
 import ./attendance
+import ./bylaws { Bylaws }
+import ./declarations
+import ./main { play }
+import ./meetings { Outline }
+import ./organizations
+import ./people { Appointment }
+import ./helpers/accounts { account_of, invited, leaving, reappoint, secretary }
+import ./helpers/agendas {
+  agenda_of, item_called, meeting_about, names, put_on_agenda, record_now, reschedule, scheduled,
+  verdicts,
+}
+import ./helpers/answers { has_no_tie, has_tie }
+import ./helpers/boards { loan_and_lunch, Sample, sample_meeting, spring_meeting }
+import ./helpers/clock { skip_to }
+import ./helpers/lists { archive, listed, rename, set_bylaws }
+import ./helpers/screens { involved, new_item_form, wording_once_recorded }
 
 with scenarios
-
-pub fn record_now(id: Str) {
-  secretary().send(Server.minutes.record(Seen.of(agenda_of(id))))
-}
 
 test "a secretary records a meeting, and copies its wording for the minutes" with test_tabs {
   play(() => {
@@ -94,34 +95,10 @@ test "a meeting can't be recorded until its day has begun somewhere" {
 
 const march_4 = "2027-03-04T09:00:00Z"
 
-// This is `sample_meeting` without the dairy, on any day.
-pub fn loan_and_lunch(day: Str = "2027-03-01") -> Sample {
-  _ = (listed("Bank"), listed("Cafe"))
-  (ann, bo, cy, di) = (invited("Ann"), invited("Bo"), invited("Cy"), invited("Di"))
-  for member in [ann, bo] { has_no_tie(member, ["Bank", "Cafe"]) }
-  has_no_tie(cy, ["Bank"])
-  has_tie(di, "Bank")
-
-  id = meeting_about("Bank", day)
-  put_on_agenda(id, "Lunch", ["Cafe"])
-  Sample { id, ann, bo, cy, di }
-}
-
-pub fn meeting_about(name: Str, day: Str) -> Text {
-  id = scheduled("Board meeting", day)
-  put_on_agenda(id, "Loan", [name])
-  id
-}
-
 const usual_wording: List<Text> = [
   "Loan: Di had declared a tie to Bank, and had to leave. 3 members could decide, which met the 3 needed.",
   "Lunch: Not counted, for want of a declaration: Cy and Di. 2 members could decide, short of the 3 needed.",
 ]
-
-pub fn wording_once_recorded(id: Str) -> List<Text> {
-  record_now(id)
-  secretary().open_tab("/meetings/{id}").texts(css(".wording p"))
-}
 
 fn attendees(id: Str) -> List<Text> { agenda_of(id).attendees.map(it => it.name) }
 

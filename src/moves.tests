@@ -1,45 +1,22 @@
-// agenda.tests says what's in `spring_meeting`.
-import calls { Edit, ExportCall }
+import calls { Edit }
 import tasks
 import test_tabs { BrowserTab, css }
 import server/scenarios { becomes_true, checkpoint, kill, start, wait }
-import ./account { secretary, signed_in }
-import ./agenda {
-  agenda_of, edit_item, item_called, name_on, names, outcome, put_on_agenda, reschedule, Sample,
-  scheduled, spring_meeting, take_off,
+import ./interests
+import ./main { play }
+import ./meetings
+import ./minutes
+import ./helpers/accounts { account_of, invited, leaving, secretary, signed_in }
+import ./helpers/agendas {
+  agenda_of, delete_meeting, edit_item, excuse, item_called, move_to, moving, name_on, names,
+  outcome, put_on_agenda, record_now, reschedule, scheduled, take_off,
 }
-import ./attendance
-import ./declarations { has_tie }
-import ./interests { declares, seen_by, steps_of, withdraws }
-import ./main { play, skip_to }
-import ./meetings { Outline }
-import ./minutes { record_now, wording_once_recorded }
-import ./people { account_of, invited, leaving }
-import ./register { interest_rows }
+import ./helpers/answers { declares, has_tie, interest_rows, seen_by, steps_of, withdraws }
+import ./helpers/boards { Sample, spring_meeting, two_meetings }
+import ./helpers/clock { skip_to }
+import ./helpers/screens { wording_once_recorded }
 
 with scenarios
-
-// Gives the spring meeting, and the id of one on April 5 that has just Budget.
-pub fn two_meetings() -> (Sample, Text) {
-  (spring, april) = (spring_meeting(), scheduled("April meeting", "2027-04-05"))
-  put_on_agenda(april, "Budget", [])
-  (spring, april)
-}
-
-// A move from a screen that shows both meetings as they are now.
-pub fn moving(id: Str, title: Str, to: Str) -> ExportCall<()> {
-  item = item_called(id, title)
-  destination = Destination { id: to, occasion: agenda_of(to).occasion }
-  seen = Item {
-    id: item.id,
-    topic: item.topic,
-    revision: agenda_of(id).revisions.get(item.id) else 0,
-  }
-
-  Server.moves.move(id, Seen.of(seen), Seen.of(destination))
-}
-
-pub fn move_to(id: Str, title: Str, to: Str) { secretary().send(moving(id, title, to)) }
 
 fn titles(id: Str) -> List<Text> { agenda_of(id).items.map(item => Text(item.topic.title)) }
 
@@ -48,16 +25,6 @@ fn offered(id: Str) -> List<Text> {
     .send(Server.moves.destinations())
     .filter(it => it.id != id)
     .map(it => Text(it.occasion.title))
-}
-
-fn excuse(name: Str, id: Str) {
-  secretary().send(Server.attendance.set_coming(account_of(name).id, id, false))
-}
-
-pub fn delete_meeting(id: Str) {
-  meeting = agenda_of(id)
-  outline = Outline { id, occasion: meeting.occasion, item_ids: meeting.items.map(it => it.id) }
-  secretary().send(Server.meetings.delete(Seen.of(outline)))
 }
 
 test "a moved item goes last, stays there through a restart, and can be moved back" with test_tabs {

@@ -1,30 +1,11 @@
 import test_tabs { css }
 import server/scenarios
-import ./account { secretary }
-import ./agenda { agenda_of, put_on_agenda, scheduled }
-import ./main { play, skip_to }
-
-// Puts an organization on the list, and returns its id.
-pub fn listed(name: Str) -> Text { secretary().send(Server.organizations.add(Profile { name })) }
-
-pub fn listing_of(name: Str) -> Listing {
-  listings = secretary().send(Server.organizations.list())
-  listings.first_where(it => it.profile.name == name) else panic("not listed")
-}
-
-pub fn archive(name: Str) {
-  secretary().send(Server.organizations.set_archived(Seen.of(listing_of(name)), true))
-}
-
-pub fn restore(name: Str) {
-  secretary().send(Server.organizations.set_archived(Seen.of(listing_of(name)), false))
-}
-
-pub fn rename(name: Str, new_name: Str) {
-  Listing { id, profile, .. } = listing_of(name)
-  _ = secretary()
-    .send(Server.organizations.update(id, Edit.of(profile, Profile { ..profile, name: new_name })))
-}
+import ./agenda
+import ./main { play }
+import ./helpers/accounts { secretary }
+import ./helpers/agendas { agenda_of, put_on_agenda, scheduled }
+import ./helpers/clock { skip_to }
+import ./helpers/lists { listed, rename }
 
 test "organizations are listed by name, and none is listed twice" with scenarios, test_tabs {
   play(() => {

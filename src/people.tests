@@ -1,41 +1,20 @@
 import tasks
 import test_tabs { css }
-import server/scenarios { TestClient, anonymous, checkpoint, start, wait }
-import ./account { mailed_code, secretary, signed_in }
-import ./agenda {
-  edit_item, item_called, reschedule, name_on, outcome, put_on_agenda, scheduled, spring_meeting,
-  Topic,
-}
-import ./main { play, skip_to }
-import ./minutes { wording_once_recorded }
+import server/scenarios { anonymous, checkpoint, start, TestClient, wait }
+import ./account
+import ./agenda { Topic }
+import ./main { play }
 import ./reset
-
-// Returns someone who has accepted the secretary's invitation.
-pub fn invited(name: Str, position: Position = :member) -> TestClient {
-  since = checkpoint()
-  secretary()
-    .send(Server.people.invite("{name.lower_ascii()}@example.com", Appointment { name, position }))
-  anonymous().send(Server.reset.set_password(mailed_code(name, since), "a-password"))
-  signed_in(name)
+import ./helpers/accounts {
+  account_of, invite_ed, invited, inviting, leaving, mailed_code, reappoint, secretary, signed_in,
+  withdrawing,
 }
-
-pub fn account_of(name: Str) -> Account {
-  accounts = secretary().send(Server.people.list())
-  accounts.first_where(it => it.appointment.name == name) else panic("not listed")
+import ./helpers/agendas {
+  edit_item, item_called, name_on, outcome, put_on_agenda, reschedule, scheduled,
 }
-
-pub fn leaving(name: Str) -> calls.ExportCall<()> {
-  Server.people.set_left(Seen.of(account_of(name)), true)
-}
-
-pub fn bring_back(name: Str) {
-  secretary().send(Server.people.set_left(Seen.of(account_of(name)), false))
-}
-
-pub fn reappoint(name: Str, wanted: Appointment) {
-  Account { id, appointment, .. } = account_of(name)
-  _ = secretary().send(Server.people.update(id, Edit.of(appointment, wanted)))
-}
+import ./helpers/boards { spring_meeting }
+import ./helpers/clock { skip_to }
+import ./helpers/screens { wording_once_recorded }
 
 test "a secretary invites someone, promotes them, and marks them as having left"
     with scenarios, test_tabs {
@@ -120,13 +99,6 @@ test "someone who has left isn't counted, even after their name is corrected"
 
 // ## Someone who has yet to accept
 
-// Invites Ed, and returns the code that he's mailed.
-pub fn invite_ed(position: Position) -> Text {
-  since = checkpoint()
-  secretary().send(Server.people.invite("ed@example.com", Appointment { name: "Ed", position }))
-  mailed_code("Ed", since)
-}
-
 test "a new link replaces the old one" with scenarios, test_tabs {
   play(() => {
     first = invite_ed(each(:member, :secretary))
@@ -174,10 +146,6 @@ test "inviting someone else at their address doesn't take them off the board" wi
 // ## Two people with one name
 
 const ann_is_listed = "Ann is already on the list."
-
-fn inviting(name: Str, email: Str) -> calls.ExportCall<()> {
-  Server.people.invite(email, Appointment { name, position: :member })
-}
 
 test "nobody is given the name of someone else, even one who has left" with scenarios {
   play(() => {
@@ -260,8 +228,6 @@ fn first_secretary(office: TestClient) -> Account {
 }
 
 // ## Withdrawing the invitation of someone whom an item names
-
-fn withdrawing(name: Str) -> calls.ExportCall<()> { Server.people.withdraw(account_of(name).id) }
 
 test "an invitation isn't withdrawn until its invitee's name is taken off every item"
     with scenarios, test_tabs {

@@ -1,13 +1,14 @@
 // The yearly form, as a member uses it.
 import test_tabs { css, role }
 import server/scenarios { becomes_true, wait }
-import ./account { secretary, signed_in }
-import ./agenda { agenda_of, names, put_on_agenda, scheduled }
-import ./bylaws { Bylaws, set_bylaws }
-import ./declarations { has_no_tie, has_tie, question_about }
-import ./main { play, skip_to }
-import ./organizations { listed, rename }
-import ./people { invited }
+import ./bylaws { Bylaws }
+import ./declarations
+import ./main { play }
+import ./helpers/accounts { invited, secretary, signed_in }
+import ./helpers/agendas { agenda_of, names, put_on_agenda, scheduled }
+import ./helpers/answers { has_no_tie, has_tie, question_about }
+import ./helpers/clock { skip_to }
+import ./helpers/lists { listed, rename, set_bylaws }
 
 with scenarios, test_tabs
 

@@ -1,19 +1,17 @@
-// The register's screens. agenda.tests says what's in the sample.
+// The register's screens.
 import calls { Seen }
-import test_tabs { BrowserTab, css, role }
+import test_tabs { BrowserTab, css }
 import server/scenarios { anonymous, wait }
-import ./account { secretary }
-import ./agenda {
-  agenda_of, edit_item, put_on_agenda, reschedule, Sample, sample_meeting, scheduled,
-  spring_meeting, take_off,
-}
-import ./declarations { has_no_tie }
-import ./interests { declares, withdraws }
-import ./main { play, skip_to }
+import ./main { play }
 import ./meetings { Outline }
-import ./minutes { record_now }
-import ./organizations { rename }
-import ./people { account_of, leaving }
+import ./helpers/accounts { account_of, leaving, secretary }
+import ./helpers/agendas {
+  agenda_of, edit_item, put_on_agenda, record_now, reschedule, scheduled, take_off,
+}
+import ./helpers/answers { declares, has_no_tie, interest_rows, withdraws }
+import ./helpers/boards { Sample, sample_meeting, spring_meeting }
+import ./helpers/clock { skip_to }
+import ./helpers/lists { rename }
 
 with scenarios
 
@@ -92,12 +90,6 @@ test "only a secretary can download the register, or read another's declaration"
 }
 
 // ## Personal interests
-
-pub fn interest_rows() -> List<Text> {
-  rows = secretary().get("/personal-interests.csv").body.lines()
-  expect rows[0].ends_with("Member,Meeting,Day,Item,Reason,Declared on,Status")
-  rows[1..].map(row => Text(row))
-}
 
 test "each member and item has one row, from their latest declaration" with test_tabs {
   play(() => {

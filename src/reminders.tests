@@ -1,13 +1,14 @@
 import calls { Seen }
 import tasks
 import test_tabs
-import server/scenarios { Checkpoint, anonymous, checkpoint, last_as_reply, wait }
-import ./account { secretary }
-import ./agenda { sample_meeting }
+import server/scenarios { anonymous, Checkpoint, checkpoint, last_as_reply, wait }
 import ./main { play }
-import ./organizations { listed }
-import ./people { account_of, Appointment, invite_ed, leaving, reappoint }
+import ./people { Appointment }
 import ./reset
+import ./helpers/accounts { account_of, invite_ed, leaving, reappoint, secretary }
+import ./helpers/answers { reminder_to }
+import ./helpers/boards { sample_meeting }
+import ./helpers/lists { listed }
 
 with scenarios
 
@@ -47,14 +48,6 @@ test "reminding everyone twice at once mails only those on the board who owe ans
     _ = tasks.map_index(2, _ => office.post_call(Server.reminders.send(ids)))
     expect mail_counts(since) == [0, 0, 0, 1]
   })
-}
-
-// Reminds a member, and returns the mail that they get.
-pub fn reminder_to(name: Str) -> Text {
-  since = checkpoint()
-  expect secretary().send(Server.reminders.send([account_of(name).id])) == [name]
-  wait(1m)
-  last_as_reply(since.outgoing_calls("MAIL {name.lower_ascii()}@example.com")).body
 }
 
 test "a reminder names no organization until its member has accepted their invitation" {

@@ -1,19 +1,13 @@
 import test_tabs { css }
 import server/scenarios { kill, start }
-import ./account { secretary, signed_in }
-import ./agenda { agenda_of, names, verdicts }
-import ./days { meeting_in_london }
-import ./declarations { has_no_tie }
-import ./main { play, skip_to }
-import ./minutes { meeting_about, record_now }
-import ./organizations { archive, restore }
-import ./people { Appointment, bring_back, leaving, reappoint }
-import ./reminders { reminder_to }
-
-fn asked_of(name: Str) -> List<Text> {
-  form = signed_in(name).send(Server.declarations.mine()).questions
-  form.filter(it => it.status is not :answered).map(it => Text(it.profile.name))
-}
+import ./main { play }
+import ./people { Appointment }
+import ./helpers/accounts { bring_back, leaving, reappoint, secretary, signed_in }
+import ./helpers/agendas { agenda_of, meeting_about, names, record_now, verdicts }
+import ./helpers/answers { asked_of, has_no_tie, reminder_to }
+import ./helpers/boards { meeting_in_london }
+import ./helpers/clock { skip_to }
+import ./helpers/lists { archive, restore }
 
 // Who can decide a meeting's first item, who is still to be asked, and who must leave.
 fn groups(id: Str) -> List<Text> {

@@ -1,0 +1,102 @@
+// What the secretary does to meetings and their items, and what an agenda then says. Each `id` is a
+// meeting's, and items, organizations and members go by name.
+import calls { Edit, ExportCall, Seen }
+import time
+import ../../share/rulings { Standing, Verdict }
+import ../agenda { Agenda, Item, RuledItem, Topic }
+import ../attendance
+import ../meetings { Occasion, Outline }
+import ../minutes
+import ../moves { Destination }
+import ./accounts { account_of, secretary }
+import ./lists { listing_of }
+
+pub fn scheduled(title: Str, day: Str) -> Text {
+  occasion = Occasion { title, day: time.Date.parse(day) else panic("that's a date") }
+  secretary().send(Server.meetings.schedule(occasion))
+}
+
+pub fn meeting_about(name: Str, day: Str) -> Text {
+  id = scheduled("Board meeting", day)
+  put_on_agenda(id, "Loan", [name])
+  id
+}
+
+pub fn reschedule(id: Str, day: Str) {
+  occasion = agenda_of(id).occasion
+  moved = Occasion { ..occasion, day: time.Date.parse(day) else panic("that's a date") }
+  _ = secretary().send(Server.meetings.update(id, Edit.of(occasion, moved)))
+}
+
+pub fn excuse(name: Str, id: Str) {
+  secretary().send(Server.attendance.set_coming(account_of(name).id, id, false))
+}
+
+pub fn record_now(id: Str) {
+  secretary().send(Server.minutes.record(Seen.of(agenda_of(id))))
+}
+
+pub fn delete_meeting(id: Str) {
+  meeting = agenda_of(id)
+  outline = Outline { id, occasion: meeting.occasion, item_ids: meeting.items.map(it => it.id) }
+  secretary().send(Server.meetings.delete(Seen.of(outline)))
+}
+
+// ## Items
+
+pub fn put_on_agenda(id: Str, title: Str, names: [Str]) {
+  topic = Topic { title, organization_ids: names.map(name => listing_of(name).id) }
+  secretary().send(Server.agenda.add_item(id, topic))
+}
+
+pub fn edit_item(id: Str, title: Str, change: fn(edit Topic)) {
+  item = item_called(id, title)
+  var topic = copy item.topic
+  change(edit topic)
+  _ = secretary().send(Server.agenda.update_item(id, item.id, Edit.of(item.topic, topic)))
+}
+
+pub fn name_on(id: Str, title: Str, members: [Str]) {
+  edit_item(id, title, topic => { topic.named_ids = members.map(name => account_of(name).id) })
+}
+
+pub fn take_off(id: Str, title: Str) {
+  item = item_called(id, title)
+  secretary().send(Server.agenda.remove_item(id, Seen.of(Item { id: item.id, topic: item.topic })))
+}
+
+// A move from a screen that shows both meetings as they are now.
+pub fn moving(id: Str, title: Str, to: Str) -> ExportCall<()> {
+  item = item_called(id, title)
+  destination = Destination { id: to, occasion: agenda_of(to).occasion }
+  seen = Item {
+    id: item.id,
+    topic: item.topic,
+    revision: agenda_of(id).revisions.get(item.id) else 0,
+  }
+
+  Server.moves.move(id, Seen.of(seen), Seen.of(destination))
+}
+
+pub fn move_to(id: Str, title: Str, to: Str) { secretary().send(moving(id, title, to)) }
+
+// ## Reading an agenda
+
+pub fn agenda_of(id: Str) -> Agenda { secretary().send(Server.agenda.get(id)) }
+
+pub fn item_called(id: Str, title: Str) -> RuledItem {
+  agenda_of(id).items.first_where(it => it.topic.title == title) else panic("not on the agenda")
+}
+
+pub fn verdicts(id: Str) -> List<Verdict> { agenda_of(id).items.map(it => it.ruling.verdict) }
+
+pub fn names(item: RuledItem, standing: Standing) -> List<Text> {
+  item.ruling.who(standing).map(it => it.name)
+}
+
+// An item's verdict, then who can decide it, who is still to be asked, and who must leave.
+pub fn outcome(id: Str, title: Str) -> Text {
+  item = item_called(id, title)
+  groups = [names(item, :may_stay), names(item, :to_ask), names(item, :must_leave)]
+  "{item.ruling.verdict.name}: {groups.map(it => it.join(" ")).join("/")}"
+}

@@ -1,0 +1,43 @@
+// What the secretary does to the list of organizations, and to the board's rules.
+import calls { Edit, Seen }
+import time
+import ../bylaws { Bylaws }
+import ../organizations { Listing, Profile }
+import ./accounts { secretary }
+
+// Puts an organization on the list, and returns its id.
+pub fn listed(name: Str) -> Text { secretary().send(Server.organizations.add(Profile { name })) }
+
+pub fn listing_of(name: Str) -> Listing {
+  listings = secretary().send(Server.organizations.list())
+  listings.first_where(it => it.profile.name == name) else panic("not listed")
+}
+
+pub fn archive(name: Str) {
+  secretary().send(Server.organizations.set_archived(Seen.of(listing_of(name)), true))
+}
+
+pub fn restore(name: Str) {
+  secretary().send(Server.organizations.set_archived(Seen.of(listing_of(name)), false))
+}
+
+pub fn rename(name: Str, new_name: Str) {
+  Listing { id, profile, .. } = listing_of(name)
+  _ = secretary()
+    .send(Server.organizations.update(id, Edit.of(profile, Profile { ..profile, name: new_name })))
+}
+
+// ## The board's rules
+
+pub fn set_bylaws(wanted: Bylaws) {
+  office = secretary()
+  _ = office.send(Server.bylaws.update(Edit.of(office.send(Server.bylaws.current()), wanted)))
+}
+
+pub fn set_zone(time_zone: Text?) {
+  set_bylaws(Bylaws { ..secretary().send(Server.bylaws.current()), time_zone })
+}
+
+pub fn start_year_in(first_month: time.Month) {
+  set_bylaws(Bylaws { ..secretary().send(Server.bylaws.current()), first_month })
+}
