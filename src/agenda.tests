@@ -10,7 +10,7 @@ import ./helpers/agendas {
   agenda_of, edit_item, name_on, names, outcome, put_on_agenda, reschedule, scheduled, verdicts,
 }
 import ./helpers/answers { has_no_tie, has_tie }
-import ./helpers/boards { Sample, sample_meeting, spring_meeting }
+import ./helpers/boards { meeting_with_all_cleared, meeting_with_each_verdict, Sample }
 import ./helpers/clock { skip_to }
 import ./helpers/lists { archive, listed, listing_of, rename, set_bylaws }
 import ./helpers/screens { wording_once_recorded }
@@ -19,7 +19,7 @@ with scenarios
 
 test "a verdict follows each new answer" {
   play(() => {
-    Sample { id, ann, cy, .. } = sample_meeting()
+    Sample { id, ann, cy, .. } = meeting_with_each_verdict()
     expect verdicts(id) == [:cleared, :waiting, :too_few]
     has_no_tie(cy, ["Cafe", "Dairy"])
     has_tie(ann, "Bank")
@@ -29,7 +29,7 @@ test "a verdict follows each new answer" {
 
 test "an item stops being cleared when it gains an organization that nobody was asked about" {
   play(() => {
-    id = sample_meeting().id
+    id = meeting_with_each_verdict().id
     loan = copy agenda_of(id).items[0]
     wider = Topic { ..loan.topic, organization_ids: [listing_of("Bank").id, listed("Broker")] }
     _ = secretary().send(Server.agenda.update_item(id, loan.id, Edit.of(loan.topic, wider)))
@@ -41,7 +41,7 @@ test "an item stops being cleared when it gains an organization that nobody was 
 
 test "an item stops being cleared after a renaming, a resignation or a higher quorum" {
   play(() => {
-    id = sample_meeting().id
+    id = meeting_with_each_verdict().id
     rename("Bank", "Casino")
     expect verdicts(id)[0] is :waiting
     rename("Casino", "Bank")
@@ -58,7 +58,7 @@ test "an item stops being cleared after a renaming, a resignation or a higher qu
 
 test "a change that's saved by a fast clock reaches any meeting whose day it hadn't passed" {
   play(() => {
-    id = sample_meeting().id
+    id = meeting_with_each_verdict().id
     reschedule(id, "2027-03-10")
     skip_to("2027-03-11T11:59:00Z")
     secretary().send(leaving("Cy"))
@@ -71,7 +71,7 @@ test "a change that's saved by a fast clock reaches any meeting whose day it had
 
 test "once a fast clock is put right, a change isn't held up behind one that it dated" {
   play(() => {
-    id = sample_meeting().id
+    id = meeting_with_each_verdict().id
     reschedule(id, "2027-03-10")
     skip_to("2028-03-01T09:00:00Z")
     reappoint("Cy", Appointment { name: "Cyril", position: :member })
@@ -93,7 +93,7 @@ test "once a fast clock is put right, a change isn't held up behind one that it 
 
 test "this year's answers don't clear an item that's put off until next year" {
   play(() => {
-    id = sample_meeting().id
+    id = meeting_with_each_verdict().id
     occasion = agenda_of(id).occasion
     later = Occasion { ..occasion, day: time.Date { year: 2028, month: 1, day: 1 } }
     _ = secretary().send(Server.meetings.update(id, Edit.of(occasion, later)))
@@ -104,7 +104,7 @@ test "this year's answers don't clear an item that's put off until next year" {
 
 test "once a meeting's day is over, an answer can reveal a tie but can't clear anyone" {
   play(() => {
-    Sample { id, ann, cy, .. } = sample_meeting()
+    Sample { id, ann, cy, .. } = meeting_with_each_verdict()
     wait(48h)
     has_no_tie(cy, ["Bank", "Cafe", "Dairy"])
     expect verdicts(id) == [:cleared, :waiting, :too_few]
@@ -117,7 +117,7 @@ test "once a meeting's day is over, an answer can reveal a tie but can't clear a
 
 test "an agenda involves only organizations that members are asked about" {
   play(() => {
-    (id, _) = (sample_meeting().id, listed("Printer"))
+    (id, _) = (meeting_with_each_verdict().id, listed("Printer"))
     expect archive("Bank") fails e and e.message.contains("on the agenda of “Spring meeting”")
     archive("Printer")
     expect put_on_agenda(id, "Posters", ["Printer"]) fails e and e.message.contains("is archived")
@@ -142,7 +142,7 @@ test "a meeting isn't deleted from a screen that hasn't shown its newest item" {
 
 test "a member who's named must leave that item alone, until it's corrected" with test_tabs {
   play(() => {
-    Sample { id, ann, .. } = spring_meeting()
+    Sample { id, ann, .. } = meeting_with_all_cleared()
     declared = ann.send(Server.declarations.mine())
     name_on(id, "Expenses", ["Cy", "Bo"])
     expect outcome(id, "Expenses") == "too_few: Ann Di//Bo Cy"
@@ -162,7 +162,7 @@ test "a member who's named must leave that item alone, until it's corrected" wit
 test "a named member who has lost their seat is ignored, and a newcomer can't be named"
     with test_tabs {
   play(() => {
-    id = spring_meeting().id
+    id = meeting_with_all_cleared().id
     name_on(id, "Expenses", ["Ann"])
     skip_to("2027-03-01T10:00:00Z")
     secretary().send(leaving("Ann"))
@@ -184,7 +184,7 @@ test "a named member who has lost their seat is ignored, and a newcomer can't be
 
 test "a named member who regains their seat must leave again" {
   play(() => {
-    id = spring_meeting().id
+    id = meeting_with_all_cleared().id
     name_on(id, "Expenses", ["Ann"])
     secretary().send(leaving("Ann"))
     edit_item(id, "Expenses", topic => { topic.title = "Travel" })

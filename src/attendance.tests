@@ -4,12 +4,12 @@ import ./main { play }
 import ./helpers/accounts { account_of, secretary }
 import ./helpers/agendas { agenda_of, names, put_on_agenda, scheduled, verdicts }
 import ./helpers/answers { has_tie }
-import ./helpers/boards { Sample, sample_meeting }
+import ./helpers/boards { meeting_with_each_verdict, Sample }
 import ./helpers/clock { skip_to }
 
 test "apologies take a member out of the count, at that meeting only" with scenarios, test_tabs {
   play(() => {
-    (Sample { id, bo, .. }, later) = (sample_meeting(), scheduled("AGM", "2027-06-01"))
+    (Sample { id, bo, .. }, later) = (meeting_with_each_verdict(), scheduled("AGM", "2027-06-01"))
     put_on_agenda(later, "Loan", ["Bank"])
     tab = bo.open_tab("/meetings/{id}")
     tab.click(role(:checkbox, "Bo"))
@@ -25,7 +25,7 @@ test "apologies take a member out of the count, at that meeting only" with scena
 
 test "a member can't give someone else's apologies" with scenarios, test_tabs {
   play(() => {
-    Sample { id, bo, .. } = sample_meeting()
+    Sample { id, bo, .. } = meeting_with_each_verdict()
     expect bo.open_tab("/meetings/{id}").is_disabled(role(:checkbox, "Ann"))
     expect bo.send(Server.attendance.set_coming(account_of("Ann").id, id, false)) fails e
       and e.message == "Only a secretary can give someone else's apologies."
@@ -37,7 +37,7 @@ const too_late = "This meeting is over, so only a secretary can correct who atte
 test "a member who was away can't clear an item by ticking themselves afterwards"
     with scenarios, test_tabs {
   play(() => {
-    (Sample { id, cy, .. }, own_id) = (sample_meeting(), account_of("Cy").id)
+    (Sample { id, cy, .. }, own_id) = (meeting_with_each_verdict(), account_of("Cy").id)
     skip_to("2027-03-02T11:59:00Z")
     cy.send(Server.attendance.set_coming(own_id, id, false))
     skip_to("2027-03-02T12:00:01Z")
@@ -53,7 +53,7 @@ test "a member who was away can't clear an item by ticking themselves afterwards
 test "a member can't keep their late tie out of the minutes by unticking themselves"
     with scenarios {
   play(() => {
-    Sample { id, ann, .. } = sample_meeting()
+    Sample { id, ann, .. } = meeting_with_each_verdict()
     skip_to("2027-03-04T09:00:00Z")
     has_tie(ann, "Bank")
     expect ann.send(Server.attendance.set_coming(account_of("Ann").id, id, false)) fails e

@@ -6,7 +6,7 @@ import ./reminders
 import ./helpers/accounts { account_of, invited, secretary, signed_in }
 import ./helpers/agendas { meeting_about, outcome, verdicts }
 import ./helpers/answers { has_no_tie }
-import ./helpers/boards { spring_meeting }
+import ./helpers/boards { meeting_with_all_cleared }
 import ./helpers/clock { skip_to }
 import ./helpers/lists { set_bylaws, start_year_in }
 
@@ -72,7 +72,7 @@ fn left_to_answer(name: Str) -> Int { signed_in(name).send(Server.account.me()).
 test "moving the first month doesn't bring back answers that have lapsed"
     with scenarios, test_tabs {
   play(() => {
-    _ = spring_meeting()
+    _ = meeting_with_all_cleared()
     skip_to("2028-02-01T09:00:00Z")
     id = meeting_about("Bank", "2028-02-10")
     start_year_in(4)
@@ -95,7 +95,7 @@ test "moving the first month doesn't bring back answers that have lapsed"
 test "an answer that won't last the form's year is asked for again, but counts until it lapses"
     with scenarios {
   play(() => {
-    _ = spring_meeting()
+    _ = meeting_with_all_cleared()
     skip_to("2027-06-01T09:00:00Z")
     ids = ["2027-12-15", "2028-02-10"].map(day => meeting_about("Bank", day))
     start_year_in(4)
@@ -110,7 +110,7 @@ test "an answer that won't last the form's year is asked for again, but counts u
 test "an answer keeps the year that it was given for, even if the clock is set back"
     with scenarios {
   play(() => {
-    _ = spring_meeting()
+    _ = meeting_with_all_cleared()
     id = meeting_about("Bank", "2028-02-10")
     skip_to("2027-02-20T09:00:00Z")
     start_year_in(3)

@@ -5,7 +5,7 @@ import ./main { play }
 import ./helpers/accounts { account_of, signed_in }
 import ./helpers/agendas { agenda_of, meeting_about, names, record_now, verdicts }
 import ./helpers/answers { has_no_tie, has_tie, question_about }
-import ./helpers/boards { loan_and_lunch, meeting_in_london, Sample }
+import ./helpers/boards { london, meeting_with_lunch_waiting, Sample }
 import ./helpers/clock { skip_to }
 import ./helpers/lists { set_bylaws, set_zone }
 import ./helpers/screens { wording_once_recorded }
@@ -70,7 +70,7 @@ test "once a fast clock is put right, saving the zone again has it reach the day
 
 test "the morning after a meeting is too late for a tie, and for no tie" with scenarios, test_tabs {
   play(() => {
-    Sample { id, ann, cy, .. } = meeting_in_london()
+    Sample { id, ann, cy, .. } = meeting_with_lunch_waiting(zone: london)
     skip_to("2027-03-02T09:00:00Z")
     has_tie(ann, "Bank")
     has_no_tie(cy, ["Cafe"])
@@ -83,7 +83,7 @@ test "the morning after a meeting is too late for a tie, and for no tie" with sc
 
 test "a meeting can be recorded from midnight, by summer time" with scenarios {
   play(() => {
-    id = meeting_in_london(day: "2027-06-01").id
+    id = meeting_with_lunch_waiting(day: "2027-06-01", zone: london).id
     skip_to("2027-05-31T22:59:00Z")
     expect record_now(id) fails e and e.message == "A meeting can't be recorded before its day."
     skip_to("2027-05-31T23:01:00Z")
@@ -94,7 +94,7 @@ test "a meeting can be recorded from midnight, by summer time" with scenarios {
 test "an answer counts until midnight, by summer time" with scenarios {
   clock = each("22:59", "23:01")
   play(() => {
-    id = meeting_in_london(day: "2027-06-01").id
+    id = meeting_with_lunch_waiting(day: "2027-06-01", zone: london).id
     skip_to("2027-06-01T{clock}:00Z")
     has_no_tie(signed_in("Cy"), ["Cafe"])
     expect verdicts(id)[1] == if clock == "22:59" { :cleared } else { :waiting }
@@ -103,7 +103,7 @@ test "an answer counts until midnight, by summer time" with scenarios {
 
 test "a zone where it's still the meeting's day doesn't reopen it" with scenarios {
   play(() => {
-    Sample { id, bo, cy, di, .. } = meeting_in_london()
+    Sample { id, bo, cy, di, .. } = meeting_with_lunch_waiting(zone: london)
     skip_to("2027-03-02T01:00:00Z")
     has_no_tie(cy, ["Cafe"])
     skip_to("2027-03-02T02:00:00Z")
@@ -125,7 +125,7 @@ test "a zone where it's still the meeting's day doesn't reopen it" with scenario
 test "a zone where the day has ended ends it at once, without the quorum that's saved with it"
     with scenarios {
   play(() => {
-    Sample { id, cy, di, .. } = loan_and_lunch()
+    Sample { id, cy, di, .. } = meeting_with_lunch_waiting()
     skip_to("2027-03-02T08:00:00Z")
     has_no_tie(cy, ["Cafe"])
     expect verdicts(id)[1] is :cleared
@@ -143,8 +143,7 @@ test "the first screen lists a meeting as coming until midnight where the board 
     with scenarios, test_tabs {
   (time_zone, hours_left) = each(("Asia/Tokyo", 6), ("America/Los_Angeles", 23))
   play(() => {
-    set_zone(time_zone)
-    ann = loan_and_lunch().ann
+    ann = meeting_with_lunch_waiting(zone: time_zone).ann
     wait(1h * hours_left - 1m)
     expect ann.open_tab("/").texts(css(".meeting h2")) == ["Board meeting"]
     wait(2m)
@@ -155,7 +154,7 @@ test "the first screen lists a meeting as coming until midnight where the board 
 test "an answer is asked for again if the clock is set back past the board's midnight"
     with scenarios {
   play(() => {
-    cy = meeting_in_london().cy
+    cy = meeting_with_lunch_waiting(zone: london).cy
     skip_to("2027-03-02T01:00:00Z")
     has_no_tie(cy, ["Cafe"])
     skip_to("2027-03-02T00:10:00Z")

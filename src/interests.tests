@@ -17,7 +17,7 @@ import ./helpers/agendas {
 import ./helpers/answers {
   declares, has_tie, interest_rows, question_about, reminder_to, seen_by, steps_of, withdraws,
 }
-import ./helpers/boards { Sample, spring_meeting }
+import ./helpers/boards { meeting_with_all_cleared, Sample }
 import ./helpers/clock { skip_to }
 import ./helpers/lists { listed, rename }
 import ./helpers/screens { group, wording_once_recorded }
@@ -31,7 +31,7 @@ test "a reason isn't blank, and has up to 500 characters" {
 
 test "each step stays in its member's history, as it was shown" {
   play(() => {
-    Sample { id, ann, bo, .. } = spring_meeting()
+    Sample { id, ann, bo, .. } = meeting_with_all_cleared()
     declares(bo, id, "Lunch", "My niece is the cook")
     declares(bo, id, "Loan", "I'd guarantee it")
     edit_item(id, "Lunch", topic => { topic.title = "Catering" })
@@ -52,7 +52,7 @@ test "each step stays in its member's history, as it was shown" {
 
 test "a step needs a seat now and on the day, and a meeting that isn't recorded" {
   play(() => {
-    Sample { id, ann, bo, .. } = spring_meeting()
+    Sample { id, ann, bo, .. } = meeting_with_all_cleared()
     for member in [ann, bo] { declares(member, id, "Lunch") }
     skip_to("2027-03-02T09:00:00Z")
     reappoint("Ann", Appointment { name: "Ann", position: :secretary })
@@ -75,7 +75,7 @@ type Meanwhile = meeting_title | day | item_title | organizations | their_names 
 test "a step is refused from a screen that's out of date" {
   meanwhile = each(Meanwhile.all)
   play(() => {
-    Sample { id, bo, .. } = spring_meeting()
+    Sample { id, bo, .. } = meeting_with_all_cleared()
     declares(bo, id, "Lunch")
     (seen, occasion) = (seen_by(bo, id, "Lunch"), agenda_of(id).occasion)
     match meanwhile {
@@ -96,7 +96,7 @@ test "a step is refused from a screen that's out of date" {
 
 test "other changes to an item, and other members' steps, don't stop one" {
   play(() => {
-    Sample { id, ann, bo, .. } = spring_meeting()
+    Sample { id, ann, bo, .. } = meeting_with_all_cleared()
     seen = seen_by(bo, id, "Lunch")
     edit_item(id, "Lunch", topic => { topic.needs = 4 })
     name_on(id, "Lunch", ["Bo"])
@@ -107,7 +107,7 @@ test "other changes to an item, and other members' steps, don't stop one" {
 
 test "of steps that are sent at once, one is taken from each member" {
   play(() => {
-    Sample { id, ann, bo, .. } = spring_meeting()
+    Sample { id, ann, bo, .. } = meeting_with_all_cleared()
     (senders, seen) = ([ann, ann, bo], seen_by(ann, id, "Lunch"))
     call = Server.interests.declare(seen, "It's personal")
     replies = tasks.map_index(3, i => senders[i].post_call(call))
@@ -118,7 +118,7 @@ test "of steps that are sent at once, one is taken from each member" {
 
 test "steps on one item stop at ten a day, but a new interest is never turned away" {
   play(() => {
-    Sample { id, ann, .. } = spring_meeting()
+    Sample { id, ann, .. } = meeting_with_all_cleared()
     for _ in 0..5 {
       declares(ann, id, "Lunch")
       withdraws(ann, id, "Lunch")
@@ -143,7 +143,7 @@ test "steps on one item stop at ten a day, but a new interest is never turned aw
 
 test "one member who's named and one with an interest leave too few" with test_tabs {
   play(() => {
-    Sample { id, bo, .. } = spring_meeting()
+    Sample { id, bo, .. } = meeting_with_all_cleared()
     name_on(id, "Expenses", ["Ann"])
     declares(bo, id, "Expenses")
     expect outcome(id, "Expenses") == "too_few: Cy Di//Ann Bo"
@@ -154,7 +154,7 @@ test "one member who's named and one with an interest leave too few" with test_t
 }
 
 fn declared_around_midnight() -> Sample {
-  sample = spring_meeting()
+  sample = meeting_with_all_cleared()
   skip_to("2027-03-01T23:59:00Z")
   declares(sample.ann, sample.id, "Lunch")
   skip_to("2027-03-02T00:01:00Z")
@@ -192,7 +192,7 @@ test "a member who attended gets every sentence that's true of them, and one who
     with test_tabs {
   has_di_come = each(true, false)
   play(() => {
-    Sample { id, ann, cy, di, .. } = spring_meeting()
+    Sample { id, ann, cy, di, .. } = meeting_with_all_cleared()
     name_on(id, "Loan", ["Di"])
     declares(di, id, "Loan")
     expect names(item_called(id, "Loan"), :must_leave) == ["Di"]
@@ -220,7 +220,7 @@ test "a member who attended gets every sentence that's true of them, and one who
 
 test "an interest is no answer about an organization, and nor is withdrawing it" {
   play(() => {
-    Sample { id, ann, bo, .. } = spring_meeting()
+    Sample { id, ann, bo, .. } = meeting_with_all_cleared()
     _ = listed("Dairy")
     put_on_agenda(id, "Milk", ["Dairy"])
     declares(ann, id, "Milk", "My herd")
@@ -238,7 +238,7 @@ test "an interest is no answer about an organization, and nor is withdrawing it"
 
 test "an interest stands through edits, a move, a return and a restart, but goes with its item" {
   play(() => {
-    Sample { id, bo, cy, .. } = spring_meeting()
+    Sample { id, bo, cy, .. } = meeting_with_all_cleared()
     declares(bo, id, "Lunch", "My niece is the cook")
     cys_screen = seen_by(cy, id, "Lunch")
     edit_item(id, "Lunch", topic => {
@@ -270,7 +270,7 @@ test "an interest stands through edits, a move, a return and a restart, but goes
 
 test "a meeting isn't recorded from a screen that has missed an interest" {
   play(() => {
-    Sample { id, di, .. } = spring_meeting()
+    Sample { id, di, .. } = meeting_with_all_cleared()
     shown = agenda_of(id)
     declares(di, id, "Loan")  // She had to leave it anyway, so only the wording changes.
     expect secretary().send(Server.minutes.record(Seen.of(shown))) fails e
@@ -282,7 +282,7 @@ test "a meeting isn't recorded from a screen that has missed an interest" {
 
 test "a member declares an interest, changes its reason and withdraws it" with test_tabs {
   play(() => {
-    Sample { id, bo, .. } = spring_meeting()
+    Sample { id, bo, .. } = meeting_with_all_cleared()
     tab = bo.open_tab("/meetings/{id}")
     tab.click("Declare a personal interest in Lunch")
     for refused in [" ", "a".repeat(501)] {
@@ -318,7 +318,7 @@ test "a member declares an interest, changes its reason and withdraws it" with t
 test "only its member and a secretary read a reason, before the record and after" with test_tabs {
   is_recorded = each(false, true)
   play(() => {
-    Sample { id, bo, cy, .. } = spring_meeting()
+    Sample { id, bo, cy, .. } = meeting_with_all_cleared()
     declares(bo, id, "Lunch", "My niece is the cook")
     if is_recorded { record_now(id) }
     expect not secretary().open_tab("/meetings/{id}").received_text().contains("niece")
@@ -343,7 +343,7 @@ test "only its member and a secretary read a reason, before the record and after
 
 test "a member's own printout of an agenda leaves their reason out" with test_tabs {
   play(() => {
-    Sample { id, bo, .. } = spring_meeting()
+    Sample { id, bo, .. } = meeting_with_all_cleared()
     declares(bo, id, "Lunch", "My niece is the cook")
     tab = bo.open_tab("/meetings/{id}")
     expect tab.screen().contains("niece")
@@ -361,7 +361,7 @@ test "a member's own printout of an agenda leaves their reason out" with test_ta
 test "only those who may declare are offered to, and being named can't be withdrawn"
     with test_tabs {
   play(() => {
-    Sample { id, ann, .. } = spring_meeting()
+    Sample { id, ann, .. } = meeting_with_all_cleared()
     name_on(id, "Expenses", ["Ann"])
     skip_to("2027-03-02T09:00:00Z")
     reappoint("Bo", Appointment { name: "Bo", position: :secretary })
@@ -378,7 +378,7 @@ test "only those who may declare are offered to, and being named can't be withdr
 
 test "an item that's renamed while a member types stops their first press" with test_tabs {
   play(() => {
-    Sample { id, cy, .. } = spring_meeting()
+    Sample { id, cy, .. } = meeting_with_all_cleared()
     tab = cy.open_tab("/meetings/{id}")
     tab.click("Declare a personal interest in Lunch")
     tab.type("Reason", "I own the van")

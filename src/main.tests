@@ -10,7 +10,7 @@ import ./questions { ShownTie }
 import ./helpers/accounts { invited, secretary }
 import ./helpers/agendas { agenda_of, verdicts }
 import ./helpers/answers { has_tie, question_about }
-import ./helpers/boards { Sample, sample_meeting }
+import ./helpers/boards { meeting_with_each_verdict, Sample }
 import ./helpers/lists { listed }
 
 // Starts the server and runs a scene. Put any settings that the server needs here, as in "LIMIT=5".
@@ -30,7 +30,7 @@ pub fn play(scene: fn()) {
 
 test "a stranger is shown nothing" with scenarios {
   play(() => {
-    id = sample_meeting().id
+    id = meeting_with_each_verdict().id
     expect anonymous().send(Server.agenda.get(id)) fails e and e.kind is :signed_out
     expect anonymous().send(Server.meetings.list()) fails e and e.kind is :signed_out
   })
@@ -53,7 +53,7 @@ test "of two answers to one question that are sent at once, just one is taken" w
 
 test "members who answer at the same time are all counted" with scenarios {
   play(() => {
-    Sample { id, cy, di, .. } = sample_meeting()
+    Sample { id, cy, di, .. } = meeting_with_each_verdict()
     (members, seen) = ([cy, di], Seen.of(List.filled(1, question_about(cy, "Cafe"))))
     _ = tasks.map_index(2, i => members[i].post_call(Server.declarations.declare_no_tie(seen)))
     expect agenda_of(id).items[1].ruling.who(:may_stay).size == 4
@@ -76,7 +76,7 @@ test "a tie is saved once, even if the server crashes or its disk fails" with sc
 test "a tie that's declared while the secretary is confirming stops the record"
     with scenarios, test_tabs {
   play(() => {
-    Sample { id, ann, .. } = sample_meeting()
+    Sample { id, ann, .. } = meeting_with_each_verdict()
     tab = secretary().open_tab("/meetings/{id}")
     tab.click("Record for the minutes")
     has_tie(ann, "Bank")
@@ -89,7 +89,7 @@ test "a tie that's declared while the secretary is confirming stops the record"
 test "retitling an item doesn't drop an organization that another secretary has just added"
     with scenarios, test_tabs {
   play(() => {
-    id = sample_meeting().id
+    id = meeting_with_each_verdict().id
     (first, second) = (
       secretary().open_tab("/meetings/{id}"),
       invited("Sam", :secretary).open_tab("/meetings/{id}"),

@@ -9,7 +9,7 @@ import ./helpers/agendas {
   agenda_of, item_called, name_on, names, outcome, put_on_agenda, reschedule, scheduled,
 }
 import ./helpers/answers { has_no_tie, has_tie }
-import ./helpers/boards { Sample, sample_meeting, spring_meeting }
+import ./helpers/boards { meeting_with_all_cleared, meeting_with_each_verdict, Sample }
 import ./helpers/clock { skip_to }
 import ./helpers/lists { archive, listed }
 import ./helpers/screens { concerned, group, involved, new_item_form }
@@ -18,7 +18,7 @@ with scenarios, test_tabs
 
 test "an agenda shows who must leave, who is still to be asked, and whether enough remain" {
   play(() => {
-    Sample { id, ann, .. } = sample_meeting()
+    Sample { id, ann, .. } = meeting_with_each_verdict()
     put_on_agenda(id, "Fair", ["Bank", "Cafe", "Dairy"])
     tab = ann.open_tab("/meetings/{id}")
     expect tab.is_visible("Monday, March 1, 2027 · 1 of 4 items cleared")
@@ -44,7 +44,7 @@ test "an agenda shows who must leave, who is still to be asked, and whether enou
 
 test "those who can decide reach the line on a cleared item, and on no other" {
   play(() => {
-    Sample { id, ann, di, .. } = sample_meeting()
+    Sample { id, ann, di, .. } = meeting_with_each_verdict()
 
     // Those who can decide the loan are then not the first in the alphabet.
     has_tie(ann, "Bank")
@@ -60,7 +60,7 @@ test "those who can decide reach the line on a cleared item, and on no other" {
 
 test "a member is told their own part, and sees the agenda change as they answer" {
   play(() => {
-    Sample { id, di, .. } = sample_meeting()
+    Sample { id, di, .. } = meeting_with_each_verdict()
     tab = di.open_tab("/meetings/{id}")
     expect tab.texts(css(".alert")) == [
       "You won't be counted for items 2 and 3 until you finish your declaration.",
@@ -75,7 +75,7 @@ test "a member is told their own part, and sees the agenda change as they answer
 
 test "a meeting that's over no longer asks for answers" {
   play(() => {
-    Sample { id, di, .. } = sample_meeting()
+    Sample { id, di, .. } = meeting_with_each_verdict()
     wait(48h)
     tab = di.open_tab("/meetings/{id}")
     expect tab.texts(css(".verdict")) == ["Cleared", "Not cleared", "Not cleared"]
@@ -92,7 +92,7 @@ test "the first screen has the next meetings first, with each verdict and a memb
       scheduled("Winter", "2027-01-05"),
       scheduled("Eve", "2027-02-28"),
     )
-    tab = sample_meeting().di.open_tab("/")
+    tab = meeting_with_each_verdict().di.open_tab("/")
     expect tab.is_visible("Your declaration has 2 organizations still to answer.")
     expect tab.texts(css(".meeting h2")) == ["Spring meeting", "AGM"]
     expect tab.texts(css(".earlier a")) == ["Eve", "Winter"]
@@ -106,7 +106,7 @@ test "the first screen has the next meetings first, with each verdict and a memb
 
 test "the first screen doesn't ask for an answer that can't be given until next year's form" {
   play(() => {
-    Sample { id, ann, .. } = sample_meeting()
+    Sample { id, ann, .. } = meeting_with_each_verdict()
     reschedule(id, "2028-01-04")
     expect ann.open_tab("/").texts(css(".meeting li > div")) == ["1. Loan", "2. Lunch", "3. Milk"]
   })
@@ -149,7 +149,7 @@ test "a secretary adds a meeting, puts it off until next year, and deletes it" {
 
 test "a secretary enters an item with two organizations, narrows it, and removes it" {
   play(() => {
-    tab = secretary().open_tab("/meetings/{sample_meeting().id}")
+    tab = secretary().open_tab("/meetings/{meeting_with_each_verdict().id}")
     tab.click("Add item")
     tab.type("What's to be decided", "Fair")
     for name in ["Bank", "Cafe"] {
@@ -178,7 +178,7 @@ test "a secretary enters an item with two organizations, narrows it, and removes
 // Otherwise the item would involve nobody, and be cleared.
 test "an item isn't saved with an organization that was typed but not picked" {
   play(() => {
-    tab = secretary().open_tab("/meetings/{sample_meeting().id}")
+    tab = secretary().open_tab("/meetings/{meeting_with_each_verdict().id}")
     tab.click("Add item")
     tab.type("What's to be decided", "Posters")
     tab.type("Organizations involved", each("Printer", "Ban"))
@@ -194,7 +194,7 @@ test "an item isn't saved with an organization that was typed but not picked" {
 
 test "a secretary names members on a new item, and takes one off it" {
   play(() => {
-    Sample { id, bo, .. } = spring_meeting()
+    Sample { id, bo, .. } = meeting_with_all_cleared()
     tab = secretary().open_tab("/meetings/{id}")
     tab.click("Add item")
     tab.type("What's to be decided", "Gifts")
@@ -216,7 +216,7 @@ test "a secretary names members on a new item, and takes one off it" {
 
 test "only members with a seat are offered, and one who has left doesn't hold up an edit" {
   play(() => {
-    id = spring_meeting().id
+    id = meeting_with_all_cleared().id
     name_on(id, "Expenses", ["Ann"])
     secretary().send(leaving("Ann"))
     tab = secretary().open_tab("/meetings/{id}")
@@ -234,7 +234,7 @@ test "only members with a seat are offered, and one who has left doesn't hold up
 
 test "an item isn't saved with part of a member's name" {
   play(() => {
-    tab = secretary().open_tab("/meetings/{spring_meeting().id}")
+    tab = secretary().open_tab("/meetings/{meeting_with_all_cleared().id}")
     tab.click("Add item")
     tab.type("What's to be decided", "Gifts")
     tab.type("Members it concerns", "An")
@@ -257,7 +257,7 @@ test "an archived organization isn't offered for an item" {
 
 test "a secretary moves an item down the agenda" {
   play(() => {
-    tab = secretary().open_tab("/meetings/{sample_meeting().id}")
+    tab = secretary().open_tab("/meetings/{meeting_with_each_verdict().id}")
     tab.click("Actions for this meeting")
     tab.click("Reorder items")
     tab.press_in("Move Loan", "enter")
@@ -277,7 +277,7 @@ fn rename_member(name: Str, new_name: Str) {
 test "Enter picks the organization whose whole name was typed, or else the first match" {
   (typed, picked) = each(("bank", "Bank"), ("Caf", "Cafe"), ("Ban", "Allied Bank"))
   play(() => {
-    (id, _) = (spring_meeting().id, listed("Allied Bank"))
+    (id, _) = (meeting_with_all_cleared().id, listed("Allied Bank"))
     tab = new_item_form(id)
     tab.type(involved, typed)
     tab.press("enter")
@@ -289,7 +289,7 @@ test "Enter picks the organization whose whole name was typed, or else the first
 
 test "another match can still be chosen by a click or the arrow keys" {
   play(() => {
-    (id, _) = (spring_meeting().id, listed("Allied Bank"))
+    (id, _) = (meeting_with_all_cleared().id, listed("Allied Bank"))
     tab = new_item_form(id)
     tab.type(involved, "Bank")
     if each(true, false) {
@@ -310,7 +310,7 @@ test "a member's whole name names just them, even if it's part of another's or h
     ("Cy Young, Jr.", "tab", "cleared: Alfred Smith Di Ed Smith//Cy Young, Jr."),
   )
   play(() => {
-    id = spring_meeting().id
+    id = meeting_with_all_cleared().id
     rename_member("Ann", "Alfred Smith")
     rename_member("Bo", "Ed Smith")
     rename_member("Cy", "Cy Young, Jr.")
@@ -365,7 +365,7 @@ test "a name with a comma that isn't listed gets one offer, and holds up the sav
 
 test "a name that's still in the field doesn't get in the way of removing another" {
   play(() => {
-    id = spring_meeting().id
+    id = meeting_with_all_cleared().id
     tab = new_item_form(id)
     enter(tab, involved, "Bank", false, :enter)
     tab.type(involved, "Cafe")

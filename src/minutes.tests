@@ -14,7 +14,9 @@ import ./helpers/agendas {
   verdicts,
 }
 import ./helpers/answers { has_no_tie, has_tie }
-import ./helpers/boards { loan_and_lunch, Sample, sample_meeting, spring_meeting }
+import ./helpers/boards {
+  meeting_with_all_cleared, meeting_with_each_verdict, meeting_with_lunch_waiting, Sample,
+}
 import ./helpers/clock { skip_to }
 import ./helpers/lists { archive, listed, rename, set_bylaws }
 import ./helpers/screens { involved, new_item_form, wording_once_recorded }
@@ -23,7 +25,7 @@ with scenarios
 
 test "a secretary records a meeting, and copies its wording for the minutes" with test_tabs {
   play(() => {
-    tab = secretary().open_tab("/meetings/{sample_meeting().id}")
+    tab = secretary().open_tab("/meetings/{meeting_with_each_verdict().id}")
     tab.click("Record for the minutes")
     tab.click("Record it")
     expect tab.texts(css(".verdict")) == ["Cleared", "Not cleared", "Not cleared"]
@@ -45,7 +47,7 @@ test "a secretary records a meeting, and copies its wording for the minutes" wit
 
 test "nothing that happens later changes a record" {
   play(() => {
-    Sample { id, ann, di, .. } = sample_meeting()
+    Sample { id, ann, di, .. } = meeting_with_each_verdict()
     record_now(id)
     recorded = agenda_of(id)
     has_tie(ann, "Bank")
@@ -74,7 +76,7 @@ fn is_too_late(refusal: calls.CallError) -> Bool {
 
 test "a meeting isn't recorded from a screen that has missed a new tie" {
   play(() => {
-    Sample { id, ann, .. } = sample_meeting()
+    Sample { id, ann, .. } = meeting_with_each_verdict()
     shown = agenda_of(id)
     has_tie(ann, "Bank")
     expect secretary().send(Server.minutes.record(Seen.of(shown))) fails e
@@ -104,7 +106,7 @@ fn attendees(id: Str) -> List<Text> { agenda_of(id).attendees.map(it => it.name)
 
 test "a past meeting keeps a member who has left, and doesn't gain a new one" with test_tabs {
   play(() => {
-    id = loan_and_lunch().id
+    id = meeting_with_lunch_waiting().id
     skip_to(march_4)
     secretary().send(leaving("Cy"))
     _ = invited("Ed")
@@ -121,7 +123,7 @@ test "a past meeting keeps a member who has left, and doesn't gain a new one" wi
 
 test "a past meeting keeps its quorum and its organizations' names" with test_tabs {
   play(() => {
-    id = loan_and_lunch().id
+    id = meeting_with_lunch_waiting().id
     skip_to(march_4)
     rename("Bank", "Bank plc")
     set_bylaws(Bylaws { quorum: 2, first_month: 1 })
@@ -136,7 +138,7 @@ test "a past meeting keeps its quorum and its organizations' names" with test_ta
 
 test "a past meeting keeps its year" with test_tabs {
   play(() => {
-    id = loan_and_lunch(day: "2027-06-01").id
+    id = meeting_with_lunch_waiting(day: "2027-06-01").id
     skip_to("2027-06-04T09:00:00Z")
     set_bylaws(Bylaws { quorum: 3, first_month: 5 })
     expect wording_once_recorded(id) == usual_wording
@@ -146,7 +148,7 @@ test "a past meeting keeps its year" with test_tabs {
 test "attendance is corrected for someone who has since left, but not for someone who joined later"
     with test_tabs {
   play(() => {
-    id = loan_and_lunch().id
+    id = meeting_with_lunch_waiting().id
     skip_to(march_4)
     secretary().send(leaving("Cy"))
     ed = invited("Ed")
@@ -169,7 +171,7 @@ test "attendance is corrected for someone who has since left, but not for someon
 
 test "a meeting that's entered or moved afterwards goes by its day" {
   play(() => {
-    _ = loan_and_lunch()
+    _ = meeting_with_lunch_waiting()
     skip_to(march_4)
     set_bylaws(Bylaws { quorum: 4, first_month: 1 })
     secretary().send(leaving("Cy"))
@@ -192,7 +194,7 @@ test "a meeting that's entered or moved afterwards goes by its day" {
 test "a change applies to a meeting until the minute that its day ends" {
   (clock, verdict, needed) = each(("11:59", Verdict.cleared, 2), ("12:01", Verdict.waiting, 3))
   play(() => {
-    id = loan_and_lunch().id
+    id = meeting_with_lunch_waiting().id
     skip_to("2027-03-02T{clock}:00Z")
     set_bylaws(Bylaws { quorum: 2, first_month: 1 })
     skip_to(march_4)
@@ -203,7 +205,7 @@ test "a change applies to a meeting until the minute that its day ends" {
 
 test "a past meeting shows corrected names, even once a seat or an invitation is taken away" {
   play(() => {
-    id = loan_and_lunch().id
+    id = meeting_with_lunch_waiting().id
     secretary()
       .send(Server.people.invite("ed@example.com", Appointment { name: "Ed", position: :member }))
     skip_to(march_4)
@@ -218,7 +220,7 @@ test "a past meeting shows corrected names, even once a seat or an invitation is
 
 test "an organization that's added after a meeting has its present name, and no answers" {
   play(() => {
-    Sample { id, ann, .. } = loan_and_lunch()
+    Sample { id, ann, .. } = meeting_with_lunch_waiting()
     skip_to(march_4)
     _ = listed("Diary")
     skip_to("2027-03-06T09:00:00Z")
@@ -232,7 +234,7 @@ test "an organization that's added after a meeting has its present name, and no 
 
 test "a past meeting's items are corrected under the names of its day" with test_tabs {
   play(() => {
-    id = loan_and_lunch().id
+    id = meeting_with_lunch_waiting().id
     skip_to(march_4)
     rename("Bank", "Trust")
     rename("Cafe", "Bistro")
@@ -252,7 +254,7 @@ test "a past meeting's items are corrected under the names of its day" with test
 test "an organization that has since taken another's name is called \"added later\""
     with test_tabs {
   play(() => {
-    Sample { id, di, .. } = spring_meeting()
+    Sample { id, di, .. } = meeting_with_all_cleared()
     april = scheduled("April meeting", "2027-04-05")
     skip_to("2027-03-02T09:00:00Z")
     rename("Bank", "Old Bank")
@@ -340,7 +342,7 @@ fn bank_name() -> Text {
 test "a meeting follows any changes until its day ends, and none after that" (days: Days) {
   set_time_limit(5m)
   play(() => {
-    id = loan_and_lunch().id
+    id = meeting_with_lunch_waiting().id
     var as_they_ended = List<Agenda>()
     for i, steps in days {
       day = "2027-06-0{i + 1}"
@@ -368,7 +370,7 @@ test "a meeting follows any changes until its day ends, and none after that" (da
 test "a late tie isn't counted and is called late, but new details don't make a tie late"
     with test_tabs {
   play(() => {
-    Sample { id, ann, di, .. } = loan_and_lunch()
+    Sample { id, ann, di, .. } = meeting_with_lunch_waiting()
     skip_to(march_4)
     has_tie(ann, "Bank")
     has_tie(di, "Bank", "My son is now its manager")
@@ -382,7 +384,7 @@ test "a late tie isn't counted and is called late, but new details don't make a 
 
 test "a member with one tie on the day and one late has a sentence for each" with test_tabs {
   play(() => {
-    Sample { id, di, .. } = loan_and_lunch()
+    Sample { id, di, .. } = meeting_with_lunch_waiting()
     put_on_agenda(id, "Party", ["Bank", "Cafe"])
     skip_to(march_4)
     has_tie(di, "Cafe")
@@ -397,7 +399,7 @@ test "a member with one tie on the day and one late has a sentence for each" wit
 test "a tie that had ended by the day is late if it's declared again, unless its member was away"
     with test_tabs {
   play(() => {
-    Sample { id, bo, di, .. } = loan_and_lunch()
+    Sample { id, bo, di, .. } = meeting_with_lunch_waiting()
     has_no_tie(di, ["Bank"])
     bo.send(Server.attendance.set_coming(account_of("Bo").id, id, false))
     skip_to(march_4)
@@ -410,7 +412,7 @@ test "a tie that had ended by the day is late if it's declared again, unless its
 
 test "a meeting's screen says which ties were declared after it" with test_tabs {
   play(() => {
-    Sample { id, ann, bo, di, .. } = loan_and_lunch()
+    Sample { id, ann, bo, di, .. } = meeting_with_lunch_waiting()
     put_on_agenda(id, "Party", ["Bank", "Cafe"])
     skip_to(march_4)
     has_tie(ann, "Bank")
@@ -451,7 +453,7 @@ test "whatever is declared around a day's end, the page's minutes date each tie 
 ) with test_tabs {
   set_time_limit(5m)
   play(() => {
-    sample = loan_and_lunch()
+    sample = meeting_with_lunch_waiting()
     var ties = Set<(Text, Text)>()
     ties.add(("Di", "Bank"))
     skip_to("2027-03-02T11:59:00Z")

@@ -12,7 +12,7 @@ import ./helpers/agendas {
   outcome, put_on_agenda, record_now, reschedule, scheduled, take_off,
 }
 import ./helpers/answers { declares, has_tie, interest_rows, seen_by, steps_of, withdraws }
-import ./helpers/boards { Sample, spring_meeting, two_meetings }
+import ./helpers/boards { meeting_with_all_cleared, Sample, two_meetings }
 import ./helpers/clock { skip_to }
 import ./helpers/screens { wording_once_recorded }
 
@@ -225,7 +225,7 @@ test "a move isn't stopped by a new order, a save that changes nothing, or any o
 
 test "an edit that has been undone doesn't stop a removal or a record" {
   play(() => {
-    id = spring_meeting().id
+    id = meeting_with_all_cleared().id
     shown = agenda_of(id)
     edit_item(id, "Loan", topic => { topic.needs = 4 })
     edit_item(id, "Loan", topic => { topic.needs = none })

@@ -12,7 +12,7 @@ import ./helpers/accounts {
 import ./helpers/agendas {
   edit_item, item_called, name_on, outcome, put_on_agenda, reschedule, scheduled,
 }
-import ./helpers/boards { spring_meeting }
+import ./helpers/boards { meeting_with_all_cleared }
 import ./helpers/clock { skip_to }
 import ./helpers/screens { wording_once_recorded }
 
@@ -232,7 +232,7 @@ fn first_secretary(office: TestClient) -> Account {
 test "an invitation isn't withdrawn until its invitee's name is taken off every item"
     with scenarios, test_tabs {
   play(() => {
-    (spring, april) = (spring_meeting().id, scheduled("April meeting", "2027-04-05"))
+    (spring, april) = (meeting_with_all_cleared().id, scheduled("April meeting", "2027-04-05"))
     put_on_agenda(april, "Budget", [])
     secretary().send(inviting("Ed", "edd@example.com"))
     name_on(april, "Budget", ["Ed"])
@@ -257,7 +257,7 @@ test "an invitation isn't withdrawn until its invitee's name is taken off every 
 
 test "a meeting that's over holds up a withdrawal until it's recorded" with scenarios, test_tabs {
   play(() => {
-    (id, _) = (spring_meeting().id, invite_ed(:member))
+    (id, _) = (meeting_with_all_cleared().id, invite_ed(:member))
     name_on(id, "Expenses", ["Ed"])
     skip_to("2027-03-02T09:00:00Z")
     expect secretary().send(withdrawing("Ed")) fails e and e.message.contains("“Expenses”")
@@ -271,7 +271,7 @@ test "a meeting that's over holds up a withdrawal until it's recorded" with scen
 
 test "an item that already names a withdrawn invitee keeps them, and can be edited" with scenarios {
   play(() => {
-    (id, _) = (spring_meeting().id, invite_ed(:member))
+    (id, _) = (meeting_with_all_cleared().id, invite_ed(:member))
     first_ed = account_of("Ed").id
     skip_to("2027-03-02T09:00:00Z")
     secretary().send(withdrawing("Ed"))

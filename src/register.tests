@@ -9,7 +9,7 @@ import ./helpers/agendas {
   agenda_of, edit_item, put_on_agenda, record_now, reschedule, scheduled, take_off,
 }
 import ./helpers/answers { declares, has_no_tie, interest_rows, withdraws }
-import ./helpers/boards { Sample, sample_meeting, spring_meeting }
+import ./helpers/boards { meeting_with_all_cleared, meeting_with_each_verdict, Sample }
 import ./helpers/clock { skip_to }
 import ./helpers/lists { rename }
 
@@ -21,7 +21,7 @@ fn column(tab: BrowserTab, number: Int) -> List<Text> {
 
 test "the register adds up by member, by organization and by tie" with test_tabs {
   play(() => {
-    bo = sample_meeting().bo
+    bo = meeting_with_each_verdict().bo
     wait(48h)
     has_no_tie(bo, ["Bank"])
     tab = secretary().open_tab("/register")
@@ -44,7 +44,7 @@ test "the register adds up by member, by organization and by tie" with test_tabs
 
 test "after a renaming, the register keeps the tie and has the rest to ask" with test_tabs {
   play(() => {
-    _ = sample_meeting()
+    _ = meeting_with_each_verdict()
     rename("Bank", "Banker")
     tab = secretary().open_tab("/register?part=organizations")
     expect tab.is_visible("0 of 4 declarations complete")
@@ -57,7 +57,7 @@ test "after a renaming, the register keeps the tie and has the rest to ask" with
 test "a secretary can read, but not change, the declaration of someone who has left"
     with test_tabs {
   play(() => {
-    _ = sample_meeting()
+    _ = meeting_with_each_verdict()
     secretary().send(leaving("Cy"))
     tab = secretary().open_tab("/board")
     tab.click("Actions for Cy")
@@ -73,7 +73,7 @@ test "a secretary can read, but not change, the declaration of someone who has l
 
 test "only a secretary can download the register, or read another's declaration" {
   play(() => {
-    ann = sample_meeting().ann
+    ann = meeting_with_each_verdict().ann
     rename("Cafe", "Caterer")
     rows = secretary().get("/register.csv").body.lines()
     expect rows.size == 13
@@ -93,7 +93,7 @@ test "only a secretary can download the register, or read another's declaration"
 
 test "each member and item has one row, from their latest declaration" with test_tabs {
   play(() => {
-    Sample { id, ann, bo, cy, di } = spring_meeting()
+    Sample { id, ann, bo, cy, di } = meeting_with_all_cleared()
     at_first = secretary().open_tab("/register?part=interests")
     expect at_first.is_visible("Nobody has declared a personal interest.")
     expect interest_rows().is_empty()
@@ -134,7 +134,7 @@ test "each member and item has one row, from their latest declaration" with test
 
 test "a deleted meeting's interests stay, and only a secretary gets the list" {
   play(() => {
-    (ann, id) = (spring_meeting().ann, scheduled("AGM", "2027-06-01"))
+    (ann, id) = (meeting_with_all_cleared().ann, scheduled("AGM", "2027-06-01"))
     put_on_agenda(id, "Gifts", [])
     declares(ann, id, "Gifts", "=1+1")
     outline = Outline {

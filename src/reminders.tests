@@ -7,7 +7,7 @@ import ./people { Appointment }
 import ./reset
 import ./helpers/accounts { account_of, invite_ed, leaving, reappoint, secretary }
 import ./helpers/answers { reminder_to }
-import ./helpers/boards { sample_meeting }
+import ./helpers/boards { meeting_with_each_verdict }
 import ./helpers/lists { listed }
 
 with scenarios
@@ -20,7 +20,7 @@ fn mail_counts(since: Checkpoint) -> List<Int> {
 
 test "a reminder goes to whoever is still to be asked, at most once an hour" with test_tabs {
   play(() => {
-    id = sample_meeting().id
+    id = meeting_with_each_verdict().id
     address: Text = if each(true, false) { "/meetings/{id}" } else { "/register" }
     (tab, since) = (secretary().open_tab(address), checkpoint())
     tab.click("Remind 2 members")
@@ -42,7 +42,7 @@ test "a reminder goes to whoever is still to be asked, at most once an hour" wit
 
 test "reminding everyone twice at once mails only those on the board who owe answers, once" {
   play(() => {
-    (_, office) = (sample_meeting(), secretary())
+    (_, office) = (meeting_with_each_verdict(), secretary())
     office.send(leaving("Cy"))
     (ids, since) = (["Ann", "Bo", "Cy", "Di"].map(name => account_of(name).id), checkpoint())
     _ = tasks.map_index(2, _ => office.post_call(Server.reminders.send(ids)))

@@ -5,7 +5,7 @@ import ./people { Appointment }
 import ./helpers/accounts { bring_back, leaving, reappoint, secretary, signed_in }
 import ./helpers/agendas { agenda_of, meeting_about, names, record_now, verdicts }
 import ./helpers/answers { asked_of, has_no_tie, reminder_to }
-import ./helpers/boards { meeting_in_london }
+import ./helpers/boards { london, meeting_with_lunch_waiting }
 import ./helpers/clock { skip_to }
 import ./helpers/lists { archive, restore }
 
@@ -17,7 +17,7 @@ fn groups(id: Str) -> List<Text> {
 
 test "everyone is asked again about an organization that's restored" with scenarios, test_tabs {
   play(() => {
-    id = meeting_in_london().id
+    id = meeting_with_lunch_waiting(zone: london).id
     record_now(id)
     recorded = agenda_of(id)
     skip_to("2027-04-01T09:00:00Z")
@@ -50,7 +50,7 @@ test "everyone is asked again about an organization that's restored" with scenar
 test "a member who regains a seat is asked again, but not one who kept it"
     with scenarios, test_tabs {
   play(() => {
-    id = meeting_in_london().id
+    id = meeting_with_lunch_waiting(zone: london).id
     skip_to("2027-03-04T09:00:00Z")
     secretary().send(leaving("Cy"))
     reappoint("Bo", Appointment { name: "Bo", position: :secretary })
@@ -74,7 +74,7 @@ test "a member who regains a seat is asked again, but not one who kept it"
 test "after a return that a fast clock dated, a new answer counts and an old one doesn't"
     with scenarios {
   play(() => {
-    id = meeting_in_london(day: "2027-03-10").id
+    id = meeting_with_lunch_waiting(day: "2027-03-10", zone: london).id
     secretary().send(leaving("Cy"))
     skip_to("2028-03-01T09:00:00Z")
     bring_back("Cy")

@@ -1,26 +1,29 @@
-// The boards that scenes start from.
+// The boards that scenes start from. Each has Ann, Bo, Cy and Di, a quorum of three, a secretary
+// with no seat, and one meeting, which is on 2027-03-01 unless it's given another day.
 import server/scenarios { TestClient }
 import ./accounts { invited }
 import ./agendas { meeting_about, put_on_agenda, scheduled }
 import ./answers { has_no_tie, has_tie }
 import ./lists { listed, set_zone }
 
+pub const london = "Europe/London"
+
 pub type Sample {
-  pub id: Text,
+  pub id: Text,  // the meeting's
   pub ann: TestClient,
   pub bo: TestClient,
   pub cy: TestClient,
   pub di: TestClient,
 }
 
-// A board of four with a quorum of three, and today's meeting, which has an item for each verdict.
+// Loan is cleared, Lunch is waiting, and Milk has too few. There's no time zone.
 //
 //          Bank (Loan)   Cafe (Lunch)   Dairy (Milk)
 //     Ann  no tie        no tie         no tie
 //     Bo   no tie        no tie         tie
 //     Cy   no tie                       tie
 //     Di   tie
-pub fn sample_meeting() -> Sample {
+pub fn meeting_with_each_verdict() -> Sample {
   for name in ["Bank", "Cafe", "Dairy"] { _ = listed(name) }
   (di, cy, bo, ann) = (invited("Di"), invited("Cy"), invited("Bo"), invited("Ann"))
   has_no_tie(ann, ["Bank", "Cafe", "Dairy"])
@@ -37,10 +40,15 @@ pub fn sample_meeting() -> Sample {
   Sample { id, ann, bo, cy, di }
 }
 
-// Today's meeting in London has Loan (Bank), Lunch (Cafe) and Expenses (no organization). Di has a
-// tie to the bank, and every other answer is "no tie".
-pub fn spring_meeting() -> Sample {
-  set_zone("Europe/London")
+// Everyone has answered, and Expenses involves no organization. The zone is Europe/London.
+//
+//          Bank (Loan)   Cafe (Lunch)
+//     Ann  no tie        no tie
+//     Bo   no tie        no tie
+//     Cy   no tie        no tie
+//     Di   tie           no tie
+pub fn meeting_with_all_cleared() -> Sample {
+  set_zone(london)
   _ = (listed("Bank"), listed("Cafe"))
   (di, cy, bo, ann) = (invited("Di"), invited("Cy"), invited("Bo"), invited("Ann"))
   for member in [ann, bo, cy] { has_no_tie(member, ["Bank", "Cafe"]) }
@@ -54,15 +62,22 @@ pub fn spring_meeting() -> Sample {
   Sample { id, ann, bo, cy, di }
 }
 
-// Gives the spring meeting, and the id of one on April 5 that has just Budget.
+// Gives that meeting, and the id of another on April 5 that has just Budget.
 pub fn two_meetings() -> (Sample, Text) {
-  (spring, april) = (spring_meeting(), scheduled("April meeting", "2027-04-05"))
+  (spring, april) = (meeting_with_all_cleared(), scheduled("April meeting", "2027-04-05"))
   put_on_agenda(april, "Budget", [])
   (spring, april)
 }
 
-// This is `sample_meeting` without the dairy, on any day.
-pub fn loan_and_lunch(day: Str = "2027-03-01") -> Sample {
+// Loan is cleared, and Lunch is waiting for Cy and Di.
+//
+//          Bank (Loan)   Cafe (Lunch)
+//     Ann  no tie        no tie
+//     Bo   no tie        no tie
+//     Cy   no tie
+//     Di   tie
+pub fn meeting_with_lunch_waiting(day: Str = "2027-03-01", zone: Text? = none) -> Sample {
+  if zone is not none { set_zone(zone) }
   _ = (listed("Bank"), listed("Cafe"))
   (ann, bo, cy, di) = (invited("Ann"), invited("Bo"), invited("Cy"), invited("Di"))
   for member in [ann, bo] { has_no_tie(member, ["Bank", "Cafe"]) }
@@ -72,9 +87,4 @@ pub fn loan_and_lunch(day: Str = "2027-03-01") -> Sample {
   id = meeting_about("Bank", day)
   put_on_agenda(id, "Lunch", ["Cafe"])
   Sample { id, ann, bo, cy, di }
-}
-
-pub fn meeting_in_london(day: Str = "2027-03-01") -> Sample {
-  set_zone("Europe/London")
-  loan_and_lunch(day: day)
 }
