@@ -6,9 +6,8 @@ import ./agenda
 import ./declarations
 import ./interests
 import ./main { play }
-import ./people { Appointment }
 import ./questions { ShownTie }
-import ./helpers/accounts { invited, leaving, secretary }
+import ./helpers/accounts { invited, inviting, leaving, secretary }
 import ./helpers/agendas { agenda_of, put_on_agenda, scheduled }
 import ./helpers/answers { declares, has_no_tie, has_tie, question_about, seen_by, withdraws }
 import ./helpers/lists { listed }
@@ -29,12 +28,12 @@ test "each route keeps users apart" with scenarios {
 test "only a secretary can tell what a member's email address is" with scenarios {
   set_time_limit(5m)
   two_worlds.run(play, worlds => {
-    (office, bo, ann) = (secretary(), invited("Bo"), Appointment { name: "Ann", position: :member })
+    (office, bo) = (secretary(), invited("Bo"))
     _ = worlds.secretly_either(
       owner: office,
       outsiders: [bo, anonymous()],
-      () => office.post_call(Server.people.invite("ann@example.com", ann)),
-      () => office.post_call(Server.people.invite("amy@example.com", ann)),
+      () => office.post_call(inviting("Ann", "ann@example.com")),
+      () => office.post_call(inviting("Ann", "amy@example.com")),
     )
   })
 }

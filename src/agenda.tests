@@ -3,16 +3,16 @@ import server/scenarios { wait }
 import ./bylaws { Bylaws }
 import ./declarations
 import ./main { play }
-import ./meetings
 import ./people { Appointment }
 import ./helpers/accounts { account_of, bring_back, invited, leaving, reappoint, secretary }
 import ./helpers/agendas {
-  agenda_of, edit_item, name_on, names, outcome, put_on_agenda, reschedule, scheduled, verdicts,
+  agenda_of, deleting, edit_item, name_on, names, outcome, put_on_agenda, reschedule, scheduled,
+  verdicts,
 }
 import ./helpers/answers { has_no_tie, has_tie }
 import ./helpers/boards { meeting_with_all_cleared, meeting_with_each_verdict, Sample }
 import ./helpers/clock { skip_to }
-import ./helpers/lists { archive, listed, listing_of, rename, set_bylaws }
+import ./helpers/lists { archive, listed, rename, set_bylaws }
 import ./helpers/screens { wording_once_recorded }
 
 with scenarios
@@ -30,9 +30,7 @@ test "a verdict follows each new answer" {
 test "an item stops being cleared when it gains an organization that nobody was asked about" {
   play(() => {
     id = meeting_with_each_verdict().id
-    loan = copy agenda_of(id).items[0]
-    wider = Topic { ..loan.topic, organization_ids: [listing_of("Bank").id, listed("Broker")] }
-    _ = secretary().send(Server.agenda.update_item(id, loan.id, Edit.of(loan.topic, wider)))
+    edit_item(id, "Loan", topic => topic.organization_ids.push(listed("Broker")))
     expect verdicts(id)[0] is :waiting
     expect names(agenda_of(id).items[0], :to_ask) == ["Ann", "Bo", "Cy"]
     expect names(agenda_of(id).items[0], :must_leave) == ["Di"]
@@ -94,9 +92,7 @@ test "once a fast clock is put right, a change isn't held up behind one that it 
 test "this year's answers don't clear an item that's put off until next year" {
   play(() => {
     id = meeting_with_each_verdict().id
-    occasion = agenda_of(id).occasion
-    later = Occasion { ..occasion, day: time.Date { year: 2028, month: 1, day: 1 } }
-    _ = secretary().send(Server.meetings.update(id, Edit.of(occasion, later)))
+    reschedule(id, "2028-01-01")
     expect verdicts(id)[0] is :waiting and agenda_of(id).unopened_year == "2028"
     expect names(agenda_of(id).items[0], :must_leave) == ["Di"]
   })
@@ -131,10 +127,9 @@ test "an agenda involves only organizations that members are asked about" {
 test "a meeting isn't deleted from a screen that hasn't shown its newest item" {
   play(() => {
     id = scheduled("AGM", "2027-05-01")
-    shown = meetings.Outline { id, occasion: agenda_of(id).occasion, item_ids: [] }
+    stale = deleting(id)
     put_on_agenda(id, "Minutes", [])
-    expect secretary().send(Server.meetings.delete(Seen.of(shown))) fails e
-      and e.code == "changed_elsewhere"
+    expect secretary().send(stale) fails e and e.code == "changed_elsewhere"
   })
 }
 

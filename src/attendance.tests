@@ -1,8 +1,8 @@
 import test_tabs { css, role }
 import server/scenarios
 import ./main { play }
-import ./helpers/accounts { account_of, secretary }
-import ./helpers/agendas { agenda_of, names, put_on_agenda, scheduled, verdicts }
+import ./helpers/accounts { secretary }
+import ./helpers/agendas { agenda_of, excusing, names, put_on_agenda, scheduled, ticking, verdicts }
 import ./helpers/answers { has_tie }
 import ./helpers/boards { meeting_with_each_verdict, Sample }
 import ./helpers/clock { skip_to }
@@ -27,7 +27,7 @@ test "a member can't give someone else's apologies" with scenarios, test_tabs {
   play(() => {
     Sample { id, bo, .. } = meeting_with_each_verdict()
     expect bo.open_tab("/meetings/{id}").is_disabled(role(:checkbox, "Ann"))
-    expect bo.send(Server.attendance.set_coming(account_of("Ann").id, id, false)) fails e
+    expect bo.send(excusing("Ann", id)) fails e
       and e.message == "Only a secretary can give someone else's apologies."
   })
 }
@@ -37,11 +37,11 @@ const too_late = "This meeting is over, so only a secretary can correct who atte
 test "a member who was away can't clear an item by ticking themselves afterwards"
     with scenarios, test_tabs {
   play(() => {
-    (Sample { id, cy, .. }, own_id) = (meeting_with_each_verdict(), account_of("Cy").id)
+    Sample { id, cy, .. } = meeting_with_each_verdict()
     skip_to("2027-03-02T11:59:00Z")
-    cy.send(Server.attendance.set_coming(own_id, id, false))
+    cy.send(excusing("Cy", id))
     skip_to("2027-03-02T12:00:01Z")
-    expect cy.send(Server.attendance.set_coming(own_id, id, true)) fails e and e.message == too_late
+    expect cy.send(ticking("Cy", id, true)) fails e and e.message == too_late
     expect verdicts(id)[0] is :too_few
 
     tab = cy.open_tab("/meetings/{id}")
@@ -56,8 +56,7 @@ test "a member can't keep their late tie out of the minutes by unticking themsel
     Sample { id, ann, .. } = meeting_with_each_verdict()
     skip_to("2027-03-04T09:00:00Z")
     has_tie(ann, "Bank")
-    expect ann.send(Server.attendance.set_coming(account_of("Ann").id, id, false)) fails e
-      and e.message == too_late
+    expect ann.send(excusing("Ann", id)) fails e and e.message == too_late
     expect names(agenda_of(id).items[0], :tied_late) == ["Ann"]
   })
 }

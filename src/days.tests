@@ -1,9 +1,8 @@
 import test_tabs { css }
 import server/scenarios { kill, start, wait }
-import ./attendance
 import ./main { play }
-import ./helpers/accounts { account_of, signed_in }
-import ./helpers/agendas { agenda_of, meeting_about, names, record_now, verdicts }
+import ./helpers/accounts { signed_in }
+import ./helpers/agendas { agenda_of, excusing, meeting_about, names, record_now, verdicts }
 import ./helpers/answers { has_no_tie, has_tie, question_about }
 import ./helpers/boards { london, meeting_with_lunch_waiting, Sample }
 import ./helpers/clock { skip_to }
@@ -114,8 +113,7 @@ test "a zone where it's still the meeting's day doesn't reopen it" with scenario
     skip_to("2027-03-02T03:00:00Z")
     has_no_tie(di, ["Cafe"])
     expect names(agenda_of(id).items[1], :may_stay) == ["Ann", "Bo"]
-    expect bo.send(Server.attendance.set_coming(account_of("Bo").id, id, false)) fails e
-      and e.message.contains("This meeting is over")
+    expect bo.send(excusing("Bo", id)) fails e and e.message.contains("This meeting is over")
 
     second = meeting_about("Cafe", "2027-03-01")
     expect names(agenda_of(second).items[0], :may_stay) == ["Ann", "Bo"]

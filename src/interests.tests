@@ -1,18 +1,14 @@
-import calls { Edit }
 import tasks
 import test_tabs { css }
 import server/scenarios { becomes_true, kill, start }
-import ./attendance
 import ./main { play }
-import ./meetings
-import ./minutes
 import ./people { Appointment }
 import ./helpers/accounts {
   account_of, bring_back, invited, leaving, reappoint, secretary, signed_in,
 }
 import ./helpers/agendas {
-  agenda_of, edit_item, item_called, name_on, names, outcome, put_on_agenda, record_now, reschedule,
-  take_off,
+  edit_item, edit_occasion, item_called, name_on, names, outcome, put_on_agenda, record_now,
+  recording, reschedule, take_off, ticking,
 }
 import ./helpers/answers {
   declares, has_tie, interest_rows, question_about, reminder_to, seen_by, steps_of, withdraws,
@@ -77,10 +73,9 @@ test "a step is refused from a screen that's out of date" {
   play(() => {
     Sample { id, bo, .. } = meeting_with_all_cleared()
     declares(bo, id, "Lunch")
-    (seen, occasion) = (seen_by(bo, id, "Lunch"), agenda_of(id).occasion)
+    seen = seen_by(bo, id, "Lunch")
     match meanwhile {
-      :meeting_title => _ = secretary()
-        .send(Server.meetings.update(id, Edit.of(occasion, Occasion { ..occasion, title: "AGM" })))
+      :meeting_title => edit_occasion(id, occasion => { occasion.title = "AGM" })
       :day => reschedule(id, "2027-03-10")
       :item_title => edit_item(id, "Lunch", topic => { topic.title = "Catering" })
       :organizations => edit_item(id, "Lunch", topic => topic.organization_ids.clear())
@@ -200,7 +195,7 @@ test "a member who attended gets every sentence that's true of them, and one who
     skip_to("2027-03-02T09:00:00Z")
     declares(ann, id, "Loan")
     has_tie(cy, "Bank")
-    secretary().send(Server.attendance.set_coming(account_of("Di").id, id, has_di_come))
+    secretary().send(ticking("Di", id, has_di_come))
     tab = ann.open_tab("/meetings/{id}")
     expect group(tab, 1, :tied_late) == [
       "Ann personal interest declared after the meeting",
@@ -271,10 +266,9 @@ test "an interest stands through edits, a move, a return and a restart, but goes
 test "a meeting isn't recorded from a screen that has missed an interest" {
   play(() => {
     Sample { id, di, .. } = meeting_with_all_cleared()
-    shown = agenda_of(id)
+    stale = recording(id)
     declares(di, id, "Loan")  // She had to leave it anyway, so only the wording changes.
-    expect secretary().send(Server.minutes.record(Seen.of(shown))) fails e
-      and e.code == "changed_elsewhere"
+    expect secretary().send(stale) fails e and e.code == "changed_elsewhere"
   })
 }
 

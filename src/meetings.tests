@@ -4,7 +4,7 @@ import unicode
 import server/scenarios { becomes_true, wait }
 import ./main { play }
 import ./people { Appointment }
-import ./helpers/accounts { invited, leaving, reappoint, secretary }
+import ./helpers/accounts { invited, inviting, leaving, reappoint, secretary }
 import ./helpers/agendas {
   agenda_of, item_called, name_on, names, outcome, put_on_agenda, reschedule, scheduled,
 }
@@ -407,8 +407,7 @@ test "whatever the names, an item gets just those that were entered whole" (
   play(() => {
     for i, name in offered {
       _ = listed(name)
-      secretary()
-        .send(Server.people.invite("m{i}@example.com", Appointment { name, position: :member }))
+      secretary().send(inviting(name, "m{i}@example.com"))
     }
 
     id = scheduled("AGM", "2027-06-01")

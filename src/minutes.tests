@@ -1,17 +1,17 @@
 import test_tabs { css, role }
 import server/scenarios { kill, start, wait }
 import ../share/rulings { Verdict }
-import ./attendance
 import ./bylaws { Bylaws }
 import ./declarations
 import ./main { play }
-import ./meetings { Outline }
 import ./organizations
 import ./people { Appointment }
-import ./helpers/accounts { account_of, invited, leaving, reappoint, secretary }
+import ./helpers/accounts {
+  account_of, invited, inviting, leaving, reappoint, secretary, withdrawing,
+}
 import ./helpers/agendas {
-  agenda_of, item_called, meeting_about, names, put_on_agenda, record_now, reschedule, scheduled,
-  verdicts,
+  agenda_of, delete_meeting, excusing, item_called, meeting_about, names, put_on_agenda, record_now,
+  recording, reschedule, scheduled, ticking, verdicts,
 }
 import ./helpers/answers { has_no_tie, has_tie }
 import ./helpers/boards {
@@ -57,10 +57,8 @@ test "nothing that happens later changes a record" {
     set_bylaws(Bylaws { quorum: 1, first_month: 6 })
     secretary().send(leaving("Bo"))
 
-    outline = Outline { id, occasion: recorded.occasion, item_ids: recorded.items.map(it => it.id) }
-    expect secretary().send(Server.meetings.delete(Seen.of(outline))) fails e and is_too_late(e)
-    expect ann.send(Server.attendance.set_coming(account_of("Ann").id, id, false)) fails e
-      and is_too_late(e)
+    expect delete_meeting(id) fails e and is_too_late(e)
+    expect ann.send(excusing("Ann", id)) fails e and is_too_late(e)
     expect put_on_agenda(id, "Afterthought", []) fails e and is_too_late(e)
     expect record_now(id) fails e and is_too_late(e)
 
@@ -77,10 +75,9 @@ fn is_too_late(refusal: calls.CallError) -> Bool {
 test "a meeting isn't recorded from a screen that has missed a new tie" {
   play(() => {
     Sample { id, ann, .. } = meeting_with_each_verdict()
-    shown = agenda_of(id)
+    stale = recording(id)
     has_tie(ann, "Bank")
-    expect secretary().send(Server.minutes.record(Seen.of(shown))) fails e
-      and e.code == "changed_elsewhere"
+    expect secretary().send(stale) fails e and e.code == "changed_elsewhere"
   })
 }
 
@@ -160,7 +157,7 @@ test "attendance is corrected for someone who has since left, but not for someon
 
     for is_coming in [false, true] {
       for sender in [secretary(), ed] {
-        expect sender.send(Server.attendance.set_coming(account_of("Ed").id, id, is_coming)) fails e
+        expect sender.send(ticking("Ed", id, is_coming)) fails e
           and e.message == "They weren't on the board that day."
       }
     }
@@ -206,12 +203,11 @@ test "a change applies to a meeting until the minute that its day ends" {
 test "a past meeting shows corrected names, even once a seat or an invitation is taken away" {
   play(() => {
     id = meeting_with_lunch_waiting().id
-    secretary()
-      .send(Server.people.invite("ed@example.com", Appointment { name: "Ed", position: :member }))
+    secretary().send(inviting("Ed", "ed@example.com"))
     skip_to(march_4)
     reappoint("Cy", Appointment { name: "Cyril", position: :secretary })
     reappoint("Ed", Appointment { name: "Edwin", position: :member })
-    secretary().send(Server.people.withdraw(account_of("Edwin").id))
+    secretary().send(withdrawing("Edwin"))
     expect attendees(id) == ["Ann", "Bo", "Cyril", "Di", "Edwin"]
     loan = copy agenda_of(id).items[0]
     expect names(loan, :may_stay) == ["Ann", "Bo", "Cyril"] and names(loan, :to_ask) == ["Edwin"]
@@ -312,12 +308,9 @@ fn take_step(step: Step) {
       })
     }
     :invite_ed => if present_board().has("Ed") {
-      office.send(Server.people.withdraw(account_of("Ed").id))
+      office.send(withdrawing("Ed"))
     } else {
-      office.send(Server.people.invite("ed@example.com", Appointment {
-        name: "Ed",
-        position: :member,
-      }))
+      office.send(inviting("Ed", "ed@example.com"))
     }
     :rename_bank => if bank_name() == "Bank" {
       rename("Bank", "Bank plc")
@@ -401,7 +394,7 @@ test "a tie that had ended by the day is late if it's declared again, unless its
   play(() => {
     Sample { id, bo, di, .. } = meeting_with_lunch_waiting()
     has_no_tie(di, ["Bank"])
-    bo.send(Server.attendance.set_coming(account_of("Bo").id, id, false))
+    bo.send(excusing("Bo", id))
     skip_to(march_4)
     rename("Bank", "Bank plc")
     for member in [bo, di] { has_tie(member, "Bank plc") }

@@ -1,15 +1,13 @@
-import calls { Edit }
 import tasks
 import test_tabs { BrowserTab, css }
 import server/scenarios { becomes_true, checkpoint, kill, start, wait }
 import ./interests
 import ./main { play }
 import ./meetings
-import ./minutes
 import ./helpers/accounts { account_of, invited, leaving, secretary, signed_in }
 import ./helpers/agendas {
-  agenda_of, delete_meeting, edit_item, excuse, item_called, move_to, moving, name_on, names,
-  outcome, put_on_agenda, record_now, reschedule, scheduled, take_off,
+  agenda_of, delete_meeting, edit_item, edit_occasion, excuse, item_called, move_to, moving,
+  name_on, names, outcome, put_on_agenda, record_now, recording, reschedule, scheduled, take_off,
 }
 import ./helpers/answers { declares, has_tie, interest_rows, seen_by, steps_of, withdraws }
 import ./helpers/boards { meeting_with_all_cleared, Sample, two_meetings }
@@ -177,7 +175,6 @@ test "a move that's refused says why, and changes no agenda" {
   play(() => {
     (Sample { id, ann, .. }, april) = two_meetings()
     call = moving(id, "Loan", if fault is :to_itself { id } else { april })
-    occasion = agenda_of(april).occasion
     match fault {
       :by_a_member | :to_itself => {}
       :item_edited => edit_item(id, "Loan", topic => { topic.title = "Mortgage" })
@@ -192,10 +189,7 @@ test "a move that's refused says why, and changes no agenda" {
       :item_removed => take_off(id, "Loan")
       :item_moved => move_to(id, "Loan", april)
       :new_day => reschedule(april, "2027-04-12")
-      :new_title => _ = secretary().send(Server.meetings.update(april, Edit.of(occasion, Occasion {
-        ..occasion,
-        title: "AGM",
-      })))
+      :new_title => edit_occasion(april, occasion => { occasion.title = "AGM" })
       :april_deleted => delete_meeting(april)
     }
 
@@ -226,14 +220,10 @@ test "a move isn't stopped by a new order, a save that changes nothing, or any o
 test "an edit that has been undone doesn't stop a removal or a record" {
   play(() => {
     id = meeting_with_all_cleared().id
-    shown = agenda_of(id)
+    stale = recording(id)
     edit_item(id, "Loan", topic => { topic.needs = 4 })
     edit_item(id, "Loan", topic => { topic.needs = none })
-    if each(true, false) {
-      take_off(id, "Loan")
-    } else {
-      secretary().send(Server.minutes.record(Seen.of(shown)))
-    }
+    if each(true, false) { take_off(id, "Loan") } else { secretary().send(stale) }
   })
 }
 

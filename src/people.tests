@@ -70,12 +70,10 @@ test "an invitation can be withdrawn until it's accepted, and can't take over an
     with scenarios {
   play(() => {
     (office, _) = (secretary(), invited("Ann"))
-    bo = Appointment { name: "Bo", position: :member }
-    office.send(Server.people.invite("bo@example.com", bo))
-    office.send(Server.people.withdraw(account_of("Bo").id))
-    expect office.send(Server.people.withdraw(account_of("Ann").id)) fails e
-      and e.message.contains("already accepted")
-    expect office.send(Server.people.invite("ann@example.com", bo)) fails e and e.code == "taken"
+    office.send(inviting("Bo", "bo@example.com"))
+    office.send(withdrawing("Bo"))
+    expect office.send(withdrawing("Ann")) fails e and e.message.contains("already accepted")
+    expect office.send(inviting("Bo", "ann@example.com")) fails e and e.code == "taken"
     expect office.send(Server.people.list()).map(it => it.appointment.name) == ["Ann", "Secretary"]
   })
 }
@@ -123,7 +121,7 @@ test "a new link from an out-of-date screen doesn't undo a demotion or a withdra
     if each(true, false) {
       reappoint("Ed", Appointment { name: "Ed", position: :member })
     } else {
-      office.send(Server.people.withdraw(account_of("Ed").id))
+      office.send(withdrawing("Ed"))
     }
 
     corrected = office.send(Server.people.list())
@@ -134,8 +132,8 @@ test "a new link from an out-of-date screen doesn't undo a demotion or a withdra
 
 test "inviting someone else at their address doesn't take them off the board" with scenarios {
   play(() => {
-    (code, flo) = (invite_ed(:member), Appointment { name: "Flo", position: :secretary })
-    expect secretary().send(Server.people.invite("ED@example.com", flo)) fails e
+    code = invite_ed(:member)
+    expect secretary().send(inviting("Flo", "ED@example.com", position: :secretary)) fails e
       and e.message == "Ed has already been invited at that address."
     anonymous().send(Server.reset.set_password(code, "a-password"))
     me = signed_in("Ed").send(Server.account.me())
@@ -172,7 +170,7 @@ test "an invitation holds its name until it's withdrawn" with scenarios {
     (office, _) = (secretary(), invite_ed(:member))
     expect office.send(inviting("Ed", "other@example.com")) fails e
       and e.message == "Ed is already on the list."
-    office.send(Server.people.withdraw(account_of("Ed").id))
+    office.send(withdrawing("Ed"))
     office.send(inviting("Ed", "other@example.com"))
   })
 }

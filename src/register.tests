@@ -1,12 +1,10 @@
 // The register's screens.
-import calls { Seen }
 import test_tabs { BrowserTab, css }
 import server/scenarios { anonymous, wait }
 import ./main { play }
-import ./meetings { Outline }
 import ./helpers/accounts { account_of, leaving, secretary }
 import ./helpers/agendas {
-  agenda_of, edit_item, put_on_agenda, record_now, reschedule, scheduled, take_off,
+  delete_meeting, edit_item, put_on_agenda, record_now, reschedule, scheduled, take_off,
 }
 import ./helpers/answers { declares, has_no_tie, interest_rows, withdraws }
 import ./helpers/boards { meeting_with_all_cleared, meeting_with_each_verdict, Sample }
@@ -137,13 +135,7 @@ test "a deleted meeting's interests stay, and only a secretary gets the list" {
     (ann, id) = (meeting_with_all_cleared().ann, scheduled("AGM", "2027-06-01"))
     put_on_agenda(id, "Gifts", [])
     declares(ann, id, "Gifts", "=1+1")
-    outline = Outline {
-      id,
-      occasion: agenda_of(id).occasion,
-      item_ids: agenda_of(id).items.map(it => it.id),
-    }
-
-    secretary().send(Server.meetings.delete(Seen.of(outline)))
+    delete_meeting(id)
     expect interest_rows().map(row => row.replace("\"", ""))
       == ["Ann,AGM,2027-06-01,Gifts,'=1+1,2027-03-01,Item removed"]
 

@@ -1,11 +1,10 @@
-import calls { Seen }
 import tasks
 import test_tabs
 import server/scenarios { anonymous, Checkpoint, checkpoint, last_as_reply, wait }
 import ./main { play }
 import ./people { Appointment }
 import ./reset
-import ./helpers/accounts { account_of, invite_ed, leaving, reappoint, secretary }
+import ./helpers/accounts { account_of, bring_back, invite_ed, leaving, reappoint, secretary }
 import ./helpers/answers { reminder_to }
 import ./helpers/boards { meeting_with_each_verdict }
 import ./helpers/lists { listed }
@@ -89,8 +88,9 @@ test "whatever is done before someone accepts, no mail to them names an organiza
         :send_new_link => secretary().send(Server.people.send_new_link(id))
         :forget_password => _ = anonymous().post_call(Server.reset.send_link("ed@example.com"))
         :promote => reappoint("Ed", Appointment { name: "Ed", position: :secretary_and_member })
-        :leave_and_return => for has_left in [true, false] {
-          secretary().send(Server.people.set_left(Seen.of(account_of("Ed")), has_left))
+        :leave_and_return => {
+          secretary().send(leaving("Ed"))
+          bring_back("Ed")
         }
         :list_another => _ = listed("Bank {i}")
         :let_link_expire => wait(24h * 8)

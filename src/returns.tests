@@ -3,17 +3,11 @@ import server/scenarios { kill, start }
 import ./main { play }
 import ./people { Appointment }
 import ./helpers/accounts { bring_back, leaving, reappoint, secretary, signed_in }
-import ./helpers/agendas { agenda_of, meeting_about, names, record_now, verdicts }
+import ./helpers/agendas { agenda_of, meeting_about, outcome, record_now, verdicts }
 import ./helpers/answers { asked_of, has_no_tie, reminder_to }
 import ./helpers/boards { london, meeting_with_lunch_waiting }
 import ./helpers/clock { skip_to }
 import ./helpers/lists { archive, restore }
-
-// Who can decide a meeting's first item, who is still to be asked, and who must leave.
-fn groups(id: Str) -> List<Text> {
-  item = copy agenda_of(id).items[0]
-  [names(item, :may_stay), names(item, :to_ask), names(item, :must_leave)].map(it => it.join(" "))
-}
 
 test "everyone is asked again about an organization that's restored" with scenarios, test_tabs {
   play(() => {
@@ -32,7 +26,7 @@ test "everyone is asked again about an organization that's restored" with scenar
     }
 
     next = meeting_about("Bank", "2027-10-10")
-    expect verdicts(next) == [:waiting] and groups(next) == ["", "Ann Bo Cy", "Di"]
+    expect outcome(next, "Loan") == "waiting: /Ann Bo Cy/Di"
     for name in ["Ann", "Bo", "Cy", "Di"] { expect asked_of(name).has("Bank") }
     expect reminder_to("Ann").lines().filter(line => line.starts_with("- ")) == ["- Bank"]
     expect signed_in("Ann").open_tab("/declaration").texts(css(".due .answer"))
@@ -60,14 +54,14 @@ test "a member who regains a seat is asked again, but not one who kept it"
     reappoint("Ann", Appointment { name: "Ann", position: :secretary_and_member })
     expect verdicts(id)[0] is :cleared
     next = meeting_about("Bank", "2027-03-10")
-    expect groups(next) == ["Ann", "Bo Cy", "Di"]
+    expect outcome(next, "Loan") == "waiting: Ann/Bo Cy/Di"
     expect asked_of("Ann").is_empty() and asked_of("Bo") == ["Bank", "Cafe"]
 
     tab = signed_in("Bo").open_tab("/declaration")
     expect tab.texts(css(".answer"))[0]
       == "To confirm, since it was declared on Mar 1, 2027, before rejoining the board · No tie"
     tab.click("No tie to Bank")
-    expect groups(next) == ["Ann Bo", "Cy", "Di"]
+    expect outcome(next, "Loan") == "waiting: Ann Bo/Cy/Di"
   })
 }
 
@@ -81,12 +75,12 @@ test "after a return that a fast clock dated, a new answer counts and an old one
 
     skip_to("2027-03-02T09:00:00Z")
     reappoint("Cy", Appointment { name: "Cy", position: :member })
-    expect groups(id) == ["Ann Bo", "Cy", "Di"] and asked_of("Cy") == ["Bank", "Cafe"]
+    expect outcome(id, "Loan") == "waiting: Ann Bo/Cy/Di" and asked_of("Cy") == ["Bank", "Cafe"]
     has_no_tie(signed_in("Cy"), ["Bank"])
-    expect groups(id) == ["Ann Bo Cy", "", "Di"] and asked_of("Cy") == ["Cafe"]
+    expect outcome(id, "Loan") == "cleared: Ann Bo Cy//Di" and asked_of("Cy") == ["Cafe"]
 
     secretary().send(leaving("Cy"))
     bring_back("Cy")
-    expect groups(id) == ["Ann Bo", "Cy", "Di"]
+    expect outcome(id, "Loan") == "waiting: Ann Bo/Cy/Di"
   })
 }

@@ -1,5 +1,8 @@
 // The people in a scene. Each one's address is their name at example.com.
-import calls { Edit, Seen }
+//
+// Here and in the other helpers, one whose name ends in -ing only prepares a call, from what a
+// screen would show now. The test then chooses who sends it, and when.
+import calls { Edit, ExportCall, Seen }
 import test_tabs { BrowserTab }
 import server/scenarios {
   anonymous, as_user, becomes_true, Checkpoint, checkpoint, last_as_reply, TestClient,
@@ -31,15 +34,14 @@ pub fn mailed_code(name: Str, since: Checkpoint) -> Text {
   Text(line.cut('#').1 else line)
 }
 
-pub fn inviting(name: Str, email: Str) -> calls.ExportCall<()> {
-  Server.people.invite(email, Appointment { name, position: :member })
+pub fn inviting(name: Str, email: Str, position: Position = :member) -> ExportCall<()> {
+  Server.people.invite(email, Appointment { name, position })
 }
 
 // Returns someone who has accepted the secretary's invitation.
 pub fn invited(name: Str, position: Position = :member) -> TestClient {
   since = checkpoint()
-  secretary()
-    .send(Server.people.invite("{name.lower_ascii()}@example.com", Appointment { name, position }))
+  secretary().send(inviting(name, "{name.lower_ascii()}@example.com", position: position))
   anonymous().send(Server.reset.set_password(mailed_code(name, since), "a-password"))
   signed_in(name)
 }
@@ -47,20 +49,18 @@ pub fn invited(name: Str, position: Position = :member) -> TestClient {
 // Invites Ed, and returns the code that he's mailed.
 pub fn invite_ed(position: Position) -> Text {
   since = checkpoint()
-  secretary().send(Server.people.invite("ed@example.com", Appointment { name: "Ed", position }))
+  secretary().send(inviting("Ed", "ed@example.com", position: position))
   mailed_code("Ed", since)
 }
 
-pub fn withdrawing(name: Str) -> calls.ExportCall<()> {
-  Server.people.withdraw(account_of(name).id)
-}
+pub fn withdrawing(name: Str) -> ExportCall<()> { Server.people.withdraw(account_of(name).id) }
 
 pub fn account_of(name: Str) -> Account {
   accounts = secretary().send(Server.people.list())
   accounts.first_where(it => it.appointment.name == name) else panic("not listed")
 }
 
-pub fn leaving(name: Str) -> calls.ExportCall<()> {
+pub fn leaving(name: Str) -> ExportCall<()> {
   Server.people.set_left(Seen.of(account_of(name)), true)
 }
 

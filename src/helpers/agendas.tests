@@ -12,10 +12,12 @@ import ./accounts { account_of, secretary }
 import ./lists { listing_of }
 
 pub fn scheduled(title: Str, day: Str) -> Text {
-  occasion = Occasion { title, day: time.Date.parse(day) else panic("that's a date") }
-  secretary().send(Server.meetings.schedule(occasion))
+  secretary().send(Server.meetings.schedule(Occasion { title, day: date(day) }))
 }
 
+fn date(day: Str) -> time.Date { time.Date.parse(day) else panic("that's a date") }
+
+// Adds a meeting whose one item, Loan, involves this organization.
 pub fn meeting_about(name: Str, day: Str) -> Text {
   id = scheduled("Board meeting", day)
   put_on_agenda(id, "Loan", [name])
@@ -23,24 +25,36 @@ pub fn meeting_about(name: Str, day: Str) -> Text {
 }
 
 pub fn reschedule(id: Str, day: Str) {
-  occasion = agenda_of(id).occasion
-  moved = Occasion { ..occasion, day: time.Date.parse(day) else panic("that's a date") }
-  _ = secretary().send(Server.meetings.update(id, Edit.of(occasion, moved)))
+  edit_occasion(id, occasion => { occasion.day = date(day) })
 }
 
-pub fn excuse(name: Str, id: Str) {
-  secretary().send(Server.attendance.set_coming(account_of(name).id, id, false))
+pub fn edit_occasion(id: Str, change: fn(edit Occasion)) {
+  shown = agenda_of(id).occasion
+  var occasion = copy shown
+  change(edit occasion)
+  _ = secretary().send(Server.meetings.update(id, Edit.of(shown, occasion)))
 }
 
-pub fn record_now(id: Str) {
-  secretary().send(Server.minutes.record(Seen.of(agenda_of(id))))
+pub fn excusing(name: Str, id: Str) -> ExportCall<()> { ticking(name, id, false) }
+
+// Sets a member's box on the list of who attends.
+pub fn ticking(name: Str, id: Str, is_coming: Bool) -> ExportCall<()> {
+  Server.attendance.set_coming(account_of(name).id, id, is_coming)
 }
 
-pub fn delete_meeting(id: Str) {
+pub fn excuse(name: Str, id: Str) { secretary().send(excusing(name, id)) }
+
+pub fn recording(id: Str) -> ExportCall<()> { Server.minutes.record(Seen.of(agenda_of(id))) }
+
+pub fn record_now(id: Str) { secretary().send(recording(id)) }
+
+pub fn deleting(id: Str) -> ExportCall<()> {
   meeting = agenda_of(id)
   outline = Outline { id, occasion: meeting.occasion, item_ids: meeting.items.map(it => it.id) }
-  secretary().send(Server.meetings.delete(Seen.of(outline)))
+  Server.meetings.delete(Seen.of(outline))
 }
+
+pub fn delete_meeting(id: Str) { secretary().send(deleting(id)) }
 
 // ## Items
 

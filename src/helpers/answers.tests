@@ -24,6 +24,7 @@ pub fn has_tie(member: TestClient, name: Str, details: Str = "") {
   member.send(Server.declarations.declare_tie(Seen.of(question_about(member, name)), tie))
 }
 
+// The organizations that a member's form still asks about.
 pub fn asked_of(name: Str) -> List<Text> {
   form = signed_in(name).send(Server.declarations.mine()).questions
   form.filter(it => it.status is not :answered).map(it => Text(it.profile.name))

@@ -4,6 +4,7 @@ import ../../share/rulings { Standing }
 import ./accounts { secretary }
 import ./agendas { record_now }
 
+// The members who have this standing on an item, which is counted from 1.
 pub fn group(tab: BrowserTab, item: Int, standing: Standing) -> List<Text> {
   tab.texts(css(".item:nth-of-type({item}) .group.{standing.name} li"))
 }
@@ -14,7 +15,6 @@ pub fn wording_once_recorded(id: Str) -> List<Text> {
 }
 
 pub const involved = "Organizations involved"
-
 pub const concerned = "Members it concerns"
 
 // Opens the form for a new item, which is called New.
