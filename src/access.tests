@@ -6,11 +6,21 @@ import ./agenda
 import ./declarations
 import ./interests
 import ./main { play }
+import ./meetings
 import ./questions { ShownTie }
 import ./helpers/accounts { invited, inviting, leaving, secretary }
 import ./helpers/agendas { agenda_of, put_on_agenda, scheduled }
 import ./helpers/answers { declares, has_no_tie, has_tie, question_about, seen_by, withdraws }
+import ./helpers/boards { meeting_with_each_verdict }
 import ./helpers/lists { listed }
+
+test "a stranger is shown nothing" with scenarios {
+  play(() => {
+    id = meeting_with_each_verdict().id
+    expect anonymous().send(Server.agenda.get(id)) fails e and e.kind is :signed_out
+    expect anonymous().send(Server.meetings.list()) fails e and e.kind is :signed_out
+  })
+}
 
 // This fails if a user can see or change what's another's, or use what's only for a secretary. It
 // finds each export by itself.

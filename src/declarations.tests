@@ -1,9 +1,12 @@
+import tasks
 import server/scenarios { TestClient, wait }
 import ./bylaws { Bylaws }
 import ./main { play }
 import ./questions { Status }
 import ./helpers/accounts { invited, secretary, signed_in }
+import ./helpers/agendas { agenda_of }
 import ./helpers/answers { has_no_tie, has_tie, question_about }
+import ./helpers/boards { meeting_with_each_verdict, Sample }
 import ./helpers/lists { archive, listed, rename, set_bylaws }
 
 with scenarios
@@ -94,5 +97,44 @@ test "answers about one organization stop at ten a day, but a new tie is never t
     expect has_no_tie(ann, ["Bank"]) fails e and e.message == refusal
     wait(15h)  // A scene starts at 09:00.
     has_no_tie(ann, ["Bank"])
+  })
+}
+
+// ## Races and crashes
+
+test "of two answers to one question that are sent at once, just one is taken" {
+  play(() => {
+    (ann, _) = (invited("Ann"), listed("Bank"))
+    question = question_about(ann, "Bank")
+    sent = [
+      Server.declarations.declare_tie(Seen.of(question), ShownTie { kind: :job }),
+      Server.declarations.declare_no_tie(Seen.of(List.filled(1, question))),
+    ]
+
+    replies = simulate(only: [], () => tasks.map_index(2, i => ann.post_call(sent[i])))
+    expect replies.count(reply => reply.status() == 200) == 1
+    expect (question_about(ann, "Bank").latest?.tie is not none) == (replies[0].status() == 200)
+  })
+}
+
+test "members who answer at the same time are all counted" {
+  play(() => {
+    Sample { id, cy, di, .. } = meeting_with_each_verdict()
+    (members, seen) = ([cy, di], Seen.of(List.filled(1, question_about(cy, "Cafe"))))
+    _ = tasks.map_index(2, i => members[i].post_call(Server.declarations.declare_no_tie(seen)))
+    expect agenda_of(id).items[1].ruling.who(:may_stay).size == 4
+  })
+}
+
+test "a tie is saved once, even if the server crashes or its disk fails" {
+  set_time_limit(5m)
+  play(() => {
+    (ann, _) = (invited("Ann"), listed("Bank"))
+    call =
+      Server.declarations.declare_tie(Seen.of(question_about(ann, "Bank")), ShownTie { kind: :job })
+    same_call = ann.with_header("idempotency-key", "first-tie")
+    _ = simulate(() => same_call.post_call(call))
+    same_call.send(call)
+    expect ann.send(Server.declarations.mine()).history.map(it => it.tie?.kind) == [some(:job)]
   })
 }

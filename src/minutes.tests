@@ -1,25 +1,15 @@
+// Recording a meeting. past_meetings.tests and late_ties.tests have one that's recorded late.
 import test_tabs { css, role }
-import server/scenarios { kill, start, wait }
-import ../share/rulings { Verdict }
+import server/scenarios { becomes_true, kill, start, wait }
 import ./bylaws { Bylaws }
-import ./declarations
 import ./main { play }
-import ./organizations
-import ./people { Appointment }
-import ./helpers/accounts {
-  account_of, invited, inviting, leaving, reappoint, secretary, withdrawing,
-}
+import ./helpers/accounts { leaving, secretary }
 import ./helpers/agendas {
-  agenda_of, delete_meeting, excusing, item_called, meeting_about, names, put_on_agenda, record_now,
-  recording, reschedule, scheduled, ticking, verdicts,
+  agenda_of, delete_meeting, excusing, put_on_agenda, record_now, recording, scheduled,
 }
 import ./helpers/answers { has_no_tie, has_tie }
-import ./helpers/boards {
-  meeting_with_all_cleared, meeting_with_each_verdict, meeting_with_lunch_waiting, Sample,
-}
-import ./helpers/clock { skip_to }
-import ./helpers/lists { archive, listed, rename, set_bylaws }
-import ./helpers/screens { involved, new_item_form, wording_once_recorded }
+import ./helpers/boards { meeting_with_each_verdict, Sample }
+import ./helpers/lists { archive, rename, set_bylaws }
 
 with scenarios
 
@@ -81,388 +71,23 @@ test "a meeting isn't recorded from a screen that has missed a new tie" {
   })
 }
 
+test "a tie that's declared while the secretary is confirming stops the record" with test_tabs {
+  play(() => {
+    Sample { id, ann, .. } = meeting_with_each_verdict()
+    tab = secretary().open_tab("/meetings/{id}")
+    tab.click("Record for the minutes")
+    has_tie(ann, "Bank")
+    expect becomes_true(15s, () => tab.screen().contains("0 of 3 items cleared"))
+    tab.click("Record it")
+    expect tab.screen().contains("has changed since") and agenda_of(id).recorded is none
+  })
+}
+
 test "a meeting can't be recorded until its day has begun somewhere" {
   play(() => {
     id = scheduled("Tomorrow", "2027-03-02")
     expect record_now(id) fails e and e.message.contains("before its day")
     wait(1h)  // It's now 10:00 in UTC, and midnight in Kiribati.
     record_now(id)
-  })
-}
-
-// ## A meeting that's recorded after its day
-
-const march_4 = "2027-03-04T09:00:00Z"
-
-const usual_wording: List<Text> = [
-  "Loan: Di had declared a tie to Bank, and had to leave. 3 members could decide, which met the 3 needed.",
-  "Lunch: Not counted, for want of a declaration: Cy and Di. 2 members could decide, short of the 3 needed.",
-]
-
-fn attendees(id: Str) -> List<Text> { agenda_of(id).attendees.map(it => it.name) }
-
-test "a past meeting keeps a member who has left, and doesn't gain a new one" with test_tabs {
-  play(() => {
-    id = meeting_with_lunch_waiting().id
-    skip_to(march_4)
-    secretary().send(leaving("Cy"))
-    _ = invited("Ed")
-    kill()
-    start([])
-    expect attendees(id) == ["Ann", "Bo", "Cy", "Di"]
-    expect wording_once_recorded(id) == usual_wording
-
-    next = meeting_about("Bank", "2027-03-10")
-    expect attendees(next) == ["Ann", "Bo", "Di", "Ed"]
-    expect verdicts(next) == [:waiting] and names(agenda_of(next).items[0], :to_ask) == ["Ed"]
-  })
-}
-
-test "a past meeting keeps its quorum and its organizations' names" with test_tabs {
-  play(() => {
-    id = meeting_with_lunch_waiting().id
-    skip_to(march_4)
-    rename("Bank", "Bank plc")
-    set_bylaws(Bylaws { quorum: 2, first_month: 1 })
-    expect wording_once_recorded(id) == usual_wording
-    expect agenda_of(id).items[0].organizations == ["Bank"]
-
-    next = copy agenda_of(meeting_about("Bank plc", "2027-03-10")).items[0]
-    expect next.ruling.needed == 2 and next.organizations == ["Bank plc"]
-    expect names(next, :must_leave) == ["Di"] and names(next, :to_ask) == ["Ann", "Bo", "Cy"]
-  })
-}
-
-test "a past meeting keeps its year" with test_tabs {
-  play(() => {
-    id = meeting_with_lunch_waiting(day: "2027-06-01").id
-    skip_to("2027-06-04T09:00:00Z")
-    set_bylaws(Bylaws { quorum: 3, first_month: 5 })
-    expect wording_once_recorded(id) == usual_wording
-  })
-}
-
-test "attendance is corrected for someone who has since left, but not for someone who joined later"
-    with test_tabs {
-  play(() => {
-    id = meeting_with_lunch_waiting().id
-    skip_to(march_4)
-    secretary().send(leaving("Cy"))
-    ed = invited("Ed")
-    tab = secretary().open_tab("/meetings/{id}")
-    tab.click(role(:checkbox, "Cy"))
-    expect tab.texts(css(".verdict"))[0] == "Not cleared"
-    tab.click(role(:checkbox, "Cy"))
-    expect tab.texts(css(".verdict"))[0] == "Cleared"
-
-    for is_coming in [false, true] {
-      for sender in [secretary(), ed] {
-        expect sender.send(ticking("Ed", id, is_coming)) fails e
-          and e.message == "They weren't on the board that day."
-      }
-    }
-
-    expect not ed.open_tab("/meetings/{id}").is_visible("Untick yourself to send apologies.")
-  })
-}
-
-test "a meeting that's entered or moved afterwards goes by its day" {
-  play(() => {
-    _ = meeting_with_lunch_waiting()
-    skip_to(march_4)
-    set_bylaws(Bylaws { quorum: 4, first_month: 1 })
-    secretary().send(leaving("Cy"))
-    skip_to("2027-03-05T09:00:00Z")
-    id = meeting_about("Bank", "2027-03-02")
-    entered = copy agenda_of(id).items[0]
-    expect entered.ruling.verdict is :cleared and entered.ruling.needed == 3
-    expect names(entered, :may_stay) == ["Ann", "Bo", "Cy"]
-
-    reschedule(id, "2027-03-10")
-    moved = copy agenda_of(id).items[0]
-    expect moved.ruling.verdict is :too_few and moved.ruling.needed == 4
-    expect names(moved, :may_stay) == ["Ann", "Bo"]
-
-    reschedule(id, "2027-03-02")
-    expect agenda_of(id).items == [entered]
-  })
-}
-
-test "a change applies to a meeting until the minute that its day ends" {
-  (clock, verdict, needed) = each(("11:59", Verdict.cleared, 2), ("12:01", Verdict.waiting, 3))
-  play(() => {
-    id = meeting_with_lunch_waiting().id
-    skip_to("2027-03-02T{clock}:00Z")
-    set_bylaws(Bylaws { quorum: 2, first_month: 1 })
-    skip_to(march_4)
-    lunch = copy agenda_of(id).items[1].ruling
-    expect lunch.verdict == verdict and lunch.needed == needed
-  })
-}
-
-test "a past meeting shows corrected names, even once a seat or an invitation is taken away" {
-  play(() => {
-    id = meeting_with_lunch_waiting().id
-    secretary().send(inviting("Ed", "ed@example.com"))
-    skip_to(march_4)
-    reappoint("Cy", Appointment { name: "Cyril", position: :secretary })
-    reappoint("Ed", Appointment { name: "Edwin", position: :member })
-    secretary().send(withdrawing("Edwin"))
-    expect attendees(id) == ["Ann", "Bo", "Cyril", "Di", "Edwin"]
-    loan = copy agenda_of(id).items[0]
-    expect names(loan, :may_stay) == ["Ann", "Bo", "Cyril"] and names(loan, :to_ask) == ["Edwin"]
-  })
-}
-
-test "an organization that's added after a meeting has its present name, and no answers" {
-  play(() => {
-    Sample { id, ann, .. } = meeting_with_lunch_waiting()
-    skip_to(march_4)
-    _ = listed("Diary")
-    skip_to("2027-03-06T09:00:00Z")
-    rename("Diary", "Dairy")
-    has_no_tie(ann, ["Dairy"])
-    put_on_agenda(id, "Milk", ["Dairy"])
-    milk = copy agenda_of(id).items[2]
-    expect milk.organizations == ["Dairy"] and names(milk, :to_ask) == ["Ann", "Bo", "Cy", "Di"]
-  })
-}
-
-test "a past meeting's items are corrected under the names of its day" with test_tabs {
-  play(() => {
-    id = meeting_with_lunch_waiting().id
-    skip_to(march_4)
-    rename("Bank", "Trust")
-    rename("Cafe", "Bistro")
-    tab = secretary().open_tab("/meetings/{id}")
-    tab.click("Actions for Loan")
-    tab.click("Edit")
-    expect tab.has_text(css(".picker"), "Bank") and not tab.screen().contains("Trust")
-
-    tab.type("Organizations involved", each("Cafe", "Bistro"))
-    expect tab.texts(role(:option)) == ["Cafe now Bistro"]
-    if each(true, false) { tab.click(role(:option)) } else { tab.focus("Members needed") }
-    tab.click("Save")
-    expect tab.is_visible("Involves Bank and Cafe")
-  })
-}
-
-test "an organization that has since taken another's name is called \"added later\""
-    with test_tabs {
-  play(() => {
-    Sample { id, di, .. } = meeting_with_all_cleared()
-    april = scheduled("April meeting", "2027-04-05")
-    skip_to("2027-03-02T09:00:00Z")
-    rename("Bank", "Old Bank")
-    _ = listed("Bank")
-    has_tie(di, "Bank")
-    put_on_agenda(april, "Switch", ["Old Bank", "Bank"])
-    expect item_called(april, "Switch").organizations == ["Old Bank", "Bank"]
-
-    tab = new_item_form(id)
-    tab.type("What's to be decided", "Switch")
-    tab.type(involved, "Bank")
-    expect tab.texts(role(:option)) == ["Bank now Old Bank", "Bank (added later)"]
-    tab.press("enter")
-    tab.type(involved, "bank (added later)")
-    tab.click("Add to agenda")
-    expect tab.is_visible("Involves Bank and Bank (added later)")
-    expect wording_once_recorded(id)[3]
-      == "Switch: Di had declared a tie to Bank, and had to leave. Di declared a tie to Bank (added later) after the meeting, and isn't counted. Not counted, for want of a declaration: Ann, Bo, and Cy. 0 members could decide, short of the 3 needed."
-    expect item_called(id, "Switch").organizations == ["Bank", "Bank (added later)"]
-    expect di.send(Server.declarations.mine()).questions.map(it => Text(it.profile.name))
-      == ["Bank", "Cafe", "Old Bank"]
-  })
-}
-
-table Member | label: Str {
-  ann        | "Ann"
-  di         | "Di"
-}
-
-type Few = Int where 1 <= it <= 4
-
-// Each of the first four is undone by doing it again.
-type Step =
-  | leave(Member)
-  | give_up_seat(Member)
-  | invite_ed
-  | rename_bank
-  | set_rules(quorum: Few, starts_in_may: Bool)
-
-type Day = List<Step> where it.size <= 3
-type Days = List<Day> where it.size <= 4
-
-fn take_step(step: Step) {
-  office = secretary()
-  match step {
-    :leave(member) => {
-      account = account_of(member.label)
-      office.send(Server.people.set_left(Seen.of(account), not account.has_left))
-    }
-    :give_up_seat(member) => {
-      Appointment { name, position } = account_of(member.label).appointment
-      reappoint(name, Appointment {
-        name,
-        position: if position.has_seat { :secretary } else { :member },
-      })
-    }
-    :invite_ed => if present_board().has("Ed") {
-      office.send(withdrawing("Ed"))
-    } else {
-      office.send(inviting("Ed", "ed@example.com"))
-    }
-    :rename_bank => if bank_name() == "Bank" {
-      rename("Bank", "Bank plc")
-    } else {
-      rename("Bank plc", "Bank")
-    }
-    :set_rules(quorum, starts_in_may) =>
-      set_bylaws(Bylaws { quorum, first_month: if starts_in_may { 5 } else { 1 } })
-  }
-}
-
-fn present_board() -> List<Text> {
-  accounts = secretary().send(Server.people.list())
-  seated = accounts.filter(it => it.appointment.position.has_seat and not it.has_left)
-  seated.map(it => Text(it.appointment.name))
-}
-
-fn bank_name() -> Text {
-  secretary().send(Server.organizations.list())[0].profile.name
-}
-
-test "a meeting follows any changes until its day ends, and none after that" (days: Days) {
-  set_time_limit(5m)
-  play(() => {
-    id = meeting_with_lunch_waiting().id
-    var as_they_ended = List<Agenda>()
-    for i, steps in days {
-      day = "2027-06-0{i + 1}"
-      skip_to("{day}T12:00:01Z")  // The day before has just ended.
-      reschedule(id, day)
-      for step in steps { take_step(step) }
-
-      (shown, rules) = (agenda_of(id), secretary().send(Server.bylaws.current()))
-      loan = shown.items[0]
-      expect attendees(id) == present_board()
-      expect loan.ruling.needed == rules.quorum and loan.organizations == [bank_name()]
-      expect names(loan, :may_stay).has("Bo") == (bank_name() == "Bank" and rules.first_month == 1)
-      as_they_ended.push(shown)
-    }
-
-    for ended in as_they_ended {
-      reschedule(id, "{ended.occasion.day}")
-      expect agenda_of(id).attendees == ended.attendees and agenda_of(id).items == ended.items
-    }
-  })
-}
-
-// ## A tie that's declared after the meeting's day
-
-test "a late tie isn't counted and is called late, but new details don't make a tie late"
-    with test_tabs {
-  play(() => {
-    Sample { id, ann, di, .. } = meeting_with_lunch_waiting()
-    skip_to(march_4)
-    has_tie(ann, "Bank")
-    has_tie(di, "Bank", "My son is now its manager")
-    expect wording_once_recorded(id) == [
-      "Loan: Di had declared a tie to Bank, and had to leave. Ann declared a tie to Bank after the meeting, and isn't counted. 2 members could decide, short of the 3 needed.",
-      usual_wording[1],
-    ]
-    expect verdicts(id) == [:too_few, :waiting]
-  })
-}
-
-test "a member with one tie on the day and one late has a sentence for each" with test_tabs {
-  play(() => {
-    Sample { id, di, .. } = meeting_with_lunch_waiting()
-    put_on_agenda(id, "Party", ["Bank", "Cafe"])
-    skip_to(march_4)
-    has_tie(di, "Cafe")
-    expect wording_once_recorded(id) == [
-      usual_wording[0],
-      "Lunch: Di declared a tie to Cafe after the meeting, and isn't counted. Not counted, for want of a declaration: Cy. 2 members could decide, short of the 3 needed.",
-      "Party: Di had declared a tie to Bank, and had to leave. Di declared a tie to Cafe after the meeting, and isn't counted. Not counted, for want of a declaration: Cy. 2 members could decide, short of the 3 needed.",
-    ]
-  })
-}
-
-test "a tie that had ended by the day is late if it's declared again, unless its member was away"
-    with test_tabs {
-  play(() => {
-    Sample { id, bo, di, .. } = meeting_with_lunch_waiting()
-    has_no_tie(di, ["Bank"])
-    bo.send(excusing("Bo", id))
-    skip_to(march_4)
-    rename("Bank", "Bank plc")
-    for member in [bo, di] { has_tie(member, "Bank plc") }
-    expect wording_once_recorded(id)[0]
-      == "Loan: Di declared a tie to Bank after the meeting, and isn't counted. 2 members could decide, short of the 3 needed."
-  })
-}
-
-test "a meeting's screen says which ties were declared after it" with test_tabs {
-  play(() => {
-    Sample { id, ann, bo, di, .. } = meeting_with_lunch_waiting()
-    put_on_agenda(id, "Party", ["Bank", "Cafe"])
-    skip_to(march_4)
-    has_tie(ann, "Bank")
-    has_tie(di, "Cafe")
-    if each(true, false) { record_now(id) }
-    tab = bo.open_tab("/meetings/{id}")
-    expect tab.texts(css(".group.must_leave li"))
-      == ["Di tie to Bank", "Di tie to Bank tie to Cafe declared after the meeting"]
-    expect tab.texts(css(".group.tied_late li")) == [
-      "Ann tie to Bank declared after the meeting",
-      "Di tie to Cafe declared after the meeting",
-      "Ann tie to Bank declared after the meeting",
-    ]
-  })
-}
-
-data Reply { member: Member, is_about_bank: Bool, is_tie: Bool }
-type Replies = List<Reply> where it.size <= 4
-
-// `ties` has a member's name and an organization's for each tie that stands.
-fn send_all(sample: Sample, replies: [Reply], edit ties: Set<(Text, Text)>) {
-  for Reply { member, is_about_bank, is_tie } in replies {
-    client = if member is :ann { sample.ann } else { sample.di }
-    name = if is_about_bank { "Bank" } else { "Cafe" }
-    if is_tie {
-      has_tie(client, name)
-      ties.add((member.label, name))
-    } else {
-      has_no_tie(client, [name])
-      ties.swap_remove((member.label, name))
-    }
-  }
-}
-
-test "whatever is declared around a day's end, the page's minutes date each tie truly" (
-  in_time: Replies,
-  too_late: Replies,
-) with test_tabs {
-  set_time_limit(5m)
-  play(() => {
-    sample = meeting_with_lunch_waiting()
-    var ties = Set<(Text, Text)>()
-    ties.add(("Di", "Bank"))
-    skip_to("2027-03-02T11:59:00Z")
-    send_all(sample, in_time, edit ties)
-    on_the_day = copy ties
-    skip_to("2027-03-02T12:00:01Z")
-    send_all(sample, too_late, edit ties)
-
-    paragraphs = wording_once_recorded(sample.id)
-    for i, name in ["Bank", "Cafe"] {
-      for who in ["Ann", "Bo", "Cy", "Di"] {
-        was_tied = on_the_day.has((who, name))
-        expect paragraphs[i].contains("{who} had declared a tie to {name},") == was_tied
-        expect paragraphs[i].contains("{who} declared a tie to {name} after the meeting")
-          == (ties.has((who, name)) and not was_tied)
-      }
-    }
   })
 }

@@ -88,3 +88,9 @@ pub fn meeting_with_lunch_waiting(day: Str = "2027-03-01", zone: Text? = none) -
   put_on_agenda(id, "Lunch", ["Cafe"])
   Sample { id, ann, bo, cy, di }
 }
+
+// That meeting's minutes, if nothing else is declared.
+pub const usual_wording: List<Text> = [
+  "Loan: Di had declared a tie to Bank, and had to leave. 3 members could decide, which met the 3 needed.",
+  "Lunch: Not counted, for want of a declaration: Cy and Di. 2 members could decide, short of the 3 needed.",
+]

@@ -7,3 +7,6 @@ pub fn skip_to(text: Str) {
   wanted = time.parse(text) else panic("that's a time")
   move_clock(Duration.from_ms(wanted.ms() - checkpoint().at))
 }
+
+// By then March 1 is over everywhere.
+pub const march_4 = "2027-03-04T09:00:00Z"
