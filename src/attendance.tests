@@ -2,9 +2,12 @@ import test_tabs { css, role }
 import server/scenarios
 import ./main { play }
 import ./helpers/accounts { secretary }
-import ./helpers/agendas { agenda_of, excusing, names, put_on_agenda, scheduled, ticking, verdicts }
+import ./helpers/agendas {
+  agenda_of, excuse, excusing, names, outcome, put_on_agenda, reschedule, scheduled, ticking,
+  verdicts,
+}
 import ./helpers/answers { has_tie }
-import ./helpers/boards { meeting_with_each_verdict, Sample }
+import ./helpers/boards { meeting_with_all_cleared, meeting_with_each_verdict, Sample }
 import ./helpers/clock { skip_to }
 
 test "apologies take a member out of the count, at that meeting only" with scenarios, test_tabs {
@@ -20,6 +23,17 @@ test "apologies take a member out of the count, at that meeting only" with scena
 
     secretary().open_tab("/meetings/{id}").click(role(:checkbox, "Bo"))
     expect verdicts(id)[0] is :cleared
+  })
+}
+
+test "apologies stay with a meeting whose day is changed" with scenarios, test_tabs {
+  play(() => {
+    id = meeting_with_all_cleared().id
+    excuse("Cy", id)
+    reschedule(id, "2027-03-10")
+    expect not secretary().open_tab("/meetings/{id}").is_checked(role(:checkbox, "Cy"))
+    expect outcome(id, "Loan") == "too_few: Ann Bo//Di"
+    expect outcome(id, "Lunch") == "cleared: Ann Bo Di//"
   })
 }
 

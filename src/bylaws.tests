@@ -107,6 +107,23 @@ test "an answer that won't last the form's year is asked for again, but counts u
   })
 }
 
+test "moving the first month back undoes a shortening, but not for a meeting that's over"
+    with scenarios {
+  play(() => {
+    _ = meeting_with_all_cleared()
+    skip_to("2027-06-01T09:00:00Z")
+    december = meeting_about("Bank", "2027-12-15")
+    start_year_in(7)
+    expect verdicts(december) == [:waiting]
+
+    skip_to("2027-08-02T09:00:00Z")
+    july = meeting_about("Bank", "2027-07-15")
+    start_year_in(1)
+    expect verdicts(december) == [:cleared] and left_to_answer("Ann") == 0
+    expect outcome(july, "Loan") == "waiting: /Ann Bo Cy/Di"
+  })
+}
+
 test "an answer keeps the year that it was given for, even if the clock is set back"
     with scenarios {
   play(() => {

@@ -7,7 +7,7 @@ import ./people { Appointment }
 import ./helpers/accounts { invited, inviting, leaving, reappoint, secretary }
 import ./helpers/agendas { agenda_of, item_called, name_on, names, outcome, scheduled, verdicts }
 import ./helpers/boards { meeting_with_all_cleared, meeting_with_each_verdict, Sample }
-import ./helpers/lists { archive, listed }
+import ./helpers/lists { archive, listed, listing_of }
 import ./helpers/screens { concerned, group, involved, new_item_form }
 
 with scenarios, test_tabs
@@ -237,6 +237,49 @@ test "a name with a comma that isn't listed gets one offer, and holds up the sav
     tab.click(if is_taken { "Add it to the list" } else { "Remove: Acme, Inc." })
     tab.click("Add to agenda")
     expect item_called(id, "New").organizations == if is_taken { ["Acme, Inc."] } else { [] }
+  })
+}
+
+test "an unlisted organization and part of a member's name each hold up the save in turn" {
+  play(() => {
+    id = meeting_with_all_cleared().id
+    tab = new_item_form(id)
+    enter(tab, involved, "Acme, Inc.", false, :tab)
+    tab.type(concerned, "An")
+    tab.click("Add to agenda")
+    expect tab.is_visible("Add “Acme, Inc.” to the list, or take it off this item.")
+    tab.click("Add it to the list")
+    tab.click("Add to agenda")
+    expect tab.is_visible("“An” has no seat at this meeting, so can't be named.")
+    tab.click("Remove: An")
+    tab.click("Add to agenda")
+    expect outcome(id, "New") == "waiting: /Ann Bo Cy Di/"
+    expect listing_of("Acme, Inc.").profile.dealing is :other
+  })
+}
+
+test "an archived organization's name brings no offer to add it, and is refused" {
+  play(() => {
+    (id, _) = (meeting_with_all_cleared().id, listed("Dairy"))
+    archive("Dairy")
+    tab = new_item_form(id)
+    enter(tab, involved, "dairy", false, :tab)
+    expect not tab.is_visible("Add it to the list")
+    tab.click("Add to agenda")
+    expect tab.is_visible("Dairy is archived, so members aren't asked about it. Restore it first.")
+  })
+}
+
+test "an unmatched name that has since been listed is matched at the field's next change" {
+  play(() => {
+    (id, _) = (scheduled("AGM", "2027-06-01"), listed("Bank"))
+    tab = new_item_form(id)
+    for name in ["Acme", "ACME"] { enter(tab, involved, name, false, :tab) }
+    tab.click(css(".picker .prompt:nth-last-child(2) button"))
+    expect tab.texts(css(".picker .prompt span")) == ["“ACME” isn't on the list."]
+    enter(tab, involved, "Bank", false, :tab)
+    tab.click("Add to agenda")
+    expect item_called(id, "New").organizations == ["Acme", "Bank"]
   })
 }
 

@@ -227,6 +227,36 @@ test "an edit that has been undone doesn't stop a removal or a record" {
   })
 }
 
+test "one that the screen receives during the confirmation stops just the first try"
+    with test_tabs {
+  is_removal = each(true, false)
+  start_it: List<Text> = if is_removal {
+    ["Actions for Loan", "Remove"]
+  } else {
+    ["Record for the minutes"]
+  }
+
+  confirm_it = if is_removal { "Remove it" } else { "Record it" }
+  play(() => {
+    id = meeting_with_all_cleared().id
+    (tab, untouched) = (secretary().open_tab("/meetings/{id}"), agenda_of(id).items)
+    for button in start_it { tab.click(button) }
+    for needs in [some(4), none] {
+      edit_item(id, "Loan", topic => { topic.needs = needs })
+      expect becomes_true(15s, () => tab.screen().contains("it takes 4") == (needs is not none))
+    }
+
+    tab.click(confirm_it)
+    expect tab.screen().contains("this has changed since you opened it")
+    expect agenda_of(id).items == untouched and agenda_of(id).recorded is none
+
+    for button in start_it { tab.click(button) }
+    tab.click(confirm_it)
+    expect titles(id).has("Loan") == not is_removal
+    expect (agenda_of(id).recorded is none) == is_removal
+  })
+}
+
 test "of two moves of one item at once, just one is accepted" {
   play(() => {
     (Sample { id, .. }, april) = two_meetings()

@@ -3,9 +3,11 @@ import server/scenarios
 import ./agenda
 import ./main { play }
 import ./helpers/accounts { secretary }
-import ./helpers/agendas { agenda_of, put_on_agenda, scheduled }
+import ./helpers/agendas { agenda_of, outcome, put_on_agenda, scheduled }
+import ./helpers/answers { asked_of }
+import ./helpers/boards { meeting_with_all_cleared, Sample }
 import ./helpers/clock { skip_to }
-import ./helpers/lists { listed, rename }
+import ./helpers/lists { edit_profile, listed, rename }
 
 test "organizations are listed by name, and none is listed twice" with scenarios, test_tabs {
   play(() => {
@@ -64,6 +66,20 @@ test "an organization is renamed with a warning, archived and restored" with sce
     tab.click("Actions for Oak Bank")
     tab.click("Restore")
     expect tab.is_visible("Each member is asked about 2 organizations.")
+  })
+}
+
+test "a new relationship or description is on the form, and asks nobody again"
+    with scenarios, test_tabs {
+  play(() => {
+    Sample { id, ann, .. } = meeting_with_all_cleared()
+    edit_profile("Bank", profile => {
+      profile.dealing = :funder
+      profile.note = "High Street branch"
+    })
+
+    expect ann.open_tab("/declaration").is_visible("Funder · High Street branch")
+    expect asked_of("Ann").is_empty() and outcome(id, "Loan") == "cleared: Ann Bo Cy//Di"
   })
 }
 

@@ -16,12 +16,12 @@ import ./helpers/agendas {
   agenda_of, item_called, meeting_about, names, put_on_agenda, reschedule, scheduled, ticking,
   verdicts,
 }
-import ./helpers/answers { has_no_tie, has_tie }
+import ./helpers/answers { declares, has_no_tie, has_tie }
 import ./helpers/boards {
   meeting_with_all_cleared, meeting_with_lunch_waiting, Sample, usual_wording,
 }
 import ./helpers/clock { march_4, skip_to }
-import ./helpers/lists { listed, rename, set_bylaws }
+import ./helpers/lists { archive, listed, rename, set_bylaws }
 import ./helpers/screens { involved, new_item_form, wording_once_recorded }
 
 with scenarios
@@ -199,6 +199,21 @@ test "an organization that has since taken another's name is called \"added late
     expect item_called(id, "Switch").organizations == ["Bank", "Bank (added later)"]
     expect di.send(Server.declarations.mine()).questions.map(it => Text(it.profile.name))
       == ["Bank", "Cafe", "Old Bank"]
+  })
+}
+
+test "so is one that has taken an archived one's name, in other capitals" with test_tabs {
+  play(() => {
+    (Sample { id, bo, .. }, _) = (meeting_with_all_cleared(), listed("Dairy"))
+    archive("Dairy")
+    skip_to("2027-03-02T09:00:00Z")
+    rename("Dairy", "Old Dairy")
+    _ = listed("DAIRY")
+    put_on_agenda(id, "Milk", ["DAIRY"])
+    expect item_called(id, "Milk").organizations == ["DAIRY (added later)"]
+    declares(bo, id, "Milk")
+    expect wording_once_recorded(id)[3]
+      == "Milk: Bo declared a personal interest after the meeting, and isn't counted. Not counted, for want of a declaration: Ann, Cy, and Di. 0 members could decide, short of the 3 needed."
   })
 }
 

@@ -10,9 +10,10 @@ import ./helpers/accounts {
   withdrawing,
 }
 import ./helpers/agendas {
-  edit_item, item_called, name_on, outcome, put_on_agenda, reschedule, scheduled,
+  delete_meeting, edit_item, item_called, move_to, name_on, outcome, put_on_agenda, reschedule,
+  scheduled,
 }
-import ./helpers/boards { meeting_with_all_cleared }
+import ./helpers/boards { meeting_with_all_cleared, Sample, two_meetings }
 import ./helpers/clock { skip_to }
 import ./helpers/screens { wording_once_recorded }
 
@@ -250,6 +251,20 @@ test "an invitation isn't withdrawn until its invitee's name is taken off every 
     secretary().send(inviting("Ed", "ed@example.com"))
     name_on(april, "Budget", ["Ed"])
     expect outcome(april, "Budget") == "cleared: Ann Bo Cy Di//Ed"
+  })
+}
+
+test "a moved item holds up a withdrawal at its new meeting, until that's deleted" with scenarios {
+  play(() => {
+    (Sample { id, .. }, april) = two_meetings()
+    _ = invite_ed(:member)
+    name_on(id, "Expenses", ["Ed"])
+    move_to(id, "Expenses", april)
+    expect secretary().send(withdrawing("Ed")) fails e
+      and e.message
+        == "Ed is named on “Expenses” at “April meeting” (2027-04-05). Take the name off before you withdraw this invitation, and put it back after any new one."
+    delete_meeting(april)
+    secretary().send(withdrawing("Ed"))
   })
 }
 

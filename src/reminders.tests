@@ -5,8 +5,9 @@ import ./main { play }
 import ./people { Appointment }
 import ./reset
 import ./helpers/accounts { account_of, bring_back, invite_ed, leaving, reappoint, secretary }
+import ./helpers/agendas { name_on, put_on_agenda }
 import ./helpers/answers { reminder_to }
-import ./helpers/boards { meeting_with_each_verdict }
+import ./helpers/boards { meeting_with_all_cleared, meeting_with_each_verdict }
 import ./helpers/lists { listed }
 
 with scenarios
@@ -36,6 +37,21 @@ test "a reminder goes to whoever is still to be asked, at most once an hour" wit
     wait(1h)
     tab.click("Remind 2 members")
     expect mail_counts(since) == [0, 0, 2, 2]
+  })
+}
+
+test "an agenda's button passes over someone who must leave, and the register's reaches them"
+    with test_tabs {
+  play(() => {
+    (id, _) = (meeting_with_all_cleared().id, listed("Dairy"))
+    put_on_agenda(id, "Milk", ["Dairy"])
+    name_on(id, "Milk", ["Ann"])
+    tab = secretary().open_tab("/meetings/{id}")
+    tab.click("Remind 3 members")
+    expect tab.is_visible("A reminder is on its way to Bo, Cy, and Di.")
+    tab.click("Register")
+    tab.click("Remind 4 members")
+    expect tab.is_visible("A reminder is on its way to Ann.")
   })
 }
 

@@ -22,9 +22,14 @@ pub fn restore(name: Str) {
 }
 
 pub fn rename(name: Str, new_name: Str) {
-  Listing { id, profile, .. } = listing_of(name)
-  _ = secretary()
-    .send(Server.organizations.update(id, Edit.of(profile, Profile { ..profile, name: new_name })))
+  edit_profile(name, profile => { profile.name = new_name })
+}
+
+pub fn edit_profile(name: Str, change: fn(edit Profile)) {
+  listing = listing_of(name)
+  var profile = copy listing.profile
+  change(edit profile)
+  _ = secretary().send(Server.organizations.update(listing.id, Edit.of(listing.profile, profile)))
 }
 
 // ## The board's rules
