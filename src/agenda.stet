@@ -9,6 +9,7 @@ import ./access
 import ./attendance { Attendee }
 import ./clearance { Case }
 import ./days
+import ./labels
 import ./name_order
 import ./state { Meeting, Occasion, Record, Stamp, State }
 
@@ -71,7 +72,7 @@ spec fn is_ruled_on(db: State, meeting_id: Str, day: Day, item: Item, shown: Rul
   ruling = clearance.rule_on(db, Case { meeting_id, day, item_id: item.id, topic: item.topic })
   shown.id == item.id
     and shown.topic == item.topic
-    and shown.organizations == db.organization_names(item.topic.organization_ids, day)
+    and shown.organizations == labels.of_organizations(db, item.topic.organization_ids, day)
     and shown.ruling.verdict == ruling.verdict
     and shown.ruling.needed == ruling.needed
     and is_permutation(shown.ruling.seats, ruling.seats)
@@ -121,7 +122,7 @@ fn ruled_item(db: State, meeting_id: Str, day: Day, item: Item) -> RuledItem {
   Item { id, topic, .. } = item
   var ruling = clearance.rule_on(db, Case { meeting_id, day, item_id: id, topic })
   ruling.seats = name_order.sorted(ruling.seats, seat => seat.name)
-  organizations = db.organization_names(topic.organization_ids, day)
+  organizations = labels.of_organizations(db, topic.organization_ids, day)
   RuledItem { id, topic, organizations, ruling }
 }
 
@@ -133,7 +134,7 @@ export query choices(staff: Staff, db: State, day: time.Date) -> List<Choice> {
   meeting_day = days.of(db, day)
   var all = access.organizations(db, staff).map(((id, saved)) => Choice {
     id,
-    name: db.organization_name_at(id, meeting_day),
+    name: labels.of_organization(db, id, meeting_day),
     present_name: saved.profile.name,
     is_new: db.organization_name_on(id, meeting_day) is none,
     is_archived: saved.is_archived,

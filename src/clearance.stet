@@ -5,6 +5,8 @@ import ../share/timing { Day }
 import ../share/wording
 import ../share/years
 import ./days
+import ./labels
+import ./name_match
 import ./questions
 import ./returns
 import ./state { Answer, InterestStep, State, Topic }
@@ -135,8 +137,8 @@ fn seat_of(db: State, case: Case, member_id: Str) -> Seat {
     member_id,
     name,
     standing,
-    reasons: db.organization_names(reasons, case.day),
-    late_ties: db.organization_names(late, case.day),
+    reasons: labels.of_organizations(db, reasons, case.day),
+    late_ties: labels.of_organizations(db, late, case.day),
     is_named,
     interest,
   }
@@ -258,14 +260,14 @@ spec fn said_no_tie(db: State, case: Case, member_id: Str, id: Str) -> Bool {
 
 spec fn left_to_ask(db: State, case: Case, member_id: Str) -> [Text] {
   ids = case.topic.organization_ids.filter(id => not said_no_tie(db, case, member_id, id))
-  db.organization_names(ids, case.day)
+  labels.of_organizations(db, ids, case.day)
 }
 
 spec fn ties_on_the_day(db: State, case: Case, member_id: Str) -> [Text] {
   ids = case.topic.organization_ids.filter(
     id => on_the_day(db, case, member_id, id)?.tie is not none
   )
-  db.organization_names(ids, case.day)
+  labels.of_organizations(db, ids, case.day)
 }
 
 spec fn ties_since_the_day(db: State, case: Case, member_id: Str) -> [Text] {
@@ -275,7 +277,7 @@ spec fn ties_since_the_day(db: State, case: Case, member_id: Str) -> [Text] {
     latest(db, member_id, id)?.tie is not none and on_the_day(db, case, member_id, id)?.tie is none
   })
 
-  db.organization_names(ids, case.day)
+  labels.of_organizations(db, ids, case.day)
 }
 
 // The harm that all of this is for: a decision taken by someone who has a tie, or was never asked.
@@ -469,18 +471,18 @@ spec fn had_declared(db: State, case: Case, member_id: Str, names: [Text]) -> Bo
 
   every name in names {
     any id in case.topic.organization_ids {
-      name == name_on(db, case.day, id) and any answer in db.answers.row((member_id, id)) else [] {
+      name == label_on(db, case.day, id) and any answer in db.answers.row((member_id, id)) else [] {
         answer.tie is not none and not timing.is_over(case.day, answer.given_at)
       }
     }
   }
 }
 
-spec fn name_on(db: State, day: Day, id: Str) -> Text {
+spec fn label_on(db: State, day: Day, id: Str) -> Text {
   if db.organization_name_on(id, day) is some(name) { return name }
   present = db.organizations.row(id)?.profile.name else return ""
   was_taken = any other_id: Text {
-    db.organization_name_on(other_id, day) is some(other) and state.is_same_name(other, present)
+    db.organization_name_on(other_id, day) is some(other) and name_match.are_alike(other, present)
   }
 
   if was_taken { "{present} (added later)" } else { present }

@@ -7,6 +7,7 @@ import server/private_rows { Private }
 import ./access { DeclarationPass }
 import ./agenda
 import ./days
+import ./labels
 import ./state { InterestStep, Occasion, State }
 
 pub type Reason = state.Reason
@@ -91,7 +92,7 @@ fn save_step(edit db: State, edit tx: Tx, seen: Seen<Subject>, reason: Reason?) 
     item_id,
     item_title: topic.title,
     organization_ids: topic.organization_ids,
-    organizations: db.organization_names(topic.organization_ids, day),
+    organizations: labels.of_organizations(db, topic.organization_ids, day),
     last_step_id: earlier.last()?.id,
   })
 

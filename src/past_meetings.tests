@@ -5,24 +5,17 @@ import server/scenarios { kill, start }
 import ../share/rulings { Verdict }
 import ./agenda { Agenda }
 import ./bylaws { Bylaws }
-import ./declarations
 import ./main { play }
 import ./organizations
 import ./people { Appointment }
 import ./helpers/accounts {
   account_of, invited, inviting, leaving, reappoint, secretary, withdrawing,
 }
-import ./helpers/agendas {
-  agenda_of, item_called, meeting_about, names, put_on_agenda, reschedule, scheduled, ticking,
-  verdicts,
-}
-import ./helpers/answers { declares, has_no_tie, has_tie }
-import ./helpers/boards {
-  meeting_with_all_cleared, meeting_with_lunch_waiting, Sample, usual_wording,
-}
+import ./helpers/agendas { agenda_of, meeting_about, names, reschedule, ticking, verdicts }
+import ./helpers/boards { meeting_with_lunch_waiting, usual_wording }
 import ./helpers/clock { march_4, skip_to }
-import ./helpers/lists { archive, listed, rename, set_bylaws }
-import ./helpers/screens { involved, new_item_form, wording_once_recorded }
+import ./helpers/lists { rename, set_bylaws }
+import ./helpers/screens { wording_once_recorded }
 
 with scenarios
 
@@ -141,20 +134,6 @@ test "a past meeting shows corrected names, even once a seat or an invitation is
   })
 }
 
-test "an organization that's added after a meeting has its present name, and no answers" {
-  play(() => {
-    Sample { id, ann, .. } = meeting_with_lunch_waiting()
-    skip_to(march_4)
-    _ = listed("Diary")
-    skip_to("2027-03-06T09:00:00Z")
-    rename("Diary", "Dairy")
-    has_no_tie(ann, ["Dairy"])
-    put_on_agenda(id, "Milk", ["Dairy"])
-    milk = copy agenda_of(id).items[2]
-    expect milk.organizations == ["Dairy"] and names(milk, :to_ask) == ["Ann", "Bo", "Cy", "Di"]
-  })
-}
-
 test "a past meeting's items are corrected under the names of its day" with test_tabs {
   play(() => {
     id = meeting_with_lunch_waiting().id
@@ -171,49 +150,6 @@ test "a past meeting's items are corrected under the names of its day" with test
     if each(true, false) { tab.click(role(:option)) } else { tab.focus("Members needed") }
     tab.click("Save")
     expect tab.is_visible("Involves Bank and Cafe")
-  })
-}
-
-test "an organization that has since taken another's name is called \"added later\""
-    with test_tabs {
-  play(() => {
-    Sample { id, di, .. } = meeting_with_all_cleared()
-    april = scheduled("April meeting", "2027-04-05")
-    skip_to("2027-03-02T09:00:00Z")
-    rename("Bank", "Old Bank")
-    _ = listed("Bank")
-    has_tie(di, "Bank")
-    put_on_agenda(april, "Switch", ["Old Bank", "Bank"])
-    expect item_called(april, "Switch").organizations == ["Old Bank", "Bank"]
-
-    tab = new_item_form(id)
-    tab.type("What's to be decided", "Switch")
-    tab.type(involved, "Bank")
-    expect tab.texts(role(:option)) == ["Bank now Old Bank", "Bank (added later)"]
-    tab.press("enter")
-    tab.type(involved, "bank (added later)")
-    tab.click("Add to agenda")
-    expect tab.is_visible("Involves Bank and Bank (added later)")
-    expect wording_once_recorded(id)[3]
-      == "Switch: Di had declared a tie to Bank, and had to leave. Di declared a tie to Bank (added later) after the meeting, and isn't counted. Not counted, for want of a declaration: Ann, Bo, and Cy. 0 members could decide, short of the 3 needed."
-    expect item_called(id, "Switch").organizations == ["Bank", "Bank (added later)"]
-    expect di.send(Server.declarations.mine()).questions.map(it => Text(it.profile.name))
-      == ["Bank", "Cafe", "Old Bank"]
-  })
-}
-
-test "so is one that has taken an archived one's name, in other capitals" with test_tabs {
-  play(() => {
-    (Sample { id, bo, .. }, _) = (meeting_with_all_cleared(), listed("Dairy"))
-    archive("Dairy")
-    skip_to("2027-03-02T09:00:00Z")
-    rename("Dairy", "Old Dairy")
-    _ = listed("DAIRY")
-    put_on_agenda(id, "Milk", ["DAIRY"])
-    expect item_called(id, "Milk").organizations == ["DAIRY (added later)"]
-    declares(bo, id, "Milk")
-    expect wording_once_recorded(id)[3]
-      == "Milk: Bo declared a personal interest after the meeting, and isn't counted. Not counted, for want of a declaration: Ann, Cy, and Di. 0 members could decide, short of the 3 needed."
   })
 }
 

@@ -11,6 +11,7 @@ import server/members
 import server/password_reset
 import ../share/terms { Position }
 import ./account_mail
+import ./name_match
 import ./roles
 import ./state { database, Name, Occasion, Person, State }
 
@@ -145,7 +146,7 @@ export mutation update(
 ) -> Appointment {
   account = find_account(db, tx, id)
   appointment = change.over(account.appointment)
-  if not state.is_same_name(account.appointment.name, appointment.name) {
+  if not name_match.are_alike(account.appointment.name, appointment.name) {
     check_name_is_free(db, id, appointment.name)
   }
 

@@ -1,7 +1,6 @@
 // What the server saves, and the rules that it follows. Rows are held in memory, and each change is
 // synced to a log on disk before the reply is sent.
 import time
-import unicode
 import server/members
 import server/private_rows { Private }
 import server/saved_state
@@ -11,6 +10,7 @@ import ../share/terms { Dealing, TieKind }
 import ../share/timing { Day }
 import ./agenda
 import ./days
+import ./name_match { name_key }
 import ./returns
 import ./roles
 
@@ -39,27 +39,6 @@ pub data Person { name: Name, has_seat: Bool, has_left: Bool = false }
 pub data Profile { name: Name, dealing: Dealing = :supplier, note: Note = "" }
 
 pub data Organization { profile: Profile, is_archived: Bool = false }
-
-// Two names are the same if they differ only in capitals, spacing, hidden characters, or the style
-// of a dash or a quotation mark.
-pub fn name_key(name: Str) -> Text {
-  var plain = ""
-  for c in name.chars {
-    if not unicode.is_default_ignorable(c) { plain.push_char(plain_mark(c)) }
-  }
-
-  unicode.words(unicode.name_key(plain)).join(" ")
-}
-
-pub fn is_same_name(one: Str, other: Str) -> Bool { name_key(one) == name_key(other) }
-
-fn plain_mark(c: Char) -> Char {
-  match c {
-    '‘' | '’' | 'ʼ' => '\''
-    '“' | '”' => '"'
-    else => if unicode.category(c) is :dash_punctuation { '-' } else { c }
-  }
-}
 
 pub data Tie { kind: TieKind, details: Note }
 
@@ -269,7 +248,7 @@ pub State is saved_state.Stored {
     are_people_distinct = people.all_changes(before.people, (id, earlier, row) => {
       name = row?.name else return true
       is_exempt = if earlier is some(person) {
-        is_same_name(person.name, name)
+        name_match.are_alike(person.name, name)
       } else {
         id == tx.user_id
       }
@@ -665,44 +644,6 @@ pub fn State.organization_name_on(self, id: Str, day: Day) -> Name? {
   }
 
   as_of(day, @former_organizations.get(id) else [], @organizations.get(id))?.profile.name
-}
-
-// An organization that has been added since the day is shown under its present name, which is
-// marked if another had it then.
-pub fn State.organization_names(self, ids: [Text], day: Day) -> List<Text> {
-  claim result.size == ids.size
-  claim every i, id in ids {
-    if @organization_name_on(id, day) is some(name) {
-      result[i] == name
-    } else if @organizations.row(id) is some(added) {
-      result[i]
-        == if @had_organization_called(added.profile.name, day) {
-          "{added.profile.name} (added later)"
-        } else {
-          added.profile.name
-        }
-    }
-  }
-
-  ids.map(id => @organization_name_at(id, day))
-}
-
-pub fn State.organization_name_at(self, id: Str, day: Day) -> Text {
-  if @organization_name_on(id, day) is some(name) { return name }
-  name = @organizations.get(id)?.profile.name else return ""
-  if @had_organization_called(name, day) { "{name} (added later)" } else { name }
-}
-
-fn State.had_organization_called(self, name: Str, day: Day) -> Bool {
-  // The code above and its claim both call this.
-  claim result == any id: Text {
-    @organization_name_on(id, day) is some(other) and is_same_name(other, name)
-  }
-
-  key = name_key(name)
-  ever_called = @organizations.all_with_key(it => it.name, key).keys()
-    + @former_organizations.all_with_key(it => it.name, key).keys()
-  ever_called.any(id => @organization_name_on(id, day) is some(other) and name_key(other) == key)
 }
 
 // ## The year that an answer was given for
