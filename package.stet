@@ -7,7 +7,7 @@ limits src/main.stet
   may read $BACKUP_SENT
   // `including` lets an operator link a subfolder to another disk, which they name in MORE_DATA.
   may edit ($DATA or data) including $MORE_DATA
-  // That call would let a mutation get round the rule in src/state.stet about days that are over.
+  // That call would let a mutation get round the rule in src/state/rules.stet about days that are over.
   nobody may use saved_state.Tx.skip_proof
 
 // The sites that the page may load from or send to. It checks each address against this as it runs (stet doc NEEDS, Pages).
