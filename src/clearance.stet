@@ -6,6 +6,7 @@ import ../share/wording
 import ../share/years
 import ./days
 import ./labels
+import ./lapses
 import ./name_match
 import ./questions
 import ./returns
@@ -161,14 +162,10 @@ fn standing_with(db: State, case: Case, member_id: Str, organization_id: Str) ->
   if answer.tie is not none { return :must_leave }
 
   is_same_name = db.organization_name_on(organization_id, day) == answer.organization_name
-
-  // Moving the first month can shorten an answer's life, but can't take it past its own year.
-  given_on = time.date(answer.given_at)
-  is_recent = years.covers(given_on, day.date, db.bylaws_on(day).first_month)
-    and years.covers(given_on, day.date, db.first_month_for(answer))
+  has_lapsed = lapses.by_meeting(db, answer, day)
   is_outdated = returns.outdate(returns.of_member(db, member_id, by: day), answer)
     or returns.outdate(returns.of_organization(db, organization_id, by: day), answer)
-  if is_same_name and is_recent and not is_outdated { :may_stay } else { :to_ask }
+  if is_same_name and not has_lapsed and not is_outdated { :may_stay } else { :to_ask }
 }
 
 // Nobody knows when such a tie began, so its member isn't counted.
@@ -255,7 +252,7 @@ spec fn said_no_tie(db: State, case: Case, member_id: Str, id: Str) -> Bool {
     and db.organization_name_on(id, case.day) == answer.organization_name
     and returns.follows_all(db, member_id, id, answer, case.day)
     and years.covers(time.date(answer.given_at), case.day.date, db.bylaws_on(case.day).first_month)
-    and years.covers(time.date(answer.given_at), case.day.date, db.first_month_for(answer))
+    and years.covers(time.date(answer.given_at), case.day.date, lapses.first_month_for(db, answer))
 }
 
 spec fn left_to_ask(db: State, case: Case, member_id: Str) -> [Text] {
@@ -355,8 +352,8 @@ pub proof fn nobody_decides_beyond_the_year_declared_for(
   require case.topic.organization_ids.has(id)
 
   claim on_the_day(db, case, member_id, id) is some(answer)
-    and years.year_of(case.day.date, db.first_month_for(answer))
-      <= years.form_year(time.date(answer.given_at), db.first_month_for(answer))
+    and years.year_of(case.day.date, lapses.first_month_for(db, answer))
+      <= years.form_year(time.date(answer.given_at), lapses.first_month_for(db, answer))
 }
 
 // Nor may a decision that's still to be taken rest on someone who has left, on a quorum that has

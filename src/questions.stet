@@ -5,6 +5,7 @@ import ../share/terms { TieKind }
 import ../share/years
 import ./access { DeclarationPass }
 import ./days
+import ./lapses
 import ./returns
 import ./state { Answer, Note, Organization, Profile, State }
 
@@ -96,8 +97,7 @@ fn status_of(db: State, member_id: Str, id: Str, name: Str, now: Moment) -> Stat
   if days.is_dated_ahead(db, answer.given_at, now) { return :dated_ahead }
   if returns.outdate(returns.of_organization(db, id), answer) { return :restored }
   if returns.outdate(returns.of_member(db, member_id), answer) { return :rejoined }
-  if form_year(db, answer.given_at) < form_year(db, now) { return :from_earlier_year }
-  if lasts_the_year(db, answer, now) { :answered } else { :from_earlier_year }
+  if lapses.before_year_ends(db, answer, now) { :from_earlier_year } else { :answered }
 }
 
 // Their last answer is about this name, follows any return, was given between the present form's
@@ -111,7 +111,7 @@ pub spec fn has_answered(db: State, member_id: Str, id: Str, name: Str, now: Mom
       >= years.form_year(time.date(now), db.first_month)
     and years.lasts_the_year(
       time.date(answer.given_at),
-      db.first_month_for(answer),
+      lapses.first_month_for(db, answer),
       time.date(now),
       db.first_month,
     )
@@ -121,17 +121,9 @@ spec fn is_due(db: State, member_id: Str, id: Str, listed: Organization, now: Mo
   not listed.is_archived and not has_answered(db, member_id, id, listed.profile.name, now)
 }
 
-fn form_year(db: State, at: Moment) -> Int { years.form_year(time.date(at), db.first_month) }
-
-// It may not, if the first month has been moved since it was given.
-fn lasts_the_year(db: State, answer: Answer, now: Moment) -> Bool {
-  month_then = db.first_month_for(answer)
-  years.lasts_the_year(time.date(answer.given_at), month_then, time.date(now), db.first_month)
-}
-
 // The name of the year that members are declaring for.
 pub fn year_label(db: State, now: Moment) -> Text {
-  years.label(form_year(db, now), db.first_month)
+  years.label(years.form_year(time.date(now), db.first_month), db.first_month)
 }
 
 pub fn shown(pass: DeclarationPass, answer: Answer) -> ShownAnswer {

@@ -37,7 +37,7 @@ pub fn of_organization(db: State, id: Str, by: Day? = none) -> List<Moment> {
 }
 
 fn counted<T>(history: [Former<T>], by: Day?) -> Int {
-  if by is some(day) { state.changes_by(day, history) } else { history.size }
+  if by is some(day) { state.changes_before(day.ends, history) } else { history.size }
 }
 
 fn times_of_return<T: Copy>(

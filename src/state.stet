@@ -59,7 +59,7 @@ pub data Answer {
   follows_returns: List<Moment> = [],
 
   // That of the year that it was given for. An earlier version didn't save it, so read it with
-  // `State.first_month_for`.
+  // `lapses.first_month_for`.
   first_month: time.Month? = none,
 }
 

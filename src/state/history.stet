@@ -27,19 +27,19 @@ pub fn State.set_organization(edit self, id: Str, organization: Organization, at
 // ## What a meeting on a given day goes by
 // The verdicts and their claims both call these, so each has a claim of its own.
 
-// How many changes had been saved when a day ended. The times are out of order if the clock has
-// been set back, so this doesn't stop at the first that's later.
-pub fn changes_by<T>(day: Day, history: [Former<T>]) -> Int {
+// How many changes had been saved before a moment. The times are out of order if the clock has been
+// set back, so this doesn't stop at the first that's later.
+pub fn changes_before<T>(moment: Moment, history: [Former<T>]) -> Int {
   claim 0 <= result <= history.size
-  claim result == 0 or history[result - 1].until < day.ends
-  claim every i in result..history.size { day.ends <= history[i].until }
+  claim result == 0 or history[result - 1].until < moment
+  claim every i in result..history.size { moment <= history[i].until }
 
-  (history.find_last_where(it => not timing.is_over(day, it.until)) else -1) + 1
+  (history.find_last_where(it => it.until < moment) else -1) + 1
 }
 
-// How something stood when a day ended, which is how the last change before then left it.
-fn as_of<T: Copy>(day: Day, history: [Former<T>], present: T) -> T {
-  former = history.get(changes_by(day, history)) else return present
+// How something stood at a moment, which is how the last change before then left it.
+fn as_of<T: Copy>(moment: Moment, history: [Former<T>], present: T) -> T {
+  former = history.get(changes_before(moment, history)) else return present
   former.value
 }
 
@@ -52,13 +52,17 @@ pub fn State.bylaws_on(self, day: Day) -> Bylaws {
     result.quorum == @quorum and result.first_month == @first_month
   }
 
-  as_of(day, @former_bylaws, @bylaws())
+  @bylaws_as_of(day.ends)
+}
+
+pub fn State.bylaws_as_of(self, moment: Moment) -> Bylaws {
+  as_of(moment, @former_bylaws, @bylaws())
 }
 
 pub fn State.has_seat_on(self, id: Str, day: Day) -> Bool {
   claim if is_unchanged_since(day, @former_people.row(id) else []) { result == @is_on_board(id) }
 
-  listed = as_of(day, @former_people.get(id) else [], @people.get(id))
+  listed = as_of(day.ends, @former_people.get(id) else [], @people.get(id))
   listed is some(person) and person.has_seat and not person.has_left
 }
 
@@ -79,29 +83,11 @@ pub fn State.ever_listed(self) -> List<Text> {
   @people.all().keys() + @former_people.all().keys().filter(id => not @people.has(id))
 }
 
-// This is none if the organization isn't on that day's list.
+// This is none if the organization isn't on that day's list. labels.stet has what to show for it.
 pub fn State.organization_name_on(self, id: Str, day: Day) -> Name? {
   claim if is_unchanged_since(day, @former_organizations.row(id) else []) {
     result == @organizations.row(id)?.profile.name
   }
 
-  as_of(day, @former_organizations.get(id) else [], @organizations.get(id))?.profile.name
-}
-
-// ## The year that an answer was given for
-
-// The board's first month when an answer was given.
-pub fn State.first_month_for(self, answer: Answer) -> time.Month {
-  // The verdicts, the form and their claims all call this.
-  claim if answer.first_month is some(month) { result == month }
-
-  answer.first_month
-    else @bylaws_on(Day { date: time.date(answer.given_at), ends: answer.given_at }).first_month
-}
-
-pub proof fn an_answer_keeps_its_year(before: State, after: State, now: Moment, answer: Answer) {
-  require keeps_former_bylaws(before, after, now)  // `State.rules` says so of every change.
-  require answer.first_month is not none or answer.given_at <= now
-
-  claim after.first_month_for(answer) == before.first_month_for(answer)
+  as_of(day.ends, @former_organizations.get(id) else [], @organizations.get(id))?.profile.name
 }
