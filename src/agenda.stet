@@ -3,34 +3,16 @@ import calls { Edit, Seen }
 import time
 import extra/text_order
 import server/backend { Now, Staff, Tx, User }
-import ../share/timing { Day, Timing }
+import ../share/agenda_types { Agenda, Attendee, Item, Occasion, RuledItem, Topic }
+import ../share/timing { Day }
 import ../share/years
 import ./access
-import ./attendance { Attendee }
+import ./attendance
 import ./clearance { Case }
 import ./days
 import ./labels
 import ./name_order
-import ./state { Meeting, Occasion, Record, Stamp, State }
-
-pub type Topic = state.Topic
-pub type Item = state.Item
-pub type RuledItem = state.RuledItem
-
-pub data Agenda {
-  id: Text,
-  occasion: Occasion,
-  attendees: List<Attendee>,
-  items: List<RuledItem>,
-  timing: Timing,
-  recorded: Stamp? = none,
-
-  // The meeting's year, if the form for that hasn't opened yet.
-  unopened_year: Text? = none,
-
-  // Each item's revision, by its id, until the meeting is recorded. Only a move goes by these.
-  revisions: Map<Text, Int> = Map(),
-}
+import ./state { Meeting, Record, State }
 
 export query get(user: User, db: State, now: Now, id: Text) -> Agenda {
   claim succeeds == (db.records.has(id) or db.meetings.has(id))

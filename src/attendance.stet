@@ -1,13 +1,12 @@
 // Who will be at a meeting. Every member is expected unless they've sent apologies.
 import calls
 import server/backend { Tx, User }
+import ../share/agenda_types { Attendee }
 import ../share/timing { Day }
 import ./access
 import ./days
 import ./name_order
 import ./state { State }
-
-pub type Attendee = state.Attendee
 
 pub fn at(db: State, meeting_id: Str, day: Day) -> List<Attendee> {
   claim is_roll(db, meeting_id, day, result)

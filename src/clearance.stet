@@ -1,5 +1,6 @@
 // Works out who must leave for an agenda item, and whether the rest can decide it.
 import time
+import ../share/agenda_types { Topic }
 import ../share/rulings { Declared, Ruling, Seat, Standing, Verdict }
 import ../share/timing { Day }
 import ../share/wording
@@ -10,7 +11,7 @@ import ./lapses
 import ./name_match
 import ./questions
 import ./returns
-import ./state { Answer, InterestStep, State, Topic }
+import ./state { Answer, InterestStep, State }
 
 // An item, with the meeting that it comes before.
 pub data Case { meeting_id: Text, day: Day, item_id: Text, topic: Topic }

@@ -1,6 +1,7 @@
 import time { Date }
 import server/private_rows { Private }
-import ./state { Answer, Bylaws, Name, Occasion, Organization, Person, Profile, Reason, Tie }
+import ../share/agenda_types { Occasion }
+import ./state { Answer, Bylaws, Name, Organization, Person, Profile, Reason, Tie }
 
 const june_1 = Date { year: 2027, month: 6, day: 1 }
 

@@ -4,11 +4,12 @@ import calls { Seen }
 import time
 import server/backend { Tx, User }
 import server/private_rows { Private }
+import ../share/agenda_types { Occasion }
 import ./access { DeclarationPass }
 import ./agenda
 import ./days
 import ./labels
-import ./state { InterestStep, Occasion, State }
+import ./state { InterestStep, State }
 
 pub type Reason = state.Reason
 

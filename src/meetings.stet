@@ -1,12 +1,11 @@
 // The board's meetings. agenda.stet has what's on each.
 import calls { Edit, Seen }
 import server/backend { Now, Staff, Tx, User }
+import ../share/agenda_types { Occasion, RuledItem }
 import ../share/rulings { Standing, Verdict }
 import ./access
 import ./agenda
 import ./state { Meeting, State }
-
-pub type Occasion = state.Occasion
 
 // `own_standing` is none for someone who has no seat at the meeting.
 pub data ItemSummary { key id: Text, title: Text, verdict: Verdict, own_standing: Standing? }
@@ -33,7 +32,7 @@ export query list(user: User, db: State, now: Now) -> List<Summary> {
   })
 }
 
-fn summarize(item: agenda.RuledItem, user_id: Str) -> ItemSummary {
+fn summarize(item: RuledItem, user_id: Str) -> ItemSummary {
   ItemSummary {
     id: item.id,
     title: item.topic.title,

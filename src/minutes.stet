@@ -1,9 +1,10 @@
 // Recording a meeting, which keeps its rulings as they stood whatever anyone declares later.
 import calls { Seen }
 import server/backend { Staff, Tx }
+import ../share/agenda_types { Agenda, Stamp }
 import ./access
-import ./agenda { Agenda }
-import ./state { Record, Stamp, State }
+import ./agenda
+import ./state { Record, State }
 
 // The secretary vouches for what their screen showed, so this is refused if any of it has changed.
 export mutation record(staff: Staff, edit db: State, edit tx: Tx, seen: Seen<Agenda>) {

@@ -1,10 +1,11 @@
 // Moving an item to another meeting. Its personal interests are kept under its id, so they follow.
 import calls { Seen }
 import server/backend { Now, Staff, Tx }
+import ../share/agenda_types { Item, Occasion }
 import ./access
 import ./agenda
 import ./days
-import ./state { Item, Meeting, Occasion, State }
+import ./state { Meeting, State }
 
 pub data Destination { key id: Text, occasion: Occasion }
 

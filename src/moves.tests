@@ -1,6 +1,7 @@
 import tasks
 import test_tabs { BrowserTab, css }
 import server/scenarios { becomes_true, checkpoint, kill, start, wait }
+import ../share/agenda_types { Agenda }
 import ./interests
 import ./main { play }
 import ./meetings
@@ -200,7 +201,7 @@ test "a move that's refused says why, and changes no agenda" {
   })
 }
 
-fn all_agendas() -> List<agenda.Agenda> {
+fn all_agendas() -> List<Agenda> {
   secretary().send(Server.meetings.list()).map(meeting => agenda_of(meeting.id))
 }
 

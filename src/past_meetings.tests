@@ -2,8 +2,8 @@
 import calls { Seen }
 import test_tabs { css, role }
 import server/scenarios { kill, start }
+import ../share/agenda_types { Agenda }
 import ../share/rulings { Verdict }
-import ./agenda { Agenda }
 import ./bylaws { Bylaws }
 import ./main { play }
 import ./organizations

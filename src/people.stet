@@ -9,11 +9,12 @@ import extra/text_order
 import server/backend { After, Staff, Tx }
 import server/members
 import server/password_reset
+import ../share/agenda_types { Occasion }
 import ../share/terms { Position }
 import ./account_mail
 import ./name_match
 import ./roles
-import ./state { database, Name, Occasion, Person, State }
+import ./state { database, Name, Person, State }
 
 // If the role went to whoever came first, a stranger could take over a new server. If no secretary
 // can sign in, a new ADMIN_EMAIL adds another.

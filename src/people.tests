@@ -1,8 +1,9 @@
 import tasks
 import test_tabs { css }
 import server/scenarios { anonymous, checkpoint, start, TestClient, wait }
+import ../share/agenda_types { Topic }
 import ./account
-import ./agenda { Topic }
+import ./agenda
 import ./main { play }
 import ./reset
 import ./helpers/accounts {

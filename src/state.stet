@@ -6,7 +6,7 @@ import server/members
 import server/private_rows { Private }
 import server/saved_state
 import server/store
-import ../share/rulings { Ruling }
+import ../share/agenda_types { Attendee, Headcount, Item, Occasion, RuledItem, Stamp, Title }
 import ../share/terms { Dealing, TieKind }
 import ../share/timing { Day }
 import ./agenda
@@ -21,15 +21,10 @@ part state/rules, state/history, state/history_proofs
 pub type Name = Text
   where not it.is_blank() and it.char_count() <= 100, "Enter a name of up to 100 characters."
 
-pub type Title = Text
-  where not it.is_blank() and it.char_count() <= 200, "Enter a title of up to 200 characters."
-
 pub type Note = Text where it.char_count() <= 500, "Keep this to 500 characters."
 
 pub type Reason = Text
   where not it.is_blank() and it.char_count() <= 500, "Enter a reason of up to 500 characters."
-
-pub type Headcount = Int where it >= 1, "Enter a whole number, 1 or more."
 
 // `time_zone` is a name such as Europe/London, if the board has chosen one.
 pub data Bylaws { quorum: Headcount, first_month: time.Month, time_zone: Text? = none }
@@ -67,18 +62,6 @@ pub data Answer {
 // one member could fill the disk in minutes.
 pub const max_daily_answers = 10
 
-pub data Topic {
-  title: Title,
-  organization_ids: List<Text> = [],
-  needs: Headcount? = none,    // for a decision that takes more members than the quorum
-  named_ids: List<Text> = [],  // the members whom it concerns
-}
-
-// `revision` counts its edits and its moves to another meeting, so that a move from an old screen
-// is refused even if those have been undone.
-pub data Item { id: Text, topic: Topic, revision: Int = 0 }
-
-pub data Occasion { title: Title, day: time.Date }
 pub data Meeting { occasion: Occasion, items: List<Item> = [] }
 
 fn Meeting.involves(self, organization_id: Text) -> Bool {
@@ -99,12 +82,6 @@ pub data InterestStep {
 
 // As with answers, each step saves all the earlier ones again.
 pub const max_daily_steps = 10
-
-// `organizations` has the names that go with the topic's ids.
-pub data RuledItem { key id: Text, topic: Topic, organizations: List<Text>, ruling: Ruling }
-
-pub data Attendee { key member_id: Text, name: Text, is_coming: Bool }
-pub data Stamp { secretary_name: Text, at: Moment }
 
 // A meeting as it stood when it was recorded. It has its own copy of every name.
 pub data Record {

@@ -1,8 +1,8 @@
 // Who will be at a meeting. A member can change their own box until it's over, and a secretary
 // anyone's until it's recorded.
+import ../../share/agenda_types { Agenda, Attendee }
 import ../../src/account { Me }
-import ../../src/agenda { Agenda }
-import ../../src/attendance { Attendee }
+import ../../src/attendance
 
 pub view AttendanceList(meeting: Agenda, me: Me) {
   live coming = meeting.attendees.count(attendee => attendee.is_coming)

@@ -5,7 +5,8 @@ import time
 import widgets/dialog
 import widgets/menus { MenuItem }
 import widgets/toasts
-import ../../src/agenda { Item, RuledItem }
+import ../../share/agenda_types { Item, RuledItem }
+import ../../src/agenda
 import ../../src/moves { Destination }
 import ./item_forms { EditItemDialog }
 import ./move_menu { MoveMenu, title_and_day }

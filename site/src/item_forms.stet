@@ -3,7 +3,8 @@ import calls
 import editing { Draft }
 import time
 import extra/sortable { Sortable }
-import ../../src/agenda { Agenda, Choice, Nominee, RuledItem, Topic }
+import ../../share/agenda_types { Agenda, RuledItem, Topic }
+import ../../src/agenda { Choice, Nominee }
 import ../../src/organizations { Name, Profile }
 import ./name_picker { Candidate, NamePicker, keep_focus, picking }
 import ./parts { Field, FormButtons, FormDialog }

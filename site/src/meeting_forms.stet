@@ -5,7 +5,7 @@ import icons { Icon }
 import router
 import widgets/dialog
 import widgets/menus { MenuItem }
-import ../../src/agenda { Agenda }
+import ../../share/agenda_types { Agenda }
 import ../../src/meetings { Outline }
 import ./item_forms { NewItemDialog, ReorderDialog }
 import ./parts { ActionsMenu, Field, FormButtons, FormDialog }

@@ -1,9 +1,10 @@
 // One meeting's agenda, with who must step out for each item.
 import icons { Icon }
 import locale
+import ../../share/agenda_types { Agenda }
 import ../../share/rulings { Standing }
 import ../../src/account
-import ../../src/agenda { Agenda }
+import ../../src/agenda
 import ../../src/interests
 import ./attendance_list { AttendanceList }
 import ./item_card { ItemActions, ItemCard }

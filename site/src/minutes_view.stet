@@ -4,8 +4,8 @@ import icons { Icon }
 import locale
 import widgets/dialog
 import widgets/toasts
+import ../../share/agenda_types { Agenda, RuledItem }
 import ../../share/wording
-import ../../src/agenda { Agenda, RuledItem }
 import ../../src/minutes
 
 pub view RecordPrompt(meeting: Agenda) {

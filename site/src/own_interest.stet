@@ -2,7 +2,7 @@
 import calls
 import locale
 import widgets/dialog
-import ../../src/agenda { Agenda, RuledItem }
+import ../../share/agenda_types { Agenda, RuledItem }
 import ../../src/interests { ShownStep, Subject }
 import ./parts { FormButtons, FormDialog }
 

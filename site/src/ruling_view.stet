@@ -1,8 +1,8 @@
 // Who must leave for an item, who is still to be asked, and whether the rest can decide it.
 import icons { Icon }
 import locale
+import ../../share/agenda_types { RuledItem }
 import ../../share/rulings { Ruling, Standing, Verdict }
-import ../../src/agenda { RuledItem }
 
 pub table tone_of(verdict: Verdict) -> Literal {
   :cleared => "success"

@@ -2,10 +2,11 @@
 // meeting's, and items, organizations and members go by name.
 import calls { Edit, ExportCall, Seen }
 import time
+import ../../share/agenda_types { Agenda, Item, Occasion, RuledItem, Topic }
 import ../../share/rulings { Standing, Verdict }
-import ../agenda { Agenda, Item, RuledItem, Topic }
+import ../agenda
 import ../attendance
-import ../meetings { Occasion, Outline }
+import ../meetings { Outline }
 import ../minutes
 import ../moves { Destination }
 import ./accounts { account_of, secretary }

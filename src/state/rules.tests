@@ -1,5 +1,6 @@
 // These tests break each rule in `State.rules` on purpose. The mutations never do, so nothing else
 // would notice if a rule were weakened or removed.
+import ../../share/agenda_types { Topic }
 
 const now = Moment.epoch() + 1h
 
@@ -286,6 +287,7 @@ test "nobody is given another person's name" {
 
 fn force_item(edit db: State, organization_id: Text) {
   item = Item { id: "loan", topic: Topic { title: "Loan", organization_ids: [organization_id] } }
+
   db.meetings.put("today", Meeting { occasion: empty_record("AGM").occasion, items: [item] })
 }
 
@@ -308,6 +310,7 @@ test "what an open meeting involves is on the form" {
 test "nobody is removed while an open meeting names them" {
   var db = sample_state()
   item = Item { id: "pay", topic: Topic { title: "Pay", named_ids: ["ann", "cy", "sam"] } }
+
   db.meetings.put("today", Meeting { occasion: empty_record("AGM").occasion, items: [item] })
   for id in ["ann", "bo", "cy", "sam"] {
     tx = saved_state.fake_tx("sam", now, roles.secretary_rank)
