@@ -18,8 +18,9 @@ pub data Topic {
   named_ids: List<Text> = [],  // the members whom it concerns
 }
 
-// `revision` counts its edits and its moves to another meeting, so that a move from an old screen
-// is refused even if those have been undone.
+// `revision` counts its edits and its moves to another meeting, so that one is noticed even if it
+// has been undone. The server asks for the present revision only of a move. The page also stops the
+// first press of a move, a removal or a record after it has received a new one.
 pub data Item { id: Text, topic: Topic, revision: Int = 0 }
 
 // `organizations` has the names that go with the topic's ids.
@@ -39,6 +40,14 @@ pub data Agenda {
   // The meeting's year, if the form for that hasn't opened yet.
   unopened_year: Text? = none,
 
-  // Each item's revision, by its id, until the meeting is recorded. Only a move goes by these.
+  // By item id. These aren't in `items`, since a record saves those, and has no revisions.
   revisions: Map<Text, Int> = Map(),
 }
+
+// One of an open meeting's items as it's saved, which is what a move or a removal sends.
+pub fn Agenda.as_saved(self, item: RuledItem) -> Item {
+  Item { id: item.id, topic: item.topic, revision: @revisions.get(item.id) else 0 }
+}
+
+// Just what the screen shows.
+pub fn Agenda.without_revisions(take self) -> Agenda { Agenda { ..self, revisions: Map() } }

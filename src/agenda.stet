@@ -166,7 +166,9 @@ export mutation update_item(
 export mutation remove_item(_: Staff, edit db: State, id: Text, seen: Seen<Item>) {
   var meeting = access.meeting_to_change(db, id)
   item = meeting.items.remove(position_of(meeting, seen.value.id))
-  seen.check_unchanged(Item { ..item, revision: seen.value.revision })
+
+  // The secretary confirmed what the item says, so an edit that has been undone doesn't matter.
+  Seen.of(seen.value.topic).check_unchanged(item.topic)
   db.meetings.put(id, meeting)
 }
 
@@ -179,9 +181,12 @@ export mutation move_item(_: Staff, edit db: State, id: Text, item_id: Text, bef
   db.meetings.put(id, meeting)
 }
 
-pub fn position_of(meeting: Meeting, item_id: Str) -> Int {
-  meeting.items.find_where(item => item.id == item_id)
-    else fail calls.not_found("That item has been taken off the agenda.")
+pub fn position_of(
+  meeting: Meeting,
+  item_id: Str,
+  if_gone: Str = "That item has been taken off the agenda.",
+) -> Int {
+  meeting.items.find_where(item => item.id == item_id) else fail calls.not_found(if_gone)
 }
 
 pub fn check_organizations(db: State, ids: [Text]) {

@@ -7,14 +7,16 @@ import ./agenda
 import ./state { Record, State }
 
 // The secretary vouches for what their screen showed, so this is refused if any of it has changed.
+// It showed no revisions, so an edit that has been undone doesn't matter.
 export mutation record(staff: Staff, edit db: State, edit tx: Tx, seen: Seen<Agenda>) {
   id = seen.value.id
-  current = agenda.as_it_stands(db, id, access.meeting_to_change(db, id), tx.now)
+  current =
+    agenda.as_it_stands(db, id, access.meeting_to_change(db, id), tx.now).without_revisions()
   if current.timing is :ahead {
     fail calls.invalid("A meeting can't be recorded before its day.")
   }
 
-  seen.check_unchanged(Agenda { ..current, revisions: seen.value.revisions })
+  Seen.of(seen.value.without_revisions()).check_unchanged(current)
 
   Agenda { occasion, attendees, items, .. } = current
   stamp = Stamp { secretary_name: db.name_of(staff.id), at: tx.now }

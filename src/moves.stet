@@ -50,8 +50,11 @@ export mutation move(
   }
 
   var source = access.meeting_to_change(db, id)
-  at = source.items.find_where(it => it.id == seen.value.id)
-    else fail calls.not_found("That item has already been moved or removed.")
+  at = agenda.position_of(
+    source,
+    seen.value.id,
+    if_gone: "That item has already been moved or removed.",
+  )
   item = source.items.remove(at)
   seen.check_unchanged(
     item,

@@ -9,6 +9,7 @@ import ./helpers/accounts { account_of, invited, leaving, secretary, signed_in }
 import ./helpers/agendas {
   agenda_of, delete_meeting, edit_item, edit_occasion, excuse, item_called, move_to, moving,
   name_on, names, outcome, put_on_agenda, record_now, recording, reschedule, scheduled, take_off,
+  taking_off,
 }
 import ./helpers/answers { declares, has_tie, interest_rows, seen_by, steps_of, withdraws }
 import ./helpers/boards { meeting_with_all_cleared, Sample, two_meetings }
@@ -221,14 +222,23 @@ test "a move isn't stopped by a new order, a save that changes nothing, or any o
 test "an edit that has been undone doesn't stop a removal or a record" {
   play(() => {
     id = meeting_with_all_cleared().id
-    stale = recording(id)
+    stale = if each(true, false) { taking_off(id, "Loan") } else { recording(id) }
     edit_item(id, "Loan", topic => { topic.needs = 4 })
     edit_item(id, "Loan", topic => { topic.needs = none })
-    if each(true, false) { take_off(id, "Loan") } else { secretary().send(stale) }
+    secretary().send(stale)
   })
 }
 
-test "one that the screen receives during the confirmation stops just the first try"
+test "an edit that stands stops both" {
+  play(() => {
+    id = meeting_with_all_cleared().id
+    stale = if each(true, false) { taking_off(id, "Loan") } else { recording(id) }
+    edit_item(id, "Loan", topic => { topic.needs = 2 })  // The ruling is the same.
+    expect secretary().send(stale) fails e and e.code == "changed_elsewhere"
+  })
+}
+
+test "an undone edit that the screen receives during the confirmation stops just the first try"
     with test_tabs {
   is_removal = each(true, false)
   start_it: List<Text> = if is_removal {

@@ -46,8 +46,8 @@ pub view ItemCard(
   </article>
 }
 
-pub view ItemActions(meeting_id: Str, day: time.Date, item: RuledItem, revision: Int) {
-  live decision = calls.deciding_on(Item { id: item.id, topic: item.topic, revision })
+pub view ItemActions(meeting_id: Str, day: time.Date, item: Item) {
+  live decision = calls.deciding_on(item)
   var is_editing = false
 
   action remove() {

@@ -3,7 +3,7 @@ import calls
 import editing { Draft }
 import time
 import extra/sortable { Sortable }
-import ../../share/agenda_types { Agenda, RuledItem, Topic }
+import ../../share/agenda_types { Agenda, Item, RuledItem, Topic }
 import ../../src/agenda { Choice, Nominee }
 import ../../src/organizations { Name, Profile }
 import ./name_picker { Candidate, NamePicker, keep_focus, picking }
@@ -26,7 +26,7 @@ pub view NewItemDialog(meeting_id: Str, day: time.Date, on.close) {
   </FormDialog>
 }
 
-pub view EditItemDialog(meeting_id: Str, day: time.Date, item: RuledItem, on.close) {
+pub view EditItemDialog(meeting_id: Str, day: time.Date, item: Item, on.close) {
   var draft = Draft.of(item.topic)
 
   <FormDialog title="Edit agenda item" on.close={on.close()}>

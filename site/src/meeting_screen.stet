@@ -57,12 +57,7 @@ view MeetingScreen(id: Text) at "/meetings/{id}" in Shell {
     for i, item in @meeting.items {
       <ItemCard number={i + 1} item={item} own_id={@me.id} is_past={@is_past}>
         if @may_edit {
-          <ItemActions
-            meeting_id={id}
-            day={@meeting.occasion.day}
-            item={item}
-            revision={@meeting.revisions.get(item.id) else 0}
-          />
+          <ItemActions meeting_id={id} day={@meeting.occasion.day} item={@meeting.as_saved(item)}/>
         }
         view below() {
           if @may_declare {

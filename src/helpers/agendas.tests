@@ -75,22 +75,19 @@ pub fn name_on(id: Str, title: Str, members: [Str]) {
   edit_item(id, title, topic => { topic.named_ids = members.map(name => account_of(name).id) })
 }
 
-pub fn take_off(id: Str, title: Str) {
-  item = item_called(id, title)
-  secretary().send(Server.agenda.remove_item(id, Seen.of(Item { id: item.id, topic: item.topic })))
+fn seen_item(id: Str, title: Str) -> Seen<Item> {
+  Seen.of(agenda_of(id).as_saved(item_called(id, title)))
 }
 
-// A move from a screen that shows both meetings as they are now.
-pub fn moving(id: Str, title: Str, to: Str) -> ExportCall<()> {
-  item = item_called(id, title)
-  destination = Destination { id: to, occasion: agenda_of(to).occasion }
-  seen = Item {
-    id: item.id,
-    topic: item.topic,
-    revision: agenda_of(id).revisions.get(item.id) else 0,
-  }
+pub fn taking_off(id: Str, title: Str) -> ExportCall<()> {
+  Server.agenda.remove_item(id, seen_item(id, title))
+}
 
-  Server.moves.move(id, Seen.of(seen), Seen.of(destination))
+pub fn take_off(id: Str, title: Str) { secretary().send(taking_off(id, title)) }
+
+pub fn moving(id: Str, title: Str, to: Str) -> ExportCall<()> {
+  destination = Destination { id: to, occasion: agenda_of(to).occasion }
+  Server.moves.move(id, seen_item(id, title), Seen.of(destination))
 }
 
 pub fn move_to(id: Str, title: Str, to: Str) { secretary().send(moving(id, title, to)) }
