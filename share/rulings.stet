@@ -1,7 +1,10 @@
 // What the declarations mean for one agenda item. src/clearance.stet works these out.
 
-// A `past_label` is for a meeting that's over. A member is `tied_late`, and isn't counted, if their
-// only ties or personal interest were declared after the meeting's day.
+// A `past_label` is for a meeting that's over.
+//
+// Despite its name, `tied_late` covers a late personal interest as well as a late tie. The member
+// had nothing to leave for on the day, and isn't counted. The name stays because records are saved
+// with it, and replies are sent with it.
 pub table Standing | label: Str      | past_label: Str {
   may_stay         | "Can decide"    | "Could decide"
   to_ask           | "Still to ask"  | "Hadn't answered"
@@ -13,13 +16,16 @@ pub table Standing | label: Str      | past_label: Str {
 // A personal interest is `in_time` if it stood at the end of the meeting's day.
 pub type Declared = in_time | late
 
-// `reasons` names the organizations that the member has to leave for, or to be asked about.
-// A tie that they only declared after the meeting's day is never a reason, and is in `late_ties`.
 pub data Seat {
   key member_id: Text,
   name: Text,
   standing: Standing,
+
+  // The organizations that they have to leave for, or to be asked about, which the whole board can
+  // read. This never holds the private `Reason` for an interest, nor a late tie. The name stays
+  // because records are saved with it, and replies are sent with it.
   reasons: List<Text>,
+
   late_ties: List<Text> = [],
   is_named: Bool = false,  // whether they have to leave because the item concerns them
   interest: Declared? = none,

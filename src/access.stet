@@ -31,12 +31,13 @@ pub fn declaration_of(db: State, user: User, member_id: Str) -> DeclarationPass 
   DeclarationPass { member_id, reader: private_rows.read_as(member_id) }
 }
 
-pub fn all_declarations(db: State, staff: Staff) -> List<DeclarationPass> {
+// Just those who sit on the board now.
+pub fn declarations_of_board(db: State, staff: Staff) -> List<DeclarationPass> {
   passes_for(db, staff, db.board())
 }
 
-// This includes those who have left the board.
-pub fn everyones_declarations(db: State, staff: Staff) -> List<DeclarationPass> {
+// This includes those who have left the board or have no seat.
+pub fn declarations_of_all_listed(db: State, staff: Staff) -> List<DeclarationPass> {
   passes_for(db, staff, db.people.all().keys())
 }
 

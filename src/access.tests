@@ -132,7 +132,7 @@ fn set_up_users(name: Str) -> Customer {
   withdraws(member, meeting_id, "Loan")
   declares(member, meeting_id, "Lunch", "The niece of {name} is the cook.")
   items = agenda_of(meeting_id).items
-  office.send(Server.agenda.move_item(meeting_id, items[1].id, items[0].id))
+  office.send(Server.agenda.reorder(meeting_id, items[1].id, items[0].id))
   Customer {
     people: [member],
     staff: [copy office],

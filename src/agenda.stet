@@ -172,8 +172,9 @@ export mutation remove_item(_: Staff, edit db: State, id: Text, seen: Seen<Item>
   db.meetings.put(id, meeting)
 }
 
-// Puts an item in front of another, or else at the end.
-export mutation move_item(_: Staff, edit db: State, id: Text, item_id: Text, before_id: Text?) {
+// Puts an item in front of another on its agenda, or else at the end. moves.stet takes one to
+// another meeting.
+export mutation reorder(_: Staff, edit db: State, id: Text, item_id: Text, before_id: Text?) {
   var meeting = access.meeting_to_change(db, id)
   item = meeting.items.remove(position_of(meeting, item_id))
   at = if before_id is some(next_id) { position_of(meeting, next_id) } else { meeting.items.size }

@@ -20,7 +20,9 @@ pub fn rule_on(db: State, case: Case) -> Ruling {
   spec quorum = db.bylaws_on(case.day).quorum
   spec free = db.board_on(case.day).count(id => may_decide(db, case, id))
   spec in_room = db.board_on(case.day).count(
-    id => attends(db, case, id) and not must_leave(db, case, id) and not is_tied_late(db, case, id)
+    id => attends(db, case, id)
+      and not must_leave(db, case, id)
+      and not only_declared_late(db, case, id)
   )
   claim (result.verdict is :cleared) == (free >= quorum and free >= (case.topic.needs else 1))
   claim (result.verdict is :too_few) == (in_room < quorum or in_room < (case.topic.needs else 1))
@@ -29,7 +31,7 @@ pub fn rule_on(db: State, case: Case) -> Ruling {
   claim every seat in result.seats {
     (seat.standing is :may_stay) == may_decide(db, case, seat.member_id)
       and (seat.standing is :must_leave) == must_leave(db, case, seat.member_id)
-      and (seat.standing is :tied_late) == is_tied_late(db, case, seat.member_id)
+      and (seat.standing is :tied_late) == only_declared_late(db, case, seat.member_id)
       and (seat.standing is :absent) == not attends(db, case, seat.member_id)
   }
 
@@ -84,7 +86,7 @@ fn seat_of(db: State, case: Case, member_id: Str) -> Seat {
   claim result.member_id == member_id and result.name == db.name_of(member_id)
   claim (result.standing is :may_stay) == may_decide(db, case, member_id)
   claim (result.standing is :must_leave) == must_leave(db, case, member_id)
-  claim (result.standing is :tied_late) == is_tied_late(db, case, member_id)
+  claim (result.standing is :tied_late) == only_declared_late(db, case, member_id)
   claim (result.standing is :absent) == not attends(db, case, member_id)
   claim if result.standing is :must_leave {
     result.reasons == ties_on_the_day(db, case, member_id)
@@ -125,7 +127,7 @@ fn seat_of(db: State, case: Case, member_id: Str) -> Seat {
   late = involved.filter(id => has_late_tie(db, case, member_id, id))
   is_named = case.topic.named_ids.has(member_id)
   interest = interest_of(db, case, member_id)
-  (standing, reasons) = if not tied.is_empty() or is_named or interest is some(:in_time) {
+  (standing, organization_ids) = if not tied.is_empty() or is_named or interest is some(:in_time) {
     (Standing.must_leave, tied)
   } else if not late.is_empty() or interest is some(:late) {
     (Standing.tied_late, List<Text>())
@@ -139,7 +141,7 @@ fn seat_of(db: State, case: Case, member_id: Str) -> Seat {
     member_id,
     name,
     standing,
-    reasons: labels.of_organizations(db, reasons, case.day),
+    reasons: labels.of_organizations(db, organization_ids, case.day),
     late_ties: labels.of_organizations(db, late, case.day),
     is_named,
     interest,
@@ -162,11 +164,11 @@ fn standing_with(db: State, case: Case, member_id: Str, organization_id: Str) ->
   // A tie holds until the member ends it, even through a new year, a new name or a return.
   if answer.tie is not none { return :must_leave }
 
-  is_same_name = db.organization_name_on(organization_id, day) == answer.organization_name
+  has_exact_name = db.organization_name_on(organization_id, day) == answer.organization_name
   has_lapsed = lapses.by_meeting(db, answer, day)
   is_outdated = returns.outdate(returns.of_member(db, member_id, by: day), answer)
     or returns.outdate(returns.of_organization(db, organization_id, by: day), answer)
-  if is_same_name and not has_lapsed and not is_outdated { :may_stay } else { :to_ask }
+  if has_exact_name and not has_lapsed and not is_outdated { :may_stay } else { :to_ask }
 }
 
 // Nobody knows when such a tie began, so its member isn't counted.
@@ -230,7 +232,8 @@ spec fn was_tied(db: State, case: Case, member_id: Str) -> Bool {
   }
 }
 
-spec fn is_tied_late(db: State, case: Case, member_id: Str) -> Bool {
+// They have a late tie or a late interest, and nothing that they had to leave for.
+spec fn only_declared_late(db: State, case: Case, member_id: Str) -> Bool {
   attends(db, case, member_id)
     and not must_leave(db, case, member_id)
     and (has_late_interest(db, case, member_id)
@@ -444,7 +447,7 @@ pub proof fn the_minutes_backdate_no_tie(db: State, case: Case, shown: Ruling) {
         and had_declared(db, case, seat.member_id, seat.reasons)
     }
   } by {
-    reasons_were_declared(db, case, seat.member_id, seat.reasons)
+    ties_were_declared(db, case, seat.member_id, seat.reasons)
   }
 }
 
@@ -486,8 +489,8 @@ spec fn label_on(db: State, day: Day, id: Str) -> Text {
   if was_taken { "{present} (added later)" } else { present }
 }
 
-proof fn reasons_were_declared(db: State, case: Case, member_id: Str, reasons: [Text]) {
-  require reasons == ties_on_the_day(db, case, member_id)
+proof fn ties_were_declared(db: State, case: Case, member_id: Str, ties: [Text]) {
+  require ties == ties_on_the_day(db, case, member_id)
 
-  claim had_declared(db, case, member_id, reasons)
+  claim had_declared(db, case, member_id, ties)
 }

@@ -242,7 +242,7 @@ test "an interest stands through edits, a move, a return and a restart, but goes
     })
 
     item = item_called(id, "Catering")
-    secretary().send(Server.agenda.move_item(id, item.id, item_called(id, "Loan").id))
+    secretary().send(Server.agenda.reorder(id, item.id, item_called(id, "Loan").id))
     reschedule(id, "2028-02-01")
     secretary().send(leaving("Bo"))
     bring_back("Bo")

@@ -210,7 +210,7 @@ test "a move isn't stopped by a new order, a save that changes nothing, or any o
   play(() => {
     (Sample { id, ann, .. }, april) = two_meetings()
     call = moving(id, "Loan", april)
-    secretary().send(Server.agenda.move_item(id, item_called(id, "Loan").id, none))
+    secretary().send(Server.agenda.reorder(id, item_called(id, "Loan").id, none))
     edit_item(id, "Loan", topic => { topic.title = "Loan" })
     has_tie(ann, "Bank")
     move_to(id, "Lunch", april)

@@ -80,7 +80,7 @@ export query declaration(staff: Staff, db: State, now: Now, id: Text) -> Declara
 }
 
 fn board_declarations(db: State, staff: Staff, now: Moment) -> List<Declaration> {
-  var forms = access.all_declarations(db, staff).map(pass => Declaration(db, pass, now))
+  var forms = access.declarations_of_board(db, staff).map(pass => Declaration(db, pass, now))
   text_order.sort_by(edit forms, form => form.member_name)
   forms
 }
@@ -134,7 +134,7 @@ fn organization_lines(forms: [Declaration]) -> List<OrganizationLine> {
 fn interest_lines(db: State, staff: Staff) -> List<InterestLine> {
   var lines = List<InterestLine>()
   on_agendas = item_ids(db)
-  for pass in access.everyones_declarations(db, staff) {
+  for pass in access.declarations_of_all_listed(db, staff) {
     for Interest { item_id, steps } in access.interests(db, pass) {
       step = steps.last_where(it => it.reason is not none) else continue
       lines.push(InterestLine {

@@ -23,6 +23,7 @@ pub type Name = Text
 
 pub type Note = Text where it.char_count() <= 500, "Keep this to 500 characters."
 
+// Why a member has a personal interest, which is private. It's unrelated to `Seat.reasons`.
 pub type Reason = Text
   where not it.is_blank() and it.char_count() <= 500, "Enter a reason of up to 500 characters."
 

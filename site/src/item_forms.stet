@@ -1,9 +1,8 @@
-// Adding an item to an agenda, editing one, and putting them in order.
+// Adding an item to an agenda, and editing one.
 import calls
 import editing { Draft }
 import time
-import extra/sortable { Sortable }
-import ../../share/agenda_types { Agenda, Item, RuledItem, Topic }
+import ../../share/agenda_types { Item, Topic }
 import ../../src/agenda { Choice, Nominee }
 import ../../src/organizations { Name, Profile }
 import ./name_picker { Candidate, NamePicker, keep_focus, picking }
@@ -138,34 +137,4 @@ fn of_organization(choice: Choice) -> Candidate {
 fn of_member(nominee: Nominee) -> Candidate {
   Nominee { id, name, has_seat } = nominee
   Candidate { id, name: if has_seat { name } else { "{name} (no seat)" }, is_offered: has_seat }
-}
-
-pub view ReorderDialog(meeting: Agenda, on.close) {
-  // A move is drawn while it's being saved, or its row would jump back until the answer came.
-  live items = {
-    var moved = copy meeting.items
-    for call in Server.agenda.move_item.pending {
-      move(edit moved, call.args.item_id, call.args.before_id)
-    }
-
-    moved
-  }
-
-  <FormDialog title="Order of the agenda" on.close={on.close()}>
-    <Sortable
-      items={@items}
-      id={item => item.id}
-      name={item => item.topic.title}
-      label="Agenda items"
-      on.move={Server.agenda.move_item(meeting.id, value.id, value.before)}
-    >
-      view row(item) { {item.topic.title} }
-    </Sortable>
-    <footer><button class="primary" on.click={on.close()}>"Done"</button></footer>
-  </FormDialog>
-}
-
-fn move(edit items: List<RuledItem>, id: Str, before_id: Text?) {
-  item = items.remove(items.find_where(it => it.id == id) else return)
-  items.insert(items.find_where(it => it.id == before_id) else items.size, item)
 }

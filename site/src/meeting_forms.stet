@@ -7,9 +7,10 @@ import widgets/dialog
 import widgets/menus { MenuItem }
 import ../../share/agenda_types { Agenda }
 import ../../src/meetings { Outline }
-import ./item_forms { NewItemDialog, ReorderDialog }
+import ./item_forms { NewItemDialog }
 import ./parts { ActionsMenu, Field, FormButtons, FormDialog }
 import ./remind_button { RemindButton }
+import ./reorder_dialog { ReorderDialog }
 
 pub view NewMeetingDialog(on.close) {
   <FormDialog title="Add a meeting" on.close={on.close()}>
