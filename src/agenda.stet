@@ -190,6 +190,8 @@ pub fn position_of(
   meeting.items.find_where(item => item.id == item_id) else fail calls.not_found(if_gone)
 }
 
+// The item form sends a typed name that it couldn't match in place of an id, so that it's refused
+// and not dropped. That's why this and `check_named` quote an unknown id as a name.
 pub fn check_organizations(db: State, ids: [Text]) {
   if Set.of(ids).size != ids.size { fail calls.invalid("Choose each organization once.") }
   for id in ids {
@@ -210,7 +212,6 @@ fn check_named(db: State, date: time.Date, ids: [Text], named_before: [Text]) {
   stranger =
     ids.first_where(id => not named_before.has(id) and not db.has_seat_on(id, day)) else return
 
-  // What the secretary typed comes in place of an id if it's nobody's name.
   name = db.name_of(stranger)
   fail calls.invalid(
     "“{if name.is_empty() { stranger } else { name }}” has no seat at this meeting, so can't be named."

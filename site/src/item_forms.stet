@@ -102,12 +102,10 @@ view TopicFields(day: time.Date, edit topic: Draft<Topic>, save_label: Str, on.c
 }
 
 view OrganizationPicker(names: picking) {
-  live unlisted = names.entries.filter(entry => not names.known.any(it => it.id == entry))
-
   fn add_to_list(typed: Text) {
     name = Name.of(typed) else fail calls.invalid("Enter a name of up to 100 characters.")
     id = await Server.organizations.add(Profile { name, dealing: :other })
-    names.choose(names.entries.map(entry => if entry == typed { id } else { entry }))
+    names.resolve(typed, Candidate { id, name, is_offered: true })
   }
 
   <NamePicker
@@ -117,7 +115,7 @@ view OrganizationPicker(names: picking) {
     names={names}
   >
     <small class="muted">"Include every one that could gain or lose, such as each bidder."</small>
-    for typed in @unlisted {
+    for typed in names.unmatched {
       <div class="alert warning prompt">
         <span>"“{typed}” isn't on the list."</span>
         <button type="button" class="small" on.click={await add_to_list(typed)}>

@@ -5,13 +5,42 @@ import widgets/combobox { MultiSelect, Option }
 // One that isn't offered may be chosen already. One with a `new_name` is found by either name.
 pub data Candidate { id: Text, name: Text, new_name: Text? = none, is_offered: Bool }
 
-// A name that matches nothing stays among the ids, where the server refuses it. If it were dropped,
-// an item could be cleared by someone who should have left for it.
-pub helper picking(candidates: List<Candidate>, ids: List<Text>, on.change: List<Text>) {
+// What a chip or an option stands for. A typed name that matches nothing is sent in place of an id,
+// for the server to refuse. If it were dropped, an item could be cleared by someone who should have
+// left for it.
+type Entry = known(Candidate) | typed(Text)
+
+// A draft and a MultiSelect hold each entry as one text. Only these two deal with that.
+fn Entry.read(candidates: [Candidate], text: Str) -> Entry {
+  :known(candidates.first_where(it => it.id == text) else return :typed(text))
+}
+
+fn Entry.as_option(self) -> Option {
+  match self {
+    :known(candidate) => Option { value: candidate.id, label: candidate.name }
+    :typed(name) => Option { value: name, label: name }
+  }
+}
+
+// A name that's on offer comes before one that isn't.
+fn Entry.matched(self, candidates: [Candidate]) -> Entry {
+  :typed(name) = self else return self
+  found = only_one_called(candidates.filter(it => it.is_offered), name)
+    else only_one_called(candidates, name)
+    else return self
+  :known(found)
+}
+
+// `texts` is the draft's list, and `on.change` is given its replacement.
+pub helper picking(candidates: List<Candidate>, texts: List<Text>, on.change: List<Text>) {
   var typed = ""
   var restarts = 0
-  pub live known = candidates
-  pub live entries = ids
+  live entries = texts.map(text => Entry.read(candidates, text))
+  pub live chips = @entries.map(entry => entry.as_option())
+
+  pub live unmatched =
+    @entries.filter_map(entry => if entry is :typed(name) { some(copy name) } else { none })
+
   pub live options = options_for(candidates, @typed)
   pub live has_typed = not @typed.is_empty()
 
@@ -20,18 +49,37 @@ pub helper picking(candidates: List<Candidate>, ids: List<Text>, on.change: List
 
   pub fn search(text: Str) { @typed = text.trim() }
 
-  pub fn choose(chosen: [Text]) {
-    var distinct = List<Text>()
-    for entry in chosen { distinct.push_unique(find(candidates, entry)?.id else entry) }
-    on.change(distinct)
+  pub fn new_name_of(option: Option) -> Text? {
+    :known(candidate) = Entry.read(candidates, option.value).matched(candidates) else return none
+    candidate.new_name
+  }
+
+  pub fn choose(chosen: [Option]) {
+    set_entries(chosen.map(it => Entry.read(candidates, it.value)))
   }
 
   // MultiSelect's `allows_custom` would do this, but it cuts a name at each comma.
   pub fn take_typed() {
     if not @has_typed { return }
-    choose(ids + [@typed])
+    set_entries(@entries + [Entry.typed(@typed)])
     @typed = ""
     @restarts += 1
+  }
+
+  // Says whom an unmatched name stands for. They needn't be among the candidates yet.
+  pub fn resolve(name: Text, meant: Candidate) {
+    var chosen = copy @entries
+    if chosen.find(:typed(name)) is some(at) { chosen[at] = :known(meant) }
+    set_entries(chosen)
+  }
+
+  fn set_entries(chosen: [Entry]) {
+    var distinct = List<Text>()
+    for entry in chosen {
+      distinct.push_unique(entry.matched(candidates).as_option().value)
+    }
+
+    on.change(distinct)
   }
 }
 
@@ -55,16 +103,16 @@ pub view NamePicker(id: HtmlName, label: Str, placeholder: Str, names: picking, 
       key={names.field_key}
       id={id}
       placeholder={placeholder}
-      chosen={names.entries.map(entry => as_option(names.known, entry))}
+      chosen={names.chips}
       options={names.options}
       on.search={names.search(value)}
-      on.change={names.choose(value.map(option => option.value))}
+      on.change={names.choose(value)}
       on.blur={names.take_typed()}
       on.mousedown={event.stop_propagation()}
     >
       view row(option) {
         {option.label}
-        if find(names.known, option.value)?.new_name is some(name) {
+        if names.new_name_of(option) is some(name) {
           " " <small class="muted">"now {name}"</small>
         }
       }
@@ -77,32 +125,22 @@ pub view NamePicker(id: HtmlName, label: Str, placeholder: Str, names: picking, 
 // and its click.
 pub fn keep_focus(press: PointerEvent) { press.prevent_default() }
 
-// Enter picks the first option, so one whose whole name was typed goes there. Its value is what was
-// typed, since the list would leave out its id if it were chosen already.
+// Enter picks the first option, so one whose whole name was typed goes there. It's offered as a
+// typed entry, since the list would leave out a known one that was chosen already.
 fn options_for(candidates: [Candidate], typed: Str) -> List<Option> {
   offered = candidates.filter(it => it.is_offered)
   whole = only_one_called(offered, typed)
   others = offered
     .filter(it => it.id != whole?.id and it.contains(typed))
     .sorted_by(it => not is_whole(it.name, typed))  // for namesakes
-    .map(it => Option { value: it.id, label: it.name })
-  if whole is some(found) { [Option { value: typed, label: found.name }] + others } else { others }
+    .map(it => Entry.known(it).as_option())
+  found = whole else return others
+  [Option { ..Entry.typed(typed).as_option(), label: found.name }] + others
 }
 
 fn Candidate.contains(self, typed: Str) -> Bool {
   text_search.contains(@name, typed)
     or (@new_name is some(name) and text_search.contains(name, typed))
-}
-
-fn as_option(candidates: [Candidate], entry: Str) -> Option {
-  Option { value: entry, label: candidates.first_where(it => it.id == entry)?.name else entry }
-}
-
-// An entry is an id or a typed name.
-fn find(candidates: [Candidate], entry: Str) -> Candidate? {
-  candidates.first_where(it => it.id == entry)
-    else only_one_called(candidates.filter(it => it.is_offered), entry)
-    else only_one_called(candidates, entry)
 }
 
 // A name comes before a new name, and there's no telling which of two namesakes was meant.
