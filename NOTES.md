@@ -12,7 +12,7 @@ There are no open questions.
 
 ### Declarations
 - Silence is never taken for "no tie", and nor is withdrawing an interest. An organization that's added after a member answered is unanswered for them.
-- A member is asked again about an organization once it's renamed or restored, and about all of them once they regain a seat in any way. The form says why, and the register and reminders follow it.
+- A **return** is when an organization is restored, or a member regains a seat in any way. A member is asked again for any answer from before a return of theirs or its organization's, or from before it was renamed. The form says why, and the register and reminders follow it.
 - A "no tie" lapses at the earlier of two years' ends: that of the year that it was declared for, as the year stood then, and that of its year by the first month that the meeting goes by. So changing the first month can shorten its life, and changing it back undoes that, but nothing takes it past its own year.
 - A tie stands until its member says that it has ended. A personal interest stands until it's withdrawn, through edits to its item, a move of the item or its meeting, a new year or a return. It affects no other item, and no yearly form or reminder.
 - Declaring, changing or withdrawing an interest needs a seat both now and at the meeting, which mustn't be recorded yet.
@@ -23,12 +23,12 @@ There are no open questions.
 - An item is cleared only when enough members are **counted**. A member is counted, once, only if all of these are true:
   - They had a seat at the end of the meeting's day, and sent no apologies.
   - The item doesn't name them. They have no tie to its organizations and no interest in it, and had none at the end of that day.
-  - For each of its organizations, they had by then declared "no tie", under that day's name and since they or it last came back, and that answer hadn't lapsed.
+  - For each of its organizations, they had by then declared "no tie", under that day's name and since any return of theirs or its, and that answer hadn't lapsed.
 - A member who attends **must leave** if the item names them, or if a tie or an interest of theirs stood at the end of the day. That holds whatever else they've answered, and they aren't still to be asked.
 - A tie or an interest is **late** if it stands now but didn't at the end of the day, so new details or a new reason don't make one late. Its member isn't counted. Neither the screen nor the minutes ever say that they had declared it, or had to leave for it.
 
 ### Meetings
-- Once a meeting's day is over, it stays over and its end never moves, even for a meeting that's entered or moved there afterwards. No later return, or change to the board, its rules, its time zone or an organization's name, alters who was counted or any verdict.
+- Once a meeting's day is over, it stays over and its end never moves, even for a meeting that's entered or moved there afterwards. It goes by the board, the quorum, the first month and the organizations' names as they stood at that end. No later return, or change to those or to the time zone, alters who was counted or any verdict.
 - Once a meeting is recorded, its record never changes.
 - Only a secretary moves an item, and never onto or off a recorded meeting. A move never loses an item or leaves it on two agendas, even if two secretaries move it at once.
 
@@ -47,13 +47,13 @@ There are no open questions.
 
 ### The yearly form
 - Only a new name has members asked again, and not a new relationship or description. Changing the name back restores the answers about it that haven't been replaced.
-- A member is asked again at once if their answer, even a tie, won't last to the end of the present form's year, though it counts until it lapses. They're also asked again if the clock is set back to a day before the answer's.
+- A member is asked again at once if their answer, even a tie, won't last to the end of the present form's year, though it counts until it lapses. They're also asked again if the clock is set back to a day before the answer's. An answer that's given after a return follows it, even if a fast clock dated the return later.
 - "No tie to the remaining" answers just what its confirmation named, under those names, and leaves out an earlier tie or an answer that's still being saved. If one of those organizations, or the answer about it, changes before it's confirmed, none is saved.
 - In one day, going by UTC, a member can answer ten times about an organization, and take ten steps on their interest in an item. After that, only a new tie or a new interest is accepted.
 - A reminder is mailed only when a secretary asks, only to members who have something to answer, and to each at most once an hour. An agenda's button reaches just those who are still to be asked, so it passes over someone who must leave each item that they haven't answered for. The register's button reaches them too. An invitee is told to accept, or to ask a secretary for a new link, and their link keeps working.
 
 ### Items
-- "Enough" members is the board's quorum, or the item's own number if that's higher. An item can be cleared while someone is still to be asked, and they stay listed as that. Nobody has to declare anything for an item that involves no organization.
+- "Enough" members is the board's quorum, which the secretary sets and which starts at 3, or the item's own number if that's higher. An item can be cleared while someone is still to be asked, and they stay listed as that. Nobody has to declare anything for an item that involves no organization.
 - An agenda says of each member who must leave whether it's for a tie, for a personal interest, or because the item concerns them.
 - Only those with a seat at its meeting can be named on an item. Someone who loses that seat stays on the item and doesn't hold up an edit or a move. They're ignored, and must leave again if they regain it.
 - In an item's form, what's typed or pasted is one name, commas and all. If it's the whole of a name on offer, whatever the capitals or the spaces at its ends, that one is listed first, and Enter, leaving the field or saving picks just it. Otherwise Enter picks the first match. A name that's left unmatched stops the save, and so does one that two namesakes share, until one of them is picked. The form offers to list an unmatched organization, with the relationship Other, but not an archived one.

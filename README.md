@@ -39,12 +39,12 @@ You need Stet, and Node 22.15 or later. In a fresh checkout, which has no saved 
 
 The three rules of the brief, which is SPEC.md, are proved:
 1. **Only members can make or change their own declarations.** No change that the server can make adds to someone else's declaration, or alters or removes an answer. This is also checked as each change is saved.
-2. **An organization that's added after someone answered is unanswered for them.** An answer is saved only about a listed organization that the member's request named. Without one, their form asks about it, and they aren't counted for an item that involves it.
+2. **An organization that's added after someone answered is unanswered for them.** The calls that save answers do so only for the listed organizations that the member's request named. Without an answer, their form asks about it, and they aren't counted for an item that involves it.
 3. **An item is cleared only when enough members have expressly declared no tie to every organization that it involves.** It's cleared exactly when the number needed are counted, and each of those had declared that in time, in an answer that hadn't lapsed.
 
 These are proved too:
 - **Rulings.** An agenda and a new record have the right ruling on each item: who is counted, who must leave and why, what was late, and who is still to be asked about what.
-- **Lapses.** Nobody is counted beyond the year that they declared for, or on an answer from before they or the organization last came back. The form asks again when an answer won't last its year.
+- **Lapses.** Nobody is counted beyond the year that they declared for, or on an answer from before they or the organization last came back by the meeting's day. The form asks again when an answer won't last its year.
 - **The past.** Once a day is over, its end never moves, and nor do the board, the rules and the organizations' names that it goes by. A record is never altered or removed. As long as the clock is never set back, a meeting that's still to come goes by the present ones.
 - **Personal interests.** Only its member declares, changes or withdraws one, and no such step is ever altered or removed.
 - **The lists.** Only a secretary changes the board, its rules, the organizations, the meetings, or someone else's apologies. An organization is never deleted, given another's name, or archived while an unrecorded meeting involves it. Nobody is taken off the board's list while an item of such a meeting names them.
@@ -52,9 +52,9 @@ These are proved too:
 - **The minutes.** The sentences that are chosen backdate no tie or interest. They leave out none of someone who attended.
 - **Privacy.** Only its member or a secretary is given leave to read what a tie is, or the reason for an interest.
 
-The proofs take Stet's store and libraries on trust. They say nothing of a call that panics, and don't vouch for what an earlier version saved. They also rest on five things that are only tested: who is a secretary, that what a secretary enters is saved as entered, which names are alike, when it's midnight in a time zone, and finding the year of an answer that an earlier version saved without one.
+The proofs take Stet's store and libraries on trust. They say nothing of a call that panics, and don't vouch for what an earlier version saved. They also rest on five things that are only tested: who is a secretary, that what a secretary enters is saved as entered, which names count as the same, when it's midnight in a time zone, and finding the year of an answer that an earlier version saved without one.
 
-Everything else is only tested. That includes signing in, that a valid change is accepted, races and crashes, that no reply, mail or printout leaks a tie or a reason, the words of the minutes, the register, reminders, and all that the page shows and sends. Rulings and their wording are also compared with a plain model on generated histories, and src/readme.tests follows the example above.
+Take everything else as only tested. That includes signing in, that a valid change is accepted, races and crashes, that no reply, mail or printout leaks a tie or a reason, the words of the minutes, the register, reminders, and all that the page shows and sends. Rulings and their wording are also compared with a plain model on generated histories, and src/readme.tests follows the example above.
 
 ## The code
 The server is in src/, the page is in site/, and what both use is in share/. AGENTS.md says how to work on them. These are the places to start reading:
@@ -63,6 +63,7 @@ The server is in src/, the page is in site/, and what both use is in share/. AGE
 - src/access.stet says who may see and do what.
 - share/wording.stet writes the minutes.
 
+### Parts
 The page uses Stet's look, data table, sortable list, multi-select, searchable select, dialogs, menus, tabs, toasts, tooltips and icons. The multi-select's own way of taking typed text cuts it at each comma, so site/src/name_picker.stet takes it instead. A member's form and an agenda are lists and not data tables, since each entry has its own controls and several lines of text, and none should be out of sight on a later page.
 
 ## Putting it online
